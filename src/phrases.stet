@@ -1,0 +1,89 @@
+// Indexes every three-word phrase, to tell stock phrases from the rare ones that show where the
+// texts share wording.
+import ./runs { Run, Texts, is_exact }
+import ./spellings { illegible }
+
+const phrase_length = 3
+
+type Phrase = (Int, Int, Int)
+type Places = Map<Phrase, List<Size>>
+
+fn phrase_at(words: [Int], at: Size) -> Phrase? {
+  [first, second, third, ..] = words[at..] else return none
+  if illegible == first or illegible == second or illegible == third { return none }
+  (first, second, third)
+}
+
+fn places_of_phrases(words: [Int]) -> Places {
+  var places = Places()
+  for at in 0..words.size {
+    if phrase_at(words, at) is some(phrase) { places.get_or_insert(phrase, []).push(at) }
+  }
+
+  places
+}
+
+// For each word of each text, whether it's part of a stock phrase there.
+pub data Stock { in_a: List<Bool>, in_b: List<Bool> }
+
+// Counts the run's distinctive words, which are those that are in no stock phrase in either text.
+// Counting rare phrases would not do, since any word beside a stock phrase makes a rare one.
+pub fn Stock.distinctive_words(self, run: Run) -> Size {
+  var count: Size = 0
+  for offset in 0..run.length {
+    if not @in_a[run.a + offset] and not @in_b[run.b + offset] { count += 1 }
+  }
+
+  count
+}
+
+pub type Index { in_a: Places, in_b: Places, stock_limit: Int }
+
+// A phrase is stock if either text has it more than `stock_limit` times.
+pub fn Index.new(texts: Texts, stock_limit: Int) -> Index {
+  Index { in_a: places_of_phrases(texts.a), in_b: places_of_phrases(texts.b), stock_limit }
+}
+
+fn Index.is_stock(self, phrase: Phrase) -> Bool {
+  max(@in_a.get(phrase)?.size else 0, @in_b.get(phrase)?.size else 0) > @stock_limit
+}
+
+fn Index.mark_stock(self, places: Places, word_count: Size) -> List<Bool> {
+  var marks = List.filled(word_count, false)
+  for phrase, starts in places {
+    if not @is_stock(phrase) { continue }
+    for start in starts {
+      for at in start..start + phrase_length { marks[at] = true }
+    }
+  }
+
+  marks
+}
+
+pub fn Index.stock(self, texts: Texts) -> Stock {
+  Stock { in_a: @mark_stock(@in_a, texts.a.size), in_b: @mark_stock(@in_b, texts.b.size) }
+}
+
+// Returns, once each and at full length, the runs that have a phrase that isn't stock.
+pub fn Index.seeds(self, texts: Texts) -> List<Run> {
+  claim every run in result { is_exact(run, texts.a, texts.b) }
+
+  var seeds = List<Run>()
+
+  // For each diagonal, where its latest run ended in text a.
+  var reached = List.filled(texts.a.size + texts.b.size, 0)
+  for a in 0..texts.a.size {
+    phrase = phrase_at(texts.a, a) else continue
+    starts = @in_b.get(phrase) else continue
+    if @is_stock(phrase) { continue }
+    for b in starts {
+      diagonal = texts.a.size - a + b
+      if a < reached[diagonal] { continue }
+      run = texts.run_through(a, b)
+      reached[diagonal] = run.in_a().end
+      seeds.push(run)
+    }
+  }
+
+  seeds
+}
