@@ -4,19 +4,15 @@
 // any run at all, so that it carries on through formulas, but only distinctive words decide whether
 // it's kept.
 import ./phrases { Stock }
-import ./runs { Run, Texts, is_exact }
+import ./runs { Run, Side, Texts, is_exact }
 import ./settings { Gap, Settings }
 import ./span { Span }
 
 // The runs are in order in both texts, and don't overlap.
 pub data Passage { runs: List<Run> } where runs.size > 0
 
-pub fn Passage.in_a(self) -> Span {
-  Span { start: @runs[0].a, end: @runs[@runs.size - 1].in_a().end }
-}
-
-pub fn Passage.in_b(self) -> Span {
-  Span { start: @runs[0].b, end: @runs[@runs.size - 1].in_b().end }
+pub fn Passage.span(self, side: Side) -> Span {
+  Span { start: @runs[0].span(side).start, end: @runs[@runs.size - 1].span(side).end }
 }
 
 pub fn Passage.matched_words(self) -> Int { @runs.sum(run => run.length) }

@@ -70,7 +70,7 @@ test "runs are in order and near each other, and no pair of words is in two" (
     for index, run in passage.runs {
       for offset in 0..run.length { expect pairs.add((run.a + offset, run.b + offset)) }
       next = passage.runs.get(index + 1) else continue
-      expect 0 <= next.a - run.in_a().end <= gap and 0 <= next.b - run.in_b().end <= gap
+      expect 0 <= next.a - run.span(:a).end <= gap and 0 <= next.b - run.span(:b).end <= gap
     }
   }
 }

@@ -80,7 +80,7 @@ pub fn Index.seeds(self, texts: Texts) -> List<Run> {
       diagonal = texts.a.size - a + b
       if a < reached[diagonal] { continue }
       run = texts.run_through(a, b)
-      reached[diagonal] = run.in_a().end
+      reached[diagonal] = run.span(:a).end
       seeds.push(run)
     }
   }

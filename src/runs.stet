@@ -2,14 +2,36 @@
 import ./span { Span }
 import ./spellings { illegible }
 
+// One of the two texts.
+pub type Side = a | b
+
+pub table Side.other(self) -> Side {
+  :a => :b
+  :b => :a
+}
+
 // The words of both texts, as numbers.
 pub data Texts { a: [Int], b: [Int] }
+
+pub fn Texts.words(self, side: Side) -> [Int] {
+  match side {
+    :a => @a
+    :b => @b
+  }
+}
 
 // `length` words that start at position `a` of one text and position `b` of the other.
 pub data Run { a: Size, b: Size, length: Size }
 
-pub fn Run.in_a(self) -> Span { Span { start: @a, end: @a + @length } }
-pub fn Run.in_b(self) -> Span { Span { start: @b, end: @b + @length } }
+pub fn Run.span(self, side: Side) -> Span {
+  start = match side {
+    :a => @a
+    :b => @b
+  }
+
+  Span { start, end: start + @length }
+}
+
 pub fn Run.mirrored(self) -> Run { Run { a: @b, b: @a, length: @length } }
 
 // The run lies inside both texts, and pairs each of its words with the same, legible word.

@@ -1,0 +1,154 @@
+// Decides which words of one text stand for which words of the other.
+//
+// Passages may overlap: a text can repeat itself, and an omission often begins and ends with the
+// same words. So they're cut into blocks, which share no word of either text.
+import ./passages { Passage }
+import ./phrases { Stock }
+import ./runs { Run, Side }
+import ./settings { Settings }
+import ./span { Span }
+
+// A part of the passage whose index is `source`.
+pub data Block { part: Passage, source: Size, is_moved: Bool }
+
+// Two matched words, and the index of their passage.
+data Pair { a: Size, b: Size, source: Size }
+
+fn add_pair(edit runs: List<Run>, a: Size, b: Size) {
+  if runs.last() is some(last) and last.span(:a).end == a and last.span(:b).end == b {
+    runs[runs.size - 1].length += 1
+  } else {
+    runs.push(Run { a, b, length: 1 })
+  }
+}
+
+// The score of a series of pairs, and the index of its last pair.
+data Series { score: Int = 0, last: Size? = none }
+
+// A Fenwick tree of the best series that ends at each position of text b.
+type BestSeries { tree: List<Series> }
+
+fn BestSeries.before(self, position: Size) -> Series {
+  var best = Series {}, node: Int = position
+  while node > 0 {
+    if @tree[node - 1].score > best.score { best = @tree[node - 1] }
+    node &= node - 1
+  }
+
+  best
+}
+
+fn BestSeries.offer(edit self, position: Size, series: Series) {
+  var node: Int = position
+  while node < @tree.size {
+    if series.score > @tree[node].score { @tree[node] = series }
+    node |= node + 1
+  }
+}
+
+// Returns the best series of pairs that's in order in both texts. Each pair scores one. Entering a
+// passage has a cost, or the series would hop to a parallel passage to gain a word or two.
+fn best_series(passages: [Passage], size_of_b: Size, entry_cost: Int) -> List<Pair> {
+  var pairs = List<Pair>()
+  for source, passage in passages {
+    for run in passage.runs {
+      for at in 0..run.length { pairs.push(Pair { a: run.a + at, b: run.b + at, source }) }
+    }
+  }
+
+  // With b falling, no pair can follow another that has the same word of text a.
+  pairs.sort_by(pair => (pair.a, -pair.b))
+
+  var best = BestSeries { tree: List.filled(size_of_b, Series {}) }
+  var latest = List.filled<Series?>(passages.size, none), previous = List<Size?>()
+  for index, pair in pairs {
+    earlier = best.before(pair.b)
+    entering = Series { ..earlier, score: earlier.score - entry_cost }
+    series = match latest[pair.source] {
+      some(staying) if staying.score >= entering.score => staying
+      else => entering
+    }
+
+    previous.push(series.last)
+    longer = Series { score: series.score + 1, last: index }
+    latest[pair.source] = longer
+    best.offer(pair.b, longer)
+  }
+
+  var chosen = List<Pair>(), cursor = best.before(size_of_b).last
+  while cursor is some(index) {
+    chosen.push(pairs[index])
+    cursor = previous[index]
+  }
+
+  chosen.reversed()
+}
+
+// The words of one text that are already accounted for.
+pub type Taken { side: Side, marks: List<Bool> }
+
+pub fn Taken.new(side: Side, size: Size, blocks: [Block]) -> Taken {
+  var taken = Taken { side, marks: List.filled(size, false) }
+  for block in blocks { taken.add(block.part) }
+  taken
+}
+
+pub fn Taken.add(edit self, part: Passage) {
+  span = part.span(@side)
+  for at in span.start..span.end { @marks[at] = true }
+}
+
+fn Taken.has_any(self, span: Span) -> Bool { @marks[span.start..span.end].has(true) }
+
+// Returns the longest parts of a passage that neither match nor skip a word that's taken.
+pub fn free_parts(passage: Passage, taken: [Taken]) -> List<Passage> {
+  var parts = List<Passage>(), current = List<Run>()
+  for run in passage.runs {
+    for at in 0..run.length {
+      pair = Run { a: run.a + at, b: run.b + at, length: 1 }
+      if current.last() is some(last) and taken.any(words => words.interrupts(last, pair)) {
+        parts.push(Passage { runs: replace(edit current, []) })
+      }
+
+      if not taken.any(words => words.has_any(pair.span(words.side))) {
+        add_pair(edit current, pair.a, pair.b)
+      }
+    }
+  }
+
+  if not current.is_empty() { parts.push(Passage { runs: current }) }
+  parts
+}
+
+fn Taken.interrupts(self, last: Run, next: Run) -> Bool {
+  @has_any(Span { start: last.span(@side).end, end: next.span(@side).end })
+}
+
+pub fn indexes_from_largest(passages: [Passage]) -> List<Size> {
+  sizes = passages.map(passage => passage.matched_words())
+  List.filled_by(passages.size, index => Size(index)).sorted_by(index => -sizes[index])
+}
+
+// Keeps as much in order as it can. What's left and still free in both texts has moved. The blocks
+// are returned in the order of text a.
+pub fn align(passages: [Passage], stock: Stock, settings: Settings) -> List<Block> {
+  var blocks = List<Block>()
+  in_order = best_series(passages, stock.in_b.size, entry_cost: settings.min_words - 1)
+  for pairs in in_order.chunks_by(pair => pair.source) {
+    var runs = List<Run>()
+    for pair in pairs { add_pair(edit runs, pair.a, pair.b) }
+    blocks.push(Block { part: Passage { runs }, source: pairs[0].source, is_moved: false })
+  }
+
+  var taken = [Taken(:a, stock.in_a.size, blocks), Taken(:b, stock.in_b.size, blocks)]
+  for source in indexes_from_largest(passages) {
+    for part in free_parts(passages[source], taken) {
+      if not part.is_established(stock, settings) { continue }
+      for edit words in taken { words.add(part) }
+      blocks.push(Block { part, source, is_moved: true })
+    }
+  }
+
+  blocks.sort_by_int(block => block.part.span(:a).start)
+  blocks
+}
