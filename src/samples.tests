@@ -1,5 +1,6 @@
 // Texts for tests, as word numbers.
 import random
+import ./findings { Finding }
 import ./spellings { illegible }
 
 // The words from `start` up to `end`, which are all different.
@@ -31,4 +32,15 @@ pub fn miscopied(edit rng: random.Rng, text: [Int]) -> List<Int> {
       else => [word]
     }
   })
+}
+
+// Writes each finding as its kind, its side, its pieces and then its place in the other text.
+pub fn outline(findings: [Finding]) -> Text {
+  findings
+    .map(finding => {
+      pieces = finding.pieces.map(piece => "{piece.start}..{piece.end}").join(",")
+      opposite = "{finding.opposite.start}..{finding.opposite.end}"
+      "{finding.kind.name} {finding.side.name} {pieces} at {opposite}"
+    })
+    .join(" | ")
 }

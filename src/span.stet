@@ -2,3 +2,11 @@
 pub data Span { start: Size, end: Size } where start <= end
 
 pub fn Span.length(self) -> Size { @end - @start }
+
+// The shortest span that covers both.
+pub fn Span.joined(self, other: Span) -> Span {
+  Span { start: min(@start, other.start), end: max(@end, other.end) }
+}
+
+// The number of words between two spans, which is 0 or less if they touch or overlap.
+pub fn Span.distance(self, other: Span) -> Int { max(@start, other.start) - min(@end, other.end) }

@@ -1,0 +1,45 @@
+// The differences that are worth a scholar's attention, and what they're worked out from.
+import ./alignment { Block }
+import ./passages { Passage }
+import ./phrases { Index, Stock }
+import ./runs { Side, Texts }
+import ./settings { Settings }
+import ./span { Span }
+
+pub type Kind =
+  | move    // The other text has these words somewhere else.
+  | repeat  // This text has these words once more than the other does.
+
+// `pieces` are words of the text `side`, in order, and `opposite` is their place in the other text.
+pub data Finding { kind: Kind, side: Side, pieces: List<Span>, opposite: Span }
+  where pieces.size > 0
+
+pub fn Finding.word_count(self) -> Int { @pieces.sum(piece => piece.length()) }
+
+// Where the finding lies in either text.
+pub fn Finding.span(self, side: Side) -> Span {
+  if side == @side { @pieces[0].joined(@pieces[@pieces.size - 1]) } else { @opposite }
+}
+
+pub data Evidence { settings: Settings, stock: Stock, passages: List<Passage>, blocks: List<Block> }
+
+pub fn Evidence.new(texts: Texts, settings: Settings) -> Evidence {
+  index = Index(texts, settings.stock_limit)
+  stock = index.stock(texts)
+  found = passages.find(texts, index.seeds(texts), stock, settings)
+  Evidence { settings, blocks: alignment.align(found, stock, settings), stock, passages: found }
+}
+
+// The indexes of the blocks, in the order of one text.
+pub fn Evidence.order(self, side: Side) -> List<Size> {
+  List
+    .filled_by(@blocks.size, index => Size(index))
+    .sorted_by(index => @blocks[index].part.span(side).start)
+}
+
+// For each block, its place in that order.
+pub fn Evidence.ranks(self, side: Side) -> List<Size> {
+  var ranks = List.filled(@blocks.size, Size(0))
+  for rank, index in @order(side) { ranks[index] = rank }
+  ranks
+}

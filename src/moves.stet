@@ -1,0 +1,69 @@
+// Finds text that both copies have, but in different places or a different number of times.
+import ./alignment { Taken, free_parts, indexes_from_largest }
+import ./findings { Evidence, Finding }
+import ./runs { Side, Texts }
+import ./span { Span }
+
+// Moved blocks that are neighbors in both texts moved together, as a quire with a flaw in it does.
+pub fn find_moves(evidence: Evidence) -> List<Finding> {
+  ranks = evidence.ranks(:b)
+  var moves = List<(Span, Span)>()
+  for index, block in evidence.blocks {
+    if not block.is_moved { continue }
+    (in_a, in_b) = (block.part.span(:a), block.part.span(:b))
+    if index > 0 and evidence.blocks[index - 1].is_moved and ranks[index - 1] + 1 == ranks[index] {
+      edit last = moves[moves.size - 1]
+      last = (last.0.joined(in_a), last.1.joined(in_b))
+    } else {
+      moves.push((in_a, in_b))
+    }
+  }
+
+  moves
+    .filter(((in_a, _)) => in_a.length() > evidence.settings.gap)
+    .map(((in_a, in_b)) => Finding { kind: :move, side: :a, pieces: [in_a], opposite: in_b })
+}
+
+// Words that are in no block, but that the passages `sources` match with the other text's.
+pub data Repeat { span: Span, opposite: Span, distinctive_words: Int, sources: List<Size> }
+
+pub fn Repeat.finding(self, side: Side) -> Finding {
+  Finding { kind: :repeat, side, pieces: [@span], opposite: @opposite }
+}
+
+// Returns what one text repeats, in order.
+pub fn find_repeats(texts: Texts, evidence: Evidence, side: Side) -> List<Repeat> {
+  var taken = [Taken(side, texts.words(side).size, evidence.blocks)], parts = List<Repeat>()
+  for source in indexes_from_largest(evidence.passages) {
+    for part in free_parts(evidence.passages[source], taken) {
+      taken[0].add(part)
+      parts.push(Repeat {
+        span: part.span(side),
+        opposite: part.span(side.other()),
+        distinctive_words: part.runs.sum(run => evidence.stock.distinctive_words(run)),
+        sources: [source],
+      })
+    }
+  }
+
+  // When lines are copied twice in a row, the blocks may take some from each copy. What's left is
+  // then in two parts.
+  gap = evidence.settings.gap
+  var repeats = List<Repeat>()
+  for part in parts.sorted_by(part => part.span.start) {
+    if edit repeats.last() is some(last)
+        and last.span.distance(part.span) <= gap
+        and last.opposite.distance(part.opposite) <= gap {
+      last.span = last.span.joined(part.span)
+      last.opposite = last.opposite.joined(part.opposite)
+      last.distinctive_words += part.distinctive_words
+      last.sources.extend(part.sources)
+    } else {
+      repeats.push(part)
+    }
+  }
+
+  repeats.filter(repeat => {
+    repeat.span.length() > gap and repeat.distinctive_words >= evidence.settings.min_words
+  })
+}

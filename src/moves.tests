@@ -1,0 +1,40 @@
+import ./samples { joined, outline, words }
+import ./settings { Settings }
+
+fn moves_of(a: [Int], b: [Int]) -> Text {
+  outline(find_moves(Evidence(Texts { a, b }, Settings {})))
+}
+
+fn repeats_of(a: [Int], b: [Int], side: Side) -> Text {
+  texts = Texts { a, b }
+  repeats = find_repeats(texts, Evidence(texts, Settings {}), side)
+  outline(repeats.map(repeat => repeat.finding(side)))
+}
+
+test "a moved stretch is one move, even with a flaw in it" {
+  expect moves_of(words(0, 200), words(70, 200) + words(0, 70)) == "move a 0..70 at 130..200"
+  expect moves_of(words(0, 200), joined([words(70, 200), words(0, 20), words(40, 70)]))
+    == "move a 0..70 at 130..180"
+}
+
+test "stretches that also changed their own order are separate moves" {
+  expect moves_of(words(0, 200), joined([words(70, 200), words(30, 70), words(0, 30)]))
+    == "move a 0..30 at 170..200 | move a 30..70 at 130..170"
+}
+
+test "a repeat is found in the text that has it twice, and isn't a move" {
+  twice = joined([words(0, 100), words(20, 50), words(100, 150)])
+  expect repeats_of(words(0, 150), twice, :b) == "repeat b 100..130 at 20..50"
+  expect repeats_of(twice, words(0, 150), :a) == "repeat a 100..130 at 20..50"
+  expect repeats_of(words(0, 150), twice, :a) == "" and moves_of(words(0, 150), twice) == ""
+  expect repeats_of(twice, twice, each(Side.all)) == ""
+}
+
+test "lines that are copied twice in a row are one repeat, wherever the copies have slips" {
+  var twice = words(0, 70) + words(30, 100)
+  twice[each(60, 67)] = 998
+  twice[each(73, 80)] = 999
+  texts = Texts { a: words(0, 100), b: twice }
+  [repeat] = find_repeats(texts, Evidence(texts, Settings {}), :b) else panic("not one repeat")
+  expect 39 <= repeat.span.length() <= 40 and repeat.opposite == Span { start: 30, end: 70 }
+}
