@@ -7,8 +7,11 @@ import ./settings { Settings }
 import ./span { Span }
 
 pub type Kind =
-  | move    // The other text has these words somewhere else.
-  | repeat  // This text has these words once more than the other does.
+  | omission    // The other text lacks these words.
+  | move        // It has them somewhere else.
+  | repeat      // It has them too, but this text has them once more.
+  | divergence  // It has different words in their place.
+  | unreadable  // It's illegible at their place, so nobody can say whether it had them.
 
 // `pieces` are words of the text `side`, in order, and `opposite` is their place in the other text.
 pub data Finding { kind: Kind, side: Side, pieces: List<Span>, opposite: Span }

@@ -1,0 +1,155 @@
+// Explains the words that have no counterpart in the other text.
+import ./findings { Evidence, Finding, Kind }
+import ./runs { Side, Texts }
+import ./span { Span }
+import ./spellings { illegible }
+
+// What lies between two blocks of one text, or between a block and an end of the text.
+data Hole {
+  span: Span,
+  unmatched: List<Span>,  // Its legible words, apart from repeats.
+  is_damaged: Bool,       // Whether anything in or near it is illegible.
+}
+
+fn Hole.word_count(self) -> Int { @unmatched.sum(piece => piece.length()) }
+
+pub spec fn is_legible(words: [Int], start: Int, end: Int) -> Bool {
+  every at in 0..words.size {
+    if start <= at < end { words[at] != illegible }
+  }
+}
+
+fn has_illegible(words: [Int], start: Int, end: Int) -> Bool {
+  claim result == not is_legible(words, start, end)
+
+  for at in max(start, 0)..min(end, words.size) {
+    if words[at] == illegible { return true }
+  }
+
+  false
+}
+
+fn unmatched_pieces(words: [Int], span: Span, is_repeated: [Bool]) -> List<Span> {
+  claim every piece in result { is_legible(words, piece.start, piece.end) }
+
+  var pieces = List<Span>(), start = span.start
+  for at in span.start..span.end {
+    if words[at] == illegible or is_repeated[at] {
+      if start < at { pieces.push(Span { start, end: at }) }
+      start = at + 1
+    }
+  }
+
+  if start < span.end { pieces.push(Span { start, end: span.end }) }
+  pieces
+}
+
+// `reach` is how far the place of an omission could really lie from the hole.
+fn Hole.new(words: [Int], span: Span, reach: Span, gap: Int, is_repeated: [Bool]) -> Hole {
+  claim is_sound(result, words, gap)
+
+  // A passage may have run past an illegible mark on a chance match, so look a gap further.
+  around = span.joined(reach)
+  Hole {
+    span,
+    unmatched: unmatched_pieces(words, span, is_repeated),
+    is_damaged: has_illegible(words, around.start - gap, around.end + gap),
+  }
+}
+
+spec fn is_sound(hole: Hole, words: [Int], gap: Int) -> Bool {
+  (every piece in hole.unmatched { is_legible(words, piece.start, piece.end) })
+    and (hole.is_damaged or is_legible(words, hole.span.start - gap, hole.span.end + gap))
+}
+
+// Returns the hole before each block of a text, and then the one after the last.
+fn holes(words: [Int], evidence: Evidence, side: Side, repeats: [Span]) -> List<Hole> {
+  claim every hole in result { is_sound(hole, words, evidence.settings.gap) }
+
+  var is_repeated = List.filled(words.size, false)
+  for span in repeats {
+    for at in span.start..span.end { is_repeated[at] = true }
+  }
+
+  // Each block, with the whole passage that it was cut from. Where the passages on either side of a
+  // hole overlap, the cut could have been made anywhere in the overlap.
+  var edges = evidence.order(side).map(index => {
+    block = evidence.blocks[index]
+    (block.part.span(side), evidence.passages[block.source].span(side))
+  })
+
+  end_of_text = Span { start: words.size, end: words.size }
+  edges.push((end_of_text, end_of_text))
+
+  var found = List<Hole>(), block_end: Size = 0, passage_end: Size = 0
+  for (block, passage) in edges {
+    span = Span { start: block_end, end: block.start }
+    reach = Span { start: min(span.start, passage.start), end: max(span.end, passage_end) }
+    found.push(Hole(words, span, reach, evidence.settings.gap, is_repeated))
+    block_end = block.end
+    passage_end = passage.end
+  }
+
+  found
+}
+
+// Says why a hole's words are unmatched. A divergence has a hole in each text, so only the larger
+// of them reports it.
+fn explain(hole: Hole, side: Side, facing: Hole) -> Kind? {
+  claim if result is some(:omission) { not facing.is_damaged }
+
+  (ours, theirs) = (hole.word_count(), facing.word_count())
+  if facing.is_damaged { return :unreadable }
+
+  // Slips beside an omission leave a few unmatched words in the other text too.
+  if theirs <= ours / 10 + 2 { return :omission }
+  if ours > theirs or (ours == theirs and side == :a) { :divergence } else { none }
+}
+
+// An omission has no illegible word, and the other text has none within a gap of its place.
+pub spec fn is_safe(finding: Finding, texts: Texts, gap: Int) -> Bool {
+  ours = if finding.side == :a { texts.a } else { texts.b }
+  theirs = if finding.side == :a { texts.b } else { texts.a }
+  finding.kind != :omission
+    or ((every piece in finding.pieces { is_legible(ours, piece.start, piece.end) })
+      and is_legible(theirs, finding.opposite.start - gap, finding.opposite.end + gap))
+}
+
+// Returns a finding for each long stretch of the text `side` that's neither matched nor repeated.
+pub fn find(
+  texts: Texts,
+  evidence: Evidence,
+  side: Side,
+  our_repeats: [Span],
+  their_repeats: [Span],
+) -> List<Finding> {
+  claim every finding in result { is_safe(finding, texts, evidence.settings.gap) }
+
+  // Texts that share nothing can't be said to omit anything.
+  if evidence.blocks.is_empty() { return [] }
+
+  ours = holes(texts.words(side), evidence, side, our_repeats)
+  theirs = holes(texts.words(side.other()), evidence, side.other(), their_repeats)
+  order = evidence.order(side)
+  their_ranks = evidence.ranks(side.other())
+
+  var found = List<Finding>()
+  for index, hole in ours {
+    if hole.word_count() <= evidence.settings.gap { continue }
+
+    // The words belong after the block before them, or before the block after them. Those are the
+    // same place unless something has moved.
+    after = theirs[if index == 0 { 0 } else { their_ranks[order[index - 1]] + 1 }]
+    before = theirs[if index == order.size { index } else { their_ranks[order[index]] }]
+    follows_move = index > 0 and evidence.blocks[order[index - 1]].is_moved
+
+    // Prefer the place that's damaged, then the fuller one, and then the one that hasn't moved.
+    is_before_likelier = (before.is_damaged, before.word_count(), follows_move)
+      > (after.is_damaged, after.word_count(), not follows_move)
+    facing = if is_before_likelier { before } else { after }
+    kind = explain(hole, side, facing) else continue
+    found.push(Finding { kind, side, pieces: hole.unmatched, opposite: facing.span })
+  }
+
+  found
+}
