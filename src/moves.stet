@@ -1,8 +1,9 @@
 // Finds text that both copies have, but in different places or a different number of times.
 import ./alignment { Taken, free_parts, indexes_from_largest }
 import ./findings { Evidence, Finding }
-import ./runs { Side, Texts }
-import ./span { Span }
+import ./phrases { Stock }
+import ./runs { Run, Side, Texts }
+import ./span { Span, coverage }
 
 // Moved blocks that are neighbors in both texts moved together, as a quire with a flaw in it does.
 pub fn find_moves(evidence: Evidence) -> List<Finding> {
@@ -31,16 +32,33 @@ pub fn Repeat.finding(self, side: Side) -> Finding {
   Finding { kind: :repeat, side, pieces: [@span], opposite: @opposite }
 }
 
+// Counts the distinctive words of a run that the text `side` has already paired with others. It
+// isn't enough that a block skips them, as one does if it runs past its seam to a formula.
+fn words_met_twice(run: Run, side: Side, is_paired: [Bool], stock: Stock) -> Int {
+  var count = 0
+  for offset in 0..run.length {
+    if is_paired[run.span(side).start + offset] and stock.is_distinctive(run, offset) { count += 1 }
+  }
+
+  count
+}
+
 // Returns what one text repeats, in order.
 pub fn find_repeats(texts: Texts, evidence: Evidence, side: Side) -> List<Repeat> {
+  other = side.other()
+  block_runs = evidence.blocks.flat_map(block => block.part.runs.map(run => run.span(other)))
+  is_paired = coverage(texts.words(other).size, block_runs)
+
   var taken = [Taken(side, texts.words(side).size, evidence.blocks)], parts = List<Repeat>()
   for source in indexes_from_largest(evidence.passages) {
     for part in free_parts(evidence.passages[source], taken) {
       taken[0].add(part)
       parts.push(Repeat {
         span: part.span(side),
-        opposite: part.span(side.other()),
-        distinctive_words: part.runs.sum(run => evidence.stock.distinctive_words(run)),
+        opposite: part.span(other),
+        distinctive_words: part.runs.sum(
+          run => words_met_twice(run, other, is_paired, evidence.stock)
+        ),
         sources: [source],
       })
     }

@@ -1,7 +1,7 @@
 // Explains the words that have no counterpart in the other text.
 import ./findings { Evidence, Finding, Kind }
 import ./runs { Side, Texts }
-import ./span { Span }
+import ./span { Span, coverage }
 import ./spellings { illegible }
 
 // What lies between two blocks of one text, or between a block and an end of the text.
@@ -66,10 +66,7 @@ spec fn is_sound(hole: Hole, words: [Int], gap: Int) -> Bool {
 fn holes(words: [Int], evidence: Evidence, side: Side, repeats: [Span]) -> List<Hole> {
   claim every hole in result { is_sound(hole, words, evidence.settings.gap) }
 
-  var is_repeated = List.filled(words.size, false)
-  for span in repeats {
-    for at in span.start..span.end { is_repeated[at] = true }
-  }
+  is_repeated = coverage(words.size, repeats)
 
   // Each block, with the whole passage that it was cut from. Where the passages on either side of a
   // hole overlap, the cut could have been made anywhere in the overlap.
@@ -132,6 +129,7 @@ pub fn find(
   theirs = holes(texts.words(side.other()), evidence, side.other(), their_repeats)
   order = evidence.order(side)
   their_ranks = evidence.ranks(side.other())
+  is_shared = coverage(texts.words(side).size, evidence.passages.map(passage => passage.span(side)))
 
   var found = List<Finding>()
   for index, hole in ours {
@@ -141,9 +139,16 @@ pub fn find(
     // same place unless something has moved.
     after = theirs[if index == 0 { 0 } else { their_ranks[order[index - 1]] + 1 }]
     before = theirs[if index == order.size { index } else { their_ranks[order[index]] }]
-    follows_move = index > 0 and evidence.blocks[order[index - 1]].is_moved
+
+    // Three passages can claim a formula at the seam of a move or a repeat, and the blocks may
+    // leave one use of it over. That isn't missing from the other text.
+    is_simple = after.span == before.span and hole.unmatched == [hole.span]
+    unshared =
+      hole.unmatched.sum(piece => is_shared[piece.start..piece.end].count(mark => not mark))
+    if not is_simple and unshared <= evidence.settings.gap { continue }
 
     // Prefer the place that's damaged, then the fuller one, and then the one that hasn't moved.
+    follows_move = index > 0 and evidence.blocks[order[index - 1]].is_moved
     is_before_likelier = (before.is_damaged, before.word_count(), follows_move)
       > (after.is_damaged, after.word_count(), not follows_move)
     facing = if is_before_likelier { before } else { after }

@@ -31,6 +31,13 @@ table Direction | step: Int {
 // A run that could continue a passage, and the most words that either text skips to reach it.
 data Link { run: Run, skipped: Int }
 
+const skip_cost = 3
+
+// Stock words score little, since there's often a formula a few words past the end of a passage.
+fn Link.score(self, stock: Stock) -> Int {
+  @run.length + 5 * stock.distinctive_words(@run) - skip_cost * @skipped
+}
+
 // Finds the nearest run of two or more words. If it overlaps `last`, only the rest of it is taken.
 fn nearest_link(texts: Texts, last: Run, direction: Direction, gap: Gap) -> Link? {
   claim if result is some(link) { is_exact(link.run, texts.a, texts.b) }
@@ -57,18 +64,25 @@ fn nearest_link(texts: Texts, last: Run, direction: Direction, gap: Gap) -> Link
   none
 }
 
-// Returns the runs that continue a seed in one direction, nearest first. A matched word scores two
-// and a skipped one costs one, and the chain ends where its score was highest. So a chance match
-// such as "of the" doesn't draw a passage on into text that isn't shared.
-fn follow(texts: Texts, seed: Run, direction: Direction, gap: Gap, used: Set<Run>) -> List<Run> {
+// Returns the runs that continue a seed in one direction, nearest first. The chain ends where its
+// score was highest, so a chance match doesn't draw it on into text that isn't shared.
+fn follow(
+  texts: Texts,
+  stock: Stock,
+  seed: Run,
+  direction: Direction,
+  gap: Gap,
+  used: Set<Run>,
+) -> List<Run> {
   claim every run in result { is_exact(run, texts.a, texts.b) }
 
   var chain = List<Run>(), last = seed, below_best = 0, best_size = 0
-  while below_best <= 2 * gap and nearest_link(texts, last, direction, gap) is some(link) {
+  while below_best <= 2 * gap * skip_cost
+      and nearest_link(texts, last, direction, gap) is some(link) {
     if used.has(texts.run_through(link.run.a, link.run.b)) { break }
     chain.push(link.run)
     last = link.run
-    below_best += link.skipped - 2 * link.run.length
+    below_best -= link.score(stock)
     if below_best < 0 {
       below_best = 0
       best_size = chain.size
@@ -95,8 +109,8 @@ pub fn find(texts: Texts, seeds: [Run], stock: Stock, settings: Settings) -> Lis
   var passages = List<Passage>(), used = Set<Run>()
   for (distinctive, seed) in ranked {
     if distinctive == 0 or used.has(seed) { continue }
-    before = follow(texts, seed, :backward, settings.gap, used)
-    after = follow(texts, seed, :forward, settings.gap, used)
+    before = follow(texts, stock, seed, :backward, settings.gap, used)
+    after = follow(texts, stock, seed, :forward, settings.gap, used)
     passage = Passage { runs: before.reversed() + [seed] + after }
     for run in passage.runs { used.add(texts.run_through(run.a, run.b)) }
     if passage.is_established(stock, settings) { passages.push(passage) }

@@ -26,12 +26,16 @@ fn places_of_phrases(words: [Int]) -> Places {
 // For each word of each text, whether it's part of a stock phrase there.
 pub data Stock { in_a: List<Bool>, in_b: List<Bool> }
 
-// Counts the run's distinctive words, which are those that are in no stock phrase in either text.
-// Counting rare phrases would not do, since any word beside a stock phrase makes a rare one.
+// A word of a run is distinctive if it's in no stock phrase in either text. Evidence is counted in
+// such words, and not in rare phrases, since any word beside a stock phrase makes a rare one.
+pub fn Stock.is_distinctive(self, run: Run, offset: Size) -> Bool {
+  not @in_a[run.a + offset] and not @in_b[run.b + offset]
+}
+
 pub fn Stock.distinctive_words(self, run: Run) -> Size {
   var count: Size = 0
   for offset in 0..run.length {
-    if not @in_a[run.a + offset] and not @in_b[run.b + offset] { count += 1 }
+    if @is_distinctive(run, offset) { count += 1 }
   }
 
   count

@@ -3,6 +3,16 @@ pub data Span { start: Size, end: Size } where start <= end
 
 pub fn Span.length(self) -> Size { @end - @start }
 
+// For each word of a text, whether it's in any of the spans.
+pub fn coverage(word_count: Size, spans: [Span]) -> List<Bool> {
+  var marks = List.filled(word_count, false)
+  for span in spans {
+    for at in span.start..span.end { marks[at] = true }
+  }
+
+  marks
+}
+
 // The shortest span that covers both.
 pub fn Span.joined(self, other: Span) -> Span {
   Span { start: min(@start, other.start), end: max(@end, other.end) }

@@ -1,0 +1,93 @@
+// Compares two texts, in a way that doesn't depend on which of them is named first.
+import ./findings { Evidence, Finding }
+import ./moves
+import ./omissions { is_safe }
+import ./passages { Passage }
+import ./runs { Texts, is_exact }
+import ./settings { Settings }
+
+pub type Role =
+  | in_order
+  | moved
+  | repeated
+  | parallel  // Its words are better matched elsewhere, as when both texts say a thing twice.
+
+pub data Stroke { passage: Passage, role: Role }
+
+fn Stroke.mirrored(self) -> Stroke { Stroke { passage: @passage.mirrored(), role: @role } }
+
+// The largest findings come first.
+pub data Collation { strokes: List<Stroke>, findings: List<Finding> }
+
+pub fn Collation.mirrored(self) -> Collation {
+  Collation {
+    strokes: @strokes.map(stroke => stroke.mirrored()),
+    findings: @findings.map(finding => Finding { ..finding, side: finding.side.other() }),
+  }
+}
+
+fn collate_different(texts: Texts, settings: Settings) -> Collation {
+  evidence = Evidence(texts, settings)
+  repeats_in_a = moves.find_repeats(texts, evidence, :a)
+  repeats_in_b = moves.find_repeats(texts, evidence, :b)
+  spans_in_a = repeats_in_a.map(repeat => repeat.span)
+  spans_in_b = repeats_in_b.map(repeat => repeat.span)
+
+  var found = moves.find_moves(evidence)
+  found += repeats_in_a.map(repeat => repeat.finding(:a))
+  found += repeats_in_b.map(repeat => repeat.finding(:b))
+  found += omissions.find(texts, evidence, :a, spans_in_a, spans_in_b)
+  found += omissions.find(texts, evidence, :b, spans_in_b, spans_in_a)
+  found.sort_by(finding => -finding.word_count())
+
+  // If a passage has several roles, the later ones here win.
+  var roles = List.filled(evidence.passages.size, Role.parallel)
+  for repeat in repeats_in_a + repeats_in_b {
+    for source in repeat.sources { roles[source] = :repeated }
+  }
+
+  for block in evidence.blocks {
+    if block.is_moved { roles[block.source] = :moved }
+  }
+
+  for block in evidence.blocks {
+    if not block.is_moved { roles[block.source] = :in_order }
+  }
+
+  strokes =
+    List.filled_by(roles.size, at => Stroke { passage: evidence.passages[at], role: roles[at] })
+  Collation { strokes, findings: found }
+}
+
+// A text doesn't differ from itself, and its plot has to be its own mirror image. So one half is
+// kept, and reflected.
+fn collate_same(words: [Int], settings: Settings) -> Collation {
+  var strokes = List<Stroke>()
+  for passage in Evidence(Texts { a: words, b: words }, settings).passages {
+    if passage.runs.all(run => run.a > run.b) { continue }
+    role: Role = if passage.runs.any(run => run.a == run.b) { :in_order } else { :parallel }
+    stroke = Stroke { passage, role }
+    strokes.push(stroke)
+    if stroke.mirrored() != stroke { strokes.push(stroke.mirrored()) }
+  }
+
+  Collation { strokes, findings: [] }
+}
+
+// The search has ties to break, such as which of two equal leaves has moved. So it always takes the
+// texts in the same order, whichever way round they were given.
+pub fn collate(a: [Int], b: [Int], settings: Settings) -> Collation {
+  claim every stroke in result.strokes {
+    every run in stroke.passage.runs { is_exact(run, a, b) }
+  }
+
+  claim every finding in result.findings { is_safe(finding, Texts { a, b }, settings.gap) }
+
+  if a == b {
+    collate_same(a, settings)
+  } else if a < b {
+    collate_different(Texts { a, b }, settings)
+  } else {
+    collate_different(Texts { a: b, b: a }, settings).mirrored()
+  }
+}

@@ -1,0 +1,115 @@
+import random
+import ./findings { Kind }
+import ./samples { blot, joined, miscopied, outline, prose, words }
+import ./span { Span }
+
+fn collated(a: [Int], b: [Int]) -> Collation { collate(a, b, Settings {}) }
+
+test "each stroke has its role, and the largest finding comes first" {
+  twice = words(500, 520)
+  a = joined([words(0, 100), twice, words(100, 300), twice])
+  b = joined([words(30, 100), twice, words(100, 150), words(200, 300), twice, words(0, 30)])
+  collation = collated(a, b + words(240, 260))
+  expect outline(collation.findings)
+    == "omission a 170..220 at 140..140 | move a 0..30 at 260..290 | repeat b 290..310 at 260..280"
+  expect collation.strokes.map(stroke => stroke.role)
+    == [:moved, :in_order, :parallel, :in_order, :repeated, :parallel]
+}
+
+// Texts that are put together from a few pieces have many ties, repeats and stock phrases.
+type Piece = leaf(Leaf) | half_leaf(Leaf) | word(Leaf) | damage(Leaf)
+type Leaf = Int where 0 <= it <= 3
+
+fn assembled(pieces: [Piece]) -> List<Int> {
+  pieces.flat_map(piece => {
+    match piece {
+      :leaf(n) => words(n * 16, n * 16 + 16)
+      :half_leaf(n) => words(n * 16, n * 16 + 8)
+      :word(n) => [n]
+      :damage(n) => blot(1 + n * 7)
+    }
+  })
+}
+
+test "swapping the texts mirrors the collation" (first: List<Piece>, second: List<Piece>) {
+  (a, b) = (assembled(first), assembled(second))
+  if a != b { expect collated(b, a) == collated(a, b).mirrored() }
+  itself = collated(a, a)
+  expect itself.findings.is_empty()
+  expect itself.mirrored().strokes.all(stroke => itself.strokes.has(stroke))
+}
+
+test "swapping two leaves of equal length is reported in the same way from either side" {
+  (a, b) = (words(0, 40), words(20, 40) + words(0, 20))
+  expect outline(collated(a, b).findings) == "move a 20..40 at 0..20"
+  expect outline(collated(b, a).findings) == "move b 20..40 at 0..20"
+}
+
+// The tests below do one thing to a careless copy of some prose, and expect just that to be found.
+const size = 1500
+
+fn stretch(edit rng: random.Rng) -> Span {
+  start = 100 + rng.below(500)
+  Span { start, end: start + 100 + rng.below(200) }
+}
+
+// Slips and formulas at a seam blur it by a few words.
+fn expect_only(collation: Collation, kind: Kind, in_a: Span) {
+  expect collation.findings.map(finding => finding.kind) == [kind]
+  found = collation.findings[0].span(:a)
+  expect (found.start - in_a.start).abs() <= 20 and (found.end - in_a.end).abs() <= 20
+}
+
+test "slips alone aren't findings" (seed: u32) {
+  var rng = random.new(seed)
+  text = prose(edit rng, size)
+  expect outline(collated(text, miscopied(edit rng, text)).findings) == ""
+}
+
+test "an omission is found" (seed: u32) {
+  var rng = random.new(seed)
+  (text, lost) = (prose(edit rng, size), stretch(edit rng))
+  other = miscopied(edit rng, text[..lost.start] + text[lost.end..])
+  expect_only(collated(text, other), :omission, lost)
+}
+
+test "a move is found" (seed: u32) { check_move(seed) }
+
+test "a formula near the seam of a move makes no other finding" {
+  check_move(each(163146599, 52, 251, 346, 647, 843))
+}
+
+fn check_move(seed: u32) {
+  var rng = random.new(seed)
+  (text, leaf) = (prose(edit rng, size), stretch(edit rng))
+  rebound = text[..leaf.start] + text[leaf.end..1400] + text[leaf.start..leaf.end] + text[1400..]
+  expect_only(collated(text, miscopied(edit rng, rebound)), :move, leaf)
+}
+
+test "a repeat is found" (seed: u32, is_adjacent: Bool) { check_repeat(seed, is_adjacent) }
+
+test "a formula near the seam of a repeat makes no other finding" {
+  check_repeat(4294967295, false)
+}
+
+fn check_repeat(seed: u32, is_adjacent: Bool) {
+  var rng = random.new(seed)
+  (text, again) = (prose(edit rng, size), stretch(edit rng))
+  at = if is_adjacent { again.end } else { 1200 }
+  other = miscopied(edit rng, text[..at] + text[again.start..again.end] + text[at..])
+  expect_only(collated(text, other), :repeat, again)
+}
+
+test "however a copy is damaged, it omits nothing" (seed: u32) {
+  var rng = random.new(seed)
+  text = prose(edit rng, size)
+  var damaged = miscopied(edit rng, text)
+  for _ in 0..=rng.below(12) {
+    start = rng.below(damaged.size)
+    end = min(start + 1 + rng.below(80), damaged.size)
+    marked = if rng.chance(0.5) { end - start } else { 1 }
+    damaged = damaged[..start] + blot(marked) + damaged[end..]
+  }
+
+  expect not outline(collated(text, damaged).findings).contains("omission")
+}
