@@ -1,0 +1,73 @@
+// Two named transcriptions with their collation, and the wording that describes it to a reader.
+import ./collation { Collation, collate }
+import ./findings { Finding }
+import ./runs { Side }
+import ./settings { Settings }
+import ./span { Span }
+import ./spellings { Spellings }
+import ./tallies { Tally, percent }
+import ./transcription { Transcription }
+
+pub data Manuscript { name: Text, text: Transcription }
+pub data Comparison { a: Manuscript, b: Manuscript, collation: Collation }
+
+pub fn compare(
+  take a: Manuscript,
+  take b: Manuscript,
+  spellings: Spellings,
+  settings: Settings,
+) -> Comparison {
+  (words_of_a, words_of_b) = spellings.number_words(a.text.words, b.text.words)
+  Comparison { collation: collate(words_of_a, words_of_b, settings), a, b }
+}
+
+pub fn Comparison.manuscript(self, side: Side) -> read Manuscript {
+  match side {
+    :a => @a
+    :b => @b
+  }
+}
+
+pub fn Comparison.tallies(self, side: Side) -> List<Tally> {
+  tallies.count(@manuscript(side).text, @collation.strokes, side)
+}
+
+pub fn words_text(count: Int) -> Text {
+  "{count.with_commas()} {if count == 1 { "word" } else { "words" }}"
+}
+
+pub fn Manuscript.summary(self, tallies: [Tally]) -> Text {
+  size = @text.words.size
+  share = percent(tallies.sum(tally => tally.matched), size) else return "no words"
+  "{words_text(size)} on {@text.pages.size.with_noun("page", "pages")}, {share}% matched"
+}
+
+// Readers count words from 1, and a range includes its last word.
+pub fn Manuscript.location(self, span: Span) -> Text {
+  if span.end == 0 { return "at the start" }
+
+  last_page = @text.page_at(span.end - 1).name
+  if span.length() == 0 { return "{last_page}, after word {span.end}" }
+  if span.length() == 1 { return "{last_page}, word {span.end}" }
+
+  first_page = @text.page_at(span.start).name
+  pages = if first_page == last_page { first_page } else { "{first_page}–{last_page}" }
+  "{pages}, words {span.start + 1}–{span.end}"
+}
+
+// The first few words, by which a scholar would know the stretch.
+pub fn Manuscript.incipit(self, span: Span) -> Text {
+  @text.words[span.start..span.end].first_items(6).map(word => word else "[…]").join(" ")
+}
+
+// Says what a finding is, given the names of its own text and of the other.
+pub fn headline(finding: Finding, ours: Str, theirs: Str) -> Text {
+  words = words_text(finding.word_count())
+  match finding.kind {
+    :omission => "{theirs} omits {words}"
+    :move => "{words} moved"
+    :repeat => "{ours} repeats {words}"
+    :divergence => "{words} differ"
+    :unreadable => "{words} unmatched: {theirs} is illegible"
+  }
+}
