@@ -6,6 +6,7 @@ import io
 import printf
 import system
 import ./comparison { Manuscript, compare }
+import ./plot
 import ./report
 import ./settings { Gap, Positive, Settings }
 import ./spellings { Spellings }
@@ -20,6 +21,7 @@ data Options {
   second: cli.File,
   spellings: cli.File?,     // equivalent spellings, with a line for each group, as in: king, kyng
   out: cli.File?,           // save to this file instead of printing
+  report: Bool,             // write the exact positions as text, instead of the SVG
   gap: Gap = defaults.gap,  // a passage may skip N words, and anything longer is a finding
   // a passage needs N matched words outside stock phrases
   min_words: Positive = defaults.min_words,
@@ -88,7 +90,8 @@ fn run(options: Options) {
   }
 
   limits = Settings { gap: options.gap, min_words: options.min_words, stock_limit: options.stock }
-  output = report.write(compare(first, second, equivalents, limits))
+  compared = compare(first, second, equivalents, limits)
+  output = if options.report { report.write(compared) } else { plot.draw(compared) }
   io.save_or_print(options.out?.path(), add => add(output)) catch e {
     fail Failure.write_failed("couldn't write the output: {e.unquoted()}")
   }

@@ -19,6 +19,8 @@ fn with_tool(scene: fn()) {
   scenarios.run(main, autostart: false, files: files.map(x => (x.0, x.1.bytes)), scene)
 }
 
+fn report_of(arguments: Str) -> Text { run_command("{arguments} --report").stdout }
+
 fn refusal(exit_code: u8, message: Str) -> CommandResult {
   CommandResult { exit_code, stderr: "dotplot: {message}\n" }
 }
@@ -26,7 +28,7 @@ fn refusal(exit_code: u8, message: Str) -> CommandResult {
 test "the report gives exact positions" with scenarios {
   with_tool(() => {
     write_file("short.txt", short.replace("[illegible 2]", ""))
-    expect run_command("long.txt short.txt -s list").stdout == """
+    expect report_of("long.txt short.txt -s list") == """
       long: 38 words on 3 pages, 55% matched
       short: 21 words on 2 pages, 100% matched
 
@@ -58,22 +60,21 @@ test "the report gives exact positions" with scenarios {
 
 test "the options change what's found" with scenarios {
   with_tool(() => {
-    expect run_command("long.txt short.txt -s list").stdout
-      .contains("words unmatched: short is illegible")
-    expect run_command("long.txt short.txt -s list --gap 9").stdout.contains("short omits 17 words")
-    expect run_command("long.txt short.txt -s list --gap 17").stdout.contains("Findings\nnone")
-    expect run_command("long.txt short.txt").stdout.contains("3 pages, 26% matched")
-    expect run_command("long.txt short.txt --min-words 11").stdout.contains("Passages\nnone")
+    expect report_of("long.txt short.txt -s list").contains("words unmatched: short is illegible")
+    expect report_of("long.txt short.txt -s list --gap 9").contains("short omits 17 words")
+    expect report_of("long.txt short.txt -s list --gap 17").contains("Findings\nnone")
+    expect report_of("long.txt short.txt").contains("3 pages, 26% matched")
+    expect report_of("long.txt short.txt --min-words 11").contains("Passages\nnone")
     write_file("twice", long + long)
-    expect run_command("long.txt twice").stdout.contains("twice repeats 38 words")
-    expect run_command("long.txt twice --stock 1").stdout.contains("Passages\nnone")
+    expect report_of("long.txt twice").contains("twice repeats 38 words")
+    expect report_of("long.txt twice --stock 1").contains("Passages\nnone")
   })
 }
 
 test "files with the same name are told apart" with scenarios {
   with_tool(() => {
     write_file("long.old", short)
-    expect run_command("long.txt long.old").stdout.contains("Pages of long.old")
+    expect report_of("long.txt long.old").contains("Pages of long.old")
   })
 }
 

@@ -21,7 +21,10 @@ expect_text() {
 seq 1 100 > long
 { seq 1 30; seq 71 100; } > short
 expect_exit 0 "$PROGRAM" long short -o saved
-expect_text saved 'short omits 40 words'
+expect_text saved 'M70 30l30 30'
+
+expect_exit 0 "$PROGRAM" long short --report
+expect_text out 'short omits 40 words'
 
 expect_exit 2 "$PROGRAM" long short -o short
 expect_text err 'would overwrite an input'

@@ -1,0 +1,46 @@
+import ./comparison { Manuscript, compare }
+import ./samples { words }
+import ./settings { Settings }
+import ./spellings { Spellings }
+import ./transcription
+
+// The words from `start` up to `end`, which are all different.
+fn text(start: Int, end: Int) -> Text { words(start, end).map(word => " w{word} ").join("") }
+
+fn manuscript(name: Str, source: Str) -> Manuscript {
+  Manuscript { name, text: transcription.parse(source) }
+}
+
+fn plotted(a: Manuscript, b: Manuscript) -> Text {
+  draw(compare(a, b, Spellings.new(), Settings {}))
+}
+
+fn plot_of(a: Str, b: Str) -> Text { plotted(manuscript("one", a), manuscript("two", b)) }
+
+test "a stroke is drawn from the positions of its runs" {
+  svg = plot_of(text(0, 76), text(20, 30) + text(33, 76))
+  expect svg.contains("transform='scale(10 10)'")
+  expect svg.contains(
+    "d='M20 0l10 10M33 10l43 43'><title>53 words matched\none: start, words 21–76"
+  )
+}
+
+test "a page's bar shows its matched and illegible shares" {
+  svg = plot_of("[page 1r]{text(0, 36)}[page 1v]{text(36, 66)}[illegible 10]", text(0, 56))
+  expect svg.contains("<title>1v: 20 of 40 words matched (50%)</title>")
+  expect svg.contains("class='matched' d='M0.75 -6H359.25V-46H0.75Z'")
+  expect svg.contains("class='matched' d='M360.75 -6H759.25V-26H360.75Z'")
+  expect svg.contains("class='illegible' d='M360.75 -26H759.25V-36H360.75Z'")
+  expect svg.contains("class='illegible band' d='M660 0H760V560H660Z'")
+}
+
+test "pages are named where there's room" {
+  expect plot_of("[page 1r] a [page 1v] b", "c").count("class='page'") == 3
+  crowded = words(100, 600).map(page => "[page {page}] word").join(" ")
+  expect 20 <= plot_of(crowded, "c").count("class='page'") <= 26
+}
+
+test "names can't add markup" {
+  svg = plotted(manuscript("<b>&", "[page <i>]{text(0, 40)}"), manuscript("two", text(0, 20)))
+  expect not svg.contains("<b>") and not svg.contains("<i>") and svg.contains("&lt;b&gt;&amp;")
+}
