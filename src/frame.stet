@@ -2,6 +2,7 @@
 // runs down. Shapes are given along one text and across it, so the same code draws for both.
 import markup
 import ./runs { Side }
+import ./span { Span }
 
 const longest_axis = 760
 
@@ -14,6 +15,8 @@ pub fn Axis.scale(self) -> F64 { F64(@pixels) / F64(@words) }
 
 // Where the word at this position begins.
 pub fn Axis.at(self, position: Int) -> F64 { F64(position) * @scale() }
+
+pub fn Axis.extent(self, span: Span) -> (F64, F64) { (@at(span.start), @at(span.end)) }
 
 pub data Frame { a: Axis, b: Axis }
 

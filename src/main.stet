@@ -22,6 +22,7 @@ data Options {
   spellings: cli.File?,     // equivalent spellings, with a line for each group, as in: king, kyng
   out: cli.File?,           // save to this file instead of printing
   report: Bool,             // write the exact positions as text, instead of the SVG
+  labels: Positive = 4,     // label the N largest omissions, N moves and N other findings
   gap: Gap = defaults.gap,  // a passage may skip N words, and anything longer is a finding
   // a passage needs N matched words outside stock phrases
   min_words: Positive = defaults.min_words,
@@ -91,7 +92,7 @@ fn run(options: Options) {
 
   limits = Settings { gap: options.gap, min_words: options.min_words, stock_limit: options.stock }
   compared = compare(first, second, equivalents, limits)
-  output = if options.report { report.write(compared) } else { plot.draw(compared) }
+  output = if options.report { report.write(compared) } else { plot.draw(compared, options.labels) }
   io.save_or_print(options.out?.path(), add => add(output)) catch e {
     fail Failure.write_failed("couldn't write the output: {e.unquoted()}")
   }

@@ -16,7 +16,7 @@ fn bar(frame: Frame, side: Side, tally: Tally) -> Html {
   share = percent(tally.matched, words) else return ""
 
   axis = frame.axis(side)
-  (start, end) = (axis.at(tally.page.span.start), axis.at(tally.page.span.end))
+  (start, end) = axis.extent(tally.page.span)
   inset = if end - start >= 5.0 { 0.75 } else { 0.0 }
   along = (start + inset, end - inset)
   matched = bar_base - bar_height * F64(tally.matched) / F64(words)
@@ -39,7 +39,7 @@ fn page_marks(frame: Frame, side: Side, tallies: [Tally]) -> List<Html> {
   var marks = List<Html>(), named_up_to = -F64.infinity(), ruled_up_to = 0.0
   for tally in tallies {
     if tally.page.span.length() == 0 { continue }
-    (start, end) = (axis.at(tally.page.span.start), axis.at(tally.page.span.end))
+    (start, end) = axis.extent(tally.page.span)
     if start - ruled_up_to >= 12.0 {
       marks.push(rectangle(side, (start, start), (0.0, depth), "rule"))
       ruled_up_to = start

@@ -1,8 +1,10 @@
 // Draws a comparison as SVG.
 import markup
+import ./callouts
 import ./collation { Role, Stroke }
 import ./comparison { Comparison }
 import ./frame { Frame, rectangle }
+import ./labels
 import ./margins
 
 const style: Html = embed "style.html"
@@ -62,14 +64,15 @@ fn legend() -> List<Html> {
   parts
 }
 
-pub fn draw(comparison: Comparison) -> Text {
+pub fn draw(comparison: Comparison, labels_per_group: Int) -> Text {
   frame = Frame(comparison.a.text.words.size, comparison.b.text.words.size)
   across = (0.0, F64(frame.a.pixels))
   down = (0.0, F64(frame.b.pixels))
+  placed = labels.place(comparison.collation, frame, labels_per_group)
   key_position = "translate({margin + frame.a.pixels + 30} 30)"
   plot_position = "translate({margin} {margin})"
   width = margin + frame.a.pixels + 30 + key_width
-  height = margin + frame.b.pixels + 30
+  height = max(margin + frame.b.pixels, 30 + callouts.key_bottom(placed)) + 30
   view = "0 0 {width} {height}"
 
   svg: Html = """
@@ -80,9 +83,9 @@ pub fn draw(comparison: Comparison) -> Text {
     {rectangle(:a, across, down, "field")}
     {margins.draw(comparison, frame, :a)}{margins.draw(comparison, frame, :b)}
     {rectangle(:a, across, down, "border")}
-    {draw_strokes(comparison, frame)}</g>
+    {callouts.marks(comparison, frame, placed)}{draw_strokes(comparison, frame)}{callouts.draw(placed)}</g>
     <g transform='{key_position}'>
-    {legend()}</g>
+    {legend()}{callouts.key(comparison, placed)}</g>
     </svg>
 
     """

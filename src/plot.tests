@@ -12,7 +12,7 @@ fn manuscript(name: Str, source: Str) -> Manuscript {
 }
 
 fn plotted(a: Manuscript, b: Manuscript) -> Text {
-  draw(compare(a, b, Spellings.new(), Settings {}))
+  draw(compare(a, b, Spellings.new(), Settings {}), 2)
 }
 
 fn plot_of(a: Str, b: Str) -> Text { plotted(manuscript("one", a), manuscript("two", b)) }
@@ -43,4 +43,20 @@ test "pages are named where there's room" {
 test "names can't add markup" {
   svg = plotted(manuscript("<b>&", "[page <i>]{text(0, 40)}"), manuscript("two", text(0, 20)))
   expect not svg.contains("<b>") and not svg.contains("<i>") and svg.contains("&lt;b&gt;&amp;")
+}
+
+test "omissions and moves are labeled, and the rest are counted" {
+  short = text(20, 100) + text(140, 200) + text(230, 300) + text(0, 20) + text(315, 380)
+  svg = plot_of(text(0, 380), short)
+  expect svg.count(">omitted</text>") == 2 and svg.count(">moved</text>") == 1
+  expect svg.contains(">two omits 40 words</text>") and svg.contains(">two omits 30 words</text>")
+  expect svg.contains(">one: start, words 101–140</text>")
+  expect svg.contains(">two: start, after word 80</text>")
+  expect svg.contains("<title>two omits 15 words</title><path class='mark' d='M600 ")
+  expect svg.contains("Marked but not labeled: 1 more.")
+}
+
+test "the key says when there's nothing to list" {
+  expect plot_of(text(0, 40), text(0, 40)).contains("No omissions, moves or repeats were found.")
+  expect plot_of(text(0, 40), text(50, 90)).contains("The texts share no passage.")
 }
