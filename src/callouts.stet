@@ -63,9 +63,9 @@ fn tag(label: Label) -> Html {
   (left, top) = (-label_width / 2, -label_height / 2)
   """
     <rect class='tag' x='{left}' y='{top}' width='{label_width}' height='{label_height}' rx='5'/>
-    {badge(label, left + 13, -5)}
-    <text class='kind' x='{left + 26}' y='-2'>{caption(label.finding.kind)}</text>
-    <text class='small' x='0' y='12' text-anchor='middle'>{words_text(label.finding.word_count())}</text>
+    {badge(label, left + 14, 0)}
+    <text class='kind' x='{left + 27}' y='-3'>{caption(label.finding.kind)}</text>
+    <text class='small' x='{left + 27}' y='11'>{words_text(label.finding.word_count())}</text>
     """
 }
 
@@ -109,13 +109,13 @@ fn entry(comparison: Comparison, label: Label) -> Html {
   finding = label.finding
   (ours, theirs) = (finding.side, finding.side.other())
   title = headline(finding, name_in_key(comparison, ours), name_in_key(comparison, theirs))
-  incipit = unicode.truncate(comparison.manuscript(ours).incipit(finding.span(ours)), 46)
+  incipit = unicode.truncate(comparison.manuscript(ours).incipit(finding.span(ours)), 48)
   """
     {badge(label, 9, -4)}
     <text class='kind' x='26'>{title}</text>
     <text x='26' y='15'>{place_in_key(comparison, finding, ours)}</text>
     <text x='26' y='30'>{place_in_key(comparison, finding, theirs)}</text>
-    <text class='incipit' x='26' y='45'>“{incipit} …”</text>
+    <text class='incipit' x='26' y='45'>“{incipit}”</text>
     """
 }
 

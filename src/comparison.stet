@@ -57,7 +57,7 @@ pub fn Manuscript.location(self, span: Span) -> Text {
 
 // The first few words, by which a scholar would know the stretch.
 pub fn Manuscript.incipit(self, span: Span) -> Text {
-  @text.words[span.start..span.end].first_items(6).map(word => word else "[…]").join(" ")
+  @text.words[span.start..span.end].first_items(6).map(word => word else "[…]").join(" ") + " …"
 }
 
 // Says what a finding is, given the names of its own text and of the other.

@@ -46,13 +46,17 @@ pub fn oriented<T: Copy>(side: Side, take along: T, take across: T) -> (T, T) {
   }
 }
 
-pub fn number(pixels: F64) -> Text { pixels.to_fixed(2).trim_suffix(".00") }
+fn number(pixels: F64) -> Text { pixels.to_fixed(2).trim_suffix(".00") }
+
+// The path around a rectangle.
+pub fn outline(side: Side, along: (F64, F64), across: (F64, F64)) -> Text {
+  (x, y) = oriented(side, along, across)
+  "M{number(x.0)} {number(y.0)}H{number(x.1)}V{number(y.1)}H{number(x.0)}Z"
+}
 
 // A line is a rectangle with no width.
 pub fn rectangle(side: Side, along: (F64, F64), across: (F64, F64), class: Str) -> Html {
-  (x, y) = oriented(side, along, across)
-  outline = "M{number(x.0)} {number(y.0)}H{number(x.1)}V{number(y.1)}H{number(x.0)}Z"
-  "<path class='{class}' d='{outline}'/>"
+  "<path class='{class}' d='{outline(side, along, across)}'/>"
 }
 
 // Text that's centered on a point, and reads along the axis.

@@ -7,7 +7,7 @@ import ./findings { Finding, Kind }
 import ./frame { Frame, oriented }
 import ./span { Span }
 
-pub const label_width = 92
+pub const label_width = 104
 pub const label_height = 34
 
 // In whole pixels, as x and y.
@@ -29,13 +29,17 @@ table group_of(kind: Kind) -> Group {
 const cell_size = 8
 const clearance = label_width / 2 + 4
 
+fn cell_of(point: Point) -> Point { (point.0 / cell_size, point.1 / cell_size) }
+
 // What's already on the plot.
 type Canvas { frame: Frame, inked_cells: Set<Point> = Set(), centers: List<Point> = [] }
 
 fn Canvas.ink_line(edit self, from: Point, to: Point) {
-  for point in points_along(from, to) {
-    @inked_cells.add((point.0 / cell_size, point.1 / cell_size))
-  }
+  for point in points_along(from, to) { @inked_cells.add(cell_of(point)) }
+}
+
+fn Canvas.ink_diagonal(edit self, in_a: Span, in_b: Span) {
+  @ink_line(point_at(@frame, in_a.start, in_b.start), point_at(@frame, in_a.end, in_b.end))
 }
 
 fn points_along(from: Point, to: Point) -> List<Point> {
@@ -59,7 +63,8 @@ fn Canvas.has_room(self, center: Point) -> Bool {
 // Roughly how much a label would hide, or its leader line cross.
 fn Canvas.clutter(self, anchor: Point, center: Point) -> Int {
   var count = points_along(anchor, center).count(point => {
-    @centers.any(other => is_within(point, other, label_width / 2, label_height / 2))
+    @inked_cells.has(cell_of(point))
+      or @centers.any(other => is_within(point, other, label_width / 2, label_height / 2))
   })
 
   for x in (center.0 - clearance) / cell_size..=(center.0 + clearance) / cell_size {
@@ -79,7 +84,7 @@ fn Canvas.best_center(self, finding: Finding, anchor: Point) -> Point? {
   for across in 0..@frame.axis(finding.side.other()).pixels by 10 {
     for along in 0..@frame.axis(finding.side).pixels by 10 {
       center = oriented(finding.side, along, across)
-      if not @has_room(center) or is_within(center, anchor, 70, 40) { continue }
+      if not @has_room(center) or is_within(center, anchor, 76, 40) { continue }
       distance = ((center.0 - anchor.0).pow(2) + (center.1 - anchor.1).pow(2)).isqrt()
       if best is some((least, _)) and distance >= least { continue }
       cost = distance + 25 * @clutter(anchor, center)
@@ -100,9 +105,10 @@ fn middle(span: Span) -> Int { (span.start + span.end) / 2 }
 pub fn place(collation: Collation, frame: Frame, allowance: Int) -> List<Label> {
   var canvas = Canvas { frame }
   for stroke in collation.strokes {
-    (in_a, in_b) = (stroke.passage.span(:a), stroke.passage.span(:b))
-    canvas.ink_line(point_at(frame, in_a.start, in_b.start), point_at(frame, in_a.end, in_b.end))
+    canvas.ink_diagonal(stroke.passage.span(:a), stroke.passage.span(:b))
   }
+
+  for finding in collation.findings { canvas.ink_diagonal(finding.span(:a), finding.span(:b)) }
 
   var labels = List<Label>(), counts = Map<Group, Int>()
   for index, finding in collation.findings {

@@ -43,8 +43,10 @@ fn read_text(file: cli.File) -> Text {
 
 fn short_name(path: Str) -> Text {
   name = path.cut_last('/').1 else path
-  (stem, _) = name.cut_last('.')
-  if stem.is_empty() { name } else { stem }
+  (stem, some(extension)) = name.cut_last('.') else return name
+
+  // A number after the dot is part of a shelfmark, as in Gg.4.27.
+  if stem.is_empty() or extension.to_int() is not none { name } else { stem }
 }
 
 // A manuscript is named after its file. If that doesn't tell the two apart, the whole path does.

@@ -71,10 +71,12 @@ test "the options change what's found" with scenarios {
   })
 }
 
-test "files with the same name are told apart" with scenarios {
+test "a name keeps as much of its file's as it needs" with scenarios {
   with_tool(() => {
     write_file("long.old", short)
     expect report_of("long.txt long.old").contains("Pages of long.old")
+    write_file("Gg.4.27", short)
+    expect report_of("long.txt Gg.4.27").contains("Pages of Gg.4.27")
   })
 }
 

@@ -2,7 +2,7 @@
 import markup
 import unicode
 import ./comparison { Comparison }
-import ./frame { Frame, axis_text, rectangle }
+import ./frame { Frame, axis_text, outline, rectangle }
 import ./runs { Side }
 import ./tallies { Tally, percent }
 
@@ -11,44 +11,45 @@ const bar_base = -6.0
 const bar_height = 40.0
 const bar_top = bar_base - bar_height
 
-fn bar(frame: Frame, side: Side, tally: Tally) -> Html {
-  words = tally.page.span.length()
-  share = percent(tally.matched, words) else return ""
+// Each color is one path for all pages, or bars that are thinner than a pixel would look pale.
+fn bars(frame: Frame, side: Side, tallies: [Tally]) -> Html {
+  var pages = List<Html>(), matched = "", illegible = ""
+  for tally in tallies {
+    words = tally.page.span.length()
+    share = percent(tally.matched, words) else continue
+    (start, end) = frame.axis(side).extent(tally.page.span)
+    inset = if end - start >= 5.0 { 0.75 } else { 0.0 }
+    along = (start + inset, end - inset)
 
-  axis = frame.axis(side)
-  (start, end) = axis.extent(tally.page.span)
-  inset = if end - start >= 5.0 { 0.75 } else { 0.0 }
-  along = (start + inset, end - inset)
-  matched = bar_base - bar_height * F64(tally.matched) / F64(words)
-  illegible = matched - bar_height * F64(tally.illegible) / F64(words)
+    title = "{tally.page.name}: {tally.matched} of {words} words matched ({share}%)"
+    pages.push(
+      "<g><title>{title}</title>{rectangle(side, along, (bar_base, bar_top), "unmatched")}</g>\n"
+    )
 
-  var parts: List<Html> = [rectangle(side, along, (bar_base, bar_top), "unmatched")]
-  parts.push(rectangle(side, along, (bar_base, matched), "matched"))
-  if tally.illegible > 0 {
-    parts.push(rectangle(side, along, (matched, illegible), "illegible"))
+    matched_top = bar_base - bar_height * F64(tally.matched) / F64(words)
+    illegible_top = matched_top - bar_height * F64(tally.illegible) / F64(words)
+    matched.add(outline(side, along, (bar_base, matched_top)))
+    if tally.illegible > 0 {
+      illegible.add(outline(side, along, (matched_top, illegible_top)))
+    }
   }
 
-  title = "{tally.page.name}: {tally.matched} of {words} words matched ({share}%)"
-  "<g><title>{title}</title>{parts}</g>\n"
+  "{pages}<path class='matched bar' d='{matched}'/><path class='illegible bar' d='{illegible}'/>\n"
 }
 
-// Names as many pages as there's room for, and rules off as many as can be told apart.
+// Names as many pages as there's room for, and rules a line where each of those begins.
 fn page_marks(frame: Frame, side: Side, tallies: [Tally]) -> List<Html> {
   axis = frame.axis(side)
   depth = F64(frame.axis(side.other()).pixels)
-  var marks = List<Html>(), named_up_to = -F64.infinity(), ruled_up_to = 0.0
+  var marks = List<Html>(), named_up_to = -F64.infinity()
   for tally in tallies {
     if tally.page.span.length() == 0 { continue }
     (start, end) = axis.extent(tally.page.span)
-    if start - ruled_up_to >= 12.0 {
-      marks.push(rectangle(side, (start, start), (0.0, depth), "rule"))
-      ruled_up_to = start
-    }
-
     name = unicode.truncate(tally.page.name, 14)
     middle = (start + end) / 2.0
-    half_width = 3.5 * F64(unicode.display_width(name)) + 5.0
+    half_width = 3.5 * F64(unicode.display_width(name)) + 7.0
     if middle - half_width >= named_up_to {
+      marks.push(rectangle(side, (start, start), (0.0, depth), "rule"))
       marks.push(rectangle(side, (middle, middle), (bar_top, bar_top - 4.0), "tick"))
       marks.push(axis_text(side, middle, bar_top - 13.0, "page", name))
       named_up_to = middle + half_width
@@ -79,7 +80,7 @@ pub fn draw(comparison: Comparison, frame: Frame, side: Side) -> Html {
   tallies = comparison.tallies(side)
   middle = F64(frame.axis(side).pixels) / 2.0
   var parts = illegible_bands(frame, side, manuscript.text.words)
-  parts += tallies.map(tally => bar(frame, side, tally))
+  parts.push(bars(frame, side, tallies))
   parts += page_marks(frame, side, tallies)
   parts.push(
     axis_text(side, middle, bar_top - 54.0, "name", unicode.truncate_start(manuscript.name, 32))

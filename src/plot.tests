@@ -21,16 +21,15 @@ test "a stroke is drawn from the positions of its runs" {
   svg = plot_of(text(0, 76), text(20, 30) + text(33, 76))
   expect svg.contains("transform='scale(10 10)'")
   expect svg.contains(
-    "d='M20 0l10 10M33 10l43 43'><title>53 words matched\none: start, words 21–76"
+    "d='M20 0l10 10M33 10l43 43'><title>53 words matched\none: unnumbered, words 21–76"
   )
 }
 
 test "a page's bar shows its matched and illegible shares" {
   svg = plot_of("[page 1r]{text(0, 36)}[page 1v]{text(36, 66)}[illegible 10]", text(0, 56))
   expect svg.contains("<title>1v: 20 of 40 words matched (50%)</title>")
-  expect svg.contains("class='matched' d='M0.75 -6H359.25V-46H0.75Z'")
-  expect svg.contains("class='matched' d='M360.75 -6H759.25V-26H360.75Z'")
-  expect svg.contains("class='illegible' d='M360.75 -26H759.25V-36H360.75Z'")
+  expect svg.contains("'matched bar' d='M0.75 -6H359.25V-46H0.75ZM360.75 -6H759.25V-26H360.75Z'")
+  expect svg.contains("'illegible bar' d='M360.75 -26H759.25V-36H360.75Z'")
   expect svg.contains("class='illegible band' d='M660 0H760V560H660Z'")
 }
 
@@ -50,8 +49,8 @@ test "omissions and moves are labeled, and the rest are counted" {
   svg = plot_of(text(0, 380), short)
   expect svg.count(">omitted</text>") == 2 and svg.count(">moved</text>") == 1
   expect svg.contains(">two omits 40 words</text>") and svg.contains(">two omits 30 words</text>")
-  expect svg.contains(">one: start, words 101–140</text>")
-  expect svg.contains(">two: start, after word 80</text>")
+  expect svg.contains(">one: unnumbered, words 101–140</text>")
+  expect svg.contains(">two: unnumbered, after word 80</text>")
   expect svg.contains("<title>two omits 15 words</title><path class='mark' d='M600 ")
   expect svg.contains("Marked but not labeled: 1 more.")
 }

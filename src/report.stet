@@ -13,7 +13,7 @@ fn list_findings(comparison: Comparison) -> Text {
     text.add("{index + 1}. {headline(finding, ours.name, theirs.name)}\n")
     text.add("   {ours.name}: {places}\n")
     text.add("   {theirs.name}: {theirs.location(finding.opposite)}\n")
-    text.add("   “{ours.incipit(finding.span(finding.side))} …”\n")
+    text.add("   “{ours.incipit(finding.span(finding.side))}”\n")
   }
 
   text

@@ -11,6 +11,7 @@ text { font: 12px "Liberation Sans", Helvetica, Arial, sans-serif; fill: #2b2926
 .unmatched { fill: #e8e1d2 }
 .matched { fill: #6485a6 }
 .illegible { fill: #4d4a45 }
+.bar { pointer-events: none }
 .band { opacity: .13 }
 .stroke { fill: none; stroke-width: 2.5; stroke-linecap: round; vector-effect: non-scaling-stroke }
 .stroke.in_order { stroke: #1c3a5e }

@@ -133,7 +133,7 @@ fn Reader.read_marker(edit self, marker: Marker) {
 fn Reader.finish(take self) -> Transcription {
   @end_word()
   first_marked = @page_starts.first()?.1 else @words.size
-  if first_marked > 0 { @page_starts.insert(0, ("start", 0)) }
+  if first_marked > 0 { @page_starts.insert(0, ("unnumbered", 0)) }
 
   var pages = List<Page>()
   for index, (name, start) in @page_starts {

@@ -18,8 +18,8 @@ test "a hyphen joins a word across a line or a page, but not across a space" {
 
 test "pages may be blank, and words before the first marker get a page" {
   expect pages_of("a b [page 1r] c [PAGE 1v][page flyleaf  ii] d")
-    == "start:2 1r:1 1v:0 flyleaf ii:1"
-  expect pages_of("a b") == "start:2"
+    == "unnumbered:2 1r:1 1v:0 flyleaf ii:1"
+  expect pages_of("a b") == "unnumbered:2"
   expect pages_of("") == ""
   expect parse("[page 1] a [page 2] [page 3] b").page_at(1).name == "3"
 }

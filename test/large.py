@@ -49,8 +49,7 @@ def shapes(svg, is_swapped):
     for element in svg.find(SVG + "g").iter():
         kind, path, transform = (element.get(name, "") for name in ("class", "d", "transform"))
         if "H" in path:
-            left, top, right, bottom, _ = numbers(path)
-            values = [left, top, right, bottom]
+            values = [value for box in path.split("Z") for value in numbers(box)[:4]]
         elif path or transform:
             values = numbers(path or transform)[: None if path else 2]
         else:
