@@ -62,6 +62,8 @@ fn collate_different(texts: Texts, settings: Settings) -> Collation {
 // A text doesn't differ from itself, and its plot has to be its own mirror image. So one half is
 // kept, and reflected.
 fn collate_same(words: [Int], settings: Settings) -> Collation {
+  claim every stroke in result.strokes { result.strokes.has(stroke.mirrored()) }
+
   var strokes = List<Stroke>()
   for passage in Evidence(Texts { a: words, b: words }, settings).passages {
     if passage.runs.all(run => run.a > run.b) { continue }
@@ -89,5 +91,14 @@ pub fn collate(a: [Int], b: [Int], settings: Settings) -> Collation {
     collate_different(Texts { a, b }, settings)
   } else {
     collate_different(Texts { a: b, b: a }, settings).mirrored()
+  }
+}
+
+// Texts with the same words are covered by the claim on `collate_same`.
+pub proof fn swapping_mirrors(a: [Int], b: [Int], settings: Settings) {
+  require a != b
+
+  claim if collate(a, b, settings) returns one and collate(b, a, settings) returns other {
+    other == one.mirrored()
   }
 }

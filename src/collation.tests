@@ -45,6 +45,15 @@ test "swapping two leaves of equal length is reported in the same way from eithe
   expect outline(collated(b, a).findings) == "move b 20..40 at 0..20"
 }
 
+test "formulas alone make no stroke, even when both texts have them in the same order" (seed: u32) {
+  var rng = random.new(seed)
+  var formulas = List.filled_by(20, at => words(at % 4 * 100, at % 4 * 100 + 3 + at % 4 * 9))
+  rng.shuffle(edit formulas)
+  a = joined(formulas)
+  formulas.swap(0, rng.below(20))
+  expect collated(a, joined(formulas)) == Collation { strokes: [], findings: [] }
+}
+
 // The tests below do one thing to a careless copy of some prose, and expect just that to be found.
 const size = 1500
 

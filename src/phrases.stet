@@ -33,6 +33,9 @@ pub fn Stock.is_distinctive(self, run: Run, offset: Size) -> Bool {
 }
 
 pub fn Stock.distinctive_words(self, run: Run) -> Size {
+  claim result
+    == range_list(0, run.length).count(at => not @in_a[run.a + at] and not @in_b[run.b + at])
+
   var count: Size = 0
   for offset in 0..run.length {
     if @is_distinctive(run, offset) { count += 1 }

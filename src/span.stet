@@ -5,6 +5,11 @@ pub fn Span.length(self) -> Size { @end - @start }
 
 // For each word of a text, whether it's in any of the spans.
 pub fn coverage(word_count: Size, spans: [Span]) -> List<Bool> {
+  claim result.size == word_count
+  claim every at in 0..word_count {
+    result[at] == any span in spans { span.start <= at < span.end }
+  }
+
   var marks = List.filled(word_count, false)
   for span in spans {
     for at in span.start..span.end { marks[at] = true }
