@@ -32,7 +32,12 @@ const clearance = label_width / 2 + 4
 fn cell_of(point: Point) -> Point { (point.0 / cell_size, point.1 / cell_size) }
 
 // What's already on the plot.
-type Canvas { frame: Frame, inked_cells: Set<Point> = Set(), centers: List<Point> = [] }
+type Canvas {
+  frame: Frame,
+  inked_cells: Set<Point> = Set(),
+  anchors: List<Point> = [],
+  centers: List<Point> = [],
+}
 
 fn Canvas.ink_line(edit self, from: Point, to: Point) {
   for point in points_along(from, to) { @inked_cells.add(cell_of(point)) }
@@ -57,6 +62,7 @@ fn is_within(one: Point, other: Point, width: Int, height: Int) -> Bool {
 fn Canvas.has_room(self, center: Point) -> Bool {
   clearance <= center.0 <= @frame.a.pixels - clearance
     and clearance <= center.1 <= @frame.b.pixels - clearance
+    and not @anchors.any(anchor => is_within(center, anchor, clearance + 16, label_height))
     and not @centers.any(other => is_within(center, other, label_width + 6, label_height + 6))
 }
 
@@ -84,7 +90,7 @@ fn Canvas.best_center(self, finding: Finding, anchor: Point) -> Point? {
   for across in 0..@frame.axis(finding.side.other()).pixels by 10 {
     for along in 0..@frame.axis(finding.side).pixels by 10 {
       center = oriented(finding.side, along, across)
-      if not @has_room(center) or is_within(center, anchor, 76, 40) { continue }
+      if not @has_room(center) { continue }
       distance = ((center.0 - anchor.0).pow(2) + (center.1 - anchor.1).pow(2)).isqrt()
       if best is some((least, _)) and distance >= least { continue }
       cost = distance + 25 * @clutter(anchor, center)
@@ -101,6 +107,19 @@ fn point_at(frame: Frame, a: Int, b: Int) -> Point {
 
 fn middle(span: Span) -> Int { (span.start + span.end) / 2 }
 
+fn choose(collation: Collation, frame: Frame, allowance: Int) -> List<Label> {
+  var labels = List<Label>(), counts = Map<Group, Int>()
+  for index, finding in collation.findings {
+    edit count = counts.get_or_insert(group_of(finding.kind), 0)
+    if count >= allowance { continue }
+    count += 1
+    anchor = point_at(frame, middle(finding.span(:a)), middle(finding.span(:b)))
+    labels.push(Label { number: index + 1, finding, anchor, center: none })
+  }
+
+  labels
+}
+
 // Labels the largest `allowance` findings of each group, largest first.
 pub fn place(collation: Collation, frame: Frame, allowance: Int) -> List<Label> {
   var canvas = Canvas { frame }
@@ -110,20 +129,14 @@ pub fn place(collation: Collation, frame: Frame, allowance: Int) -> List<Label> 
 
   for finding in collation.findings { canvas.ink_diagonal(finding.span(:a), finding.span(:b)) }
 
-  var labels = List<Label>(), counts = Map<Group, Int>()
-  for index, finding in collation.findings {
-    edit count = counts.get_or_insert(group_of(finding.kind), 0)
-    if count >= allowance { continue }
-    count += 1
-
-    anchor = point_at(frame, middle(finding.span(:a)), middle(finding.span(:b)))
-    center = canvas.best_center(finding, anchor)
-    if center is some(point) {
-      canvas.centers.push(point)
-      canvas.ink_line(anchor, point)
+  var labels = choose(collation, frame, allowance)
+  canvas.anchors = labels.map(label => label.anchor)
+  for edit label in labels {
+    label.center = canvas.best_center(label.finding, label.anchor)
+    if label.center is some(center) {
+      canvas.centers.push(center)
+      canvas.ink_line(label.anchor, center)
     }
-
-    labels.push(Label { number: index + 1, finding, anchor, center })
   }
 
   labels

@@ -30,12 +30,17 @@ test "the largest of each group are labeled" {
   expect labeled.map(label => label.finding.word_count()) == sizes.sorted().reversed()[..2]
 }
 
-test "labels don't overlap, and swapping the texts mirrors them" {
+test "labels hide no label or anchor, and swapping the texts mirrors them" {
   (a, b) = shuffled_pair(each(0..8))
   centers = labels_of(a, b, 4).map(label => label.center else panic("there's room"))
   expect labels_of(b, a, 4).map(label => label.center.map(((x, y)) => (y, x)) else (0, 0))
     == centers
+  anchors = labels_of(a, b, 4).map(label => label.anchor)
   for index, (x, y) in centers {
+    for (left, top) in anchors {
+      expect (x - left).abs() > label_width / 2 or (y - top).abs() > label_height / 2
+    }
+
     for other in centers[..index] {
       expect (x - other.0).abs() >= label_width or (y - other.1).abs() >= label_height
     }
