@@ -8,6 +8,7 @@ import ./spellings { illegible }
 data Hole {
   span: Span,
   unmatched: List<Span>,  // Its legible words, apart from repeats.
+  longest_stretch: Int,   // The most of those that have no repeat between them.
   is_damaged: Bool,       // Whether anything in or near it is illegible.
 }
 
@@ -44,6 +45,17 @@ fn unmatched_pieces(words: [Int], span: Span, is_repeated: [Bool]) -> List<Span>
   pieces
 }
 
+// A few slips on each side of a repeat mustn't add up to a finding.
+fn longest_stretch(words: [Int], span: Span, is_repeated: [Bool]) -> Int {
+  var longest = 0, current = 0
+  for at in span.start..span.end {
+    if is_repeated[at] { current = 0 } else if words[at] != illegible { current += 1 }
+    longest = max(longest, current)
+  }
+
+  longest
+}
+
 // `reach` is how far the place of an omission could really lie from the hole.
 fn Hole.new(words: [Int], span: Span, reach: Span, gap: Int, is_repeated: [Bool]) -> Hole {
   claim is_sound(result, words, gap)
@@ -53,6 +65,7 @@ fn Hole.new(words: [Int], span: Span, reach: Span, gap: Int, is_repeated: [Bool]
   Hole {
     span,
     unmatched: unmatched_pieces(words, span, is_repeated),
+    longest_stretch: longest_stretch(words, span, is_repeated),
     is_damaged: has_illegible(words, around.start - gap, around.end + gap),
   }
 }
@@ -133,7 +146,7 @@ pub fn find(
 
   var found = List<Finding>()
   for index, hole in ours {
-    if hole.word_count() <= evidence.settings.gap { continue }
+    if hole.longest_stretch <= evidence.settings.gap { continue }
 
     // The words belong after the block before them, or before the block after them. Those are the
     // same place unless something has moved.
