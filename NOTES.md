@@ -25,6 +25,8 @@
   page called "unnumbered".
 - A text with no words is refused, and so is one with over 1,000,000 marked illegible.
 - A run has at least two words, so a lone word between two variants isn't counted as matched.
+- Stock words at the end of a passage are left out of it if more than a few slips come before them.
+  Then they're unmatched, and can make a small finding.
 - A word is matched if any stroke has it, even a repeat or a parallel. Percentages round down.
 - Unmatched words are an omission if the other text has at most a tenth as many in their place, plus
   two. If it has more, they differ, and that's reported once, with the larger count.

@@ -98,7 +98,7 @@ fn check_move(seed: u32) {
 test "a repeat is found" (seed: u32, is_adjacent: Bool) { check_repeat(seed, is_adjacent) }
 
 test "a formula near the seam of a repeat makes no other finding" {
-  check_repeat(each(4294967295, 1641369082), false)
+  check_repeat(each(4294967295, 1641369082, 2738676907), false)
 }
 
 fn check_repeat(seed: u32, is_adjacent: Bool) {

@@ -28,14 +28,14 @@ table Direction | step: Int {
   backward      | -1
 }
 
-// A run that could continue a passage, and the most words that either text skips to reach it.
-data Link { run: Run, skipped: Int }
-
-const skip_cost = 3
+// A run that could continue a passage, and the words that each text skips to reach it.
+data Link { run: Run, skipped_a: Int, skipped_b: Int }
 
 // Stock words score little, since there's often a formula a few words past the end of a passage.
+// A changed word costs less than an added one, since a chance match is seldom on the same diagonal.
 fn Link.score(self, stock: Stock) -> Int {
-  @run.length + 5 * stock.distinctive_words(@run) - skip_cost * @skipped
+  cost = 2 * max(@skipped_a, @skipped_b) + (@skipped_a - @skipped_b).abs()
+  @run.length + 5 * stock.distinctive_words(@run) - cost
 }
 
 // Finds the nearest run of two or more words. If it overlaps `last`, only the rest of it is taken.
@@ -57,7 +57,7 @@ fn nearest_link(texts: Texts, last: Run, direction: Direction, gap: Gap) -> Link
         :backward => Run { ..whole, length: a + 1 - whole.a }
       }
 
-      return Link { run, skipped: max(skipped_a, skipped_b) }
+      return Link { run, skipped_a, skipped_b }
     }
   }
 
@@ -76,9 +76,9 @@ fn follow(
 ) -> List<Run> {
   claim every run in result { is_exact(run, texts.a, texts.b) }
 
+  max_shortfall = 6 * gap  // The cost of two of the longest skips.
   var chain = List<Run>(), last = seed, below_best = 0, best_size = 0
-  while below_best <= 2 * gap * skip_cost
-      and nearest_link(texts, last, direction, gap) is some(link) {
+  while below_best <= max_shortfall and nearest_link(texts, last, direction, gap) is some(link) {
     if used.has(texts.run_through(link.run.a, link.run.b)) { break }
     chain.push(link.run)
     last = link.run
