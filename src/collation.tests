@@ -62,9 +62,11 @@ fn stretch(edit rng: random.Rng) -> Span {
   Span { start, end: start + 100 + rng.below(200) }
 }
 
-// Slips and formulas at a seam blur it by a few words.
+// Slips and formulas at a seam blur it by a few words, which may rightly be said to differ.
 fn expect_only(collation: Collation, kind: Kind, in_a: Span) {
-  expect collation.findings.map(finding => finding.kind) == [kind]
+  beyond_blur =
+    collation.findings.filter(finding => finding.kind != :divergence or finding.word_count() > 20)
+  expect beyond_blur.map(finding => finding.kind) == [kind]
   found = collation.findings[0].span(:a)
   expect (found.start - in_a.start).abs() <= 20 and (found.end - in_a.end).abs() <= 20
 }
@@ -82,31 +84,39 @@ test "an omission is found" (seed: u32) {
   expect_only(collated(text, other), :omission, lost)
 }
 
-test "a move is found" (seed: u32) { check_move(seed) }
+test "a move is found" (seed: u32) { _ = check_move(seed) }
 
 test "a formula near the seam of a move makes no other finding" {
-  check_move(each(163146599, 52, 251, 346, 647, 843))
+  expect check_move(each(163146599, 52, 251, 346, 647, 843)).findings.size == 1
 }
 
-fn check_move(seed: u32) {
+test "a seam that cuts a formula and is thick with slips differs, and isn't an omission" {
+  expect check_move(3934184959).findings.map(finding => finding.kind) == [:move, :divergence]
+}
+
+fn check_move(seed: u32) -> Collation {
   var rng = random.new(seed)
   (text, leaf) = (prose(edit rng, size), stretch(edit rng))
   rebound = text[..leaf.start] + text[leaf.end..1400] + text[leaf.start..leaf.end] + text[1400..]
-  expect_only(collated(text, miscopied(edit rng, rebound)), :move, leaf)
+  collation = collated(text, miscopied(edit rng, rebound))
+  expect_only(collation, :move, leaf)
+  collation
 }
 
-test "a repeat is found" (seed: u32, is_adjacent: Bool) { check_repeat(seed, is_adjacent) }
+test "a repeat is found" (seed: u32, is_adjacent: Bool) { _ = check_repeat(seed, is_adjacent) }
 
 test "a formula near the seam of a repeat makes no other finding" {
-  check_repeat(each(4294967295, 1641369082, 2738676907), false)
+  expect check_repeat(each(4294967295, 1641369082, 2738676907), false).findings.size == 1
 }
 
-fn check_repeat(seed: u32, is_adjacent: Bool) {
+fn check_repeat(seed: u32, is_adjacent: Bool) -> Collation {
   var rng = random.new(seed)
   (text, again) = (prose(edit rng, size), stretch(edit rng))
   at = if is_adjacent { again.end } else { 1200 }
   other = miscopied(edit rng, text[..at] + text[again.start..again.end] + text[at..])
-  expect_only(collated(text, other), :repeat, again)
+  collation = collated(text, other)
+  expect_only(collation, :repeat, again)
+  collation
 }
 
 test "however a copy is damaged, it omits nothing" (seed: u32) {
