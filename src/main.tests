@@ -113,3 +113,166 @@ test "a reader that goes away ends the tool with 141" with scenarios {
     expect process.wait_for_exit(1m) == 141
   })
 }
+
+const curse = "Whoever takes this land from us let him answer for it before God on judgement day."
+const grant = """
+  Afterwards king Edgar gave them fisheries salt pans and as much shore as any man could wade.
+  """
+
+// A book whose first page ends with `ending`, and whose pages from the third on are `rest`.
+fn cartulary(ending: Str, rest: [Str]) -> Text {
+  var text = """
+    [page 1] Here begins the book of the house in the marsh which brother Aldous gathered from old
+    charters. {ending}
+    [page 2] Seven monks went down river with one bell two psalters and a sack of barley that winter.
+    """
+  for index, page in rest { text.add(" [page {index + 3}] {page}") }
+  text
+}
+
+// Returns the findings and the passages of a report, without its page counts.
+fn differences(arguments: Str) -> Text {
+  report = report_of(arguments)
+  (_, some(rest)) = report.cut_text("\nFindings\n") else panic("no findings")
+  rest.cut_text("\n\nPages of").0
+}
+
+test "words that face an illegible page are uncertain, and not a repeat" with scenarios {
+  with_tool(() => {
+    write_file("abbey", cartulary(curse, [curse, grant]))
+    write_file("harbour", cartulary(curse, ["[illegible 16]", grant]))
+    expect report_of("abbey harbour") == """
+      abbey: 83 words on 4 pages, 100% matched
+      harbour: 83 words on 4 pages, 80% matched
+
+      Findings
+      1. 16 words unmatched: harbour is illegible
+         abbey: 3, words 51–66
+         harbour: 3, words 51–66
+         “Whoever takes this land from us …”
+
+      Passages
+      abbey            harbour          matched  role
+      1–2, words 1–50  1–2, words 1–50       50  in order
+      3, words 51–66   1, words 18–33        16  parallel
+      4, words 67–83   4, words 67–83        17  in order
+
+      Pages of abbey
+      page  words  illegible  matched  share
+      1        33          0       33   100%
+      2        17          0       17   100%
+      3        16          0       16   100%
+      4        17          0       17   100%
+
+      Pages of harbour
+      page  words  illegible  matched  share
+      1        33          0       33   100%
+      2        17          0       17   100%
+      3        16         16        0     0%
+      4        17          0       17   100%
+
+      """
+
+    // The legend has one stroke of each role too, but with no title.
+    svg = run_command("abbey harbour").stdout
+    expect svg.count(">uncertain</text>") == 1 and not svg.contains(">repeated</text>")
+    expect svg.contains("class='stroke parallel' d='M50 17l16 16'><title>")
+    expect svg.count("class='stroke repeated'") == 1 and not svg.contains("class='repeat'")
+  })
+}
+
+test "uncertain words make one finding with the unmatched words around them" with scenarios {
+  with_tool(() => {
+    gift = """
+      Lady Godgifu left her mill at Stow to buy candles. {curse}
+      Three reeves witnessed her gift beside our north door.
+      """
+    write_file("abbey", cartulary(curse, [gift, grant]))
+    write_file("harbour", cartulary(curse, ["[illegible]", grant]))
+    expect differences("harbour abbey") == """
+      1. 35 words unmatched: harbour is illegible
+         abbey: 3, words 51–85
+         harbour: 3, word 51
+         “Lady Godgifu left her mill at …”
+
+      Passages
+      harbour          abbey            matched  role
+      1–2, words 1–50  1–2, words 1–50       50  in order
+      1, words 18–33   3, words 61–76        16  parallel
+      4, words 52–68   4, words 86–102       17  in order
+      """
+    expect report_of("harbour abbey").contains("3        35          0       16    45%")
+    expect run_command("harbour abbey").stdout.count("class='mark'") == 1
+  })
+}
+
+test "the first use of a wording may be the uncertain one" with scenarios {
+  with_tool(() => {
+    write_file("abbey", cartulary(curse, [curse, grant]))
+    write_file("harbour", cartulary("[illegible 16]", [curse, grant]))
+    expect differences("abbey harbour") == """
+      1. 16 words unmatched: harbour is illegible
+         abbey: 1, words 18–33
+         harbour: 1, words 18–33
+         “Whoever takes this land from us …”
+
+      Passages
+      abbey             harbour           matched  role
+      1, words 1–17     1, words 1–17          17  in order
+      2–4, words 34–83  2–4, words 34–83       50  in order
+      1, words 18–33    3, words 51–66         16  parallel
+      """
+  })
+}
+
+test "damage within a gap of their place makes words uncertain" with scenarios {
+  with_tool(() => {
+    write_file("abbey", cartulary(curse, [curse, grant]))
+    write_file("harbour", cartulary(curse, [grant.replace("shore", "[illegible]")]))
+    expect differences("abbey harbour") == """
+      1. 16 words unmatched: harbour is illegible
+         abbey: 3, words 51–66
+         harbour: 2, after word 50
+         “Whoever takes this land from us …”
+
+      Passages
+      abbey            harbour          matched  role
+      1–2, words 1–50  1–2, words 1–50       50  in order
+      3, words 51–66   1, words 18–33        16  parallel
+      4, words 67–83   3, words 51–67        16  in order
+      """
+  })
+}
+
+test "damage further off, or in the wording that's repeated, leaves a repeat" with scenarios {
+  with_tool(() => {
+    finding = """
+      1. abbey repeats 16 words
+         abbey: 3, words 51–66
+         harbour: 1, words 18–33
+         “Whoever takes this land from us …”
+      """
+    write_file("abbey", cartulary(curse, [curse, grant]))
+    write_file("harbour", cartulary(curse, [grant.replace("shore as", "shore [illegible]")]))
+    expect differences("abbey harbour") == """
+      {finding}
+
+      Passages
+      abbey            harbour          matched  role
+      1–2, words 1–50  1–2, words 1–50       50  in order
+      3, words 51–66   1, words 18–33        16  repeated
+      4, words 67–83   3, words 51–67        16  in order
+      """
+
+    write_file("harbour", cartulary(curse.replace("him", "[illegible]"), [grant]))
+    expect differences("abbey harbour") == """
+      {finding}
+
+      Passages
+      abbey            harbour          matched  role
+      1–2, words 1–50  1–2, words 1–50       49  in order
+      3, words 51–66   1, words 18–33        15  repeated
+      4, words 67–83   3, words 51–67        17  in order
+      """
+  })
+}
