@@ -2,6 +2,7 @@ import random
 import ./findings { Kind }
 import ./samples { blot, joined, miscopied, outline, prose, words }
 import ./span { Span }
+import ./spellings { illegible }
 
 fn collated(a: [Int], b: [Int]) -> Collation { collate(a, b, Settings {}) }
 
@@ -119,16 +120,69 @@ fn check_repeat(seed: u32, is_adjacent: Bool) -> Collation {
   collation
 }
 
+// Makes some stretches illegible. A mark may or may not give the true length.
+fn damaged(edit rng: random.Rng, text: [Int]) -> List<Int> {
+  var remains = copy text
+  for _ in 0..=rng.below(12) {
+    start = rng.below(remains.size)
+    end = min(start + 1 + rng.below(80), remains.size)
+    marked = if rng.chance(0.5) { end - start } else { 1 }
+    remains = remains[..start] + blot(marked) + remains[end..]
+  }
+
+  remains
+}
+
 test "however a copy is damaged, it omits nothing" (seed: u32) {
   var rng = random.new(seed)
   text = prose(edit rng, size)
-  var damaged = miscopied(edit rng, text)
-  for _ in 0..=rng.below(12) {
-    start = rng.below(damaged.size)
-    end = min(start + 1 + rng.below(80), damaged.size)
-    marked = if rng.chance(0.5) { end - start } else { 1 }
-    damaged = damaged[..start] + blot(marked) + damaged[end..]
+  other = miscopied(edit rng, text)
+  expect not outline(collated(text, damaged(edit rng, other)).findings).contains("omission")
+}
+
+// Prose with a few refrains, each of which comes two to four times, and maybe twice in a row.
+fn with_refrains(edit rng: random.Rng) -> List<Int> {
+  var parts = List.filled_by(15, _ => prose(edit rng, 5 + rng.below(120)))
+  for _ in 0..4 {
+    refrain = prose(edit rng, 13 + rng.below(60))
+    for _ in 0..2 + rng.below(3) { parts.push(refrain) }
   }
 
-  expect not outline(collated(text, damaged).findings).contains("omission")
+  rng.shuffle(edit parts)
+  joined(parts)
+}
+
+test "however a copy is damaged, the other repeats nothing" (seed: u32) {
+  var rng = random.new(seed)
+  text = with_refrains(edit rng)
+  collation = collated(text, damaged(edit rng, text))
+  expect outline(collation.findings.filter(finding => finding.kind is :repeat)) == ""
+  expect collation.strokes.all(stroke => stroke.role != :repeated)
+}
+
+test "an illegible page is one uncertain finding, whatever it said" (seed: u32) {
+  var rng = random.new(seed)
+  (before, after) = (words(30_000, 30_300), words(40_000, 40_300))
+  var page = List<Int>()
+  for _ in 0..=rng.below(5) {
+    source = [before, after, words(50_000, 50_300)][rng.below(3)]
+    page.extend(source[20 + rng.below(200)..].first_items(13 + rng.below(50)))
+  }
+
+  marked = if rng.chance(0.5) { page.size } else { 1 }
+  collation = collated(before + page + after, before + blot(marked) + after)
+  expect outline(collation.findings) == "unreadable a 300..{300 + page.size} at 300..{300 + marked}"
+  expect collation.strokes.all(stroke => stroke.role is :in_order | :parallel)
+}
+
+test "words are a repeat unless there's damage within a gap of their place" {
+  (gap, flaw) = (each(3, 12, 25), each(0..160))
+  var other = words(0, 160)
+  other[flaw] = illegible
+  text = joined([words(0, 100), words(20, 50), words(100, 160)])
+  collation = collate(text, other, Settings { gap })
+  is_near = 100 - gap <= flaw < 100 + gap
+  expect collation.findings.map(finding => finding.kind)
+    == [if is_near { Kind.unreadable } else { Kind.repeat }]
+  expect collation.strokes.count(stroke => stroke.role == :repeated) == if is_near { 0 } else { 1 }
 }
