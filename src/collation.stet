@@ -1,5 +1,5 @@
 // Compares two texts, in a way that doesn't depend on which of them is named first.
-import ./findings { Evidence, Finding }
+import ./findings { Evidence, Finding, certain }
 import ./moves
 import ./omissions { is_safe }
 import ./passages { Passage }
@@ -30,19 +30,17 @@ fn collate_different(texts: Texts, settings: Settings) -> Collation {
   evidence = Evidence(texts, settings)
   repeats_in_a = moves.find_repeats(texts, evidence, :a)
   repeats_in_b = moves.find_repeats(texts, evidence, :b)
-  spans_in_a = repeats_in_a.map(repeat => repeat.span)
-  spans_in_b = repeats_in_b.map(repeat => repeat.span)
 
   var found = moves.find_moves(evidence)
-  found += repeats_in_a.map(repeat => repeat.finding(:a))
-  found += repeats_in_b.map(repeat => repeat.finding(:b))
-  found += omissions.find(texts, evidence, :a, spans_in_a, spans_in_b)
-  found += omissions.find(texts, evidence, :b, spans_in_b, spans_in_a)
+  found += certain(repeats_in_a).map(repeat => repeat.finding(:a))
+  found += certain(repeats_in_b).map(repeat => repeat.finding(:b))
+  found += omissions.find(texts, evidence, :a, repeats_in_a, repeats_in_b)
+  found += omissions.find(texts, evidence, :b, repeats_in_b, repeats_in_a)
   found.sort_by(finding => -finding.word_count())
 
   // If a passage has several roles, the later ones here win.
   var roles = List.filled(evidence.passages.size, Role.parallel)
-  for repeat in repeats_in_a + repeats_in_b {
+  for repeat in certain(repeats_in_a + repeats_in_b) {
     for source in repeat.sources { roles[source] = :repeated }
   }
 

@@ -175,6 +175,44 @@ test "an illegible page is one uncertain finding, whatever it said" (seed: u32) 
   expect collation.strokes.all(stroke => stroke.role is :in_order | :parallel)
 }
 
+test "words that face damage are uncertain beside a move too, at either place" {
+  text = joined([words(0, 60), words(120, 140), words(60, 200)])
+  (opening, rest, leaf) = (words(0, 30), words(60, 200), words(30, 60))
+  expect outline(collated(text, joined([opening, blot(1), rest, leaf])).findings)
+    == "move b 171..201 at 30..60 | unreadable a 60..80 at 30..31"
+  expect outline(collated(text, joined([opening, rest, leaf, blot(1)])).findings)
+    == "move a 30..60 at 170..200 | unreadable a 60..80 at 200..201"
+}
+
+test "a copy's own damage doesn't excuse its repeat, and isn't counted as uncertain" {
+  text = joined([words(0, 100), words(20, 26), blot(2), words(28, 34), words(100, 160)])
+  expect outline(collated(text, words(0, 160)).findings) == "repeat a 100..114 at 20..34"
+  expect outline(collated(text, joined([words(0, 100), blot(14), words(100, 160)])).findings)
+    == "unreadable a 100..106,108..114 at 100..114"
+}
+
+test "a stroke is still a repeat's if only a part of it faces damage" {
+  text = joined([words(0, 100), words(20, 70), words(100, 160)])
+  other = joined([words(0, 100), words(40, 50), words(100, 105), blot(1), words(106, 160)])
+  collation = collated(text, other)
+  expect outline(collation.findings)
+    == "repeat a 100..120 at 20..40 | unreadable a 130..150 at 110..110"
+  expect collation.strokes.count(stroke => stroke.role == :repeated) == 1
+}
+
+test "a passage that runs past an illegible mark doesn't make a repeat of what it hides" {
+  text = words(0, 100) + words(60, 160)
+  other = joined([words(0, 60), words(60, 100)[..each(0, 20, 40)], blot(1), words(60, 160)])
+  expect collated(text, other).findings.all(finding => finding.kind is :unreadable)
+}
+
+test "what faces uncertain words is judged as if their wording were nowhere else" {
+  other = joined([words(0, 100), blot(5), words(500, 530), words(100, 160)])
+  text = joined([words(0, 100), each(words(20, 40), words(600, 620)), words(100, 160)])
+  expect outline(collated(text, other).findings)
+    == "divergence b 105..135 at 100..120 | unreadable a 100..120 at 100..135"
+}
+
 test "words are a repeat unless there's damage within a gap of their place" {
   (gap, flaw) = (each(3, 12, 25), each(0..160))
   var other = words(0, 160)

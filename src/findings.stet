@@ -24,6 +24,24 @@ pub fn Finding.span(self, side: Side) -> Span {
   if side == @side { @pieces[0].joined(@pieces[@pieces.size - 1]) } else { @opposite }
 }
 
+// Words that are in no block, but that the passages `sources` match with the other text's. If they
+// face damage, the other text may have had them here too, so they're uncertain and not a repeat.
+pub data Repeat {
+  span: Span,
+  opposite: Span,
+  distinctive_words: Int,
+  sources: List<Size>,
+  faces_damage: Bool,
+}
+
+pub fn Repeat.finding(self, side: Side) -> Finding {
+  Finding { kind: :repeat, side, pieces: [@span], opposite: @opposite }
+}
+
+pub fn certain(repeats: [Repeat]) -> List<Repeat> {
+  repeats.filter(repeat => not repeat.faces_damage)
+}
+
 pub data Evidence { settings: Settings, stock: Stock, passages: List<Passage>, blocks: List<Block> }
 
 pub fn Evidence.new(texts: Texts, settings: Settings) -> Evidence {

@@ -1,6 +1,7 @@
 // Finds text that both copies have, but in different places or a different number of times.
 import ./alignment { Taken, free_parts, indexes_from_largest }
-import ./findings { Evidence, Finding }
+import ./findings { Evidence, Finding, Repeat }
+import ./omissions
 import ./phrases { Stock }
 import ./runs { Run, Side, Texts }
 import ./span { Span, coverage }
@@ -25,13 +26,6 @@ pub fn find_moves(evidence: Evidence) -> List<Finding> {
     .map(((in_a, in_b)) => Finding { kind: :move, side: :a, pieces: [in_a], opposite: in_b })
 }
 
-// Words that are in no block, but that the passages `sources` match with the other text's.
-pub data Repeat { span: Span, opposite: Span, distinctive_words: Int, sources: List<Size> }
-
-pub fn Repeat.finding(self, side: Side) -> Finding {
-  Finding { kind: :repeat, side, pieces: [@span], opposite: @opposite }
-}
-
 // Counts the distinctive words of a run that the text `side` has already paired with others. It
 // isn't enough that a block skips them, as one does if it runs past its seam to a formula.
 fn words_met_twice(run: Run, side: Side, is_paired: [Bool], stock: Stock) -> Int {
@@ -43,11 +37,12 @@ fn words_met_twice(run: Run, side: Side, is_paired: [Bool], stock: Stock) -> Int
   count
 }
 
-// Returns what one text repeats, in order.
+// Returns what one text seems to repeat, in order.
 pub fn find_repeats(texts: Texts, evidence: Evidence, side: Side) -> List<Repeat> {
   other = side.other()
   block_runs = evidence.blocks.flat_map(block => block.part.runs.map(run => run.span(other)))
   is_paired = coverage(texts.words(other).size, block_runs)
+  faces_damage = omissions.facing_damage(texts, evidence, side)
 
   var taken = [Taken(side, texts.words(side).size, evidence.blocks)], parts = List<Repeat>()
   for source in indexes_from_largest(evidence.passages) {
@@ -60,6 +55,7 @@ pub fn find_repeats(texts: Texts, evidence: Evidence, side: Side) -> List<Repeat
           run => words_met_twice(run, other, is_paired, evidence.stock)
         ),
         sources: [source],
+        faces_damage: faces_damage[part.span(side).start],
       })
     }
   }
@@ -70,6 +66,7 @@ pub fn find_repeats(texts: Texts, evidence: Evidence, side: Side) -> List<Repeat
   var repeats = List<Repeat>()
   for part in parts.sorted_by(part => part.span.start) {
     if edit repeats.last() is some(last)
+        and last.faces_damage == part.faces_damage
         and last.span.distance(part.span) <= gap
         and last.opposite.distance(part.opposite) <= gap {
       last.span = last.span.joined(part.span)

@@ -1,5 +1,5 @@
 // Explains the words that have no counterpart in the other text.
-import ./findings { Evidence, Finding, Kind }
+import ./findings { Evidence, Finding, Kind, Repeat, certain }
 import ./runs { Side, Texts }
 import ./span { Span, coverage }
 import ./spellings { illegible }
@@ -76,10 +76,10 @@ spec fn is_sound(hole: Hole, words: [Int], gap: Int) -> Bool {
 }
 
 // Returns the hole before each block of a text, and then the one after the last.
-fn holes(words: [Int], evidence: Evidence, side: Side, repeats: [Span]) -> List<Hole> {
+fn holes(words: [Int], evidence: Evidence, side: Side, repeats: [Repeat]) -> List<Hole> {
   claim every hole in result { is_sound(hole, words, evidence.settings.gap) }
 
-  is_repeated = coverage(words.size, repeats)
+  is_repeated = coverage(words.size, certain(repeats).map(repeat => repeat.span))
 
   // Each block, with the whole passage that it was cut from. Where the passages on either side of a
   // hole overlap, the cut could have been made anywhere in the overlap.
@@ -101,6 +101,31 @@ fn holes(words: [Int], evidence: Evidence, side: Side, repeats: [Span]) -> List<
   }
 
   found
+}
+
+// A hole's words belong after the block before them, or before the block after them. Those are the
+// same place unless something has moved. For each hole of the text `side`, this returns the indexes
+// of those two holes of the other text.
+fn places(evidence: Evidence, side: Side) -> List<(Int, Int)> {
+  order = evidence.order(side)
+  their_ranks = evidence.ranks(side.other())
+  List.filled_by(order.size + 1, index => {
+    after = if index == 0 { 0 } else { their_ranks[order[index - 1]] + 1 }
+    before = if index == order.size { index } else { their_ranks[order[index]] }
+    (after, before)
+  })
+}
+
+// For each word of the text `side`, whether it's in a hole at whose place the other is damaged.
+pub fn facing_damage(texts: Texts, evidence: Evidence, side: Side) -> List<Bool> {
+  ours = holes(texts.words(side), evidence, side, [])
+  theirs = holes(texts.words(side.other()), evidence, side.other(), [])
+  var spans = List<Span>()
+  for index, (after, before) in places(evidence, side) {
+    if theirs[after].is_damaged or theirs[before].is_damaged { spans.push(ours[index].span) }
+  }
+
+  coverage(texts.words(side).size, spans)
 }
 
 // Says why a hole's words are unmatched. A divergence has a hole in each text, so only the larger
@@ -130,8 +155,8 @@ pub fn find(
   texts: Texts,
   evidence: Evidence,
   side: Side,
-  our_repeats: [Span],
-  their_repeats: [Span],
+  our_repeats: [Repeat],
+  their_repeats: [Repeat],
 ) -> List<Finding> {
   claim every finding in result { is_safe(finding, texts, evidence.settings.gap) }
 
@@ -141,24 +166,27 @@ pub fn find(
   ours = holes(texts.words(side), evidence, side, our_repeats)
   theirs = holes(texts.words(side.other()), evidence, side.other(), their_repeats)
   order = evidence.order(side)
-  their_ranks = evidence.ranks(side.other())
+  their_places = places(evidence, side)
   is_shared = coverage(texts.words(side).size, evidence.passages.map(passage => passage.span(side)))
+  uncertain = our_repeats.filter(repeat => repeat.faces_damage).map(repeat => repeat.span)
+  is_uncertain = coverage(texts.words(side).size, uncertain)
 
   var found = List<Finding>()
   for index, hole in ours {
-    if hole.longest_stretch <= evidence.settings.gap { continue }
+    if hole.span.length() <= evidence.settings.gap { continue }
 
-    // The words belong after the block before them, or before the block after them. Those are the
-    // same place unless something has moved.
-    after = theirs[if index == 0 { 0 } else { their_ranks[order[index - 1]] + 1 }]
-    before = theirs[if index == order.size { index } else { their_ranks[order[index]] }]
+    // Words that would be a repeat but for damage are a finding, and never just slips or a formula.
+    has_uncertain = is_uncertain[hole.span.start..hole.span.end].has(true)
+    if not has_uncertain and hole.longest_stretch <= evidence.settings.gap { continue }
+
+    (after, before) = (theirs[their_places[index].0], theirs[their_places[index].1])
 
     // Three passages can claim a formula at the seam of a move or a repeat, and the blocks may
     // leave one use of it over. That isn't missing from the other text.
     is_simple = after.span == before.span and hole.unmatched == [hole.span]
     unshared =
       hole.unmatched.sum(piece => is_shared[piece.start..piece.end].count(mark => not mark))
-    if not is_simple and unshared <= evidence.settings.gap { continue }
+    if not has_uncertain and not is_simple and unshared <= evidence.settings.gap { continue }
 
     // Prefer the place that's damaged, then the fuller one, and then the one that hasn't moved.
     follows_move = index > 0 and evidence.blocks[order[index - 1]].is_moved
