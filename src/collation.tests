@@ -152,12 +152,20 @@ fn with_refrains(edit rng: random.Rng) -> List<Int> {
   joined(parts)
 }
 
-test "however a copy is damaged, the other repeats nothing" (seed: u32) {
+test "however a copy is damaged, the other repeats nothing" (seed: u32) { _ = check_damage(seed) }
+
+test "a refrain at the start or the end, beside damage, is neither repeated nor omitted" {
+  collation = check_damage(each(3398545121, 1465, 2175, 2558, 5303))
+  expect collation.findings.all(finding => finding.kind is :unreadable)
+}
+
+fn check_damage(seed: u32) -> Collation {
   var rng = random.new(seed)
   text = with_refrains(edit rng)
   collation = collated(text, damaged(edit rng, text))
   expect outline(collation.findings.filter(finding => finding.kind is :repeat)) == ""
   expect collation.strokes.all(stroke => stroke.role != :repeated)
+  collation
 }
 
 test "an illegible page is one uncertain finding, whatever it said" (seed: u32) {
