@@ -232,3 +232,18 @@ test "words are a repeat unless there's damage within a gap of their place" {
     == [if is_near { Kind.unreadable } else { Kind.repeat }]
   expect collation.strokes.count(stroke => stroke.role == :repeated) == if is_near { 0 } else { 1 }
 }
+
+test "wherever damage falls among the refrains that open or close a text, it's only uncertain" {
+  refrain = words(500, 530)
+  text = joined([refrain, words(600, each(600, 605, 620)), refrain, words(0, 100)])
+  start = each(0..8) * 10
+  end = start + each(1..9) * 10
+  other = text[..start] + blot(each(1, end - start)) + text[end..]
+  collation = if each(false, true) {
+    collated(text.reversed(), other.reversed())
+  } else {
+    collated(text, other)
+  }
+
+  expect outline(collation.findings.filter(finding => finding.kind is :omission | :repeat)) == ""
+}
