@@ -75,10 +75,32 @@ spec fn is_sound(hole: Hole, words: [Int], gap: Int) -> Bool {
     and (hole.is_damaged or is_legible(words, hole.span.start - gap, hole.span.end + gap))
 }
 
-// Returns the hole before each block of a text, and then the one after the last.
-fn holes(words: [Int], evidence: Evidence, side: Side, repeats: [Repeat]) -> List<Hole> {
-  claim every hole in result { is_sound(hole, words, evidence.settings.gap) }
+// A passage that opens both texts may have made no block, because the same wording comes again and
+// the blocks took that. Returns where such passages end, and where those that close both begin.
+fn rivals_at_ends(texts: Texts, evidence: Evidence, side: Side) -> (Size, Size) {
+  gap = evidence.settings.gap
+  sources = Set.of(evidence.blocks.map(block => block.source))
+  var opening_end: Size = 0, closing_start: Size = texts.words(side).size
+  for index, passage in evidence.passages {
+    if sources.has(index) { continue }
+    (in_a, in_b) = (passage.span(:a), passage.span(:b))
+    if in_a.start <= gap and in_b.start <= gap {
+      opening_end = max(opening_end, passage.span(side).end)
+    }
 
+    if texts.a.size - in_a.end <= gap and texts.b.size - in_b.end <= gap {
+      closing_start = min(closing_start, passage.span(side).start)
+    }
+  }
+
+  (opening_end, closing_start)
+}
+
+// Returns the hole before each block of a text, and then the one after the last.
+fn holes(texts: Texts, evidence: Evidence, side: Side, repeats: [Repeat]) -> List<Hole> {
+  claim every hole in result { is_sound(hole, texts.words(side), evidence.settings.gap) }
+
+  words = texts.words(side)
   is_repeated = coverage(words.size, certain(repeats).map(repeat => repeat.span))
 
   // Each block, with the whole passage that it was cut from. Where the passages on either side of a
@@ -88,10 +110,13 @@ fn holes(words: [Int], evidence: Evidence, side: Side, repeats: [Repeat]) -> Lis
     (block.part.span(side), evidence.passages[block.source].span(side))
   })
 
+  // The first and last holes have a block on one side only. A rival stands in for the other
+  // passage.
+  (opening_end, closing_start) = rivals_at_ends(texts, evidence, side)
   end_of_text = Span { start: words.size, end: words.size }
-  edges.push((end_of_text, end_of_text))
+  edges.push((end_of_text, Span { ..end_of_text, start: closing_start }))
 
-  var found = List<Hole>(), block_end: Size = 0, passage_end: Size = 0
+  var found = List<Hole>(), block_end: Size = 0, passage_end = opening_end
   for (block, passage) in edges {
     span = Span { start: block_end, end: block.start }
     reach = Span { start: min(span.start, passage.start), end: max(span.end, passage_end) }
@@ -118,8 +143,8 @@ fn places(evidence: Evidence, side: Side) -> List<(Int, Int)> {
 
 // For each word of the text `side`, whether it's in a hole at whose place the other is damaged.
 pub fn facing_damage(texts: Texts, evidence: Evidence, side: Side) -> List<Bool> {
-  ours = holes(texts.words(side), evidence, side, [])
-  theirs = holes(texts.words(side.other()), evidence, side.other(), [])
+  ours = holes(texts, evidence, side, [])
+  theirs = holes(texts, evidence, side.other(), [])
   var spans = List<Span>()
   for index, (after, before) in places(evidence, side) {
     if theirs[after].is_damaged or theirs[before].is_damaged { spans.push(ours[index].span) }
@@ -163,8 +188,8 @@ pub fn find(
   // Texts that share nothing can't be said to omit anything.
   if evidence.blocks.is_empty() { return [] }
 
-  ours = holes(texts.words(side), evidence, side, our_repeats)
-  theirs = holes(texts.words(side.other()), evidence, side.other(), their_repeats)
+  ours = holes(texts, evidence, side, our_repeats)
+  theirs = holes(texts, evidence, side.other(), their_repeats)
   order = evidence.order(side)
   their_places = places(evidence, side)
   is_shared = coverage(texts.words(side).size, evidence.passages.map(passage => passage.span(side)))
