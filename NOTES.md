@@ -1,21 +1,25 @@
 # Notes
 
 ## Open questions about the spec
-- The spec gives no file formats. Markers are in square brackets, and a bracket that isn't a known
-  marker is refused, since a misspelled `[illegible]` would otherwise turn into a false omission.
-- It doesn't say how often a phrase has to occur to be "everywhere", or how near "nearby" is. Both
-  are options.
-- Two copies can't show whether one omits a stretch or the other adds it. It's called an omission.
+- Where one text has a stretch twice in a row, the other's missing use could belong anywhere in the
+  one that it has, and a mark there could hide it. So damage anywhere in that wording makes it
+  uncertain, as for an omission, even if the reported place is more than `--gap` words off. Should a
+  long doubled stretch with one small flaw be a repeat instead? That would risk breaking rule 3.
 
 ## Rules that must always hold
 1. Every stroke joins words that really are the same in both texts, at exactly those positions.
 2. Stock phrases never make a passage by themselves.
-3. An illegible stretch is never reported as an omission, and nor is the text that faces it.
+3. An illegible stretch is never reported as an omission. Where a copy is illegible, it's never said
+   to lack words there, whether as its omission or as the other copy's repeat.
 4. Swapping the texts only mirrors the plot.
 5. Shared text is found, and an omission, a move or a repeat is reported where it is, as what it is.
+   A repeat with no damage near its place is reported.
 6. A page's bar in the margin shows the true share of its words that are matched.
 
 ## Other rules
+- A bracket that isn't a known marker is refused, since a misspelled `[illegible]` would otherwise
+  turn into a false omission.
+- Text that only one copy has is called omitted by the other, though it may have been added.
 - Words are numbered from 1 through the whole text, and illegible words count. In the SVG, a
   stroke's path is in words, from 0.
 - Accents matter unless the list of spellings says otherwise. Lines of the list that share a spelling
@@ -32,8 +36,9 @@
   two. If it has more, they differ, and that's reported once, with the larger count.
 - An omission that's interrupted by illegible words or a repeat is one finding, and those words
   aren't in its count or its mark.
-- Damage counts only at a stretch's place. A leaf that's both misbound and wholly illegible can't be
-  tied to its text, which is then reported as omitted from where it belongs.
+- Words that would be a repeat but for damage are always a finding, even if their own illegible words
+  bring the count down to `--gap`. They count as unmatched when the words that face them are judged.
+- Beside a moved block, a stretch has two possible places, and damage at either makes it uncertain.
 - As much as possible is taken to be in order, so of two swapped stretches the shorter has moved.
 - Texts that share no passage have no findings, and nor do texts with the same words.
 - Both axes have one scale, but a very short text is stretched to 300 pixels.

@@ -35,7 +35,16 @@ In the list of spellings, each line is a group, as in `king, kyng, cyning`, and 
 | moved | has them somewhere else |
 | repeated | has them, but one time fewer |
 | differing | has other words in their place |
-| uncertain | is illegible at or near their place |
+| uncertain | is illegible at their place, or within `--gap` words of it |
+
+Words that face damage are uncertain, and never omitted or repeated. If the other text has their
+wording somewhere else, they still make one finding with the unmatched words around them, and their
+stroke is a parallel unless it has another role.
+
+Damage counts only at a stretch's own place. So a leaf that's both misbound and wholly illegible
+can't be tied to its text, which is reported as omitted from where it belongs. And rarely, when the
+words beside a mark are a formula that fits on either side of the loss, the place comes out more
+than `--gap` words from the mark, and the damage is missed.
 
 | Option | Default | |
 |-|-|-|
@@ -57,6 +66,8 @@ The proofs are about the comparison of two lists of numbered words, whenever it 
 Everything else is only tested:
 - Reading the files, and numbering the words by their spellings.
 - That passages, omissions, moves and repeats are found, by planting them in miscopied texts.
+- That words which face damage are uncertain and not a repeat, and that other repeats stay, by
+  damaging copies of texts with refrains.
 - The page counts and the drawing. test/large.py checks the SVG of two long texts against their
   words, and against the SVG of the swapped texts.
 

@@ -152,6 +152,8 @@ fn with_refrains(edit rng: random.Rng) -> List<Int> {
   joined(parts)
 }
 
+// About one seed in 20,000 fails under `--for`, mostly where a passage runs more than a gap past a
+// mark on a formula. README.md gives that limit.
 test "however a copy is damaged, the other repeats nothing" (seed: u32) { _ = check_damage(seed) }
 
 test "a refrain at the start or the end, beside damage, is neither repeated nor omitted" {

@@ -110,8 +110,7 @@ fn holes(texts: Texts, evidence: Evidence, side: Side, repeats: [Repeat]) -> Lis
     (block.part.span(side), evidence.passages[block.source].span(side))
   })
 
-  // The first and last holes have a block on one side only. A rival stands in for the other
-  // passage.
+  // The first and last holes have a passage on one side only, so a rival stands in for the other.
   (opening_end, closing_start) = rivals_at_ends(texts, evidence, side)
   end_of_text = Span { start: words.size, end: words.size }
   edges.push((end_of_text, Span { ..end_of_text, start: closing_start }))
