@@ -276,3 +276,159 @@ test "damage further off, or in the wording that's repeated, leaves a repeat" wi
       """
   })
 }
+
+const opening = """
+  Here begins the book of our house in the marsh, which brother Aldous gathered from old charters
+  after the great flood.
+  """
+const voyage = """
+  Seven monks went down river with two psalters, but the great storm took their bell and all of
+  their barley.
+  """
+const feast = """
+  At the feast king Edgar gave them fisheries, salt pans and as much shore as any man could wade
+  before noon on one summer day.
+  """
+
+fn write_pages(name: Str, pages: [Str]) {
+  var text = ""
+  for index, page in pages { text.add("[page {index + 1}] {page}\n") }
+  write_file(name, text)
+}
+
+test "a skipped sentence is an omission, though it echoes words near the cut" with scenarios {
+  with_tool(() => {
+    write_pages("abbey", [opening, voyage, feast])
+    write_pages("harbour", [opening, feast])
+    expect report_of("abbey harbour") == """
+      abbey: 66 words on 3 pages, 69% matched
+      harbour: 46 words on 2 pages, 100% matched
+
+      Findings
+      1. harbour omits 20 words
+         abbey: 2, words 22–41
+         harbour: 1, after word 21
+         “Seven monks went down river with …”
+
+      Passages
+      abbey           harbour         matched  role
+      1, words 1–21   1, words 1–21        21  in order
+      3, words 42–66  2, words 22–46       25  in order
+
+      Pages of abbey
+      page  words  illegible  matched  share
+      1        21          0       21   100%
+      2        20          0        0     0%
+      3        25          0       25   100%
+
+      Pages of harbour
+      page  words  illegible  matched  share
+      1        21          0       21   100%
+      2        25          0       25   100%
+
+      """
+  })
+}
+
+test "a cut is a finding if it's one word longer than the gap" with scenarios {
+  with_tool(() => {
+    line = "Seven monks went down river, but the great storm took their only bell."
+    write_pages("abbey", [opening, line, feast])
+    write_pages("harbour", [opening, feast])
+    expect differences("harbour abbey") == """
+      1. harbour omits 13 words
+         abbey: 2, words 22–34
+         harbour: 1, after word 21
+         “Seven monks went down river but …”
+
+      Passages
+      harbour         abbey           matched  role
+      1, words 1–21   1, words 1–21        21  in order
+      2, words 22–46  3, words 35–59       25  in order
+      """
+
+    lines = """
+      Seven monks went down river with two psalters, one chalice and eleven lean oxen, but the great
+      storm took their bell, all their barley and a lame boy whom nobody saw.
+      """
+    write_pages("abbey", [opening, lines, feast])
+    expect differences("abbey harbour --gap 30") == """
+      1. harbour omits 31 words
+         abbey: 2, words 22–52
+         harbour: 1, after word 21
+         “Seven monks went down river with …”
+
+      Passages
+      abbey           harbour         matched  role
+      1, words 1–21   1, words 1–21        21  in order
+      3, words 53–77  2, words 22–46       25  in order
+      """
+  })
+}
+
+test "a doubled sentence with an echo is a repeat" with scenarios {
+  with_tool(() => {
+    write_pages("abbey", [opening, "{voyage} {voyage}", feast])
+    write_pages("harbour", [opening, voyage, feast])
+    expect differences("abbey harbour") == """
+      1. abbey repeats 20 words
+         abbey: 2, words 22–41
+         harbour: 2, words 22–41
+         “Seven monks went down river with …”
+
+      Passages
+      abbey             harbour           matched  role
+      1–2, words 1–41   1–2, words 1–41        41  in order
+      2–3, words 42–86  2–3, words 22–66       45  in order
+      """
+  })
+}
+
+test "a cut with an echo is uncertain beside damage" with scenarios {
+  with_tool(() => {
+    write_pages("abbey", [opening, voyage, feast])
+    write_pages("harbour", [opening.replace("old", "[illegible]"), feast])
+    expect differences("abbey harbour") == """
+      1. 20 words unmatched: harbour is illegible
+         abbey: 2, words 22–41
+         harbour: 1, after word 21
+         “Seven monks went down river with …”
+
+      Passages
+      abbey           harbour         matched  role
+      1, words 1–21   1, words 1–21        20  in order
+      3, words 42–66  2, words 22–46       25  in order
+      """
+  })
+}
+
+test "a short cut is no finding, and its echo isn't matched" with scenarios {
+  with_tool(() => {
+    line = "Seven monks went down river, but the great storm took their bell."
+    write_pages("abbey", [opening, line, feast])
+    write_pages("harbour", [opening, feast])
+    expect differences("abbey harbour") == """
+      none
+
+      Passages
+      abbey            harbour          matched  role
+      1–3, words 1–58  1–2, words 1–46       46  in order
+      """
+    expect report_of("abbey harbour").contains("2        12          0        0     0%")
+  })
+}
+
+test "skips that match more words than one cut stay skips" with scenarios {
+  with_tool(() => {
+    write_pages("abbey", [opening, voyage, feast])
+    write_pages("harbour", [opening, "the great storm", feast])
+    expect differences("abbey harbour") == """
+      none
+
+      Passages
+      abbey            harbour          matched  role
+      1–3, words 1–66  1–3, words 1–49       49  in order
+      """
+    expect report_of("abbey harbour").contains("2        20          0        3    15%")
+  })
+}
