@@ -4,7 +4,7 @@
 // any run at all, so that it carries on through formulas, but only distinctive words decide whether
 // it's kept.
 import ./phrases { Stock }
-import ./runs { Run, Side, Texts, is_exact }
+import ./runs { Direction, Run, Side, Texts, is_exact }
 import ./settings { Gap, Settings }
 import ./span { Span }
 
@@ -23,10 +23,8 @@ pub fn Passage.is_established(self, stock: Stock, settings: Settings) -> Bool {
   @runs.sum(run => stock.distinctive_words(run)) >= settings.min_words
 }
 
-table Direction | step: Int {
-  forward       | 1
-  backward      | -1
-}
+// A slip of the pen skips at most this many words.
+pub const longest_slip = 2
 
 // A run that could continue a passage, and the words that each text skips to reach it.
 data Link { run: Run, skipped_a: Int, skipped_b: Int }
@@ -64,33 +62,99 @@ fn nearest_link(texts: Texts, last: Run, direction: Direction, gap: Gap) -> Link
   none
 }
 
-// Returns the runs that continue a seed in one direction, nearest first. The chain ends where its
-// score was highest, so a chance match doesn't draw it on into text that isn't shared.
-fn follow(
+// Works back from `run` toward `before`, over slips but not through `echo`. Returns the runs that
+// lie past `before`, in the chain's order.
+fn retrace(
   texts: Texts,
-  stock: Stock,
-  seed: Run,
+  before: Run,
+  echo: Run,
+  run: Run,
   direction: Direction,
   gap: Gap,
   used: Set<Run>,
 ) -> List<Run> {
-  claim every run in result { is_exact(run, texts.a, texts.b) }
+  claim if is_exact(run, texts.a, texts.b) {
+    every found in result { is_exact(found, texts.a, texts.b) }
+  }
 
-  max_shortfall = 6 * gap  // The cost of two of the longest skips.
-  var chain = List<Run>(), last = seed, below_best = 0, best_size = 0
-  while below_best <= max_shortfall and nearest_link(texts, last, direction, gap) is some(link) {
+  back = direction.opposite()
+  var runs = List<Run>(), earliest = texts.lengthened(run, back)
+  while earliest.beyond(before, direction) is some(part) {
+    runs.push(part)
+    link = nearest_link(texts, part, back, min(gap, longest_slip)) else break
+    if link.run.diagonal() == echo.diagonal() { break }
     if used.has(texts.run_through(link.run.a, link.run.b)) { break }
-    chain.push(link.run)
-    last = link.run
+    earliest = link.run
+  }
+
+  runs.reversed()
+}
+
+// The nearest run may be an echo: words inside a cut that happen to match those beside it. That
+// shows when the chain reaches the far side, which matches at least as many words without it.
+//
+// Takes such echoes off the end of a chain, and returns the runs that lead to `run` in their place.
+// It stops at a cut that's too long to skip.
+fn drop_echoes(
+  texts: Texts,
+  edit chain: List<Run>,
+  run: Run,
+  direction: Direction,
+  gap: Gap,
+  used: Set<Run>,
+) -> List<Run> {
+  var ahead: List<Run> = [run]
+  while chain.size >= 2 {
+    (trimmed, echo, next) = (chain[chain.size - 2], chain[chain.size - 1], ahead[0])
+    if next.diagonal() == echo.diagonal() or echo.longer_skip_to(next, direction) > gap { break }
+
+    before = texts.lengthened(trimmed, direction)
+    direct = retrace(texts, before, echo, next, direction, gap, used)
+    gain =
+      before.length + direct.sum(part => part.length) - (trimmed.length + echo.length + next.length)
+
+    // On a tie, a run that's in line with the one before stays, since the cut would only slide.
+    if direct.is_empty() or gain < 0 or (gain == 0 and before.diagonal() == echo.diagonal()) {
+      break
+    }
+
+    chain.truncate(chain.size - 2)
+    chain.push(before)
+    ahead = direct + ahead[1..]
+  }
+
+  ahead
+}
+
+// Continues a chain of runs in one direction. It ends where its score was highest, so a chance
+// match doesn't draw it on into text that isn't shared.
+fn follow(
+  texts: Texts,
+  stock: Stock,
+  edit chain: List<Run>,
+  direction: Direction,
+  gap: Gap,
+  used: Set<Run>,
+) {
+  max_shortfall = 6 * gap  // The cost of two of the longest skips.
+  var below_best = 0, best_size = chain.size
+  while below_best <= max_shortfall {
+    link = nearest_link(texts, chain[chain.size - 1], direction, gap) else break
+    if used.has(texts.run_through(link.run.a, link.run.b)) { break }
+    ahead = drop_echoes(texts, edit chain, link.run, direction, gap, used)
+    if chain[chain.size - 1].longer_skip_to(ahead[0], direction) > gap { break }
+
+    // Words that had earned their place keep it when they're matched elsewhere.
+    replaces_best = chain.size < best_size
+    chain.extend(ahead)
     below_best -= link.score(stock)
-    if below_best < 0 {
+    if below_best < 0 or replaces_best {
       below_best = 0
       best_size = chain.size
     }
   }
 
   chain.truncate(best_size)
-  chain
 }
 
 // Returns the passages in the order of text a.
@@ -108,12 +172,16 @@ pub fn find(texts: Texts, seeds: [Run], stock: Stock, settings: Settings) -> Lis
 
   var passages = List<Passage>(), used = Set<Run>()
   for (distinctive, seed) in ranked {
-    if distinctive == 0 or used.has(seed) { continue }
-    before = follow(texts, stock, seed, :backward, settings.gap, used)
-    after = follow(texts, stock, seed, :forward, settings.gap, used)
-    passage = Passage { runs: before.reversed() + [seed] + after }
-    for run in passage.runs { used.add(texts.run_through(run.a, run.b)) }
-    if passage.is_established(stock, settings) { passages.push(passage) }
+    // A seed that turns out to be an echo is tried again, since it may be a passage of its own.
+    while distinctive > 0 and not used.has(seed) {
+      var runs: List<Run> = [seed]
+      follow(texts, stock, edit runs, :backward, settings.gap, used)
+      runs.reverse()
+      follow(texts, stock, edit runs, :forward, settings.gap, used)
+      for run in runs { used.add(texts.run_through(run.a, run.b)) }
+      passage = Passage { runs }
+      if passage.is_established(stock, settings) { passages.push(passage) }
+    }
   }
 
   passages.sort_by(passage => (passage.runs[0].a, passage.runs[0].b))

@@ -34,6 +34,19 @@ test "a distant pair of words doesn't lengthen a passage" {
   expect runs_of(words(0, 40), joined([words(0, 20), words(100, 108), [28, 29]])) == "0,0+20"
 }
 
+test "a passage doesn't cross a cut by way of an echo" {
+  expect runs_of(joined([words(0, 28), [41, 42], words(30, 60)]), words(0, 20) + words(40, 60))
+    == "0,0+20 | 40,20+20"
+  expect runs_of(joined([words(0, 24), [31, 32], words(26, 50)]), words(0, 20) + words(30, 50))
+    == "0,0+20 30,20+20"
+}
+
+test "an echo is dropped though it has all the words between the cut and a slip" {
+  short = joined([words(0, 20), [40, 41, 99], words(43, 60)])
+  expect runs_of(joined([words(0, 28), [40, 41], words(30, 60)]), short)
+    == "0,0+20 | 40,20+2 43,23+17"
+}
+
 // Five uses of a thirty-word formula, each after a word of the text's own.
 fn formulas(own: Int) -> List<Int> {
   joined(List.filled_by(5, at => [own + at] + words(500, 530)))

@@ -34,6 +34,52 @@ pub fn Run.span(self, side: Side) -> Span {
 
 pub fn Run.mirrored(self) -> Run { Run { a: @b, b: @a, length: @length } }
 
+// Runs with the same diagonal are in line with each other.
+pub fn Run.diagonal(self) -> Int { @a - @b }
+
+pub table Direction | step: Int {
+  forward           | 1
+  backward          | -1
+}
+
+pub table Direction.opposite(self) -> Direction {
+  :forward  => :backward
+  :backward => :forward
+}
+
+// Where a reader who goes in this direction enters the run. Going backward, positions are negated,
+// so that they always rise.
+pub fn Run.entry(self, side: Side, direction: Direction) -> Int {
+  if direction is :forward { @span(side).start } else { -@span(side).end }
+}
+
+pub fn Run.exit(self, side: Side, direction: Direction) -> Int { @entry(side, direction) + @length }
+
+// The words of one text between this run and the next. It's negative if they overlap there.
+pub fn Run.skip_to(self, next: Run, side: Side, direction: Direction) -> Int {
+  next.entry(side, direction) - @exit(side, direction)
+}
+
+pub fn Run.longer_skip_to(self, next: Run, direction: Direction) -> Int {
+  max(@skip_to(next, :a, direction), @skip_to(next, :b, direction))
+}
+
+// The words at the start of the next run that aren't past this one in both texts.
+pub fn Run.overlap(self, next: Run, direction: Direction) -> Int {
+  max(0, -min(@skip_to(next, :a, direction), @skip_to(next, :b, direction)))
+}
+
+// The part of the run that's past `last` in both texts, if that's two words or more.
+pub fn Run.beyond(self, last: Run, direction: Direction) -> Run? {
+  overlap = last.overlap(self, direction)
+  length = @length - overlap
+  if length < 2 { return none }
+  match direction {
+    :forward => Run { a: @a + overlap, b: @b + overlap, length }
+    :backward => Run { ..self, length }
+  }
+}
+
 // The run lies inside both texts, and pairs each of its words with the same, legible word.
 pub spec fn is_exact(run: Run, a: [Int], b: [Int]) -> Bool {
   run.a + run.length <= a.size
@@ -58,6 +104,19 @@ pub fn Texts.run_through(self, a: Size, b: Size) -> Run {
   while @agree(start - 1, start - 1 - a + b) { start -= 1 }
   while @agree(end, end - a + b) { end += 1 }
   Run { a: start, b: start - a + b, length: end - start }
+}
+
+// Gives a run back any words that were trimmed from one end of it.
+pub fn Texts.lengthened(self, run: Run, direction: Direction) -> Run {
+  claim if is_exact(run, @a, @b) { is_exact(result, @a, @b) }
+
+  var start: Int = run.a, end: Int = run.a + run.length
+  match direction {
+    :forward => while @agree(end, end - run.diagonal()) { end += 1 }
+    :backward => while @agree(start - 1, start - 1 - run.diagonal()) { start -= 1 }
+  }
+
+  Run { a: start, b: start - run.diagonal(), length: end - start }
 }
 
 test "a run stops at a different word, an illegible one or the end of a text" {
