@@ -3,7 +3,7 @@ import random
 import ./collation { Collation, collate }
 import ./phrases { Index }
 import ./runs { Run, Texts }
-import ./samples { joined, miscopied, outline, words }
+import ./samples { blot, joined, miscopied, outline, words }
 import ./settings { Settings }
 import ./spellings { illegible }
 
@@ -95,4 +95,51 @@ test "a long cut with a passage on each side is always reported" (seed: u32) {
       expect not collate(long, short, settings).findings.is_empty()
     }
   })
+}
+
+fn collated(a: [Int], b: [Int]) -> Collation { collate(a, b, Settings {}) }
+
+test "a long cut has its whole count, though one side runs on into an echo" {
+  long = joined([words(0, 30), words(100, 138), words(26, 30), words(142, 150), words(30, 60)])
+  expect outline(collated(long, words(0, 60)).findings) == "omission a 30..80 at 30..30"
+}
+
+test "an echo that's long enough is a stroke of its own" {
+  long = joined([words(0, 30), words(100, 120), words(15, 30), words(120, 125), words(30, 60)])
+  collation = collated(long, words(0, 60))
+  expect collation.strokes.map(stroke => stroke.role) == [:in_order, :repeated, :in_order]
+  expect outline(collation.findings)
+    == "omission a 30..50,65..70 at 30..30 | repeat a 50..65 at 15..30"
+}
+
+test "skips stay skips at a long cut too, if they match more words" {
+  long = joined([words(0, 30), words(100, 103), words(200, 204), words(103, 130), words(30, 60)])
+  short = joined([words(0, 30), words(200, 204), words(30, 60)])
+  expect outline(collated(long, short).findings) == "omission a 37..64 at 34..34"
+}
+
+test "a side keeps its words after a slip, though the cut has them too" {
+  long =
+    joined([words(0, 25), [999], words(25, 30), words(100, 130), words(20, 30), words(130, 160)])
+  expect runs_of(collated(long + words(30, 60), words(0, 60)))[0]
+    == [Run { a: 0, b: 0, length: 25 }, Run { a: 26, b: 25, length: 5 }]
+}
+
+test "a doubled line with a slip in either use is still a repeat" {
+  var twice = words(0, 60) + words(40, 100)
+  twice[each(43..57) + each(0, 20)] = 999
+  collation = collated(twice, words(0, 100))
+  expect collation.findings.map(finding => finding.kind) == [:repeat]
+  expect collation.findings[0].word_count() >= 19 and collation.strokes.size == 2
+}
+
+test "a doubled stretch is uncertain wherever the other copy's one use is damaged" {
+  var twice = words(0, 100) + words(40, 140)
+  if each(none, 41, 44, 97, 104, 157) is some(slip) { twice[slip] = 999 }
+  start = each(40..100)
+  once = words(0, start) + blot(1) + words(min(start + each(1, 5), 100), 140)
+
+  // With a limit of 1, every phrase of the stretch is stock.
+  collation = collate(twice, once, Settings { stock_limit: each(1, 4) })
+  expect collation.findings.map(finding => finding.kind) == [:unreadable]
 }

@@ -1,5 +1,6 @@
 // The differences that are worth a scholar's attention, and what they're worked out from.
 import ./alignment { Block }
+import ./cuts
 import ./passages { Passage }
 import ./phrases { Index, Stock }
 import ./runs { Side, Texts }
@@ -47,7 +48,8 @@ pub data Evidence { settings: Settings, stock: Stock, passages: List<Passage>, b
 pub fn Evidence.new(texts: Texts, settings: Settings) -> Evidence {
   index = Index(texts, settings.stock_limit)
   stock = index.stock(texts)
-  found = passages.find(texts, index.seeds(texts), stock, settings)
+  chained = passages.find(texts, index.seeds(texts), stock, settings)
+  found = cuts.settle(texts, chained, stock, settings)
   Evidence { settings, blocks: alignment.align(found, stock, settings), stock, passages: found }
 }
 

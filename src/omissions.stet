@@ -2,7 +2,7 @@
 import ./findings { Evidence, Finding, Kind, Repeat, certain }
 import ./runs { Side, Texts }
 import ./span { Span, coverage }
-import ./spellings { illegible }
+import ./spellings { has_illegible, illegible, is_legible }
 
 // What lies between two blocks of one text, or between a block and an end of the text.
 data Hole {
@@ -13,22 +13,6 @@ data Hole {
 }
 
 fn Hole.word_count(self) -> Int { @unmatched.sum(piece => piece.length()) }
-
-pub spec fn is_legible(words: [Int], start: Int, end: Int) -> Bool {
-  every at in 0..words.size {
-    if start <= at < end { words[at] != illegible }
-  }
-}
-
-fn has_illegible(words: [Int], start: Int, end: Int) -> Bool {
-  claim result == not is_legible(words, start, end)
-
-  for at in max(start, 0)..min(end, words.size) {
-    if words[at] == illegible { return true }
-  }
-
-  false
-}
 
 fn unmatched_pieces(words: [Int], span: Span, is_repeated: [Bool]) -> List<Span> {
   claim every piece in result { is_legible(words, piece.start, piece.end) }

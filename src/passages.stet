@@ -23,7 +23,7 @@ pub fn Passage.is_established(self, stock: Stock, settings: Settings) -> Bool {
   @runs.sum(run => stock.distinctive_words(run)) >= settings.min_words
 }
 
-// A slip of the pen skips at most this many words.
+// Slips of the pen put a run at most this many words out of line with the one before.
 pub const longest_slip = 2
 
 // A run that could continue a passage, and the words that each text skips to reach it.
@@ -81,8 +81,8 @@ fn retrace(
   var runs = List<Run>(), earliest = texts.lengthened(run, back)
   while earliest.beyond(before, direction) is some(part) {
     runs.push(part)
-    link = nearest_link(texts, part, back, min(gap, longest_slip)) else break
-    if link.run.diagonal() == echo.diagonal() { break }
+    link = nearest_link(texts, part, back, gap) else break
+    if link.run.drift(part) > longest_slip or link.run.diagonal() == echo.diagonal() { break }
     if used.has(texts.run_through(link.run.a, link.run.b)) { break }
     earliest = link.run
   }
@@ -90,40 +90,45 @@ fn retrace(
   runs.reversed()
 }
 
-// The nearest run may be an echo: words inside a cut that happen to match those beside it. That
-// shows when the chain reaches the far side, which matches at least as many words without it.
+// Adds a run to a chain. The last few runs may now prove to be echoes: words inside a cut that
+// happen to match those beside it. They're dropped if the far side matches as many words without
+// them.
 //
-// Takes such echoes off the end of a chain, and returns the runs that lead to `run` in their place.
-// It stops at a cut that's too long to skip.
-fn drop_echoes(
+// Returns false, with the chain ending at the cut, if that's too long to skip.
+fn add_run(
   texts: Texts,
   edit chain: List<Run>,
   run: Run,
   direction: Direction,
   gap: Gap,
   used: Set<Run>,
-) -> List<Run> {
-  var ahead: List<Run> = [run]
-  while chain.size >= 2 {
-    (trimmed, echo, next) = (chain[chain.size - 2], chain[chain.size - 1], ahead[0])
-    if next.diagonal() == echo.diagonal() or echo.longer_skip_to(next, direction) > gap { break }
+) -> Bool {
+  var ahead: List<Run> = [run], direct: List<Run> = [run], gain = 0
+  for at in reverse 1..chain.size {
+    (echo, next) = (chain[at], direct[0])
+    if next.diagonal() == echo.diagonal() { break }
 
-    before = texts.lengthened(trimmed, direction)
-    direct = retrace(texts, before, echo, next, direction, gap, used)
-    gain =
-      before.length + direct.sum(part => part.length) - (trimmed.length + echo.length + next.length)
+    before = texts.lengthened(chain[at - 1], direction)
+    retraced = retrace(texts, before, echo, next, direction, gap, used)
+    gain += retraced.sum(part => part.length) - next.length - echo.length
+
+    // The far side may fall behind at a slip, and make up for it at an earlier echo.
+    regained = before.length - chain[at - 1].length
+    if retraced.is_empty() or gain + regained < -longest_slip { break }
+    direct = retraced + direct[1..]
 
     // On a tie, a run that's in line with the one before stays, since the cut would only slide.
-    if direct.is_empty() or gain < 0 or (gain == 0 and before.diagonal() == echo.diagonal()) {
-      break
+    if gain + regained > 0 or (gain + regained == 0 and before.diagonal() != echo.diagonal()) {
+      chain.truncate(at)
+      chain[at - 1] = before
+      if before.longer_skip_to(direct[0], direction) > gap { return false }
+      ahead = direct
+      gain = 0
     }
-
-    chain.truncate(chain.size - 2)
-    chain.push(before)
-    ahead = direct + ahead[1..]
   }
 
-  ahead
+  chain.extend(ahead)
+  true
 }
 
 // Continues a chain of runs in one direction. It ends where its score was highest, so a chance
@@ -137,24 +142,21 @@ fn follow(
   used: Set<Run>,
 ) {
   max_shortfall = 6 * gap  // The cost of two of the longest skips.
-  var below_best = 0, best_size = chain.size
-  while below_best <= max_shortfall {
-    link = nearest_link(texts, chain[chain.size - 1], direction, gap) else break
+  var pending = List<Run>(), last = chain[chain.size - 1], below_best = 0
+  while below_best <= max_shortfall and nearest_link(texts, last, direction, gap) is some(link) {
     if used.has(texts.run_through(link.run.a, link.run.b)) { break }
-    ahead = drop_echoes(texts, edit chain, link.run, direction, gap, used)
-    if chain[chain.size - 1].longer_skip_to(ahead[0], direction) > gap { break }
-
-    // Words that had earned their place keep it when they're matched elsewhere.
-    replaces_best = chain.size < best_size
-    chain.extend(ahead)
+    pending.push(link.run)
+    last = link.run
     below_best -= link.score(stock)
-    if below_best < 0 or replaces_best {
+    if below_best < 0 {
       below_best = 0
-      best_size = chain.size
+      for run in pending {
+        if not add_run(texts, edit chain, run, direction, gap, used) { return }
+      }
+
+      pending.clear()
     }
   }
-
-  chain.truncate(best_size)
 }
 
 // Returns the passages in the order of text a.

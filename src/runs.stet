@@ -37,6 +37,9 @@ pub fn Run.mirrored(self) -> Run { Run { a: @b, b: @a, length: @length } }
 // Runs with the same diagonal are in line with each other.
 pub fn Run.diagonal(self) -> Int { @a - @b }
 
+// How far out of line another run is.
+pub fn Run.drift(self, other: Run) -> Int { (other.diagonal() - @diagonal()).abs() }
+
 pub table Direction | step: Int {
   forward           | 1
   backward          | -1

@@ -82,3 +82,19 @@ fn numbered(words: [Text?], numbers: Map<Text, Int>) -> List<Int> {
     numbers.get(written) else panic("every legible word was given a number")
   })
 }
+
+pub spec fn is_legible(words: [Int], start: Int, end: Int) -> Bool {
+  every at in 0..words.size {
+    if start <= at < end { words[at] != illegible }
+  }
+}
+
+pub fn has_illegible(words: [Int], start: Int, end: Int) -> Bool {
+  claim result == not is_legible(words, start, end)
+
+  for at in max(start, 0)..min(end, words.size) {
+    if words[at] == illegible { return true }
+  }
+
+  false
+}
