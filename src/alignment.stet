@@ -48,10 +48,15 @@ fn BestSeries.offer(edit self, position: Size, series: Series) {
 
 // Returns the best series of pairs that's in order in both texts. Each pair scores one. Entering a
 // passage has a cost, or the series would hop to a parallel passage to gain a word or two.
-fn best_series(passages: [Passage], size_of_b: Size, entry_cost: Int) -> List<Pair> {
+fn best_series(
+  passages: [Passage],
+  sources: [Size],
+  size_of_b: Size,
+  entry_cost: Int,
+) -> List<Pair> {
   var pairs = List<Pair>()
-  for source, passage in passages {
-    for run in passage.runs {
+  for source in sources {
+    for run in passages[source].runs {
       for at in 0..run.length { pairs.push(Pair { a: run.a + at, b: run.b + at, source }) }
     }
   }
@@ -82,6 +87,30 @@ fn best_series(passages: [Passage], size_of_b: Size, entry_cost: Int) -> List<Pa
   }
 
   chosen.reversed()
+}
+
+// The cost of entry favors an echo that's a passage of its own, which would split one cut in two.
+// So the passages that open and close both texts are preferred, if they alone match as many words.
+fn in_order_pairs(
+  passages: [Passage],
+  size_of_a: Size,
+  size_of_b: Size,
+  entry_cost: Int,
+) -> List<Pair> {
+  sources = List.filled_by(passages.size, index => Size(index))
+  series = best_series(passages, sources, size_of_b, entry_cost)
+  outer = sources.filter(source => {
+    (in_a, in_b) = (passages[source].span(:a), passages[source].span(:b))
+    (in_a.start == 0 and in_b.start == 0) or (in_a.end == size_of_a and in_b.end == size_of_b)
+  })
+
+  if series.all(pair => outer.has(pair.source))
+      or outer.sum(source => passages[source].matched_words()) < series.size {
+    return series
+  }
+
+  one_cut = best_series(passages, outer, size_of_b, entry_cost: 0)
+  if one_cut.size >= series.size { one_cut } else { series }
 }
 
 // The words of one text that are already accounted for.
@@ -133,7 +162,8 @@ pub fn indexes_from_largest(passages: [Passage]) -> List<Size> {
 // are returned in the order of text a.
 pub fn align(passages: [Passage], stock: Stock, settings: Settings) -> List<Block> {
   var blocks = List<Block>()
-  in_order = best_series(passages, stock.in_b.size, entry_cost: settings.min_words - 1)
+  in_order =
+    in_order_pairs(passages, stock.in_a.size, stock.in_b.size, entry_cost: settings.min_words - 1)
   for pairs in in_order.chunks_by(pair => pair.source) {
     var runs = List<Run>()
     for pair in pairs { add_pair(edit runs, pair.a, pair.b) }

@@ -49,6 +49,13 @@ fn neighbors(passages: [Passage]) -> List<(Size, Size)> {
     .filter(
       ((first, second)) => not marks.any(is_enclosed => is_enclosed[first] or is_enclosed[second])
     )
+    .map(((first, second)) => {
+      if precedes(passages[first].runs, passages[second].runs) {
+        (first, second)
+      } else {
+        (second, first)
+      }
+    })
     .sorted_by(((_, second)) => in_a[second].start)
 }
 
@@ -84,9 +91,10 @@ data Cut { left: Size, right: Size }
 fn best_cuts(texts: Texts, left: [Run], right: [Run]) -> List<Cut> {
   if not precedes(left, right) { return [] }
 
-  // Only the runs that overlap the other passage matter, and the nearest that doesn't.
-  from = max(left.partition_point(run => run.overlap(right[0], :forward) == 0) - 1, 0)
-  to = right.partition_point(run => left[left.size - 1].overlap(run, :forward) > 0) + 1
+  // Only the runs that overlap the other passage matter, and the two nearest that don't, of which
+  // one may be an echo that has trimmed the other.
+  from = max(left.partition_point(run => run.overlap(right[0], :forward) == 0) - 2, 0)
+  to = right.partition_point(run => left[left.size - 1].overlap(run, :forward) > 0) + 2
   (tail, head) = (left[from..], right.first_items(to))
   (up_to, on_from) = (merits(tail), merits(head.reversed()).reversed())
 
@@ -94,12 +102,12 @@ fn best_cuts(texts: Texts, left: [Run], right: [Run]) -> List<Cut> {
   for i in 0..tail.size {
     before = texts.lengthened(tail[i], :forward)
 
-    // The first run that gets past it may be an echo that straddles the cut, so try the next too.
-    first = head.partition_point(run => before.overlap(run, :forward) >= run.length)
-    for j in first..min(first + 2, head.size) {
+    // For the same reason, the first run that reaches its end isn't the only one to try.
+    first = head.partition_point(run => before.overlap(run, :forward) > run.length)
+    for j in first..min(first + 3, head.size) {
       after = texts.lengthened(head[j], :backward)
       overlap = before.overlap(after, :forward)
-      if overlap >= min(before.length, after.length) { continue }
+      if overlap > min(before.length, after.length) { continue }
 
       regained = before.length - tail[i].length + after.length - head[j].length
       merit = Merit {
@@ -108,7 +116,7 @@ fn best_cuts(texts: Texts, left: [Run], right: [Run]) -> List<Cut> {
       }
 
       if merit > best { cuts.clear() }
-      if merit > best or (merit == best and not cuts.is_empty()) {
+      if merit >= best {
         cuts.push(Cut { left: from + i, right: j })
         best = merit
       }
@@ -164,21 +172,27 @@ fn Seam.last_inside(self, bank: Bank, across: Bank) -> Size {
   bank.edge + bank.runs[bank.edge + 1..].count(run => run.entry(long, direction) < far_side)
 }
 
-// The index of the last run that may belong to a second use of the wording. Runs that come after
-// more than a flaw don't, unless they'd make a passage.
+// The index of the last run that may belong to a second use of the wording. Only flaws lead to it,
+// and they never make the cut short enough to skip.
 fn Seam.end_of_wording(self, bank: Bank, across: Bank) -> Size {
-  var last = @last_inside(bank, across), distinctive = 0
-  for at in reverse bank.edge..last {
-    distinctive += @stock.distinctive_words(bank.runs[at + 1])
-    if distinctive < @settings.min_words
-        and not @is_flaw(bank.runs[at], bank.runs[at + 1], bank.direction) {
-      last = at
-      distinctive = 0
+  // If the next run has trimmed the edge, they can't both stay.
+  edge = bank.runs[bank.edge]
+  if @texts.lengthened(edge, bank.direction) != edge { return bank.edge }
+
+  inside = @last_inside(bank, across)
+  for at in bank.edge..inside {
+    (last, next) = (bank.runs[at], bank.runs[at + 1])
+    if not @is_flaw(last, next, bank.direction)
+        or next.drift(across.runs[across.edge]) <= @settings.gap {
+      return at
     }
   }
 
-  last
+  inside
 }
+
+// A second use of some wording matches two words in three, and scattered echoes don't.
+fn is_most_of(matched: Int, words: Int) -> Bool { 3 * matched >= 2 * words }
 
 // Whether the two sides match enough of the same words to be two uses of one wording.
 fn Seam.is_repeat(self) -> Bool {
@@ -203,8 +217,7 @@ fn Seam.is_repeat(self) -> Bool {
     }
   }
 
-  // Scattered echoes can add up to a passage, but they leave more than a third of the words out.
-  distinctive >= @settings.min_words and 3 * shared >= 2 * (end - start)
+  distinctive >= @settings.min_words and is_most_of(shared, end - start)
 }
 
 // The index of the last run that a bank keeps. Past its edge, that's only wording which one text
@@ -216,15 +229,12 @@ fn Seam.last_kept(self, bank: Bank, across: Bank, is_repeat: Bool) -> Size {
   inside = @last_inside(bank, across)
   out_of_reach = edge.exit(@short, direction) + @settings.gap
   past_end = bank.runs[inside].exit(@short, direction) + longest_slip
-  if @is_damaged(@short, direction, out_of_reach, past_end) { return inside }
+  matched = bank.runs[bank.edge + 1..inside + 1].sum(run => run.length)
+  if is_most_of(matched, @settings.gap) and @is_damaged(@short, direction, out_of_reach, past_end) {
+    return inside
+  }
 
-  last = @end_of_wording(bank, across)
-  if not is_repeat or last == bank.edge { return bank.edge }
-
-  // A skip before the wording begins isn't a flaw in it, but a part of the cut.
-  wording_start = across.runs[@end_of_wording(across, bank)].entry(@short, direction)
-  skip = edge.drift(bank.runs[bank.edge + 1])
-  if skip > 0 and edge.exit(@short, direction) - wording_start <= skip { bank.edge } else { last }
+  if is_repeat { @end_of_wording(bank, across) } else { bank.edge }
 }
 
 // Returns the two passages without their echoes, and then the echoes.
@@ -266,8 +276,12 @@ fn trim(
 fn crossing(texts: Texts, left: [Run], right: [Run], gap: Gap) -> (Size, List<Run>)? {
   cut = try best_cuts(texts, left, right).last()
   before = texts.lengthened(left[cut.left], :forward)
-  after = try texts.lengthened(right[cut.right], :backward).beyond(before, :forward)
-  if before.longer_skip_to(after, :forward) > gap { return none }
+  whole = texts.lengthened(right[cut.right], :backward)
+  after = try whole.beyond(before, :forward)
+  if before.beyond(whole, :backward) is none or before.longer_skip_to(after, :forward) > gap {
+    return none
+  }
+
   (cut.left, [before, after] + right[cut.right + 1..])
 }
 

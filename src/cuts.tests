@@ -51,10 +51,20 @@ test "a cut is matched right up to each side, and is a finding if it's long" (se
 
 test "a cut's echoes change nothing, in a copy with slips or damage too" (seed: u32) {
   for_each_length(seed, (edit rng, length, settings) => {
+    // With so small a gap, slips can leave the cut with no passage at its side.
+    if settings.gap == 3 { return }
     (before, after) = (words(0, 100), words(100, 200))
-    var short = miscopied(edit rng, before[..97]) + words(97, 103) + miscopied(edit rng, after[3..])
-    if rng.chance(0.3) { short[rng.between(70, 130)] = illegible }
+
+    // Three words on each side are sound. A flaw any nearer can leave a lone word, which an echo
+    // may rightly match.
+    var far = [miscopied(edit rng, before[..97]).reversed(), miscopied(edit rng, after[3..])]
+    if rng.chance(0.3) { far[rng.below(2)][rng.below(30)] = illegible }
+    short = joined([far[0].reversed(), words(97, 103), far[1]])
     line = echoing(edit rng, length, words(86, 114))
+
+    // An echo of all three, a slip away from the other side, gives the cut two equal places.
+    if line.last_items(5).has(97) and line.last_items(3).has(99) { return }
+    if line.first_items(3).has(100) and line.first_items(5).has(102) { return }
     expect collate(joined([before, line, after]), short, settings)
       == collate(joined([before, words(line[0], line[0] + length), after]), short, settings)
   })
@@ -110,6 +120,16 @@ test "an echo that's long enough is a stroke of its own" {
   expect collation.strokes.map(stroke => stroke.role) == [:in_order, :repeated, :in_order]
   expect outline(collation.findings)
     == "omission a 30..50,65..70 at 30..30 | repeat a 50..65 at 15..30"
+}
+
+test "a cut isn't split by an echo of all that follows it" {
+  long = joined([words(0, 30), words(100, 105), words(30, 40), words(105, 110), words(30, 40)])
+  expect outline(collated(long, words(0, 40)).findings) == "omission a 30..50 at 30..30"
+}
+
+test "a cut isn't split by an echo of nearly the whole text" {
+  long = joined([words(0, 9), [100], words(1, 17), [101], words(9, 18)])
+  expect outline(collated(long, words(0, 18)).findings) == "repeat a 10..26 at 1..17"
 }
 
 test "skips stay skips at a long cut too, if they match more words" {

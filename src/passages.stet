@@ -62,13 +62,13 @@ fn nearest_link(texts: Texts, last: Run, direction: Direction, gap: Gap) -> Link
   none
 }
 
-// Works back from `run` toward `before`, over slips but not through `echo`. Returns the runs that
-// lie past `before`, in the chain's order.
-fn retrace(
+// Returns `run` and those that slips lead to from it, as far as they stop short of `across`. They
+// may not go through `echo`.
+fn approach(
   texts: Texts,
-  before: Run,
-  echo: Run,
   run: Run,
+  across: Run,
+  echo: Run,
   direction: Direction,
   gap: Gap,
   used: Set<Run>,
@@ -77,21 +77,24 @@ fn retrace(
     every found in result { is_exact(found, texts.a, texts.b) }
   }
 
-  back = direction.opposite()
-  var runs = List<Run>(), earliest = texts.lengthened(run, back)
-  while earliest.beyond(before, direction) is some(part) {
+  var runs = List<Run>(), next = texts.lengthened(run, direction)
+  while next.beyond(across, direction.opposite()) is some(part) {
     runs.push(part)
-    link = nearest_link(texts, part, back, gap) else break
+    link = nearest_link(texts, part, direction, gap) else break
     if link.run.drift(part) > longest_slip or link.run.diagonal() == echo.diagonal() { break }
-    if used.has(texts.run_through(link.run.a, link.run.b)) { break }
-    earliest = link.run
+
+    // A run that would have to be trimmed may be a side of the cut itself.
+    if link.run != texts.run_through(link.run.a, link.run.b) or used.has(link.run) { break }
+    next = link.run
   }
 
-  runs.reversed()
+  runs
 }
 
+fn word_count(runs: [Run]) -> Int { runs.sum(run => run.length) }
+
 // Adds a run to a chain. The last few runs may now prove to be echoes: words inside a cut that
-// happen to match those beside it. They're dropped if the far side matches as many words without
+// happen to match those beside it. They're dropped if its two sides match as many words without
 // them.
 //
 // Returns false, with the chain ending at the cut, if that's too long to skip.
@@ -103,28 +106,31 @@ fn add_run(
   gap: Gap,
   used: Set<Run>,
 ) -> Bool {
-  var ahead: List<Run> = [run], direct: List<Run> = [run], gain = 0
+  var ahead: List<Run> = [run], far: List<Run> = [run], far_gain = 0
   for at in reverse 1..chain.size {
-    (echo, next) = (chain[at], direct[0])
+    (previous, echo, next) = (chain[at - 1], chain[at], far[0])
     if next.diagonal() == echo.diagonal() { break }
 
-    before = texts.lengthened(chain[at - 1], direction)
-    retraced = retrace(texts, before, echo, next, direction, gap, used)
-    gain += retraced.sum(part => part.length) - next.length - echo.length
+    before = texts.lengthened(previous, direction)
+    retraced = approach(texts, next, before, echo, direction.opposite(), gap, used)
+    far_edge = retraced.last() else break
+    far = retraced.reversed() + far[1..]
+    near = approach(texts, before, far_edge, echo, direction, gap, used)
+    edge = near.last() else break
 
     // The far side may fall behind at a slip, and make up for it at an earlier echo.
-    regained = before.length - chain[at - 1].length
-    if retraced.is_empty() or gain + regained < -longest_slip { break }
-    direct = retraced + direct[1..]
+    far_gain += word_count(retraced) - next.length - echo.length
+    gain = far_gain + word_count(near) - previous.length
+    if gain < -longest_slip { break }
 
     // On a tie, a run that's in line with the one before stays, since the cut would only slide.
-    if gain + regained > 0 or (gain + regained == 0 and before.diagonal() != echo.diagonal()) {
-      chain.truncate(at)
-      chain[at - 1] = before
-      if before.longer_skip_to(direct[0], direction) > gap { return false }
-      ahead = direct
-      gain = 0
-    }
+    if gain < 0 or (gain == 0 and edge.diagonal() == echo.diagonal()) { continue }
+    chain.truncate(at - 1)
+    chain.extend(near)
+    if edge.longer_skip_to(far[0], direction) > gap { return false }
+    ahead = far
+    far_gain = 0
+    if near.size > 1 { break }
   }
 
   chain.extend(ahead)

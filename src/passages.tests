@@ -45,6 +45,10 @@ test "an echo is dropped though it has all the words between the cut and a slip"
   short = joined([words(0, 20), [40, 41, 99], words(43, 60)])
   expect runs_of(joined([words(0, 28), [40, 41], words(30, 60)]), short)
     == "0,0+20 | 40,20+2 43,23+17"
+
+  // This echo straddles the cut, so it seems to do better until the far side is reached.
+  long = joined([words(0, 33), words(100, 106), words(30, 35), words(106, 110), words(33, 50)])
+  expect runs_of(long, joined([words(0, 30), [99], words(30, 50)])) == "0,0+30 30,31+3 | 48,34+17"
 }
 
 // Five uses of a thirty-word formula, each after a word of the text's own.
