@@ -99,11 +99,7 @@ fn in_order_pairs(
 ) -> List<Pair> {
   sources = List.filled_by(passages.size, index => Size(index))
   series = best_series(passages, sources, size_of_b, entry_cost)
-  outer = sources.filter(source => {
-    (in_a, in_b) = (passages[source].span(:a), passages[source].span(:b))
-    (in_a.start == 0 and in_b.start == 0) or (in_a.end == size_of_a and in_b.end == size_of_b)
-  })
-
+  outer = sources.filter(source => passages[source].is_outermost(size_of_a, size_of_b))
   if series.all(pair => outer.has(pair.source))
       or outer.sum(source => passages[source].matched_words()) < series.size {
     return series

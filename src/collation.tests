@@ -161,6 +161,15 @@ test "a refrain at the start or the end, beside damage, is neither repeated nor 
   expect collation.findings.all(finding => finding.kind is :unreadable)
 }
 
+// A parallel that ran past a slip more smoothly took the words that led a passage up to the mark.
+test "a refrain with slips, beside damage, is neither repeated nor omitted" {
+  var rng = random.new(each(1020, 5421, 18529, 22657, 26638, 58315, 67765))
+  text = with_refrains(edit rng)
+  other = miscopied(edit rng, text)
+  expect collated(text, damaged(edit rng, other)).findings
+    .all(finding => finding.kind is :unreadable)
+}
+
 fn check_damage(seed: u32) -> Collation {
   var rng = random.new(seed)
   text = with_refrains(edit rng)

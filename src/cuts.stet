@@ -4,7 +4,7 @@
 // side matches those words as well or better, the echo is taken away.
 import ./passages { Passage, longest_slip }
 import ./phrases { Stock }
-import ./runs { Direction, Run, Side, Texts, is_exact }
+import ./runs { Direction, Run, Side, Texts, is_exact, word_count }
 import ./settings { Gap, Settings }
 import ./span { Span }
 import ./spellings { has_illegible }
@@ -25,13 +25,14 @@ fn meetings(spans: [Span]) -> List<(Size, Size)> {
   pairs
 }
 
-// For each span, whether it's inside another, or inside two that meet.
+// For each span, whether it's inside a longer one, or inside two that meet.
 fn enclosed(spans: [Span], pairs: [(Size, Size)]) -> List<Bool> {
   var from_left = List.filled(spans.size, -1), from_right = List.filled(spans.size, Int.max_value())
   for (first, second) in pairs {
+    if spans[first] == spans[second] { continue }
     for (index, other) in [(first, spans[second]), (second, spans[first])] {
-      if other.start < spans[index].start { from_left[index] = max(from_left[index], other.end) }
-      if other.end > spans[index].end { from_right[index] = min(from_right[index], other.start) }
+      if other.start <= spans[index].start { from_left[index] = max(from_left[index], other.end) }
+      if other.end >= spans[index].end { from_right[index] = min(from_right[index], other.start) }
     }
   }
 
@@ -39,24 +40,25 @@ fn enclosed(spans: [Span], pairs: [(Size, Size)]) -> List<Bool> {
 }
 
 // Returns the pairs of passages that a cut could lie between, in order. A passage that others
-// enclose in either text is only a parallel, and is left out.
-fn neighbors(passages: [Passage]) -> List<(Size, Size)> {
+// enclose in either text is only a parallel and is left out, unless it opens or closes both.
+fn neighbors(texts: Texts, passages: [Passage]) -> List<(Size, Size)> {
   in_a = passages.map(passage => passage.span(:a))
   in_b = passages.map(passage => passage.span(:b))
   (pairs_in_a, pairs_in_b) = (meetings(in_a), meetings(in_b))
-  marks = [enclosed(in_a, pairs_in_a), enclosed(in_b, pairs_in_b)]
-  (pairs_in_a + pairs_in_b)
-    .filter(
-      ((first, second)) => not marks.any(is_enclosed => is_enclosed[first] or is_enclosed[second])
-    )
-    .map(((first, second)) => {
-      if precedes(passages[first].runs, passages[second].runs) {
-        (first, second)
-      } else {
-        (second, first)
-      }
-    })
-    .sorted_by(((_, second)) => in_a[second].start)
+  (enclosed_in_a, enclosed_in_b) = (enclosed(in_a, pairs_in_a), enclosed(in_b, pairs_in_b))
+  is_parallel = List.filled_by(passages.size, at => {
+    (enclosed_in_a[at] or enclosed_in_b[at])
+      and not passages[at].is_outermost(texts.a.size, texts.b.size)
+  })
+
+  var pairs = List<(Size, Size)>()
+  for (one, other) in pairs_in_a + pairs_in_b {
+    if is_parallel[one] or is_parallel[other] { continue }
+    is_ordered = precedes(passages[one].runs, passages[other].runs)
+    pairs.push(if is_ordered { (one, other) } else { (other, one) })
+  }
+
+  pairs.sorted_by(((_, second)) => in_a[second].start)
 }
 
 // Whether the left runs neither begin nor end later than the right ones, in either text.
@@ -165,11 +167,13 @@ fn Seam.is_flaw(self, last: Run, next: Run, direction: Direction) -> Bool {
   })
 }
 
-// The index of the last run that begins before the far side of the cut.
+// The index of the last run that begins before the far side of the cut. Runs after that are echoes,
+// unless they're long, as they are when a refrain comes several times in a row.
 fn Seam.last_inside(self, bank: Bank, across: Bank) -> Size {
   (long, direction) = (@short.other(), bank.direction)
   far_side = across.runs[across.edge].entry(long, direction)
-  bank.edge + bank.runs[bank.edge + 1..].count(run => run.entry(long, direction) < far_side)
+  outside = bank.runs[bank.edge + 1..].filter(run => run.entry(long, direction) >= far_side)
+  bank.runs.size - 1 - if word_count(outside) < @settings.min_words { outside.size } else { 0 }
 }
 
 // The index of the last run that may belong to a second use of the wording. Only flaws lead to it,
@@ -225,15 +229,15 @@ fn Seam.is_repeat(self) -> Bool {
 fn Seam.last_kept(self, bank: Bank, across: Bank, is_repeat: Bool) -> Size {
   (edge, direction) = (bank.runs[bank.edge], bank.direction)
 
-  // Wording that leads on to damage always stays, since the mark could hide its second use.
+  // Wording that brings damage within reach always stays, since the mark could hide its other use.
   inside = @last_inside(bank, across)
-  out_of_reach = edge.exit(@short, direction) + @settings.gap
-  past_end = bank.runs[inside].exit(@short, direction) + longest_slip
-  matched = bank.runs[bank.edge + 1..inside + 1].sum(run => run.length)
-  if is_most_of(matched, @settings.gap) and @is_damaged(@short, direction, out_of_reach, past_end) {
-    return inside
-  }
+  is_wording = is_most_of(word_count(bank.runs[bank.edge + 1..inside + 1]), @settings.gap)
+  leads_to_damage = Side.all.any(side => {
+    (from, to) = (edge.exit(side, direction), bank.runs[inside].exit(side, direction))
+    @is_damaged(side, direction, from + @settings.gap, to + @settings.gap)
+  })
 
+  if is_wording and leads_to_damage { return inside }
   if is_repeat { @end_of_wording(bank, across) } else { bank.edge }
 }
 
@@ -288,7 +292,7 @@ fn crossing(texts: Texts, left: [Run], right: [Run], gap: Gap) -> (Size, List<Ru
 // An echo can lead a passage away from the far side of a cut that it could have skipped.
 fn join_short_cuts(texts: Texts, passages: [Passage], gap: Gap) -> List<Passage> {
   var chains = passages.map(passage => passage.runs)
-  for (first, second) in neighbors(passages) {
+  for (first, second) in neighbors(texts, passages) {
     if chains[first].is_empty() or chains[second].is_empty() { continue }
     (kept, rest) = crossing(texts, chains[first], chains[second], gap) else continue
     var runs = replace(edit chains[first], [])
@@ -308,7 +312,7 @@ pub fn settle(
   settings: Settings,
 ) -> List<Passage> {
   var settled = join_short_cuts(texts, passages, settings.gap)
-  for (first, second) in neighbors(settled) {
+  for (first, second) in neighbors(texts, settled) {
     (left, right, echoes) =
       trim(texts, settled[first].runs, settled[second].runs, stock, settings) else continue
     settled[first] = left

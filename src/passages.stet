@@ -4,7 +4,7 @@
 // any run at all, so that it carries on through formulas, but only distinctive words decide whether
 // it's kept.
 import ./phrases { Stock }
-import ./runs { Direction, Run, Side, Texts, is_exact }
+import ./runs { Direction, Run, Side, Texts, is_exact, word_count }
 import ./settings { Gap, Settings }
 import ./span { Span }
 
@@ -15,7 +15,13 @@ pub fn Passage.span(self, side: Side) -> Span {
   Span { start: @runs[0].span(side).start, end: @runs[@runs.size - 1].span(side).end }
 }
 
-pub fn Passage.matched_words(self) -> Int { @runs.sum(run => run.length) }
+pub fn Passage.matched_words(self) -> Int { word_count(@runs) }
+
+// Whether it opens both texts, or closes both.
+pub fn Passage.is_outermost(self, size_of_a: Size, size_of_b: Size) -> Bool {
+  (in_a, in_b) = (@span(:a), @span(:b))
+  (in_a.start == 0 and in_b.start == 0) or (in_a.end == size_of_a and in_b.end == size_of_b)
+}
 
 pub fn Passage.mirrored(self) -> Passage { Passage { runs: @runs.map(run => run.mirrored()) } }
 
@@ -90,8 +96,6 @@ fn approach(
 
   runs
 }
-
-fn word_count(runs: [Run]) -> Int { runs.sum(run => run.length) }
 
 // Adds a run to a chain. The last few runs may now prove to be echoes: words inside a cut that
 // happen to match those beside it. They're dropped if its two sides match as many words without

@@ -34,6 +34,8 @@ pub fn Run.span(self, side: Side) -> Span {
 
 pub fn Run.mirrored(self) -> Run { Run { a: @b, b: @a, length: @length } }
 
+pub fn word_count(runs: [Run]) -> Int { runs.sum(run => run.length) }
+
 // Runs with the same diagonal are in line with each other.
 pub fn Run.diagonal(self) -> Int { @a - @b }
 
