@@ -4,7 +4,7 @@
 // side matches those words as well or better, the echo is taken away.
 import ./passages { Passage, longest_slip }
 import ./phrases { Stock }
-import ./runs { Direction, Run, Side, Texts, is_exact, word_count }
+import ./runs { Direction, Run, Side, Texts, are_exact, word_count }
 import ./settings { Gap, Settings }
 import ./span { Span }
 import ./spellings { has_illegible }
@@ -128,11 +128,19 @@ fn best_cuts(texts: Texts, left: [Run], right: [Run]) -> List<Cut> {
   cuts
 }
 
+spec fn all_exact(passages: [Passage], texts: Texts) -> Bool {
+  every passage in passages { are_exact(passage.runs, texts) }
+}
+
 // One side of a cut. Its runs lead in `direction` up to run `edge`, and any others go on past it.
 data Bank { runs: [Run], edge: Size, direction: Direction }
 
 // Returns the passage as far as run `last`, and then the rest, if there's any.
 fn Bank.split_after(self, texts: Texts, last: Size) -> (Passage, Passage?) {
+  proved require are_exact(@runs, texts)
+  claim are_exact(result.0.runs, texts)
+  claim if result.1 is some(rest) { are_exact(rest.runs, texts) }
+
   var kept = copy @runs[..last + 1], rest = copy @runs[last + 1..]
   kept[last] = texts.lengthened(kept[last], @direction)
   if edit rest.first() is some(run) { run = texts.lengthened(run, @direction.opposite()) }
@@ -249,6 +257,11 @@ fn trim(
   stock: Stock,
   settings: Settings,
 ) -> (Passage, Passage, List<Passage>)? {
+  proved require are_exact(left, texts) and are_exact(right, texts)
+  claim if result is some((before, after, echoes)) {
+    are_exact(before.runs, texts) and are_exact(after.runs, texts) and all_exact(echoes, texts)
+  }
+
   // Where the cut could slide, each side keeps all that it would have at any of its places.
   cuts = best_cuts(texts, left, right)
   (earliest, latest) = (try cuts.first(), try cuts.last())
@@ -278,6 +291,9 @@ fn trim(
 // If the best cut is short enough to skip, returns how many of the left runs stay as they are, and
 // the runs that follow them.
 fn crossing(texts: Texts, left: [Run], right: [Run], gap: Gap) -> (Size, List<Run>)? {
+  proved require are_exact(left, texts) and are_exact(right, texts)
+  claim if result is some((_, rest)) { are_exact(rest, texts) }
+
   cut = try best_cuts(texts, left, right).last()
   before = texts.lengthened(left[cut.left], :forward)
   whole = texts.lengthened(right[cut.right], :backward)
@@ -291,6 +307,9 @@ fn crossing(texts: Texts, left: [Run], right: [Run], gap: Gap) -> (Size, List<Ru
 
 // An echo can lead a passage away from the far side of a cut that it could have skipped.
 fn join_short_cuts(texts: Texts, passages: [Passage], gap: Gap) -> List<Passage> {
+  proved require all_exact(passages, texts)
+  claim all_exact(result, texts)
+
   var chains = passages.map(passage => passage.runs)
   for (first, second) in neighbors(texts, passages) {
     if chains[first].is_empty() or chains[second].is_empty() { continue }
@@ -311,6 +330,10 @@ pub fn settle(
   stock: Stock,
   settings: Settings,
 ) -> List<Passage> {
+  proved require all_exact(passages, texts)
+  claim all_exact(result, texts)
+  claim every passage in result { passage.is_established(stock, settings) }
+
   var settled = join_short_cuts(texts, passages, settings.gap)
   for (first, second) in neighbors(texts, settled) {
     (left, right, echoes) =

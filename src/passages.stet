@@ -4,7 +4,7 @@
 // any run at all, so that it carries on through formulas, but only distinctive words decide whether
 // it's kept.
 import ./phrases { Stock }
-import ./runs { Direction, Run, Side, Texts, is_exact, word_count }
+import ./runs { Direction, Run, Side, Texts, are_exact, is_exact, word_count }
 import ./settings { Gap, Settings }
 import ./span { Span }
 
@@ -79,9 +79,8 @@ fn approach(
   gap: Gap,
   used: Set<Run>,
 ) -> List<Run> {
-  claim if is_exact(run, texts.a, texts.b) {
-    every found in result { is_exact(found, texts.a, texts.b) }
-  }
+  proved require is_exact(run, texts.a, texts.b)
+  claim are_exact(result, texts)
 
   var runs = List<Run>(), next = texts.lengthened(run, direction)
   while next.beyond(across, direction.opposite()) is some(part) {
@@ -110,8 +109,13 @@ fn add_run(
   gap: Gap,
   used: Set<Run>,
 ) -> Bool {
+  proved require are_exact(chain, texts) and is_exact(run, texts.a, texts.b)
+  claim are_exact(chain, texts)
+
   var ahead: List<Run> = [run], far: List<Run> = [run], far_gain = 0
   for at in reverse 1..chain.size {
+    invariant are_exact(chain, texts) and are_exact(far, texts) and are_exact(ahead, texts)
+
     (previous, echo, next) = (chain[at - 1], chain[at], far[0])
     if next.diagonal() == echo.diagonal() { break }
 
@@ -151,6 +155,9 @@ fn follow(
   gap: Gap,
   used: Set<Run>,
 ) {
+  proved require are_exact(chain, texts)
+  claim are_exact(chain, texts)
+
   max_shortfall = 6 * gap  // The cost of two of the longest skips.
   var pending = List<Run>(), last = chain[chain.size - 1], below_best = 0
   while below_best <= max_shortfall and nearest_link(texts, last, direction, gap) is some(link) {

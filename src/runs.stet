@@ -92,6 +92,10 @@ pub spec fn is_exact(run: Run, a: [Int], b: [Int]) -> Bool {
     and every i in run.a..run.a + run.length { a[i] == b[i - run.a + run.b] and a[i] != illegible }
 }
 
+pub spec fn are_exact(runs: [Run], texts: Texts) -> Bool {
+  every run in runs { is_exact(run, texts.a, texts.b) }
+}
+
 // Positions outside the texts agree with nothing.
 pub fn Texts.agree(self, a: Int, b: Int) -> Bool {
   0 <= a < @a.size and 0 <= b < @b.size and @a[a] == @b[b] and @a[a] != illegible
