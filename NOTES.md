@@ -1,10 +1,10 @@
 # Notes
 
 ## Open questions about the spec
-- Where one text has a stretch twice in a row, the other's missing use could belong anywhere in the
-  one that it has, and a mark there could hide it. So damage anywhere in that wording makes it
-  uncertain, as for an omission, even if the reported place is more than `--gap` words off. Should a
-  long doubled stretch with one small flaw be a repeat instead? That would risk breaking rule 3.
+- If most of a cut repeats wording from elsewhere, that part is a repeat, and the rest is a finding
+  only if more than `--gap` of its words come together. So a cut of 20 words can be "repeats 14
+  words" and no more. That's the old rule, which keeps slips beside a repeat from adding up. Should
+  the other 6 words be reported, to give the cut its whole count?
 
 ## Rules that must always hold
 1. Every stroke joins words that really are the same in both texts, at exactly those positions.
@@ -15,6 +15,8 @@
 5. Shared text is found, and an omission, a move or a repeat is reported where it is, as what it is.
    A repeat with no damage near its place is reported.
 6. A page's bar in the margin shows the true share of its words that are matched.
+7. If two copies differ by one cut of more than `--gap` words, with a passage on each side, there's
+   a finding.
 
 ## Other rules
 - A bracket that isn't a known marker is refused, since a misspelled `[illegible]` would otherwise
@@ -31,6 +33,10 @@
 - A run has at least two words, so a lone word between two variants isn't counted as matched.
 - Stock words at the end of a passage are left out of it if more than a few slips come before them.
   Then they're unmatched, and can make a small finding.
+- A side of a long cut that's too short to be a passage is unmatched, and counts with the cut.
+- A stroke keeps its words inside a cut if they're a repeat with slips in it, or if they're most of
+  `--gap` words and bring an illegible mark within reach. They aren't treated as an echo.
+- The seams of a move are cuts too, so an echo there isn't matched either.
 - A word is matched if any stroke has it, even a repeat or a parallel. Percentages round down.
 - Unmatched words are an omission if the other text has at most a tenth as many in their place, plus
   two. If it has more, they differ, and that's reported once, with the larger count.

@@ -37,9 +37,14 @@ In the list of spellings, each line is a group, as in `king, kyng, cyning`, and 
 | differing | has other words in their place |
 | uncertain | is illegible at their place, or within `--gap` words of it |
 
+Words inside a cut may happen to echo those beside it. If one cut matches at least as many words as
+several shorter skips do, it's one cut. Each side is matched right up to it, and the echo isn't,
+unless another stroke has it. A cut of more than `--gap` words breaks the stroke, and is a finding.
+
 Words that face damage are uncertain, and never omitted or repeated. If the other text has their
 wording somewhere else, they still make one finding with the unmatched words around them, and their
-stroke is a parallel unless it has another role.
+stroke is a parallel unless it has another role. A stretch that comes twice in a row is uncertain if
+the other copy's one use is damaged anywhere, since the mark could hide a second use.
 
 Damage counts only at a stretch's own place. So a leaf that's both misbound and wholly illegible
 can't be tied to its text, which is reported as omitted from where it belongs. And rarely, when the
@@ -66,6 +71,8 @@ The proofs are about the comparison of two lists of numbered words, whenever it 
 Everything else is only tested:
 - Reading the files, and numbering the words by their spellings.
 - That passages, omissions, moves and repeats are found, by planting them in miscopied texts.
+- That a cut is one cut whatever it echoes, and that a long one between two passages is reported, by
+  drawing cuts of every length up to four gaps.
 - That words which face damage are uncertain and not a repeat, and that other repeats stay, by
   damaging copies of texts with refrains.
 - The page counts and the drawing. test/large.py checks the SVG of two long texts against their
