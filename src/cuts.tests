@@ -163,3 +163,23 @@ test "a doubled stretch is uncertain wherever the other copy's one use is damage
   collation = collate(twice, once, Settings { stock_limit: each(1, 4) })
   expect collation.findings.map(finding => finding.kind) == [:unreadable]
 }
+
+test "settled runs are still in order and near each other, and no pair of words is in two" (
+  seed: u32,
+) {
+  var rng = random.new(seed)
+  settings = Settings { gap: rng.between(1, 15), min_words: rng.between(1, 8) }
+  source = List.filled_by(100, _ => rng.below(12))
+  texts = List.filled_by(2, _ => {
+    miscopied(edit rng, joined(List.filled_by(6, _ => copy source[rng.below(80)..][..20])))
+  })
+
+  var pairs = Set<(Int, Int)>()
+  for runs in runs_of(collate(texts[0], texts[1], settings)) {
+    for index, run in runs {
+      for offset in 0..run.length { expect pairs.add((run.a + offset, run.b + offset)) }
+      next = runs.get(index + 1) else continue
+      expect run.overlap(next, :forward) == 0 and run.longer_skip_to(next, :forward) <= settings.gap
+    }
+  }
+}
