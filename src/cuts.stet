@@ -257,6 +257,7 @@ fn trim(
   stock: Stock,
   settings: Settings,
 ) -> (Passage, Passage, List<Passage>)? {
+  require not left.is_empty() and not right.is_empty()
   proved require are_exact(left, texts) and are_exact(right, texts)
   claim if result is some((before, after, echoes)) {
     are_exact(before.runs, texts) and are_exact(after.runs, texts) and all_exact(echoes, texts)
@@ -291,6 +292,7 @@ fn trim(
 // If the best cut is short enough to skip, returns how many of the left runs stay as they are, and
 // the runs that follow them.
 fn crossing(texts: Texts, left: [Run], right: [Run], gap: Gap) -> (Size, List<Run>)? {
+  require not left.is_empty() and not right.is_empty()
   proved require are_exact(left, texts) and are_exact(right, texts)
   claim if result is some((_, rest)) { are_exact(rest, texts) }
 

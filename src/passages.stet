@@ -68,8 +68,8 @@ fn nearest_link(texts: Texts, last: Run, direction: Direction, gap: Gap) -> Link
   none
 }
 
-// Returns `run` and those that slips lead to from it, as far as they stop short of `across`. They
-// may not go through `echo`.
+// Returns `run` and those that follow it, as far as they stop short of `across`. They may not go
+// through `echo`.
 fn approach(
   texts: Texts,
   run: Run,
@@ -86,7 +86,11 @@ fn approach(
   while next.beyond(across, direction.opposite()) is some(part) {
     runs.push(part)
     link = nearest_link(texts, part, direction, gap) else break
-    if link.run.drift(part) > longest_slip or link.run.diagonal() == echo.diagonal() { break }
+    if link.run.diagonal() == echo.diagonal() { break }
+
+    // Reaching the echo's words by another skip would only trade one echo for another.
+    is_rival = Side.all.any(side => link.run.span(side).distance(echo.span(side)) < 0)
+    if is_rival and link.run.drift(part) > longest_slip { break }
 
     // A run that would have to be trimmed may be a side of the cut itself.
     if link.run != texts.run_through(link.run.a, link.run.b) or used.has(link.run) { break }

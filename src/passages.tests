@@ -51,6 +51,11 @@ test "an echo is dropped though it has all the words between the cut and a slip"
   expect runs_of(long, joined([words(0, 30), [99], words(30, 50)])) == "0,0+30 30,31+3 | 48,34+17"
 }
 
+test "a run that an echo led a passage past is matched, though a skip follows it" {
+  long = joined([words(0, 20), words(100, 102), [27, 28], words(104, 108), words(20, 50)])
+  expect runs_of(long, words(0, 24) + words(27, 50)) == "0,0+20 28,20+4 35,24+23"
+}
+
 // Five uses of a thirty-word formula, each after a word of the text's own.
 fn formulas(own: Int) -> List<Int> {
   joined(List.filled_by(5, at => [own + at] + words(500, 530)))
