@@ -44,7 +44,8 @@
   aren't in its count or its mark.
 - Words that would be a repeat but for damage are always a finding, even if their own illegible words
   bring the count down to `--gap`. They count as unmatched when the words that face them are judged.
-- Beside a moved block, a stretch has two possible places, and damage at either makes it uncertain.
+- Beside a moved block, a stretch may belong with the block or where it stands, and damage at any of
+  those places makes it uncertain. Inside a move, only its place there counts.
 - As much as possible is taken to be in order, so of two swapped stretches the shorter has moved.
 - Texts that share no passage have no findings, and nor do texts with the same words.
 - Both axes have one scale, but a very short text is stretched to 300 pixels.

@@ -203,6 +203,25 @@ test "words that face damage are uncertain beside a move too, at either place" {
     == "move a 30..60 at 170..200 | unreadable a 60..80 at 200..201"
 }
 
+// The book has each of two formulas twice. Either copy has lost one use of each, so they seem
+// moved.
+test "words between two seeming moves are uncertain, if they face damage where they stand" {
+  (first, second, between) =
+    (words(500, 520), words(600, 620), each(words(700, 730), words(10, 40)))
+  text = joined([words(0, 100), first, between, second, words(100, 200), blot(1), words(200, 300)])
+  other = joined([words(0, 100), blot(1), words(100, 200), second, words(200, 300), first])
+  findings = collated(text + blot(1), other).findings
+  expect findings.map(finding => finding.kind) == [:unreadable, :move, :move]
+  expect findings[0].span(:a) == Span { start: 120, end: 150 }
+  expect findings[0].span(:b) == Span { start: 100, end: 101 }
+}
+
+test "an omission inside a moved leaf stays one, though the leaf's old place is damaged" {
+  other = joined([words(0, 100), blot(1), words(200, 400), words(100, 130), words(160, 200)])
+  expect outline(collated(words(0, 400), other).findings)
+    == "move b 301..371 at 100..200 | omission a 130..160 at 331..331"
+}
+
 test "a copy's own damage doesn't excuse its repeat, and isn't counted as uncertain" {
   text = joined([words(0, 100), words(20, 26), blot(2), words(28, 34), words(100, 160)])
   expect outline(collated(text, words(0, 160)).findings) == "repeat a 100..114 at 20..34"

@@ -124,13 +124,42 @@ fn places(evidence: Evidence, side: Side) -> List<(Int, Int)> {
   })
 }
 
+// A move may be two uses of one wording, of which damage hides one in each copy. So for each hole,
+// this returns the places that it would have if only the blocks that are in order counted.
+fn unmoved_places(evidence: Evidence, side: Side) -> List<(Int, Int)> {
+  is_moved = evidence.order(side).map(index => evidence.blocks[index].is_moved)
+  var found = places(evidence, side)
+  for at in 0..is_moved.size {
+    if is_moved[at] { found[at + 1].0 = found[at].0 }
+  }
+
+  for at in reverse 0..is_moved.size {
+    if is_moved[at] { found[at].1 = found[at + 1].1 }
+  }
+
+  found
+}
+
+// For each hole of the text `side`, a hole of the other text whose damage could hide its words.
+fn damaged_places(evidence: Evidence, side: Side, theirs: [Hole]) -> List<Int?> {
+  unmoved = unmoved_places(evidence, side)
+  var found = List<Int?>()
+  for index, (after, before) in places(evidence, side) {
+    // Blocks that are neighbors in both texts leave no doubt about the place between them.
+    (early, late) = if after == before { (after, before) } else { unmoved[index] }
+    found.push([after, before, early, late].first_where(at => theirs[at].is_damaged))
+  }
+
+  found
+}
+
 // For each word of the text `side`, whether it's in a hole at whose place the other is damaged.
 pub fn facing_damage(texts: Texts, evidence: Evidence, side: Side) -> List<Bool> {
   ours = holes(texts, evidence, side, [])
   theirs = holes(texts, evidence, side.other(), [])
   var spans = List<Span>()
-  for index, (after, before) in places(evidence, side) {
-    if theirs[after].is_damaged or theirs[before].is_damaged { spans.push(ours[index].span) }
+  for index, place in damaged_places(evidence, side, theirs) {
+    if place is not none { spans.push(ours[index].span) }
   }
 
   coverage(texts.words(side).size, spans)
@@ -175,6 +204,7 @@ pub fn find(
   theirs = holes(texts, evidence, side.other(), their_repeats)
   order = evidence.order(side)
   their_places = places(evidence, side)
+  damaged = damaged_places(evidence, side, theirs)
   is_shared = coverage(texts.words(side).size, evidence.passages.map(passage => passage.span(side)))
   uncertain = our_repeats.filter(repeat => repeat.faces_damage).map(repeat => repeat.span)
   is_uncertain = coverage(texts.words(side).size, uncertain)
@@ -201,6 +231,12 @@ pub fn find(
     is_before_likelier = (before.is_damaged, before.word_count(), follows_move)
       > (after.is_damaged, after.word_count(), not follows_move)
     facing = if is_before_likelier { before } else { after }
+    if not facing.is_damaged and damaged[index] is some(place) {
+      opposite = theirs[place].span
+      found.push(Finding { kind: :unreadable, side, pieces: hole.unmatched, opposite })
+      continue
+    }
+
     kind = explain(hole, side, facing) else continue
     found.push(Finding { kind, side, pieces: hole.unmatched, opposite: facing.span })
   }
