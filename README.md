@@ -46,10 +46,12 @@ wording somewhere else, they still make one finding with the unmatched words aro
 stroke is a parallel unless it has another role. A stretch that comes twice in a row is uncertain if
 the other copy's one use is damaged anywhere, since the mark could hide a second use.
 
+A formula or a refrain can fit on either side of a loss, so it doesn't fix the place. Damage beyond
+such wording counts too, as far off as the stretch is long, plus `--gap`. If the stretch's own copy
+is damaged there too, its length is unknown, and there's no such limit.
+
 Damage counts only at a stretch's own place. So a leaf that's both misbound and wholly illegible
-can't be tied to its text, which is reported as omitted from where it belongs. And rarely, when the
-words beside a mark are a formula that fits on either side of the loss, the place comes out more
-than `--gap` words from the mark, and the damage is missed.
+can't be tied to its text, which is reported as omitted from where it belongs.
 
 | Option | Default | |
 |-|-|-|

@@ -152,8 +152,7 @@ fn with_refrains(edit rng: random.Rng) -> List<Int> {
   joined(parts)
 }
 
-// About one seed in 20,000 fails under `--for`, mostly where a passage runs more than a gap past a
-// mark on a formula. README.md gives that limit.
+// About one seed in 100,000 fails under `--for`, where a scrap between marks matches elsewhere.
 test "however a copy is damaged, the other repeats nothing" (seed: u32) { _ = check_damage(seed) }
 
 test "a refrain at the start or the end, beside damage, is neither repeated nor omitted" {
@@ -161,9 +160,14 @@ test "a refrain at the start or the end, beside damage, is neither repeated nor 
   expect collation.findings.all(finding => finding.kind is :unreadable)
 }
 
+test "a passage that runs more than a gap past a mark on a refrain doesn't hide it" {
+  collation = check_damage(each(859, 29420, 60163, 62514, 66883, 88247, 91911, 96853, 116051))
+  expect collation.findings.all(finding => finding.kind is :unreadable)
+}
+
 // A parallel that ran past a slip more smoothly took the words that led a passage up to the mark.
 test "a refrain with slips, beside damage, is neither repeated nor omitted" {
-  var rng = random.new(each(1020, 5421, 18529, 22657, 26638, 58315, 67765))
+  var rng = random.new(each(1020, 5421, 10906, 17677, 18529, 22657, 26638, 58315, 67765))
   text = with_refrains(edit rng)
   other = miscopied(edit rng, text)
   expect collated(text, damaged(edit rng, other)).findings

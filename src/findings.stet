@@ -3,7 +3,7 @@ import ./alignment { Block }
 import ./cuts
 import ./passages { Passage }
 import ./phrases { Index, Stock }
-import ./runs { Side, Texts }
+import ./runs { Run, Side, Texts }
 import ./settings { Settings }
 import ./span { Span }
 
@@ -43,14 +43,22 @@ pub fn certain(repeats: [Repeat]) -> List<Repeat> {
   repeats.filter(repeat => not repeat.faces_damage)
 }
 
-pub data Evidence { settings: Settings, stock: Stock, passages: List<Passage>, blocks: List<Block> }
+pub data Evidence {
+  settings: Settings,
+  stock: Stock,
+  seeds: List<Run>,
+  passages: List<Passage>,
+  blocks: List<Block>,
+}
 
 pub fn Evidence.new(texts: Texts, settings: Settings) -> Evidence {
   index = Index(texts, settings.stock_limit)
   stock = index.stock(texts)
-  chained = passages.find(texts, index.seeds(texts), stock, settings)
+  seeds = index.seeds(texts)
+  chained = passages.find(texts, seeds, stock, settings)
   found = cuts.settle(texts, chained, stock, settings)
-  Evidence { settings, blocks: alignment.align(found, stock, settings), stock, passages: found }
+  blocks = alignment.align(found, stock, settings)
+  Evidence { settings, stock, seeds, passages: found, blocks }
 }
 
 // The indexes of the blocks, in the order of one text.

@@ -1,4 +1,5 @@
 // Explains the words that have no counterpart in the other text.
+import ./anchors
 import ./findings { Evidence, Finding, Kind, Repeat, certain }
 import ./runs { Side, Texts }
 import ./span { Span, coverage }
@@ -141,13 +142,33 @@ fn unmoved_places(evidence: Evidence, side: Side) -> List<(Int, Int)> {
 }
 
 // For each hole of the text `side`, a hole of the other text whose damage could hide its words.
-fn damaged_places(evidence: Evidence, side: Side, theirs: [Hole]) -> List<Int?> {
+fn damaged_places(
+  texts: Texts,
+  evidence: Evidence,
+  side: Side,
+  ours: [Hole],
+  theirs: [Hole],
+) -> List<Int?> {
+  distances = anchors.distances_to_damage(texts, evidence, side.other())
   unmoved = unmoved_places(evidence, side)
   var found = List<Int?>()
   for index, (after, before) in places(evidence, side) {
     // Blocks that are neighbors in both texts leave no doubt about the place between them.
     (early, late) = if after == before { (after, before) } else { unmoved[index] }
-    found.push([after, before, early, late].first_where(at => theirs[at].is_damaged))
+
+    // A loss can't slide further than it's long, and a mark of its own leaves that length unknown.
+    hole = ours[index]
+    reach = if hole.is_damaged {
+      Int.max_value()
+    } else {
+      hole.span.length() + evidence.settings.gap
+    }
+
+    found.push([after, before, early, late].first_where(at => {
+      Span { start, end } = theirs[at].span
+      theirs[at].is_damaged
+        or [start, end].any(edge => distances[edge] is some(count) and count < reach)
+    }))
   }
 
   found
@@ -158,7 +179,7 @@ pub fn facing_damage(texts: Texts, evidence: Evidence, side: Side) -> List<Bool>
   ours = holes(texts, evidence, side, [])
   theirs = holes(texts, evidence, side.other(), [])
   var spans = List<Span>()
-  for index, place in damaged_places(evidence, side, theirs) {
+  for index, place in damaged_places(texts, evidence, side, ours, theirs) {
     if place is not none { spans.push(ours[index].span) }
   }
 
@@ -204,7 +225,7 @@ pub fn find(
   theirs = holes(texts, evidence, side.other(), their_repeats)
   order = evidence.order(side)
   their_places = places(evidence, side)
-  damaged = damaged_places(evidence, side, theirs)
+  damaged = damaged_places(texts, evidence, side, ours, theirs)
   is_shared = coverage(texts.words(side).size, evidence.passages.map(passage => passage.span(side)))
   uncertain = our_repeats.filter(repeat => repeat.faces_damage).map(repeat => repeat.span)
   is_uncertain = coverage(texts.words(side).size, uncertain)
