@@ -152,7 +152,7 @@ fn with_refrains(edit rng: random.Rng) -> List<Int> {
   joined(parts)
 }
 
-// About one seed in 100,000 fails under `--for`, where a scrap between marks matches elsewhere.
+// About one seed in a million fails under `--for`, where a refrain splits a loss in two.
 test "however a copy is damaged, the other repeats nothing" (seed: u32) { _ = check_damage(seed) }
 
 test "a refrain at the start or the end, beside damage, is neither repeated nor omitted" {
@@ -165,9 +165,14 @@ test "a passage that runs more than a gap past a mark on a refrain doesn't hide 
   expect collation.findings.all(finding => finding.kind is :unreadable)
 }
 
+test "scraps between marks aren't a repeat of their wording's other use" {
+  collation = check_damage(each(51730, 52727, 277172))
+  expect collation.findings.all(finding => finding.kind is :unreadable)
+}
+
 // A parallel that ran past a slip more smoothly took the words that led a passage up to the mark.
 test "a refrain with slips, beside damage, is neither repeated nor omitted" {
-  var rng = random.new(each(1020, 5421, 10906, 17677, 18529, 22657, 26638, 58315, 67765))
+  var rng = random.new(each(1020, 5421, 10906, 17677, 18529, 22657, 26638, 58315, 67765, 115890))
   text = with_refrains(edit rng)
   other = miscopied(edit rng, text)
   expect collated(text, damaged(edit rng, other)).findings

@@ -5,6 +5,7 @@ import ./omissions
 import ./phrases { Stock }
 import ./runs { Run, Side, Texts }
 import ./span { Span, coverage }
+import ./spellings { has_illegible }
 
 // Moved blocks that are neighbors in both texts moved together, as a quire with a flaw in it does.
 pub fn find_moves(evidence: Evidence) -> List<Finding> {
@@ -37,25 +38,43 @@ fn words_met_twice(run: Run, side: Side, is_paired: [Bool], stock: Stock) -> Int
   count
 }
 
+// For each word of the text `side`, whether a seed matches it with one that no block has.
+fn spare_uses(texts: Texts, evidence: Evidence, side: Side, is_paired: [Bool]) -> List<Bool> {
+  spare = evidence.seeds.filter(seed => {
+    Span { start, end } = seed.span(side.other())
+    not is_paired[start..end].has(true)
+  })
+
+  coverage(texts.words(side).size, spare.map(seed => seed.span(side)))
+}
+
 // Returns what one text seems to repeat, in order.
 pub fn find_repeats(texts: Texts, evidence: Evidence, side: Side) -> List<Repeat> {
   other = side.other()
   block_runs = evidence.blocks.flat_map(block => block.part.runs.map(run => run.span(other)))
   is_paired = coverage(texts.words(other).size, block_runs)
+  has_spare = spare_uses(texts, evidence, side, is_paired)
   faces_damage = omissions.facing_damage(texts, evidence, side)
 
   var taken = [Taken(side, texts.words(side).size, evidence.blocks)], parts = List<Repeat>()
   for source in indexes_from_largest(evidence.passages) {
     for part in free_parts(evidence.passages[source], taken) {
       taken[0].add(part)
+
+      // Marks can break a wording into scraps that are too short to be matched where they belong.
+      span = part.span(side)
+      is_broken = has_illegible(texts.words(side), span.start, span.end)
+      spare_words = has_spare[span.start..span.end].count(mark => mark)
+      if is_broken and 2 * spare_words > part.matched_words() { continue }
+
       parts.push(Repeat {
-        span: part.span(side),
+        span,
         opposite: part.span(other),
         distinctive_words: part.runs.sum(
           run => words_met_twice(run, other, is_paired, evidence.stock)
         ),
         sources: [source],
-        faces_damage: faces_damage[part.span(side).start],
+        faces_damage: faces_damage[span.start],
       })
     }
   }
