@@ -45,6 +45,8 @@
 - Words that would be a repeat but for damage are always a finding, even if their own illegible words
   bring the count down to `--gap`. They count as unmatched when the words that face them are judged.
 - Words with a mark among them aren't a repeat if the other text has most of them unmatched.
+- In looking for damage beyond a formula, a stretch's length includes the unmatched stretch before it
+  and the one after, and it takes two words in a row that match in only one way to fix its place.
 - Beside a moved block, a stretch may belong with the block or where it stands, and damage at any of
   those places makes it uncertain. Inside a move, only its place there counts.
 - As much as possible is taken to be in order, so of two swapped stretches the shorter has moved.

@@ -152,7 +152,6 @@ fn with_refrains(edit rng: random.Rng) -> List<Int> {
   joined(parts)
 }
 
-// About one seed in a million fails under `--for`, where a refrain splits a loss in two.
 test "however a copy is damaged, the other repeats nothing" (seed: u32) { _ = check_damage(seed) }
 
 test "a refrain at the start or the end, beside damage, is neither repeated nor omitted" {
@@ -162,6 +161,11 @@ test "a refrain at the start or the end, beside damage, is neither repeated nor 
 
 test "a passage that runs more than a gap past a mark on a refrain doesn't hide it" {
   collation = check_damage(each(859, 29420, 60163, 62514, 66883, 88247, 91911, 96853, 116051))
+  expect collation.findings.all(finding => finding.kind is :unreadable)
+}
+
+test "a loss that a refrain splits in two reaches as far as both its parts" {
+  collation = check_damage(each(223845, 461580, 887369))
   expect collation.findings.all(finding => finding.kind is :unreadable)
 }
 

@@ -156,14 +156,10 @@ fn damaged_places(
     // Blocks that are neighbors in both texts leave no doubt about the place between them.
     (early, late) = if after == before { (after, before) } else { unmoved[index] }
 
-    // A loss can't slide further than it's long, and a mark of its own leaves that length unknown.
-    hole = ours[index]
-    reach = if hole.is_damaged {
-      Int.max_value()
-    } else {
-      hole.span.length() + evidence.settings.gap
-    }
-
+    // A loss can't slide further than it's long, counting the holes that a refrain may have split
+    // from it. A mark of its own leaves that length unknown.
+    length = ours[max(index - 1, 0)..min(index + 2, ours.size)].sum(hole => hole.span.length())
+    reach = if ours[index].is_damaged { Int.max_value() } else { length + evidence.settings.gap }
     found.push([after, before, early, late].first_where(at => {
       Span { start, end } = theirs[at].span
       theirs[at].is_damaged
