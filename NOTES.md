@@ -5,6 +5,10 @@
   only if more than `--gap` of its words come together. So a cut of 20 words can be "repeats 14
   words" and no more. That's the old rule, which keeps slips beside a repeat from adding up. Should
   the other 6 words be reported, to give the cut its whole count?
+- Rule 3 can still fail when both copies are damaged, and each has lost a different use of a refrain
+  (README.md gives the rate). The texts then read just like two with a real move, repeat or omission
+  beside a mark, which rule 5 says to report, so it's reported. Should a finding be uncertain
+  whenever its own copy is damaged beside it, or a move if it faces damage at both ends?
 
 ## Rules that must always hold
 1. Every stroke joins words that really are the same in both texts, at exactly those positions.

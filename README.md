@@ -51,7 +51,10 @@ such wording counts too, as far off as the stretch is long, plus `--gap`. If the
 is damaged there too, its length is unknown, and there's no such limit.
 
 Damage counts only at a stretch's own place. So a leaf that's both misbound and wholly illegible
-can't be tied to its text, which is reported as omitted from where it belongs.
+can't be tied to its text, which is reported as omitted from where it belongs. And if each copy has
+lost a different use of a refrain, the uses that are left can look like one. They may be called a
+move, and the words beside them a repeat or an omission. That last happens in about 1 of 140 drawn
+texts that are full of refrains and badly damaged in both copies.
 
 | Option | Default | |
 |-|-|-|

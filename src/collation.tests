@@ -140,6 +140,27 @@ test "however a copy is damaged, it omits nothing" (seed: u32) {
   expect not outline(collated(text, damaged(edit rng, other)).findings).contains("omission")
 }
 
+fn losses(collation: Collation) -> Text {
+  outline(collation.findings.filter(finding => finding.kind is :omission | :repeat))
+}
+
+test "however both copies are damaged, neither omits or repeats anything" (seed: u32) {
+  var rng = random.new(seed)
+  text = prose(edit rng, size)
+  expect losses(both_damaged(edit rng, text)) == ""
+}
+
+fn both_damaged(edit rng: random.Rng, text: [Int]) -> Collation {
+  other = damaged(edit rng, text)
+  collated(damaged(edit rng, text), other)
+}
+
+test "a formula between a mark and a loss makes no omission when both copies are damaged" {
+  var rng = random.new(each(2360, 21112, 37862, 41318, 46872, 57383))
+  text = prose(edit rng, size)
+  expect losses(both_damaged(edit rng, text)) == ""
+}
+
 // Prose with a few refrains, each of which comes two to four times, and maybe twice in a row.
 fn with_refrains(edit rng: random.Rng) -> List<Int> {
   var parts = List.filled_by(15, _ => prose(edit rng, 5 + rng.below(120)))
@@ -190,6 +211,18 @@ fn check_damage(seed: u32) -> Collation {
   expect outline(collation.findings.filter(finding => finding.kind is :repeat)) == ""
   expect collation.strokes.all(stroke => stroke.role != :repeated)
   collation
+}
+
+// If each copy has lost a different use of a refrain, the uses that are left look like one, and the
+// words beside them like a real loss. README.md gives that limit. This keeps it from growing.
+test "when both copies of a text with refrains are damaged, a loss is seldom reported" {
+  misread = List.filled_by(300, seed => seed).filter(seed => {
+    var rng = random.new(seed)
+    text = with_refrains(edit rng)
+    losses(both_damaged(edit rng, text)) != ""
+  })
+
+  expect misread.size <= 2
 }
 
 test "an illegible page is one uncertain finding, whatever it said" (seed: u32) {
