@@ -1,5 +1,6 @@
 import random
 import ./findings { Kind }
+import ./runs { Side }
 import ./samples { blot, joined, miscopied, outline, prose, words }
 import ./span { Span }
 import ./spellings { illegible }
@@ -63,13 +64,19 @@ fn stretch(edit rng: random.Rng) -> Span {
   Span { start, end: start + 100 + rng.below(200) }
 }
 
-// Slips and formulas at a seam blur it by a few words, which may rightly be said to differ.
+// Slips and formulas at a seam blur it by a few words, which may rightly be said to differ. That's
+// rare, so it may happen at one seam only. findings.tests keeps the seams clean, and allows no
+// blur.
 fn expect_only(collation: Collation, kind: Kind, in_a: Span) {
-  beyond_blur =
-    collation.findings.filter(finding => finding.kind != :divergence or finding.word_count() > 20)
-  expect beyond_blur.map(finding => finding.kind) == [kind]
-  found = collation.findings[0].span(:a)
+  [planted, ..] = collation.findings else panic("nothing was found")
+  found = planted.span(:a)
+  expect planted.kind == kind
   expect (found.start - in_a.start).abs() <= 20 and (found.end - in_a.end).abs() <= 20
+  expect collation.findings.size <= 2
+  for blur in collation.findings[1..] {
+    expect blur.kind == :divergence and blur.word_count() <= 20
+    expect Side.all.any(side => blur.span(side).distance(planted.span(side)) <= 0)
+  }
 }
 
 test "slips alone aren't findings" (seed: u32) {
