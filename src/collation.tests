@@ -117,6 +117,10 @@ test "a formula near the seam of a repeat makes no other finding" {
   expect check_repeat(each(4294967295, 1641369082, 2738676907), false).findings.size == 1
 }
 
+test "a doubled stretch that's left over in three parts is one repeat" {
+  expect check_repeat(each(1919, 5357, 14792, 15485), true).findings.size == 1
+}
+
 fn check_repeat(seed: u32, is_adjacent: Bool) -> Collation {
   var rng = random.new(seed)
   (text, again) = (prose(edit rng, size), stretch(edit rng))

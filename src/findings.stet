@@ -35,6 +35,22 @@ pub data Repeat {
   faces_damage: Bool,
 }
 
+pub fn Repeat.adjoins(self, next: Repeat, gap: Int) -> Bool {
+  @faces_damage == next.faces_damage
+    and @span.distance(next.span) <= gap
+    and @opposite.distance(next.opposite) <= gap
+}
+
+pub fn Repeat.joined(take self, take next: Repeat) -> Repeat {
+  Repeat {
+    span: @span.joined(next.span),
+    opposite: @opposite.joined(next.opposite),
+    distinctive_words: @distinctive_words + next.distinctive_words,
+    sources: @sources + next.sources,
+    faces_damage: @faces_damage,
+  }
+}
+
 pub fn Repeat.finding(self, side: Side) -> Finding {
   Finding { kind: :repeat, side, pieces: [@span], opposite: @opposite }
 }

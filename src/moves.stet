@@ -80,21 +80,16 @@ pub fn find_repeats(texts: Texts, evidence: Evidence, side: Side) -> List<Repeat
   }
 
   // When lines are copied twice in a row, the blocks may take some from each copy. What's left is
-  // then in two parts.
+  // then in several parts, and a later one may be what links two earlier ones.
   gap = evidence.settings.gap
   var repeats = List<Repeat>()
   for part in parts.sorted_by(part => part.span.start) {
-    if edit repeats.last() is some(last)
-        and last.faces_damage == part.faces_damage
-        and last.span.distance(part.span) <= gap
-        and last.opposite.distance(part.opposite) <= gap {
-      last.span = last.span.joined(part.span)
-      last.opposite = last.opposite.joined(part.opposite)
-      last.distinctive_words += part.distinctive_words
-      last.sources.extend(part.sources)
-    } else {
-      repeats.push(part)
+    var whole = part
+    while repeats.last() is some(last) and last.adjoins(whole, gap) {
+      whole = repeats.remove(repeats.size - 1).joined(whole)
     }
+
+    repeats.push(whole)
   }
 
   repeats.filter(repeat => {
