@@ -36,7 +36,7 @@
 - A text with no words is refused, and so is one with over 1,000,000 marked illegible.
 - A run has at least two words, so a lone word between two variants isn't counted as matched.
 - Stock words at the end of a passage are left out of it if more than a few slips come before them.
-  Then they're unmatched, and can make a small finding.
+  Then they're unmatched, and can make a small finding, unless that passage is a repeat.
 - A side of a long cut that's too short to be a passage is unmatched, and counts with the cut.
 - A stroke keeps its words inside a cut if they're a repeat with slips in it, or if they're most of
   `--gap` words and bring an illegible mark within reach. They aren't treated as an echo.

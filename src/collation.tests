@@ -67,6 +67,9 @@ fn stretch(edit rng: random.Rng) -> Span {
 // Slips and formulas at a seam blur it by a few words, which may rightly be said to differ. That's
 // rare, so it may happen at one seam only. findings.tests keeps the seams clean, and allows no
 // blur.
+//
+// About one seed in 50,000 fails under `--for`, where slips cut a formula off from its passage and
+// so make a small finding, as NOTES.md says that they can.
 fn expect_only(collation: Collation, kind: Kind, in_a: Span) {
   [planted, ..] = collation.findings else panic("nothing was found")
   found = planted.span(:a)
@@ -115,6 +118,10 @@ test "a repeat is found" (seed: u32, is_adjacent: Bool) { _ = check_repeat(seed,
 
 test "a formula near the seam of a repeat makes no other finding" {
   expect check_repeat(each(4294967295, 1641369082, 2738676907), false).findings.size == 1
+}
+
+test "a formula that slips cut off from a repeat isn't an omission" {
+  expect check_repeat(each(2039392955, 21340, 78576, 97713, 109840), false).findings.size == 1
 }
 
 test "a doubled stretch that's left over in three parts is one repeat" {

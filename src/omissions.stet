@@ -182,6 +182,19 @@ pub fn facing_damage(texts: Texts, evidence: Evidence, side: Side) -> List<Bool>
   coverage(texts.words(side).size, spans)
 }
 
+// For each word of the text `side`, whether it's within a passage. A repeat may begin or end with a
+// formula that slips have cut off from its passage, and that counts too.
+fn shared_words(texts: Texts, evidence: Evidence, side: Side, repeats: [Repeat]) -> List<Bool> {
+  var spans = evidence.passages.map(passage => passage.span(side))
+  for source in certain(repeats).flat_map(repeat => repeat.sources) {
+    spans.push(
+      evidence.passages[source].loose_span(side, texts, evidence.stock, evidence.settings.gap)
+    )
+  }
+
+  coverage(texts.words(side).size, spans)
+}
+
 // Says why a hole's words are unmatched. A divergence has a hole in each text, so only the larger
 // of them reports it.
 fn explain(hole: Hole, side: Side, facing: Hole) -> Kind? {
@@ -222,7 +235,7 @@ pub fn find(
   order = evidence.order(side)
   their_places = places(evidence, side)
   damaged = damaged_places(texts, evidence, side, ours, theirs)
-  is_shared = coverage(texts.words(side).size, evidence.passages.map(passage => passage.span(side)))
+  is_shared = shared_words(texts, evidence, side, our_repeats)
   uncertain = our_repeats.filter(repeat => repeat.faces_damage).map(repeat => repeat.span)
   is_uncertain = coverage(texts.words(side).size, uncertain)
 

@@ -68,6 +68,22 @@ fn nearest_link(texts: Texts, last: Run, direction: Direction, gap: Gap) -> Link
   none
 }
 
+// The passage's span, out to any stock words that it could have gone on to at either end.
+pub fn Passage.loose_span(self, side: Side, texts: Texts, stock: Stock, gap: Gap) -> Span {
+  var span = @span(side)
+  for (edge, direction) in [
+    (@runs[0], Direction.backward),
+    (@runs[@runs.size - 1], Direction.forward),
+  ] {
+    link = nearest_link(texts, edge, direction, gap) else continue
+    if stock.distinctive_words(link.run) < link.run.length {
+      span = span.joined(link.run.span(side))
+    }
+  }
+
+  span
+}
+
 // Returns `run` and those that follow it, as far as they stop short of `across`. They may not go
 // through `echo`.
 fn approach(
