@@ -68,8 +68,7 @@ The proofs are about the comparison of two lists of numbered words, whenever it 
 - Every piece of every stroke lies inside both texts, and pairs words that are the same and legible.
 - An omission has no illegible word, and the other text has none within `--gap` words of the place
   that's reported. That this is the right place is only tested.
-- The search keeps a passage only if it has `--min-words` matched words that aren't marked as stock.
-  The marking is only tested, against a slow model.
+- Every stroke has `--min-words` matched words that are in no stock phrase in either text.
 - Swapping two different texts mirrors every stroke and finding. If they have the same words, each
   stroke's mirror image is a stroke too.
 

@@ -5,6 +5,7 @@ import ./omissions { is_safe }
 import ./passages { Passage }
 import ./runs { Texts, is_exact }
 import ./settings { Settings }
+import ./stock_rule { words_outside_stock }
 
 pub type Role =
   | in_order
@@ -79,6 +80,11 @@ fn collate_same(words: [Int], settings: Settings) -> Collation {
 pub fn collate(a: [Int], b: [Int], settings: Settings) -> Collation {
   claim every stroke in result.strokes {
     every run in stroke.passage.runs { is_exact(run, a, b) }
+  }
+
+  claim every stroke in result.strokes {
+    words_outside_stock(stroke.passage.runs, Texts { a, b }, settings.stock_limit)
+      >= settings.min_words
   }
 
   claim every finding in result.findings { is_safe(finding, Texts { a, b }, settings.gap) }

@@ -6,6 +6,7 @@ import ./phrases { Index, Stock }
 import ./runs { Run, Side, Texts }
 import ./settings { Settings }
 import ./span { Span }
+import ./stock_rule { words_outside_stock }
 
 pub type Kind =
   | omission    // The other text lacks these words.
@@ -68,6 +69,10 @@ pub data Evidence {
 }
 
 pub fn Evidence.new(texts: Texts, settings: Settings) -> Evidence {
+  claim every passage in result.passages {
+    words_outside_stock(passage.runs, texts, settings.stock_limit) >= settings.min_words
+  }
+
   index = Index(texts, settings.stock_limit)
   stock = index.stock(texts)
   seeds = index.seeds(texts)

@@ -2,6 +2,7 @@
 // texts share wording.
 import ./runs { Run, Texts, is_exact }
 import ./spellings { illegible }
+import ./stock_rule { begins_stock_phrase, is_phrase_at, is_stock_phrase, is_stock_word, use_count }
 
 const phrase_length = 3
 
@@ -14,9 +15,30 @@ fn phrase_at(words: [Int], at: Size) -> Phrase? {
   (first, second, third)
 }
 
+// Each phrase has all its places before `end`, and no others.
+spec fn lists_phrases(places: Places, words: [Int], end: Int) -> Bool {
+  (every phrase: Phrase {
+    (places.get(phrase)?.size else 0)
+      == range_list(0, end).count(at => is_phrase_at(words, at, phrase))
+  })
+    and (every phrase, starts in places {
+      every at in starts { is_phrase_at(words, at, phrase) }
+    })
+    and (every at in 0..min(end, words.size - 2) {
+      phrase = (words[at], words[at + 1], words[at + 2])
+      if is_phrase_at(words, at, phrase) {
+        places.get(phrase) is some(starts) and starts.has(Size(at))
+      }
+    })
+}
+
 fn places_of_phrases(words: [Int]) -> Places {
+  claim lists_phrases(result, words, words.size)
+
   var places = Places()
   for at in 0..words.size {
+    invariant lists_phrases(places, words, at)
+
     if phrase_at(words, at) is some(phrase) { places.get_or_insert(phrase, []).push(at) }
   }
 
@@ -51,11 +73,22 @@ pub fn Index.new(texts: Texts, stock_limit: Int) -> Index {
   Index { in_a: places_of_phrases(texts.a), in_b: places_of_phrases(texts.b), stock_limit }
 }
 
+spec fn Index.is_of(self, texts: Texts) -> Bool {
+  lists_phrases(@in_a, texts.a, texts.a.size) and lists_phrases(@in_b, texts.b, texts.b.size)
+}
+
 fn Index.is_stock(self, phrase: Phrase) -> Bool {
   max(@in_a.get(phrase)?.size else 0, @in_b.get(phrase)?.size else 0) > @stock_limit
 }
 
 fn Index.mark_stock(self, places: Places, word_count: Size) -> List<Bool> {
+  claim result.size == word_count
+  claim every at in 0..word_count {
+    result[at] == any phrase, starts in places {
+      @is_stock(phrase) and any start in starts { start <= at < start + 3 }
+    }
+  }
+
   var marks = List.filled(word_count, false)
   for phrase, starts in places {
     if not @is_stock(phrase) { continue }
@@ -67,7 +100,16 @@ fn Index.mark_stock(self, places: Places, word_count: Size) -> List<Bool> {
   marks
 }
 
+pub spec fn are_stock_marks(marks: [Bool], words: [Int], texts: Texts, limit: Int) -> Bool {
+  marks.size == words.size
+    and every at in 0..words.size { marks[at] == is_stock_word(words, at, texts, limit) }
+}
+
 pub fn Index.stock(self, texts: Texts) -> Stock {
+  proved require @is_of(texts)
+  claim are_stock_marks(result.in_a, texts.a, texts, @stock_limit)
+  claim are_stock_marks(result.in_b, texts.b, texts, @stock_limit)
+
   Stock { in_a: @mark_stock(@in_a, texts.a.size), in_b: @mark_stock(@in_b, texts.b.size) }
 }
 
