@@ -66,6 +66,8 @@ texts that are full of refrains and badly damaged in both copies.
 ## What's proved, and what's tested
 The proofs are about the comparison of two lists of numbered words, whenever it finishes:
 - Every piece of every stroke lies inside both texts, and pairs words that are the same and legible.
+- A stroke's pieces have two words or more, are in order in both texts, and are at most `--gap`
+  words apart in each.
 - An omission has no illegible word, and the other text has none within `--gap` words of the place
   that's reported. That this is the right place is only tested.
 - Every stroke has `--min-words` matched words that are in no stock phrase in either text.

@@ -3,7 +3,7 @@ import ./findings { Evidence, Finding, certain }
 import ./moves
 import ./omissions { is_safe }
 import ./passages { Passage }
-import ./runs { Texts, is_exact }
+import ./runs { Texts, is_chain, is_exact }
 import ./settings { Settings }
 import ./stock_rule { words_outside_stock }
 
@@ -87,6 +87,7 @@ pub fn collate(a: [Int], b: [Int], settings: Settings) -> Collation {
       >= settings.min_words
   }
 
+  claim every stroke in result.strokes { is_chain(stroke.passage.runs, :forward, settings.gap) }
   claim every finding in result.findings { is_safe(finding, Texts { a, b }, settings.gap) }
 
   if a == b {

@@ -4,7 +4,7 @@
 // side matches those words as well or better, the echo is taken away.
 import ./passages { Passage, longest_slip }
 import ./phrases { Stock }
-import ./runs { Direction, Run, Side, Texts, are_exact, word_count }
+import ./runs { Direction, Run, Side, Texts, are_exact, begin_alike, is_chain, word_count }
 import ./settings { Gap, Settings }
 import ./span { Span }
 import ./spellings { has_illegible }
@@ -132,6 +132,10 @@ spec fn all_exact(passages: [Passage], texts: Texts) -> Bool {
   every passage in passages { are_exact(passage.runs, texts) }
 }
 
+spec fn all_chains(passages: [Passage], gap: Int) -> Bool {
+  every passage in passages { is_chain(passage.runs, :forward, gap) }
+}
+
 // One side of a cut. Its runs lead in `direction` up to run `edge`, and any others go on past it.
 data Bank { runs: [Run], edge: Size, direction: Direction }
 
@@ -140,6 +144,12 @@ fn Bank.split_after(self, texts: Texts, last: Size) -> (Passage, Passage?) {
   proved require are_exact(@runs, texts)
   claim are_exact(result.0.runs, texts)
   claim if result.1 is some(rest) { are_exact(rest.runs, texts) }
+  claim every gap: Gap {
+    if is_chain(@runs, @direction, gap) {
+      is_chain(result.0.runs, :forward, gap)
+        and if result.1 is some(rest) { is_chain(rest.runs, :forward, gap) }
+    }
+  }
 
   var kept = copy @runs[..last + 1], rest = copy @runs[last + 1..]
   kept[last] = texts.lengthened(kept[last], @direction)
@@ -259,8 +269,13 @@ fn trim(
 ) -> (Passage, Passage, List<Passage>)? {
   require not left.is_empty() and not right.is_empty()
   proved require are_exact(left, texts) and are_exact(right, texts)
+  proved require is_chain(left, :forward, settings.gap) and is_chain(right, :forward, settings.gap)
   claim if result is some((before, after, echoes)) {
     are_exact(before.runs, texts) and are_exact(after.runs, texts) and all_exact(echoes, texts)
+  }
+
+  claim if result is some((before, after, echoes)) {
+    all_chains([before, after], settings.gap) and all_chains(echoes, settings.gap)
   }
 
   // Where the cut could slide, each side keeps all that it would have at any of its places.
@@ -294,7 +309,14 @@ fn trim(
 fn crossing(texts: Texts, left: [Run], right: [Run], gap: Gap) -> (Size, List<Run>)? {
   require not left.is_empty() and not right.is_empty()
   proved require are_exact(left, texts) and are_exact(right, texts)
+  proved require is_chain(left, :forward, gap) and is_chain(right, :forward, gap)
   claim if result is some((_, rest)) { are_exact(rest, texts) }
+  claim if result is some((kept, rest)) {
+    kept < left.size
+      and rest.size > 0
+      and begin_alike(rest[0], left[kept], :forward)
+      and is_chain(rest, :forward, gap)
+  }
 
   cut = try best_cuts(texts, left, right).last()
   before = texts.lengthened(left[cut.left], :forward)
@@ -309,8 +331,9 @@ fn crossing(texts: Texts, left: [Run], right: [Run], gap: Gap) -> (Size, List<Ru
 
 // An echo can lead a passage away from the far side of a cut that it could have skipped.
 fn join_short_cuts(texts: Texts, passages: [Passage], gap: Gap) -> List<Passage> {
-  proved require all_exact(passages, texts)
+  proved require all_exact(passages, texts) and all_chains(passages, gap)
   claim all_exact(result, texts)
+  claim all_chains(result, gap)
 
   var chains = passages.map(passage => passage.runs)
   for (first, second) in neighbors(texts, passages) {
@@ -332,8 +355,9 @@ pub fn settle(
   stock: Stock,
   settings: Settings,
 ) -> List<Passage> {
-  proved require all_exact(passages, texts)
+  proved require all_exact(passages, texts) and all_chains(passages, settings.gap)
   claim all_exact(result, texts)
+  claim all_chains(result, settings.gap)
   claim every passage in result { passage.is_established(stock, settings) }
 
   var settled = join_short_cuts(texts, passages, settings.gap)

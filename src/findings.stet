@@ -3,7 +3,7 @@ import ./alignment { Block }
 import ./cuts
 import ./passages { Passage }
 import ./phrases { Index, Stock }
-import ./runs { Run, Side, Texts }
+import ./runs { Run, Side, Texts, are_exact, is_chain }
 import ./settings { Settings }
 import ./span { Span }
 import ./stock_rule { words_outside_stock }
@@ -69,6 +69,8 @@ pub data Evidence {
 }
 
 pub fn Evidence.new(texts: Texts, settings: Settings) -> Evidence {
+  claim every passage in result.passages { are_exact(passage.runs, texts) }
+  claim every passage in result.passages { is_chain(passage.runs, :forward, settings.gap) }
   claim every passage in result.passages {
     words_outside_stock(passage.runs, texts, settings.stock_limit) >= settings.min_words
   }

@@ -4,7 +4,10 @@
 // any run at all, so that it carries on through formulas, but only distinctive words decide whether
 // it's kept.
 import ./phrases { Stock }
-import ./runs { Direction, Run, Side, Texts, are_exact, is_exact, word_count }
+import ./runs {
+  Direction, Run, Side, Texts, are_exact, begin_alike, end_alike, is_chain, is_exact, leads_to,
+  stops_short, word_count,
+}
 import ./settings { Gap, Settings }
 import ./span { Span }
 
@@ -23,7 +26,13 @@ pub fn Passage.is_outermost(self, size_of_a: Size, size_of_b: Size) -> Bool {
   (in_a.start == 0 and in_b.start == 0) or (in_a.end == size_of_a and in_b.end == size_of_b)
 }
 
-pub fn Passage.mirrored(self) -> Passage { Passage { runs: @runs.map(run => run.mirrored()) } }
+pub fn Passage.mirrored(self) -> Passage {
+  claim every gap: Gap {
+    if is_chain(@runs, :forward, gap) { is_chain(result.runs, :forward, gap) }
+  }
+
+  Passage { runs: @runs.map(run => run.mirrored()) }
+}
 
 pub fn Passage.is_established(self, stock: Stock, settings: Settings) -> Bool {
   @runs.sum(run => stock.distinctive_words(run)) >= settings.min_words
@@ -45,6 +54,9 @@ fn Link.score(self, stock: Stock) -> Int {
 // Finds the nearest run of two or more words. If it overlaps `last`, only the rest of it is taken.
 fn nearest_link(texts: Texts, last: Run, direction: Direction, gap: Gap) -> Link? {
   claim if result is some(link) { is_exact(link.run, texts.a, texts.b) }
+  claim if result is some(link) {
+    link.run.length >= 2 and leads_to(last, link.run, direction, gap)
+  }
 
   step = direction.step
   offset = if direction is :forward { last.length } else { -1 }
@@ -97,9 +109,18 @@ fn approach(
 ) -> List<Run> {
   proved require is_exact(run, texts.a, texts.b)
   claim are_exact(result, texts)
+  claim is_chain(result, direction, gap)
+  claim if result.first() is some(first) { begin_alike(first, run, direction) }
+  claim if result.last() is some(last) { stops_short(last, across, direction) }
 
   var runs = List<Run>(), next = texts.lengthened(run, direction)
   while next.beyond(across, direction.opposite()) is some(part) {
+    invariant is_chain(runs, direction, gap)
+    invariant begin_alike(runs.first() else next, run, direction)
+    invariant if runs.last() is some(last) {
+      leads_to(last, next, direction, gap) and stops_short(last, across, direction)
+    }
+
     runs.push(part)
     link = nearest_link(texts, part, direction, gap) else break
     if link.run.diagonal() == echo.diagonal() { break }
@@ -130,11 +151,22 @@ fn add_run(
   used: Set<Run>,
 ) -> Bool {
   proved require are_exact(chain, texts) and is_exact(run, texts.a, texts.b)
+  proved require is_chain(chain, direction, gap) and run.length >= 2
+  proved require chain.last() is some(last) and leads_to(last, run, direction, gap)
   claim are_exact(chain, texts)
+  claim is_chain(chain, direction, gap) and chain.size > 0
+  claim if result { end_alike(chain[chain.size - 1], run, direction) }
 
   var ahead: List<Run> = [run], far: List<Run> = [run], far_gain = 0
   for at in reverse 1..chain.size {
     invariant are_exact(chain, texts) and are_exact(far, texts) and are_exact(ahead, texts)
+    invariant at <= chain.size and chain.size > 0 and ahead.size > 0 and far.size > 0
+    invariant is_chain(chain, direction, gap)
+      and is_chain(ahead, direction, gap)
+      and is_chain(far, direction, gap)
+    invariant leads_to(chain[chain.size - 1], ahead[0], direction, gap)
+    invariant end_alike(ahead[ahead.size - 1], run, direction)
+      and end_alike(far[far.size - 1], run, direction)
 
     (previous, echo, next) = (chain[at - 1], chain[at], far[0])
     if next.diagonal() == echo.diagonal() { break }
@@ -175,19 +207,33 @@ fn follow(
   gap: Gap,
   used: Set<Run>,
 ) {
-  proved require are_exact(chain, texts)
+  proved require are_exact(chain, texts) and is_chain(chain, direction, gap)
   claim are_exact(chain, texts)
+  claim is_chain(chain, direction, gap)
 
   max_shortfall = 6 * gap  // The cost of two of the longest skips.
   var pending = List<Run>(), last = chain[chain.size - 1], below_best = 0
   while below_best <= max_shortfall and nearest_link(texts, last, direction, gap) is some(link) {
+    invariant chain.size > 0
+      and is_chain(chain, direction, gap)
+      and is_chain(pending, direction, gap)
+    invariant if pending.size > 0 { leads_to(chain[chain.size - 1], pending[0], direction, gap) }
+    invariant end_alike(pending.last() else chain[chain.size - 1], last, direction)
+
     if used.has(texts.run_through(link.run.a, link.run.b)) { break }
     pending.push(link.run)
     last = link.run
     below_best -= link.score(stock)
     if below_best < 0 {
       below_best = 0
-      for run in pending {
+      for at, run in pending {
+        invariant chain.size > 0 and is_chain(chain, direction, gap)
+        invariant if at < pending.size {
+          leads_to(chain[chain.size - 1], pending[at], direction, gap)
+        }
+
+        invariant if at > 0 { end_alike(chain[chain.size - 1], pending[at - 1], direction) }
+
         if not add_run(texts, edit chain, run, direction, gap, used) { return }
       }
 
@@ -198,12 +244,13 @@ fn follow(
 
 // Returns the passages in the order of text a.
 pub fn find(texts: Texts, seeds: [Run], stock: Stock, settings: Settings) -> List<Passage> {
-  proved require every run in seeds { is_exact(run, texts.a, texts.b) }
+  proved require every run in seeds { is_exact(run, texts.a, texts.b) and run.length >= 2 }
   claim every passage in result {
     every run in passage.runs { is_exact(run, texts.a, texts.b) }
   }
 
   claim every passage in result { passage.is_established(stock, settings) }
+  claim every passage in result { is_chain(passage.runs, :forward, settings.gap) }
 
   // The best seeds go first, so that a chance match can't take a run from a real passage.
   var ranked = seeds.map(seed => (stock.distinctive_words(seed), seed))

@@ -115,7 +115,9 @@ pub fn Index.stock(self, texts: Texts) -> Stock {
 
 // Returns, once each and at full length, the runs that have a phrase that isn't stock.
 pub fn Index.seeds(self, texts: Texts) -> List<Run> {
+  proved require @is_of(texts)
   claim every run in result { is_exact(run, texts.a, texts.b) }
+  claim every run in result { run.length >= phrase_length }
 
   var seeds = List<Run>()
 

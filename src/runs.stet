@@ -96,6 +96,37 @@ pub spec fn are_exact(runs: [Run], texts: Texts) -> Bool {
   every run in runs { is_exact(run, texts.a, texts.b) }
 }
 
+// In both texts, `next` begins at or after the end of `last`, and at most `gap` words after it.
+pub spec fn follows(last: Run, next: Run, gap: Int) -> Bool {
+  0 <= next.a - (last.a + last.length) <= gap and 0 <= next.b - (last.b + last.length) <= gap
+}
+
+pub spec fn leads_to(last: Run, next: Run, direction: Direction, gap: Int) -> Bool {
+  if direction is :forward { follows(last, next, gap) } else { follows(next, last, gap) }
+}
+
+// `last` ends before `next` begins, in both texts.
+pub spec fn stops_short(last: Run, next: Run, direction: Direction) -> Bool {
+  (first, second) = if direction is :forward { (last, next) } else { (next, last) }
+  first.a + first.length <= second.a and first.b + first.length <= second.b
+}
+
+// Each run has at least two words, and leads to the next.
+pub spec fn is_chain(runs: [Run], direction: Direction, gap: Int) -> Bool {
+  (every run in runs { run.length >= 2 })
+    and every i in 1..runs.size { leads_to(runs[i - 1], runs[i], direction, gap) }
+}
+
+// A reader who goes in this direction enters both runs at the same pair of words.
+pub spec fn begin_alike(one: Run, other: Run, direction: Direction) -> Bool {
+  shift = if direction is :forward { 0 } else { other.length - one.length }
+  one.a == other.a + shift and one.b == other.b + shift
+}
+
+pub spec fn end_alike(one: Run, other: Run, direction: Direction) -> Bool {
+  begin_alike(one, other, direction.opposite())
+}
+
 // Positions outside the texts agree with nothing.
 pub fn Texts.agree(self, a: Int, b: Int) -> Bool {
   0 <= a < @a.size and 0 <= b < @b.size and @a[a] == @b[b] and @a[a] != illegible
@@ -118,6 +149,7 @@ pub fn Texts.run_through(self, a: Size, b: Size) -> Run {
 // Gives a run back any words that were trimmed from one end of it.
 pub fn Texts.lengthened(self, run: Run, direction: Direction) -> Run {
   claim if is_exact(run, @a, @b) { is_exact(result, @a, @b) }
+  claim begin_alike(result, run, direction) and result.length >= run.length
 
   var start: Int = run.a, end: Int = run.a + run.length
   match direction {
