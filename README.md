@@ -64,7 +64,8 @@ texts that are full of refrains and badly damaged in both copies.
 | `--labels N` | 4 | Label the N largest omissions, the N largest moves and N of the rest. |
 
 ## What's proved, and what's tested
-The proofs are about the comparison of two lists of numbered words, whenever it finishes:
+The proofs are about the comparison of two lists of numbered words:
+- It always comes to an end.
 - Every piece of every stroke lies inside both texts, and pairs words that are the same and legible.
 - A stroke's pieces have two words or more, are in order in both texts, and are at most `--gap`
   words apart in each.

@@ -25,12 +25,20 @@ fn add_pair(edit runs: List<Run>, a: Size, b: Size) {
 // The score of a series of pairs, and the index of its last pair.
 data Series { score: Int = 0, last: Size? = none }
 
+spec fn Series.ends_before(self, index: Int) -> Bool {
+  @last is none or (@last is some(last) and last < index)
+}
+
 // A Fenwick tree of the best series that ends at each position of text b.
 type BestSeries { tree: List<Series> }
 
 fn BestSeries.before(self, position: Size) -> Series {
+  claim result.last is none or @tree.has(result)
+
   var best = Series {}, node: Int = position
   while node > 0 {
+    decreases node
+
     if @tree[node - 1].score > best.score { best = @tree[node - 1] }
     node &= node - 1
   }
@@ -39,6 +47,8 @@ fn BestSeries.before(self, position: Size) -> Series {
 }
 
 fn BestSeries.offer(edit self, position: Size, series: Series) {
+  claim every each in @tree { each == series or (old @tree).has(each) }
+
   var node: Int = position
   while node < @tree.size {
     if series.score > @tree[node].score { @tree[node] = series }
@@ -67,6 +77,15 @@ fn best_series(
   var best = BestSeries { tree: List.filled(size_of_b, Series {}) }
   var latest = List.filled<Series?>(passages.size, none), previous = List<Size?>()
   for index, pair in pairs {
+    invariant every series in best.tree { series.ends_before(index) }
+    invariant every slot in latest {
+      if slot is some(series) { series.ends_before(index) }
+    }
+
+    invariant previous.size == index and every at, link in previous {
+      if link is some(earlier) { earlier < at }
+    }
+
     earlier = best.before(pair.b)
     entering = Series { ..earlier, score: earlier.score - entry_cost }
     series = match latest[pair.source] {
@@ -82,6 +101,8 @@ fn best_series(
 
   var chosen = List<Pair>(), cursor = best.before(size_of_b).last
   while cursor is some(index) {
+    decreases cursor.map(at => at + 1) else 0
+
     chosen.push(pairs[index])
     cursor = previous[index]
   }

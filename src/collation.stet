@@ -2,7 +2,7 @@
 import ./findings { Evidence, Finding, certain }
 import ./moves
 import ./omissions { is_safe }
-import ./passages { Passage }
+import ./passages { Passage, mirror_is_sound }
 import ./runs { Texts, is_chain, is_exact }
 import ./settings { Settings }
 import ./stock_rule { words_outside_stock }
@@ -28,6 +28,9 @@ pub fn Collation.mirrored(self) -> Collation {
 }
 
 fn collate_different(texts: Texts, settings: Settings) -> Collation {
+  claim every stroke in result.strokes { stroke.passage.is_sound(texts, settings) }
+  claim every finding in result.findings { is_safe(finding, texts, settings.gap) }
+
   evidence = Evidence(texts, settings)
   repeats_in_a = moves.find_repeats(texts, evidence, :a)
   repeats_in_b = moves.find_repeats(texts, evidence, :b)
@@ -62,6 +65,11 @@ fn collate_different(texts: Texts, settings: Settings) -> Collation {
 // kept, and reflected.
 fn collate_same(words: [Int], settings: Settings) -> Collation {
   claim every stroke in result.strokes { result.strokes.has(stroke.mirrored()) }
+  claim every stroke in result.strokes {
+    stroke.passage.is_sound(Texts { a: words, b: words }, settings)
+  }
+
+  claim result.findings.is_empty()
 
   var strokes = List<Stroke>()
   for passage in Evidence(Texts { a: words, b: words }, settings).passages {
@@ -69,6 +77,7 @@ fn collate_same(words: [Int], settings: Settings) -> Collation {
     role: Role = if passage.runs.any(run => run.a == run.b) { :in_order } else { :parallel }
     stroke = Stroke { passage, role }
     strokes.push(stroke)
+    proof mirror_is_sound(passage, Texts { a: words, b: words }, settings)
     if stroke.mirrored() != stroke { strokes.push(stroke.mirrored()) }
   }
 
@@ -89,13 +98,21 @@ pub fn collate(a: [Int], b: [Int], settings: Settings) -> Collation {
 
   claim every stroke in result.strokes { is_chain(stroke.passage.runs, :forward, settings.gap) }
   claim every finding in result.findings { is_safe(finding, Texts { a, b }, settings.gap) }
+  claim terminates
 
   if a == b {
     collate_same(a, settings)
   } else if a < b {
     collate_different(Texts { a, b }, settings)
   } else {
-    collate_different(Texts { a: b, b: a }, settings).mirrored()
+    swapped = collate_different(Texts { a: b, b: a }, settings)
+    prove every stroke in swapped.strokes {
+      stroke.passage.mirrored().is_sound(Texts { a, b }, settings)
+    } by {
+      mirror_is_sound(stroke.passage, Texts { a: b, b: a }, settings)
+    }
+
+    swapped.mirrored()
   }
 }
 

@@ -358,7 +358,7 @@ pub fn settle(
   proved require all_exact(passages, texts) and all_chains(passages, settings.gap)
   claim all_exact(result, texts)
   claim all_chains(result, settings.gap)
-  claim every passage in result { passage.is_established(stock, settings) }
+  claim every passage in result { passage.has_enough_words(stock, settings) }
 
   var settled = join_short_cuts(texts, passages, settings.gap)
   for (first, second) in neighbors(texts, settled) {

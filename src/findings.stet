@@ -2,8 +2,8 @@
 import ./alignment { Block }
 import ./cuts
 import ./passages { Passage }
-import ./phrases { Index, Stock }
-import ./runs { Run, Side, Texts, are_exact, is_chain }
+import ./phrases { Index, Stock, counts_agree }
+import ./runs { Run, Side, Texts }
 import ./settings { Settings }
 import ./span { Span }
 import ./stock_rule { words_outside_stock }
@@ -69,17 +69,19 @@ pub data Evidence {
 }
 
 pub fn Evidence.new(texts: Texts, settings: Settings) -> Evidence {
-  claim every passage in result.passages { are_exact(passage.runs, texts) }
-  claim every passage in result.passages { is_chain(passage.runs, :forward, settings.gap) }
-  claim every passage in result.passages {
-    words_outside_stock(passage.runs, texts, settings.stock_limit) >= settings.min_words
-  }
+  claim every passage in result.passages { passage.is_sound(texts, settings) }
 
   index = Index(texts, settings.stock_limit)
   stock = index.stock(texts)
   seeds = index.seeds(texts)
   chained = passages.find(texts, seeds, stock, settings)
   found = cuts.settle(texts, chained, stock, settings)
+  prove every passage in found {
+    words_outside_stock(passage.runs, texts, settings.stock_limit) >= settings.min_words
+  } by {
+    counts_agree(stock, passage.runs, texts, settings.stock_limit)
+  }
+
   blocks = alignment.align(found, stock, settings)
   Evidence { settings, stock, seeds, passages: found, blocks }
 }

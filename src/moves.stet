@@ -9,6 +9,8 @@ import ./spellings { has_illegible }
 
 // Moved blocks that are neighbors in both texts moved together, as a quire with a flaw in it does.
 pub fn find_moves(evidence: Evidence) -> List<Finding> {
+  claim every finding in result { finding.kind == :move }
+
   ranks = evidence.ranks(:b)
   var moves = List<(Span, Span)>()
   for index, block in evidence.blocks {

@@ -4,12 +4,16 @@
 // any run at all, so that it carries on through formulas, but only distinctive words decide whether
 // it's kept.
 import ./phrases { Stock }
+import ./progress {
+  all_unused, all_whole, is_unused, runs_are_few, unused_if_missing, unused_like_part,
+}
 import ./runs {
-  Direction, Run, Side, Texts, are_exact, begin_alike, end_alike, is_chain, is_exact, leads_to,
-  stops_short, word_count,
+  Direction, Run, Side, Texts, are_exact, begin_alike, end_alike, is_chain, is_exact, is_whole,
+  leads_to, stops_short, word_count,
 }
 import ./settings { Gap, Settings }
 import ./span { Span }
+import ./stock_rule { words_outside_stock }
 
 // The runs are in order in both texts, and don't overlap.
 pub data Passage { runs: List<Run> } where runs.size > 0
@@ -34,8 +38,27 @@ pub fn Passage.mirrored(self) -> Passage {
   Passage { runs: @runs.map(run => run.mirrored()) }
 }
 
+pub spec fn Passage.has_enough_words(self, stock: Stock, settings: Settings) -> Bool {
+  @runs.sum(run => stock.unmarked_words(run)) >= settings.min_words
+}
+
 pub fn Passage.is_established(self, stock: Stock, settings: Settings) -> Bool {
+  claim result == @has_enough_words(stock, settings)
+
   @runs.sum(run => stock.distinctive_words(run)) >= settings.min_words
+}
+
+// All that's claimed of a passage that's drawn.
+pub spec fn Passage.is_sound(self, texts: Texts, settings: Settings) -> Bool {
+  are_exact(@runs, texts)
+    and is_chain(@runs, :forward, settings.gap)
+    and words_outside_stock(@runs, texts, settings.stock_limit) >= settings.min_words
+}
+
+pub proof fn mirror_is_sound(passage: Passage, texts: Texts, settings: Settings) {
+  require passage.is_sound(texts, settings)
+
+  claim passage.mirrored().is_sound(Texts { a: texts.b, b: texts.a }, settings)
 }
 
 // Slips of the pen put a run at most this many words out of line with the one before.
@@ -96,6 +119,11 @@ pub fn Passage.loose_span(self, side: Side, texts: Texts, stock: Stock, gap: Gap
   span
 }
 
+// The words of text a from where a reader enters the run to where the text ends.
+spec fn words_ahead(run: Run, direction: Direction, texts: Texts) -> Int {
+  if direction is :forward { texts.a.size - run.a } else { run.a + run.length }
+}
+
 // Returns `run` and those that follow it, as far as they stop short of `across`. They may not go
 // through `echo`.
 fn approach(
@@ -108,13 +136,19 @@ fn approach(
   used: Set<Run>,
 ) -> List<Run> {
   proved require is_exact(run, texts.a, texts.b)
+  proved require run.length > 0 and all_whole(used, texts) and is_unused(run, used)
   claim are_exact(result, texts)
+  claim all_unused(result, used)
+  claim terminates
   claim is_chain(result, direction, gap)
   claim if result.first() is some(first) { begin_alike(first, run, direction) }
   claim if result.last() is some(last) { stops_short(last, across, direction) }
 
   var runs = List<Run>(), next = texts.lengthened(run, direction)
+  proof unused_like_part(next, run, used, texts)
   while next.beyond(across, direction.opposite()) is some(part) {
+    decreases words_ahead(next, direction, texts)
+    invariant all_unused(runs, used) and is_unused(next, used)
     invariant is_chain(runs, direction, gap)
     invariant begin_alike(runs.first() else next, run, direction)
     invariant if runs.last() is some(last) {
@@ -132,6 +166,7 @@ fn approach(
     // A run that would have to be trimmed may be a side of the cut itself.
     if link.run != texts.run_through(link.run.a, link.run.b) or used.has(link.run) { break }
     next = link.run
+    proof unused_if_missing(next, used, texts)
   }
 
   runs
@@ -153,13 +188,16 @@ fn add_run(
   proved require are_exact(chain, texts) and is_exact(run, texts.a, texts.b)
   proved require is_chain(chain, direction, gap) and run.length >= 2
   proved require chain.last() is some(last) and leads_to(last, run, direction, gap)
+  proved require all_whole(used, texts) and all_unused(chain, used) and is_unused(run, used)
   claim are_exact(chain, texts)
+  claim all_unused(chain, used)
   claim is_chain(chain, direction, gap) and chain.size > 0
   claim if result { end_alike(chain[chain.size - 1], run, direction) }
 
   var ahead: List<Run> = [run], far: List<Run> = [run], far_gain = 0
   for at in reverse 1..chain.size {
     invariant are_exact(chain, texts) and are_exact(far, texts) and are_exact(ahead, texts)
+    invariant all_unused(chain, used) and all_unused(far, used) and all_unused(ahead, used)
     invariant at <= chain.size and chain.size > 0 and ahead.size > 0 and far.size > 0
     invariant is_chain(chain, direction, gap)
       and is_chain(ahead, direction, gap)
@@ -172,6 +210,7 @@ fn add_run(
     if next.diagonal() == echo.diagonal() { break }
 
     before = texts.lengthened(previous, direction)
+    proof unused_like_part(before, previous, used, texts)
     retraced = approach(texts, next, before, echo, direction.opposite(), gap, used)
     far_edge = retraced.last() else break
     far = retraced.reversed() + far[1..]
@@ -208,19 +247,27 @@ fn follow(
   used: Set<Run>,
 ) {
   proved require are_exact(chain, texts) and is_chain(chain, direction, gap)
+  proved require all_whole(used, texts) and all_unused(chain, used)
   claim are_exact(chain, texts)
   claim is_chain(chain, direction, gap)
+  claim all_unused(chain, used) and chain.size > 0
+  claim terminates
 
   max_shortfall = 6 * gap  // The cost of two of the longest skips.
   var pending = List<Run>(), last = chain[chain.size - 1], below_best = 0
   while below_best <= max_shortfall and nearest_link(texts, last, direction, gap) is some(link) {
+    decreases words_ahead(last, direction, texts)
+    invariant all_unused(chain, used) and all_unused(pending, used)
     invariant chain.size > 0
       and is_chain(chain, direction, gap)
       and is_chain(pending, direction, gap)
     invariant if pending.size > 0 { leads_to(chain[chain.size - 1], pending[0], direction, gap) }
     invariant end_alike(pending.last() else chain[chain.size - 1], last, direction)
 
-    if used.has(texts.run_through(link.run.a, link.run.b)) { break }
+    whole = texts.run_through(link.run.a, link.run.b)
+    if used.has(whole) { break }
+    proof unused_if_missing(whole, used, texts)
+    proof unused_like_part(link.run, whole, used, texts)
     pending.push(link.run)
     last = link.run
     below_best -= link.score(stock)
@@ -244,12 +291,13 @@ fn follow(
 
 // Returns the passages in the order of text a.
 pub fn find(texts: Texts, seeds: [Run], stock: Stock, settings: Settings) -> List<Passage> {
-  proved require every run in seeds { is_exact(run, texts.a, texts.b) and run.length >= 2 }
+  proved require every run in seeds { is_whole(run, texts) and run.length >= 2 }
+  claim terminates
   claim every passage in result {
     every run in passage.runs { is_exact(run, texts.a, texts.b) }
   }
 
-  claim every passage in result { passage.is_established(stock, settings) }
+  claim every passage in result { passage.has_enough_words(stock, settings) }
   claim every passage in result { is_chain(passage.runs, :forward, settings.gap) }
 
   // The best seeds go first, so that a chance match can't take a run from a real passage.
@@ -260,11 +308,23 @@ pub fn find(texts: Texts, seeds: [Run], stock: Stock, settings: Settings) -> Lis
   for (distinctive, seed) in ranked {
     // A seed that turns out to be an echo is tried again, since it may be a passage of its own.
     while distinctive > 0 and not used.has(seed) {
+      decreases texts.a.size * texts.b.size - used.size
+      invariant all_whole(used, texts)
+
+      proof unused_if_missing(seed, used, texts)
+      spec used_before = used
       var runs: List<Run> = [seed]
       follow(texts, stock, edit runs, :backward, settings.gap, used)
       runs.reverse()
       follow(texts, stock, edit runs, :forward, settings.gap, used)
-      for run in runs { used.add(texts.run_through(run.a, run.b)) }
+      for at, run in runs {
+        invariant all_whole(used, texts)
+        invariant if at == 0 { identical(used, used_before) } else { used.size > used_before.size }
+
+        used.add(texts.run_through(run.a, run.b))
+      }
+
+      proof runs_are_few(used, texts)
       passage = Passage { runs }
       if passage.is_established(stock, settings) { passages.push(passage) }
     }

@@ -1,8 +1,8 @@
 // Indexes every three-word phrase, to tell stock phrases from the rare ones that show where the
 // texts share wording.
-import ./runs { Run, Texts, is_exact }
+import ./runs { Run, Texts, are_exact, is_exact, is_whole }
 import ./spellings { illegible }
-import ./stock_rule { begins_stock_phrase, is_phrase_at, is_stock_phrase, is_stock_word, use_count }
+import ./stock_rule { is_phrase_at, is_stock_word, words_outside_stock }
 
 const phrase_length = 3
 
@@ -54,9 +54,13 @@ pub fn Stock.is_distinctive(self, run: Run, offset: Size) -> Bool {
   not @in_a[run.a + offset] and not @in_b[run.b + offset]
 }
 
+pub spec fn Stock.unmarked_words(self, run: Run) -> Int {
+  range_list(0, run.length)
+    .count(at => @in_a.get(run.a + at) == false and @in_b.get(run.b + at) == false)
+}
+
 pub fn Stock.distinctive_words(self, run: Run) -> Size {
-  claim result
-    == range_list(0, run.length).count(at => not @in_a[run.a + at] and not @in_b[run.b + at])
+  claim result == @unmarked_words(run)
 
   var count: Size = 0
   for offset in 0..run.length {
@@ -113,11 +117,20 @@ pub fn Index.stock(self, texts: Texts) -> Stock {
   Stock { in_a: @mark_stock(@in_a, texts.a.size), in_b: @mark_stock(@in_b, texts.b.size) }
 }
 
+// With the right marks, the distinctive words of some runs are just those outside stock phrases.
+pub proof fn counts_agree(stock: Stock, runs: [Run], texts: Texts, limit: Int) {
+  require are_exact(runs, texts)
+  require are_stock_marks(stock.in_a, texts.a, texts, limit)
+  require are_stock_marks(stock.in_b, texts.b, texts, limit)
+
+  claim runs.sum(run => stock.unmarked_words(run)) == words_outside_stock(runs, texts, limit)
+}
+
 // Returns, once each and at full length, the runs that have a phrase that isn't stock.
 pub fn Index.seeds(self, texts: Texts) -> List<Run> {
   proved require @is_of(texts)
   claim every run in result { is_exact(run, texts.a, texts.b) }
-  claim every run in result { run.length >= phrase_length }
+  claim every run in result { run.length >= phrase_length and is_whole(run, texts) }
 
   var seeds = List<Run>()
 

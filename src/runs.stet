@@ -132,6 +132,21 @@ pub fn Texts.agree(self, a: Int, b: Int) -> Bool {
   0 <= a < @a.size and 0 <= b < @b.size and @a[a] == @b[b] and @a[a] != illegible
 }
 
+// The run can't be lengthened at either end.
+pub spec fn is_whole(run: Run, texts: Texts) -> Bool {
+  run.length > 0
+    and is_exact(run, texts.a, texts.b)
+    and not are_same(texts, run.a - 1, run.b - 1)
+    and not are_same(texts, run.a + run.length, run.b + run.length)
+}
+
+spec fn are_same(texts: Texts, a: Int, b: Int) -> Bool {
+  0 <= a < texts.a.size
+    and 0 <= b < texts.b.size
+    and texts.a[a] == texts.b[b]
+    and texts.a[a] != illegible
+}
+
 // Returns the longest run that pairs these two positions, which have to agree.
 pub fn Texts.run_through(self, a: Size, b: Size) -> Run {
   require @agree(a, b)
@@ -139,6 +154,7 @@ pub fn Texts.run_through(self, a: Size, b: Size) -> Run {
   claim result.a <= a < result.a + result.length and result.a - result.b == a - b
   claim not @agree(result.a - 1, result.b - 1)
   claim not @agree(result.a + result.length, result.b + result.length)
+  claim is_whole(result, self)
 
   var start: Int = a, end: Int = a + 1
   while @agree(start - 1, start - 1 - a + b) { start -= 1 }
