@@ -74,6 +74,8 @@ The proofs are about the comparison of two lists of numbered words:
 - Every stroke has `--min-words` matched words that are in no stock phrase in either text.
 - Swapping two different texts mirrors every stroke and finding. If they have the same words, each
   stroke's mirror image is a stroke too.
+- Each word is on exactly one page, and a page's counts are just those of its matched and its
+  illegible words.
 
 Everything else is only tested:
 - Reading the files, and numbering the words by their spellings.
@@ -82,7 +84,7 @@ Everything else is only tested:
   drawing cuts of every length up to four gaps.
 - That words which face damage are uncertain and not a repeat, and that other repeats stay, by
   damaging copies of texts with refrains.
-- The page counts and the drawing. test/large.py checks the SVG of two long texts against their
+- The drawing. test/large.py checks the SVG of two long texts against their
   words, and against the SVG of the swapped texts.
 
 Indexes and arithmetic that aren't proved are checked at run time.

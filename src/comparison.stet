@@ -5,7 +5,7 @@ import ./runs { Side }
 import ./settings { Settings }
 import ./span { Span }
 import ./spellings { Spellings }
-import ./tallies { Tally, percent }
+import ./tallies { Tally, are_true, percent }
 import ./transcription { Transcription }
 
 pub data Manuscript { name: Text, text: Transcription }
@@ -29,6 +29,8 @@ pub fn Comparison.manuscript(self, side: Side) -> read Manuscript {
 }
 
 pub fn Comparison.tallies(self, side: Side) -> List<Tally> {
+  claim are_true(result, if side is :a { @a.text } else { @b.text }, @collation.strokes, side)
+
   tallies.count(@manuscript(side).text, @collation.strokes, side)
 }
 

@@ -9,8 +9,11 @@ pub data Page { name: Text, span: Span }
 
 pub type Transcription {
   pub readonly words: List<Text?>,  // An illegible word is none.
-  pub readonly pages: List<Page>,   // In order. Each word is on exactly one.
+  pub readonly pages: List<Page>,
 }
+  // The pages are in order, and each word is on exactly one.
+  claim (@pages.first()?.span.start else 0) == 0 and (@pages.last()?.span.end else 0) == @words.size
+  claim every at in 1..@pages.size { @pages[at - 1].span.end == @pages[at].span.start }
 
 pub table Problem | message: Str {
   unclosed_marker | "this [ is never closed"
@@ -173,6 +176,7 @@ pub fn parse(text: Str) -> Transcription {
 // Returns the page that a word is on.
 pub fn Transcription.page_at(self, position: Size) -> read Page {
   require position < @words.size
+  claim result.span.start <= position < result.span.end
 
   @pages[@pages.partition_point(page => page.span.end <= position)]
 }
