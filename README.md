@@ -64,7 +64,7 @@ texts that are full of refrains and badly damaged in both copies.
 | `--labels N` | 4 | Label the N largest omissions, the N largest moves and N of the rest. |
 
 ## What's proved, and what's tested
-The proofs are about the comparison of two lists of numbered words:
+The proofs are about the comparison of two transcriptions that have been read:
 - It always comes to an end.
 - Every piece of every stroke lies inside both texts, and pairs words that are the same and legible.
 - A stroke's pieces have two words or more, are in order in both texts, and are at most `--gap`
@@ -78,7 +78,7 @@ The proofs are about the comparison of two lists of numbered words:
   illegible words.
 
 Everything else is only tested:
-- Reading the files, and numbering the words by their spellings.
+- Reading the files and the list of spellings.
 - That passages, omissions, moves and repeats are found, by planting them in miscopied texts.
 - That a cut is one cut whatever it echoes, and that a long one between two passages is reported, by
   drawing cuts of every length up to four gaps.

@@ -27,6 +27,15 @@ pub fn Collation.mirrored(self) -> Collation {
   }
 }
 
+pub spec fn Collation.is_symmetric(self) -> Bool {
+  @findings.is_empty() and every stroke in @strokes {
+    any other in @strokes {
+      other.role == stroke.role
+        and other.passage.runs == stroke.passage.runs.map(run => run.mirrored())
+    }
+  }
+}
+
 fn collate_different(texts: Texts, settings: Settings) -> Collation {
   claim every stroke in result.strokes { stroke.passage.is_sound(texts, settings) }
   claim every finding in result.findings { is_safe(finding, texts, settings.gap) }
@@ -98,6 +107,7 @@ pub fn collate(a: [Int], b: [Int], settings: Settings) -> Collation {
 
   claim every stroke in result.strokes { is_chain(stroke.passage.runs, :forward, settings.gap) }
   claim every finding in result.findings { is_safe(finding, Texts { a, b }, settings.gap) }
+  claim if a == b { result.is_symmetric() }
   claim terminates
 
   if a == b {
@@ -116,7 +126,7 @@ pub fn collate(a: [Int], b: [Int], settings: Settings) -> Collation {
   }
 }
 
-// Texts with the same words are covered by the claim on `collate_same`.
+// Texts with the same words are covered by a claim on `collate`.
 pub proof fn swapping_mirrors(a: [Int], b: [Int], settings: Settings) {
   require a != b
 

@@ -4,7 +4,7 @@ import ./findings { Finding }
 import ./runs { Side }
 import ./settings { Settings }
 import ./span { Span }
-import ./spellings { Spellings }
+import ./spellings { Spellings, swapping_keeps_numbers }
 import ./tallies { Tally, are_true, percent }
 import ./transcription { Transcription }
 
@@ -17,8 +17,42 @@ pub fn compare(
   spellings: Spellings,
   settings: Settings,
 ) -> Comparison {
+  claim result.a == old a and result.b == old b
+
+  // A stroke joins legible words that are spellings of one word, at just the places that it gives.
+  claim every stroke in result.collation.strokes {
+    every run in stroke.passage.runs {
+      every at in run.a..run.a + run.length {
+        result.a.text.words.get(at) is some(some(one))
+          and result.b.text.words.get(at - run.a + run.b) is some(some(other))
+          and spellings.representative(one) == spellings.representative(other)
+      }
+    }
+  }
+
   (words_of_a, words_of_b) = spellings.number_words(a.text.words, b.text.words)
   Comparison { collation: collate(words_of_a, words_of_b, settings), a, b }
+}
+
+// Swapping the manuscripts mirrors the collation. If they have the same words, it doesn't change,
+// and is its own mirror image.
+pub proof fn swapping_mirrors(
+  a: Manuscript,
+  b: Manuscript,
+  spellings: Spellings,
+  settings: Settings,
+) {
+  claim if compare(a, b, spellings, settings) returns one
+      and compare(b, a, spellings, settings) returns other {
+    other.collation == one.collation.mirrored()
+      or (other.collation == one.collation and one.collation.is_symmetric())
+  }
+
+  swapping_keeps_numbers(spellings, a.text.words, b.text.words)
+  if spellings.number_words(a.text.words, b.text.words) returns (first, second)
+      and first != second {
+    collation.swapping_mirrors(first, second, settings)
+  }
 }
 
 pub fn Comparison.manuscript(self, side: Side) -> read Manuscript {

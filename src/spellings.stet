@@ -15,7 +15,8 @@ pub fn Spellings.new() -> Spellings { Spellings { leads_to: Map() } }
 
 fn fold(word: Str) -> Text { unicode.nfc(unicode.fold_full(unicode.nfd(word))) }
 
-fn Spellings.representative(self, word: Str) -> Text {
+// The one spelling that stands for a word's group.
+pub fn Spellings.representative(self, word: Str) -> Text {
   var current = fold(word)
   while @leads_to.get(current) is some(next) { current = next }
   current
@@ -54,20 +55,15 @@ pub fn parse(text: Str) -> Spellings {
   spellings
 }
 
-// Equivalent words get the same number. The numbers follow the alphabet, and not the order in which
-// words are met, so they stay the same when the texts are swapped.
-pub fn Spellings.number_words(self, a: [Text?], b: [Text?]) -> (List<Int>, List<Int>) {
+// The representative of each word that's written in either text.
+fn Spellings.representatives(self, a: [Text?], b: [Text?]) -> Map<Text, Text> {
+  claim every written: Text { result.has(written) == (a.has(written) or b.has(written)) }
+  claim every written, representative in result { representative == @representative(written) }
+
   var representatives = Map<Text, Text>()
   for word in a { @look_up(word, edit representatives) }
   for word in b { @look_up(word, edit representatives) }
-
-  alphabetical = representatives.values().sorted()
-  var numbers = Map<Text, Int>()
-  for written, representative in representatives {
-    numbers[written] = alphabetical.partition_point(other => other < representative)
-  }
-
-  (numbered(a, numbers), numbered(b, numbers))
+  representatives
 }
 
 fn Spellings.look_up(self, word: Text?, edit representatives: Map<Text, Text>) {
@@ -76,11 +72,91 @@ fn Spellings.look_up(self, word: Text?, edit representatives: Map<Text, Text>) {
   }
 }
 
+// A word's number is how many written words have a representative that comes before its own.
+spec fn number_of(word: Text?, representatives: Map<Text, Text>) -> Int {
+  written = word else return illegible
+  own = representatives.get(written) else return illegible
+  representatives.entry_list().count(entry => entry.value < own)
+}
+
+// Equivalent words get the same number. The numbers follow the alphabet, and not the order in which
+// words are met, so they stay the same when the texts are swapped.
+pub fn Spellings.number_words(self, a: [Text?], b: [Text?]) -> (List<Int>, List<Int>) {
+  claim result.0 == a.map(word => number_of(word, @representatives(a, b)))
+  claim result.1 == b.map(word => number_of(word, @representatives(a, b)))
+
+  // Just the illegible words have no number, and just the equivalent ones have the same number.
+  claim result.0.size == a.size
+    and every at, word in a { (result.0[at] == illegible) == (word is none) }
+  claim result.1.size == b.size
+    and every at, word in b { (result.1[at] == illegible) == (word is none) }
+  claim every i, first in a {
+    every j, second in b {
+      if first is some(one) and second is some(other) {
+        (result.0[i] == result.1[j]) == (@representative(one) == @representative(other))
+      }
+    }
+  }
+
+  representatives = @representatives(a, b)
+  prove every one, first in representatives {
+    every other, second in representatives {
+      if first < second {
+        number_of(one, representatives) < number_of(other, representatives)
+      }
+    }
+  } by {
+    numbers_rise(one, other, representatives)
+  }
+
+  numbers = numbers_of(representatives)
+  (numbered(a, numbers), numbered(b, numbers))
+}
+
+fn numbers_of(representatives: Map<Text, Text>) -> Map<Text, Int> {
+  claim every written, number in result {
+    representatives.has(written) and number == number_of(written, representatives)
+  }
+
+  alphabetical = representatives.values().sorted()
+  var numbers = Map<Text, Int>()
+  for written, representative in representatives {
+    number = alphabetical.partition_point(other => other < representative)
+    prove alphabetical[..number].count(other => other < representative) == number
+    prove alphabetical[number..].count(other => other < representative) == 0
+    prove alphabetical.count(other => other < representative) == number
+    prove number == number_of(written, representatives)
+    numbers[written] = number
+  }
+
+  numbers
+}
+
 fn numbered(words: [Text?], numbers: Map<Text, Int>) -> List<Int> {
   words.map(word => {
     written = word else return illegible
     numbers.get(written) else panic("every legible word was given a number")
   })
+}
+
+pub proof fn swapping_keeps_numbers(spellings: Spellings, a: [Text?], b: [Text?]) {
+  claim if spellings.number_words(a, b) returns one and spellings.number_words(b, a) returns other {
+    other.0 == one.1 and other.1 == one.0
+  }
+
+  if spellings.representatives(a, b) returns one and spellings.representatives(b, a) returns other {
+    prove one == other
+    permutation_of_equal_maps(one, other)
+    prove every word: Text? { number_of(word, one) == number_of(word, other) }
+  }
+}
+
+proof fn numbers_rise(one: Text, other: Text, representatives: Map<Text, Text>) {
+  require representatives.has(one),
+    representatives.has(other),
+    representatives[one] < representatives[other]
+
+  claim number_of(one, representatives) < number_of(other, representatives)
 }
 
 pub spec fn is_legible(words: [Int], start: Int, end: Int) -> Bool {
