@@ -56,6 +56,9 @@ lost a different use of a refrain, the uses that are left can look like one. The
 move, and the words beside them a repeat or an omission. That last happens in about 1 of 140 drawn
 texts that are full of refrains and badly damaged in both copies.
 
+Rarely, slips on both sides of a formula break a passage there. That can make a small extra finding,
+or split a repeat in two. So can a scrap between two marks, if it's too short to be a passage.
+
 | Option | Default | |
 |-|-|-|
 | `--gap N` | 12 | A passage may skip N words, up to 100. A finding is longer than that. |

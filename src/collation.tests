@@ -64,12 +64,12 @@ fn stretch(edit rng: random.Rng) -> Span {
   Span { start, end: start + 100 + rng.below(200) }
 }
 
-// Slips and formulas at a seam blur it by a few words, which may rightly be said to differ. That's
-// rare, so it may happen at one seam only. findings.tests keeps the seams clean, and allows no
-// blur.
+// Slips and formulas at a seam, or at an end of the text, blur it by a few words, which may rightly
+// be said to differ. That's rare, so it may happen once. findings.tests keeps the seams clean, and
+// allows no blur.
 //
-// About one seed in 50,000 fails under `--for`, where slips cut a formula off from its passage and
-// so make a small finding, as NOTES.md says that they can.
+// About one seed in 100,000 fails under `--for`, with a small extra finding at a formula. README.md
+// gives that limit.
 fn expect_only(collation: Collation, kind: Kind, in_a: Span) {
   [planted, ..] = collation.findings else panic("nothing was found")
   found = planted.span(:a)
@@ -78,7 +78,8 @@ fn expect_only(collation: Collation, kind: Kind, in_a: Span) {
   expect collation.findings.size <= 2
   for blur in collation.findings[1..] {
     expect blur.kind == :divergence and blur.word_count() <= 20
-    expect Side.all.any(side => blur.span(side).distance(planted.span(side)) <= 0)
+    is_at_end = blur.span(:a).start == 0 or blur.span(:a).end == size
+    expect is_at_end or Side.all.any(side => blur.span(side).distance(planted.span(side)) <= 0)
   }
 }
 
@@ -103,6 +104,10 @@ test "a formula near the seam of a move makes no other finding" {
 
 test "a seam that cuts a formula and is thick with slips differs, and isn't an omission" {
   expect check_move(3934184959).findings.map(finding => finding.kind) == [:move, :divergence]
+}
+
+test "a formula that slips cut off from the start of the text differs" {
+  expect outline(check_move(928058986).findings[1..]) == "divergence a 0..13 at 0..13"
 }
 
 fn check_move(seed: u32) -> Collation {
