@@ -1,6 +1,6 @@
 // Draws pairs of transcriptions, plots them, and reads the shapes back out of the SVG.
 import random
-import ./comparison { Manuscript, compare }
+import ./comparison { Comparison, Manuscript, compare }
 import ./plot
 import ./samples { blot, joined, miscopied, prose }
 import ./settings { Settings }
@@ -65,10 +65,14 @@ pub fn drawn_pair(seed: u32) -> (Written, Written) {
   (written(edit rng, "one", a), written(edit rng, "two", other))
 }
 
-pub fn svg_of(a: Written, b: Written, labels: Int = 4) -> Text {
+pub fn comparison_of(a: Written, b: Written) -> Comparison {
   first = Manuscript { name: a.name, text: transcription.parse(a.source) }
   second = Manuscript { name: b.name, text: transcription.parse(b.source) }
-  plot.draw(compare(first, second, spellings.parse(spelling_list), Settings {}), labels)
+  compare(first, second, spellings.parse(spelling_list), Settings {})
+}
+
+pub fn svg_of(a: Written, b: Written, labels: Int = 4) -> Text {
+  plot.draw(comparison_of(a, b), labels)
 }
 
 // A path's numbers are in pairs. Other elements have one pair, which is their place or their scale.

@@ -1,7 +1,9 @@
 import ./comparison { Manuscript, compare }
+import ./drawings { Shape, Written, comparison_of, drawn_pair, joined_words, shapes, svg_of }
+import ./findings { Kind }
 import ./samples { words }
 import ./settings { Settings }
-import ./spellings { Spellings }
+import ./spellings { Spellings, illegible }
 import ./transcription
 
 // The words from `start` up to `end`, which are all different.
@@ -58,4 +60,77 @@ test "omissions and moves are labeled, and the rest are counted" {
 test "the key says when there's nothing to list" {
   expect plot_of(text(0, 40), text(0, 40)).contains("No omissions, moves or repeats were found.")
   expect plot_of(text(0, 40), text(50, 90)).contains("The texts share no passage.")
+}
+
+test "the strokes in the SVG join the same words, at the scale of the axes" (seed: u32) {
+  (a, b) = drawn_pair(seed)
+  svg = svg_of(a, b)
+  drawn = shapes(svg)
+  for (x, y) in joined_words(drawn) { expect a.words[x] == b.words[y] and a.words[x] != illegible }
+
+  // No run is left out of the drawing, or drawn twice.
+  var pairs = List<(Int, Int)>()
+  for stroke in comparison_of(a, b).collation.strokes {
+    for run in stroke.passage.runs {
+      pairs += List.filled_by(run.length, at => (run.a + at, run.b + at))
+    }
+  }
+
+  expect joined_words(drawn).sorted() == pairs.sorted()
+  (width, height) = drawn[0].points[1]
+  expect svg.contains("'scale({width / F64(a.words.size)} {height / F64(b.words.size)})'>\n")
+}
+
+// A stroke's title has a line for each text, in the order that they were named.
+fn described(shape: Shape, is_swapped: Bool) -> Text {
+  points = shape.points.map(((x, y)) => if is_swapped { (y, x) } else { (x, y) })
+  "{shape.class} {points} {shape.text.lines().sorted()}"
+}
+
+fn key_of(svg: Str) -> Text { svg.cut_text("Largest differences").1 else panic("no key") }
+
+test "swapping the texts mirrors every shape and label, and leaves the key alone" (seed: u32) {
+  (a, b) = drawn_pair(seed)
+  allowance = [1, 4, 50][seed % 3]
+  (svg, swapped) = (svg_of(a, b, allowance), svg_of(b, a, allowance))
+  expect shapes(swapped).map(shape => described(shape, true)).sorted()
+    == shapes(svg).map(shape => described(shape, false)).sorted()
+  expect key_of(swapped) == key_of(svg)
+}
+
+test "each finding is marked at its own words, and no omission's mark covers damage" (seed: u32) {
+  (a, b) = drawn_pair(seed)
+  drawn = shapes(svg_of(a, b))
+  (width, height) = drawn[0].points[1]
+  var expected = List<(Text, Int, Int, Int, Int)>()
+  for finding in comparison_of(a, b).collation.findings {
+    for piece in finding.pieces {
+      (x, y) = if finding.side == :a {
+        (piece, finding.opposite)
+      } else {
+        (finding.opposite, piece)
+      }
+
+      expected.push((finding.kind.name, x.start, y.start, x.end, y.end))
+    }
+  }
+
+  var marks = List<(Text, Int, Int, Int, Int)>(), kind = ""
+  for shape in drawn {
+    if Kind.from_name(shape.class) is not none { kind = shape.class }
+    if shape.class != "mark" { continue }
+    xs = shape.points.map(point => word_at(point.0 / width, a))
+    ys = shape.points.map(point => word_at(point.1 / height, b))
+    marks.push((kind, xs[0], ys[0], xs[1], ys[1]))
+    if kind == "omission" {
+      expect not a.words[xs[0]..xs[1]].has(illegible) and not b.words[ys[0]..ys[1]].has(illegible)
+    }
+  }
+
+  expect marks == expected
+}
+
+// The position that lies this far along a text's axis, where 1 is its end.
+fn word_at(share: F64, source: Written) -> Int {
+  (share * F64(source.words.size)).round().to_int() else panic("not a position")
 }
