@@ -73,7 +73,9 @@ The proofs are about the comparison of two transcriptions that have been read:
 - A stroke's pieces have two words or more, are in order in both texts, and are at most `--gap`
   words apart in each.
 - An omission has no illegible word, and the other text has none within `--gap` words of the place
-  that's reported. That this is the right place is only tested.
+  that's reported.
+- Where an omission or a repeat begins, the other text has no illegible word in or within `--gap`
+  words of what it has there. That the right words were aligned beside it is only tested.
 - Every stroke has `--min-words` matched words that are in no stock phrase in either text.
 - Swapping two different texts mirrors every stroke and finding. If they have the same words, each
   stroke's mirror image is a stroke too.

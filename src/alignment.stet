@@ -2,6 +2,7 @@
 //
 // Passages may overlap: a text can repeat itself, and an omission often begins and ends with the
 // same words. So they're cut into blocks, which share no word of either text.
+import ./damage_rule { end_of, start_of }
 import ./passages { Passage }
 import ./phrases { Stock }
 import ./runs { Run, Side }
@@ -131,26 +132,55 @@ fn in_order_pairs(
 }
 
 // The words of one text that are already accounted for.
-pub type Taken { side: Side, marks: List<Bool> }
+pub type Taken { pub readonly side: Side, marks: List<Bool> }
+
+// A position outside the text isn't free either.
+pub spec fn Taken.has(self, at: Int) -> Bool { @marks.get(at) != false }
+
+pub spec fn Taken.covers(self, blocks: [Block]) -> Bool {
+  every block in blocks {
+    every at in start_of(block, @side)..end_of(block, @side) { @has(at) }
+  }
+}
 
 pub fn Taken.new(side: Side, size: Size, blocks: [Block]) -> Taken {
+  claim result.side == side and result.covers(blocks)
+
   var taken = Taken { side, marks: List.filled(size, false) }
   for block in blocks { taken.add(block.part) }
   taken
 }
 
 pub fn Taken.add(edit self, part: Passage) {
+  claim @side == old @side and @marks.size == old @marks.size
+  claim every at in 0..@marks.size {
+    @has(at) == ((old self).has(at) or part.span(@side).start <= at < part.span(@side).end)
+  }
+
   span = part.span(@side)
   for at in span.start..span.end { @marks[at] = true }
 }
 
 fn Taken.has_any(self, span: Span) -> Bool { @marks[span.start..span.end].has(true) }
 
+spec fn begins_free(runs: [Run], taken: [Taken]) -> Bool {
+  runs.size == 0 or every words in taken {
+    not words.has(if words.side is :a { runs[0].a } else { runs[0].b })
+  }
+}
+
 // Returns the longest parts of a passage that neither match nor skip a word that's taken.
 pub fn free_parts(passage: Passage, taken: [Taken]) -> List<Passage> {
+  claim every part in result { begins_free(part.runs, taken) }
+
   var parts = List<Passage>(), current = List<Run>()
   for run in passage.runs {
+    invariant begins_free(current, taken) and every part in parts { begins_free(part.runs, taken) }
+
     for at in 0..run.length {
+      invariant begins_free(current, taken)
+        and every part in parts { begins_free(part.runs, taken) }
+
       pair = Run { a: run.a + at, b: run.b + at, length: 1 }
       if current.last() is some(last) and taken.any(words => words.interrupts(last, pair)) {
         parts.push(Passage { runs: replace(edit current, []) })

@@ -1,4 +1,5 @@
 // Compares two texts, in a way that doesn't depend on which of them is named first.
+import ./damage_rule { faces_no_damage }
 import ./findings { Evidence, Finding, certain }
 import ./moves
 import ./omissions { is_safe }
@@ -39,6 +40,9 @@ pub spec fn Collation.is_symmetric(self) -> Bool {
 fn collate_different(texts: Texts, settings: Settings) -> Collation {
   claim every stroke in result.strokes { stroke.passage.is_sound(texts, settings) }
   claim every finding in result.findings { is_safe(finding, texts, settings.gap) }
+  claim every finding in result.findings {
+    faces_no_damage(finding, texts, Evidence(texts, settings))
+  }
 
   evidence = Evidence(texts, settings)
   repeats_in_a = moves.find_repeats(texts, evidence, :a)
@@ -107,6 +111,16 @@ pub fn collate(a: [Int], b: [Int], settings: Settings) -> Collation {
 
   claim every stroke in result.strokes { is_chain(stroke.passage.runs, :forward, settings.gap) }
   claim every finding in result.findings { is_safe(finding, Texts { a, b }, settings.gap) }
+  claim every finding in result.findings {
+    (texts, side) = if a < b {
+      (Texts { a, b }, finding.side)
+    } else {
+      (Texts { a: b, b: a }, finding.side.other())
+    }
+
+    faces_no_damage(Finding { ..finding, side }, texts, Evidence(texts, settings))
+  }
+
   claim if a == b { result.is_symmetric() }
   claim terminates
 

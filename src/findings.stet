@@ -1,6 +1,7 @@
 // The differences that are worth a scholar's attention, and what they're worked out from.
 import ./alignment { Block }
 import ./cuts
+import ./damage_rule { is_order }
 import ./passages { Passage }
 import ./phrases { Index, Stock, counts_agree }
 import ./runs { Run, Side, Texts }
@@ -69,6 +70,7 @@ pub data Evidence {
 }
 
 pub fn Evidence.new(texts: Texts, settings: Settings) -> Evidence {
+  claim result.settings == settings
   claim every passage in result.passages { passage.is_sound(texts, settings) }
 
   index = Index(texts, settings.stock_limit)
@@ -88,6 +90,8 @@ pub fn Evidence.new(texts: Texts, settings: Settings) -> Evidence {
 
 // The indexes of the blocks, in the order of one text.
 pub fn Evidence.order(self, side: Side) -> List<Size> {
+  claim is_order(result, @blocks, side)
+
   List
     .filled_by(@blocks.size, index => Size(index))
     .sorted_by(index => @blocks[index].part.span(side).start)
@@ -95,6 +99,9 @@ pub fn Evidence.order(self, side: Side) -> List<Size> {
 
 // For each block, its place in that order.
 pub fn Evidence.ranks(self, side: Side) -> List<Size> {
+  claim result.size == @blocks.size
+  claim every index, rank in result { rank < @blocks.size and @order(side)[rank] == index }
+
   var ranks = List.filled(@blocks.size, Size(0))
   for rank, index in @order(side) { ranks[index] = rank }
   ranks

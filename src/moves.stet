@@ -1,5 +1,6 @@
 // Finds text that both copies have, but in different places or a different number of times.
 import ./alignment { Taken, free_parts, indexes_from_largest }
+import ./damage_rule { is_in_no_block, is_place_clear }
 import ./findings { Evidence, Finding, Repeat }
 import ./omissions
 import ./phrases { Stock }
@@ -50,8 +51,17 @@ fn spare_uses(texts: Texts, evidence: Evidence, side: Side, is_paired: [Bool]) -
   coverage(texts.words(side).size, spare.map(seed => seed.span(side)))
 }
 
+// It begins between blocks, and unless it's said to face damage, the other text is clear there.
+pub spec fn is_judged(repeat: Repeat, texts: Texts, evidence: Evidence, side: Side) -> Bool {
+  is_in_no_block(evidence.blocks, side, repeat.span.start)
+    and (repeat.faces_damage
+      or is_place_clear(texts, evidence.blocks, side, repeat.span.start, evidence.settings.gap))
+}
+
 // Returns what one text seems to repeat, in order.
 pub fn find_repeats(texts: Texts, evidence: Evidence, side: Side) -> List<Repeat> {
+  claim every repeat in result { is_judged(repeat, texts, evidence, side) }
+
   other = side.other()
   block_runs = evidence.blocks.flat_map(block => block.part.runs.map(run => run.span(other)))
   is_paired = coverage(texts.words(other).size, block_runs)
@@ -60,7 +70,13 @@ pub fn find_repeats(texts: Texts, evidence: Evidence, side: Side) -> List<Repeat
 
   var taken = [Taken(side, texts.words(side).size, evidence.blocks)], parts = List<Repeat>()
   for source in indexes_from_largest(evidence.passages) {
+    invariant taken[0].side == side and taken[0].covers(evidence.blocks)
+    invariant every repeat in parts { is_judged(repeat, texts, evidence, side) }
+
     for part in free_parts(evidence.passages[source], taken) {
+      invariant taken[0].side == side and taken[0].covers(evidence.blocks)
+      invariant every repeat in parts { is_judged(repeat, texts, evidence, side) }
+
       taken[0].add(part)
 
       // Marks can break a wording into scraps that are too short to be matched where they belong.
@@ -86,8 +102,13 @@ pub fn find_repeats(texts: Texts, evidence: Evidence, side: Side) -> List<Repeat
   gap = evidence.settings.gap
   var repeats = List<Repeat>()
   for part in parts.sorted_by(part => part.span.start) {
+    invariant every repeat in repeats { is_judged(repeat, texts, evidence, side) }
+
     var whole = part
     while repeats.last() is some(last) and last.adjoins(whole, gap) {
+      invariant every repeat in repeats { is_judged(repeat, texts, evidence, side) }
+      invariant is_judged(whole, texts, evidence, side)
+
       whole = repeats.remove(repeats.size - 1).joined(whole)
     }
 

@@ -1,5 +1,12 @@
 // Explains the words that have no counterpart in the other text.
+part hole_proofs
+
+import ./alignment { Block }
 import ./anchors
+import ./damage_rule {
+  end_of, faces_no_damage, is_clear_after, is_clear_before, is_first_after, is_in_no_block,
+  is_last_before, is_order, is_place_clear, start_of,
+}
 import ./findings { Evidence, Finding, Kind, Repeat, certain }
 import ./runs { Side, Texts }
 import ./span { Span, coverage }
@@ -17,6 +24,7 @@ fn Hole.word_count(self) -> Int { @unmatched.sum(piece => piece.length()) }
 
 fn unmatched_pieces(words: [Int], span: Span, is_repeated: [Bool]) -> List<Span> {
   claim every piece in result { is_legible(words, piece.start, piece.end) }
+  claim every piece in result { span.start <= piece.start < span.end }
 
   var pieces = List<Span>(), start = span.start
   for at in span.start..span.end {
@@ -43,7 +51,7 @@ fn longest_stretch(words: [Int], span: Span, is_repeated: [Bool]) -> Int {
 
 // `reach` is how far the place of an omission could really lie from the hole.
 fn Hole.new(words: [Int], span: Span, reach: Span, gap: Int, is_repeated: [Bool]) -> Hole {
-  claim is_sound(result, words, gap)
+  claim is_sound(result, words, gap) and result.span == span
 
   // A passage may have run past an illegible mark on a chance match, so look a gap further.
   around = span.joined(reach)
@@ -57,6 +65,7 @@ fn Hole.new(words: [Int], span: Span, reach: Span, gap: Int, is_repeated: [Bool]
 
 spec fn is_sound(hole: Hole, words: [Int], gap: Int) -> Bool {
   (every piece in hole.unmatched { is_legible(words, piece.start, piece.end) })
+    and (every piece in hole.unmatched { hole.span.start <= piece.start < hole.span.end })
     and (hole.is_damaged or is_legible(words, hole.span.start - gap, hole.span.end + gap))
 }
 
@@ -84,6 +93,7 @@ fn rivals_at_ends(texts: Texts, evidence: Evidence, side: Side) -> (Size, Size) 
 // Returns the hole before each block of a text, and then the one after the last.
 fn holes(texts: Texts, evidence: Evidence, side: Side, repeats: [Repeat]) -> List<Hole> {
   claim every hole in result { is_sound(hole, texts.words(side), evidence.settings.gap) }
+  claim lie_between(result, evidence.blocks, evidence.order(side), side, texts.words(side).size)
 
   words = texts.words(side)
   is_repeated = coverage(words.size, certain(repeats).map(repeat => repeat.span))
@@ -101,7 +111,13 @@ fn holes(texts: Texts, evidence: Evidence, side: Side, repeats: [Repeat]) -> Lis
   edges.push((end_of_text, Span { ..end_of_text, start: closing_start }))
 
   var found = List<Hole>(), block_end: Size = 0, passage_end = opening_end
-  for (block, passage) in edges {
+  for at, (block, passage) in edges {
+    invariant found.size == at and block_end == if at == 0 { 0 } else { edges[at - 1].0.end }
+    invariant every done, hole in found {
+      hole.span.end == edges[done].0.start
+        and hole.span.start == if done == 0 { 0 } else { edges[done - 1].0.end }
+    }
+
     span = Span { start: block_end, end: block.start }
     reach = Span { start: min(span.start, passage.start), end: max(span.end, passage_end) }
     found.push(Hole(words, span, reach, evidence.settings.gap, is_repeated))
@@ -116,6 +132,11 @@ fn holes(texts: Texts, evidence: Evidence, side: Side, repeats: [Repeat]) -> Lis
 // same place unless something has moved. For each hole of the text `side`, this returns the indexes
 // of those two holes of the other text.
 fn places(evidence: Evidence, side: Side) -> List<(Int, Int)> {
+  claim result.size == evidence.blocks.size + 1
+  claim every index, (after, before) in result {
+    are_places(after, before, index, evidence.order(side), evidence.order(side.other()))
+  }
+
   order = evidence.order(side)
   their_ranks = evidence.ranks(side.other())
   List.filled_by(order.size + 1, index => {
@@ -149,10 +170,75 @@ fn damaged_places(
   ours: [Hole],
   theirs: [Hole],
 ) -> List<Int?> {
+  proved require lie_between(
+    ours,
+    evidence.blocks,
+    evidence.order(side),
+    side,
+    texts.words(side).size,
+  )
+  proved require lie_between(
+    theirs,
+    evidence.blocks,
+    evidence.order(side.other()),
+    side.other(),
+    texts.words(side.other()).size,
+  )
+  proved require every hole in theirs {
+    is_sound(hole, texts.words(side.other()), evidence.settings.gap)
+  }
+
+  claim result.size == ours.size
+  claim every index, place in result {
+    every at in ours[index].span.start..ours[index].span.end {
+      place is not none or is_place_clear(texts, evidence.blocks, side, at, evidence.settings.gap)
+    }
+  }
+
   distances = anchors.distances_to_damage(texts, evidence, side.other())
   unmoved = unmoved_places(evidence, side)
   var found = List<Int?>()
   for index, (after, before) in places(evidence, side) {
+    invariant found.size == index and every done, place in found {
+      every at in ours[done].span.start..ours[done].span.end {
+        place is not none or is_place_clear(texts, evidence.blocks, side, at, evidence.settings.gap)
+      }
+    }
+
+    prove every at in ours[index].span.start..ours[index].span.end {
+      if not theirs[after].is_damaged and not theirs[before].is_damaged {
+        is_place_clear(texts, evidence.blocks, side, at, evidence.settings.gap)
+      }
+    } by {
+      neighbors_are_nearest(
+        ours,
+        evidence.blocks,
+        evidence.order(side),
+        side,
+        texts.words(side).size,
+        index,
+        at,
+      )
+      undamaged_is_clear(
+        theirs,
+        evidence.blocks,
+        evidence.order(side.other()),
+        side.other(),
+        texts.words(side.other()),
+        evidence.settings.gap,
+        after,
+      )
+      undamaged_is_clear(
+        theirs,
+        evidence.blocks,
+        evidence.order(side.other()),
+        side.other(),
+        texts.words(side.other()),
+        evidence.settings.gap,
+        before,
+      )
+    }
+
     // Blocks that are neighbors in both texts leave no doubt about the place between them.
     (early, late) = if after == before { (after, before) } else { unmoved[index] }
 
@@ -172,11 +258,28 @@ fn damaged_places(
 
 // For each word of the text `side`, whether it's in a hole at whose place the other is damaged.
 pub fn facing_damage(texts: Texts, evidence: Evidence, side: Side) -> List<Bool> {
+  claim every at, faces in result {
+    faces
+      or not is_in_no_block(evidence.blocks, side, at)
+      or is_place_clear(texts, evidence.blocks, side, at, evidence.settings.gap)
+  }
+
   ours = holes(texts, evidence, side, [])
   theirs = holes(texts, evidence, side.other(), [])
+  damaged = damaged_places(texts, evidence, side, ours, theirs)
   var spans = List<Span>()
-  for index, place in damaged_places(texts, evidence, side, ours, theirs) {
+  for index, place in damaged {
+    invariant every done in 0..index { damaged[done] is none or spans.has(ours[done].span) }
+
     if place is not none { spans.push(ours[index].span) }
+  }
+
+  prove every at in 0..texts.words(side).size {
+    if is_in_no_block(evidence.blocks, side, at) {
+      any hole in ours { hole.span.start <= at < hole.span.end }
+    }
+  } by {
+    is_in_a_hole(ours, evidence.blocks, evidence.order(side), side, texts.words(side).size, at)
   }
 
   coverage(texts.words(side).size, spans)
@@ -199,6 +302,7 @@ fn shared_words(texts: Texts, evidence: Evidence, side: Side, repeats: [Repeat])
 // of them reports it.
 fn explain(hole: Hole, side: Side, facing: Hole) -> Kind? {
   claim if result is some(:omission) { not facing.is_damaged }
+  claim result is not some(:repeat)
 
   (ours, theirs) = (hole.word_count(), facing.word_count())
   if facing.is_damaged { return :unreadable }
@@ -226,6 +330,7 @@ pub fn find(
   their_repeats: [Repeat],
 ) -> List<Finding> {
   claim every finding in result { is_safe(finding, texts, evidence.settings.gap) }
+  claim every finding in result { faces_no_damage(finding, texts, evidence) }
 
   // Texts that share nothing can't be said to omit anything.
   if evidence.blocks.is_empty() { return [] }
@@ -268,6 +373,18 @@ pub fn find(
     }
 
     kind = explain(hole, side, facing) else continue
+    proof if hole.unmatched.size > 0 {
+      neighbors_are_nearest(
+        ours,
+        evidence.blocks,
+        order,
+        side,
+        texts.words(side).size,
+        index,
+        hole.unmatched[0].start,
+      )
+    }
+
     found.push(Finding { kind, side, pieces: hole.unmatched, opposite: facing.span })
   }
 

@@ -1,0 +1,113 @@
+// Proves that a hole whose two places are undamaged is clear, in the words of damage_rule.stet.
+part of omissions
+
+// Each hole is just what lies between two blocks that are neighbors in `order`.
+spec fn lie_between(holes: [Hole], blocks: [Block], order: [Size], side: Side, size: Int) -> Bool {
+  holes.size == order.size + 1
+    and holes[0].span.start == 0
+    and holes[order.size].span.end == size
+    and every at, index in order {
+      index < blocks.size
+        and holes[at].span.end == start_of(blocks[index], side)
+        and holes[at + 1].span.start == end_of(blocks[index], side)
+        and start_of(blocks[index], side) <= end_of(blocks[index], side)
+    }
+}
+
+// The other text's hole `after` follows the same block as our hole `index`, and its hole `before`
+// leads to the same block.
+spec fn are_places(
+  after: Int,
+  before: Int,
+  index: Int,
+  order: [Size],
+  their_order: [Size],
+) -> Bool {
+  0 <= after <= their_order.size
+    and 0 <= before <= their_order.size
+    and 0 <= index <= order.size
+    and (if index == 0 {
+      after == 0
+    } else {
+      after > 0 and their_order[after - 1] == order[index - 1]
+    })
+    and if index == order.size {
+      before == their_order.size
+    } else {
+      before < their_order.size and their_order[before] == order[index]
+    }
+}
+
+// The blocks on either side of a hole are the nearest ones to each of its words.
+proof fn neighbors_are_nearest(
+  holes: [Hole],
+  blocks: [Block],
+  order: [Size],
+  side: Side,
+  size: Int,
+  index: Int,
+  at: Int,
+) {
+  require is_order(order, blocks, side), lie_between(holes, blocks, order, side, size)
+  require 0 <= index < holes.size, holes[index].span.start <= at < holes[index].span.end
+
+  claim is_in_no_block(blocks, side, at)
+  claim every other in 0..blocks.size {
+    if is_last_before(blocks, other, side, at) { index > 0 and order[index - 1] == other }
+  }
+
+  claim every other in 0..blocks.size {
+    if is_first_after(blocks, other, side, at) { index < order.size and order[index] == other }
+  }
+
+  claim index == 0 or blocks.any(block => start_of(block, side) <= at)
+  claim index == order.size or blocks.any(block => at < end_of(block, side))
+
+  prove every rank in 0..index { end_of(blocks[order[rank]], side) <= at }
+  prove every rank in index..order.size { at < start_of(blocks[order[rank]], side) }
+}
+
+proof fn undamaged_is_clear(
+  holes: [Hole],
+  blocks: [Block],
+  order: [Size],
+  side: Side,
+  words: [Int],
+  gap: Int,
+  index: Int,
+) {
+  require lie_between(holes, blocks, order, side, words.size), gap >= 0
+  require 0 <= index < holes.size, is_sound(holes[index], words, gap), not holes[index].is_damaged
+
+  claim is_clear_after(words, blocks, side, holes[index].span.start, gap)
+  claim is_clear_before(words, blocks, side, holes[index].span.end, gap)
+
+  if index > 0 {
+    prove end_of(blocks[order[index - 1]], side) == holes[index].span.start
+  }
+
+  if index < order.size {
+    prove start_of(blocks[order[index]], side) == holes[index].span.end
+  }
+}
+
+// A word that's in no block is in a hole.
+proof fn is_in_a_hole(
+  holes: [Hole],
+  blocks: [Block],
+  order: [Size],
+  side: Side,
+  size: Int,
+  at: Int,
+) {
+  require lie_between(holes, blocks, order, side, size),
+    is_in_no_block(blocks, side, at),
+    0 <= at < size
+
+  claim any hole in holes { hole.span.start <= at < hole.span.end }
+
+  if holes.find_where(hole => at < hole.span.end) is some(index) and index > 0 {
+    prove start_of(blocks[order[index - 1]], side) <= at
+    prove holes[index].span.start <= at
+  }
+}
