@@ -178,9 +178,6 @@ pub fn free_parts(passage: Passage, taken: [Taken]) -> List<Passage> {
     invariant begins_free(current, taken) and every part in parts { begins_free(part.runs, taken) }
 
     for at in 0..run.length {
-      invariant begins_free(current, taken)
-        and every part in parts { begins_free(part.runs, taken) }
-
       pair = Run { a: run.a + at, b: run.b + at, length: 1 }
       if current.last() is some(last) and taken.any(words => words.interrupts(last, pair)) {
         parts.push(Passage { runs: replace(edit current, []) })

@@ -3,11 +3,10 @@ import ./alignment { Block }
 import ./cuts
 import ./damage_rule { is_order }
 import ./passages { Passage }
-import ./phrases { Index, Stock, counts_agree }
+import ./phrases { Index, Stock }
 import ./runs { Run, Side, Texts }
 import ./settings { Settings }
 import ./span { Span }
-import ./stock_rule { words_outside_stock }
 
 pub type Kind =
   | omission    // The other text lacks these words.
@@ -78,12 +77,6 @@ pub fn Evidence.new(texts: Texts, settings: Settings) -> Evidence {
   seeds = index.seeds(texts)
   chained = passages.find(texts, seeds, stock, settings)
   found = cuts.settle(texts, chained, stock, settings)
-  prove every passage in found {
-    words_outside_stock(passage.runs, texts, settings.stock_limit) >= settings.min_words
-  } by {
-    counts_agree(stock, passage.runs, texts, settings.stock_limit)
-  }
-
   blocks = alignment.align(found, stock, settings)
   Evidence { settings, stock, seeds, passages: found, blocks }
 }

@@ -81,14 +81,6 @@ proof fn undamaged_is_clear(
 
   claim is_clear_after(words, blocks, side, holes[index].span.start, gap)
   claim is_clear_before(words, blocks, side, holes[index].span.end, gap)
-
-  if index > 0 {
-    prove end_of(blocks[order[index - 1]], side) == holes[index].span.start
-  }
-
-  if index < order.size {
-    prove start_of(blocks[order[index]], side) == holes[index].span.end
-  }
 }
 
 // A word that's in no block is in a hole.

@@ -74,7 +74,6 @@ pub fn find_repeats(texts: Texts, evidence: Evidence, side: Side) -> List<Repeat
     invariant every repeat in parts { is_judged(repeat, texts, evidence, side) }
 
     for part in free_parts(evidence.passages[source], taken) {
-      invariant taken[0].side == side and taken[0].covers(evidence.blocks)
       invariant every repeat in parts { is_judged(repeat, texts, evidence, side) }
 
       taken[0].add(part)
@@ -106,9 +105,6 @@ pub fn find_repeats(texts: Texts, evidence: Evidence, side: Side) -> List<Repeat
 
     var whole = part
     while repeats.last() is some(last) and last.adjoins(whole, gap) {
-      invariant every repeat in repeats { is_judged(repeat, texts, evidence, side) }
-      invariant is_judged(whole, texts, evidence, side)
-
       whole = repeats.remove(repeats.size - 1).joined(whole)
     }
 

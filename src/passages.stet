@@ -145,11 +145,9 @@ fn approach(
   claim if result.last() is some(last) { stops_short(last, across, direction) }
 
   var runs = List<Run>(), next = texts.lengthened(run, direction)
-  proof unused_like_part(next, run, used, texts)
   while next.beyond(across, direction.opposite()) is some(part) {
     decreases words_ahead(next, direction, texts)
     invariant all_unused(runs, used) and is_unused(next, used)
-    invariant is_chain(runs, direction, gap)
     invariant begin_alike(runs.first() else next, run, direction)
     invariant if runs.last() is some(last) {
       leads_to(last, next, direction, gap) and stops_short(last, across, direction)
@@ -166,7 +164,6 @@ fn approach(
     // A run that would have to be trimmed may be a side of the cut itself.
     if link.run != texts.run_through(link.run.a, link.run.b) or used.has(link.run) { break }
     next = link.run
-    proof unused_if_missing(next, used, texts)
   }
 
   runs
@@ -309,7 +306,6 @@ pub fn find(texts: Texts, seeds: [Run], stock: Stock, settings: Settings) -> Lis
     // A seed that turns out to be an echo is tried again, since it may be a passage of its own.
     while distinctive > 0 and not used.has(seed) {
       decreases texts.a.size * texts.b.size - used.size
-      invariant all_whole(used, texts)
 
       proof unused_if_missing(seed, used, texts)
       spec used_before = used
@@ -318,7 +314,6 @@ pub fn find(texts: Texts, seeds: [Run], stock: Stock, settings: Settings) -> Lis
       runs.reverse()
       follow(texts, stock, edit runs, :forward, settings.gap, used)
       for at, run in runs {
-        invariant all_whole(used, texts)
         invariant if at == 0 { identical(used, used_before) } else { used.size > used_before.size }
 
         used.add(texts.run_through(run.a, run.b))

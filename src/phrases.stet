@@ -1,8 +1,8 @@
 // Indexes every three-word phrase, to tell stock phrases from the rare ones that show where the
 // texts share wording.
-import ./runs { Run, Texts, are_exact, is_exact, is_whole }
+import ./runs { Run, Texts, is_exact, is_whole }
 import ./spellings { illegible }
-import ./stock_rule { is_phrase_at, is_stock_word, words_outside_stock }
+import ./stock_rule { is_phrase_at, is_stock_word }
 
 const phrase_length = 3
 
@@ -115,15 +115,6 @@ pub fn Index.stock(self, texts: Texts) -> Stock {
   claim are_stock_marks(result.in_b, texts.b, texts, @stock_limit)
 
   Stock { in_a: @mark_stock(@in_a, texts.a.size), in_b: @mark_stock(@in_b, texts.b.size) }
-}
-
-// With the right marks, the distinctive words of some runs are just those outside stock phrases.
-pub proof fn counts_agree(stock: Stock, runs: [Run], texts: Texts, limit: Int) {
-  require are_exact(runs, texts)
-  require are_stock_marks(stock.in_a, texts.a, texts, limit)
-  require are_stock_marks(stock.in_b, texts.b, texts, limit)
-
-  claim runs.sum(run => stock.unmarked_words(run)) == words_outside_stock(runs, texts, limit)
 }
 
 // Returns, once each and at full length, the runs that have a phrase that isn't stock.

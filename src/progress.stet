@@ -22,38 +22,18 @@ pub spec fn all_unused(runs: [Run], used: Set<Run>) -> Bool {
   every run in runs { is_unused(run, used) }
 }
 
-// A run that shares a pair with a whole one is a part of it.
-pub proof fn lies_within(run: Run, whole: Run, texts: Texts) {
-  require is_exact(run, texts.a, texts.b), is_whole(whole, texts), share_pair(run, whole)
-
-  claim whole.a <= run.a and run.a + run.length <= whole.a + whole.length
-}
-
-// So a run is unused if any part of it is.
+// Used runs are whole, so a run is unused if any part of it is.
 pub proof fn unused_like_part(run: Run, part: Run, used: Set<Run>, texts: Texts) {
   require all_whole(used, texts), is_exact(run, texts.a, texts.b)
   require share_pair(run, part), is_unused(part, used)
 
   claim is_unused(run, used)
-
-  prove every other in used {
-    if share_pair(run, other) { share_pair(part, other) }
-  } by {
-    lies_within(run, other, texts)
-  }
 }
 
 pub proof fn unused_if_missing(whole: Run, used: Set<Run>, texts: Texts) {
   require all_whole(used, texts), is_whole(whole, texts), not used.has(whole)
 
   claim is_unused(whole, used)
-
-  prove every other in used {
-    if share_pair(whole, other) { whole == other }
-  } by {
-    lies_within(whole, other, texts)
-    lies_within(other, whole, texts)
-  }
 }
 
 // No two whole runs begin at the same pair of words.
@@ -61,12 +41,6 @@ pub proof fn runs_are_few(used: Set<Run>, texts: Texts) {
   require all_whole(used, texts)
 
   claim used.size <= texts.a.size * texts.b.size
-
-  prove every one in used {
-    every other in used {
-      if one.a == other.a and one.b == other.b { one == other }
-    }
-  }
 
   pigeonhole_in_range(
     used.keys(),

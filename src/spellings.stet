@@ -99,16 +99,6 @@ pub fn Spellings.number_words(self, a: [Text?], b: [Text?]) -> (List<Int>, List<
   }
 
   representatives = @representatives(a, b)
-  prove every one, first in representatives {
-    every other, second in representatives {
-      if first < second {
-        number_of(one, representatives) < number_of(other, representatives)
-      }
-    }
-  } by {
-    numbers_rise(one, other, representatives)
-  }
-
   numbers = numbers_of(representatives)
   (numbered(a, numbers), numbered(b, numbers))
 }
@@ -123,7 +113,6 @@ fn numbers_of(representatives: Map<Text, Text>) -> Map<Text, Int> {
   for written, representative in representatives {
     number = alphabetical.partition_point(other => other < representative)
     prove alphabetical[..number].count(other => other < representative) == number
-    prove alphabetical[number..].count(other => other < representative) == 0
     prove alphabetical.count(other => other < representative) == number
     prove number == number_of(written, representatives)
     numbers[written] = number
@@ -145,18 +134,9 @@ pub proof fn swapping_keeps_numbers(spellings: Spellings, a: [Text?], b: [Text?]
   }
 
   if spellings.representatives(a, b) returns one and spellings.representatives(b, a) returns other {
-    prove one == other
     permutation_of_equal_maps(one, other)
     prove every word: Text? { number_of(word, one) == number_of(word, other) }
   }
-}
-
-proof fn numbers_rise(one: Text, other: Text, representatives: Map<Text, Text>) {
-  require representatives.has(one),
-    representatives.has(other),
-    representatives[one] < representatives[other]
-
-  claim number_of(one, representatives) < number_of(other, representatives)
 }
 
 pub spec fn is_legible(words: [Int], start: Int, end: Int) -> Bool {
