@@ -14,6 +14,19 @@ spec fn lie_between(holes: [Hole], blocks: [Block], order: [Size], side: Side, s
     }
 }
 
+spec fn are_holes(holes: [Hole], texts: Texts, evidence: Evidence, side: Side) -> Bool {
+  lie_between(holes, evidence.blocks, evidence.order(side), side, texts.words(side).size)
+    and every hole in holes { is_sound(hole, texts.words(side), evidence.settings.gap) }
+}
+
+// None of the hole's words faces damage.
+spec fn is_clear(hole: Hole, texts: Texts, evidence: Evidence, side: Side) -> Bool {
+  every at in hole.span.start..hole.span.end {
+    is_in_no_block(evidence.blocks, side, at)
+      and is_place_clear(texts, evidence.blocks, side, at, evidence.settings.gap)
+  }
+}
+
 // The other text's hole `after` follows the same block as our hole `index`, and its hole `before`
 // leads to the same block.
 spec fn are_places(
@@ -81,6 +94,44 @@ proof fn undamaged_is_clear(
 
   claim is_clear_after(words, blocks, side, holes[index].span.start, gap)
   claim is_clear_before(words, blocks, side, holes[index].span.end, gap)
+}
+
+proof fn clear_unless_damaged(
+  texts: Texts,
+  evidence: Evidence,
+  side: Side,
+  ours: [Hole],
+  theirs: [Hole],
+  index: Int,
+  after: Int,
+  before: Int,
+) {
+  require are_holes(ours, texts, evidence, side), are_holes(theirs, texts, evidence, side.other())
+  require are_places(after, before, index, evidence.order(side), evidence.order(side.other()))
+
+  claim theirs[after].is_damaged
+    or theirs[before].is_damaged
+    or is_clear(ours[index], texts, evidence, side)
+
+  (blocks, gap, other) = (evidence.blocks, evidence.settings.gap, side.other())
+  if not theirs[after].is_damaged and not theirs[before].is_damaged {
+    undamaged_is_clear(theirs, blocks, evidence.order(other), other, texts.words(other), gap, after)
+    undamaged_is_clear(
+      theirs,
+      blocks,
+      evidence.order(other),
+      other,
+      texts.words(other),
+      gap,
+      before,
+    )
+    (order, size) = (evidence.order(side), texts.words(side).size)
+    prove every at in ours[index].span.start..ours[index].span.end {
+      is_in_no_block(blocks, side, at) and is_place_clear(texts, blocks, side, at, gap)
+    } by {
+      neighbors_are_nearest(ours, blocks, order, side, size, index, at)
+    }
+  }
 }
 
 // A word that's in no block is in a hole.

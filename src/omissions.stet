@@ -92,8 +92,7 @@ fn rivals_at_ends(texts: Texts, evidence: Evidence, side: Side) -> (Size, Size) 
 
 // Returns the hole before each block of a text, and then the one after the last.
 fn holes(texts: Texts, evidence: Evidence, side: Side, repeats: [Repeat]) -> List<Hole> {
-  claim every hole in result { is_sound(hole, texts.words(side), evidence.settings.gap) }
-  claim lie_between(result, evidence.blocks, evidence.order(side), side, texts.words(side).size)
+  claim are_holes(result, texts, evidence, side)
 
   words = texts.words(side)
   is_repeated = coverage(words.size, certain(repeats).map(repeat => repeat.span))
@@ -170,74 +169,23 @@ fn damaged_places(
   ours: [Hole],
   theirs: [Hole],
 ) -> List<Int?> {
-  proved require lie_between(
-    ours,
-    evidence.blocks,
-    evidence.order(side),
-    side,
-    texts.words(side).size,
-  )
-  proved require lie_between(
-    theirs,
-    evidence.blocks,
-    evidence.order(side.other()),
-    side.other(),
-    texts.words(side.other()).size,
-  )
-  proved require every hole in theirs {
-    is_sound(hole, texts.words(side.other()), evidence.settings.gap)
-  }
-
+  proved require are_holes(ours, texts, evidence, side)
+  proved require are_holes(theirs, texts, evidence, side.other())
   claim result.size == ours.size
   claim every index, place in result {
-    every at in ours[index].span.start..ours[index].span.end {
-      place is not none or is_place_clear(texts, evidence.blocks, side, at, evidence.settings.gap)
-    }
+    place is not none or is_clear(ours[index], texts, evidence, side)
   }
 
   distances = anchors.distances_to_damage(texts, evidence, side.other())
   unmoved = unmoved_places(evidence, side)
   var found = List<Int?>()
   for index, (after, before) in places(evidence, side) {
-    invariant found.size == index and every done, place in found {
-      every at in ours[done].span.start..ours[done].span.end {
-        place is not none or is_place_clear(texts, evidence.blocks, side, at, evidence.settings.gap)
-      }
+    invariant found.size == index
+    invariant every done, place in found {
+      place is not none or is_clear(ours[done], texts, evidence, side)
     }
 
-    prove every at in ours[index].span.start..ours[index].span.end {
-      if not theirs[after].is_damaged and not theirs[before].is_damaged {
-        is_place_clear(texts, evidence.blocks, side, at, evidence.settings.gap)
-      }
-    } by {
-      neighbors_are_nearest(
-        ours,
-        evidence.blocks,
-        evidence.order(side),
-        side,
-        texts.words(side).size,
-        index,
-        at,
-      )
-      undamaged_is_clear(
-        theirs,
-        evidence.blocks,
-        evidence.order(side.other()),
-        side.other(),
-        texts.words(side.other()),
-        evidence.settings.gap,
-        after,
-      )
-      undamaged_is_clear(
-        theirs,
-        evidence.blocks,
-        evidence.order(side.other()),
-        side.other(),
-        texts.words(side.other()),
-        evidence.settings.gap,
-        before,
-      )
-    }
+    proof clear_unless_damaged(texts, evidence, side, ours, theirs, index, after, before)
 
     // Blocks that are neighbors in both texts leave no doubt about the place between them.
     (early, late) = if after == before { (after, before) } else { unmoved[index] }
@@ -373,18 +321,6 @@ pub fn find(
     }
 
     kind = explain(hole, side, facing) else continue
-    proof if hole.unmatched.size > 0 {
-      neighbors_are_nearest(
-        ours,
-        evidence.blocks,
-        order,
-        side,
-        texts.words(side).size,
-        index,
-        hole.unmatched[0].start,
-      )
-    }
-
     found.push(Finding { kind, side, pieces: hole.unmatched, opposite: facing.span })
   }
 
