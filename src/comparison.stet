@@ -17,6 +17,7 @@ pub fn compare(
   spellings: Spellings,
   settings: Settings,
 ) -> Comparison {
+  claim terminates
   claim result.a == old a and result.b == old b
 
   // A stroke joins legible words that are spellings of one word, at just the places that it gives.

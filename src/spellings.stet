@@ -7,6 +7,7 @@ pub const illegible = -1
 
 // Each listed spelling leads, perhaps through others, to the one that stands for its group.
 pub type Spellings { leads_to: Map<Text, Text> }
+  claim every spelling, next in @leads_to { next < spelling }
 
 pub data NotOneWord { line: Int, entry: Text }
 
@@ -17,8 +18,15 @@ fn fold(word: Str) -> Text { unicode.nfc(unicode.fold_full(unicode.nfd(word))) }
 
 // The one spelling that stands for a word's group.
 pub fn Spellings.representative(self, word: Str) -> Text {
+  claim terminates
+
   var current = fold(word)
-  while @leads_to.get(current) is some(next) { current = next }
+  while @leads_to.get(current) is some(next) {
+    decreases @leads_to.entry_list().count(entry => entry.key <= current)
+
+    current = next
+  }
+
   current
 }
 
