@@ -67,29 +67,37 @@ or split a repeat in two. So can a scrap between two marks, if it's too short to
 | `--labels N` | 4 | Label the N largest omissions, the N largest moves and N of the rest. |
 
 ## What's proved, and what's tested
-The proofs are about the comparison of two transcriptions that have been read:
-- It always comes to an end.
-- Every piece of every stroke lies inside both texts, and pairs words that are the same and legible.
+The proofs begin once the files have been read, and end before anything is drawn or printed. For any
+two transcriptions, list of spellings and options:
+- The comparison comes to an end. How long it takes is only measured.
+- Every piece of every stroke lies inside both texts, and pairs legible words that count as the same.
+  Which spellings count as the same is only tested.
 - A stroke's pieces have two words or more, are in order in both texts, and are at most `--gap`
   words apart in each.
+- Every stroke has `--min-words` matched words that are in no stock phrase in either text.
 - An omission has no illegible word, and the other text has none within `--gap` words of the place
   that's reported.
-- Where an omission or a repeat begins, the other text has no illegible word in or within `--gap`
-  words of what it has there. That the right words were aligned beside it is only tested.
-- Every stroke has `--min-words` matched words that are in no stock phrase in either text.
-- Swapping two different texts mirrors every stroke and finding. If they have the same words, each
-  stroke's mirror image is a stroke too.
-- Each word is on exactly one page, and a page's counts are just those of its matched and its
-  illegible words.
+- An omission or a repeat begins between two stretches that were aligned with the other text, or
+  between one and an end. On the same side of each, the other text has no illegible word among its
+  unaligned words, or within `--gap` of them. That the alignment is the right one is only tested, and
+  so is damage that's further off.
+- Swapping the texts mirrors every stroke and finding. If they have the same words, there are no
+  findings, and each stroke's mirror image is a stroke too.
+- Each word is on exactly one page. A page's counts are just those of its words that a stroke has,
+  and of those that are illegible, and a percentage is rounded down.
 
-Everything else is only tested:
+No proof says that anything is found. That, and everything else, is only tested:
 - Reading the files and the list of spellings.
-- That passages, omissions, moves and repeats are found, by planting them in miscopied texts.
+- That each kind of finding is reported to the word, by planting up to seven changes at once, from
+  one word to three gaps long, with no slips at their seams. Where slips and formulas fall on a seam,
+  one change is planted at a time, and may be 20 words out.
 - That a cut is one cut whatever it echoes, and that a long one between two passages is reported, by
   drawing cuts of every length up to four gaps.
-- That words which face damage are uncertain and not a repeat, and that other repeats stay, by
-  damaging copies of texts with refrains.
-- The drawing. test/large.py checks the SVG of two long texts against their
-  words, and against the SVG of the swapped texts.
+- That words which face damage are uncertain, and that other repeats stay, by damaging one copy or
+  both. With refrains and both copies damaged, the test only limits how often that fails.
+- The drawing, the labels and the report. The SVG of drawn pairs is read back, to check its strokes,
+  marks and bars against the words, and every shape and label against the SVG of the swapped texts.
+  test/large.py checks the strokes, page counts and mirror for two texts of 500,000 words.
 
-Indexes and arithmetic that aren't proved are checked at run time.
+Indexes and arithmetic that aren't proved are checked at run time, and so is the rule that aligned
+stretches don't overlap. The proofs say nothing of a run that fails such a check.
