@@ -115,6 +115,7 @@ proof fn clear_unless_damaged(
 
   (blocks, gap, other) = (evidence.blocks, evidence.settings.gap, side.other())
   if not theirs[after].is_damaged and not theirs[before].is_damaged {
+    // The same reason serves for both places.
     undamaged_is_clear(theirs, blocks, evidence.order(other), other, texts.words(other), gap, after)
     undamaged_is_clear(
       theirs,

@@ -74,8 +74,6 @@ pub fn find_repeats(texts: Texts, evidence: Evidence, side: Side) -> List<Repeat
     invariant every repeat in parts { is_judged(repeat, texts, evidence, side) }
 
     for part in free_parts(evidence.passages[source], taken) {
-      invariant every repeat in parts { is_judged(repeat, texts, evidence, side) }
-
       taken[0].add(part)
 
       // Marks can break a wording into scraps that are too short to be matched where they belong.

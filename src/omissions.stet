@@ -181,6 +181,8 @@ fn damaged_places(
   var found = List<Int?>()
   for index, (after, before) in places(evidence, side) {
     invariant found.size == index
+
+    // Each hole so far has a damaged place, or is clear.
     invariant every done, place in found {
       place is not none or is_clear(ours[done], texts, evidence, side)
     }

@@ -122,7 +122,6 @@ fn numbers_of(representatives: Map<Text, Text>) -> Map<Text, Int> {
     number = alphabetical.partition_point(other => other < representative)
     prove alphabetical[..number].count(other => other < representative) == number
     prove alphabetical.count(other => other < representative) == number
-    prove number == number_of(written, representatives)
     numbers[written] = number
   }
 
