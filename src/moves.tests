@@ -17,6 +17,11 @@ test "a moved stretch is one move, even with a flaw in it" {
     == "move a 0..70 at 130..180"
 }
 
+test "a move is a finding only if it's longer than the gap" {
+  expect moves_of(words(0, 100), words(12, 100) + words(0, 12)) == ""
+  expect moves_of(words(0, 100), words(13, 100) + words(0, 13)) == "move a 0..13 at 87..100"
+}
+
 test "stretches that also changed their own order are separate moves" {
   expect moves_of(words(0, 200), joined([words(70, 200), words(30, 70), words(0, 30)]))
     == "move a 0..30 at 170..200 | move a 30..70 at 130..170"
