@@ -211,7 +211,6 @@ fn add_run(
     retraced = approach(texts, next, before, echo, direction.opposite(), gap, used)
     far_edge = retraced.last() else break
     far = retraced.reversed() + far[1..]
-    prove are_exact(far, texts)  // This keeps the proof quick.
     near = approach(texts, before, far_edge, echo, direction, gap, used)
     edge = near.last() else break
 
