@@ -1,6 +1,8 @@
 // Rent rolls, in which every entry has the same formula, and only the names and sums differ.
+import random
 import ./collation { Collation, collate }
-import ./samples { joined, outline, words }
+import ./findings { Kind }
+import ./samples { blot, joined, miscopied, outline, words }
 import ./settings { Settings }
 
 fn collated(a: [Int], b: [Int]) -> Collation { collate(a, b, Settings {}) }
@@ -21,4 +23,63 @@ test "two leaves of a roll that have changed places are two moves" {
 test "a leaf of other entries differs, though their formula is the same" {
   other = joined([entries(0, 20), entries(500, 520), entries(40, 60)])
   expect outline(collated(entries(0, 60), other).findings) == "divergence a 200..396 at 200..396"
+}
+
+// The form of an entry: a few phrases, each of which is followed by a name.
+fn drawn_form(edit rng: random.Rng) -> List<List<Int>> {
+  List.filled_by(rng.between(2, 4), at => words(at * 10, at * 10 + rng.between(3, 8)))
+}
+
+// Some names are common enough to be stock, and many come only once.
+fn drawn_name(edit rng: random.Rng) -> Int {
+  100 + F64(10_000).pow(rng.float()).to_int_clamped(0, 10_000)
+}
+
+fn drawn_leaf(edit rng: random.Rng, form: [List<Int>]) -> List<Int> {
+  joined(List.filled_by(25, _ => form.flat_map(phrase => phrase + [drawn_name(edit rng)])))
+}
+
+type Fate = kept | swapped | moved | rewritten | lost | doubled | blotted
+
+table findings_for(fate: Fate) -> List<Kind> {
+  :kept      => []
+  :swapped   => [:move, :move]
+  :moved     => [:move]
+  :rewritten => [:divergence]
+  :lost      => [:omission]
+  :doubled   => [:repeat]
+  :blotted   => [:unreadable]
+}
+
+// A seam may blur by a few entries, and make a small finding of its own, which is left out.
+fn large_findings(seed: u32, fate: Fate) -> List<Kind> {
+  var rng = random.new(seed)
+  form = drawn_form(edit rng)
+  leaves = List.filled_by(8, _ => drawn_leaf(edit rng, form))
+  var rebound = leaves.map(leaf => miscopied(edit rng, leaf))
+  match fate {
+    :kept => {}
+    :swapped => rebound.swap(1, 5)
+    :moved => rebound.insert(5, rebound.remove(1))
+    :rewritten => rebound[1] = drawn_leaf(edit rng, form)
+    :lost => _ = rebound.remove(1)
+    :doubled => rebound.insert(5, leaves[1])
+    :blotted => rebound[1] = blot(1)
+  }
+
+  collated(joined(leaves), joined(rebound)).findings
+    .filter(finding => finding.word_count() > leaves[1].size / 2)
+    .map(finding => finding.kind)
+}
+
+test "whatever happens to a leaf of a roll is reported, and no other leaf is" (seed: u32) {
+  for fate in Fate.all { expect large_findings(seed, fate) == findings_for(fate) }
+}
+
+test "rolls that share only their formula are hardly matched" (seed: u32) {
+  var rng = random.new(seed)
+  form = drawn_form(edit rng)
+  rolls = List.filled_by(2, _ => joined(List.filled_by(16, _ => drawn_leaf(edit rng, form))))
+  matched = collated(rolls[0], rolls[1]).strokes.sum(stroke => stroke.passage.matched_words())
+  expect matched <= rolls[0].size / 20
 }
