@@ -37,6 +37,9 @@
 - A run has at least two words, so a lone word between two variants isn't counted as matched.
 - Stock words at the end of a passage are left out of it if more than a few slips come before them.
   Then they're unmatched, and can make a small finding, unless that passage is a repeat.
+- A formula leaves a word free unless the word is stock, and follows the two before it more than half
+  the time. Each free word that matches makes up for one that differs, and a run with two words outside
+  stock phrases makes up for them all.
 - A side of a long cut that's too short to be a passage is unmatched, and counts with the cut.
 - A stroke keeps its words inside a cut if they're a repeat with slips in it, or if they're most of
   `--gap` words and bring an illegible mark within reach. They aren't treated as an echo.

@@ -41,6 +41,10 @@ Words inside a cut may happen to echo those beside it. If one cut matches at lea
 several shorter skips do, it's one cut. Each side is matched right up to it, and the echo isn't,
 unless another stroke has it. A cut of more than `--gap` words breaks the stroke, and is a finding.
 
+A passage carries on through a formula, as in a roll whose entries all have one form. But it ends once
+more than `--gap` of the words that the formula leaves free, such as names and sums, have differed. So
+a change to just a few such entries counts as slips.
+
 Words that face damage are uncertain, and never omitted or repeated. If the other text has their
 wording somewhere else, they still make one finding with the unmatched words around them, and their
 stroke is a parallel unless it has another role. A stretch that comes twice in a row is uncertain if

@@ -233,8 +233,27 @@ fn add_run(
   true
 }
 
+// Entries that share only a formula match nearly as well as true copies do, but their free words
+// differ. This counts those since a chain was last sure, less any that did match.
+type Doubt { words: Int = 0, last_sure: Run }
+
+// Takes a step along a chain. Returns false if the count has passed the gap.
+fn Doubt.step(edit self, last: Run, next: Run, stock: Stock, gap: Gap) -> Bool {
+  // A slip in a formula leaves a free word in only one text, so it doesn't count.
+  skipped_a = stock.free_words(:a, last.span(:a).between(next.span(:a)))
+  skipped_b = stock.free_words(:b, last.span(:b).between(next.span(:b)))
+  @words += min(skipped_a, skipped_b)
+  if @words > gap { return false }
+
+  // One distinctive word may be a name that two entries share by chance.
+  @words -= stock.free_words(:a, next.span(:a))
+  if @words <= 0 or stock.distinctive_words(next) >= 2 { self = Doubt { last_sure: next } }
+  true
+}
+
 // Continues a chain of runs in one direction. It ends where its score was highest, so a chance
-// match doesn't draw it on into text that isn't shared.
+// match doesn't draw it on into text that isn't shared. If a formula does, it's cut back to where
+// it was last sure.
 fn follow(
   texts: Texts,
   stock: Stock,
@@ -252,6 +271,7 @@ fn follow(
 
   max_shortfall = 6 * gap  // The cost of two of the longest skips.
   var pending = List<Run>(), last = chain[chain.size - 1], below_best = 0
+  var doubt = Doubt { last_sure: last }
   while below_best <= max_shortfall and nearest_link(texts, last, direction, gap) is some(link) {
     decreases words_ahead(last, direction, texts)
     invariant all_unused(chain, used) and all_unused(pending, used)
@@ -263,6 +283,12 @@ fn follow(
 
     whole = texts.run_through(link.run.a, link.run.b)
     if used.has(whole) { break }
+    if not doubt.step(last, link.run, stock, gap) {
+      end = doubt.last_sure.exit(:a, direction)
+      chain.truncate(max(chain.partition_point(run => run.entry(:a, direction) < end), 1))
+      return
+    }
+
     proof unused_if_missing(whole, used, texts)
     proof unused_like_part(link.run, whole, used, texts)
     pending.push(link.run)

@@ -1,6 +1,7 @@
 // Indexes every three-word phrase, to tell stock phrases from the rare ones that show where the
 // texts share wording.
-import ./runs { Run, Texts, is_exact, is_whole }
+import ./runs { Run, Side, Texts, is_exact, is_whole }
+import ./span { Span }
 import ./spellings { illegible }
 import ./stock_rule { is_phrase_at, is_stock_word }
 
@@ -45,8 +46,17 @@ fn places_of_phrases(words: [Int]) -> Places {
   places
 }
 
-// For each word of each text, whether it's part of a stock phrase there.
-pub data Stock { in_a: List<Bool>, in_b: List<Bool> }
+pub data Stock {
+  in_a: List<Bool>,  // For each word of the text, whether it's part of a stock phrase there.
+  in_b: List<Bool>,
+  free_in_a: List<Bool>,  // For each word, whether the scribe chose it, and not a formula.
+  free_in_b: List<Bool>,
+}
+
+pub fn Stock.free_words(self, side: Side, span: Span) -> Int {
+  marks = if side is :a { @free_in_a[..] } else { @free_in_b[..] }
+  marks[span.start..span.end].count(mark => mark)
+}
 
 // A word of a run is distinctive if it's in no stock phrase in either text. Evidence is counted in
 // such words, and not in rare phrases, since any word beside a stock phrase makes a rare one.
@@ -104,6 +114,23 @@ fn Index.mark_stock(self, places: Places, word_count: Size) -> List<Bool> {
   marks
 }
 
+// A legible word is free unless it's stock, and is what usually follows the two words before it. So
+// a name in a formula is free, even if it's common enough to make a stock phrase.
+fn mark_free(words: [Int], places: Places, is_stock: [Bool]) -> List<Bool> {
+  var openings = Map<(Int, Int), Int>()
+  for (first, second, _), starts in places {
+    openings.get_or_insert((first, second), 0) += starts.size
+  }
+
+  var marks = List.filled_by(words.size, at => words[at] != illegible and not is_stock[at])
+  for (first, second, _), starts in places {
+    if 2 * starts.size > openings[(first, second)] { continue }
+    for start in starts { marks[start + 2] = true }
+  }
+
+  marks
+}
+
 pub spec fn are_stock_marks(marks: [Bool], words: [Int], texts: Texts, limit: Int) -> Bool {
   marks.size == words.size
     and every at in 0..words.size { marks[at] == is_stock_word(words, at, texts, limit) }
@@ -114,7 +141,9 @@ pub fn Index.stock(self, texts: Texts) -> Stock {
   claim are_stock_marks(result.in_a, texts.a, texts, @stock_limit)
   claim are_stock_marks(result.in_b, texts.b, texts, @stock_limit)
 
-  Stock { in_a: @mark_stock(@in_a, texts.a.size), in_b: @mark_stock(@in_b, texts.b.size) }
+  (in_a, in_b) = (@mark_stock(@in_a, texts.a.size), @mark_stock(@in_b, texts.b.size))
+  (free_in_a, free_in_b) = (mark_free(texts.a, @in_a, in_a), mark_free(texts.b, @in_b, in_b))
+  Stock { in_a, in_b, free_in_a, free_in_b }
 }
 
 // Returns, once each and at full length, the runs that have a phrase that isn't stock.

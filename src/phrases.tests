@@ -28,8 +28,9 @@ test "the stock words are those of a slow model" (a: List<Word>, b: List<Word>, 
   first = a.map(word => Int(word))
   second = b.map(word => Int(word))
   texts = Texts { a: first, b: second }
-  expect Index(texts, limit).stock(texts)
-    == Stock { in_a: model_marks(first, texts, limit), in_b: model_marks(second, texts, limit) }
+  stock = Index(texts, limit).stock(texts)
+  expect stock.in_a == model_marks(first, texts, limit)
+  expect stock.in_b == model_marks(second, texts, limit)
 }
 
 test "the seeds are those of a slow model" (a: List<Word>, b: List<Word>, limit: Limit) {

@@ -25,3 +25,8 @@ pub fn Span.joined(self, other: Span) -> Span {
 
 // The number of words between two spans, which is 0 or less if they touch or overlap.
 pub fn Span.distance(self, other: Span) -> Int { max(@start, other.start) - min(@end, other.end) }
+
+// The words between two spans that don't overlap.
+pub fn Span.between(self, other: Span) -> Span {
+  Span { start: min(@end, other.end), end: max(@start, other.start) }
+}
