@@ -346,3 +346,16 @@ test "wherever damage falls among the refrains that open or close a text, it's o
 
   expect outline(collation.findings.filter(finding => finding.kind is :omission | :repeat)) == ""
 }
+
+test "words beside a move are reported, though what faces them is another finding's" {
+  a = joined([
+    words(0, 200),
+    words(5000, 5040),
+    words(200, 250),
+    words(6000, 6200),
+    words(250, 600),
+  ])
+  b = joined([words(0, 200), words(7000, 7100), words(250, 600), words(200, 250)])
+  expect outline(collated(a, b).findings)
+    == "divergence a 290..490 at 200..300 | move a 240..290 at 650..700 | omission a 200..240 at 650..650"
+}
