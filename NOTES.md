@@ -21,6 +21,8 @@
 6. A page's bar in the margin shows the true share of its words that are matched.
 7. If two copies differ by one cut of more than `--gap` words, with a passage on each side, there's
    a finding.
+8. If the copies share a passage, more than `--gap` legible words in a row are in a stroke or a
+   finding, unless they're a formula at the edge of a repeat.
 
 ## Other rules
 - A bracket that isn't a known marker is refused, since a misspelled `[illegible]` would otherwise
@@ -47,6 +49,7 @@
 - A word is matched if any stroke has it, even a repeat or a parallel. Percentages round down.
 - Unmatched words are an omission if the other text has at most a tenth as many in their place, plus
   two. If it has more, they differ, and that's reported once, with the larger count.
+  Beside a move, words whose likelier place is another finding's are judged at their other place.
 - An omission that's interrupted by illegible words or a repeat is one finding, and those words
   aren't in its count or its mark.
 - Words that would be a repeat but for damage are always a finding, even if their own illegible words

@@ -51,8 +51,7 @@ fn collate_different(texts: Texts, settings: Settings) -> Collation {
   var found = moves.find_moves(evidence)
   found += certain(repeats_in_a).map(repeat => repeat.finding(:a))
   found += certain(repeats_in_b).map(repeat => repeat.finding(:b))
-  found += omissions.find(texts, evidence, :a, repeats_in_a, repeats_in_b)
-  found += omissions.find(texts, evidence, :b, repeats_in_b, repeats_in_a)
+  found += omissions.find(texts, evidence, repeats_in_a, repeats_in_b)
   found.sort_by(finding => -finding.word_count())
 
   // If a passage has several roles, the later ones here win.

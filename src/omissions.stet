@@ -248,11 +248,12 @@ fn shared_words(texts: Texts, evidence: Evidence, side: Side, repeats: [Repeat])
   coverage(texts.words(side).size, spans)
 }
 
-// Says why a hole's words are unmatched. A divergence has a hole in each text, so only the larger
-// of them reports it.
+// Says why a hole's words are unmatched. A divergence has a hole in each text, and this returns
+// none for the smaller of them.
 fn explain(hole: Hole, side: Side, facing: Hole) -> Kind? {
   claim if result is some(:omission) { not facing.is_damaged }
   claim result is not some(:repeat)
+  claim if facing.is_damaged { result is some(:unreadable) }
 
   (ours, theirs) = (hole.word_count(), facing.word_count())
   if facing.is_damaged { return :unreadable }
@@ -271,19 +272,47 @@ pub spec fn is_safe(finding: Finding, texts: Texts, gap: Int) -> Bool {
       and is_legible(theirs, finding.opposite.start - gap, finding.opposite.end + gap))
 }
 
-// Returns a finding for each long stretch of the text `side` that's neither matched nor repeated.
+// What a hole would be reported as. One that's outweighed is faced by more words than it has.
+data Reading { finding: Finding, hole: Span, is_outweighed: Bool }
+
+// Returns a finding for each long stretch that's neither matched nor repeated.
 pub fn find(
   texts: Texts,
   evidence: Evidence,
-  side: Side,
-  our_repeats: [Repeat],
-  their_repeats: [Repeat],
+  repeats_in_a: [Repeat],
+  repeats_in_b: [Repeat],
 ) -> List<Finding> {
   claim every finding in result { is_safe(finding, texts, evidence.settings.gap) }
   claim every finding in result { faces_no_damage(finding, texts, evidence) }
 
   // Texts that share nothing can't be said to omit anything.
   if evidence.blocks.is_empty() { return [] }
+
+  readings = read_holes(texts, evidence, :a, repeats_in_a, repeats_in_b)
+    + read_holes(texts, evidence, :b, repeats_in_b, repeats_in_a)
+
+  // A divergence is reported once, by its larger hole. But beside a move that hole may face
+  // another, so an outweighed one is left out only if a finding really does face it.
+  var found = List<Finding>(), faced = Set<(Side, Span)>()
+  for reading in readings.sorted_by(each => (each.is_outweighed, -each.finding.word_count())) {
+    Reading { finding, hole, is_outweighed } = reading
+    if is_outweighed and faced.has((finding.side, hole)) { continue }
+    faced.add((finding.side.other(), finding.opposite))
+    found.push(finding)
+  }
+
+  found
+}
+
+fn read_holes(
+  texts: Texts,
+  evidence: Evidence,
+  side: Side,
+  our_repeats: [Repeat],
+  their_repeats: [Repeat],
+) -> List<Reading> {
+  claim every reading in result { is_safe(reading.finding, texts, evidence.settings.gap) }
+  claim every reading in result { faces_no_damage(reading.finding, texts, evidence) }
 
   ours = holes(texts, evidence, side, our_repeats)
   theirs = holes(texts, evidence, side.other(), their_repeats)
@@ -294,7 +323,7 @@ pub fn find(
   uncertain = our_repeats.filter(repeat => repeat.faces_damage).map(repeat => repeat.span)
   is_uncertain = coverage(texts.words(side).size, uncertain)
 
-  var found = List<Finding>()
+  var found = List<Reading>()
   for index, hole in ours {
     if hole.span.length() <= evidence.settings.gap { continue }
 
@@ -315,15 +344,17 @@ pub fn find(
     follows_move = index > 0 and evidence.blocks[order[index - 1]].is_moved
     is_before_likelier = (before.is_damaged, before.word_count(), follows_move)
       > (after.is_damaged, after.word_count(), not follows_move)
-    facing = if is_before_likelier { before } else { after }
-    if not facing.is_damaged and damaged[index] is some(place) {
-      opposite = theirs[place].span
-      found.push(Finding { kind: :unreadable, side, pieces: hole.unmatched, opposite })
-      continue
+    (facing, other) = if is_before_likelier { (before, after) } else { (after, before) }
+    (kind, opposite, is_outweighed) = if not facing.is_damaged and damaged[index] is some(place) {
+      (Kind.unreadable, theirs[place].span, false)
+    } else if explain(hole, side, facing) is some(reason) {
+      (reason, facing.span, false)
+    } else {
+      (explain(hole, side, other) else :divergence, other.span, true)
     }
 
-    kind = explain(hole, side, facing) else continue
-    found.push(Finding { kind, side, pieces: hole.unmatched, opposite: facing.span })
+    finding = Finding { kind, side, pieces: hole.unmatched, opposite }
+    found.push(Reading { finding, hole: hole.span, is_outweighed })
   }
 
   found

@@ -4,7 +4,7 @@ import ./settings { Settings }
 fn explained(a: [Int], b: [Int]) -> Text {
   texts = Texts { a, b }
   evidence = Evidence(texts, Settings {})
-  outline(find(texts, evidence, :a, [], []) + find(texts, evidence, :b, [], []))
+  outline(find(texts, evidence, [], []))
 }
 
 test "an omission may be at the start, in the middle or at the end" {
