@@ -359,3 +359,10 @@ test "words beside a move are reported, though what faces them is another findin
   expect outline(collated(a, b).findings)
     == "divergence a 290..490 at 200..300 | move a 240..290 at 650..700 | omission a 200..240 at 650..650"
 }
+
+test "two lines that a copy has gathered from elsewhere aren't an omission" {
+  (first, second) = (words(100, 110), words(200, 210))
+  gathered =
+    joined([words(0, 100), words(110, 200), words(210, 400), first, second, words(400, 600)])
+  expect outline(collated(words(0, 600), gathered).findings) == ""
+}
