@@ -50,3 +50,29 @@ test "every long stretch that no stroke has is in a finding" (seed: u32) {
     }
   })
 }
+
+fn uses(text: [Int], word: Int) -> Int { text.count(each => each == word) }
+
+// Whether each word that's called omitted, or differing, is one that the other copy is short of.
+fn are_losses_real(texts: Texts, collation: Collation) -> Bool {
+  collation.findings.filter(finding => finding.kind is :omission | :divergence).all(finding => {
+    (ours, theirs) = (texts.words(finding.side), texts.words(finding.side.other()))
+    finding.pieces.all(piece => {
+      ours[piece.start..piece.end].all(word => uses(theirs, word) < uses(ours, word))
+    })
+  })
+}
+
+test "lines that are only out of order are never omitted, and never differ" (seed: u32) {
+  var rng = random.new(seed)
+  var lines = List.filled_by(rng.between(2, 12), at => words(at * 20, at * 20 + rng.between(8, 15)))
+  (opening, closing) = (words(1000, rng.between(1000, 1100)), words(2000, rng.between(2000, 2100)))
+  a = opening + joined(lines) + closing
+  rng.shuffle(edit lines)
+  b = opening + joined(lines) + closing
+  expect collate(a, b, Settings {}).findings.all(finding => finding.kind is :move)
+}
+
+test "a copy that's said to lack words is short of them" (seed: u32) {
+  for_each_pair(seed, (texts, collation) => { expect are_losses_real(texts, collation) })
+}
