@@ -50,8 +50,10 @@
 - Unmatched words are an omission if the other text has at most a tenth as many in their place, plus
   two. If it has more, they differ, and that's reported once, with the larger count.
   Beside a move, words whose likelier place is another finding's are judged at their other place.
-- An omission that's interrupted by illegible words or a repeat is one finding, and those words
-  aren't in its count or its mark.
+- An omission that's interrupted by illegible words, a repeat or a moved line is one finding, and
+  those words aren't in its count or its mark.
+- A moved line of up to `--gap` words is no finding, even beside another, if it's long enough to be a
+  passage. Lines that moved together are one move.
 - Words that would be a repeat but for damage are always a finding, even if their own illegible words
   bring the count down to `--gap`. They count as unmatched when the words that face them are judged.
 - Words with a mark among them aren't a repeat if the other text has most of them unmatched.

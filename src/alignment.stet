@@ -202,6 +202,25 @@ pub fn indexes_from_largest(passages: [Passage]) -> List<Size> {
   List.filled_by(passages.size, index => Size(index)).sorted_by(index => -sizes[index])
 }
 
+// Takes each free part that could be a passage by itself, and returns it with its passage's index.
+fn take_free_parts(
+  passages: [Passage],
+  edit taken: [Taken],
+  stock: Stock,
+  settings: Settings,
+) -> List<(Size, Passage)> {
+  var parts = List<(Size, Passage)>()
+  for source in indexes_from_largest(passages) {
+    for part in free_parts(passages[source], taken) {
+      if not part.is_established(stock, settings) { continue }
+      for edit words in taken { words.add(part) }
+      parts.push((source, part))
+    }
+  }
+
+  parts
+}
+
 // Keeps as much in order as it can. What's left and still free in both texts has moved. The blocks
 // are returned in the order of text a.
 pub fn align(passages: [Passage], stock: Stock, settings: Settings) -> List<Block> {
@@ -215,14 +234,27 @@ pub fn align(passages: [Passage], stock: Stock, settings: Settings) -> List<Bloc
   }
 
   var taken = [Taken(:a, stock.in_a.size, blocks), Taken(:b, stock.in_b.size, blocks)]
-  for source in indexes_from_largest(passages) {
-    for part in free_parts(passages[source], taken) {
-      if not part.is_established(stock, settings) { continue }
-      for edit words in taken { words.add(part) }
-      blocks.push(Block { part, source, is_moved: true })
-    }
+  for (source, part) in take_free_parts(passages, edit taken, stock, settings) {
+    blocks.push(Block { part, source, is_moved: true })
   }
 
   blocks.sort_by_int(block => block.part.span(:a).start)
   blocks
+}
+
+// A line can move without breaking the block that it left, which just skips its place. Returns such
+// lines: what's left of the passages once the words that blocks match are taken, but not those that
+// they skip.
+pub fn moved_lines(
+  passages: [Passage],
+  blocks: [Block],
+  stock: Stock,
+  settings: Settings,
+) -> List<Passage> {
+  var taken = [Taken(:a, stock.in_a.size, []), Taken(:b, stock.in_b.size, [])]
+  for run in blocks.flat_map(block => block.part.runs) {
+    for edit words in taken { words.add(Passage { runs: [run] }) }
+  }
+
+  take_free_parts(passages, edit taken, stock, settings).map(((_, part)) => part)
 }

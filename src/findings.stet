@@ -66,6 +66,7 @@ pub data Evidence {
   seeds: List<Run>,
   passages: List<Passage>,
   blocks: List<Block>,
+  moved_lines: List<Passage>,
 }
 
 pub fn Evidence.new(texts: Texts, settings: Settings) -> Evidence {
@@ -78,7 +79,8 @@ pub fn Evidence.new(texts: Texts, settings: Settings) -> Evidence {
   chained = passages.find(texts, seeds, stock, settings)
   found = cuts.settle(texts, chained, stock, settings)
   blocks = alignment.align(found, stock, settings)
-  Evidence { settings, stock, seeds, passages: found, blocks }
+  moved_lines = alignment.moved_lines(found, blocks, stock, settings)
+  Evidence { settings, stock, seeds, passages: found, blocks, moved_lines }
 }
 
 // The indexes of the blocks, in the order of one text.

@@ -15,20 +15,20 @@ import ./spellings { has_illegible, illegible, is_legible }
 // What lies between two blocks of one text, or between a block and an end of the text.
 data Hole {
   span: Span,
-  unmatched: List<Span>,  // Its legible words, apart from repeats.
-  longest_stretch: Int,   // The most of those that have no repeat between them.
+  unmatched: List<Span>,  // Its legible words, apart from repeats and moved lines.
+  longest_stretch: Int,   // The most of those that have neither between them.
   is_damaged: Bool,       // Whether anything in or near it is illegible.
 }
 
 fn Hole.word_count(self) -> Int { @unmatched.sum(piece => piece.length()) }
 
-fn unmatched_pieces(words: [Int], span: Span, is_repeated: [Bool]) -> List<Span> {
+fn unmatched_pieces(words: [Int], span: Span, is_elsewhere: [Bool]) -> List<Span> {
   claim every piece in result { is_legible(words, piece.start, piece.end) }
   claim every piece in result { span.start <= piece.start < span.end }
 
   var pieces = List<Span>(), start = span.start
   for at in span.start..span.end {
-    if words[at] == illegible or is_repeated[at] {
+    if words[at] == illegible or is_elsewhere[at] {
       if start < at { pieces.push(Span { start, end: at }) }
       start = at + 1
     }
@@ -39,10 +39,10 @@ fn unmatched_pieces(words: [Int], span: Span, is_repeated: [Bool]) -> List<Span>
 }
 
 // A few slips on each side of a repeat mustn't add up to a finding.
-fn longest_stretch(words: [Int], span: Span, is_repeated: [Bool]) -> Int {
+fn longest_stretch(words: [Int], span: Span, is_elsewhere: [Bool]) -> Int {
   var longest = 0, current = 0
   for at in span.start..span.end {
-    if is_repeated[at] { current = 0 } else if words[at] != illegible { current += 1 }
+    if is_elsewhere[at] { current = 0 } else if words[at] != illegible { current += 1 }
     longest = max(longest, current)
   }
 
@@ -50,15 +50,15 @@ fn longest_stretch(words: [Int], span: Span, is_repeated: [Bool]) -> Int {
 }
 
 // `reach` is how far the place of an omission could really lie from the hole.
-fn Hole.new(words: [Int], span: Span, reach: Span, gap: Int, is_repeated: [Bool]) -> Hole {
+fn Hole.new(words: [Int], span: Span, reach: Span, gap: Int, is_elsewhere: [Bool]) -> Hole {
   claim is_sound(result, words, gap) and result.span == span
 
   // A passage may have run past an illegible mark on a chance match, so look a gap further.
   around = span.joined(reach)
   Hole {
     span,
-    unmatched: unmatched_pieces(words, span, is_repeated),
-    longest_stretch: longest_stretch(words, span, is_repeated),
+    unmatched: unmatched_pieces(words, span, is_elsewhere),
+    longest_stretch: longest_stretch(words, span, is_elsewhere),
     is_damaged: has_illegible(words, around.start - gap, around.end + gap),
   }
 }
@@ -95,7 +95,8 @@ fn holes(texts: Texts, evidence: Evidence, side: Side, repeats: [Repeat]) -> Lis
   claim are_holes(result, texts, evidence, side)
 
   words = texts.words(side)
-  is_repeated = coverage(words.size, certain(repeats).map(repeat => repeat.span))
+  lines = evidence.moved_lines.map(line => line.span(side))
+  is_elsewhere = coverage(words.size, certain(repeats).map(repeat => repeat.span) + lines)
 
   // Each block, with the whole passage that it was cut from. Where the passages on either side of a
   // hole overlap, the cut could have been made anywhere in the overlap.
@@ -119,7 +120,7 @@ fn holes(texts: Texts, evidence: Evidence, side: Side, repeats: [Repeat]) -> Lis
 
     span = Span { start: block_end, end: block.start }
     reach = Span { start: min(span.start, passage.start), end: max(span.end, passage_end) }
-    found.push(Hole(words, span, reach, evidence.settings.gap, is_repeated))
+    found.push(Hole(words, span, reach, evidence.settings.gap, is_elsewhere))
     block_end = block.end
     passage_end = passage.end
   }
@@ -325,7 +326,7 @@ fn read_holes(
 
   var found = List<Reading>()
   for index, hole in ours {
-    if hole.span.length() <= evidence.settings.gap { continue }
+    if hole.span.length() <= evidence.settings.gap or hole.unmatched.is_empty() { continue }
 
     // Words that would be a repeat but for damage are a finding, and never just slips or a formula.
     has_uncertain = is_uncertain[hole.span.start..hole.span.end].has(true)
