@@ -43,3 +43,9 @@ test "lines that are copied twice in a row are one repeat, wherever the copies h
   [repeat] = find_repeats(texts, Evidence(texts, Settings {}), :b) else panic("not one repeat")
   expect 39 <= repeat.span.length() <= 40 and repeat.opposite == Span { start: 30, end: 70 }
 }
+
+test "a move's count leaves out what's omitted inside it, whichever text has that" {
+  short = joined([words(0, 100), words(1120, 4000), words(100, 110), words(1110, 1120)])
+  expect moves_of(words(0, 4000), short) == "move a 100..110,1110..1120 at 2980..3000"
+  expect moves_of(short, words(0, 4000)) == "move a 2980..3000 at 100..1120"
+}
