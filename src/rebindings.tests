@@ -76,3 +76,18 @@ test "lines that are only out of order are never omitted, and never differ" (see
 test "a copy that's said to lack words is short of them" (seed: u32) {
   for_each_pair(seed, (texts, collation) => { expect are_losses_real(texts, collation) })
 }
+
+test "what's said to have moved is at its other place, but for short skips" (seed: u32) {
+  for_each_pair(seed, (texts, collation) => {
+    for finding in collation.findings.filter(finding => finding.kind is :move) {
+      there = texts.words(finding.side.other())[finding.opposite.start..finding.opposite.end]
+      for piece in finding.pieces {
+        var missing = 0
+        for word in texts.words(finding.side)[piece.start..piece.end] {
+          missing = if there.has(word) { 0 } else { missing + 1 }
+          expect missing <= gap
+        }
+      }
+    }
+  })
+}
