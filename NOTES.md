@@ -54,6 +54,7 @@
   those words aren't in its count or its mark.
 - A moved line of up to `--gap` words is no finding, even beside another, if it's long enough to be a
   passage. Lines that moved together are one move.
+- A move with a flaw of more than `--gap` words in it is one finding, and the flaw isn't in its count.
 - Words that would be a repeat but for damage are always a finding, even if their own illegible words
   bring the count down to `--gap`. They count as unmatched when the words that face them are judged.
 - Words with a mark among them aren't a repeat if the other text has most of them unmatched.

@@ -12,22 +12,32 @@ import ./spellings { has_illegible }
 pub fn find_moves(evidence: Evidence) -> List<Finding> {
   claim every finding in result { finding.kind == :move }
 
-  ranks = evidence.ranks(:b)
-  var moves = List<(Span, Span)>()
+  (ranks, gap) = (evidence.ranks(:b), evidence.settings.gap)
+  var moves = List<(List<Span>, Span)>()
   for index, block in evidence.blocks {
     if not block.is_moved { continue }
     (in_a, in_b) = (block.part.span(:a), block.part.span(:b))
     if index > 0 and evidence.blocks[index - 1].is_moved and ranks[index - 1] + 1 == ranks[index] {
       edit last = moves[moves.size - 1]
-      last = (last.0.joined(in_a), last.1.joined(in_b))
+      add_piece(edit last.0, in_a, gap)
+      last.1 = last.1.joined(in_b)
     } else {
-      moves.push((in_a, in_b))
+      moves.push(([in_a], in_b))
     }
   }
 
   moves
-    .filter(((in_a, _)) => in_a.length() > evidence.settings.gap)
-    .map(((in_a, in_b)) => Finding { kind: :move, side: :a, pieces: [in_a], opposite: in_b })
+    .map(((pieces, opposite)) => Finding { kind: :move, side: :a, pieces, opposite })
+    .filter(finding => finding.word_count() > gap)
+}
+
+// A flaw of more than `gap` words is a finding of its own, and so is no part of the move.
+fn add_piece(edit pieces: List<Span>, next: Span, gap: Int) {
+  if edit pieces.last() is some(last) and last.distance(next) <= gap {
+    last = last.joined(next)
+  } else {
+    pieces.push(next)
+  }
 }
 
 // Counts the distinctive words of a run that the text `side` has already paired with others. It

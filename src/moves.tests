@@ -14,7 +14,7 @@ fn repeats_of(a: [Int], b: [Int], side: Side) -> Text {
 test "a moved stretch is one move, even with a flaw in it" {
   expect moves_of(words(0, 200), words(70, 200) + words(0, 70)) == "move a 0..70 at 130..200"
   expect moves_of(words(0, 200), joined([words(70, 200), words(0, 20), words(40, 70)]))
-    == "move a 0..70 at 130..180"
+    == "move a 0..20,40..70 at 130..180"
 }
 
 test "a move is a finding only if it's longer than the gap" {
