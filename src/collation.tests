@@ -366,3 +366,12 @@ test "two lines that a copy has gathered from elsewhere aren't an omission" {
     joined([words(0, 100), words(110, 200), words(210, 400), first, second, words(400, 600)])
   expect outline(collated(words(0, 600), gathered).findings) == ""
 }
+
+test "a stock formula that both copies have in the same place doesn't differ" {
+  formula = words(900, 930)
+  opening = joined(List.filled_by(5, at => formula + words(at * 40, at * 40 + 40)))
+  (first, second) = (words(400, 500), words(500, 540))
+  collation =
+    collated(joined([opening, first, second, formula]), joined([opening, second, first, formula]))
+  expect outline(collation.findings) == "move a 450..490 at 350..390"
+}
