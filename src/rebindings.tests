@@ -91,3 +91,19 @@ test "what's said to have moved is at its other place, but for short skips" (see
     }
   })
 }
+
+test "stock wording is never said to differ from the same words" (seed: u32) {
+  var rng = random.new(seed)
+  formula = words(900, 900 + rng.between(13, 40))
+  for _ in 0..100 {
+    var leaves = List.filled_by(8, leaf => words(leaf * 100, leaf * 100 + rng.between(8, 40)))
+    for _ in 0..6 { leaves.insert(rng.below(leaves.size + 1), formula) }
+    texts = Texts { a: rebound(edit rng, leaves), b: rebound(edit rng, leaves) }
+    for finding in collate(texts.a, texts.b, Settings {}).findings {
+      (in_a, in_b) = (finding.span(:a), finding.span(:b))
+      if finding.kind is :divergence {
+        expect texts.a[in_a.start..in_a.end] != texts.b[in_b.start..in_b.end]
+      }
+    }
+  }
+}
