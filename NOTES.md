@@ -22,7 +22,7 @@
 7. If two copies differ by one cut of more than `--gap` words, with a passage on each side, there's
    a finding.
 8. If the copies share a passage, more than `--gap` legible words in a row are in a stroke or a
-   finding, unless they're a formula at the edge of a repeat.
+   finding, unless they're a formula at the edge of a repeat, or just what the other has in their place.
 
 ## Other rules
 - A bracket that isn't a known marker is refused, since a misspelled `[illegible]` would otherwise
@@ -47,6 +47,7 @@
   `--gap` words and bring an illegible mark within reach. They aren't treated as an echo.
 - The seams of a move are cuts too, so an echo there isn't matched either.
 - A word is matched if any stroke has it, even a repeat or a parallel. Percentages round down.
+- Unmatched words are no finding if the other text has just the same ones in their place.
 - Unmatched words are an omission if the other text has at most a tenth as many in their place, plus
   two. If it has more, they differ, and that's reported once, with the larger count.
   Beside a move, words whose likelier place is another finding's are judged at their other place.

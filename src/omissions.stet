@@ -22,6 +22,10 @@ data Hole {
 
 fn Hole.word_count(self) -> Int { @unmatched.sum(piece => piece.length()) }
 
+fn Hole.wording(self, words: [Int]) -> List<Int> {
+  @unmatched.flat_map(piece => copy words[piece.start..piece.end])
+}
+
 fn unmatched_pieces(words: [Int], span: Span, is_elsewhere: [Bool]) -> List<Span> {
   claim every piece in result { is_legible(words, piece.start, piece.end) }
   claim every piece in result { span.start <= piece.start < span.end }
@@ -333,6 +337,12 @@ fn read_holes(
     if not has_uncertain and hole.longest_stretch <= evidence.settings.gap { continue }
 
     (after, before) = (theirs[their_places[index].0], theirs[their_places[index].1])
+
+    // Stock words make no passage, so they can be unmatched though both texts have them here.
+    wording = hole.wording(texts.words(side))
+    is_same = after.wording(texts.words(side.other())) == wording
+      or before.wording(texts.words(side.other())) == wording
+    if not has_uncertain and is_same { continue }
 
     // Three passages can claim a formula at the seam of a move or a repeat, and the blocks may
     // leave one use of it over. That isn't missing from the other text.
