@@ -134,3 +134,22 @@ test "each finding is marked at its own words, and no omission's mark covers dam
 fn word_at(share: F64, source: Written) -> Int {
   (share * F64(source.words.size)).round().to_int() else panic("not a position")
 }
+
+// The texts of the plot's elements of one class.
+fn texts_of(svg: Str, class: Str) -> List<Text> {
+  shapes(svg).filter(shape => shape.class == class).map(shape => shape.text)
+}
+
+test "the key tells apart long names that end alike" {
+  svg = plotted(
+    manuscript("london-transcription", text(0, 200)),
+    manuscript("oxford-transcription", text(0, 60) + text(100, 200)),
+  )
+  expect svg.contains(">oxford-tra… omits 40 words<")
+  expect svg.contains(">london-tra…: unnumbered, words 61–100<")
+}
+
+test "an axis tells apart long page names that begin alike" {
+  svg = plot_of("[page Add MS 37049 f. 12r] a [page Add MS 37049 f. 12v] b", "[page 1] c")
+  expect texts_of(svg, "page") == ["… 37049 f. 12r", "… 37049 f. 12v", "1"]
+}
