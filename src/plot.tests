@@ -1,3 +1,4 @@
+import random
 import ./comparison { Manuscript, compare }
 import ./drawings { Shape, Written, comparison_of, drawn_pair, joined_words, shapes, svg_of }
 import ./findings { Kind }
@@ -152,4 +153,27 @@ test "the key tells apart long names that end alike" {
 test "an axis tells apart long page names that begin alike" {
   svg = plot_of("[page Add MS 37049 f. 12r] a [page Add MS 37049 f. 12v] b", "[page 1] c")
   expect texts_of(svg, "page") == ["… 37049 f. 12r", "… 37049 f. 12v", "1"]
+}
+
+// Two names that differ in one place, which may be far from either end.
+fn similar_names(edit rng: random.Rng) -> List<Text> {
+  letter = ["x", "é", "写"][rng.below(3)]
+  (start, end) = ("m" + letter.repeat(rng.below(40)), letter.repeat(rng.below(40)))
+  ["{start}a{end}", "{start}{["b", "", "aa"][rng.below(3)]}{end}"]
+}
+
+test "different names never look the same, on an axis or in the key" (seed: u32) {
+  var rng = random.new(seed)
+  (names, pages) = (similar_names(edit rng), similar_names(edit rng))
+  svg = plotted(
+    manuscript(names[0], "[page {pages[0]}]{text(0, 40)}[page {pages[1]}]{text(40, 80)}"),
+    manuscript(names[1], text(0, 40)),
+  )
+  for class in ["name", "page"] { expect texts_of(svg, class)[0] != texts_of(svg, class)[1] }
+  in_key = key_of(svg).split('>').filter_map(part => {
+    (name, some(_)) = part.cut(':') else return none
+    Text(name)
+  })
+
+  expect in_key.size == 2 and in_key[0] != in_key[1]
 }
