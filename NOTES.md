@@ -67,4 +67,5 @@
 - Texts that share no passage have no findings, and nor do texts with the same words.
 - Both axes have one scale, but a very short text is stretched to 300 pixels.
 - A manuscript is named by its file, less the extension, or by its whole path if the names clash.
+- In the SVG, long names of manuscripts and pages are cut down to the part that tells them apart.
 - `--out` never overwrites an input.

@@ -96,9 +96,7 @@ const entry_height = 70
 // Where the key ends, with a line left for its footnote.
 pub fn key_bottom(labeled: [Label]) -> Int { key_top + labeled.size * entry_height }
 
-fn name_in_key(comparison: Comparison, side: Side) -> Text {
-  unicode.truncate_start(comparison.manuscript(side).name, 14)
-}
+fn name_in_key(comparison: Comparison, side: Side) -> Text { comparison.short_name(side, 14) }
 
 fn place_in_key(comparison: Comparison, finding: Finding, side: Side) -> Text {
   place = comparison.manuscript(side).location(finding.span(side))

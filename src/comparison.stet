@@ -1,6 +1,7 @@
 // Two named transcriptions with their collation, and the wording that describes it to a reader.
 import ./collation { Collation, collate }
 import ./findings { Finding }
+import ./names
 import ./runs { Side }
 import ./settings { Settings }
 import ./span { Span }
@@ -61,6 +62,11 @@ pub fn Comparison.manuscript(self, side: Side) -> read Manuscript {
     :a => @a
     :b => @b
   }
+}
+
+// A manuscript's name may be a path, so its end usually matters most.
+pub fn Comparison.short_name(self, side: Side, width: Int) -> Text {
+  names.shortened([@manuscript(side).name, @manuscript(side.other()).name], width, :end)[0]
 }
 
 pub fn Comparison.tallies(self, side: Side) -> List<Tally> {

@@ -3,6 +3,7 @@ import markup
 import unicode
 import ./comparison { Comparison }
 import ./frame { Frame, axis_text, outline, rectangle }
+import ./names
 import ./runs { Side }
 import ./tallies { Tally, percent }
 
@@ -42,10 +43,11 @@ fn page_marks(frame: Frame, side: Side, tallies: [Tally]) -> List<Html> {
   axis = frame.axis(side)
   depth = F64(frame.axis(side.other()).pixels)
   var marks = List<Html>(), named_up_to = -F64.infinity()
-  for tally in tallies {
+  page_names = names.shortened(tallies.map(tally => tally.page.name), 14, :start)
+  for index, tally in tallies {
     if tally.page.span.length() == 0 { continue }
     (start, end) = axis.extent(tally.page.span)
-    name = unicode.truncate(tally.page.name, 14)
+    name = page_names[index]
     middle = (start + end) / 2.0
     half_width = 3.5 * F64(unicode.display_width(name)) + 7.0
     if middle - half_width >= named_up_to {
@@ -82,9 +84,7 @@ pub fn draw(comparison: Comparison, frame: Frame, side: Side) -> Html {
   var parts = illegible_bands(frame, side, manuscript.text.words)
   parts.push(bars(frame, side, tallies))
   parts += page_marks(frame, side, tallies)
-  parts.push(
-    axis_text(side, middle, bar_top - 54.0, "name", unicode.truncate_start(manuscript.name, 32))
-  )
+  parts.push(axis_text(side, middle, bar_top - 54.0, "name", comparison.short_name(side, 32)))
   parts.push(axis_text(side, middle, bar_top - 35.0, "note", manuscript.summary(tallies)))
   "<g>{parts}</g>\n"
 }

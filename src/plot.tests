@@ -146,8 +146,8 @@ test "the key tells apart long names that end alike" {
     manuscript("london-transcription", text(0, 200)),
     manuscript("oxford-transcription", text(0, 60) + text(100, 200)),
   )
-  expect svg.contains(">oxford-tra… omits 40 words<")
-  expect svg.contains(">london-tra…: unnumbered, words 61–100<")
+  expect svg.contains(">oxford-transc… omits 40 words<")
+  expect svg.contains(">london-transc…: unnumbered, words 61–100<")
 }
 
 test "an axis tells apart long page names that begin alike" {
