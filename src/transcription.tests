@@ -68,3 +68,15 @@ test "every word is on exactly one page" (pieces: List<Piece>) {
 test "any text is read or refused" (text: Text) {
   _ = parse(text) catch _ { return }
 }
+
+test "a hyphen joins a word over a page marker in the middle of a line" {
+  expect words_of("the king- [page 2] dom fell") == "the kingdom fell"
+}
+
+test "other forms of the hyphen, the line end and the apostrophe count as those" {
+  expect words_of("to\u{2011}day king-\rdom ἀλλ\u{2bc} ἐγώ") == "today kingdom ἀλλ ἐγώ"
+}
+
+test "a character that's a word by itself keeps its accent" {
+  expect words_of("⁊\u{304} か\u{3099}き x") == "⁊\u{304} か\u{3099} き x"
+}
