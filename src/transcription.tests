@@ -80,3 +80,33 @@ test "other forms of the hyphen, the line end and the apostrophe count as those"
 test "a character that's a word by itself keeps its accent" {
   expect words_of("⁊\u{304} か\u{3099}き x") == "⁊\u{304} か\u{3099} き x"
 }
+
+table Filler | text: Str     | is_break: Bool {
+  space      | " "           | false
+  tab        | "\t"          | false
+  note       | "[note torn]" | false
+  line_feed  | "\n"          | true
+  cr         | "\r"          | true
+  form_feed  | "\u{c}"       | true
+  next_line  | "\u{85}"      | true
+  separator  | "\u{2028}"    | true
+  page       | "[page 2]"    | true
+}
+
+test "any hyphen joins a word over any break, however that's laid out" (fillers: List<Filler>) {
+  between = fillers.map(filler => filler.text).join("")
+  is_joined = fillers.any(filler => filler.is_break) or fillers.all(filler => filler is :note)
+  for hyphen in ["-", "\u{2010}", "\u{2011}", "\u{ad}", "⸗", "¬"] {
+    expect words_of("king{hyphen}{between}dom") == if is_joined { "kingdom" } else { "king dom" }
+  }
+}
+
+test "every letter makes the same words, whether or not its accents are separate" {
+  for code in 0xc0..0x10000 {
+    letter = Char.of(u32(code)) else continue
+    text = "a{letter}{letter}b"
+    if unicode.category(letter).label[0] == 'L' and unicode.nfd(text) != text {
+      expect words_of(unicode.nfd(text)) == unicode.nfd(words_of(text))
+    }
+  }
+}
