@@ -32,7 +32,8 @@
   stroke's path is in words, from 0.
 - Accents matter unless the list of spellings says otherwise. Lines of the list that share a spelling
   make one group, and each entry has to be one word.
-- Apostrophes are dropped. `&`, `⁊` and each Chinese or Japanese character are words of their own.
+- Apostrophes are dropped. `&`, `⁊` and each Chinese or Japanese character are words of their own, with
+  any accent that follows.
 - A word that runs over a page is on the page where it starts. Words before the first marker are on a
   page called "unnumbered".
 - A text with no words is refused, and so is one with over 1,000,000 marked illegible.

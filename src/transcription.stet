@@ -61,14 +61,15 @@ fn parse_count(parts: [Str]) -> Int {
 }
 
 // What a character does to the word around it.
-type Effect = letter | whole_word | hyphen | silent | space | separator
+type Effect = letter | accent | whole_word | hyphen | silent | space | line_end | separator
 
 fn effect_of(c: Char) -> Effect {
   match c {
     'a'..='z' | 'A'..='Z' => return :letter
     '&' | '⁊' => return :whole_word
-    '-' | '\u{2010}' | '\u{ad}' | '⸗' | '¬' => return :hyphen
-    '\'' | '’' | '(' | ')' | '<' | '>' | '⟨' | '⟩' => return :silent
+    '-' | '\u{2010}' | '\u{2011}' | '\u{ad}' | '⸗' | '¬' => return :hyphen
+    '\'' | '’' | '\u{2bc}' | '(' | ')' | '<' | '>' | '⟨' | '⟩' => return :silent
+    '\n'..='\r' | '\u{85}' | '\u{2028}' | '\u{2029}' => return :line_end
     else => if c.is_space() { return :space }
   }
 
@@ -77,7 +78,8 @@ fn effect_of(c: Char) -> Effect {
 
   // Medievalists' fonts keep their abbreviations in the private use area.
   category = unicode.category(c)
-  if category is :private_use or category.label[0] is 'L' | 'M' | 'N' { return :letter }
+  if category is :private_use or category.label[0] is 'L' | 'N' { return :letter }
+  if category.label[0] == 'M' { return :accent }
   if category is :format and c != '\u{200b}' { :silent } else { :separator }
 }
 
@@ -89,31 +91,37 @@ type Reader {
   held: Held = :nothing,
 }
 
-// A hyphen at the end of a line holds its word open, even across a page marker.
-type Held = nothing | hyphen | hyphen_and_space | line_break
+// What came last in the word that's being read. A hyphen holds it open over the end of a line or a
+// page, and a character that's a word by itself may still get an accent.
+type Held = nothing | hyphen | hyphen_and_space | hyphen_and_break | whole_word
 
 fn Reader.end_word(edit self) {
   if not @word.is_empty() { @words.push(replace(edit @word, "")) }
   @held = :nothing
 }
 
+fn Reader.is_hyphenated(self) -> Bool { @held is :hyphen | :hyphen_and_space | :hyphen_and_break }
+
 fn Reader.read_char(edit self, c: Char) {
   match effect_of(c) {
-    :letter => {
-      if @held is :hyphen_and_space { @end_word() }
+    :accent if @held is :whole_word => @word.push_char(c)
+    :letter | :accent => {
+      if @held is :hyphen_and_space | :whole_word { @end_word() }
       @word.push_char(c)
       @held = :nothing
     }
     :whole_word => {
       @end_word()
-      @words.push("{c}")
+      @word.push_char(c)
+      @held = :whole_word
     }
     :hyphen => if @held is :nothing { @held = :hyphen } else { @end_word() }
     :space => match @held {
-      :nothing => @end_word()
-      :hyphen | :hyphen_and_space => @held = if c == '\n' { :line_break } else { :hyphen_and_space }
-      :line_break => {}
+      :nothing | :whole_word => @end_word()
+      :hyphen => @held = :hyphen_and_space
+      :hyphen_and_space | :hyphen_and_break => {}
     }
+    :line_end => if @is_hyphenated() { @held = :hyphen_and_break } else { @end_word() }
     :separator => @end_word()
     :silent => {}
   }
@@ -122,7 +130,10 @@ fn Reader.read_char(edit self, c: Char) {
 fn Reader.read_marker(edit self, marker: Marker) {
   match marker {
     // A word that runs over the page belongs to the page that it starts on.
-    :page(name) => @page_starts.push((name, @words.size + if @word.is_empty() { 0 } else { 1 }))
+    :page(name) => {
+      @page_starts.push((name, @words.size + if @word.is_empty() { 0 } else { 1 }))
+      if @is_hyphenated() { @held = :hyphen_and_break }
+    }
     :illegible(count) => {
       if count > max_illegible_words - @illegible_count { fail Problem.too_illegible }
       @illegible_count += count
