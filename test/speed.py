@@ -23,6 +23,14 @@ def roll():
     return " ".join(entries).split()
 
 
+def echoing():
+    """Prose that says a phrase twice in every line, so that many short matches lie beside the long one."""
+    words = prose()
+    for at in range(0, SIZE, 50):
+        words[at + 8 : at + 11] = words[at : at + 3]
+    return words
+
+
 def seconds(words):
     """The processor time that it takes to find one cut."""
     for name, text in (("whole", words), ("cut", words[:1000] + words[1100:])):
@@ -36,6 +44,6 @@ def seconds(words):
 
 
 limit = 10 * max(seconds(prose()), 0.1)
-for kind in [roll]:
+for kind in [roll, echoing]:
     taken = seconds(kind())
     assert taken <= limit, f"{kind.__name__} took {taken:.1f} s, and the limit is {limit:.1f} s"
