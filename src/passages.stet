@@ -81,6 +81,17 @@ fn nearest_link(texts: Texts, last: Run, direction: Direction, gap: Gap) -> Link
     link.run.length >= 2 and leads_to(last, link.run, direction, gap)
   }
 
+  start = try nearest_start(texts, last, direction, gap)
+  Link { ..start, run: texts.lengthened(start.run, direction) }
+}
+
+// Finds just the first two words of that run.
+fn nearest_start(texts: Texts, last: Run, direction: Direction, gap: Gap) -> Link? {
+  claim if result is some(link) { is_exact(link.run, texts.a, texts.b) }
+  claim if result is some(link) {
+    link.run.length >= 2 and leads_to(last, link.run, direction, gap)
+  }
+
   step = direction.step
   offset = if direction is :forward { last.length } else { -1 }
   for distance in 1..=2 * gap {
@@ -90,12 +101,7 @@ fn nearest_link(texts: Texts, last: Run, direction: Direction, gap: Gap) -> Link
       b = last.b + offset + step * skipped_b
       if not texts.agree(a, b) or not texts.agree(a + step, b + step) { continue }
 
-      whole = texts.run_through(a, b)
-      run = match direction {
-        :forward => Run { a, b, length: whole.a + whole.length - a }
-        :backward => Run { ..whole, length: a + 1 - whole.a }
-      }
-
+      run = Run { a: min(a, a + step), b: min(b, b + step), length: 2 }
       return Link { run, skipped_a, skipped_b }
     }
   }
@@ -251,6 +257,23 @@ fn Doubt.step(edit self, last: Run, next: Run, stock: Stock, gap: Gap) -> Bool {
   true
 }
 
+// The long runs that are used, by their diagonals. Many seeds may lie beside one, and it would be
+// slow for each of them to find its ends again.
+type LongRuns { by_diagonal: Map<Int, List<Span>> = Map() }
+
+const long_run = 1000
+
+fn LongRuns.add(edit self, run: Run) {
+  if run.length >= long_run {
+    @by_diagonal.get_or_insert(run.diagonal(), []).push(run.span(:a))
+  }
+}
+
+fn LongRuns.has_part(self, part: Run) -> Bool {
+  spans = @by_diagonal.get(part.diagonal()) else return false
+  spans.any(span => span.distance(part.span(:a)) < 0)
+}
+
 // Continues a chain of runs in one direction. It ends where its score was highest, so a chance
 // match doesn't draw it on into text that isn't shared. If a formula does, it's cut back to where
 // it was last sure.
@@ -261,6 +284,7 @@ fn follow(
   direction: Direction,
   gap: Gap,
   used: Set<Run>,
+  long_runs: LongRuns,
 ) {
   proved require are_exact(chain, texts) and is_chain(chain, direction, gap)
   proved require all_whole(used, texts) and all_unused(chain, used)
@@ -272,7 +296,7 @@ fn follow(
   max_shortfall = 6 * gap  // The cost of two of the longest skips.
   var pending = List<Run>(), last = chain[chain.size - 1], below_best = 0
   var doubt = Doubt { last_sure: last }
-  while below_best <= max_shortfall and nearest_link(texts, last, direction, gap) is some(link) {
+  while below_best <= max_shortfall and nearest_start(texts, last, direction, gap) is some(start) {
     decreases words_ahead(last, direction, texts)
     invariant all_unused(chain, used) and all_unused(pending, used)
     invariant chain.size > 0
@@ -281,6 +305,8 @@ fn follow(
     invariant if pending.size > 0 { leads_to(chain[chain.size - 1], pending[0], direction, gap) }
     invariant end_alike(pending.last() else chain[chain.size - 1], last, direction)
 
+    if long_runs.has_part(start.run) { break }
+    link = Link { ..start, run: texts.lengthened(start.run, direction) }
     whole = texts.run_through(link.run.a, link.run.b)
     if used.has(whole) { break }
     if not doubt.step(last, link.run, stock, gap) {
@@ -327,7 +353,7 @@ pub fn find(texts: Texts, seeds: [Run], stock: Stock, settings: Settings) -> Lis
   var ranked = seeds.map(seed => (stock.distinctive_words(seed), seed))
   ranked.sort_by_int(((distinctive, _)) => -distinctive)
 
-  var passages = List<Passage>(), used = Set<Run>()
+  var passages = List<Passage>(), used = Set<Run>(), long_runs = LongRuns {}
   for (distinctive, seed) in ranked {
     // A seed that turns out to be an echo is tried again, since it may be a passage of its own.
     while distinctive > 0 and not used.has(seed) {
@@ -336,13 +362,15 @@ pub fn find(texts: Texts, seeds: [Run], stock: Stock, settings: Settings) -> Lis
       proof unused_if_missing(seed, used, texts)
       spec used_before = used
       var runs: List<Run> = [seed]
-      follow(texts, stock, edit runs, :backward, settings.gap, used)
+      follow(texts, stock, edit runs, :backward, settings.gap, used, long_runs)
       runs.reverse()
-      follow(texts, stock, edit runs, :forward, settings.gap, used)
+      follow(texts, stock, edit runs, :forward, settings.gap, used, long_runs)
       for at, run in runs {
         invariant if at == 0 { identical(used, used_before) } else { used.size > used_before.size }
 
-        used.add(texts.run_through(run.a, run.b))
+        whole = texts.run_through(run.a, run.b)
+        used.add(whole)
+        long_runs.add(whole)
       }
 
       proof runs_are_few(used, texts)
