@@ -74,19 +74,32 @@ fn Link.score(self, stock: Stock) -> Int {
   @run.length + 5 * stock.distinctive_words(@run) - cost
 }
 
-// Finds the nearest run of two or more words. If it overlaps `last`, only the rest of it is taken.
-fn nearest_link(texts: Texts, last: Run, direction: Direction, gap: Gap) -> Link? {
-  claim if result is some(link) { is_exact(link.run, texts.a, texts.b) }
-  claim if result is some(link) {
-    link.run.length >= 2 and leads_to(last, link.run, direction, gap)
-  }
+// The long runs that are used, by their diagonals. Many seeds may lie beside one, and it would be
+// slow for each of them to find its ends again.
+type LongRuns { by_diagonal: Map<Int, List<Span>> = Map() }
 
-  start = try nearest_start(texts, last, direction, gap)
-  Link { ..start, run: texts.lengthened(start.run, direction) }
+const long_run = 1000
+
+fn LongRuns.add(edit self, run: Run) {
+  if run.length >= long_run {
+    @by_diagonal.get_or_insert(run.diagonal(), []).push(run.span(:a))
+  }
 }
 
-// Finds just the first two words of that run.
-fn nearest_start(texts: Texts, last: Run, direction: Direction, gap: Gap) -> Link? {
+fn LongRuns.has_pair(self, a: Int, b: Int) -> Bool {
+  spans = @by_diagonal.get(a - b) else return false
+  spans.any(span => span.start <= a < span.end)
+}
+
+// Finds the nearest run of two or more words, unless that's one of `closed`. If it overlaps `last`,
+// only the rest of it is taken.
+fn nearest_link(
+  texts: Texts,
+  last: Run,
+  direction: Direction,
+  gap: Gap,
+  closed: LongRuns = LongRuns {},
+) -> Link? {
   claim if result is some(link) { is_exact(link.run, texts.a, texts.b) }
   claim if result is some(link) {
     link.run.length >= 2 and leads_to(last, link.run, direction, gap)
@@ -100,8 +113,14 @@ fn nearest_start(texts: Texts, last: Run, direction: Direction, gap: Gap) -> Lin
       a = last.a + offset + step * skipped_a
       b = last.b + offset + step * skipped_b
       if not texts.agree(a, b) or not texts.agree(a + step, b + step) { continue }
+      if closed.has_pair(a, b) { return none }
 
-      run = Run { a: min(a, a + step), b: min(b, b + step), length: 2 }
+      whole = texts.run_through(a, b)
+      run = match direction {
+        :forward => Run { a, b, length: whole.a + whole.length - a }
+        :backward => Run { ..whole, length: a + 1 - whole.a }
+      }
+
       return Link { run, skipped_a, skipped_b }
     }
   }
@@ -257,21 +276,12 @@ fn Doubt.step(edit self, last: Run, next: Run, stock: Stock, gap: Gap) -> Bool {
   true
 }
 
-// The long runs that are used, by their diagonals. Many seeds may lie beside one, and it would be
-// slow for each of them to find its ends again.
-type LongRuns { by_diagonal: Map<Int, List<Span>> = Map() }
+// How many of a chain's runs to keep, if it's given up. It always keeps its first.
+fn Doubt.sure_runs(self, chain: [Run], direction: Direction) -> Size {
+  claim result >= 1
 
-const long_run = 1000
-
-fn LongRuns.add(edit self, run: Run) {
-  if run.length >= long_run {
-    @by_diagonal.get_or_insert(run.diagonal(), []).push(run.span(:a))
-  }
-}
-
-fn LongRuns.has_part(self, part: Run) -> Bool {
-  spans = @by_diagonal.get(part.diagonal()) else return false
-  spans.any(span => span.distance(part.span(:a)) < 0)
+  end = @last_sure.exit(:a, direction)
+  max(chain.partition_point(run => run.entry(:a, direction) < end), 1)
 }
 
 // Continues a chain of runs in one direction. It ends where its score was highest, so a chance
@@ -296,8 +306,10 @@ fn follow(
   max_shortfall = 6 * gap  // The cost of two of the longest skips.
   var pending = List<Run>(), last = chain[chain.size - 1], below_best = 0
   var doubt = Doubt { last_sure: last }
-  while below_best <= max_shortfall and nearest_start(texts, last, direction, gap) is some(start) {
+  while below_best <= max_shortfall
+      and nearest_link(texts, last, direction, gap, long_runs) is some(link) {
     decreases words_ahead(last, direction, texts)
+    invariant are_exact(chain, texts) and are_exact(pending, texts)
     invariant all_unused(chain, used) and all_unused(pending, used)
     invariant chain.size > 0
       and is_chain(chain, direction, gap)
@@ -305,13 +317,10 @@ fn follow(
     invariant if pending.size > 0 { leads_to(chain[chain.size - 1], pending[0], direction, gap) }
     invariant end_alike(pending.last() else chain[chain.size - 1], last, direction)
 
-    if long_runs.has_part(start.run) { break }
-    link = Link { ..start, run: texts.lengthened(start.run, direction) }
     whole = texts.run_through(link.run.a, link.run.b)
     if used.has(whole) { break }
     if not doubt.step(last, link.run, stock, gap) {
-      end = doubt.last_sure.exit(:a, direction)
-      chain.truncate(max(chain.partition_point(run => run.entry(:a, direction) < end), 1))
+      chain.truncate(doubt.sure_runs(chain, direction))
       return
     }
 
