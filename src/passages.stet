@@ -368,6 +368,7 @@ pub fn find(texts: Texts, seeds: [Run], stock: Stock, settings: Settings) -> Lis
     while distinctive > 0 and not used.has(seed) {
       decreases texts.a.size * texts.b.size - used.size
 
+      // The seed is unused, so each try uses up at least one run.
       proof unused_if_missing(seed, used, texts)
       spec used_before = used
       var runs: List<Run> = [seed]
