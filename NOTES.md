@@ -1,6 +1,12 @@
 # Notes
 
 ## Open questions about the spec
+- A leaf that's both misbound and wholly illegible is reported as omitted from where it belongs, which
+  breaks rule 3. Nothing ties the mark to its text but its length. Should an omission be uncertain
+  whenever the other copy has a mark of about that length, anywhere, with no words facing it?
+- Stock wording makes no passage, so a formula that has moved by itself is reported as omitted by each
+  copy. So is a moved stretch with fewer than `--min-words` other words. Should two unmatched stretches
+  with the same words be called a move, though no stroke joins them?
 - If most of a cut repeats wording from elsewhere, that part is a repeat, and the rest is a finding
   only if more than `--gap` of its words come together. So a cut of 20 words can be "repeats 14
   words" and no more. That's the old rule, which keeps slips beside a repeat from adding up. Should

@@ -60,8 +60,12 @@ lost a different use of a refrain, the uses that are left can look like one. The
 move, and the words beside them a repeat or an omission. That last happens in about 1 of 140 drawn
 texts that are full of refrains and badly damaged in both copies.
 
+Stock wording is matched only as part of a passage. If it has moved by itself, each copy is said to
+omit it, as happens with any stretch that has fewer than `--min-words` other words.
+
 Rarely, slips on both sides of a formula break a passage there. That can make a small extra finding,
-or split a repeat in two. So can a scrap between two marks, if it's too short to be a passage.
+split a repeat in two, or make an omission beside it differ. So can a scrap between two marks, if
+it's too short to be a passage.
 
 | Option | Default | |
 |-|-|-|

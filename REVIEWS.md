@@ -9,6 +9,7 @@ a browser. Nothing panicked, and no input was overwritten. In 3,000 pairs with o
 was called omitted or repeated. Below, `0..100` stands for the words w0 to w99.
 
 ### Bugs, worst first
+All eight are fixed, and each has tests.
 1. **A formula carries a passage through text that isn't shared.** In a roll of 1,000 entries like
    "item received from NAME of PLACE for the rent of one tenement…", swap two leaves of 40 entries.
    That's two moves, but there are no findings. Nor are there if a leaf has 40 other entries. Two
@@ -33,7 +34,7 @@ was called omitted or repeated. Below, `0..100` stands for the words w0 to w99.
    every 100 words, it takes 10 s and not one. The time grows with the square of the length.
 
 ### Gaps for the owner to decide
-Each is a question in NOTES.md, or will be.
+Each is still open, and is a question in NOTES.md.
 - **A leaf that's both misbound and wholly illegible is called omitted,** which SPEC.md forbids. With A
   `0..600` and B `0..100 200..400 [illegible 100] 400..600`, it says "B omits 100 words".
 - **So can damage be, when both copies have it** and the wording recurs. With whole leaves of the GPL

@@ -51,7 +51,9 @@ table findings_for(fate: Fate) -> List<Kind> {
   :blotted   => [:unreadable]
 }
 
-// A seam may blur by a few entries, and make a small finding of its own, which is left out.
+// A seam may blur by a few entries, and make a small finding of its own, which is left out. Very
+// rarely, a knot of slips near a seam cuts off enough entries to make an omission differ. README.md
+// gives that limit.
 fn large_findings(seed: u32, fate: Fate) -> List<Kind> {
   var rng = random.new(seed)
   form = drawn_form(edit rng)
