@@ -82,23 +82,27 @@ two transcriptions, list of spellings and options:
   Which spellings count as the same is only tested.
 - A stroke's pieces have two words or more, are in order in both texts, and are at most `--gap`
   words apart in each.
-- Every stroke has `--min-words` matched words that are in no stock phrase in either text.
+- Every stroke has `--min-words` matched words that are in no stock phrase in either text. That a
+  formula doesn't carry it on from there, through entries that differ, is only tested.
 - An omission has no illegible word, and the other text has none within `--gap` words of the place
   that's reported.
-- An omission or a repeat begins between two stretches that were aligned with the other text, or
-  between one and an end. On the same side of each, the other text has no illegible word among its
-  unaligned words, or within `--gap` of them. That the alignment is the right one is only tested, and
-  so is damage that's further off.
+- Nothing is called omitted or repeated if the other text is illegible where those words would
+  belong, or within `--gap` words of there. That place is taken from the aligned text on each side of
+  them. Aligning the texts rightly is only tested, and so is damage that's further off.
 - Swapping the texts mirrors every stroke and finding. If they have the same words, there are no
   findings, and each stroke's mirror image is a stroke too.
 - Each word is on exactly one page. A page's counts are just those of its words that a stroke has,
   and of those that are illegible, and a percentage is rounded down.
 
-No proof says that anything is found. That, and everything else, is only tested:
+No proof says that a difference is found, or that one which is reported is real. That, and everything
+else, is only tested:
 - Reading the files and the list of spellings.
 - That each kind of finding is reported to the word, by planting up to seven changes at once, from
   one word to three gaps long, with no slips at their seams. Where slips and formulas fall on a seam,
   one change is planted at a time, and may be 20 words out.
+- That where changes touch, no unmatched stretch goes unreported, omitted words are really lacking and
+  moved words really moved, by rebinding both copies.
+- That a formula hides no change, by rebinding rolls whose entries all have one form.
 - That a cut is one cut whatever it echoes, and that a long one between two passages is reported, by
   drawing cuts of every length up to four gaps.
 - That words which face damage are uncertain, and that other repeats stay, by damaging one copy or
@@ -106,6 +110,7 @@ No proof says that anything is found. That, and everything else, is only tested:
 - The drawing, the labels and the report. The SVG of drawn pairs is read back, to check its strokes,
   marks and bars against the words, and every shape and label against the SVG of the swapped texts.
   test/large.py checks the strokes, page counts and mirror for two texts of 500,000 words.
+- The speed. test/speed.py times a roll and two nearly identical texts of that size against prose.
 
 Indexes and arithmetic that aren't proved are checked at run time, and so is the rule that aligned
 stretches don't overlap. The proofs say nothing of a run that fails such a check.
