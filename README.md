@@ -86,9 +86,9 @@ two transcriptions, list of spellings and options:
   formula doesn't carry it on from there, through entries that differ, is only tested.
 - An omission has no illegible word, and the other text has none within `--gap` words of the place
   that's reported.
-- Nothing is called omitted or repeated if the other text is illegible where those words would
+- Nothing is called omitted or repeated if the other text is illegible where its first word would
   belong, or within `--gap` words of there. That place is taken from the aligned text on each side of
-  them. Aligning the texts rightly is only tested, and so is damage that's further off.
+  it. Aligning the texts rightly is only tested, and so is damage that's further off.
 - Swapping the texts mirrors every stroke and finding. If they have the same words, there are no
   findings, and each stroke's mirror image is a stroke too.
 - Each word is on exactly one page. A page's counts are just those of its words that a stroke has,
