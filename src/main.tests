@@ -432,3 +432,106 @@ test "skips that match more words than one cut stay skips" with scenarios {
     expect report_of("abbey harbour").contains("2        20          0        3    15%")
   })
 }
+
+const mill = "Lady Godgifu left her mill by Stow bridge to feed twelve paupers every Lent."
+const sale = "Earl Morcar sold nine hides near Ely, keeping only his hawks, woods and eel traps."
+
+test "two pages that share wording are uncertain, if each copy has lost one" with scenarios {
+  with_tool(() => {
+    second = "{mill} {curse} Wulfric wrote these lines."
+    fourth = "{sale} {curse} Bishop Osmund set his seal below."
+    write_pages("abbey", [opening, second, voyage, "[illegible 37]", feast])
+    write_pages("harbour", [opening, "[illegible 34]", voyage, fourth, feast])
+    expect report_of("abbey harbour") == """
+      abbey: 137 words on 5 pages, 59% matched
+      harbour: 137 words on 5 pages, 59% matched
+
+      Findings
+      1. 37 words unmatched: abbey is illegible
+         harbour: 4, words 76–112
+         abbey: 4, words 76–112
+         “Earl Morcar sold nine hides near …”
+      2. 34 words unmatched: harbour is illegible
+         abbey: 2, words 22–55
+         harbour: 2, words 22–55
+         “Lady Godgifu left her mill by …”
+
+      Passages
+      abbey             harbour           matched  role
+      1, words 1–21     1, words 1–21          21  in order
+      3, words 56–75    3, words 56–75         20  in order
+      2, words 36–51    4, words 91–106        16  parallel
+      5, words 113–137  5, words 113–137       25  in order
+
+      Pages of abbey
+      page  words  illegible  matched  share
+      1        21          0       21   100%
+      2        34          0       16    47%
+      3        20          0       20   100%
+      4        37         37        0     0%
+      5        25          0       25   100%
+
+      Pages of harbour
+      page  words  illegible  matched  share
+      1        21          0       21   100%
+      2        34         34        0     0%
+      3        20          0       20   100%
+      4        37          0       16    43%
+      5        25          0       25   100%
+
+      """
+  })
+}
+
+test "wording that two lost pages share isn't in order, though they're neighbors" with scenarios {
+  with_tool(() => {
+    second = """
+      Lady Godgifu left her mill by Stow bridge. No reeve shall take toll or tithe within these
+      bounds while water runs and grass grows upon the earth. Wulfric wrote these lines.
+      """
+    third = """
+      Earl Morcar sold nine hides near Ely. No reeve shall take toll or tithe within these bounds,
+      whether he comes for sheriff, queen, alderman, bishop or anyone else who rides armed, while
+      water runs and grass grows upon the earth. Osmund agreed.
+      """
+    write_pages("abbey", [opening, second, "[illegible 42]", feast])
+    write_pages("harbour", [opening, "[illegible 31]", third, feast])
+    expect differences("harbour abbey") == """
+      1. 42 words unmatched: abbey is illegible
+         harbour: 3, words 53–94
+         abbey: 2–3, words 22–94
+         “Earl Morcar sold nine hides near …”
+      2. 31 words unmatched: harbour is illegible
+         abbey: 2, words 22–52
+         harbour: 2–3, words 22–94
+         “Lady Godgifu left her mill by …”
+
+      Passages
+      harbour          abbey            matched  role
+      1, words 1–21    1, words 1–21         21  in order
+      3, words 60–69   2, words 30–39        10  parallel
+      3, words 84–92   2, words 40–48         9  parallel
+      4, words 95–119  4, words 95–119       25  in order
+      """
+  })
+}
+
+test "a move with a small flaw at each seam is still a move" with scenarios {
+  with_tool(() => {
+    write_pages("abbey", [opening, curse, "{voyage} {mill} [illegible]", feast])
+    write_pages("harbour", ["{opening} [illegible]", "{voyage} {mill}", curse, feast])
+    expect differences("abbey harbour") == """
+      1. 16 words moved
+         harbour: 3, words 57–72
+         abbey: 2, words 22–37
+         “Whoever takes this land from us …”
+
+      Passages
+      abbey           harbour         matched  role
+      1, words 1–21   1, words 1–21        21  in order
+      3, words 38–71  2, words 23–56       34  in order
+      2, words 22–37  3, words 57–72       16  moved
+      4, words 73–97  4, words 73–97       25  in order
+      """
+  })
+}
