@@ -1,9 +1,6 @@
 # Notes
 
 ## Open questions about the spec
-- A leaf that's both misbound and wholly illegible is reported as omitted from where it belongs, which
-  breaks rule 3. Nothing ties the mark to its text but its length. Should an omission be uncertain
-  whenever the other copy has a mark of about that length, anywhere, with no words facing it?
 - Stock wording makes no passage, so a formula that has moved by itself is reported as omitted by each
   copy. So is a moved stretch with fewer than `--min-words` other words. Should two unmatched stretches
   with the same words be called a move, though no stroke joins them?
@@ -11,16 +8,13 @@
   only if more than `--gap` of its words come together. So a cut of 20 words can be "repeats 14
   words" and no more. That's the old rule, which keeps slips beside a repeat from adding up. Should
   the other 6 words be reported, to give the cut its whole count?
-- Rule 3 can still fail when both copies are damaged, and each has lost a different use of a refrain
-  (README.md gives the rate). The texts then read just like two with a real move, repeat or omission
-  beside a mark, which rule 5 says to report, so it's reported. Should a finding be uncertain
-  whenever its own copy is damaged beside it, or a move if it faces damage at both ends?
 
 ## Rules that must always hold
 1. Every stroke joins words that really are the same in both texts, at exactly those positions.
 2. Stock phrases never make a passage by themselves.
 3. An illegible stretch is never reported as an omission. Where a copy is illegible, it's never said
-   to lack words there, whether as its omission or as the other copy's repeat.
+   to lack words there, whether as its omission or as the other copy's repeat. README.md gives the
+   limits that the owner has accepted.
 4. Swapping the texts only mirrors the plot.
 5. Shared text is found, and an omission, a move or a repeat is reported where it is, as what it is.
    A repeat with no damage near its place is reported.
@@ -29,6 +23,7 @@
    a finding.
 8. If the copies share a passage, more than `--gap` legible words in a row are in a stroke or a
    finding, unless they're a formula at the edge of a repeat, or just what the other has in their place.
+9. A passage that's hidden in both copies is never a move, and never fixes the place of a finding.
 
 ## Other rules
 - A bracket that isn't a known marker is refused, since a misspelled `[illegible]` would otherwise
@@ -70,6 +65,11 @@
   and the one after, and it takes two words in a row that match in only one way to fix its place.
 - Beside a moved block, a stretch may belong with the block or where it stands, and damage at any of
   those places makes it uncertain. Inside a move, only its place there counts.
+- In judging whether a passage is hidden, marks that touch are one stretch, and an end of the text
+  isn't counted from. A passage that's hidden only by an order which it brings about stays a parallel,
+  and so may another whose verdict changes with it.
+- The unmatched stretch around a hidden passage's words is uncertain, even if a shorter passage lies
+  between its place and the mark, or the other copy has the same words beside the mark.
 - As much as possible is taken to be in order, so of two swapped stretches the shorter has moved.
 - Texts that share no passage have no findings, and nor do texts with the same words.
 - Both axes have one scale, but a very short text is stretched to 300 pixels.

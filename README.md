@@ -54,11 +54,20 @@ A formula or a refrain can fit on either side of a loss, so it doesn't fix the p
 such wording counts too, as far off as the stretch is long, plus `--gap`. If the stretch's own copy
 is damaged there too, its length is unknown, and there's no such limit.
 
-Damage counts only at a stretch's own place. So a leaf that's both misbound and wholly illegible
-can't be tied to its text, which is reported as omitted from where it belongs. And if each copy has
-lost a different use of a refrain, the uses that are left can look like one. They may be called a
-move, and the words beside them a repeat or an omission. That last happens in about 1 of 140 drawn
-texts that are full of refrains and badly damaged in both copies.
+If each copy has lost a different use of some wording, the uses that are left look like one passage.
+So passages are taken from the most matched words to the fewest, and each is placed in the other copy
+by counting words, illegible ones included, from the nearest longer passage that's in order. Both the
+one before and the one after are tried. Its words in a copy are *hidden* if either count puts more than
+half of its matched words on illegible stretches, each at least twice as long as it has matched words.
+A passage that's hidden in both copies is a parallel. It's drawn and counts as matched, but it's neither
+in order nor a move, and its words face damage.
+
+This needs marks whose lengths are about right. With a bare `[illegible]`, or a mark that hides little
+but the wording, the two uses may still be called a move, and the words beside them a repeat or an
+omission. That last happens in about 1 of 140 drawn texts that are full of refrains and of such marks.
+
+Damage counts only at a stretch's own place. Length alone doesn't tie a leaf that's both misbound and
+wholly illegible to its text, which is reported as omitted from where it belongs.
 
 Stock wording is matched only as part of a passage. If it has moved by itself, each copy is said to
 omit it, as happens with any stretch that has fewer than `--min-words` other words.
@@ -106,7 +115,8 @@ else, is only tested:
 - That a cut is one cut whatever it echoes, and that a long one between two passages is reported, by
   drawing cuts of every length up to four gaps.
 - That words which face damage are uncertain, and that other repeats stay, by damaging one copy or
-  both. With refrains and both copies damaged, the test only limits how often that fails.
+  both. With refrains and marks of any length in both, the test only limits how often that fails.
+- That a passage which both copies hide is a parallel, and places nothing, against a slow model.
 - The drawing, the labels and the report. The SVG of drawn pairs is read back, to check its strokes,
   marks and bars against the words, and every shape and label against the SVG of the swapped texts.
   test/large.py checks the strokes, page counts and mirror for two texts of 500,000 words.

@@ -68,8 +68,10 @@ fn collate_different(texts: Texts, settings: Settings) -> Collation {
     if not block.is_moved { roles[block.source] = :in_order }
   }
 
-  strokes =
+  var strokes =
     List.filled_by(roles.size, at => Stroke { passage: evidence.passages[at], role: roles[at] })
+  strokes += evidence.hidden.map(each => Stroke { passage: each.passage, role: :parallel })
+  strokes.sort_by(stroke => (stroke.passage.runs[0].a, stroke.passage.runs[0].b))
   Collation { strokes, findings: found }
 }
 
@@ -83,8 +85,9 @@ fn collate_same(words: [Int], settings: Settings) -> Collation {
 
   claim result.findings.is_empty()
 
+  evidence = Evidence(Texts { a: words, b: words }, settings)
   var strokes = List<Stroke>()
-  for passage in Evidence(Texts { a: words, b: words }, settings).passages {
+  for passage in evidence.passages + evidence.hidden.map(each => each.passage) {
     if passage.runs.all(run => run.a > run.b) { continue }
     role: Role = if passage.runs.any(run => run.a == run.b) { :in_order } else { :parallel }
     stroke = Stroke { passage, role }

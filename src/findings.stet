@@ -2,6 +2,7 @@
 import ./alignment { Block }
 import ./cuts
 import ./damage_rule { is_order }
+import ./hidden { Hidden, Sifted, sift }
 import ./passages { Passage }
 import ./phrases { Index, Stock }
 import ./runs { Run, Side, Texts }
@@ -65,6 +66,7 @@ pub data Evidence {
   stock: Stock,
   seeds: List<Run>,
   passages: List<Passage>,
+  hidden: List<Hidden>,  // These aren't among the passages, so that they can place nothing.
   blocks: List<Block>,
   moved_lines: List<Passage>,
 }
@@ -72,15 +74,16 @@ pub data Evidence {
 pub fn Evidence.new(texts: Texts, settings: Settings) -> Evidence {
   claim result.settings == settings
   claim every passage in result.passages { passage.is_sound(texts, settings) }
+  claim every each in result.hidden { each.passage.is_sound(texts, settings) }
 
   index = Index(texts, settings.stock_limit)
   stock = index.stock(texts)
   seeds = index.seeds(texts)
   chained = passages.find(texts, seeds, stock, settings)
-  found = cuts.settle(texts, chained, stock, settings)
-  blocks = alignment.align(found, stock, settings)
+  settled = cuts.settle(texts, chained, stock, settings)
+  Sifted { passages: found, blocks, hidden } = sift(texts, settled, stock, settings)
   moved_lines = alignment.moved_lines(found, blocks, stock, settings)
-  Evidence { settings, stock, seeds, passages: found, blocks, moved_lines }
+  Evidence { settings, stock, seeds, passages: found, hidden, blocks, moved_lines }
 }
 
 // The indexes of the blocks, in the order of one text.

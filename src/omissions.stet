@@ -166,14 +166,28 @@ fn unmoved_places(evidence: Evidence, side: Side) -> List<(Int, Int)> {
   found
 }
 
-// For each hole of the text `side`, a hole of the other text whose damage could hide its words.
+// For each hole of the text `side` that has words of a hidden passage, the damage that hides them.
+fn hiding_places(evidence: Evidence, side: Side, ours: [Hole]) -> List<Span?> {
+  var found = List.filled<Span?>(ours.size, none)
+  for each in evidence.hidden {
+    Span { start, end } = each.passage.span(side)
+    for index in ours.partition_point(hole => hole.span.end <= start)..ours.size {
+      if ours[index].span.start >= end { break }
+      found[index] = each.damage(side.other())
+    }
+  }
+
+  found
+}
+
+// For each hole of the text `side`, a place in the other text whose damage could hide its words.
 fn damaged_places(
   texts: Texts,
   evidence: Evidence,
   side: Side,
   ours: [Hole],
   theirs: [Hole],
-) -> List<Int?> {
+) -> List<Span?> {
   proved require are_holes(ours, texts, evidence, side)
   proved require are_holes(theirs, texts, evidence, side.other())
   claim result.size == ours.size
@@ -183,7 +197,8 @@ fn damaged_places(
 
   distances = anchors.distances_to_damage(texts, evidence, side.other())
   unmoved = unmoved_places(evidence, side)
-  var found = List<Int?>()
+  hiding = hiding_places(evidence, side, ours)
+  var found = List<Span?>()
   for index, (after, before) in places(evidence, side) {
     invariant found.size == index
 
@@ -201,11 +216,13 @@ fn damaged_places(
     // from it. A mark of its own leaves that length unknown.
     length = ours[max(index - 1, 0)..min(index + 2, ours.size)].sum(hole => hole.span.length())
     reach = if ours[index].is_damaged { Int.max_value() } else { length + evidence.settings.gap }
-    found.push([after, before, early, late].first_where(at => {
+    damaged = [after, before, early, late].first_where(at => {
       Span { start, end } = theirs[at].span
       theirs[at].is_damaged
         or [start, end].any(edge => distances[edge] is some(count) and count < reach)
-    }))
+    })
+
+    found.push(damaged.map(at => theirs[at].span) else hiding[index])
   }
 
   found
@@ -327,6 +344,7 @@ fn read_holes(
   is_shared = shared_words(texts, evidence, side, our_repeats)
   uncertain = our_repeats.filter(repeat => repeat.faces_damage).map(repeat => repeat.span)
   is_uncertain = coverage(texts.words(side).size, uncertain)
+  hiding = hiding_places(evidence, side, ours)
 
   var found = List<Reading>()
   for index, hole in ours {
@@ -338,11 +356,12 @@ fn read_holes(
 
     (after, before) = (theirs[their_places[index].0], theirs[their_places[index].1])
 
-    // Stock words make no passage, so they can be unmatched though both texts have them here.
+    // Stock words make no passage, so they can be unmatched though both texts have them here. But
+    // the same words in a hidden passage are another use.
     wording = hole.wording(texts.words(side))
     is_same = after.wording(texts.words(side.other())) == wording
       or before.wording(texts.words(side.other())) == wording
-    if not has_uncertain and is_same { continue }
+    if not has_uncertain and hiding[index] is none and is_same { continue }
 
     // Three passages can claim a formula at the seam of a move or a repeat, and the blocks may
     // leave one use of it over. That isn't missing from the other text.
@@ -357,7 +376,7 @@ fn read_holes(
       > (after.is_damaged, after.word_count(), not follows_move)
     (facing, other) = if is_before_likelier { (before, after) } else { (after, before) }
     (kind, opposite, is_outweighed) = if not facing.is_damaged and damaged[index] is some(place) {
-      (Kind.unreadable, theirs[place].span, false)
+      (Kind.unreadable, place, false)
     } else if explain(hole, side, facing) is some(reason) {
       (reason, facing.span, false)
     } else {
