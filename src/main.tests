@@ -535,3 +535,110 @@ test "a move with a small flaw at each seam is still a move" with scenarios {
       """
   })
 }
+
+fn entry(tenant: Str, rent: Str) -> Text {
+  "{tenant} holds one tenement of the lord abbot by the yearly rent of {rent}. "
+}
+
+// Harbour has the second entry further down, and gives its tenant as `name`.
+fn write_rolls(name: Str) {
+  (first, third) = (entry("Alan Fox", "four hens"), entry("Hugh Reed", "two geese"))
+  middle = entry("Joan Pike", "nine eels")
+    + entry("Ralph Dunn", "ten pence")
+    + entry("Emma Cole", "three capons")
+  last = entry("Simon Hart", "five loaves")
+  write_pages("abbey", [
+    opening,
+    first + entry("Maud Webb", "six eggs") + third,
+    middle + last,
+    feast,
+  ])
+  write_pages("harbour", [opening, first + third, middle + entry(name, "six eggs") + last, feast])
+}
+
+test "an entry that has changed places is a move, with no stroke" with scenarios {
+  with_tool(() => {
+    write_rolls("Maud Webb")
+    expect report_of("abbey harbour") == """
+      abbey: 158 words on 4 pages, 89% matched
+      harbour: 158 words on 4 pages, 89% matched
+
+      Findings
+      1. 16 words moved
+         harbour: 3, words 102–117
+         abbey: 2, words 38–53
+         “Maud Webb holds one tenement of …”
+
+      Passages
+      abbey               harbour             matched  role
+      1–2, words 1–37     1–2, words 1–37          37  in order
+      2–3, words 54–117   2–3, words 38–101        64  in order
+      3–4, words 118–158  3–4, words 118–158       41  in order
+
+      Pages of abbey
+      page  words  illegible  matched  share
+      1        21          0       21   100%
+      2        48          0       32    66%
+      3        64          0       64   100%
+      4        25          0       25   100%
+
+      Pages of harbour
+      page  words  illegible  matched  share
+      1        21          0       21   100%
+      2        32          0       32   100%
+      3        80          0       64    80%
+      4        25          0       25   100%
+
+      """
+
+    svg = run_command("abbey harbour").stdout
+    expect svg.count(">moved</text>") == 1 and not svg.contains("omit")
+  })
+}
+
+test "a moved entry may be spelled otherwise, if the list says so" with scenarios {
+  with_tool(() => {
+    write_rolls("Mahaut Webb")
+    write_file("list", "maud, mahaut\n")
+    expect differences("harbour abbey -s list") == """
+      1. 16 words moved
+         harbour: 3, words 102–117
+         abbey: 2, words 38–53
+         “Mahaut Webb holds one tenement of …”
+
+      Passages
+      harbour             abbey               matched  role
+      1–2, words 1–37     1–2, words 1–37          37  in order
+      2–3, words 38–101   2–3, words 54–117        64  in order
+      3–4, words 118–158  3–4, words 118–158       41  in order
+      """
+    expect differences("harbour abbey").count("omits 16 words") == 2
+  })
+}
+
+test "a stock formula that has moved by itself is two omissions" with scenarios {
+  with_tool(() => {
+    blessing = "In the name of the Father and of the Son and of the Holy Ghost amen."
+    seal = "Bishop Osmund set his seal below while Wulfric wrote these lines on calf skin."
+    (first, third) = ("{blessing} {opening}", "{blessing} {mill}")
+    (fifth, sixth) = ("{blessing} {seal}", "{blessing} {feast}")
+    write_pages("abbey", [first, "{blessing} {voyage}", third, sale, fifth, sixth])
+    write_pages("harbour", [first, voyage, third, "{blessing} {sale}", fifth, sixth])
+    expect differences("abbey harbour") == """
+      1. harbour omits 16 words
+         abbey: 2, words 38–53
+         harbour: 1, after word 37
+         “In the name of the Father …”
+      2. abbey omits 16 words
+         harbour: 4, words 88–103
+         abbey: 3, after word 103
+         “In the name of the Father …”
+
+      Passages
+      abbey               harbour             matched  role
+      1, words 1–37       1, words 1–37            37  in order
+      2–3, words 54–103   2–3, words 38–87         50  in order
+      4–6, words 104–189  4–6, words 104–189       86  in order
+      """
+  })
+}
