@@ -4,6 +4,7 @@ import ./collation { Collation, collate }
 import ./findings { Kind }
 import ./samples { blot, joined, miscopied, outline, words }
 import ./settings { Settings }
+import ./span { Span }
 
 fn collated(a: [Int], b: [Int]) -> Collation { collate(a, b, Settings {}) }
 
@@ -84,4 +85,47 @@ test "rolls that share only their formula are hardly matched" (seed: u32) {
   rolls = List.filled_by(2, _ => joined(List.filled_by(16, _ => drawn_leaf(edit rng, form))))
   matched = collated(rolls[0], rolls[1]).strokes.sum(stroke => stroke.passage.matched_words())
   expect matched <= rolls[0].size / 20
+}
+
+// Each entry is longer than the gap, and has too few names of its own to be a passage.
+fn drawn_entries(edit rng: random.Rng, count: Int) -> List<List<Int>> {
+  form = List.filled_by(rng.between(3, 5), at => words(at * 10, at * 10 + rng.between(4, 8)))
+  List.filled_by(count, entry => form.flat_map(phrase => phrase + [1000 + 100 * entry + phrase[0]]))
+}
+
+fn sorted_words(text: [Int], span: Span) -> List<Int> { text[span.start..span.end].sorted() }
+
+test "a single entry that has moved is one move, at its words in both copies" (seed: u32) {
+  var rng = random.new(seed)
+  roll = drawn_entries(edit rng, 30)
+  (from, to) = (rng.between(4, 12), rng.between(18, 25))
+  var rebound = copy roll
+  rebound.insert(to, rebound.remove(from))
+  (a, b) = (joined(roll), joined(rebound))
+  collation = collated(a, b)
+  expect collation.findings.map(finding => finding.kind) == [:move]
+  expect sorted_words(a, collation.findings[0].span(:a)) == roll[from].sorted()
+  expect sorted_words(b, collation.findings[0].span(:b)) == roll[from].sorted()
+  expect collation.strokes.all(stroke => stroke.role == :in_order)
+}
+
+test "however entries are lost and moved, no two omissions are of one entry" (seed: u32) {
+  var rng = random.new(seed)
+  roll = drawn_entries(edit rng, 60)
+  copies = List.filled_by(2, _ => {
+    var kept = copy roll
+    for _ in 0..rng.below(4) {
+      entry = kept.remove(rng.below(kept.size))
+      if rng.chance(0.7) { kept.insert(rng.below(kept.size), entry) }
+    }
+
+    joined(kept)
+  })
+
+  findings = collated(copies[0], copies[1]).findings
+  lost = findings.filter(finding => finding.kind is :omission).map(finding => {
+    sorted_words(copies[if finding.side is :a { 0 } else { 1 }], finding.span(finding.side))
+  })
+
+  expect Set.of(lost).size == lost.size
 }
