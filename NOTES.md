@@ -1,9 +1,6 @@
 # Notes
 
 ## Open questions about the spec
-- Stock wording makes no passage, so a formula that has moved by itself is reported as omitted by each
-  copy. So is a moved stretch with fewer than `--min-words` other words. Should two unmatched stretches
-  with the same words be called a move, though no stroke joins them?
 - If most of a cut repeats wording from elsewhere, that part is a repeat, and the rest is a finding
   only if more than `--gap` of its words come together. So a cut of 20 words can be "repeats 14
   words" and no more. That's the old rule, which keeps slips beside a repeat from adding up. Should
@@ -11,7 +8,7 @@
 
 ## Rules that must always hold
 1. Every stroke joins words that really are the same in both texts, at exactly those positions.
-2. Stock phrases never make a passage by themselves.
+2. Stock phrases by themselves never make a stroke or a move.
 3. An illegible stretch is never reported as an omission. Where a copy is illegible, it's never said
    to lack words there, whether as its omission or as the other copy's repeat. README.md gives the
    limits that the owner has accepted.
@@ -57,6 +54,7 @@
   those words aren't in its count or its mark.
 - A moved line of up to `--gap` words is no finding, even beside another, if it's long enough to be a
   passage. Lines that moved together are one move.
+- Two omissions have the same words only if each word comes as often in both.
 - A move with a flaw of more than `--gap` words in it is one finding, and the flaw isn't in its count.
 - Words that would be a repeat but for damage are always a finding, even if their own illegible words
   bring the count down to `--gap`. They count as unmatched when the words that face them are judged.

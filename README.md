@@ -69,8 +69,12 @@ omission. That last happens in about 1 of 140 drawn texts that are full of refra
 Damage counts only at a stretch's own place. Length alone doesn't tie a leaf that's both misbound and
 wholly illegible to its text, which is reported as omitted from where it belongs.
 
-Stock wording is matched only as part of a passage. If it has moved by itself, each copy is said to
-omit it, as happens with any stretch that has fewer than `--min-words` other words.
+Stock wording is matched only as part of a passage, so an entry with fewer than `--min-words` other
+words has no stroke once it has moved. But two omissions, one by each copy, are one move if they have
+the same words, in any order and by the list of spellings, and each has a word that's in no stock
+phrase. The bars don't count such a move as matched. A slip in the entry still leaves two omissions.
+So does a wholly stock formula that has moved by itself, since each scribe may have dropped it. If a
+third omission has the same words too, all stay omissions.
 
 Rarely, slips on both sides of a formula break a passage there. That can make a small extra finding,
 split a repeat in two, or make an omission beside it differ. So can a scrap between two marks, if
@@ -111,7 +115,8 @@ else, is only tested:
   one change is planted at a time, and may be 20 words out.
 - That where changes touch, no unmatched stretch goes unreported, omitted words are really lacking and
   moved words really moved, by rebinding both copies.
-- That a formula hides no change, by rebinding rolls whose entries all have one form.
+- That a formula hides no change, and that a moved entry is one move, by rebinding rolls whose entries
+  all have one form.
 - That a cut is one cut whatever it echoes, and that a long one between two passages is reported, by
   drawing cuts of every length up to four gaps.
 - That words which face damage are uncertain, and that other repeats stay, by damaging one copy or

@@ -48,10 +48,13 @@ fn collate_different(texts: Texts, settings: Settings) -> Collation {
   repeats_in_a = moves.find_repeats(texts, evidence, :a)
   repeats_in_b = moves.find_repeats(texts, evidence, :b)
 
-  var found = moves.find_moves(evidence)
+  unmatched = omissions.find(texts, evidence, repeats_in_a, repeats_in_b)
+  (moved_entries, losses) = moves.pair_omissions(unmatched, texts, evidence.stock)
+
+  var found = (moves.find_moves(evidence) + moved_entries).sorted_by(move => move.pieces[0].start)
   found += certain(repeats_in_a).map(repeat => repeat.finding(:a))
   found += certain(repeats_in_b).map(repeat => repeat.finding(:b))
-  found += omissions.find(texts, evidence, repeats_in_a, repeats_in_b)
+  found += losses
   found.sort_by(finding => -finding.word_count())
 
   // If a passage has several roles, the later ones here win.

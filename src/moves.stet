@@ -40,6 +40,49 @@ fn add_piece(edit pieces: List<Span>, next: Span, gap: Int) {
   }
 }
 
+// Sorted, since a cut that can slide along a formula begins at any of its words.
+fn sorted_words(finding: Finding, texts: Texts) -> List<Int> {
+  words = texts.words(finding.side)
+  finding.pieces.flat_map(piece => copy words[piece.start..piece.end]).sorted()
+}
+
+fn has_own_word(finding: Finding, stock: Stock) -> Bool {
+  is_stock = if finding.side is :a { stock.in_a[..] } else { stock.in_b[..] }
+  finding.pieces.any(piece => is_stock[piece.start..piece.end].has(false))
+}
+
+// An entry with too few words of its own to be a passage leaves an omission in each copy when it
+// moves. Returns a move for each such pair, and then the findings that are left.
+pub fn pair_omissions(
+  findings: [Finding],
+  texts: Texts,
+  stock: Stock,
+) -> (List<Finding>, List<Finding>) {
+  claim every finding in result.0 { finding.kind == :move }
+  claim every finding in result.1 { findings.has(finding) }
+
+  var by_words = Map<List<Int>, List<Finding>>()
+  for finding in findings {
+    if finding.kind is :omission {
+      by_words.get_or_insert(sorted_words(finding, texts), []).push(finding)
+    }
+  }
+
+  var moves = List<Finding>(), paired = Set<Finding>()
+  for _, group in by_words {
+    [one, other] = group else continue
+    if one.side == other.side { continue }
+
+    // Each scribe may have dropped a formula, so stock wording alone doesn't show a move.
+    (in_a, in_b) = if one.side is :a { (one, other) } else { (other, one) }
+    if not has_own_word(in_a, stock) or not has_own_word(in_b, stock) { continue }
+    moves.push(Finding { kind: :move, side: :a, pieces: in_a.pieces, opposite: in_b.span(:b) })
+    paired.extend(group)
+  }
+
+  (moves, findings.filter(finding => not paired.has(finding)))
+}
+
 // Counts the distinctive words of a run that the text `side` has already paired with others. It
 // isn't enough that a block skips them, as one does if it runs past its seam to a formula.
 fn words_met_twice(run: Run, side: Side, is_paired: [Bool], stock: Stock) -> Int {
