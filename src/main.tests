@@ -642,3 +642,49 @@ test "a stock formula that has moved by itself is two omissions" with scenarios 
       """
   })
 }
+
+fn write_cut_with_repeat(in_its_place: [Str]) {
+  first = "{opening} {curse}"
+  write_pages("abbey", [first, voyage, "So says Wulfric: {curse} Amen, amen, fiat.", feast])
+  write_pages("harbour", [first[..], voyage] + in_its_place + [feast])
+}
+
+test "a cut that's mostly a repeat gives both counts" with scenarios {
+  with_tool(() => {
+    write_cut_with_repeat([])
+    expect differences("abbey harbour") == """
+      1. abbey repeats 16 words, of 22 that harbour lacks
+         abbey: 3, words 61–76
+         harbour: 1, words 22–37
+         “Whoever takes this land from us …”
+
+      Passages
+      abbey            harbour          matched  role
+      1–2, words 1–57  1–2, words 1–57       57  in order
+      3, words 61–76   1, words 22–37        16  repeated
+      4, words 80–104  3, words 58–82        25  in order
+      """
+
+    svg = run_command("abbey harbour").stdout
+    expect svg.contains(">abbey repeats 16 words, of 22 that harbour lacks</text>")
+    expect svg.contains("<title>abbey repeats 16 words, of 22 that harbour lacks</title>")
+  })
+}
+
+test "a repeat has one count if the other copy has other words there" with scenarios {
+  with_tool(() => {
+    write_cut_with_repeat(["Nothing more was done that year."])
+    expect differences("abbey harbour") == """
+      1. abbey repeats 16 words
+         abbey: 3, words 61–76
+         harbour: 1, words 22–37
+         “Whoever takes this land from us …”
+
+      Passages
+      abbey            harbour          matched  role
+      1–2, words 1–57  1–2, words 1–57       57  in order
+      3, words 61–76   1, words 22–37        16  repeated
+      4, words 80–104  4, words 64–88        25  in order
+      """
+  })
+}
