@@ -1,10 +1,7 @@
 # Notes
 
 ## Open questions about the spec
-- If most of a cut repeats wording from elsewhere, that part is a repeat, and the rest is a finding
-  only if more than `--gap` of its words come together. So a cut of 20 words can be "repeats 14
-  words" and no more. That's the old rule, which keeps slips beside a repeat from adding up. Should
-  the other 6 words be reported, to give the cut its whole count?
+None.
 
 ## Rules that must always hold
 1. Every stroke joins words that really are the same in both texts, at exactly those positions.
@@ -52,6 +49,8 @@
   Beside a move, words whose likelier place is another finding's are judged at their other place.
 - An omission that's interrupted by illegible words, a repeat or a moved line is one finding, and
   those words aren't in its count or its mark.
+- The total that a repeat gives leaves out a moved line, and includes any other repeats in the stretch,
+  even if it has no other words. Words that are said to differ, on either side, are in a finding.
 - A moved line of up to `--gap` words is no finding, even beside another, if it's long enough to be a
   passage. Lines that moved together are one move.
 - Two omissions have the same words only if each word comes as often in both.

@@ -45,6 +45,11 @@ A passage carries on through a formula, as in a roll whose entries all have one 
 more than `--gap` of the words that the formula leaves free, such as names and sums, have differed. So
 a change to just a few such entries counts as slips.
 
+If a repeat is part of a longer stretch that the other copy lacks, and the rest is in no finding, it
+gives both counts: "abbey repeats 16 words, of 22 that harbour lacks". The whole stretch is judged as an
+omission is, and has no total if it has illegible words or faces damage. Several repeats in one stretch
+each give its total.
+
 Words that face damage are uncertain, and never omitted or repeated. If the other text has their
 wording somewhere else, they still make one finding with the unmatched words around them, and their
 stroke is a parallel unless it has another role. A stretch that comes twice in a row is uncertain if
@@ -119,6 +124,7 @@ else, is only tested:
   all have one form.
 - That a cut is one cut whatever it echoes, and that a long one between two passages is reported, by
   drawing cuts of every length up to four gaps.
+- That a repeat gives its stretch's total when it should, by drawing cuts of repeats and scraps.
 - That words which face damage are uncertain, and that other repeats stay, by damaging one copy or
   both. With refrains and marks of any length in both, the test only limits how often that fails.
 - That a passage which both copies hide is a parallel, and places nothing, against a slow model.

@@ -52,8 +52,8 @@ fn collate_different(texts: Texts, settings: Settings) -> Collation {
   (moved_entries, losses) = moves.pair_omissions(unmatched, texts, evidence.stock)
 
   var found = (moves.find_moves(evidence) + moved_entries).sorted_by(move => move.pieces[0].start)
-  found += certain(repeats_in_a).map(repeat => repeat.finding(:a))
-  found += certain(repeats_in_b).map(repeat => repeat.finding(:b))
+  found += omissions.repeat_findings(texts, evidence, :a, repeats_in_a, repeats_in_b, unmatched)
+  found += omissions.repeat_findings(texts, evidence, :b, repeats_in_b, repeats_in_a, unmatched)
   found += losses
   found.sort_by(finding => -finding.word_count())
 

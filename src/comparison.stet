@@ -109,7 +109,11 @@ pub fn headline(finding: Finding, ours: Str, theirs: Str) -> Text {
   match finding.kind {
     :omission => "{theirs} omits {words}"
     :move => "{words} moved"
-    :repeat => "{ours} repeats {words}"
+    :repeat => match finding.stretch {
+      some(stretch) =>
+        "{ours} repeats {words}, of {stretch.word_count.with_commas()} that {theirs} lacks"
+      none => "{ours} repeats {words}"
+    }
     :divergence => "{words} differ"
     :unreadable => "{words} unmatched: {theirs} is illegible"
   }

@@ -16,9 +16,23 @@ pub type Kind =
   | divergence  // It has different words in their place.
   | unreadable  // It's illegible at their place, so nobody can say whether it had them.
 
+// Words that the other text lacks. Those of a line that has moved there aren't counted.
+pub data Stretch { span: Span, word_count: Int }
+
+// Whether it has all of the part, and other words too.
+pub fn Stretch.is_more_than(self, part: Span) -> Bool {
+  @span.start <= part.start and part.end <= @span.end and @word_count > part.length()
+}
+
 // `pieces` are words of the text `side`, in order, and `opposite` is their place in the other text.
-pub data Finding { kind: Kind, side: Side, pieces: List<Span>, opposite: Span }
-  where pieces.size > 0
+// A repeat may be part of a longer `stretch`, whose other words are in no finding.
+pub data Finding {
+  kind: Kind,
+  side: Side,
+  pieces: List<Span>,
+  opposite: Span,
+  stretch: Stretch? = none,
+} where pieces.size > 0
 
 pub fn Finding.word_count(self) -> Int { @pieces.sum(piece => piece.length()) }
 

@@ -1,5 +1,5 @@
 // Explains the words that have no counterpart in the other text.
-part hole_proofs
+part hole_proofs, stretches
 
 import ./alignment { Block }
 import ./anchors
@@ -7,7 +7,8 @@ import ./damage_rule {
   end_of, faces_no_damage, is_clear_after, is_clear_before, is_first_after, is_in_no_block,
   is_last_before, is_order, is_place_clear, start_of,
 }
-import ./findings { Evidence, Finding, Kind, Repeat, certain }
+import ./findings { Evidence, Finding, Kind, Repeat, Stretch, certain }
+import ./moves { is_judged }
 import ./runs { Side, Texts }
 import ./span { Span, coverage }
 import ./spellings { has_illegible, illegible, is_legible }
@@ -285,10 +286,25 @@ fn explain(hole: Hole, side: Side, facing: Hole) -> Kind? {
   if ours > theirs or (ours == theirs and side == :a) { :divergence } else { none }
 }
 
-// An omission has no illegible word, and the other text has none within a gap of its place.
+// Of a hole's two places, prefers the one that's damaged, then the fuller one, and then the one
+// that hasn't moved.
+fn is_before_likelier(after: Hole, before: Hole, follows_move: Bool) -> Bool {
+  (before.is_damaged, before.word_count(), follows_move)
+    > (after.is_damaged, after.word_count(), not follows_move)
+}
+
+// An omission has no illegible word, and the other text has none within a gap of its place. Nor has
+// a stretch that's said to be lacking around a repeat.
 pub spec fn is_safe(finding: Finding, texts: Texts, gap: Int) -> Bool {
   ours = if finding.side == :a { texts.a } else { texts.b }
   theirs = if finding.side == :a { texts.b } else { texts.a }
+  if finding.kind == :repeat and finding.stretch is some(stretch) {
+    return is_legible(ours, stretch.span.start, stretch.span.end)
+      and every piece in finding.pieces {
+        stretch.span.start <= piece.start and piece.end <= stretch.span.end
+      }
+  }
+
   finding.kind != :omission
     or ((every piece in finding.pieces { is_legible(ours, piece.start, piece.end) })
       and is_legible(theirs, finding.opposite.start - gap, finding.opposite.end + gap))
@@ -370,11 +386,13 @@ fn read_holes(
       hole.unmatched.sum(piece => is_shared[piece.start..piece.end].count(mark => not mark))
     if not has_uncertain and not is_simple and unshared <= evidence.settings.gap { continue }
 
-    // Prefer the place that's damaged, then the fuller one, and then the one that hasn't moved.
     follows_move = index > 0 and evidence.blocks[order[index - 1]].is_moved
-    is_before_likelier = (before.is_damaged, before.word_count(), follows_move)
-      > (after.is_damaged, after.word_count(), not follows_move)
-    (facing, other) = if is_before_likelier { (before, after) } else { (after, before) }
+    (facing, other) = if is_before_likelier(after, before, follows_move) {
+      (before, after)
+    } else {
+      (after, before)
+    }
+
     (kind, opposite, is_outweighed) = if not facing.is_damaged and damaged[index] is some(place) {
       (Kind.unreadable, place, false)
     } else if explain(hole, side, facing) is some(reason) {

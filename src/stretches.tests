@@ -45,3 +45,40 @@ test "a repeat gives its cut's total just if that's lacking, and in no other fin
       })
   }
 }
+
+fn repeat() -> List<Int> { words(20, 40) }
+
+// The long text has `cut` after its first 100 words, and the short one has `place`.
+fn told_of(cut: [Int], place: [Int]) -> List<Text> {
+  repeats_told(words(0, 100) + cut + words(100, 200), words(0, 100) + place + words(100, 200))
+}
+
+test "a stretch with a mark in it, or one that faces damage, has no total" {
+  cut = joined([words(500, 503), repeat(), words(510, 513)])
+  expect told_of(cut, []) == ["long repeats 20 words, of 26 that short lacks"]
+  expect told_of(blot(1) + cut, []) == ["long repeats 20 words"]
+  expect told_of(cut[..10] + blot(1) + cut[11..], []) == ["long repeats 20 words"]
+  expect told_of(cut, blot(1)) == []
+}
+
+test "a line that has moved there isn't lacking" {
+  line = words(150, 160)
+  long = joined([words(0, 100), repeat(), [500], line, words(100, 150), words(160, 200)])
+  expect repeats_told(long, words(0, 200)) == ["long repeats 20 words, of 21 that short lacks"]
+}
+
+test "there's no total if the rest is said to differ" {
+  (opening, closing) = (words(0, 400), words(400, 500))
+  long = joined([opening, words(20, 220), words(600, 606), closing])
+  expect repeats_told(long, joined([opening, words(700, 712), closing]))
+    == ["long repeats 200 words, of 206 that short lacks"]
+  expect repeats_told(long, joined([opening, words(700, 713), closing]))
+    == ["long repeats 200 words"]
+}
+
+test "beside a move, a stretch whose likelier place is another finding's is judged at its other" {
+  (leaf, rest) = (words(200, 250), words(250, 600))
+  long = joined([words(0, 200), repeat(), [500_000], leaf, words(6000, 6200), rest])
+  short = joined([words(0, 200), words(7000, 7100), rest, leaf])
+  expect repeats_told(long, short) == ["long repeats 20 words, of 21 that short lacks"]
+}

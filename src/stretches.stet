@@ -1,0 +1,75 @@
+// Finds the whole stretch that the other text lacks around a repeat, since the rest of it may be
+// too short to be a finding.
+part of omissions
+
+// Returns, in order, the holes that would be omissions if their repeats counted, and whose words
+// are in none of `losses`.
+fn lacked_stretches(
+  texts: Texts,
+  evidence: Evidence,
+  side: Side,
+  their_repeats: [Repeat],
+  losses: [Finding],
+) -> List<Stretch> {
+  claim every each in result {
+    is_legible(texts.words(side), each.span.start, each.span.end)
+  }
+
+  words = texts.words(side)
+  theirs = holes(texts, evidence, side.other(), their_repeats)
+  (order, their_places) = (evidence.order(side), places(evidence, side))
+  faced = Set.of(losses.filter(loss => loss.side != side).map(loss => loss.opposite))
+  told = losses.filter(loss => loss.side == side or loss.kind is :divergence)
+  is_told = coverage(words.size, told.map(loss => loss.span(side)))
+
+  var found = List<Stretch>()
+  for index, hole in holes(texts, evidence, side, []) {
+    Span { start, end } = hole.span
+    if is_told[start..end].has(true) or has_illegible(words, start, end) { continue }
+
+    (after, before) = (theirs[their_places[index].0], theirs[their_places[index].1])
+    follows_move = index > 0 and evidence.blocks[order[index - 1]].is_moved
+    (facing, other) = if is_before_likelier(after, before, follows_move) {
+      (before, after)
+    } else {
+      (after, before)
+    }
+
+    var kind = explain(hole, side, facing)
+    if kind is none and not faced.has(hole.span) { kind = explain(hole, side, other) }
+    if kind is some(:omission) {
+      found.push(Stretch { span: hole.span, word_count: hole.word_count() })
+    }
+  }
+
+  found
+}
+
+// Returns a finding for each repeat that faces no damage. `losses` are the findings of `find`.
+pub fn repeat_findings(
+  texts: Texts,
+  evidence: Evidence,
+  side: Side,
+  our_repeats: [Repeat],
+  their_repeats: [Repeat],
+  losses: [Finding],
+) -> List<Finding> {
+  proved require every repeat in our_repeats { is_judged(repeat, texts, evidence, side) }
+  claim every finding in result { finding.kind == :repeat }
+  claim every finding in result { is_safe(finding, texts, evidence.settings.gap) }
+  claim every finding in result { faces_no_damage(finding, texts, evidence) }
+
+  repeats = certain(our_repeats)
+  if repeats.is_empty() { return [] }
+
+  stretches = lacked_stretches(texts, evidence, side, their_repeats, losses)
+  repeats.map(repeat => {
+    var finding = repeat.finding(side)
+    at = stretches.partition_point(each => each.span.end <= repeat.span.start)
+    if stretches.get(at) is some(stretch) and stretch.is_more_than(repeat.span) {
+      finding.stretch = stretch
+    }
+
+    finding
+  })
+}
