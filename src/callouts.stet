@@ -92,6 +92,8 @@ pub fn draw(labeled: [Label]) -> Html {
 
 const key_top = 134
 const entry_height = 70
+const usual_key_width = 340
+const bold_column_width = 7  // A little more than the average letter's.
 
 // Where the key ends, with a line left for its footnote.
 pub fn key_bottom(labeled: [Label]) -> Int { key_top + labeled.size * entry_height }
@@ -103,10 +105,27 @@ fn place_in_key(comparison: Comparison, finding: Finding, side: Side) -> Text {
   unicode.truncate("{name_in_key(comparison, side)}: {place}", 54)
 }
 
+fn title_in_key(comparison: Comparison, finding: Finding) -> Text {
+  (ours, theirs) = (finding.side, finding.side.other())
+  headline(finding, name_in_key(comparison, ours), name_in_key(comparison, theirs))
+}
+
+// A headline with two counts names both texts, and may need more room than any other line does.
+pub fn key_width(comparison: Comparison, labeled: [Label]) -> Int {
+  var width = usual_key_width
+  for label in labeled {
+    if label.finding.stretch is none { continue }
+    columns = unicode.display_width(title_in_key(comparison, label.finding))
+    width = max(width, 26 + columns * bold_column_width)
+  }
+
+  width
+}
+
 fn entry(comparison: Comparison, label: Label) -> Html {
   finding = label.finding
   (ours, theirs) = (finding.side, finding.side.other())
-  title = headline(finding, name_in_key(comparison, ours), name_in_key(comparison, theirs))
+  title = title_in_key(comparison, finding)
   incipit = unicode.truncate(comparison.manuscript(ours).incipit(finding.span(ours)), 48)
   """
     {badge(label, 9, -4)}

@@ -10,7 +10,6 @@ import ./margins
 const style: Html = embed "style.html"
 
 const margin = 130  // Above the plot and to its left.
-const key_width = 340
 
 // The path is in words and not in pixels, so each piece of it is exactly one run.
 fn draw_stroke(comparison: Comparison, stroke: Stroke) -> Html {
@@ -71,7 +70,7 @@ pub fn draw(comparison: Comparison, labels_per_group: Int) -> Text {
   placed = labels.place(comparison.collation, frame, labels_per_group)
   key_position = "translate({margin + frame.a.pixels + 30} 30)"
   plot_position = "translate({margin} {margin})"
-  width = margin + frame.a.pixels + 30 + key_width
+  width = margin + frame.a.pixels + 30 + callouts.key_width(comparison, placed)
   height = max(margin + frame.b.pixels, 30 + callouts.key_bottom(placed)) + 30
   view = "0 0 {width} {height}"
 

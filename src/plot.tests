@@ -177,3 +177,14 @@ test "different names never look the same, on an axis or in the key" (seed: u32)
 
   expect in_key.size == 2 and in_key[0] != in_key[1]
 }
+
+test "the key is widened for a headline with two counts" {
+  short = manuscript("oxford-transcription", text(0, 3000))
+  (opening, closing) = (text(0, 2000) + text(100, 1300), text(2000, 3000))
+  plain = plotted(manuscript("london-transcription", opening + closing), short)
+  expect plain.contains("width='1260'") and plain.contains(">london-transc… repeats 1,200 words<")
+
+  svg = plotted(manuscript("london-transcription", opening + "one two" + closing), short)
+  expect svg.contains(">london-transc… repeats 1,200 words, of 1,202 that oxford-transc… lacks<")
+  expect svg.contains("width='1436'")
+}
