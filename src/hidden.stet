@@ -79,6 +79,11 @@ fn Ruler.cover(self, passage: Passage) -> Span? {
 
 // Says which of the passages are hidden in both copies, given each one's runs that are in order.
 fn judge(texts: Texts, passages: [Passage], in_order: [List<Run>]) -> List<Hidden?> {
+  claim result.size == passages.size
+  claim every verdict in result {
+    if verdict is some(each) { passages.has(each.passage) }
+  }
+
   var verdicts = List.filled<Hidden?>(passages.size, none)
   var rulers = [Ruler(texts, :a), Ruler(texts, :b)]
   if rulers.any(ruler => ruler.their_damage.is_empty()) { return verdicts }
@@ -106,6 +111,10 @@ pub data Sifted { passages: List<Passage>, blocks: List<Block>, hidden: List<Hid
 // texts are aligned again until every verdict stands. A passage whose verdict keeps changing is
 // cleared only once, and then stays hidden.
 pub fn sift(texts: Texts, passages: [Passage], stock: Stock, settings: Settings) -> Sifted {
+  claim every passage in result.passages { passages.has(passage) }
+  claim every each in result.hidden { passages.has(each.passage) }
+  claim terminates
+
   var verdicts = List.filled<Hidden?>(passages.size, none)
   var changes_left = List.filled<Size>(passages.size, 3)
   loop {
@@ -120,7 +129,10 @@ pub fn sift(texts: Texts, passages: [Passage], stock: Stock, settings: Settings)
     }
 
     var is_settled = true
+    spec allowance = changes_left.sum()
     for at, verdict in judge(texts, passages, in_order) {
+      invariant changes_left.sum() <= allowance - if is_settled { 0 } else { 1 }
+
       if (verdict is none) != (verdicts[at] is none) {
         if changes_left[at] == 0 { continue }
         changes_left[at] -= 1
