@@ -107,6 +107,8 @@ two transcriptions, list of spellings and options:
 - Nothing is called omitted or repeated if the other text is illegible where its first word would
   belong, or within `--gap` words of there. That place is taken from the aligned text on each side of
   it. Aligning the texts rightly is only tested, and so is damage that's further off.
+- A move that's made from two omissions is at their places, and each has a word that's in no stock
+  phrase. That they have the same words is only tested, as is that no other move is all stock wording.
 - Swapping the texts mirrors every stroke and finding. If they have the same words, there are no
   findings, and each stroke's mirror image is a stroke too.
 - Each word is on exactly one page. A page's counts are just those of its words that a stroke has,

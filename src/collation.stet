@@ -49,7 +49,7 @@ fn collate_different(texts: Texts, settings: Settings) -> Collation {
   repeats_in_b = moves.find_repeats(texts, evidence, :b)
 
   unmatched = omissions.find(texts, evidence, repeats_in_a, repeats_in_b)
-  (moved_entries, losses) = moves.pair_omissions(unmatched, texts, evidence.stock)
+  (moved_entries, losses) = moves.pair_omissions(unmatched, texts, evidence)
 
   var found = (moves.find_moves(evidence) + moved_entries).sorted_by(move => move.pieces[0].start)
   found += omissions.repeat_findings(texts, evidence, :a, repeats_in_a, repeats_in_b, unmatched)

@@ -4,7 +4,7 @@ import ./cuts
 import ./damage_rule { is_order }
 import ./hidden { Hidden, Sifted, sift }
 import ./passages { Passage }
-import ./phrases { Index, Stock }
+import ./phrases { Index, Stock, are_stock_marks }
 import ./runs { Run, Side, Texts }
 import ./settings { Settings }
 import ./span { Span }
@@ -87,6 +87,8 @@ pub data Evidence {
 
 pub fn Evidence.new(texts: Texts, settings: Settings) -> Evidence {
   claim result.settings == settings
+  claim are_stock_marks(result.stock.in_a, texts.a, texts, settings.stock_limit)
+  claim are_stock_marks(result.stock.in_b, texts.b, texts, settings.stock_limit)
   claim every passage in result.passages { passage.is_sound(texts, settings) }
   claim every each in result.hidden { each.passage.is_sound(texts, settings) }
 

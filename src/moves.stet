@@ -3,10 +3,11 @@ import ./alignment { Taken, free_parts, indexes_from_largest }
 import ./damage_rule { is_in_no_block, is_place_clear }
 import ./findings { Evidence, Finding, Repeat }
 import ./omissions
-import ./phrases { Stock }
+import ./phrases { Stock, are_stock_marks }
 import ./runs { Run, Side, Texts }
 import ./span { Span, coverage }
 import ./spellings { has_illegible }
+import ./stock_rule { is_stock_word }
 
 // Moved blocks that are neighbors in both texts moved together, as a quire with a flaw in it does.
 pub fn find_moves(evidence: Evidence) -> List<Finding> {
@@ -51,18 +52,51 @@ fn has_own_word(finding: Finding, stock: Stock) -> Bool {
   finding.pieces.any(piece => is_stock[piece.start..piece.end].has(false))
 }
 
+spec fn is_more_than_stock(finding: Finding, texts: Texts, limit: Int) -> Bool {
+  words = if finding.side is :a { texts.a } else { texts.b }
+  any piece in finding.pieces {
+    any at in piece.start..piece.end { not is_stock_word(words, at, texts, limit) }
+  }
+}
+
+// The move is at the places of an omission by each copy, and neither is only stock wording.
+spec fn joins_omissions(move: Finding, findings: [Finding], texts: Texts, limit: Int) -> Bool {
+  (any one in findings {
+    one.kind == :omission
+      and one.side == :a
+      and one.pieces == move.pieces
+      and is_more_than_stock(one, texts, limit)
+  })
+    and any other in findings {
+      other.kind == :omission
+        and other.side == :b
+        and other.span(:b) == move.opposite
+        and is_more_than_stock(other, texts, limit)
+    }
+}
+
 // An entry with too few words of its own to be a passage leaves an omission in each copy when it
 // moves. Returns a move for each such pair, and then the findings that are left.
 pub fn pair_omissions(
   findings: [Finding],
   texts: Texts,
-  stock: Stock,
+  evidence: Evidence,
 ) -> (List<Finding>, List<Finding>) {
+  proved require are_stock_marks(evidence.stock.in_a, texts.a, texts, evidence.settings.stock_limit)
+  proved require are_stock_marks(evidence.stock.in_b, texts.b, texts, evidence.settings.stock_limit)
   claim every finding in result.0 { finding.kind == :move }
+  claim every move in result.0 {
+    joins_omissions(move, findings, texts, evidence.settings.stock_limit)
+  }
+
   claim every finding in result.1 { findings.has(finding) }
 
   var by_words = Map<List<Int>, List<Finding>>()
   for finding in findings {
+    invariant every _, group in by_words {
+      every each in group { each.kind == :omission and findings.has(each) }
+    }
+
     if finding.kind is :omission {
       by_words.get_or_insert(sorted_words(finding, texts), []).push(finding)
     }
@@ -70,12 +104,18 @@ pub fn pair_omissions(
 
   var moves = List<Finding>(), paired = Set<Finding>()
   for _, group in by_words {
+    invariant every move in moves {
+      joins_omissions(move, findings, texts, evidence.settings.stock_limit)
+    }
+
     [one, other] = group else continue
     if one.side == other.side { continue }
 
     // Each scribe may have dropped a formula, so stock wording alone doesn't show a move.
     (in_a, in_b) = if one.side is :a { (one, other) } else { (other, one) }
-    if not has_own_word(in_a, stock) or not has_own_word(in_b, stock) { continue }
+    if not has_own_word(in_a, evidence.stock) or not has_own_word(in_b, evidence.stock) { continue }
+    prove is_more_than_stock(in_a, texts, evidence.settings.stock_limit)
+    prove is_more_than_stock(in_b, texts, evidence.settings.stock_limit)
     moves.push(Finding { kind: :move, side: :a, pieces: in_a.pieces, opposite: in_b.span(:b) })
     paired.extend(group)
   }

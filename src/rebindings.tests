@@ -107,3 +107,19 @@ test "stock wording is never said to differ from the same words" (seed: u32) {
     }
   }
 }
+
+test "a stock formula by itself is never a move" (seed: u32) {
+  var rng = random.new(seed)
+  formula = words(900, 900 + rng.between(13, 40))
+  opening = joined(List.filled_by(5, at => formula + words(1000 + at * 20, 1020 + at * 20)))
+  for _ in 0..100 {
+    var leaves = List.filled_by(8, leaf => words(leaf * 100, leaf * 100 + rng.between(8, 40)))
+    for _ in 0..3 { leaves.insert(rng.below(leaves.size + 1), formula) }
+    (a, b) = (opening + rebound(edit rng, leaves), opening + rebound(edit rng, leaves))
+    for finding in collate(a, b, Settings {}).findings.filter(finding => finding.kind is :move) {
+      (in_a, in_b) = (finding.span(:a), finding.span(:b))
+      expect a[in_a.start..in_a.end].any(word => not formula.has(word))
+      expect b[in_b.start..in_b.end].any(word => not formula.has(word))
+    }
+  }
+}
