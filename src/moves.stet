@@ -114,6 +114,8 @@ pub fn pair_omissions(
     // Each scribe may have dropped a formula, so stock wording alone doesn't show a move.
     (in_a, in_b) = if one.side is :a { (one, other) } else { (other, one) }
     if not has_own_word(in_a, evidence.stock) or not has_own_word(in_b, evidence.stock) { continue }
+
+    // The marks say just what the texts do, in both copies.
     prove is_more_than_stock(in_a, texts, evidence.settings.stock_limit)
     prove is_more_than_stock(in_b, texts, evidence.settings.stock_limit)
     moves.push(Finding { kind: :move, side: :a, pieces: in_a.pieces, opposite: in_b.span(:b) })
