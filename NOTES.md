@@ -72,4 +72,6 @@ None.
 - Both axes have one scale, but a very short text is stretched to 300 pixels.
 - A manuscript is named by its file, less the extension, or by its whole path if the names clash.
 - In the SVG, long names of manuscripts and pages are cut down to the part that tells them apart.
+- The SVG is wider if its key has a long headline with two counts. The label on the plot has just the
+  repeat's own count.
 - `--out` never overwrites an input.

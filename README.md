@@ -104,6 +104,8 @@ two transcriptions, list of spellings and options:
   formula doesn't carry it on from there, through entries that differ, is only tested.
 - An omission has no illegible word, and the other text has none within `--gap` words of the place
   that's reported.
+- A stretch whose total a repeat gives has that repeat inside it, and no illegible word. The total
+  itself is only tested.
 - Nothing is called omitted or repeated if the other text is illegible where its first word would
   belong, or within `--gap` words of there. That place is taken from the aligned text on each side of
   it. Aligning the texts rightly is only tested, and so is damage that's further off.

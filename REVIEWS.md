@@ -34,7 +34,7 @@ All eight are fixed, and each has tests.
    every 100 words, it takes 10 s and not one. The time grows with the square of the length.
 
 ### Gaps for the owner to decide
-Each is still open, and is a question in NOTES.md.
+The owner has since decided each of them, and README.md gives the rules and their limits.
 - **A leaf that's both misbound and wholly illegible is called omitted,** which SPEC.md forbids. With A
   `0..600` and B `0..100 200..400 [illegible 100] 400..600`, it says "B omits 100 words".
 - **So can damage be, when both copies have it** and the wording recurs. With whole leaves of the GPL
