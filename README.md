@@ -135,7 +135,8 @@ else, is only tested:
 - The drawing, the labels and the report. The SVG of drawn pairs is read back, to check its strokes,
   marks and bars against the words, and every shape and label against the SVG of the swapped texts.
   test/large.py checks the strokes, page counts and mirror for two texts of 500,000 words.
-- The speed. test/speed.py times a roll and two nearly identical texts of that size against prose.
+- The speed. test/speed.py times a roll, two nearly identical texts and two damaged copies of that
+  size against prose.
 
 Indexes and arithmetic that aren't proved are checked at run time, and so is the rule that aligned
 stretches don't overlap. The proofs say nothing of a run that fails such a check.

@@ -31,19 +31,40 @@ def echoing():
     return words
 
 
-def seconds(words):
-    """The processor time that it takes to find one cut."""
-    for name, text in (("whole", words), ("cut", words[:1000] + words[1100:])):
+def compare(one, two):
+    """Returns the report, and the processor time that it took."""
+    for name, text in (("whole", one), ("cut", two)):
         with open(name, "w") as file:
             file.write(" ".join(text))
     before = os.times().children_user
     command = [os.environ["PROGRAM"], "whole", "cut", "--report"]
     report = subprocess.run(command, check=True, capture_output=True, encoding="utf-8", timeout=50).stdout
+    return report, os.times().children_user - before
+
+
+def seconds(words):
+    """The time that it takes to find one cut."""
+    report, taken = compare(words, words[:1000] + words[1100:])
     assert "1. cut omits 100 words" in report and "\n2. " not in report, report
-    return os.times().children_user - before
+    return taken
+
+
+def damaged_copies():
+    """In every 200 words, each copy has lost a different use of a refrain."""
+    one, two, words = [], [], prose()
+    for at in range(0, SIZE, 200):
+        first, shared, second, closing = (words[start : start + 50] for start in range(at, at + 200, 50))
+        second[10:26] = first[20:36]
+        one += first + shared + ["[illegible 50]"] + closing
+        two += ["[illegible 50]"] + shared + second + closing
+    return one, two
 
 
 limit = 10 * max(seconds(prose()), 0.1)
 for kind in [roll, echoing]:
     taken = seconds(kind())
     assert taken <= limit, f"{kind.__name__} took {taken:.1f} s, and the limit is {limit:.1f} s"
+
+report, taken = compare(*damaged_copies())
+assert report.count("50 words unmatched") == SIZE // 100 and f"\n{SIZE // 100 + 1}. " not in report
+assert taken <= limit, f"damaged copies took {taken:.1f} s, and the limit is {limit:.1f} s"
