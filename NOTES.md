@@ -9,7 +9,7 @@ None.
 3. An illegible stretch is never reported as an omission. Where a copy is illegible, it's never said
    to lack words there, whether as its omission or as the other copy's repeat. README.md gives the
    limits that the owner has accepted.
-4. Swapping the texts only mirrors the plot.
+4. Swapping the texts only mirrors the plot, and leaves the suggestions as they are.
 5. Shared text is found, and an omission, a move or a repeat is reported where it is, as what it is.
    A repeat with no damage near its place is reported.
 6. A page's bar in the margin shows the true share of its words that are matched.
@@ -18,6 +18,9 @@ None.
 8. If the copies share a passage, more than `--gap` legible words in a row are in a stroke or a
    finding, unless they're a formula at the edge of a repeat, or just what the other has in their place.
 9. A passage that's hidden in both copies is never a move, and never fixes the place of a finding.
+10. Words that count as the same without the letter rules still do with them.
+11. A suggestion's count is true, and once its line is in the list, uncommented, the pair counts as the
+    same and isn't suggested again.
 
 ## Other rules
 - A bracket that isn't a known marker is refused, since a misspelled `[illegible]` would otherwise
@@ -25,8 +28,16 @@ None.
 - Text that only one copy has is called omitted by the other, though it may have been added.
 - Words are numbered from 1 through the whole text, and illegible words count. In the SVG, a
   stroke's path is in words, from 0.
-- Accents matter unless the list of spellings says otherwise. Lines of the list that share a spelling
-  make one group, and each entry has to be one word.
+- Accents matter unless the list of spellings says otherwise. Each entry of a group has to be one word.
+- A rule's letters are those that words are made of, including private-use characters. `&`, `⁊` and an
+  accent with no letter are refused there, and its hyphen has to be a plain `-`.
+- `h > -` drops h anywhere, as `h >` does.
+- Rules see words with their case folded, so ß is the two letters ss, in a rule too.
+- A word of over 100 letters still takes any rule that doesn't lengthen it.
+- A place where words face each other is a position in each copy. So a word that faces both uses of a
+  repeated passage counts twice.
+- A suggestion keeps a word just as it's written if the list would read its folded form as another
+  word. So ŉ stays, since it folds to an apostrophe and n.
 - Apostrophes are dropped. `&`, `⁊` and each Chinese or Japanese character are words of their own, with
   any accent that follows.
 - A word that runs over a page is on the page where it starts. Words before the first marker are on a
