@@ -1,5 +1,6 @@
 // Decides which written words count as the same word, and gives each such word a number.
 import unicode
+import ./letters { fold }
 import ./transcription
 
 // The number of an illegible word. It matches nothing, not even another illegible word.
@@ -13,8 +14,6 @@ pub data NotOneWord { line: Int, entry: Text }
 
 // With no list, only case and Unicode's alternative encodings of a letter are ignored.
 pub fn Spellings.new() -> Spellings { Spellings { leads_to: Map() } }
-
-fn fold(word: Str) -> Text { unicode.nfc(unicode.fold_full(unicode.nfd(word))) }
 
 // The one spelling that stands for a word's group.
 pub fn Spellings.representative(self, word: Str) -> Text {

@@ -83,6 +83,11 @@ fn effect_of(c: Char) -> Effect {
   if category is :format and c != '\u{200b}' { :silent } else { :separator }
 }
 
+// Digits count as letters. A sign for "and" is a word, but has no letters.
+pub fn is_letter(c: Char) -> Bool { effect_of(c) is :letter | :whole_word and c is not '&' | '⁊' }
+
+pub fn is_accent(c: Char) -> Bool { effect_of(c) is :accent }
+
 type Reader {
   words: List<Text?> = [],
   page_starts: List<(Text, Size)> = [],
