@@ -9,7 +9,7 @@ import ./comparison { Manuscript, compare }
 import ./plot
 import ./report
 import ./settings { Gap, Positive, Settings }
-import ./spellings { Spellings }
+import ./spellings { BadRule, NotOneWord, Spellings }
 import ./transcription
 
 const defaults = Settings {}
@@ -19,7 +19,7 @@ const defaults = Settings {}
 data Options {
   first: cli.File,
   second: cli.File,
-  spellings: cli.File?,     // equivalent spellings, with a line for each group, as in: king, kyng
+  spellings: cli.File?,     // a group (king, kyng) or a letter rule (y > i) on each line
   out: cli.File?,           // save to this file instead of printing
   report: Bool,             // write the exact positions as text, instead of the SVG
   labels: Positive = 4,     // label the N largest omissions, N moves and N other findings
@@ -68,7 +68,11 @@ fn read_manuscript(file: cli.File, other: cli.File) -> Manuscript {
 fn read_spellings(file: cli.File) -> Spellings {
   contents = read_text(file)
   spellings.parse(contents) catch e {
-    fail Failure.bad_input("{file.text()}:{e.line}: \"{e.entry}\" isn't one word")
+    fail Failure.bad_input(match e {
+      NotOneWord(bad) => "{file.text()}:{bad.line}: \"{bad.entry}\" isn't one word"
+      BadRule(bad) =>
+        "{file.text()}:{bad.line}: \"{bad.rule}\" isn't a rule like y > i, ff- > f- or -ys > -es"
+    })
   }
 }
 

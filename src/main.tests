@@ -688,3 +688,136 @@ test "a repeat has one count if the other copy has other words there" with scena
       """
   })
 }
+
+// What a run prints, which has to succeed.
+fn output_of(arguments: Str) -> Text {
+  result = run_command(arguments)
+  expect result.exit_code == 0 and result.stderr == ""
+  result.stdout
+}
+
+test "letter rules match a scribe's habits, and quotations keep them" with scenarios {
+  with_tool(() => {
+    write_file(
+      "abbey.txt",
+      """
+        [page 1] Here begins the book of our house in the marsh, which brother Aldous gathered from
+        old charters after the great flood.
+        [page 2] At the feast king Edgar gave them fisheries and as much shore as any man could wade
+        before noon.
+        """,
+    )
+    write_file(
+      "harbour.txt",
+      """
+        [page 1] Here begynnys þe booke of oure hovse yn þe marsche, whyche broþer Aldovs gaþered
+        ffrom olde charterys aftyr þe greate fflood.
+        [page 2] Seuen monkys wente downe þe ryuer wyth two psalterys, but stormys tooke alle
+        barley.
+        [page 3] At þe ffeaste kyng Edgar gaue hem ffyscheryes & as muche schore as any manne coulde
+        wade before noone.
+        """,
+    )
+    write_file(
+      "spellings.txt",
+      """
+        # Habits of the harbour scribe
+        þ > th
+        y > i
+        v > u
+        sch > sh
+        nn > n
+        ff- > f-
+        -e > -
+        -ns > -nis    # begins
+        -rs > -ris
+        -ir > -er
+        and, &
+        them, hem
+        """,
+    )
+    expect output_of("abbey.txt harbour.txt -s spellings.txt --report") == """
+      abbey: 40 words on 2 pages, 100% matched
+      harbour: 54 words on 3 pages, 74% matched
+
+      Findings
+      1. abbey omits 14 words
+         harbour: 2, words 22–35
+         abbey: 1, after word 21
+         “Seuen monkys wente downe þe ryuer …”
+
+      Passages
+      abbey           harbour         matched  role
+      1, words 1–21   1, words 1–21        21  in order
+      2, words 22–40  3, words 36–54       19  in order
+
+      Pages of abbey
+      page  words  illegible  matched  share
+      1        21          0       21   100%
+      2        19          0       19   100%
+
+      Pages of harbour
+      page  words  illegible  matched  share
+      1        21          0       21   100%
+      2        14          0        0     0%
+      3        19          0       19   100%
+
+      """
+  })
+}
+
+test "a phrase is stock however the rules let it be spelled" with scenarios {
+  with_tool(() => {
+    write_file(
+      "abbey.txt",
+      """
+        [page 1] Alan ploughed by the grace of almighty god and the blessed virgin his mother.
+        Maud spun by þe grace of almyghty god and þe blessed vyrgyn hys moþer.
+        Hugh fished by the grace of almighty god and the blessed virgin his mother.
+        Joan brewed by þe grace of almyghty god and þe blessed vyrgyn hys moþer.
+        Ralph reaped by the grace of almighty god and the blessed virgin his mother.
+        """,
+    )
+    write_file(
+      "harbour.txt",
+      """
+        [page 1] Seven ships came home by the grace of almighty god and the blessed virgin his
+        mother before winter closed every harbour.
+        """,
+    )
+    write_file(
+      "spellings.txt",
+      """
+        þ > th
+        y > i
+        """,
+    )
+    expect output_of("abbey.txt harbour.txt -s spellings.txt --report") == """
+      abbey: 70 words on 1 page, 0% matched
+      harbour: 21 words on 1 page, 0% matched
+
+      Findings
+      none
+
+      Passages
+      none
+
+      Pages of abbey
+      page  words  illegible  matched  share
+      1        70          0        0     0%
+
+      Pages of harbour
+      page  words  illegible  matched  share
+      1        21          0        0     0%
+
+      """
+  })
+}
+
+test "a malformed rule is refused, with its place" with scenarios {
+  with_tool(() => {
+    write_file("spellings.txt", "king, kyng\nþ > th\n-ys > es\n")
+    expect run_command("long.txt short.txt -s spellings.txt --report")
+      == refusal(2, "spellings.txt:3: \"-ys > es\" isn't a rule like y > i, ff- > f- or -ys > -es")
+  })
+}

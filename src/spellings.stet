@@ -1,40 +1,30 @@
 // Decides which written words count as the same word, and gives each such word a number.
 import unicode
+import ./groups { Groups }
+import ./letter_rules { Rule, is_rule, respell }
 import ./letters { fold }
 import ./transcription
 
 // The number of an illegible word. It matches nothing, not even another illegible word.
 pub const illegible = -1
 
-// Each listed spelling leads, perhaps through others, to the one that stands for its group.
-pub type Spellings { leads_to: Map<Text, Text> }
-  claim every spelling, next in @leads_to { next < spelling }
+// The groups hold their entries as the rules respell them.
+pub type Spellings { rules: List<Rule>, groups: Groups }
 
 pub data NotOneWord { line: Int, entry: Text }
+pub data BadRule { line: Int, rule: Text }
 
 // With no list, only case and Unicode's alternative encodings of a letter are ignored.
-pub fn Spellings.new() -> Spellings { Spellings { leads_to: Map() } }
+pub fn Spellings.new() -> Spellings { Spellings { rules: [], groups: Groups.new() } }
 
-// The one spelling that stands for a word's group.
+// A word as the letter rules leave it.
+pub fn Spellings.respelled(self, word: Str) -> Text { respell(@rules, fold(word)) }
+
+// The one spelling that stands for all the words that count as the same as this one.
 pub fn Spellings.representative(self, word: Str) -> Text {
   claim terminates
 
-  var current = fold(word)
-  while @leads_to.get(current) is some(next) {
-    decreases @leads_to.entry_list().count(entry => entry.key <= current)
-
-    current = next
-  }
-
-  current
-}
-
-// The lesser representative always wins, so there can be no cycle.
-fn Spellings.equate(edit self, one: Str, other: Str) {
-  first = @representative(one)
-  second = @representative(other)
-  if first < second { @leads_to[second] = first }
-  if second < first { @leads_to[first] = second }
+  @groups.leader(@respelled(word))
 }
 
 // Reads an entry just as a transcription would be read, so that "o'er" finds "o'er".
@@ -44,22 +34,29 @@ fn single_word(entry: Str) -> Text? {
   word
 }
 
-// Each line lists equivalent spellings, separated by commas or equals signs. Lines that share a
-// spelling make one group.
+// Each line is a letter rule, or lists equivalent spellings, separated by commas or equals signs.
+// The rules apply to every group, and lines that then share a spelling make one.
 pub fn parse(text: Str) -> Spellings {
-  var spellings = Spellings.new()
+  var rules = List<Rule>(), groups = Groups.new()
   for index, line in text.trim_prefix("\u{feff}").lines() {
     (listed, _) = line.cut('#')
+    if is_rule(listed) {
+      rule = letter_rules.parse(listed) else fail BadRule { line: index + 1, rule: listed.trim() }
+      rules.push(rule)
+      continue
+    }
+
     var words = List<Text>()
     for entry in unicode.split_where(listed, c => c is ',' | '=') {
       if entry.is_blank() { continue }
-      words.push(single_word(entry) else fail NotOneWord { line: index + 1, entry: entry.trim() })
+      word = single_word(entry) else fail NotOneWord { line: index + 1, entry: entry.trim() }
+      words.push(fold(word))
     }
 
-    for word in words { spellings.equate(words[0], word) }
+    for word in words { groups.equate(words[0], word) }
   }
 
-  spellings
+  Spellings { groups: groups.respelled(rules), rules }
 }
 
 // The representative of each word that's written in either text.
