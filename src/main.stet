@@ -10,6 +10,7 @@ import ./plot
 import ./report
 import ./settings { Gap, Positive, Settings }
 import ./spellings { BadRule, NotOneWord, Spellings }
+import ./suggestions
 import ./transcription
 
 const defaults = Settings {}
@@ -22,13 +23,14 @@ data Options {
   spellings: cli.File?,     // a group (king, kyng) or a letter rule (y > i) on each line
   out: cli.File?,           // save to this file instead of printing
   report: Bool,             // write the exact positions as text, instead of the SVG
+  suggest: Bool,            // write further lines for the list of spellings, instead of the SVG
   labels: Positive = 4,     // label the N largest omissions, N moves and N other findings
   gap: Gap = defaults.gap,  // a passage may skip N words, and anything longer is a finding
   // a passage needs N matched words outside stock phrases
   min_words: Positive = defaults.min_words,
   // a three-word phrase is stock if a text has it more than N times
   stock: Positive = defaults.stock_limit,
-}
+} where not (suggest and report), "--suggest can't be used with --report"
 
 Options is cli.Cli {
   first as "FIRST", second as "SECOND", spellings as "-s --spellings", out as "-o --out"
@@ -98,7 +100,14 @@ fn run(options: Options) {
 
   limits = Settings { gap: options.gap, min_words: options.min_words, stock_limit: options.stock }
   compared = compare(first, second, equivalents, limits)
-  output = if options.report { report.write(compared) } else { plot.draw(compared, options.labels) }
+  output = if options.suggest {
+    suggestions.write(compared, equivalents)
+  } else if options.report {
+    report.write(compared)
+  } else {
+    plot.draw(compared, options.labels)
+  }
+
   io.save_or_print(options.out?.path(), add => add(output)) catch e {
     fail Failure.write_failed("couldn't write the output: {e.unquoted()}")
   }

@@ -34,6 +34,13 @@ fn single_word(entry: Str) -> Text? {
   word
 }
 
+// How to write a word of a transcription in the list. That's its folded form, unless the list would
+// read that as something else: ŉ, for one, folds to an apostrophe and n.
+pub fn as_entry(word: Str) -> Text {
+  folded = fold(word)
+  if single_word(folded) is some(found) and fold(found) == folded { folded } else { word }
+}
+
 // Each line is a letter rule, or lists equivalent spellings, separated by commas or equals signs.
 // The rules apply to every group, and lines that then share a spelling make one.
 pub fn parse(text: Str) -> Spellings {
