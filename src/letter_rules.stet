@@ -99,6 +99,9 @@ fn Rule.apply(self, word: Str) -> Text? {
 
 // Applies each rule to the result of the one before. The word has to be folded already.
 pub fn respell(rules: [Rule], take word: Text) -> Text {
+  claim terminates
+  claim result.is_empty() == (old word).is_empty()
+
   var current = word
   for rule in rules {
     if rule.apply(current) is some(respelled) { current = respelled }

@@ -27,6 +27,22 @@ pub fn Spellings.representative(self, word: Str) -> Text {
   @groups.leader(@respelled(word))
 }
 
+// `plain` has the groups as the list gives them.
+fn with_rules(plain: Groups, take rules: List<Rule>) -> Spellings {
+  // Words that count as the same without the letter rules still do with them.
+  claim every one: Text {
+    every other: Text {
+      if result.representative(one) returns first
+          and result.representative(other) returns second
+          and plain.root(fold(one)) == plain.root(fold(other)) {
+        first == second
+      }
+    }
+  }
+
+  Spellings { groups: plain.respelled(rules), rules }
+}
+
 // Reads an entry just as a transcription would be read, so that "o'er" finds "o'er".
 fn single_word(entry: Str) -> Text? {
   parsed = transcription.parse(entry) catch _ { return none }
@@ -63,7 +79,7 @@ pub fn parse(text: Str) -> Spellings {
     for word in words { groups.equate(words[0], word) }
   }
 
-  Spellings { groups: groups.respelled(rules), rules }
+  with_rules(groups, rules)
 }
 
 // The representative of each word that's written in either text.
