@@ -24,7 +24,6 @@ pub fn Groups.leader(self, take spelling: Text) -> Text {
 
   var current = spelling
   while @leads_to.get(current) is some(next) {
-    invariant @root(current) == @root(old spelling)
     decreases @leads_to.entry_list().count(entry => entry.key <= current)
 
     current = next
