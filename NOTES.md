@@ -31,6 +31,7 @@ None.
 - Accents matter unless the list of spellings says otherwise. Each entry of a group has to be one word.
 - A rule's letters are those that words are made of, including private-use characters. `&`, `⁊` and an
   accent with no letter are refused there, and its hyphen has to be a plain `-`.
+- Any combining mark is an accent, even a vowel sign in an Indian script.
 - `h > -` drops h anywhere, as `h >` does.
 - Rules see words with their case folded, so ß is the two letters ss, in a rule too.
 - A word of over 100 letters still takes any rule that doesn't lengthen it.

@@ -10,7 +10,8 @@ of each page is matched. In a browser, point at a stroke or a bar for its number
     tmp/main examples/abbey.txt examples/harbour.txt -s examples/spellings.txt --report
 
 The first text runs across, and the second down. Without `-o`, the SVG is printed. `--report` writes
-text instead, with every finding, passage and page. Two texts of 500,000 words take about a second.
+text instead, with every finding, passage and page, and `--suggest` drafts further lines for the list
+of spellings. Two texts of 500,000 words take about a second, even with fifty letter rules.
 It exits with 2 for bad input, and 3 if the output couldn't be written.
 
 ## Input
@@ -26,7 +27,61 @@ A transcription is UTF-8 text, with markers in square brackets:
 Case and punctuation are ignored. Write expansions and supplied letters as `d(omi)n(u)s` or
 `k<ing>`. A hyphen joins a word, even over a line or a page.
 
-In the list of spellings, each line is a group, as in `king, kyng, cyning`, and `#` starts a comment.
+## The list of spellings
+Each line is a group, as in `king, kyng, cyning`, or a letter rule, and `#` starts a comment.
+
+**1. Write rules** for the scribes' habits. These three take the examples from 69% matched to 82%.
+
+    printf '%s\n' 'þ > th' 'y > i' '-e > -' > tmp/list.txt
+
+**2. Review the suggestions** for what's left.
+
+    tmp/main examples/abbey.txt examples/harbour.txt -s tmp/list.txt --suggest -o tmp/draft.txt
+
+The draft begins like this. Take the `# ` off the lines that are spellings of one word, such as
+`&, and`, and put one before any that aren't.
+
+    # &, and  # 37
+    was, wes  # 8
+    year, yere  # 4
+    hem, them  # 3
+    # ancient, old  # 2
+
+**3. Add them to the list, and plot.** More is matched now, so another round may suggest more.
+
+    cat tmp/draft.txt >> tmp/list.txt
+    tmp/main examples/abbey.txt examples/harbour.txt -s tmp/list.txt -o tmp/plot.svg
+
+### Letter rules
+| Rule | Applies |
+|-|-|
+| `þ > th` | anywhere in a word |
+| `ff- > f-` | at its start |
+| `-ys > -es` | at its end |
+| `h >` or `-e > -` | likewise, and drops the letters |
+
+A line is a rule if it has a `>` that closes no `<`, so `k<ing>, kyng` is a group. A side is letters or
+digits, with the same one hyphen on both sides, or none. A malformed rule is refused, with its line.
+
+Rules apply in the list's order, each to the result of the one before. Each goes once through the word
+from the left, and doesn't reread what it wrote. Case is ignored, and a letter with its accents is one
+letter, so `e > i` leaves é alone. Rules see a word without its hyphens, brackets and apostrophes. One
+is skipped for a word that it would leave empty, or lengthen past 100 letters.
+
+They apply to the entries of every group too, and groups that then share a spelling make one. Two words
+count as the same if the rules make them equal, or put them in one group. Quotations keep the scribe's
+spelling.
+
+### Suggestions
+Where both copies skip equally many words between two pieces of a stroke, none illegible, those words
+*face* each other, unless the stroke is a parallel. Each pair of spellings that doesn't count as the same
+yet gets a line, with the number of places where they face each other. The commonest come first.
+
+Real variants face each other too. So a line is commented out unless its count is two or more and its
+spellings are alike: after the rules, one becomes the other by changing, adding or removing at most half
+as many letters as the longer has. A pair like `in, on` can still pass, so read the draft.
+
+`--suggest` takes the other options, except `--report`.
 
 ## What it finds
 | Finding | The other text |
@@ -98,6 +153,10 @@ two transcriptions, list of spellings and options:
 - The comparison comes to an end. How long it takes is only measured.
 - Every piece of every stroke lies inside both texts, and pairs legible words that count as the same.
   Which spellings count as the same is only tested.
+- Two words that the list's groups make the same, or that differ only in case or encoding, are still the
+  same with any letter rules. What a rule does to a word is only tested, except that it never empties it.
+- Words are taken to face each other at just the places that "Suggestions" describes. Given the pairs of
+  spellings at those places, each count is true, and a pair is suggested just if it isn't the same yet.
 - A stroke's pieces have two words or more, are in order in both texts, and are at most `--gap`
   words apart in each.
 - Every stroke has `--min-words` matched words that are in no stock phrase in either text. That a
@@ -119,6 +178,9 @@ two transcriptions, list of spellings and options:
 No proof says that a difference is found, or that one which is reported is real. That, and everything
 else, is only tested:
 - Reading the files and the list of spellings.
+- What letter rules do, and which spellings are alike, against slow models.
+- The suggestions as they're written: their spelling, counts and order, that a pair is the same once its
+  line is listed, and that swapping the texts doesn't change them.
 - That each kind of finding is reported to the word, by planting up to seven changes at once, from
   one word to three gaps long, with no slips at their seams. Where slips and formulas fall on a seam,
   one change is planted at a time, and may be 20 words out.
@@ -136,7 +198,7 @@ else, is only tested:
   marks and bars against the words, and every shape and label against the SVG of the swapped texts.
   test/large.py checks the strokes, page counts and mirror for two texts of 500,000 words.
 - The speed. test/speed.py times a roll, two nearly identical texts and two damaged copies of that
-  size against prose.
+  size against prose. test/habits.py times fifty rules at that size, and checks the suggestions.
 
 Indexes and arithmetic that aren't proved are checked at run time, and so is the rule that aligned
 stretches don't overlap. The proofs say nothing of a run that fails such a check.
