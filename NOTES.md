@@ -1,7 +1,9 @@
 # Notes
 
 ## Open questions about the spec
-None.
+- The ticket for `--short` doesn't mention damage, and to the letter it would break rule 3. So a skip
+  that faces damage is left out, and illegible words in a skip aren't omitted and don't count toward N.
+  Should a skip that faces damage be listed as uncertain instead, as a longer stretch is?
 
 ## Rules that must always hold
 1. Every stroke joins words that really are the same in both texts, at exactly those positions.
@@ -21,6 +23,7 @@ None.
 10. Words that count as the same without the letter rules still do with them.
 11. A suggestion's count is true, and once its line is in the list, uncommented, the pair counts as the
     same and isn't suggested again.
+12. `--short` only adds findings. It changes no stroke, bar or suggestion, and no other finding.
 
 ## Other rules
 - A bracket that isn't a known marker is refused, since a misspelled `[illegible]` would otherwise
@@ -63,8 +66,14 @@ None.
   those words aren't in its count or its mark.
 - The total that a repeat gives leaves out a moved line, and includes any other repeats in the stretch,
   even if it has no other words. Words that are said to differ, on either side, are in a finding.
-- A moved line of up to `--gap` words is no finding, even beside another, if it's long enough to be a
-  passage. Lines that moved together are one move.
+- A moved line of up to `--gap` words is no finding, even beside another or with `--short`, if it's
+  long enough to be a passage. Lines that moved together are one move.
+- For `--short`, the words that are already in a finding are those that it counts, and both sides of
+  words that differ. So a short omission can lie in the wording that the other copy repeats.
+- Words that two strokes both skip are one short omission, at one of their places.
+- A skip only repeats its neighbors if it's whole copies of them, one or several. An illegible word in
+  it may stand for any word.
+- Of findings of one size, those that `--short` adds come last, and its moves before its omissions.
 - Two omissions have the same words only if each word comes as often in both.
 - A move with a flaw of more than `--gap` words in it is one finding, and the flaw isn't in its count.
 - Words that would be a repeat but for damage are always a finding, even if their own illegible words
