@@ -4,6 +4,7 @@
 // really lies on its far side. Only a word that can be matched in one way anchors the texts.
 import ./findings { Evidence }
 import ./runs { Run, Side, Texts }
+import ./span { Span }
 import ./spellings { illegible }
 
 // For each word of one text, the diagonal of the block that has it.
@@ -74,4 +75,9 @@ pub fn distances_to_damage(texts: Texts, evidence: Evidence, side: Side) -> List
   }
 
   distances
+}
+
+// Whether those distances put damage fewer than `reach` words from either end of a place.
+pub fn is_within_reach(distances: [Int?], place: Span, reach: Int) -> Bool {
+  [place.start, place.end].any(edge => distances[edge] is some(count) and count < reach)
 }

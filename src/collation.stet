@@ -5,7 +5,8 @@ import ./moves
 import ./omissions { is_safe }
 import ./passages { Passage, mirror_is_sound }
 import ./runs { Texts, is_chain, is_exact }
-import ./settings { Settings }
+import ./settings { Settings, Short }
+import ./skips
 import ./stock_rule { words_outside_stock }
 
 pub type Role =
@@ -37,7 +38,7 @@ pub spec fn Collation.is_symmetric(self) -> Bool {
   }
 }
 
-fn collate_different(texts: Texts, settings: Settings) -> Collation {
+fn collate_different(texts: Texts, settings: Settings, short: Short?) -> Collation {
   claim every stroke in result.strokes { stroke.passage.is_sound(texts, settings) }
   claim every finding in result.findings { is_safe(finding, texts, settings.gap) }
   claim every finding in result.findings {
@@ -75,7 +76,24 @@ fn collate_different(texts: Texts, settings: Settings) -> Collation {
     List.filled_by(roles.size, at => Stroke { passage: evidence.passages[at], role: roles[at] })
   strokes += evidence.hidden.map(each => Stroke { passage: each.passage, role: :parallel })
   strokes.sort_by(stroke => (stroke.passage.runs[0].a, stroke.passage.runs[0].b))
-  Collation { strokes, findings: found }
+  collation = Collation { strokes, findings: found }
+  if short is some(least) {
+    with_short_omissions(collation, texts, evidence, least)
+  } else {
+    collation
+  }
+}
+
+fn with_short_omissions(
+  collation: Collation,
+  texts: Texts,
+  evidence: Evidence,
+  short: Short,
+) -> Collation {
+  losses = skips.find(collation, texts, evidence, :a, short)
+    + skips.find(collation, texts, evidence, :b, short)
+  found = collation.findings + losses
+  Collation { ..collation, findings: found.sorted_by(finding => -finding.word_count()) }
 }
 
 // A text doesn't differ from itself, and its plot has to be its own mirror image. So one half is
@@ -104,7 +122,7 @@ fn collate_same(words: [Int], settings: Settings) -> Collation {
 
 // The search has ties to break, such as which of two equal leaves has moved. So it always takes the
 // texts in the same order, whichever way round they were given.
-pub fn collate(a: [Int], b: [Int], settings: Settings) -> Collation {
+pub fn collate(a: [Int], b: [Int], settings: Settings, short: Short? = none) -> Collation {
   claim every stroke in result.strokes {
     every run in stroke.passage.runs { is_exact(run, a, b) }
   }
@@ -132,9 +150,9 @@ pub fn collate(a: [Int], b: [Int], settings: Settings) -> Collation {
   if a == b {
     collate_same(a, settings)
   } else if a < b {
-    collate_different(Texts { a, b }, settings)
+    collate_different(Texts { a, b }, settings, short)
   } else {
-    swapped = collate_different(Texts { a: b, b: a }, settings)
+    swapped = collate_different(Texts { a: b, b: a }, settings, short)
     prove every stroke in swapped.strokes {
       stroke.passage.mirrored().is_sound(Texts { a, b }, settings)
     } by {

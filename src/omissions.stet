@@ -27,7 +27,7 @@ fn Hole.wording(self, words: [Int]) -> List<Int> {
   @unmatched.flat_map(piece => copy words[piece.start..piece.end])
 }
 
-fn unmatched_pieces(words: [Int], span: Span, is_elsewhere: [Bool]) -> List<Span> {
+pub fn unmatched_pieces(words: [Int], span: Span, is_elsewhere: [Bool]) -> List<Span> {
   claim every piece in result { is_legible(words, piece.start, piece.end) }
   claim every piece in result { span.start <= piece.start < span.end }
 
@@ -218,9 +218,7 @@ fn damaged_places(
     length = ours[max(index - 1, 0)..min(index + 2, ours.size)].sum(hole => hole.span.length())
     reach = if ours[index].is_damaged { Int.max_value() } else { length + evidence.settings.gap }
     damaged = [after, before, early, late].first_where(at => {
-      Span { start, end } = theirs[at].span
-      theirs[at].is_damaged
-        or [start, end].any(edge => distances[edge] is some(count) and count < reach)
+      theirs[at].is_damaged or anchors.is_within_reach(distances, theirs[at].span, reach)
     })
 
     found.push(damaged.map(at => theirs[at].span) else hiding[index])

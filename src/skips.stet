@@ -1,0 +1,90 @@
+// Finds the omissions that are short enough for a stroke to skip.
+import ./anchors
+import ./collation { Collation, Stroke }
+import ./findings { Evidence, Finding }
+import ./omissions
+import ./passages { longest_slip }
+import ./runs { Run, Side, Texts }
+import ./settings { Short }
+import ./span { Span, coverage }
+import ./spellings { has_illegible }
+
+// What lies between two successive pieces of a stroke.
+data Skip { last: Run, next: Run }
+
+fn Skip.span(self, side: Side) -> Span { @last.span(side).between(@next.span(side)) }
+
+// Whether one text is illegible in or near the skip. If a piece could have gone on into it, the cut
+// could have been made anywhere along that wording.
+fn Skip.is_damaged(self, texts: Texts, side: Side, gap: Int) -> Bool {
+  start = min(@span(side).start, texts.lengthened(@next, :backward).span(side).start)
+  end = max(@span(side).end, texts.lengthened(@last, :forward).span(side).end)
+  has_illegible(texts.words(side), start - gap, end + gap)
+}
+
+// The skips in which the other text has no more than a slip, and the text `side` has `short` more.
+fn uneven_skips(strokes: [Stroke], side: Side, short: Short) -> List<Skip> {
+  var found = List<Skip>()
+  for stroke in strokes {
+    if stroke.role is not :in_order | :moved { continue }
+    pieces = stroke.passage.runs
+    for at in 1..pieces.size {
+      skip = Skip { last: pieces[at - 1], next: pieces[at] }
+      (ours, theirs) = (skip.span(side).length(), skip.span(side.other()).length())
+      if theirs <= longest_slip and ours - theirs >= short { found.push(skip) }
+    }
+  }
+
+  found
+}
+
+// For each word of the text `side`, whether a stroke matches it or a finding other than a move has
+// it.
+fn explained_words(collation: Collation, texts: Texts, side: Side) -> List<Bool> {
+  var spans = collation.strokes.flat_map(stroke => stroke.passage.runs.map(run => run.span(side)))
+  for finding in collation.findings {
+    if finding.kind is :move { continue }
+    if finding.side == side {
+      spans.extend(finding.pieces)
+    } else if finding.kind is :divergence {
+      spans.push(finding.opposite)
+    }
+  }
+
+  coverage(texts.words(side).size, spans)
+}
+
+// Returns, in order, the short stretches of the text `side` that the other text omits.
+pub fn find(
+  collation: Collation,
+  texts: Texts,
+  evidence: Evidence,
+  side: Side,
+  short: Short,
+) -> List<Finding> {
+  (words, gap) = (texts.words(side), evidence.settings.gap)
+  faces_damage = omissions.facing_damage(texts, evidence, side)
+  distances = anchors.distances_to_damage(texts, evidence, side.other())
+
+  var found = List<Finding>(), is_explained = explained_words(collation, texts, side)
+  for skip in uneven_skips(collation.strokes, side, short) {
+    (span, opposite) = (skip.span(side), skip.span(side.other()))
+    if is_explained[span.start..span.end].has(true) { continue }
+
+    // Illegible words are never omitted, so the legible ones have to be enough.
+    pieces = omissions.unmatched_pieces(words, span, is_explained)
+    if pieces.sum(piece => piece.length()) - opposite.length() < short { continue }
+
+    // Damage is judged as for a longer omission. A part of the stroke that's in no block doesn't
+    // fix the place, so there the blocks' verdict counts too.
+    if skip.is_damaged(texts, side.other(), gap) or faces_damage[pieces[0].start] { continue }
+    reach = if skip.is_damaged(texts, side, gap) { Int.max_value() } else { span.length() + gap }
+    if anchors.is_within_reach(distances, opposite, reach) { continue }
+
+    // Another stroke may skip the same words.
+    for at in span.start..span.end { is_explained[at] = true }
+    found.push(Finding { kind: :omission, side, pieces, opposite })
+  }
+
+  found.sorted_by(finding => finding.pieces[0].start)
+}

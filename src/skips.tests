@@ -1,0 +1,114 @@
+import ./collation { collate }
+import ./findings { Kind }
+import ./samples { blot, joined, outline, words }
+import ./settings { Settings }
+import ./spellings { illegible }
+
+fn findings_of(a: [Int], b: [Int], short: Short = 4) -> Text {
+  outline(collate(a, b, Settings {}, short).findings)
+}
+
+// The words 0 to 100, with others put in after the first 50.
+fn with_inside(extra: [Int]) -> List<Int> { words(0, 50) + extra + words(50, 100) }
+
+test "a skip is an omission if it faces at most two words, and is enough longer" {
+  (ours, theirs, short) = (each(0..=12), each(0..=4), each(3, 4, 10, 12, 13))
+  if ours < theirs { return }
+  (a, b) = (with_inside(words(500, 500 + ours)), with_inside(words(600, 600 + theirs)))
+  places = "50..{50 + ours} at 50..{50 + theirs}"
+  is_omission = theirs <= 2 and ours >= theirs + short
+  expect findings_of(a, b, short) == if is_omission { "omission a {places}" } else { "" }
+  expect findings_of(b, a, short) == if is_omission { "omission b {places}" } else { "" }
+  expect collate(a, b, Settings {}).findings.is_empty()
+}
+
+test "a move keeps its count and its places, with a short omission by either copy inside it" {
+  leaf = joined([words(0, 20), words(25, 40), words(500, 504), words(40, 60)])
+  expect findings_of(words(0, 200), words(60, 200) + leaf)
+    == "move a 0..60 at 140..199 | omission a 20..25 at 160..160 | omission b 175..179 at 40..40"
+}
+
+test "a skip in a repeat is no omission" {
+  again = joined([words(20, 35), words(500, 505), words(35, 50)])
+  expect findings_of(words(0, 150), joined([words(0, 100), again, words(100, 150)]))
+    == "repeat b 100..135 at 20..50"
+}
+
+test "words that another stroke matches aren't omitted" {
+  lacking = words(0, 35) + words(40, 100)
+  expect findings_of(words(0, 150), joined([lacking, words(20, 55), words(100, 150)]))
+    == "repeat b 95..130 at 20..55"
+}
+
+test "words that both uses of a repeat lack are omitted where they're in order" {
+  lacking = joined([words(0, 70), words(75, 150), words(40, 70), words(75, 100), words(150, 200)])
+  expect findings_of(words(0, 200), lacking)
+    == "repeat b 145..200 at 40..100 | omission a 70..75 at 70..70"
+}
+
+// Text a has five words more than text b. The collation is changed before they're looked for.
+fn found_after(change: fn(edit Collation)) -> Text {
+  (a, b) = (with_inside(words(500, 505)), words(0, 100))
+  var collation = collate(a, b, Settings {})
+  change(edit collation)
+  texts = Texts { a, b }
+  outline(find(collation, texts, Evidence(texts, Settings {}), :a, 4))
+}
+
+test "words that two strokes skip are omitted once" {
+  expect found_after((edit collation) => collation.strokes.push(collation.strokes[0]))
+    == "omission a 50..55 at 50..50"
+}
+
+test "one word that's in a finding leaves the skip out, unless that's a move" {
+  (kind, side, at) = (each(Kind.all), each(Side.all), each(49, 50, 54, 55))
+  word = Span { start: at, end: at + 1 }
+  finding = Finding { kind, side, pieces: [word], opposite: word }
+  is_in_finding = 50 <= at < 55 and kind != :move and (side == :a or kind == :divergence)
+  expect found_after((edit collation) => collation.findings.push(finding)).is_empty()
+    == is_in_finding
+}
+
+test "a copy omits nothing within a gap of its damage" {
+  flaw = each(0..100)
+  var other = words(0, 100)
+  other[flaw] = illegible
+  expect findings_of(with_inside(words(500, 505)), other)
+    == if 38 <= flaw < 62 { "" } else { "omission a 50..55 at 50..50" }
+}
+
+test "words that face a mark aren't omitted" {
+  expect findings_of(with_inside(words(500, 508)), with_inside(blot(each(1, 2)))) == ""
+}
+
+test "illegible words aren't omitted, and don't make a skip long enough" {
+  other = words(0, 100)
+  expect findings_of(with_inside(blot(6)), other) == ""
+  expect findings_of(with_inside(words(500, 503) + blot(6)), other) == ""
+  expect findings_of(with_inside(joined([words(500, 503), blot(2), [503]])), other)
+    == "omission a 50..53,55..56 at 50..50"
+}
+
+test "damage counts from anywhere that the cut could have been made" {
+  flaw = each(0..100)
+  var other = words(0, 100)
+  other[flaw] = illegible
+
+  // The eye skipped from one use of the words 47 to 50 to the next.
+  found = collate(with_inside(words(500, 504) + words(47, 50)), other, Settings {}, 4).findings
+  expect found.size == if 35 <= flaw < 62 { 0 } else { 1 }
+}
+
+test "damage beyond a formula counts as far off as the skip is long, plus a gap" {
+  (length, is_marked) = (each(16, 17), each(false, true))
+  formula = words(900, 900 + length)
+  opening = joined(List.filled_by(5, at => formula + words(1000 + at * 20, 1020 + at * 20)))
+  lost = words(500, 505) + blot(if is_marked { 1 } else { 0 })
+  found = findings_of(
+    opening + with_inside(lost + formula + [700]),
+    opening + with_inside(formula + blot(1)),
+  )
+
+  // A mark of its own leaves the skip's length unknown.
+  expect found == if length < 17 or is_marked { "" } else { "omission a 235..240 at 235..235" }
+}
