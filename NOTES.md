@@ -71,8 +71,8 @@
 - For `--short`, the words that are already in a finding are those that it counts, and both sides of
   words that differ. So a short omission can lie in the wording that the other copy repeats.
 - Words that two strokes both skip are one short omission, at one of their places.
-- A skip only repeats its neighbors if it's whole copies of them, one or several. An illegible word in
-  it may stand for any word.
+- A skip only repeats its neighbors if it's whole copies of a phrase beside it, one or several, even if
+  the stroke cuts that phrase in the middle. An illegible word in the skip may stand for any word.
 - Of findings of one size, those that `--short` adds come last, and its moves before its omissions.
 - Two omissions have the same words only if each word comes as often in both.
 - A move with a flaw of more than `--gap` words in it is one finding, and the flaw isn't in its count.

@@ -7,7 +7,7 @@ import ./passages { longest_slip }
 import ./runs { Run, Side, Texts }
 import ./settings { Short }
 import ./span { Span, coverage }
-import ./spellings { has_illegible }
+import ./spellings { has_illegible, illegible }
 
 // What lies between two successive pieces of a stroke.
 data Skip { last: Run, next: Run }
@@ -54,6 +54,31 @@ fn explained_words(collation: Collation, texts: Texts, side: Side) -> List<Bool>
   coverage(texts.words(side).size, spans)
 }
 
+// Whether the stretch is just the words beside it, written again once or more. A stroke may cut a
+// doubled phrase in the middle, so that the stretch begins like what follows, and ends like what's
+// before.
+fn repeats_neighbors(words: [Int], span: Span) -> Bool {
+  stretch = words[span.start..span.end]
+  for length in 1..=stretch.size {
+    if stretch.size % length != 0 { continue }
+    for after in 0..=length {
+      phrase = words[span.end..].first_items(after) + words[..span.start].last_items(length - after)
+      if phrase.size == length and are_copies(stretch, phrase) { return true }
+    }
+  }
+
+  false
+}
+
+// An illegible word in a copy may be any word.
+fn are_copies(stretch: [Int], phrase: [Int]) -> Bool {
+  for at, word in stretch {
+    if word != illegible and word != phrase[at % phrase.size] { return false }
+  }
+
+  true
+}
+
 // Returns, in order, the short stretches of the text `side` that the other text omits.
 pub fn find(
   collation: Collation,
@@ -69,7 +94,7 @@ pub fn find(
   var found = List<Finding>(), is_explained = explained_words(collation, texts, side)
   for skip in uneven_skips(collation.strokes, side, short) {
     (span, opposite) = (skip.span(side), skip.span(side.other()))
-    if is_explained[span.start..span.end].has(true) { continue }
+    if is_explained[span.start..span.end].has(true) or repeats_neighbors(words, span) { continue }
 
     // Illegible words are never omitted, so the legible ones have to be enough.
     pieces = omissions.unmatched_pieces(words, span, is_explained)

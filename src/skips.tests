@@ -112,3 +112,39 @@ test "damage beyond a formula counts as far off as the skip is long, plus a gap"
   // A mark of its own leaves the skip's length unknown.
   expect found == if length < 17 or is_marked { "" } else { "omission a 235..240 at 235..235" }
 }
+
+test "words that are written again, once or more, aren't omitted" {
+  (length, copies) = (each(1..=12), each(1..=4))
+  if length * copies > 12 { return }
+  again = joined(List.filled(copies, words(50 - length, 50)))
+  (a, b) = (with_inside(again), words(0, 100))
+  expect findings_of(a, b, 3) == "" and findings_of(a.reversed(), b.reversed(), 3) == ""
+}
+
+test "nor are they if the other copy has a slip there, or they have a mark among them" {
+  again = each(words(44, 50), words(50, 56))
+  expect findings_of(with_inside(again), with_inside([700])) == ""
+  expect findings_of(with_inside(again[..2] + blot(1) + again[3..]), words(0, 100)) == ""
+}
+
+test "a doubled phrase isn't omitted when the stroke cuts it in the middle" {
+  other = words(0, 47) + [700] + words(47, 100)
+  collation = collate(with_inside(words(44, 50)), other, Settings {}, 4)
+  expect collation.strokes[0].passage.runs[0].length == 47 and collation.findings.is_empty()
+}
+
+test "a doubled phrase is omitted if the skip has any other word too" {
+  other = words(0, 43) + [700] + words(43, 100)
+  expect findings_of(with_inside(words(44, 50)), other) == "omission a 43..50 at 43..45"
+}
+
+test "words that differ from their neighbors by one, or repeat others further off, are omitted" {
+  extra = each([45, 46, 700, 48, 49], [50, 51, 700, 53, 54], words(44, 49), words(51, 56))
+  found = collate(with_inside(extra), words(0, 100), Settings {}, 4).findings
+  expect found.map(finding => (finding.kind, finding.word_count())) == [(Kind.omission, 5)]
+}
+
+test "a skip may be longer than all the text before it or after it" {
+  (a, b) = (words(0, 5) + words(500, 506) + words(5, 10), words(0, 10))
+  expect findings_of(a, b) == "omission a 5..11 at 5..5"
+}
