@@ -90,9 +90,12 @@ fn with_short_omissions(
   evidence: Evidence,
   short: Short,
 ) -> Collation {
-  losses = skips.find(collation, texts, evidence, :a, short)
+  skipped = skips.find(collation, texts, evidence, :a, short)
     + skips.find(collation, texts, evidence, :b, short)
-  found = collation.findings + losses
+
+  // A short omission has at most a gap's words, and any other has more. So they never make a pair.
+  (moved, losses) = moves.pair_omissions(skipped, texts, evidence)
+  found = collation.findings + moved.sorted_by(move => move.pieces[0].start) + losses
   Collation { ..collation, findings: found.sorted_by(finding => -finding.word_count()) }
 }
 

@@ -148,3 +148,35 @@ test "a skip may be longer than all the text before it or after it" {
   (a, b) = (words(0, 5) + words(500, 506) + words(5, 10), words(0, 10))
   expect findings_of(a, b) == "omission a 5..11 at 5..5"
 }
+
+// Five leaves that each open with the same formula, with these words in the middle of each.
+fn book(extras: [List<Int>]) -> List<Int> {
+  joined(List.filled_by(5, at => {
+    (start, extra) = (at * 60, extras.get(at) else [])
+    joined([words(900, 905), words(start, start + 30), extra, words(start + 30, start + 60)])
+  }))
+}
+
+fn kinds(a: [List<Int>], b: [List<Int>]) -> Text {
+  collate(book(a), book(b), Settings {}, 4).findings.map(finding => finding.kind.name).join(" ")
+}
+
+test "two short omissions make a move when longer ones would" {
+  (line, formula) = (words(500, 505), words(900, 905))
+  expect findings_of(book([line]), book([[], line])) == "move b 100..105 at 35..40"
+  expect kinds([line], [[], line.reversed()]) == "move"
+  expect kinds([line], [[], words(501, 506)]) == "omission omission"
+  expect kinds([line, line], []) == "omission omission"
+  expect kinds([line, [], line], [[], line]) == "omission omission omission"
+  expect kinds([formula], [[], formula]) == "omission omission"
+  expect kinds([line], [blot(1), line]) == "omission"
+}
+
+test "short findings are numbered by size, after the longer ones" {
+  (line, lost) = (words(500, 505), words(600, 620))
+  a = book([words(700, 705), line, [], words(710, 717)])
+  b = book([[], [], line, [], lost])
+  found = collate(a, b, Settings {}, 4).findings
+  expect found.map(finding => "{finding.kind.name} {finding.word_count()}").join(", ")
+    == "omission 20, omission 7, move 5, omission 5"
+}
