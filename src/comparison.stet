@@ -3,7 +3,7 @@ import ./collation { Collation, collate }
 import ./findings { Finding }
 import ./names
 import ./runs { Side }
-import ./settings { Settings }
+import ./settings { Settings, Short }
 import ./span { Span }
 import ./spellings { Spellings, swapping_keeps_numbers }
 import ./tallies { Tally, are_true, percent }
@@ -17,6 +17,7 @@ pub fn compare(
   take b: Manuscript,
   spellings: Spellings,
   settings: Settings,
+  short: Short? = none,
 ) -> Comparison {
   claim terminates
   claim result.a == old a and result.b == old b
@@ -33,7 +34,7 @@ pub fn compare(
   }
 
   (words_of_a, words_of_b) = spellings.number_words(a.text.words, b.text.words)
-  Comparison { collation: collate(words_of_a, words_of_b, settings), a, b }
+  Comparison { collation: collate(words_of_a, words_of_b, settings, short), a, b }
 }
 
 // Swapping the manuscripts mirrors the collation. If they have the same words, it doesn't change,

@@ -8,7 +8,7 @@ import system
 import ./comparison { Manuscript, compare }
 import ./plot
 import ./report
-import ./settings { Gap, Positive, Settings }
+import ./settings { Gap, Positive, Settings, Short }
 import ./spellings { BadRule, NotOneWord, Spellings }
 import ./suggestions
 import ./transcription
@@ -26,6 +26,7 @@ data Options {
   suggest: Bool,            // write further lines for the list of spellings, instead of the SVG
   labels: Positive = 4,     // label the N largest omissions, N moves and N other findings
   gap: Gap = defaults.gap,  // a passage may skip N words, and anything longer is a finding
+  short: Short?,            // also report omissions of N words or more inside a passage
   // a passage needs N matched words outside stock phrases
   min_words: Positive = defaults.min_words,
   // a three-word phrase is stock if a text has it more than N times
@@ -99,7 +100,7 @@ fn run(options: Options) {
   }
 
   limits = Settings { gap: options.gap, min_words: options.min_words, stock_limit: options.stock }
-  compared = compare(first, second, equivalents, limits)
+  compared = compare(first, second, equivalents, limits, options.short)
   output = if options.suggest {
     suggestions.write(compared, equivalents)
   } else if options.report {
