@@ -188,3 +188,14 @@ test "the key is widened for a headline with two counts" {
   expect svg.contains(">london-transc… repeats 1,200 words, of 1,202 that oxford-transc… lacks<")
   expect svg.contains("width='1436'")
 }
+
+test "a short omission has the same mark, and shares the omissions' labels" {
+  lacking = text(0, 100) + text(140, 200) + text(205, 300) + text(308, 380)
+  (one, two) = (manuscript("one", text(0, 380)), manuscript("two", lacking))
+  svg = draw(compare(one, two, Spellings.new(), Settings {}, 4), 2)
+  expect svg.count(">omitted</text>") == 2 and svg.contains("Marked but not labeled: 1 more.")
+  expect svg.contains(">two omits 40 words</text>") and svg.contains(">two omits 8 words</text>")
+  expect svg.contains(
+    "<g class='omission'><title>two omits 5 words</title><path class='mark' d='M400 320H410V320H400Z'/>"
+  )
+}
