@@ -1,9 +1,10 @@
 // Compares two texts, in a way that doesn't depend on which of them is named first.
-import ./damage_rule { faces_no_damage }
+import ./damage_rule { faces_no_damage, is_omitted_in_block }
 import ./findings { Evidence, Finding, certain }
 import ./moves
 import ./omissions { is_safe }
 import ./passages { Passage, mirror_is_sound }
+import ./phrases { are_stock_marks }
 import ./runs { Texts, is_chain, is_exact }
 import ./settings { Settings, Short }
 import ./skips
@@ -43,6 +44,7 @@ fn collate_different(texts: Texts, settings: Settings, short: Short?) -> Collati
   claim every finding in result.findings { is_safe(finding, texts, settings.gap) }
   claim every finding in result.findings {
     faces_no_damage(finding, texts, Evidence(texts, settings))
+      or (short is not none and is_omitted_in_block(finding, Evidence(texts, settings)))
   }
 
   evidence = Evidence(texts, settings)
@@ -90,6 +92,15 @@ fn with_short_omissions(
   evidence: Evidence,
   short: Short,
 ) -> Collation {
+  proved require are_stock_marks(evidence.stock.in_a, texts.a, texts, evidence.settings.stock_limit)
+  proved require are_stock_marks(evidence.stock.in_b, texts.b, texts, evidence.settings.stock_limit)
+  claim result.strokes == collation.strokes
+  claim every finding in result.findings {
+    collation.findings.has(finding)
+      or (is_safe(finding, texts, evidence.settings.gap)
+        and (faces_no_damage(finding, texts, evidence) or is_omitted_in_block(finding, evidence)))
+  }
+
   skipped = skips.find(collation, texts, evidence, :a, short)
     + skips.find(collation, texts, evidence, :b, short)
 
@@ -144,7 +155,9 @@ pub fn collate(a: [Int], b: [Int], settings: Settings, short: Short? = none) -> 
       (Texts { a: b, b: a }, finding.side.other())
     }
 
-    faces_no_damage(Finding { ..finding, side }, texts, Evidence(texts, settings))
+    (judged, evidence) = (Finding { ..finding, side }, Evidence(texts, settings))
+    faces_no_damage(judged, texts, evidence)
+      or (short is not none and is_omitted_in_block(judged, evidence))
   }
 
   claim if a == b { result.is_symmetric() }
@@ -167,10 +180,11 @@ pub fn collate(a: [Int], b: [Int], settings: Settings, short: Short? = none) -> 
 }
 
 // Texts with the same words are covered by a claim on `collate`.
-pub proof fn swapping_mirrors(a: [Int], b: [Int], settings: Settings) {
+pub proof fn swapping_mirrors(a: [Int], b: [Int], settings: Settings, short: Short?) {
   require a != b
 
-  claim if collate(a, b, settings) returns one and collate(b, a, settings) returns other {
+  claim if collate(a, b, settings, short) returns one
+      and collate(b, a, settings, short) returns other {
     other == one.mirrored()
   }
 }

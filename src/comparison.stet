@@ -44,9 +44,10 @@ pub proof fn swapping_mirrors(
   b: Manuscript,
   spellings: Spellings,
   settings: Settings,
+  short: Short?,
 ) {
-  claim if compare(a, b, spellings, settings) returns one
-      and compare(b, a, spellings, settings) returns other {
+  claim if compare(a, b, spellings, settings, short) returns one
+      and compare(b, a, spellings, settings, short) returns other {
     other.collation == one.collation.mirrored()
       or (other.collation == one.collation and one.collation.is_symmetric())
   }
@@ -54,7 +55,7 @@ pub proof fn swapping_mirrors(
   swapping_keeps_numbers(spellings, a.text.words, b.text.words)
   if spellings.number_words(a.text.words, b.text.words) returns (first, second)
       and first != second {
-    collation.swapping_mirrors(first, second, settings)
+    collation.swapping_mirrors(first, second, settings, short)
   }
 }
 

@@ -104,3 +104,9 @@ pub spec fn faces_no_damage(finding: Finding, texts: Texts, evidence: Evidence) 
     or (is_in_no_block(evidence.blocks, finding.side, at)
       and is_place_clear(texts, evidence.blocks, finding.side, at, evidence.settings.gap))
 }
+
+// A short omission may begin inside a block. Then the skip is its place, and `is_safe` covers that.
+pub spec fn is_omitted_in_block(finding: Finding, evidence: Evidence) -> Bool {
+  finding.kind == :omission
+    and not is_in_no_block(evidence.blocks, finding.side, finding.pieces[0].start)
+}

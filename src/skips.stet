@@ -1,8 +1,9 @@
 // Finds the omissions that are short enough for a stroke to skip.
 import ./anchors
 import ./collation { Collation, Stroke }
+import ./damage_rule { faces_no_damage, is_omitted_in_block }
 import ./findings { Evidence, Finding }
-import ./omissions
+import ./omissions { is_safe }
 import ./passages { longest_slip }
 import ./runs { Run, Side, Texts }
 import ./settings { Short }
@@ -87,6 +88,11 @@ pub fn find(
   side: Side,
   short: Short,
 ) -> List<Finding> {
+  claim every finding in result { is_safe(finding, texts, evidence.settings.gap) }
+  claim every finding in result {
+    faces_no_damage(finding, texts, evidence) or is_omitted_in_block(finding, evidence)
+  }
+
   (words, gap) = (texts.words(side), evidence.settings.gap)
   faces_damage = omissions.facing_damage(texts, evidence, side)
   distances = anchors.distances_to_damage(texts, evidence, side.other())
