@@ -4,9 +4,9 @@ import ./findings { Evidence, Finding, certain }
 import ./moves
 import ./omissions { is_safe }
 import ./passages { Passage, mirror_is_sound }
-import ./phrases { are_stock_marks }
 import ./runs { Texts, is_chain, is_exact }
 import ./settings { Settings, Short }
+import ./skip_rule { is_short_omission }
 import ./skips
 import ./stock_rule { words_outside_stock }
 
@@ -39,6 +39,18 @@ pub spec fn Collation.is_symmetric(self) -> Bool {
   }
 }
 
+// `full` has the same strokes and all the findings. Each of its others is a short omission or a
+// move.
+pub spec fn only_adds(plain: Collation, full: Collation, short: Int) -> Bool {
+  full.strokes == plain.strokes
+    and (every finding in plain.findings { full.findings.has(finding) })
+    and every finding in full.findings {
+      plain.findings.has(finding)
+        or finding.kind == :move
+        or is_short_omission(finding, full.strokes, short)
+    }
+}
+
 fn collate_different(texts: Texts, settings: Settings, short: Short?) -> Collation {
   claim every stroke in result.strokes { stroke.passage.is_sound(texts, settings) }
   claim every finding in result.findings { is_safe(finding, texts, settings.gap) }
@@ -47,7 +59,28 @@ fn collate_different(texts: Texts, settings: Settings, short: Short?) -> Collati
       or (short is not none and is_omitted_in_block(finding, Evidence(texts, settings)))
   }
 
+  claim if short is some(least) {
+    only_adds(interpret(texts, Evidence(texts, settings)), result, least)
+  } else {
+    result == interpret(texts, Evidence(texts, settings))
+  }
+
   evidence = Evidence(texts, settings)
+  plain = interpret(texts, evidence)
+  if short is some(least) { with_short_omissions(plain, texts, evidence, least) } else { plain }
+}
+
+// Gives each passage its role, and finds the differences that no stroke skips.
+fn interpret(texts: Texts, evidence: Evidence) -> Collation {
+  proved require evidence.has_true_marks(texts)
+  claim every stroke in result.strokes {
+    evidence.passages.has(stroke.passage)
+      or any each in evidence.hidden { each.passage == stroke.passage }
+  }
+
+  claim every finding in result.findings { is_safe(finding, texts, evidence.settings.gap) }
+  claim every finding in result.findings { faces_no_damage(finding, texts, evidence) }
+
   repeats_in_a = moves.find_repeats(texts, evidence, :a)
   repeats_in_b = moves.find_repeats(texts, evidence, :b)
 
@@ -78,12 +111,7 @@ fn collate_different(texts: Texts, settings: Settings, short: Short?) -> Collati
     List.filled_by(roles.size, at => Stroke { passage: evidence.passages[at], role: roles[at] })
   strokes += evidence.hidden.map(each => Stroke { passage: each.passage, role: :parallel })
   strokes.sort_by(stroke => (stroke.passage.runs[0].a, stroke.passage.runs[0].b))
-  collation = Collation { strokes, findings: found }
-  if short is some(least) {
-    with_short_omissions(collation, texts, evidence, least)
-  } else {
-    collation
-  }
+  Collation { strokes, findings: found }
 }
 
 fn with_short_omissions(
@@ -92,9 +120,12 @@ fn with_short_omissions(
   evidence: Evidence,
   short: Short,
 ) -> Collation {
-  proved require are_stock_marks(evidence.stock.in_a, texts.a, texts, evidence.settings.stock_limit)
-  proved require are_stock_marks(evidence.stock.in_b, texts.b, texts, evidence.settings.stock_limit)
-  claim result.strokes == collation.strokes
+  proved require evidence.has_true_marks(texts)
+  proved require every stroke in collation.strokes {
+    is_chain(stroke.passage.runs, :forward, evidence.settings.gap)
+  }
+
+  claim only_adds(collation, result, short)
   claim every finding in result.findings {
     collation.findings.has(finding)
       or (is_safe(finding, texts, evidence.settings.gap)
@@ -187,4 +218,23 @@ pub proof fn swapping_mirrors(a: [Int], b: [Int], settings: Settings, short: Sho
       and collate(b, a, settings, short) returns other {
     other == one.mirrored()
   }
+}
+
+pub proof fn short_only_adds(a: [Int], b: [Int], settings: Settings, short: Short) {
+  claim if collate(a, b, settings, none) returns plain
+      and collate(a, b, settings, short) returns full {
+    only_adds(plain, full, short)
+  }
+
+  if b < a
+      and collate_different(Texts { a: b, b: a }, settings, none) returns plain
+      and collate_different(Texts { a: b, b: a }, settings, short) returns full {
+    mirror_only_adds(plain, full, short)
+  }
+}
+
+proof fn mirror_only_adds(plain: Collation, full: Collation, short: Int) {
+  require only_adds(plain, full, short)
+
+  claim only_adds(plain.mirrored(), full.mirrored(), short)
 }

@@ -85,6 +85,11 @@ pub data Evidence {
   moved_lines: List<Passage>,
 }
 
+pub spec fn Evidence.has_true_marks(self, texts: Texts) -> Bool {
+  are_stock_marks(@stock.in_a, texts.a, texts, @settings.stock_limit)
+    and are_stock_marks(@stock.in_b, texts.b, texts, @settings.stock_limit)
+}
+
 pub fn Evidence.new(texts: Texts, settings: Settings) -> Evidence {
   claim result.settings == settings
   claim are_stock_marks(result.stock.in_a, texts.a, texts, settings.stock_limit)

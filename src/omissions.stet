@@ -29,7 +29,9 @@ fn Hole.wording(self, words: [Int]) -> List<Int> {
 
 pub fn unmatched_pieces(words: [Int], span: Span, is_elsewhere: [Bool]) -> List<Span> {
   claim every piece in result { is_legible(words, piece.start, piece.end) }
-  claim every piece in result { span.start <= piece.start < span.end }
+  claim every piece in result {
+    span.start <= piece.start < span.end and piece.end <= span.end
+  }
 
   var pieces = List<Span>(), start = span.start
   for at in span.start..span.end {

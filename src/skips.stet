@@ -5,8 +5,9 @@ import ./damage_rule { faces_no_damage, is_omitted_in_block }
 import ./findings { Evidence, Finding }
 import ./omissions { is_safe }
 import ./passages { longest_slip }
-import ./runs { Run, Side, Texts }
+import ./runs { Run, Side, Texts, is_chain }
 import ./settings { Short }
+import ./skip_rule { is_short_omission, is_unmatched }
 import ./span { Span, coverage }
 import ./spellings { has_illegible, illegible }
 
@@ -25,6 +26,14 @@ fn Skip.is_damaged(self, texts: Texts, side: Side, gap: Int) -> Bool {
 
 // The skips in which the other text has no more than a slip, and the text `side` has `short` more.
 fn uneven_skips(strokes: [Stroke], side: Side, short: Short) -> List<Skip> {
+  claim every skip in result {
+    skip.span(side.other()).length() <= 2 and any stroke in strokes {
+      pieces = stroke.passage.runs
+      (stroke.role == :in_order or stroke.role == :moved)
+        and any at in 1..pieces.size { pieces[at - 1] == skip.last and pieces[at] == skip.next }
+    }
+  }
+
   var found = List<Skip>()
   for stroke in strokes {
     if stroke.role is not :in_order | :moved { continue }
@@ -42,6 +51,10 @@ fn uneven_skips(strokes: [Stroke], side: Side, short: Short) -> List<Skip> {
 // For each word of the text `side`, whether a stroke matches it or a finding other than a move has
 // it.
 fn explained_words(collation: Collation, texts: Texts, side: Side) -> List<Bool> {
+  claim every at, is_explained in result {
+    is_explained or is_unmatched(collation.strokes, side, at)
+  }
+
   var spans = collation.strokes.flat_map(stroke => stroke.passage.runs.map(run => run.span(side)))
   for finding in collation.findings {
     if finding.kind is :move { continue }
@@ -88,6 +101,11 @@ pub fn find(
   side: Side,
   short: Short,
 ) -> List<Finding> {
+  proved require every stroke in collation.strokes {
+    is_chain(stroke.passage.runs, :forward, evidence.settings.gap)
+  }
+
+  claim every finding in result { is_short_omission(finding, collation.strokes, short) }
   claim every finding in result { is_safe(finding, texts, evidence.settings.gap) }
   claim every finding in result {
     faces_no_damage(finding, texts, evidence) or is_omitted_in_block(finding, evidence)
