@@ -218,6 +218,14 @@ pub proof fn swapping_mirrors(a: [Int], b: [Int], settings: Settings, short: Sho
       and collate(b, a, settings, short) returns other {
     other == one.mirrored()
   }
+
+  if b < a and collate_different(Texts { a: b, b: a }, settings, short) returns swapped {
+    mirror_undoes_itself(swapped)
+  }
+}
+
+proof fn mirror_undoes_itself(collation: Collation) {
+  claim collation.mirrored().mirrored() == collation
 }
 
 pub proof fn short_only_adds(a: [Int], b: [Int], settings: Settings, short: Short) {
