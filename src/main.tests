@@ -1372,3 +1372,11 @@ test "--short takes a whole number from 3 up, and is in the help" with scenarios
     expect output_of("--help").contains("--short N")
   })
 }
+
+test "--short leaves the suggestions alone" with scenarios {
+  with_tool(() => {
+    write_file("cut.txt", long.replace("between the two rivers", "").replace("king", "kyng"))
+    expect report_of("long.txt cut.txt --short 4").contains("1. cut omits 4 words")
+    expect output_of("long.txt cut.txt --suggest{each("", " --short 4")}") == "# king, kyng  # 1\n"
+  })
+}
