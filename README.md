@@ -11,7 +11,8 @@ of each page is matched. In a browser, point at a stroke or a bar for its number
 
 The first text runs across, and the second down. Without `-o`, the SVG is printed. `--report` writes
 text instead, with every finding, passage and page, and `--suggest` drafts further lines for the list
-of spellings. Two texts of 500,000 words take about a second, even with fifty letter rules.
+of spellings. `--short N` also reports a scribe's [short omissions](#short-omissions).
+Two texts of 500,000 words take about a second, even with fifty letter rules.
 It exits with 2 for bad input, and 3 if the output couldn't be written.
 
 ## Input
@@ -142,10 +143,30 @@ it's too short to be a passage.
 
 | Option | Default | |
 |-|-|-|
-| `--gap N` | 12 | A passage may skip N words, up to 100. A finding is longer than that. |
+| `--gap N` | 12 | A passage may skip N words, up to 100. Anything longer is a finding. |
+| `--short N` | off | Also report omissions of N words or more inside a passage. N is at least 3. |
 | `--stock N` | 4 | A three-word phrase is stock if either text has it more than N times. |
 | `--min-words N` | 8 | A passage needs N matched words that are in no stock phrase. |
 | `--labels N` | 4 | Label the N largest omissions, the N largest moves and N of the rest. |
+
+### Short omissions
+A stroke passes over a cut of up to `--gap` words. To have those reported too, add `--short`:
+
+    tmp/main first.txt second.txt --short 4 --report
+
+It looks at each skip between two pieces of a stroke that's in order or moved. If one copy skips at
+most two words there, and the other at least N more, the first omits all that the other skips. Its
+place is its own skipped words, or the point between the pieces. A skip is left out if:
+- another stroke matches any of the words, or one is already in a finding other than a move.
+- the words only repeat those just before or just after them, by the list of spellings. With a slip in
+  the doubled words or beside them, they may still be called omitted.
+- it faces damage, as a longer stretch that's uncertain does. It isn't listed as uncertain.
+
+Illegible words in a skip aren't omitted, and don't count toward N.
+
+A short omission is numbered, marked and labeled as a longer one is, and two with the same words make a
+move in the same way. A move with one inside it keeps its count and its places. `--short` changes no
+stroke, bar or suggestion, and takes away no finding.
 
 ## What's proved, and what's tested
 The proofs begin once the files have been read, and end before anything is drawn or printed. For any
@@ -167,7 +188,11 @@ two transcriptions, list of spellings and options:
   itself is only tested.
 - Nothing is called omitted or repeated if the other text is illegible where its first word would
   belong, or within `--gap` words of there. That place is taken from the aligned text on each side of
-  it. Aligning the texts rightly is only tested, and so is damage that's further off.
+  it. For a short omission inside aligned text, it's the place that's reported. Aligning the texts
+  rightly is only tested, and so is damage that's further off.
+- `--short` changes no stroke, and keeps every finding as it is. Whatever it adds is a move or a short
+  omission. Such an omission lies in a skip of a stroke that's in order or moved, where the other copy
+  skips at most two words. It has at least N more than that, and no stroke matches any of them.
 - A move that's made from two omissions is at their places, and each has a word that's in no stock
   phrase. That they have the same words is only tested, as is that no other move is all stock wording.
 - Swapping the texts mirrors every stroke and finding. If they have the same words, there are no
@@ -194,11 +219,14 @@ else, is only tested:
 - That words which face damage are uncertain, and that other repeats stay, by damaging one copy or
   both. With refrains and marks of any length in both, the test only limits how often that fails.
 - That a passage which both copies hide is a parallel, and places nothing, against a slow model.
+- That `--short` reports every skip that it should, and none that repeats its neighbors or is in another
+  finding, against a slow model. Forty planted cuts are all found among slips in every tenth word.
 - The drawing, the labels and the report. The SVG of drawn pairs is read back, to check its strokes,
   marks and bars against the words, and every shape and label against the SVG of the swapped texts.
   test/large.py checks the strokes, page counts and mirror for two texts of 500,000 words.
 - The speed. test/speed.py times a roll, two nearly identical texts and two damaged copies of that
   size against prose. test/habits.py times fifty rules at that size, and checks the suggestions.
+  test/short.py times and checks 19,500 short omissions.
 
 Indexes and arithmetic that aren't proved are checked at run time, and so is the rule that aligned
 stretches don't overlap. The proofs say nothing of a run that fails such a check.
