@@ -42,3 +42,48 @@ The owner has since decided each of them, and README.md gives the rules and thei
 - **Stock wording that stands alone is never matched.** A stock formula of 30 words that has moved is
   reported as omitted by each copy. So is a moved leaf with fewer than `--min-words` other words.
 - **A cut that's mostly a repeat loses the rest of its count.** A cut of 20 words is "repeats 14 words".
+
+## 2027-01-09, after `--short`, by someone who didn't write the program
+Tried, through the built program: 30,000 pairs with cuts, moves, repeats, damage and slips, in numbered
+words and licenses; 50,000 pairs of rolls, litanies, refrains, genealogies and manuals, with slips, one
+cut or damage; 15,000 pairs of a small vocabulary, with extreme options; 3,000 drafts of odd letters, fed
+back into the list; malformed lists and options; texts of 500,000 words; and the SVG in a browser. Nothing
+panicked. In the 15,000, `--short` changed no stroke, bar or suggestion and took away no finding. Every
+drafted line worked. As above, `0..100` stands for the words w0 to w99.
+
+### Bugs, worst first
+1. **With `--short`, slips in a formula are called an omission.** A is `0..30`, then "sancte nI ora pro
+   nobis" for each I from 0 to 19, then `30..60`. B is the same, but has "orax pro nobisx" after n8 and
+   after n10. Both have 160 words and every name in its place, so there should be no finding. With
+   `--short 4` it says "A omits 5 words", quoting "orax pro nobisx sancte n9", though A has n9 there.
+   With a slip in one word in ten and no cut, 22 of 691 litanies had a false omission, and 8 of 637
+   extracts of Python's manual. A scholar would take these as evidence of how copies are related.
+2. **A stroke leaves text that's the same in both copies, and `--short` calls that a move.** A has five
+   entries, for I from 0 to 4 and J = I + 1: "and nI lived aI years and begat nJ and nI lived after he
+   begat nJ bI years and begat sons and daughters". B is the same, but its third entry is "and n2x lived
+   a2x years andx begat n3 and n2 lived after he begat n3x b2 years and begatx sons and daughters". Words
+   64–110 are identical, so they should be matched in place, with no finding. With or without `--short`,
+   the stroke pairs A's words 67–69 with B's 75–77, and leaves eight words of each unmatched, so the bars
+   are too low. With `--short 4` it says "8 words moved".
+3. **A list of spellings whose lines end in a lone CR is ignored without warning,** if it begins with a
+   comment. Run examples/spellings.txt through `tr '\n' '\r'`. It should be read, as a transcription with
+   such lines is, or else refused. It exits with 0, and abbey is 69% matched instead of 87%, with other
+   findings.
+4. **Asking for every label takes minutes.** A is `0..500000`, and B lacks six words in each hundred.
+   With `--short 4` the plot takes under a second. With `--labels 9999` too it takes 139 s, and finds
+   room on the plot for 37 labels. That should take seconds.
+
+### Gaps for the owner to decide
+- **`--short` misses a cut that isn't inside one stroke,** as at the edge of a moved leaf or near an end of
+  the text. With A `0..600` and `--short 4`, B `0..300 400..500 300..394 500..600` gives only the move, and
+  B `0..3 11..600` gives nothing. B `0..4 16..600` gives "16 words differ".
+- **It also misses a cut whose wording a parallel matches,** as the ticket asks. That's common in a text
+  that repeats itself. With no slips, 62 of 324 cuts of 5 to 12 words in Python's manual weren't reported.
+- **Short phrases that move to one place are called omitted.** With A `0..600` and `--short 4`, B
+  `0..100 106..200 206..400 100..106 200..206 400..600` gives three omissions, though no word is lacking.
+- **Slips break a short formula often,** where README.md says "rarely". With a slip in one word in ten and
+  no other change, 117 of 691 litanies of 80 lines were said to have words that differ.
+- **A long omission can swallow a leaf that only the other copy has.** With A `0..4000` and B
+  `0..1000 9000..9200 3000..4000`, the one finding is "B omits 2,000 words". B's own 200 are just its place.
+- **A rule for the iota subscript changes other words.** Since case is folded, `ᾳ > α` acts as `αι > α`, so
+  ἡμέραι and ἡμέρα count as the same. README.md says that a letter with its accents is one letter.
