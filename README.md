@@ -187,21 +187,25 @@ two transcriptions, list of spellings and options:
 - A stretch whose total a repeat gives has that repeat inside it, and no illegible word. The total
   itself is only tested.
 - Nothing is called omitted or repeated if the other text is illegible where its first word would
-  belong, or within `--gap` words of there. That place is taken from the aligned text on each side of
-  it. For a short omission inside aligned text, it's the place that's reported. Aligning the texts
-  rightly is only tested, and so is damage that's further off.
-- `--short` changes no stroke, and keeps every finding as it is. Whatever it adds is a move or a short
-  omission. Such an omission lies in a skip of a stroke that's in order or moved, where the other copy
-  skips at most two words. It has at least N more than that, and no stroke matches any of them.
-- A move that's made from two omissions is at their places, and each has a word that's in no stock
-  phrase. That they have the same words is only tested, as is that no other move is all stock wording.
+  belong, or within `--gap` words of there. The matched text on each side gives that place. Damage
+  that's further off is only tested.
+- `--short` changes no stroke, and keeps every finding. It adds only short omissions and moves.
+- A short omission lies between two pieces of a stroke that's in order or moved. The copy that omits it
+  skips at most two words there, and the omission is at least N words longer than that skip. No stroke
+  matches any of its words.
+- When two omissions make a move, the move is at their places, and each of them has a word that's in no
+  stock phrase. That they have the same words is only tested, as is that no other move is all stock
+  wording.
 - Swapping the texts mirrors every stroke and finding. If they have the same words, there are no
   findings, and each stroke's mirror image is a stroke too.
 - Each word is on exactly one page. A page's counts are just those of its words that a stroke has,
   and of those that are illegible, and a percentage is rounded down.
 
-No proof says that a difference is found, or that one which is reported is real. That, and everything
-else, is only tested:
+No proof says that a stroke joins the right uses of words that recur, that a difference is found, or
+that one which is reported is real. Among slips in a formula, a stroke can join the wrong uses, and
+`--short` can then report an omission or a move that isn't there. REVIEWS.md has examples.
+
+These are only tested:
 - Reading the files and the list of spellings.
 - What letter rules do, and which spellings are alike, against slow models.
 - The suggestions as they're written: their spelling, counts and order, that a pair is the same once its
