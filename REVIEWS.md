@@ -87,3 +87,56 @@ drafted line worked. As above, `0..100` stands for the words w0 to w99.
   `0..1000 9000..9200 3000..4000`, the one finding is "B omits 2,000 words". B's own 200 are just its place.
 - **A rule for the iota subscript changes other words.** Since case is folded, `ᾳ > α` acts as `αι > α`, so
   ἡμέραι and ἡμέρα count as the same. README.md says that a letter with its accents is one letter.
+
+## 2027-01-09, a second look after `--short`, by someone who didn't write the program
+Tried, through the built program: about 57,000 pairs of real prose, from Newton's Opticks, with a stretch
+cut, moved, doubled or replaced, two stretches exchanged, or damage in either copy or both; 11,000 pairs of
+numbered words, with changes inside a move or slips beside a mark; reordered lines and columns; 23 long
+pairs, of up to 500,000 words, that were shuffled, glossed, damaged or given large options; odd punctuation
+and markers; and the SVG in a browser, with long and Hebrew page names and with a fragment. Nothing
+panicked, and no long pair took over two seconds. The last review's bugs aren't repeated here. As above,
+`0..100` stands for the words w0 to w99.
+
+### Bugs, worst first
+1. **Two sentences that changed places go unreported if both have "of the".** Let X be `1000..1009 of the
+   1009..1018` and Y be `2000..2009 of the 2009..2018`. A is `0..100 X 100..200 Y 200..300`, and B is
+   `0..100 Y 100..200 X 200..300`. That's two moves of 20 words, each over `--gap`, and without "of the" it
+   finds both. But it says "No omissions, moves or repeats were found", and draws X and Y as parallels.
+   `--short` doesn't help. Nor is there a finding if A is just `0..100 X 100..300`, though X has moved and A
+   lacks Y. In the Opticks, with no slips, exchanging two stretches of 15 words gave no finding in 130 of
+   1,000 tries. With 20 words it was 61, and with 25 it was 19. A few others gave only "A omits 20 words" or
+   "A repeats 18 words", though nothing was lost or doubled.
+2. **Illegible text is called omitted, with one exact mark in one copy.** A is `0..100 [illegible 100]
+   900..914 200..400`. B is `0..160 900..914 174..200 900..914 200..400`, with an x added to w901, w903 and
+   w911 in the second `900..914`. B's words 101–200 face the mark, so they should be one uncertain finding,
+   as they are without the three slips. It says that 60 are uncertain, and that "A omits 40 words", B's
+   173–212. A is illegible for 28 of those and has the rest. SPEC.md forbids this, and the limits in
+   README.md are for copies that are both damaged. It's rare, but it came up by chance in the Opticks.
+3. **Exchanged leaves that share a phrase are split up and undercounted.** Let X be `1000..1010 9000..9010
+   1010..1190` and Y be `2000..2170 9000..9010 2170..2190`. A is `0..500 X 500..900 Y 900..1000`, and B is
+   the same with X and Y exchanged. That's two moves of 200 words, and the report's own passages say so. But
+   the findings are moves of 180, 170 and 20 words. X's move begins 20 words late, and the phrase in X is
+   drawn as "in order" with the one in Y. In the Opticks, with no slips, 32 of 1,000 exchanges of 300-word
+   leaves came out wrong, such as one with moves of 245, 151, 140 and 46 words.
+4. **The key garbles some places.** With pages named like "Add MS 37049 f. 51r", a move of words 30001–32000
+   is at "Add MS 37049 f. 51r–Add MS 37049 f. 54r, words 300…". NOTES.md says that it's the long page names
+   which are cut down. And with the Hebrew folios `[page 11ב]` and `[page 12א]`, Chromium shows the range
+   with its numbers and letters mixed: from the left, 11, alef, 12, a dash and bet. Each folio should stay
+   whole.
+
+### Gaps for the owner to decide
+- **A replaced sentence is no finding if it shares a few common words with the old one.** Put Y for X in bug
+  1, with nothing moved. Or replace 54 words that share only "of the", "in a" and "to be", twelve words
+  apart. Each skip is within `--gap`, so only the bars show it. In the Opticks, 33 of 1,000 replacements of
+  20 words by unrelated ones gave no finding.
+- **Any number of short lines can be out of order with no finding,** as NOTES.md allows. Reverse twenty lines
+  of ten words, or read a page's two columns of such lines across instead of down. Both copies are 100%
+  matched, and there are no findings, though 200 words are rearranged.
+- **Stock wording that's written twice in a row is the other copy's omission.** If A has a formula of 20
+  words in four places and B doubles one, it says "A omits 20 words". It's B's repeat that makes the formula
+  stock. In the Opticks, 10 of 1,266 exact doublings weren't given as just a repeat. `--short` leaves out a
+  skip of this kind.
+- **A marker in full-width brackets is read as words,** with no warning. `［illegible 100］`, as a Chinese or
+  Japanese keyboard may type it, gives "A omits 100 words". A misspelled marker is refused to prevent that.
+- **Some marks inside a word split it:** a hyphen on both lines, as in `king⸗` and then `⸗dom`; the Hebrew
+  ׳ and ״; the Armenian ՞; and the angle brackets in `k〈ing〉`.
