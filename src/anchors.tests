@@ -42,3 +42,12 @@ test "a loss with a mark of its own could be of any length" {
   expect outline(collate(text, doublet_damaged_at(180), Settings {}).findings)
     == "unreadable a 150..160,161..170 at 150..150"
 }
+
+test "wording beside a mark doesn't fix the place, though its true use has slips" {
+  wording = words(900, 914)
+  var careless = copy wording
+  for at in [1, 3, 11] { careless[at] += 1000 }
+  a = joined([words(0, 100), blot(100), wording, words(200, 400)])
+  b = joined([words(0, 160), wording, words(174, 200), careless, words(200, 400)])
+  expect Set.of(kinds(a, b)) == Set.of([Kind.unreadable])
+}
