@@ -1,3 +1,4 @@
+import random
 import ./collation { collate }
 import ./findings { Kind }
 import ./samples { blot, joined, outline, words }
@@ -50,4 +51,51 @@ test "wording beside a mark doesn't fix the place, though its true use has slips
   a = joined([words(0, 100), blot(100), wording, words(200, 400)])
   b = joined([words(0, 160), wording, words(174, 200), careless, words(200, 400)])
   expect Set.of(kinds(a, b)) == Set.of([Kind.unreadable])
+}
+
+// Up to half of the words are changed or dropped, or have another after them.
+fn with_slips(edit rng: random.Rng, wording: [Int]) -> List<Int> {
+  var careless = wording.map(word => List.filled(1, word))
+  for at in rng.sample(words(0, wording.size), rng.below(wording.size / 2 + 1)) {
+    match rng.below(8) {
+      0 => careless[at].clear()
+      1 => careless[at].push(20_000 + at)
+      else => careless[at] = [20_000 + at]
+    }
+  }
+
+  joined(careless)
+}
+
+test "a hidden page is only uncertain, however the wording that it shares is miscopied" (
+  seed: u32,
+) {
+  var rng = random.new(seed)
+  for _ in 0..20 {
+    wordings = List.filled_by(rng.between(1, 2), at => words(at * 50, at * 50 + rng.between(8, 30)))
+    var page = words(1000, 1000 + rng.below(40))
+    for at, wording in wordings {
+      page += wording + words(at * 50 + 500, at * 50 + 505 + rng.below(40))
+    }
+
+    (opening, closing) = (words(2000, 2100), words(3000, 3000 + [0, 100, 100][rng.below(3)]))
+    mark = blot(if rng.chance(0.5) { page.size } else { 1 })
+    damaged = joined([opening, mark, joined(wordings), closing])
+    whole = joined([opening, page, wordings.flat_map(each => with_slips(edit rng, each)), closing])
+    for (a, b) in [(damaged, whole), (damaged.reversed(), whole.reversed())] {
+      findings = collate(a, b, Settings {}, 3).findings
+      expect outline(findings.filter(finding => finding.kind != :unreadable)) == ""
+    }
+  }
+}
+
+test "wording beside a mark fixes the place of a loss, if it doesn't fit on the other side" (
+  seed: u32,
+) {
+  var rng = random.new(seed)
+  (wording, lost) = (words(0, rng.between(13, 40)), rng.between(50, 90))
+  cut = words(1000, 1000 + lost) + wording.last_items(rng.below(3))
+  damaged = joined([words(2000, 2100), blot(60), wording, words(3000, 3100)])
+  whole = joined([words(2000, 2160), wording, cut, [999], words(3000, 3100)])
+  expect kinds(damaged, whole).count(kind => kind is :omission) == 1
 }
