@@ -81,6 +81,7 @@
 - Words with a mark among them aren't a repeat if the other text has most of them unmatched.
 - In looking for damage beyond a formula, a stretch's length includes the unmatched stretch before it
   and the one after, and it takes two words in a row that match in only one way to fix its place.
+  Stock words don't count in judging whether the wording beside a mark fits on a loss's other side.
 - Beside a moved block, a stretch may belong with the block or where it stands, and damage at any of
   those places makes it uncertain. Inside a move, only its place there counts.
 - In judging whether a passage is hidden, marks that touch are one stretch, and an end of the text

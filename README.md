@@ -113,7 +113,8 @@ the other copy's one use is damaged anywhere, since the mark could hide a second
 
 A formula or a refrain can fit on either side of a loss, so it doesn't fix the place. Damage beyond
 such wording counts too, as far off as the stretch is long, plus `--gap`. If the stretch's own copy
-is damaged there too, its length is unknown, and there's no such limit.
+is damaged there too, its length is unknown, and there's no such limit. The wording between the mark
+and the loss may have slips on the other side. It fits if over a third of its words match there.
 
 If each copy has lost a different use of some wording, the uses that are left look like one passage.
 So passages are taken from the most matched words to the fewest, and each is placed in the other copy
@@ -222,6 +223,7 @@ These are only tested:
 - That a repeat gives its stretch's total when it should, by drawing cuts of repeats and scraps.
 - That words which face damage are uncertain, and that other repeats stay, by damaging one copy or
   both. With refrains and marks of any length in both, the test only limits how often that fails.
+- That a hidden page is only uncertain if its wording recurs beside the mark, with up to half miscopied.
 - That a passage which both copies hide is a parallel, and places nothing, against a slow model.
 - That `--short` reports every skip that it should, and none that repeats its neighbors or is in another
   finding, against a slow model. Forty planted cuts are all found among slips in every tenth word.

@@ -3,8 +3,9 @@
 // A formula or a refrain may have been matched with the wrong one of its uses, and then the loss
 // really lies on its far side. Only a word that can be matched in one way anchors the texts.
 import ./findings { Evidence }
-import ./runs { Run, Side, Texts }
-import ./span { Span }
+import ./passages { longest_slip }
+import ./runs { Direction, Run, Side, Texts }
+import ./span { Span, coverage }
 import ./spellings { illegible }
 
 // For each word of one text, the diagonal of the block that has it.
@@ -33,15 +34,98 @@ fn contested(texts: Texts, evidence: Evidence, side: Side) -> List<Bool> {
   marks
 }
 
-// For each word of one text, whether a block has it, and it's neither stock nor contested. A lone
-// word doesn't count, since the one beside a formula often matches by chance.
+// How far slips may put a use of some wording out of line, or its score behind.
+const leeway = 12
+
+// Reads on from the end of a run to the next illegible word of the text `side`. Returns the words
+// between, if over a third of them match there, otherwise than on the diagonals that are `chosen`.
+// Only the positions in `telling` count, but even a lone one does, as slips may have left no run.
+fn fitting_up_to_mark(
+  texts: Texts,
+  side: Side,
+  chosen: [Int?],
+  telling: [Size],
+  run: Run,
+  direction: Direction,
+) -> Span? {
+  span = run.span(side)
+  first = match direction {
+    :forward => telling.partition_point(at => at < span.end)
+    :backward => telling.partition_point(at => at < span.start) - 1
+  }
+
+  // The best score so far on each diagonal near the run's. Going to the next one costs a point.
+  var scores = List.filled_by(2 * leeway + 1, index => -(index - leeway).abs())
+  for count in 0..telling.size {
+    at = try telling.get(first + direction.step * count)
+    if texts.words(side)[at] == illegible {
+      fits = scores.any(score => score > 0)
+      return if fits { span.between(Span { start: at, end: at + 1 }) } else { none }
+    }
+
+    for index, edit score in scores {
+      diagonal = run.diagonal() + index - leeway
+      is_match = if side is :a {
+        texts.agree(at, at - diagonal)
+      } else {
+        texts.agree(at + diagonal, at)
+      }
+
+      score += if is_match and chosen[at] != diagonal { 2 } else { -1 }
+    }
+
+    for index in 1..scores.size { scores[index] = max(scores[index], scores[index - 1] - 1) }
+    for index in reverse 1..scores.size {
+      scores[index - 1] = max(scores[index - 1], scores[index] - 1)
+    }
+
+    if scores.all(score => score < -leeway) { return none }
+  }
+
+  none
+}
+
+// For each word of one text, whether it's beside a mark, in wording that would fit on the far
+// side of a cut, or at an end of the texts.
+fn fitting_words(texts: Texts, evidence: Evidence, side: Side) -> List<Bool> {
+  var edges: List<(Run, Direction)> = [
+    (Run { a: 0, b: 0, length: 0 }, Direction.forward),
+    (Run { a: texts.a.size, b: texts.b.size, length: 0 }, Direction.backward),
+  ]
+  for block in evidence.blocks {
+    runs = block.part.runs
+    for at, run in runs {
+      for direction in Direction.all {
+        next = runs.get(at + direction.step)
+        if next is some(other) and run.drift(other) <= longest_slip { continue }
+        edges.push((run, direction))
+      }
+    }
+  }
+
+  chosen = diagonals(texts, evidence, side)
+  is_stock = evidence.stock.marks(side)
+  telling = List.filled_by(is_stock.size, at => Size(at)).filter(at => not is_stock[at])
+  spans = edges.filter_map(((run, direction)) => {
+    fitting_up_to_mark(texts, side, chosen, telling, run, direction)
+  })
+
+  coverage(texts.words(side).size, spans)
+}
+
+// For each word of one text, whether a block has it, and it isn't stock, contested or a fit
+// elsewhere. A lone word doesn't count, since the one beside a formula often matches by chance.
 fn anchors(texts: Texts, evidence: Evidence, side: Side) -> List<Bool> {
   (in_a, in_b) = (contested(texts, evidence, :a), contested(texts, evidence, :b))
+  fits_elsewhere = fitting_words(texts, evidence, side)
   var marks = List.filled(texts.words(side).size, false)
   for run in evidence.blocks.flat_map(block => block.part.runs) {
     for offset in 1..run.length {
       is_sure = [offset - 1, offset].all(at => {
-        evidence.stock.is_distinctive(run, at) and not in_a[run.a + at] and not in_b[run.b + at]
+        evidence.stock.is_distinctive(run, at)
+          and not (in_a[run.a + at]
+            or in_b[run.b + at]
+            or fits_elsewhere[run.span(side).start + at])
       })
 
       if not is_sure { continue }

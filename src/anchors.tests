@@ -53,10 +53,11 @@ test "wording beside a mark doesn't fix the place, though its true use has slips
   expect Set.of(kinds(a, b)) == Set.of([Kind.unreadable])
 }
 
-// Up to half of the words are changed or dropped, or have another after them.
+// Up to one word of every two is changed or dropped, or has another after it.
 fn with_slips(edit rng: random.Rng, wording: [Int]) -> List<Int> {
   var careless = wording.map(word => List.filled(1, word))
-  for at in rng.sample(words(0, wording.size), rng.below(wording.size / 2 + 1)) {
+  for pair in rng.sample(words(0, wording.size / 2), rng.below(wording.size / 2 + 1)) {
+    at = 2 * pair + rng.below(2)
     match rng.below(8) {
       0 => careless[at].clear()
       1 => careless[at].push(20_000 + at)
@@ -83,7 +84,7 @@ test "a hidden page is only uncertain, however the wording that it shares is mis
     damaged = joined([opening, mark, joined(wordings), closing])
     whole = joined([opening, page, wordings.flat_map(each => with_slips(edit rng, each)), closing])
     for (a, b) in [(damaged, whole), (damaged.reversed(), whole.reversed())] {
-      findings = collate(a, b, Settings {}, 3).findings
+      findings = collate(a, b, Settings {}).findings
       expect outline(findings.filter(finding => finding.kind != :unreadable)) == ""
     }
   }

@@ -48,7 +48,7 @@ fn sorted_words(finding: Finding, texts: Texts) -> List<Int> {
 }
 
 fn has_own_word(finding: Finding, stock: Stock) -> Bool {
-  is_stock = if finding.side is :a { stock.in_a[..] } else { stock.in_b[..] }
+  is_stock = stock.marks(finding.side)
   finding.pieces.any(piece => is_stock[piece.start..piece.end].has(false))
 }
 

@@ -53,6 +53,10 @@ pub data Stock {
   free_in_b: List<Bool>,
 }
 
+pub fn Stock.marks(self, side: Side) -> [Bool] {
+  if side is :a { @in_a } else { @in_b }
+}
+
 pub fn Stock.free_words(self, side: Side, span: Span) -> Int {
   marks = if side is :a { @free_in_a[..] } else { @free_in_b[..] }
   marks[span.start..span.end].count(mark => mark)
