@@ -1380,3 +1380,140 @@ test "--short leaves the suggestions alone" with scenarios {
     expect output_of("long.txt cut.txt --suggest{each("", " --short 4")}") == "# king, kyng  # 1\n"
   })
 }
+
+// The words w0, w1 and so on, from `start` up to `end`.
+fn numbered(start: Int, end: Int) -> Text {
+  List.filled_by(end - start, at => "w{start + at}").join(" ")
+}
+
+fn write_copies(a: [Text], b: [Text]) {
+  write_file("A.txt", "[page 1]\n" + a.join(" "))
+  write_file("B.txt", "[page 1]\n" + b.join(" "))
+}
+
+fn sentence(first: Int) -> Text {
+  "{numbered(first, first + 9)} of the {numbered(first + 9, first + 18)}"
+}
+
+test "two sentences that share a phrase and have changed places are two moves" with scenarios {
+  with_tool(() => {
+    write_copies(
+      [numbered(0, 100), sentence(1000), numbered(100, 200), sentence(2000), numbered(200, 300)],
+      [numbered(0, 100), sentence(2000), numbered(100, 200), sentence(1000), numbered(200, 300)],
+    )
+    expect output_of("A.txt B.txt --report") == """
+      A: 340 words on 1 page, 100% matched
+      B: 340 words on 1 page, 100% matched
+
+      Findings
+      1. 20 words moved
+         A: 1, words 101–120
+         B: 1, words 221–240
+         “w1000 w1001 w1002 w1003 w1004 w1005 …”
+      2. 20 words moved
+         A: 1, words 221–240
+         B: 1, words 101–120
+         “w2000 w2001 w2002 w2003 w2004 w2005 …”
+
+      Passages
+      A                 B                 matched  role
+      1, words 1–100    1, words 1–100        100  in order
+      1, words 101–120  1, words 221–240       20  moved
+      1, words 121–220  1, words 121–220      100  in order
+      1, words 221–240  1, words 101–120       20  moved
+      1, words 241–340  1, words 241–340      100  in order
+
+      Pages of A
+      page  words  illegible  matched  share
+      1       340          0      340   100%
+
+      Pages of B
+      page  words  illegible  matched  share
+      1       340          0      340   100%
+
+      """
+  })
+}
+
+test "a sentence has moved, though a new one in its place shares a phrase" with scenarios {
+  with_tool(() => {
+    write_copies(
+      [numbered(0, 100), sentence(1000), numbered(100, 300)],
+      [numbered(0, 100), sentence(2000), numbered(100, 200), sentence(1000), numbered(200, 300)],
+    )
+    expect output_of("A.txt B.txt --report") == """
+      A: 320 words on 1 page, 100% matched
+      B: 340 words on 1 page, 94% matched
+
+      Findings
+      1. 20 words moved
+         A: 1, words 101–120
+         B: 1, words 221–240
+         “w1000 w1001 w1002 w1003 w1004 w1005 …”
+      2. A omits 20 words
+         B: 1, words 101–120
+         A: 1, after word 100
+         “w2000 w2001 w2002 w2003 w2004 w2005 …”
+
+      Passages
+      A                 B                 matched  role
+      1, words 1–100    1, words 1–100        100  in order
+      1, words 101–120  1, words 221–240       20  moved
+      1, words 121–220  1, words 121–220      100  in order
+      1, words 221–320  1, words 241–340      100  in order
+
+      Pages of A
+      page  words  illegible  matched  share
+      1       320          0      320   100%
+
+      Pages of B
+      page  words  illegible  matched  share
+      1       340          0      320    94%
+
+      """
+  })
+}
+
+test "two leaves that share a phrase and have changed places are each one move" with scenarios {
+  with_tool(() => {
+    first = [numbered(1000, 1010), numbered(9000, 9010), numbered(1010, 1190)].join(" ")
+    second = [numbered(2000, 2170), numbered(9000, 9010), numbered(2170, 2190)].join(" ")
+    write_copies(
+      [numbered(0, 500), first, numbered(500, 900), second, numbered(900, 1000)],
+      [numbered(0, 500), second, numbered(500, 900), first, numbered(900, 1000)],
+    )
+    expect output_of("A.txt B.txt --report") == """
+      A: 1,400 words on 1 page, 100% matched
+      B: 1,400 words on 1 page, 100% matched
+
+      Findings
+      1. 200 words moved
+         A: 1, words 501–700
+         B: 1, words 1101–1300
+         “w1000 w1001 w1002 w1003 w1004 w1005 …”
+      2. 200 words moved
+         A: 1, words 1101–1300
+         B: 1, words 501–700
+         “w2000 w2001 w2002 w2003 w2004 w2005 …”
+
+      Passages
+      A                   B                   matched  role
+      1, words 1–500      1, words 1–500          500  in order
+      1, words 501–700    1, words 1101–1300      200  moved
+      1, words 511–520    1, words 671–680         10  parallel
+      1, words 701–1100   1, words 701–1100       400  in order
+      1, words 1101–1300  1, words 501–700        200  moved
+      1, words 1271–1280  1, words 1111–1120       10  parallel
+      1, words 1301–1400  1, words 1301–1400      100  in order
+
+      Pages of A
+      page  words  illegible  matched  share
+      1      1400          0     1400   100%
+
+      Pages of B
+      page  words  illegible  matched  share
+      1      1400          0     1400   100%
+
+      """
+  })
+}
