@@ -24,6 +24,8 @@
 11. A suggestion's count is true, and once its line is in the list, uncommented, the pair counts as the
     same and isn't suggested again.
 12. `--short` only adds findings. It changes no stroke, bar or suggestion, and no other finding.
+13. A phrase that two exchanged passages share never hides or splits their moves, and wording that
+    merely recurs in both copies doesn't become a move. README.md gives the limits.
 
 ## Other rules
 - A bracket that isn't a known marker is refused, since a misspelled `[illegible]` would otherwise
@@ -89,7 +91,11 @@
   and so may another whose verdict changes with it.
 - The unmatched stretch around a hidden passage's words is uncertain, even if a shorter passage lies
   between its place and the mark, or the other copy has the same words beside the mark.
-- As much as possible is taken to be in order, so of two swapped stretches the shorter has moved.
+- Apart from a phrase inside a move, as much as possible is taken to be in order. So of two swapped
+  stretches, the shorter has moved.
+- A phrase that begins or ends just one of two exchanged passages is part of its move. One that's in a
+  moved line of up to `--gap` words may stay in order.
+- A mark within `--gap` words of a phrase's other use counts as `--gap` words against the move.
 - Texts that share no passage have no findings, and nor do texts with the same words.
 - Both axes have one scale, but a very short text is stretched to 300 pixels.
 - A manuscript is named by its file, less the extension, or by its whole path if the names clash.

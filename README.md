@@ -97,6 +97,16 @@ Words inside a cut may happen to echo those beside it. If one cut matches at lea
 several shorter skips do, it's one cut. Each side is matched right up to it, and the echo isn't,
 unless another stroke has it. A cut of more than `--gap` words breaks the stroke, and is a finding.
 
+A phrase inside a moved passage belongs to the move, even if the text that took its place has it too.
+The two uses make a parallel if they're long enough for a stroke. Words that begin or end both
+stretches alike stay in order, and aren't in the move's count.
+
+The passage's own words are what tell such a move from wording that only recurs. Three are enough if
+two passages have changed places, and the phrase has no slip or damage. Otherwise it takes
+`--min-words`, and more than slips would explain. If the text in its place hasn't moved too, over a third
+of the passage has to be its own. Even so, a refrain that's spelled at random in one word in ten is
+called moved in about 1 of 5,000 drawn texts, where one use happens to agree with another's spelling.
+
 A passage carries on through a formula, as in a roll whose entries all have one form. But it ends once
 more than `--gap` of the words that the formula leaves free, such as names and sums, have differed. So
 a change to just a few such entries counts as slips.
@@ -216,6 +226,8 @@ These are only tested:
   one change is planted at a time, and may be 20 words out.
 - That where changes touch, no unmatched stretch goes unreported, omitted words are really lacking and
   moved words really moved, by rebinding both copies.
+- That exchanged passages give the same findings and strokes whatever phrases they share, apart from
+  parallels, and that refrains with slips don't move.
 - That a formula hides no change, and that a moved entry is one move, by rebinding rolls whose entries
   all have one form.
 - That a cut is one cut whatever it echoes, and that a long one between two passages is reported, by

@@ -65,13 +65,7 @@ fn fitting_up_to_mark(
 
     for index, edit score in scores {
       diagonal = run.diagonal() + index - leeway
-      is_match = if side is :a {
-        texts.agree(at, at - diagonal)
-      } else {
-        texts.agree(at + diagonal, at)
-      }
-
-      score += if is_match and chosen[at] != diagonal { 2 } else { -1 }
+      score += if texts.agree_along(diagonal, side, at) and chosen[at] != diagonal { 2 } else { -1 }
     }
 
     for index in 1..scores.size { scores[index] = max(scores[index], scores[index - 1] - 1) }

@@ -2,7 +2,7 @@
 //
 // A passage can't see past a long cut, so it may run on into an echo. Where the passage on the far
 // side matches those words as well or better, the echo is taken away.
-import ./passages { Passage, longest_slip }
+import ./passages { Passage, all_chains, all_exact, longest_slip }
 import ./phrases { Stock }
 import ./runs { Direction, Run, Side, Texts, are_exact, begin_alike, is_chain, word_count }
 import ./settings { Gap, Settings }
@@ -126,14 +126,6 @@ fn best_cuts(texts: Texts, left: [Run], right: [Run]) -> List<Cut> {
   }
 
   cuts
-}
-
-spec fn all_exact(passages: [Passage], texts: Texts) -> Bool {
-  every passage in passages { are_exact(passage.runs, texts) }
-}
-
-spec fn all_chains(passages: [Passage], gap: Int) -> Bool {
-  every passage in passages { is_chain(passage.runs, :forward, gap) }
 }
 
 // One side of a cut. Its runs lead in `direction` up to run `edge`, and any others go on past it.

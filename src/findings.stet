@@ -3,6 +3,7 @@ import ./alignment { Block }
 import ./cuts
 import ./damage_rule { is_order }
 import ./hidden { Hidden, Sifted, sift }
+import ./intrusions
 import ./passages { Passage }
 import ./phrases { Index, Stock, are_stock_marks }
 import ./runs { Run, Side, Texts }
@@ -102,7 +103,15 @@ pub fn Evidence.new(texts: Texts, settings: Settings) -> Evidence {
   seeds = index.seeds(texts)
   chained = passages.find(texts, seeds, stock, settings)
   settled = cuts.settle(texts, chained, stock, settings)
-  Sifted { passages: found, blocks, hidden } = sift(texts, settled, stock, settings)
+  var sifted = sift(texts, settled, stock, settings)
+  if intrusions.remove(texts, sifted.passages, sifted.blocks, stock, settings)
+      is some((kept, inside)) {
+    // What's inside a move is added afterward, so that it can't be taken to be in order.
+    sifted = sift(texts, kept + sifted.hidden.map(each => each.passage), stock, settings)
+    sifted.passages += inside
+  }
+
+  Sifted { passages: found, blocks, hidden } = sifted
   moved_lines = alignment.moved_lines(found, blocks, stock, settings)
   Evidence { settings, stock, seeds, passages: found, hidden, blocks, moved_lines }
 }

@@ -61,6 +61,42 @@ pub proof fn mirror_is_sound(passage: Passage, texts: Texts, settings: Settings)
   claim passage.mirrored().is_sound(Texts { a: texts.b, b: texts.a }, settings)
 }
 
+pub spec fn all_exact(passages: [Passage], texts: Texts) -> Bool {
+  every passage in passages { are_exact(passage.runs, texts) }
+}
+
+pub spec fn all_chains(passages: [Passage], gap: Int) -> Bool {
+  every passage in passages { is_chain(passage.runs, :forward, gap) }
+}
+
+// Splits a passage wherever the marks of two runs differ, and returns each part with its mark. A
+// run at a split gets back any words that were trimmed from it.
+pub fn Passage.split(self, texts: Texts, marks: [Bool]) -> List<(Passage, Bool)> {
+  require marks.size == @runs.size
+  proved require are_exact(@runs, texts)
+  claim every (part, _) in result { are_exact(part.runs, texts) }
+  claim every gap: Gap {
+    if is_chain(@runs, :forward, gap) {
+      every (part, _) in result { is_chain(part.runs, :forward, gap) }
+    }
+  }
+
+  var parts = List<(Passage, Bool)>(), start = 0
+  for last in 0..@runs.size {
+    if marks.get(last + 1) == marks[last] { continue }
+    var runs = copy @runs[start..last + 1]
+    if start > 0 { runs[0] = texts.lengthened(runs[0], :backward) }
+    if last + 1 < @runs.size {
+      runs[last - start] = texts.lengthened(runs[last - start], :forward)
+    }
+
+    parts.push((Passage { runs }, marks[last]))
+    start = last + 1
+  }
+
+  parts
+}
+
 // Slips of the pen put a run at most this many words out of line with the one before.
 pub const longest_slip = 2
 

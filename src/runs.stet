@@ -132,6 +132,11 @@ pub fn Texts.agree(self, a: Int, b: Int) -> Bool {
   0 <= a < @a.size and 0 <= b < @b.size and @a[a] == @b[b] and @a[a] != illegible
 }
 
+// Whether a word of the text `side` agrees with the one that a diagonal pairs it with.
+pub fn Texts.agree_along(self, diagonal: Int, side: Side, at: Int) -> Bool {
+  if side is :a { @agree(at, at - diagonal) } else { @agree(at + diagonal, at) }
+}
+
 // The run can't be lengthened at either end.
 pub spec fn is_whole(run: Run, texts: Texts) -> Bool {
   run.length > 0

@@ -1,0 +1,221 @@
+// Gives a moved passage back the phrases inside it, which the text that took its place has too.
+//
+// Such a phrase looks as if it had stayed where it was. So it's taken to be in order, or it carries
+// a stroke into the move, or right across it. That run is an intruder, and leaves its passage.
+import ./alignment { Block }
+import ./holders { Holder, Holders, out_of_order }
+import ./passages { Passage, all_chains, all_exact, longest_slip }
+import ./phrases { Stock }
+import ./runs { Run, Side, Texts }
+import ./settings { Settings }
+import ./span { Span, coverage }
+import ./spellings { has_illegible }
+
+// Another passage's run that has some of this passage's words in the text `side`.
+data Rival { side: Side, holder: Holder }
+
+fn Rival.span(self) -> Span { @holder.run.span(@side) }
+
+fn Rival.opposite(self) -> Span { @holder.run.span(@side.other()) }
+
+// A rival stays if it comes in from outside the passage, or if the passage skips most of it.
+fn Rival.is_firm(self, passage: Passage, skipped: Int) -> Bool {
+  passage.span(@side).joined(@span()) != passage.span(@side)
+    or (skipped > longest_slip and 2 * skipped > @span().length())
+}
+
+type Search { texts: Texts, passages: [Passage], holders: Holders, gap: Int }
+
+fn Search.rivals_at(self, source: Size, pair: Run) -> List<Rival> {
+  Side.all.filter_map(side => {
+    @holders.rival(source, side, pair.span(side).start).map(holder => Rival { side, holder })
+  })
+}
+
+// Returns the rivals in the passage's span, in order, with how many words of each it skips.
+fn Search.rivals(self, source: Size) -> Map<Rival, Int> {
+  passage = @passages[source]
+  var skipped = Map<Rival, Int>()
+  for side in Side.all {
+    var start = passage.span(side).start
+    for span in passage.runs.map(run => run.span(side)) {
+      for at in start..span.end {
+        holder = @holders.rival(source, side, at) else continue
+        edit count = skipped.get_or_insert(Rival { side, holder }, 0)
+        if at < span.start { count += 1 }
+      }
+
+      start = span.end
+    }
+  }
+
+  skipped
+}
+
+// Counts the pairs that have no rival, and whose words a rival wouldn't match by going straight on.
+// Between two slips, it may have passed over a lone word.
+fn Search.own_words(self, source: Size, pairs: [Run], rivals: [Rival]) -> Int {
+  lines = Set.of(rivals.map(rival => (rival.side, rival.holder.run.diagonal())))
+  pairs.count(pair => {
+    @holders.has_unrivaled(source, pair)
+      and not lines.any(((side, line)) => @texts.agree_along(line, side, pair.span(side).start))
+  })
+}
+
+// Returns the passage's pairs of words, in the stretches that lie between the firm rivals.
+fn stretches(passage: Passage, firm: [Rival]) -> List<List<Run>> {
+  spans = Side.all.map(side => firm.filter(rival => rival.side == side).map(rival => rival.span()))
+  var found = Map<Int, List<Run>>()
+  for run in passage.runs {
+    for offset in 0..run.length {
+      pair = Run { a: run.a + offset, b: run.b + offset, length: 1 }
+      var begun = 0, ended = 0
+      for side in Side.all {
+        begun += spans[Int(side)].partition_point(span => span.start <= pair.span(side).start)
+        ended += spans[Int(side)].partition_point(span => span.end <= pair.span(side).start)
+      }
+
+      if begun == ended { found.get_or_insert(ended, []).push(pair) }
+    }
+  }
+
+  found.values()
+}
+
+// Trims a stretch to the pairs that have no rival. Words that lead up to a firm one stay where they
+// are, but a phrase at an end of the whole passage is part of the move.
+fn Search.moved_part(self, source: Size, pairs: [Run]) -> Passage? {
+  var first = try pairs.find_where(pair => @holders.has_unrivaled(source, pair))
+  var last = try pairs.find_last_where(pair => @holders.has_unrivaled(source, pair))
+  whole = @passages[source].span(:a)
+  if pairs[0].a == whole.start { first = 0 }
+  if pairs[pairs.size - 1].a + 1 == whole.end { last = pairs.size - 1 }
+  Passage { runs: pairs[first..last + 1] }
+}
+
+// A part of the passage `source` that seems to have moved, with a rival for each word that another
+// block has. `doubt` is how many of its own words could be due to slips or damage.
+data Move { source: Size, part: Passage, rivals: List<Rival>, own_words: Int, doubt: Int }
+
+// Slips give a mere parallel some words of its own, but then it skips as many of its rivals'. And a
+// mark beside a rival may hide the words that seem to have gone.
+fn Search.doubt(self, rival: Rival, skipped: Int) -> Int {
+  Span { start, end } = rival.opposite()
+  is_damaged = has_illegible(@texts.words(rival.side.other()), start - @gap, end + @gap)
+  skipped + if is_damaged { @gap } else { 0 }
+}
+
+fn Search.moves(self, source: Size) -> List<Move> {
+  var firm = List<Rival>(), doubt = 0
+  for rival, skipped in @rivals(source) {
+    is_firm = rival.is_firm(@passages[source], skipped)
+    if is_firm { firm.push(rival) }
+    doubt += if is_firm { min(skipped, 1) } else { @doubt(rival, skipped) }
+  }
+
+  var found = List<Move>()
+  for pairs in stretches(@passages[source], firm) {
+    part = @moved_part(source, pairs) else continue
+    rivals = part.runs.flat_map(pair => @rivals_at(source, pair))
+    own_words = @own_words(source, part.runs, rivals)
+    is_long = Side.all.all(side => part.span(side).length() > @gap)
+    if is_long and not rivals.is_empty() and own_words > doubt + longest_slip {
+      found.push(Move { source, part, rivals, own_words, doubt })
+    }
+  }
+
+  found
+}
+
+// In an exchange, each move takes the words that the other's rivals give up. If some are left over,
+// this may be only a repeat whose first use has slips. Then, or if there's any other doubt, it
+// needs to be a passage by its own words, which have to outweigh those and a slip between any two
+// rivals.
+fn Move.is_sure(self, is_moved: [List<Bool>], min_words: Int) -> Bool {
+  left = @rivals.count(rival => not is_moved[Int(rival.side.other())][rival.opposite().start])
+  (left == 0 and @doubt == 0)
+    or (@own_words >= min_words
+      and @own_words > @doubt + left / 2 + longest_slip * Set.of(@rivals).size)
+}
+
+// For each text, which of its words the moves have.
+fn moved_words(texts: Texts, moves: [Move]) -> List<List<Bool>> {
+  Side.all.map(side => coverage(texts.words(side).size, moves.map(move => move.part.span(side))))
+}
+
+// Returns the moves whose words other blocks have.
+fn Search.intruded_moves(self, blocks: [Block], min_words: Int) -> List<Move> {
+  moves = out_of_order(@passages.size, blocks)
+    .filter(source => @passages[source].runs.any(run => @holders.has_unrivaled(source, run)))
+    .flat_map(source => @moves(source))
+
+  is_moved = moved_words(@texts, moves)
+  moves.filter(move => move.is_sure(is_moved, min_words))
+}
+
+// Whether other blocks have all of a run's words in both texts, and a moved one is among them.
+fn Search.echoes_a_move(self, source: Size, run: Run) -> Bool {
+  var is_in_move = false
+  for side in Side.all {
+    for at in run.span(side).start..run.span(side).end {
+      holder = @holders.rival(source, side, at) else return false
+      if holder.is_moved { is_in_move = true }
+    }
+  }
+
+  is_in_move
+}
+
+// For each run of each passage, whether it intrudes. A passage with no block can't.
+fn Search.intruders(self, blocks: [Block], moves: [Move]) -> List<List<Bool>> {
+  sources =
+    Set.of(blocks.map(block => block.source)).difference(Set.of(moves.map(move => move.source)))
+  var marks = List.filled_by(@passages.size, source => {
+    @passages[source].runs.map(run => sources.has(source) and @echoes_a_move(source, run))
+  })
+
+  for holder in moves.flat_map(move => move.rivals.map(rival => rival.holder)) {
+    runs = @passages[holder.source].runs
+    marks[holder.source][runs.partition_point(run => run.span(:a).end <= holder.run.a)] = true
+  }
+
+  marks
+}
+
+// If any run intrudes on a move, returns the passages without those runs, and then the passages
+// that lie inside such a move, which can only be parallels.
+pub fn remove(
+  texts: Texts,
+  passages: [Passage],
+  blocks: [Block],
+  stock: Stock,
+  settings: Settings,
+) -> (List<Passage>, List<Passage>)? {
+  proved require all_exact(passages, texts) and all_chains(passages, settings.gap)
+  claim if result is some((kept, inside)) {
+    all_exact(kept + inside, texts)
+      and all_chains(kept + inside, settings.gap)
+      and every passage in kept + inside { passage.has_enough_words(stock, settings) }
+  }
+
+  holders = Holders(blocks, texts.a.size, texts.b.size)
+  search = Search { texts, passages, holders, gap: settings.gap }
+  moves = search.intruded_moves(blocks, settings.min_words)
+  intruders = search.intruders(blocks, moves)
+  if not intruders.any(marks => marks.has(true)) { return none }
+
+  (movers, is_moved) = (Set.of(moves.map(move => move.source)), moved_words(texts, moves))
+  var kept = List<Passage>(), inside = List<Passage>()
+  for source, passage in passages {
+    for (part, is_intruder) in passage.split(texts, intruders[source]) {
+      if not part.is_established(stock, settings) { continue }
+      is_inside = not movers.has(source) and Side.all.any(side => {
+        not is_moved[Int(side)][part.span(side).start..part.span(side).end].has(false)
+      })
+
+      if is_intruder or is_inside { inside.push(part) } else { kept.push(part) }
+    }
+  }
+
+  (kept, inside)
+}
