@@ -1517,3 +1517,40 @@ test "two leaves that share a phrase and have changed places are each one move" 
       """
   })
 }
+
+test "a moved line has its whole count, though it ends with the word that stood before it"
+    with scenarios {
+  with_tool(() => {
+    line = "{numbered(1000, 1012)} amen"
+    write_copies(
+      [numbered(0, 100), "amen", line, numbered(100, 400)],
+      [numbered(0, 100), "amen", numbered(100, 300), line, numbered(300, 400)],
+    )
+    expect output_of("A.txt B.txt --report") == """
+      A: 414 words on 1 page, 100% matched
+      B: 414 words on 1 page, 100% matched
+
+      Findings
+      1. 13 words moved
+         A: 1, words 102–114
+         B: 1, words 302–314
+         “w1000 w1001 w1002 w1003 w1004 w1005 …”
+
+      Passages
+      A                 B                 matched  role
+      1, words 1–101    1, words 1–101        101  in order
+      1, words 114–314  1, words 101–301      201  in order
+      1, words 102–114  1, words 302–314       13  moved
+      1, words 315–414  1, words 315–414      100  in order
+
+      Pages of A
+      page  words  illegible  matched  share
+      1       414          0      414   100%
+
+      Pages of B
+      page  words  illegible  matched  share
+      1       414          0      414   100%
+
+      """
+  })
+}
