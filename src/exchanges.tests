@@ -67,6 +67,38 @@ test "a passage has moved whole, though the new one in its place shares a phrase
   }
 }
 
+// The cut that such a passage leaves could be made at several places, and only one leaves it whole.
+test "a moved passage is whole, though it begins or ends like the words beside its place" (
+  seed: u32,
+) {
+  var rng = random.new(seed)
+  for _ in 0..20 {
+    (before, after) =
+      (words(1000, 1000 + rng.between(60, 200)), words(2000, 2000 + rng.between(60, 200)))
+    echo = [1, rng.between(1, gap), rng.between(1, 20)][rng.below(3)]
+    own = words(0, max(gap + 1 - echo, 1) + [0, rng.below(20)][rng.below(2)])
+    moved = if rng.chance(0.5) { own + before.last_items(echo) } else { after[..echo] + own }
+
+    // The words on either side may have moved too, on one leaf.
+    (rest, closing) = (words(3000, 4000), words(4000, 4100))
+    a = joined([before, moved, after, rest, closing])
+    b = if rng.chance(0.5) {
+      joined([before, after, rest, moved, closing])
+    } else {
+      joined([rest[..500], before, after, rest[500..], moved, closing])
+    }
+
+    findings = if rng.chance(0.5) {
+      collate(a, b, Settings {}).findings
+    } else {
+      collate(a.reversed(), b.reversed(), Settings {}).findings
+    }
+
+    expect findings.all(finding => finding.kind is :move)
+    expect findings.any(finding => finding.word_count() == moved.size)
+  }
+}
+
 // One word in ten gets its other spelling, which is the same in both copies.
 fn respelled(edit rng: random.Rng, text: [Int]) -> List<Int> {
   text.map(word => if rng.chance(0.1) { word + 10_000 } else { word })
