@@ -1,9 +1,8 @@
 # Notes
 
 ## Open questions about the spec
-- The ticket for `--short` doesn't mention damage, and to the letter it would break rule 3. So a skip
-  that faces damage is left out, and illegible words in a skip aren't omitted and don't count toward N.
-  Should a skip that faces damage be listed as uncertain instead, as a longer stretch is?
+- Case 3 of the ticket on recurring wording gives its move first in A, though the same line without its
+  "amen" is given first in B. Both are kept, by a rule below. Should every move go in the files' order?
 
 ## Rules that must always hold
 1. Every stroke joins words that really are the same in both texts, at exactly those positions.
@@ -95,6 +94,8 @@
   stretches, the shorter has moved.
 - A phrase that begins or ends just one of two exchanged passages is part of its move. One that's in a
   moved line of up to `--gap` words may stay in order.
+- A move is given first in the copy whose words sort first. But if it ends like the words before it in
+  just one copy, and the stroke after it there overlaps it, it's given first in that copy.
 - A mark within `--gap` words of a phrase's other use counts as `--gap` words against the move.
 - Texts that share no passage have no findings, and nor do texts with the same words.
 - Both axes have one scale, but a very short text is stretched to 300 pixels.

@@ -99,7 +99,8 @@ unless another stroke has it. A cut of more than `--gap` words breaks the stroke
 
 A phrase inside a moved passage belongs to the move, even if the text that took its place has it too.
 The two uses make a parallel if they're long enough for a stroke. Words that begin or end both
-stretches alike stay in order, and aren't in the move's count.
+stretches alike may stay in order, and then aren't in the move's count. A moved passage that begins or
+ends like the words beside its place is counted whole.
 
 The passage's own words are what tell such a move from wording that only recurs. Three are enough if
 two passages have changed places, and the phrase has no slip or damage. Otherwise it takes
@@ -227,7 +228,7 @@ These are only tested:
 - That where changes touch, no unmatched stretch goes unreported, omitted words are really lacking and
   moved words really moved, by rebinding both copies.
 - That exchanged passages give the same findings and strokes whatever phrases they share, apart from
-  parallels, and that refrains with slips don't move.
+  parallels, that a move is whole whatever it echoes beside it, and that refrains with slips seldom move.
 - That a formula hides no change, and that a moved entry is one move, by rebinding rolls whose entries
   all have one form.
 - That a cut is one cut whatever it echoes, and that a long one between two passages is reported, by

@@ -6,6 +6,7 @@ import ./damage_rule { end_of, start_of }
 import ./passages { Passage }
 import ./phrases { Stock }
 import ./runs { Run, Side }
+import ./seams
 import ./settings { Settings }
 import ./span { Span }
 
@@ -15,7 +16,7 @@ pub data Block { part: Passage, source: Size, is_moved: Bool }
 // Two matched words, and the index of their passage.
 data Pair { a: Size, b: Size, source: Size }
 
-fn add_pair(edit runs: List<Run>, a: Size, b: Size) {
+pub fn add_pair(edit runs: List<Run>, a: Size, b: Size) {
   if runs.last() is some(last) and last.span(:a).end == a and last.span(:b).end == b {
     runs[runs.size - 1].length += 1
   } else {
@@ -221,9 +222,8 @@ fn take_free_parts(
   parts
 }
 
-// Keeps as much in order as it can. What's left and still free in both texts has moved. The blocks
-// are returned in the order of text a.
-pub fn align(passages: [Passage], stock: Stock, settings: Settings) -> List<Block> {
+// Keeps as much in order as it can. What's left and still free in both texts has moved.
+fn arrange(passages: [Passage], stock: Stock, settings: Settings) -> List<Block> {
   var blocks = List<Block>()
   in_order =
     in_order_pairs(passages, stock.in_a.size, stock.in_b.size, entry_cost: settings.min_words - 1)
@@ -240,6 +240,20 @@ pub fn align(passages: [Passage], stock: Stock, settings: Settings) -> List<Bloc
 
   blocks.sort_by_int(block => block.part.span(:a).start)
   blocks
+}
+
+// Returns the blocks in the order of text a. Cuts slide if that keeps a move whole.
+pub fn align(passages: [Passage], stock: Stock, settings: Settings) -> List<Block> {
+  blocks = arrange(passages, stock, settings)
+  trimmed =
+    seams.without_spare_pairs(passages, blocks, stock.in_a.size, stock.in_b.size) else return blocks
+  slid = arrange(trimmed, stock, settings)
+  if merit(slid) > merit(blocks) { slid } else { blocks }
+}
+
+// More words are better, and then fewer blocks.
+fn merit(blocks: [Block]) -> (Int, Int) {
+  (blocks.sum(block => block.part.matched_words()), -blocks.size)
 }
 
 // A line can move without breaking the block that it left, which just skips its place. Returns such

@@ -1,5 +1,6 @@
 // Tells which block matches each word.
 import ./alignment { Block }
+import ./passages { Passage }
 import ./runs { Run, Side }
 
 // A run of a block, whose passage has the index `source`.
@@ -42,8 +43,10 @@ pub fn Holders.has_unrivaled(self, source: Size, run: Run) -> Bool {
   false
 }
 
-// The indexes of the passages that have no block in order.
-pub fn out_of_order(passage_count: Size, blocks: [Block]) -> List<Size> {
-  in_order = Set.of(blocks.filter(block => not block.is_moved).map(block => block.source))
-  List.filled_by(passage_count, at => Size(at)).filter(source => not in_order.has(source))
+// The indexes of the passages that have no block in order, but have such a pair.
+pub fn Holders.possible_moves(self, passages: [Passage]) -> List<Size> {
+  in_order = Set.of(@all.filter(holder => not holder.is_moved).map(holder => holder.source))
+  List.filled_by(passages.size, at => Size(at)).filter(source => {
+    not in_order.has(source) and passages[source].runs.any(run => @has_unrivaled(source, run))
+  })
 }

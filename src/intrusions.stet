@@ -3,7 +3,7 @@
 // Such a phrase looks as if it had stayed where it was. So it's taken to be in order, or it carries
 // a stroke into the move, or right across it. That run is an intruder, and leaves its passage.
 import ./alignment { Block }
-import ./holders { Holder, Holders, out_of_order }
+import ./holders { Holder, Holders }
 import ./passages { Passage, all_chains, all_exact, longest_slip }
 import ./phrases { Stock }
 import ./runs { Run, Side, Texts }
@@ -66,17 +66,14 @@ fn Search.own_words(self, source: Size, pairs: [Run], rivals: [Rival]) -> Int {
 fn stretches(passage: Passage, firm: [Rival]) -> List<List<Run>> {
   spans = Side.all.map(side => firm.filter(rival => rival.side == side).map(rival => rival.span()))
   var found = Map<Int, List<Run>>()
-  for run in passage.runs {
-    for offset in 0..run.length {
-      pair = Run { a: run.a + offset, b: run.b + offset, length: 1 }
-      var begun = 0, ended = 0
-      for side in Side.all {
-        begun += spans[Int(side)].partition_point(span => span.start <= pair.span(side).start)
-        ended += spans[Int(side)].partition_point(span => span.end <= pair.span(side).start)
-      }
-
-      if begun == ended { found.get_or_insert(ended, []).push(pair) }
+  for pair in passage.pairs() {
+    var begun = 0, ended = 0
+    for side in Side.all {
+      begun += spans[Int(side)].partition_point(span => span.start <= pair.span(side).start)
+      ended += spans[Int(side)].partition_point(span => span.end <= pair.span(side).start)
     }
+
+    if begun == ended { found.get_or_insert(ended, []).push(pair) }
   }
 
   found.values()
@@ -144,10 +141,8 @@ fn moved_words(texts: Texts, moves: [Move]) -> List<List<Bool>> {
 }
 
 // Returns the moves whose words other blocks have.
-fn Search.intruded_moves(self, blocks: [Block], min_words: Int) -> List<Move> {
-  moves = out_of_order(@passages.size, blocks)
-    .filter(source => @passages[source].runs.any(run => @holders.has_unrivaled(source, run)))
-    .flat_map(source => @moves(source))
+fn Search.intruded_moves(self, min_words: Int) -> List<Move> {
+  moves = @holders.possible_moves(@passages).flat_map(source => @moves(source))
 
   is_moved = moved_words(@texts, moves)
   moves.filter(move => move.is_sure(is_moved, min_words))
@@ -200,7 +195,7 @@ pub fn remove(
 
   holders = Holders(blocks, texts.a.size, texts.b.size)
   search = Search { texts, passages, holders, gap: settings.gap }
-  moves = search.intruded_moves(blocks, settings.min_words)
+  moves = search.intruded_moves(settings.min_words)
   intruders = search.intruders(blocks, moves)
   if not intruders.any(marks => marks.has(true)) { return none }
 

@@ -27,9 +27,32 @@ pub fn find_moves(evidence: Evidence) -> List<Finding> {
     }
   }
 
+  (slid_in_a, slid_in_b) = (slid_seams(evidence, :a), slid_seams(evidence, :b))
   moves
     .map(((pieces, opposite)) => Finding { kind: :move, side: :a, pieces, opposite })
     .filter(finding => finding.word_count() > gap)
+    .map(finding => {
+      (in_a, in_b) = (finding.span(:a), finding.span(:b))
+      is_from_b = slid_in_b.has(in_b.end)
+        and not slid_in_a.has(in_a.end)
+        and finding.word_count() == in_b.length()
+      if is_from_b {
+        Finding { kind: :move, side: :b, pieces: [in_b], opposite: in_a }
+      } else {
+        finding
+      }
+    })
+}
+
+// The places in one text where a block that's in order begins later than its first run could have.
+// A move that ends at one is given from that text, which shows where the cut was made.
+fn slid_seams(evidence: Evidence, side: Side) -> Set<Size> {
+  Set.of(evidence.blocks.filter_map(block => {
+    start = block.part.span(side).start
+    runs = evidence.passages[block.source].runs
+    run = runs[runs.partition_point(each => each.span(side).end <= start)]
+    if not block.is_moved and run.span(side).start < start { start } else { none }
+  }))
 }
 
 // A flaw of more than `gap` words is a finding of its own, and so is no part of the move.

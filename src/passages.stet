@@ -24,6 +24,15 @@ pub fn Passage.span(self, side: Side) -> Span {
 
 pub fn Passage.matched_words(self) -> Int { word_count(@runs) }
 
+// Each pair of words that it matches, as a run of one.
+pub fn Passage.pairs(self) -> List<Run> {
+  @runs.flat_map(run => List.filled_by(run.length, at => Run {
+    a: run.a + at,
+    b: run.b + at,
+    length: 1,
+  }))
+}
+
 // Whether it opens both texts, or closes both.
 pub fn Passage.is_outermost(self, size_of_a: Size, size_of_b: Size) -> Bool {
   (in_a, in_b) = (@span(:a), @span(:b))

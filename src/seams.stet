@@ -1,0 +1,72 @@
+// Chooses the place of a cut that can slide, so that the passage which has moved from there is
+// whole.
+//
+// If a moved line ends like the words before it, the text that follows can be matched from either
+// use of them. Only one leaves the line its last words.
+import arrays
+import ./alignment { Block, add_pair }
+import ./holders { Holders }
+import ./passages { Passage }
+import ./runs { Run, Side }
+
+// The words that a block has, but that one of the passages `sources` could match with a free word.
+// A smaller move's words count as free, since it may be only the echo at the seam.
+fn wanted_words(passages: [Passage], sources: [Size], holders: Holders) -> Set<(Side, Size)> {
+  sizes = passages.map(passage => passage.matched_words())
+  var wanted = Set<(Side, Size)>()
+  for source in sources {
+    for run in passages[source].runs {
+      for offset in 0..run.length {
+        (a, b) = (run.a + offset, run.b + offset)
+        [is_a_held, is_b_held] = arrays.map([(Side.a, a), (Side.b, b)], ((side, at)) => {
+          holders.rival(source, side, at) is some(holder)
+            and (not holder.is_moved or sizes[holder.source] >= sizes[source])
+        })
+
+        if is_a_held != is_b_held {
+          wanted.add(if is_a_held { (:a, a) } else { (:b, b) })
+        }
+      }
+    }
+  }
+
+  wanted
+}
+
+// A block should give up a pair at its edge if a moved passage could then match one of the words,
+// and another passage the other. If there are such pairs, returns the passages without them.
+pub fn without_spare_pairs(
+  passages: [Passage],
+  blocks: [Block],
+  size_of_a: Size,
+  size_of_b: Size,
+) -> List<Passage>? {
+  holders = Holders(blocks, size_of_a, size_of_b)
+  for_moves = wanted_words(passages, holders.possible_moves(passages), holders)
+  if for_moves.is_empty() { return none }
+
+  sources = Set.of(blocks.map(block => block.source)).keys()
+  for_blocks = wanted_words(passages, sources, holders)
+  var spare = Set<Run>()
+  for block in blocks {
+    pairs = block.part.pairs()
+    for inward in [pairs, pairs.reversed()] {
+      for pair in inward {
+        words = [(Side.a, pair.a), (Side.b, pair.b)]
+        if not words.any(word => for_moves.has(word)) { break }
+        if not words.all(word => for_moves.has(word) or for_blocks.has(word)) { break }
+        spare.add(pair)
+      }
+    }
+  }
+
+  if spare.is_empty() { return none }
+  passages.map(passage => {
+    var runs = List<Run>()
+    for pair in passage.pairs() {
+      if not spare.has(pair) { add_pair(edit runs, pair.a, pair.b) }
+    }
+
+    if runs.is_empty() { passage } else { Passage { runs } }
+  })
+}
