@@ -1554,3 +1554,74 @@ test "a moved line has its whole count, though it ends with the word that stood 
       """
   })
 }
+
+// Twenty petitions. A careless scribe has two slips in the ninth, and again in the eleventh.
+fn litany(is_careless: Bool) -> Text {
+  List
+    .filled_by(
+      20,
+      at => "sancte n{at} {if is_careless and at is 8 | 10 { "orax pro nobisx" } else { "ora pro nobis" }}",
+    )
+    .join(" ")
+}
+
+test "slips in a litany aren't a short omission" with scenarios {
+  with_tool(() => {
+    write_copies(
+      [numbered(0, 30), litany(false), numbered(30, 60)],
+      [numbered(0, 30), litany(true), numbered(30, 60)],
+    )
+    expect output_of("A.txt B.txt --short 4 --report") == """
+      A: 160 words on 1 page, 96% matched
+      B: 160 words on 1 page, 96% matched
+
+      Findings
+      none
+
+      Passages
+      A               B               matched  role
+      1, words 1–160  1, words 1–160      154  in order
+
+      Pages of A
+      page  words  illegible  matched  share
+      1       160          0      154    96%
+
+      Pages of B
+      page  words  illegible  matched  share
+      1       160          0      154    96%
+
+      """
+  })
+}
+
+test "a real short omission is still found after slips in a litany" with scenarios {
+  with_tool(() => {
+    write_copies(
+      [numbered(0, 30), litany(false), numbered(30, 60)],
+      [numbered(0, 30), litany(true), numbered(30, 42), numbered(48, 60)],
+    )
+    expect output_of("A.txt B.txt --short 4 --report") == """
+      A: 160 words on 1 page, 92% matched
+      B: 154 words on 1 page, 96% matched
+
+      Findings
+      1. B omits 6 words
+         A: 1, words 143–148
+         B: 1, after word 142
+         “w42 w43 w44 w45 w46 w47 …”
+
+      Passages
+      A               B               matched  role
+      1, words 1–160  1, words 1–154      148  in order
+
+      Pages of A
+      page  words  illegible  matched  share
+      1       160          0      148    92%
+
+      Pages of B
+      page  words  illegible  matched  share
+      1       154          0      148    96%
+
+      """
+  })
+}
