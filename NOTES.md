@@ -25,6 +25,8 @@
 12. `--short` only adds findings. It changes no stroke, bar or suggestion, and no other finding.
 13. A phrase that two exchanged passages share never hides or splits their moves, and wording that
     merely recurs in both copies doesn't become a move. README.md gives the limits.
+14. A stroke never leaves its diagonal and comes back if staying would match at least as many words,
+    within `--gap`.
 
 ## Other rules
 - A bracket that isn't a known marker is refused, since a misspelled `[illegible]` would otherwise
@@ -58,6 +60,7 @@
 - A stroke keeps its words inside a cut if they're a repeat with slips in it, or if they're most of
   `--gap` words and bring an illegible mark within reach. They aren't treated as an echo.
 - The seams of a move are cuts too, so an echo there isn't matched either.
+- No pair of words is in two strokes. If both would need it to stay in line, the smaller breaks there.
 - A word is matched if any stroke has it, even a repeat or a parallel. Percentages round down.
 - Unmatched words are no finding if the other text has just the same ones in their place.
 - Unmatched words are an omission if the other text has at most a tenth as many in their place, plus

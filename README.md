@@ -97,6 +97,10 @@ Words inside a cut may happen to echo those beside it. If one cut matches at lea
 several shorter skips do, it's one cut. Each side is matched right up to it, and the echo isn't,
 unless another stroke has it. A cut of more than `--gap` words breaks the stroke, and is a finding.
 
+A stroke doesn't leave its diagonal and come back if staying on it would match at least as many words,
+within `--gap`. Where leaving matches more, it may leave, even if only slips made that so. Then
+`--short` can report the two steps as omissions, or as a move.
+
 A phrase inside a moved passage belongs to the move, even if the text that took its place has it too.
 The two uses make a parallel if they're long enough for a stroke. Words that begin or end both
 stretches alike may stay in order, and then aren't in the move's count. A moved passage that begins or
@@ -229,6 +233,7 @@ These are only tested:
   moved words really moved, by rebinding both copies.
 - That exchanged passages give the same findings and strokes whatever phrases they share, apart from
   parallels, that a move is whole whatever it echoes beside it, and that refrains with slips seldom move.
+- That a stroke stays on its diagonal unless leaving matches more, against a slow model.
 - That a formula hides no change, and that a moved entry is one move, by rebinding rolls whose entries
   all have one form.
 - That a cut is one cut whatever it echoes, and that a long one between two passages is reported, by

@@ -2,6 +2,7 @@
 import ./alignment { Block }
 import ./cuts
 import ./damage_rule { is_order }
+import ./detours
 import ./hidden { Hidden, Sifted, sift }
 import ./intrusions
 import ./passages { Passage }
@@ -103,7 +104,8 @@ pub fn Evidence.new(texts: Texts, settings: Settings) -> Evidence {
   seeds = index.seeds(texts)
   chained = passages.find(texts, seeds, stock, settings)
   settled = cuts.settle(texts, chained, stock, settings)
-  var sifted = sift(texts, settled, stock, settings)
+  straight = detours.straighten(texts, settled, stock, settings)
+  var sifted = sift(texts, straight, stock, settings)
   if intrusions.remove(texts, sifted.passages, sifted.blocks, stock, settings)
       is some((kept, inside)) {
     // What's inside a move is added afterward, so that it can't be taken to be in order.
