@@ -2,7 +2,7 @@
 import random
 import ./collation { collate }
 import ./runs { Run, Texts }
-import ./samples { joined, words }
+import ./samples { joined, outline, words }
 import ./settings { Settings }
 
 // A litany, a roll or a genealogy: a few short phrases, each followed by the entry's own name.
@@ -59,4 +59,16 @@ test "a stroke leaves its diagonal and comes back only if that matches more word
       }
     }
   }
+}
+
+fn litany(petitions: Int) -> List<Int> {
+  middle = words(0, petitions).flat_map(name => [0, 1000 + name, 1, 2, 3])
+  joined([words(100, 130), middle, words(130, 160)])
+}
+
+test "slips don't send a stroke off along the formula, to end there" {
+  var other = litany(80)
+  for at in [353, 355, 381, 383] { other[at] += 10_000 }
+  collation = collate(litany(80), other, Settings {}, 4)
+  expect outline(collation.findings) == "" and collation.strokes.size == 1
 }
