@@ -72,3 +72,13 @@ test "slips don't send a stroke off along the formula, to end there" {
   collation = collate(litany(80), other, Settings {}, 4)
   expect outline(collation.findings) == "" and collation.strokes.size == 1
 }
+
+test "a litany with a slip in one word in ten omits, moves and repeats nothing" (seed: u32) {
+  var rng = random.new(seed)
+  for _ in 0..30 {
+    text = litany(rng.between(20, 100))
+    other = text.map(word => if rng.chance(0.1) { word + 10_000 } else { word })
+    findings = collate(text, other, Settings {}, 4).findings
+    expect outline(findings.filter(finding => finding.kind != :divergence)) == ""
+  }
+}
