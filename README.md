@@ -99,7 +99,8 @@ unless another stroke has it. A cut of more than `--gap` words breaks the stroke
 
 A stroke doesn't leave its diagonal and come back if staying on it would match at least as many words,
 within `--gap`. Where leaving matches more, it may leave, even if only slips made that so. Then
-`--short` can report the two steps as omissions, or as a move.
+`--short` can report the two steps as omissions, or as a move. That's commonest if the copies share
+slips. With one word in ten misspelled alike in each, about 1 short litany in 20 has such a finding.
 
 A phrase inside a moved passage belongs to the move, even if the text that took its place has it too.
 The two uses make a parallel if they're long enough for a stroke. Words that begin or end both
@@ -233,7 +234,8 @@ These are only tested:
   moved words really moved, by rebinding both copies.
 - That exchanged passages give the same findings and strokes whatever phrases they share, apart from
   parallels, that a move is whole whatever it echoes beside it, and that refrains with slips seldom move.
-- That a stroke stays on its diagonal unless leaving matches more, against a slow model.
+- That a stroke stays on its diagonal unless leaving matches more, against a slow model, and that a
+  litany with slips in one copy has no omission, move or repeat.
 - That a formula hides no change, and that a moved entry is one move, by rebinding rolls whose entries
   all have one form.
 - That a cut is one cut whatever it echoes, and that a long one between two passages is reported, by

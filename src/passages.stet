@@ -136,14 +136,15 @@ fn LongRuns.has_pair(self, a: Int, b: Int) -> Bool {
   spans.any(span => span.start <= a < span.end)
 }
 
-// Finds the nearest run of two or more words, unless that's one of `closed`. If it overlaps `last`,
-// only the rest of it is taken.
+// Finds the nearest run of two or more words, or the nearest that's in line, unless that's one of
+// `closed`. If it overlaps `last`, only the rest of it is taken.
 fn nearest_link(
   texts: Texts,
   last: Run,
   direction: Direction,
   gap: Gap,
   closed: LongRuns = LongRuns {},
+  is_in_line: Bool = false,
 ) -> Link? {
   claim if result is some(link) { is_exact(link.run, texts.a, texts.b) }
   claim if result is some(link) {
@@ -155,6 +156,7 @@ fn nearest_link(
   for distance in 1..=2 * gap {
     for skipped_a in max(distance - gap, 0)..=min(distance, gap) {
       skipped_b = distance - skipped_a
+      if is_in_line and skipped_a != skipped_b { continue }
       a = last.a + offset + step * skipped_a
       b = last.b + offset + step * skipped_b
       if not texts.agree(a, b) or not texts.agree(a + step, b + step) { continue }
@@ -171,6 +173,26 @@ fn nearest_link(
   }
 
   none
+}
+
+// After slips in a formula, its next use may be nearer than the rest of this one. So stock words
+// don't draw a passage out of line if it can go straight on.
+fn next_link(
+  texts: Texts,
+  stock: Stock,
+  last: Run,
+  direction: Direction,
+  gap: Gap,
+  closed: LongRuns,
+) -> Link? {
+  claim if result is some(link) { is_exact(link.run, texts.a, texts.b) }
+  claim if result is some(link) {
+    link.run.length >= 2 and leads_to(last, link.run, direction, gap)
+  }
+
+  link = try nearest_link(texts, last, direction, gap, closed)
+  if link.run.drift(last) <= longest_slip or stock.distinctive_words(link.run) > 0 { return link }
+  nearest_link(texts, last, direction, gap, closed, is_in_line: true) else link
 }
 
 // The passage's span, out to any stock words that it could have gone on to at either end.
@@ -352,7 +374,7 @@ fn follow(
   var pending = List<Run>(), last = chain[chain.size - 1], below_best = 0
   var doubt = Doubt { last_sure: last }
   while below_best <= max_shortfall
-      and nearest_link(texts, last, direction, gap, long_runs) is some(link) {
+      and next_link(texts, stock, last, direction, gap, long_runs) is some(link) {
     decreases words_ahead(last, direction, texts)
     invariant are_exact(chain, texts) and are_exact(pending, texts)
     invariant all_unused(chain, used) and all_unused(pending, used)
