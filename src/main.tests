@@ -1625,3 +1625,69 @@ test "a real short omission is still found after slips in a litany" with scenari
       """
   })
 }
+
+test "a formula that's copied twice is a repeat, though that makes it stock" with scenarios {
+  with_tool(() => {
+    formula = numbered(900, 920)
+    leaves = List.filled_by(4, at => "{numbered(100 * at, 100 * at + 100)} {formula}")
+      + [numbered(400, 500)]
+    write_copies(leaves, leaves[..2] + [formula] + leaves[2..])
+    expect output_of("A.txt B.txt --report") == """
+      A: 580 words on 1 page, 100% matched
+      B: 600 words on 1 page, 100% matched
+
+      Findings
+      1. B repeats 20 words
+         B: 1, words 221–240
+         A: 1, words 221–240
+         “w900 w901 w902 w903 w904 w905 …”
+
+      Passages
+      A                 B                 matched  role
+      1, words 1–240    1, words 1–240        240  in order
+      1, words 221–580  1, words 241–600      360  in order
+
+      Pages of A
+      page  words  illegible  matched  share
+      1       580          0      580   100%
+
+      Pages of B
+      page  words  illegible  matched  share
+      1       600          0      600   100%
+
+      """
+  })
+}
+
+test "a leaf that's copied five times running is a repeat" with scenarios {
+  with_tool(() => {
+    write_copies(
+      [numbered(0, 400)],
+      [numbered(0, 140)] + List.filled(5, numbered(140, 200)) + [numbered(200, 400)],
+    )
+    expect output_of("A.txt B.txt --report") == """
+      A: 400 words on 1 page, 100% matched
+      B: 640 words on 1 page, 71% matched
+
+      Findings
+      1. B repeats 240 words
+         B: 1, words 141–380
+         A: 1, words 141–200
+         “w140 w141 w142 w143 w144 w145 …”
+
+      Passages
+      A                 B                 matched  role
+      1, words 1–200    1, words 1–200        200  in order
+      1, words 141–400  1, words 381–640      260  in order
+
+      Pages of A
+      page  words  illegible  matched  share
+      1       400          0      400   100%
+
+      Pages of B
+      page  words  illegible  matched  share
+      1       640          0      460    71%
+
+      """
+  })
+}
