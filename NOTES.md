@@ -78,6 +78,9 @@
 - Words that two strokes both skip are one short omission, at one of their places.
 - A skip only repeats its neighbors if it's whole copies of a phrase beside it, one or several, even if
   the stroke cuts that phrase in the middle. An illegible word in the skip may stand for any word.
+- A longer stretch copies its neighbors in the same way, unless it has over `--gap` illegible words in a
+  row. It's then a repeat of the shortest such phrase. Two omissions that make a move stay a move, even
+  if one copies its neighbors.
 - Of findings of one size, those that `--short` adds come last, and its moves before its omissions.
 - Two omissions have the same words only if each word comes as often in both.
 - A move with a flaw of more than `--gap` words in it is one finding, and the flaw isn't in its count.

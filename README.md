@@ -117,6 +117,11 @@ A passage carries on through a formula, as in a roll whose entries all have one 
 more than `--gap` of the words that the formula leaves free, such as names and sums, have differed. So
 a change to just a few such entries counts as slips.
 
+Words that would be an omission are a repeat, stock or not, if they're just whole copies of the words
+beside them, by the list of spellings, and the other copy has those there. Such a repeat has no stroke
+of its own, and adds nothing to the bars. With slips in the doubled stock wording or right beside it,
+it may stay an omission. So may one that's too near an end of the text to leave a passage there.
+
 If a repeat is part of a longer stretch that the other copy lacks, and the rest is in no finding, it
 gives both counts: "abbey repeats 16 words, of 22 that harbour lacks". The whole stretch is judged as an
 omission is, and has no total if it has illegible words or faces damage. Several repeats in one stretch
@@ -240,6 +245,7 @@ These are only tested:
   all have one form.
 - That a cut is one cut whatever it echoes, and that a long one between two passages is reported, by
   drawing cuts of every length up to four gaps.
+- That a stretch which is copied again in a row is one repeat, stock or not, and a lost entry isn't.
 - That a repeat gives its stretch's total when it should, by drawing cuts of repeats and scraps.
 - That words which face damage are uncertain, and that other repeats stay, by damaging one copy or
   both. With refrains and marks of any length in both, the test only limits how often that fails.

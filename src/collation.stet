@@ -1,5 +1,6 @@
 // Compares two texts, in a way that doesn't depend on which of them is named first.
 import ./damage_rule { faces_no_damage, is_omitted_in_block }
+import ./doublings
 import ./findings { Evidence, Finding, certain }
 import ./moves
 import ./omissions { is_safe }
@@ -81,10 +82,21 @@ fn interpret(texts: Texts, evidence: Evidence) -> Collation {
   claim every finding in result.findings { is_safe(finding, texts, evidence.settings.gap) }
   claim every finding in result.findings { faces_no_damage(finding, texts, evidence) }
 
-  repeats_in_a = moves.find_repeats(texts, evidence, :a)
-  repeats_in_b = moves.find_repeats(texts, evidence, :b)
+  var repeats_in_a = moves.find_repeats(texts, evidence, :a)
+  var repeats_in_b = moves.find_repeats(texts, evidence, :b)
+  var unmatched = omissions.find(texts, evidence, repeats_in_a, repeats_in_b)
 
-  unmatched = omissions.find(texts, evidence, repeats_in_a, repeats_in_b)
+  // An omission that only copies the words beside it is a repeat too. The words around it are then
+  // judged again, as they are beside any repeat.
+  (_, lone) = moves.pair_omissions(unmatched, texts, evidence)
+  doubled_in_a = doublings.find(texts, evidence, :a, lone)
+  doubled_in_b = doublings.find(texts, evidence, :b, lone)
+  if not doubled_in_a.is_empty() or not doubled_in_b.is_empty() {
+    repeats_in_a = (repeats_in_a + doubled_in_a).sorted_by(repeat => repeat.span.start)
+    repeats_in_b = (repeats_in_b + doubled_in_b).sorted_by(repeat => repeat.span.start)
+    unmatched = omissions.find(texts, evidence, repeats_in_a, repeats_in_b)
+  }
+
   (moved_entries, losses) = moves.pair_omissions(unmatched, texts, evidence)
 
   var found = (moves.find_moves(evidence) + moved_entries).sorted_by(move => move.pieces[0].start)

@@ -24,12 +24,10 @@ test "whatever is copied again in a row is one repeat, of the words that the oth
   for _ in 0..10 {
     text = joined([words(200, 220), joined(drawn_entries(edit rng)), words(300, 320)])
     (length, extra) = (rng.between(3, 60), [1, 1, 2, 4, 6][rng.below(5)])
-    start = [
-      0,
-      text.size - length,
-      rng.below(text.size - length),
-      rng.below(text.size - length),
-    ][rng.below(4)]
+
+    // A few words between the copies and an end of the text are no passage, and count with them.
+    last = text.size - length
+    start = if rng.chance(0.7) { rng.between(10, last - 10) } else { [0, last][rng.below(2)] }
     again = joined(List.filled(extra, copy text[start..start + length]))
     if again.size <= gap { continue }
 
@@ -96,7 +94,7 @@ test "a formula that's doubled at the end of a moved leaf is a repeat of its use
 
 test "a doubled formula beside another repeat gives their stretch's total" {
   findings =
-    collate(book([formula()]), book([words(5, 35), formula(), formula()]), Settings {}).findings
+    collate(book([formula()]), book([words(5, 25), formula(), formula()]), Settings {}).findings
   expect findings.map(finding => headline(finding, "b", "a"))
-    == ["b repeats 30 words, of 50 that a lacks", "b repeats 20 words, of 50 that a lacks"]
+    == List.filled<Text>(2, "b repeats 20 words, of 40 that a lacks")
 }

@@ -45,6 +45,7 @@ pub fn Finding.span(self, side: Side) -> Span {
 
 // Words that are in no block, but that the passages `sources` match with the other text's. If they
 // face damage, the other text may have had them here too, so they're uncertain and not a repeat.
+// Words that only copy those beside them need no sources, and no distinctive words.
 pub data Repeat {
   span: Span,
   opposite: Span,

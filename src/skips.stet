@@ -2,6 +2,7 @@
 import ./anchors
 import ./collation { Collation, Stroke }
 import ./damage_rule { faces_no_damage, is_omitted_in_block }
+import ./doublings { copied_phrase }
 import ./findings { Evidence, Finding }
 import ./omissions { is_safe }
 import ./passages { longest_slip }
@@ -9,7 +10,7 @@ import ./runs { Run, Side, Texts, is_chain }
 import ./settings { Short }
 import ./skip_rule { is_short_omission, is_unmatched }
 import ./span { Span, coverage }
-import ./spellings { has_illegible, illegible }
+import ./spellings { has_illegible }
 
 // What lies between two successive pieces of a stroke.
 data Skip { last: Run, next: Run }
@@ -68,29 +69,8 @@ fn explained_words(collation: Collation, texts: Texts, side: Side) -> List<Bool>
   coverage(texts.words(side).size, spans)
 }
 
-// Whether the stretch is just the words beside it, written again once or more. A stroke may cut a
-// doubled phrase in the middle, so that the stretch begins like what follows, and ends like what's
-// before.
 fn repeats_neighbors(words: [Int], span: Span) -> Bool {
-  stretch = words[span.start..span.end]
-  for length in 1..=stretch.size {
-    if stretch.size % length != 0 { continue }
-    for after in 0..=length {
-      phrase = words[span.end..].first_items(after) + words[..span.start].last_items(length - after)
-      if phrase.size == length and are_copies(stretch, phrase) { return true }
-    }
-  }
-
-  false
-}
-
-// An illegible word in a copy may be any word.
-fn are_copies(stretch: [Int], phrase: [Int]) -> Bool {
-  for at, word in stretch {
-    if word != illegible and word != phrase[at % phrase.size] { return false }
-  }
-
-  true
+  copied_phrase(words[..span.start], words[span.start..span.end], words[span.end..]) is not none
 }
 
 // Returns, in order, the short stretches of the text `side` that the other text omits.
