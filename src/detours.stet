@@ -61,7 +61,7 @@ fn straightened(texts: Texts, passage: Passage, gap: Gap) -> Passage {
   var chain = List<Run>(), trail = Trail {}
   for run in passage.runs {
     var ahead: List<Run> = [run]
-    if trail.visits.get(run.diagonal())?.last() is some(left) and left + 1 < chain.size {
+    if trail.visits.get(run.diagonal())?.last() is some(left) {
       matched = trail.totals[chain.size - 1] - trail.totals[left]
       spare = chain[left].skip_to(run, :a, :forward) - matched
       if straight_on(texts, chain[left], run, gap, spare) is some(straight) {

@@ -37,6 +37,14 @@ fn words_in_line(texts: Texts, first: Run, last: Run, gap: Int) -> Int? {
 }
 
 test "a stroke leaves its diagonal and comes back only if that matches more words" (seed: u32) {
+  check_detours(seed)
+}
+
+test "words that a stroke passed over in line count toward staying on its diagonal" {
+  check_detours(655294564)
+}
+
+fn check_detours(seed: u32) {
   var rng = random.new(seed)
   for _ in 0..5 {
     (text, gap) = (formulaic(edit rng), [6, 12, 12, 30][rng.below(4)])
