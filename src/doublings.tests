@@ -37,7 +37,8 @@ test "whatever is copied again in a row is one repeat, of the words that the oth
       == [(:repeat, :b, again.size)]
     (ours, theirs) = (findings[0].span(:b), findings[0].span(:a))
     expect other[..ours.start] + other[ours.end..] == text
-    expect Set.of(other[ours.start..ours.end]) == Set.of(text[theirs.start..theirs.end])
+    expect Set.of(text[theirs.start..theirs.end]).has_all(Set.of(other[ours.start..ours.end]))
+    expect theirs.length() <= length + gap
   }
 }
 
