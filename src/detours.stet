@@ -25,6 +25,15 @@ fn straight_on(texts: Texts, first: Run, last: Run, gap: Gap, spare: Int) -> Lis
   line = first.diagonal()
   var runs = List<Run>(), start: Int = first.a, end: Int = first.a, skipped = 0
   for a in first.span(:a).end..last.a {
+    invariant first.a <= end <= start <= a and start - end <= gap
+    invariant every at in start..a { texts.agree(at, at - line) }
+    invariant are_exact(runs, texts) and is_chain(runs, :forward, gap)
+    invariant if runs.last() is some(run) {
+      run.a + run.length == end and run.a - run.b == line and begin_alike(runs[0], first, :forward)
+    } else {
+      start == first.a
+    }
+
     if texts.agree(a, a - line) { continue }
     if a - start >= 2 {
       runs.push(Run { a: start, b: start - line, length: a - start })
@@ -86,8 +95,7 @@ pub fn straighten(
   settings: Settings,
 ) -> List<Passage> {
   proved require all_exact(passages, texts) and all_chains(passages, settings.gap)
-  claim all_exact(result, texts) and all_chains(result, settings.gap)
-  claim every passage in result { passage.has_enough_words(stock, settings) }
+  claim every passage in result { passage.is_fit(texts, stock, settings) }
 
   var found = List<Passage>(), used = Set<Run>()
   for source in indexes_from_largest(passages) {

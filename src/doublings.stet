@@ -99,7 +99,7 @@ pub fn find(texts: Texts, evidence: Evidence, side: Side, losses: [Finding]) -> 
       else copied_place(theirs, before, words, nothing)
       else continue
     found.push(Repeat {
-      span: loss.span(side),
+      span: Span { start: loss.pieces[0].start, end: loss.span(side).end },
       opposite,
       distinctive_words: 0,
       sources: [],

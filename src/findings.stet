@@ -93,6 +93,26 @@ pub spec fn Evidence.has_true_marks(self, texts: Texts) -> Bool {
     and are_stock_marks(@stock.in_b, texts.b, texts, @settings.stock_limit)
 }
 
+// Intruders only show once the texts are aligned, so if there are any, that's done again.
+fn sift_without_intruders(
+  texts: Texts,
+  passages: [Passage],
+  stock: Stock,
+  settings: Settings,
+) -> Sifted {
+  proved require every passage in passages { passage.is_fit(texts, stock, settings) }
+  claim every passage in result.passages { passage.is_fit(texts, stock, settings) }
+  claim every each in result.hidden { each.passage.is_fit(texts, stock, settings) }
+
+  first = sift(texts, passages, stock, settings)
+  (kept, inside) =
+    intrusions.remove(texts, first.passages, first.blocks, stock, settings) else return first
+
+  // What's inside a move is added afterward, so that it can't be taken to be in order.
+  second = sift(texts, kept + first.hidden.map(each => each.passage), stock, settings)
+  Sifted { ..second, passages: second.passages + inside }
+}
+
 pub fn Evidence.new(texts: Texts, settings: Settings) -> Evidence {
   claim result.settings == settings
   claim are_stock_marks(result.stock.in_a, texts.a, texts, settings.stock_limit)
@@ -106,15 +126,8 @@ pub fn Evidence.new(texts: Texts, settings: Settings) -> Evidence {
   chained = passages.find(texts, seeds, stock, settings)
   settled = cuts.settle(texts, chained, stock, settings)
   straight = detours.straighten(texts, settled, stock, settings)
-  var sifted = sift(texts, straight, stock, settings)
-  if intrusions.remove(texts, sifted.passages, sifted.blocks, stock, settings)
-      is some((kept, inside)) {
-    // What's inside a move is added afterward, so that it can't be taken to be in order.
-    sifted = sift(texts, kept + sifted.hidden.map(each => each.passage), stock, settings)
-    sifted.passages += inside
-  }
-
-  Sifted { passages: found, blocks, hidden } = sifted
+  Sifted { passages: found, blocks, hidden } =
+    sift_without_intruders(texts, straight, stock, settings)
   moved_lines = alignment.moved_lines(found, blocks, stock, settings)
   Evidence { settings, stock, seeds, passages: found, hidden, blocks, moved_lines }
 }

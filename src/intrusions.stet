@@ -188,9 +188,8 @@ pub fn remove(
 ) -> (List<Passage>, List<Passage>)? {
   proved require all_exact(passages, texts) and all_chains(passages, settings.gap)
   claim if result is some((kept, inside)) {
-    all_exact(kept + inside, texts)
-      and all_chains(kept + inside, settings.gap)
-      and every passage in kept + inside { passage.has_enough_words(stock, settings) }
+    (every passage in kept { passage.is_fit(texts, stock, settings) })
+      and every passage in inside { passage.is_fit(texts, stock, settings) }
   }
 
   holders = Holders(blocks, texts.a.size, texts.b.size)

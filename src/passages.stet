@@ -57,6 +57,13 @@ pub fn Passage.is_established(self, stock: Stock, settings: Settings) -> Bool {
   @runs.sum(run => stock.distinctive_words(run)) >= settings.min_words
 }
 
+// What each step of the search keeps true of a passage.
+pub spec fn Passage.is_fit(self, texts: Texts, stock: Stock, settings: Settings) -> Bool {
+  are_exact(@runs, texts)
+    and is_chain(@runs, :forward, settings.gap)
+    and @has_enough_words(stock, settings)
+}
+
 // All that's claimed of a passage that's drawn.
 pub spec fn Passage.is_sound(self, texts: Texts, settings: Settings) -> Bool {
   are_exact(@runs, texts)
