@@ -112,6 +112,8 @@ two passages have changed places, and the phrase has no slip or damage. Otherwis
 `--min-words`, and more than slips would explain. If the text in its place hasn't moved too, over a third
 of the passage has to be its own. Even so, a refrain that's spelled at random in one word in ten is
 called moved in about 1 of 5,000 drawn texts, where one use happens to agree with another's spelling.
+A sentence that's mostly stock isn't a passage, and if two such have changed places, a phrase that they
+share can still carry the stroke across them.
 
 A passage carries on through a formula, as in a roll whose entries all have one form. But it ends once
 more than `--gap` of the words that the formula leaves free, such as names and sums, have differed. So
@@ -225,7 +227,7 @@ two transcriptions, list of spellings and options:
 
 No proof says that a stroke joins the right uses of words that recur, that a difference is found, or
 that one which is reported is real. Among slips in a formula, a stroke can join the wrong uses, and
-`--short` can then report an omission or a move that isn't there. REVIEWS.md has examples.
+`--short` can then report an omission or a move that isn't there.
 
 These are only tested:
 - Reading the files and the list of spellings.
@@ -256,8 +258,9 @@ These are only tested:
 - The drawing, the labels and the report. The SVG of drawn pairs is read back, to check its strokes,
   marks and bars against the words, and every shape and label against the SVG of the swapped texts.
   test/large.py checks the strokes, page counts and mirror for two texts of 500,000 words.
-- The speed. test/speed.py times a roll, two nearly identical texts and two damaged copies of that
-  size against prose. test/habits.py times fifty rules at that size, and checks the suggestions.
+- The speed. test/speed.py times rolls, litanies, two nearly identical texts, two damaged copies and
+  5,000 moves of that size against prose. test/habits.py times fifty rules at that size, and checks the
+  suggestions.
   test/short.py times and checks 19,500 short omissions.
 
 Indexes and arithmetic that aren't proved are checked at run time, and so is the rule that aligned

@@ -52,6 +52,7 @@ panicked. In the 15,000, `--short` changed no stroke, bar or suggestion and took
 drafted line worked. As above, `0..100` stands for the words w0 to w99.
 
 ### Bugs, worst first
+Bugs 1 and 2 are fixed, within the limit that README.md gives, and have tests.
 1. **With `--short`, slips in a formula are called an omission.** A is `0..30`, then "sancte nI ora pro
    nobis" for each I from 0 to 19, then `30..60`. B is the same, but has "orax pro nobisx" after n8 and
    after n10. Both have 160 words and every name in its place, so there should be no finding. With
@@ -98,6 +99,7 @@ panicked, and no long pair took over two seconds. The last review's bugs aren't 
 `0..100` stands for the words w0 to w99.
 
 ### Bugs, worst first
+Bugs 1 to 3 are fixed, and have tests. So is the gap on stock wording that's written twice.
 1. **Two sentences that changed places go unreported if both have "of the".** Let X be `1000..1009 of the
    1009..1018` and Y be `2000..2009 of the 2009..2018`. A is `0..100 X 100..200 Y 200..300`, and B is
    `0..100 Y 100..200 X 200..300`. That's two moves of 20 words, each over `--gap`, and without "of the" it

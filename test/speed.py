@@ -60,6 +60,30 @@ def damaged_copies():
     return one, two
 
 
+def exchanged_copies():
+    """In every 200 words, two sentences that share a phrase have changed places."""
+    one, two = [], []
+    for at in range(0, SIZE, 200):
+        words = [f"w{number}" for number in range(at, at + 200)]
+        words[59:61] = words[159:161] = ["of", "the"]
+        one += words
+        two += words[:50] + words[150:170] + words[70:150] + words[50:70] + words[170:]
+    return one, two
+
+
+def litanies():
+    """One copy has a slip in one word in ten."""
+    words = " ".join(f"sancte n{name} ora pro nobis" for name in range(SIZE // 5)).split()
+    return words, [each + "x" if rng.random() < 0.1 else each for each in words]
+
+
+def doubled_rolls():
+    """In every fifty entries, one is copied twice."""
+    words = roll()
+    leaves = (words[at : at + 1000] for at in range(0, SIZE, 1000))
+    return words, [each for leaf in leaves for each in leaf[:520] + leaf[500:]]
+
+
 limit = 10 * max(seconds(prose()), 0.1)
 for kind in [roll, echoing]:
     taken = seconds(kind())
@@ -68,3 +92,15 @@ for kind in [roll, echoing]:
 report, taken = compare(*damaged_copies())
 assert report.count("50 words unmatched") == SIZE // 100 and f"\n{SIZE // 100 + 1}. " not in report
 assert taken <= limit, f"damaged copies took {taken:.1f} s, and the limit is {limit:.1f} s"
+
+report, taken = compare(*exchanged_copies())
+assert report.count("20 words moved") == SIZE // 100 and f"\n{SIZE // 100 + 1}. " not in report
+assert taken <= limit, f"exchanged copies took {taken:.1f} s, and the limit is {limit:.1f} s"
+
+report, taken = compare(*litanies())
+assert not any(claim in report for claim in ("omits", "moved", "repeats"))
+assert taken <= limit, f"litanies took {taken:.1f} s, and the limit is {limit:.1f} s"
+
+report, taken = compare(*doubled_rolls())
+assert report.count("cut repeats 20 words") == SIZE // 1000 and f"\n{SIZE // 1000 + 1}. " not in report
+assert taken <= limit, f"doubled rolls took {taken:.1f} s, and the limit is {limit:.1f} s"
