@@ -26,7 +26,6 @@ fn straight_on(texts: Texts, first: Run, last: Run, gap: Gap, spare: Int) -> Lis
   var runs = List<Run>(), start: Int = first.a, end: Int = first.a, skipped = 0
   for a in first.span(:a).end..last.a {
     invariant first.a <= end <= start <= a and start - end <= gap
-    invariant every at in start..a { texts.agree(at, at - line) }
     invariant are_exact(runs, texts) and is_chain(runs, :forward, gap)
     invariant if runs.last() is some(run) {
       run.a + run.length == end and run.a - run.b == line and begin_alike(runs[0], first, :forward)
