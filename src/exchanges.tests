@@ -52,6 +52,24 @@ test "exchanged passages are reported and drawn as if they shared nothing" (seed
   }
 }
 
+test "a stroke doesn't keep an echo inside a move, though no block has those words at first" {
+  phrases = [words(30, 35), words(60, 65), words(0, 5)]
+  first = [1000, 1001] + joined(phrases) + [1002]
+  second = joined([
+    words(2000, 2019),
+    phrases[0],
+    words(2019, 2027),
+    phrases[2],
+    words(2027, 2054),
+    phrases[1],
+    words(2054, 2060),
+  ])
+  (opening, between, closing) = (words(3000, 3100), words(4000, 4300), words(5000, 5100))
+  a = joined([opening, first, between, second, closing])
+  collation = collate(a, joined([opening, second, between, first, closing]), Settings {})
+  expect without_parallels(collation).strokes.all(stroke => stroke.passage.runs.size == 1)
+}
+
 test "a passage has moved whole, though the new one in its place shares a phrase" (seed: u32) {
   var rng = random.new(seed)
   for _ in 0..20 {

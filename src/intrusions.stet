@@ -148,25 +148,35 @@ fn Search.intruded_moves(self, min_words: Int) -> List<Move> {
   moves.filter(move => move.is_sure(is_moved, min_words))
 }
 
-// Whether other blocks have all of a run's words in both texts, and a moved one is among them.
-fn Search.echoes_a_move(self, source: Size, run: Run) -> Bool {
+// Whether other passages have all of a run's words in both texts, and some of them have moved.
+fn Search.echoes_a_move(self, source: Size, run: Run, is_moved: [List<Bool>]) -> Bool {
   var is_in_move = false
   for side in Side.all {
     for at in run.span(side).start..run.span(side).end {
-      holder = @holders.rival(source, side, at) else return false
-      if holder.is_moved { is_in_move = true }
+      holder = @holders.rival(source, side, at)
+      if is_moved[Int(side)][at] or holder?.is_moved == true {
+        is_in_move = true
+      } else if holder is none {
+        return false
+      }
     }
   }
 
   is_in_move
 }
 
-// For each run of each passage, whether it intrudes. A passage with no block can't.
-fn Search.intruders(self, blocks: [Block], moves: [Move]) -> List<List<Bool>> {
+// For each run of each passage, whether it intrudes. A passage with no block can't, and the
+// moves' own runs are no echoes.
+fn Search.intruders(
+  self,
+  blocks: [Block],
+  moves: [Move],
+  is_moved: [List<Bool>],
+) -> List<List<Bool>> {
   sources =
     Set.of(blocks.map(block => block.source)).difference(Set.of(moves.map(move => move.source)))
   var marks = List.filled_by(@passages.size, source => {
-    @passages[source].runs.map(run => sources.has(source) and @echoes_a_move(source, run))
+    @passages[source].runs.map(run => sources.has(source) and @echoes_a_move(source, run, is_moved))
   })
 
   for holder in moves.flat_map(move => move.rivals.map(rival => rival.holder)) {
@@ -195,10 +205,11 @@ pub fn remove(
   holders = Holders(blocks, texts.a.size, texts.b.size)
   search = Search { texts, passages, holders, gap: settings.gap }
   moves = search.intruded_moves(settings.min_words)
-  intruders = search.intruders(blocks, moves)
+  is_moved = moved_words(texts, moves)
+  intruders = search.intruders(blocks, moves, is_moved)
   if not intruders.any(marks => marks.has(true)) { return none }
 
-  (movers, is_moved) = (Set.of(moves.map(move => move.source)), moved_words(texts, moves))
+  movers = Set.of(moves.map(move => move.source))
   var kept = List<Passage>(), inside = List<Passage>()
   for source, passage in passages {
     for (part, is_intruder) in passage.split(texts, intruders[source]) {
