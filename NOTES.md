@@ -56,7 +56,8 @@
 - A formula leaves a word free unless the word is stock, and follows the two before it more than half
   the time. Each free word that matches makes up for one that differs, and a run with two words outside
   stock phrases makes up for them all.
-- Stock words don't draw a passage more than two words out of line, if it can go straight on within `--gap`.
+- Stock words don't draw a passage more than two words out of line, if it can go straight on within
+  `--gap`.
 - A side of a long cut that's too short to be a passage is unmatched, and counts with the cut.
 - A stroke keeps its words inside a cut if they're a repeat with slips in it, or if they're most of
   `--gap` words and bring an illegible mark within reach. They aren't treated as an echo.

@@ -109,9 +109,9 @@ ends like the words beside its place is counted whole.
 
 The passage's own words are what tell such a move from wording that only recurs. Three are enough if
 two passages have changed places, and the phrase has no slip or damage. Otherwise it takes
-`--min-words`, and more than slips would explain. If the text in its place hasn't moved too, over a third
-of the passage has to be its own. Even so, a refrain that's spelled at random in one word in ten is
-called moved in about 1 of 5,000 drawn texts, where one use happens to agree with another's spelling.
+`--min-words`, and more than slips would explain. If the text in its place hasn't moved too, over a
+third of the passage has to be its own. Even so, a refrain that's spelled at random in one word in ten
+is called moved in about 1 of 5,000 drawn texts, where one use happens to agree with another's spelling.
 A sentence that's mostly stock isn't a passage, and if two such have changed places, a phrase that they
 share can still carry the stroke across them.
 
@@ -137,7 +137,8 @@ the other copy's one use is damaged anywhere, since the mark could hide a second
 A formula or a refrain can fit on either side of a loss, so it doesn't fix the place. Damage beyond
 such wording counts too, as far off as the stretch is long, plus `--gap`. If the stretch's own copy
 is damaged there too, its length is unknown, and there's no such limit. The wording between the mark
-and the loss may have slips on the other side. It fits if over a third of its words match there.
+and the loss may have slips on the other side. It fits if about a third of its words match there,
+and the mark's length puts them there. Otherwise it takes about four words more, such as 8 of 13.
 
 If each copy has lost a different use of some wording, the uses that are left look like one passage.
 So passages are taken from the most matched words to the fewest, and each is placed in the other copy
@@ -240,7 +241,8 @@ These are only tested:
 - That where changes touch, no unmatched stretch goes unreported, omitted words are really lacking and
   moved words really moved, by rebinding both copies.
 - That exchanged passages give the same findings and strokes whatever phrases they share, apart from
-  parallels, that a move is whole whatever it echoes beside it, and that refrains with slips seldom move.
+  parallels, that a move is whole whatever it echoes beside it, and that refrains with slips seldom
+  move.
 - That a stroke stays on its diagonal unless leaving matches more, against a slow model, and that a
   litany with slips in one copy has no omission, move or repeat.
 - That a formula hides no change, and that a moved entry is one move, by rebinding rolls whose entries
@@ -251,7 +253,8 @@ These are only tested:
 - That a repeat gives its stretch's total when it should, by drawing cuts of repeats and scraps.
 - That words which face damage are uncertain, and that other repeats stay, by damaging one copy or
   both. With refrains and marks of any length in both, the test only limits how often that fails.
-- That a hidden page is only uncertain if its wording recurs beside the mark, with up to half miscopied.
+- That a hidden page is only uncertain if its wording recurs beside the mark, with up to half miscopied,
+  or a quarter if the mark has no length.
 - That a passage which both copies hide is a parallel, and places nothing, against a slow model.
 - That `--short` reports every skip that it should, and none that repeats its neighbors or is in another
   finding, against a slow model. Forty planted cuts are all found among slips in every tenth word.

@@ -37,8 +37,11 @@ fn contested(texts: Texts, evidence: Evidence, side: Side) -> List<Bool> {
 // How far slips may put a use of some wording out of line, or its score behind.
 const leeway = 12
 
+// The most that a mere echo can score. That's seven words among the twelve that lead to a mark.
+const echo_score = 9
+
 // Reads on from the end of a run to the next illegible word of the text `side`. Returns the words
-// between, if over a third of them match there, otherwise than on the diagonals that are `chosen`.
+// between, if enough of them match there, otherwise than on the diagonals that are `chosen`.
 // Only the positions in `telling` count, but even a lone one does, as slips may have left no run.
 fn fitting_up_to_mark(
   texts: Texts,
@@ -59,7 +62,15 @@ fn fitting_up_to_mark(
   for count in 0..telling.size {
     at = try telling.get(first + direction.step * count)
     if texts.words(side)[at] == illegible {
-      fits = scores.any(score => score > 0)
+      // An echo's score will do, if the mark's length puts the text beyond it in line too.
+      beyond = match direction {
+        :forward => chosen[at..].first_where(each => each is not none)
+        :backward => chosen[..at].last_where(each => each is not none)
+      }
+
+      is_in_line = beyond is some(some(line))
+        and (scores.get(line - run.diagonal() + leeway) is some(score) and score >= 0)
+      fits = is_in_line or scores.any(score => score > echo_score)
       return if fits { span.between(Span { start: at, end: at + 1 }) } else { none }
     }
 

@@ -53,11 +53,12 @@ test "wording beside a mark doesn't fix the place, though its true use has slips
   expect Set.of(kinds(a, b)) == Set.of([Kind.unreadable])
 }
 
-// Up to one word of every two is changed or dropped, or has another after it.
-fn with_slips(edit rng: random.Rng, wording: [Int]) -> List<Int> {
+// Up to one word of every `spacing` is changed or dropped, or has another after it.
+fn with_slips(edit rng: random.Rng, wording: [Int], spacing: Int) -> List<Int> {
   var careless = wording.map(word => List.filled(1, word))
-  for pair in rng.sample(words(0, wording.size / 2), rng.below(wording.size / 2 + 1)) {
-    at = 2 * pair + rng.below(2)
+  groups = wording.size / spacing
+  for group in rng.sample(words(0, groups), rng.below(groups + 1)) {
+    at = spacing * group + rng.below(spacing)
     match rng.below(8) {
       0 => careless[at].clear()
       1 => careless[at].push(20_000 + at)
@@ -80,9 +81,16 @@ test "a hidden page is only uncertain, however the wording that it shares is mis
     }
 
     (opening, closing) = (words(2000, 2100), words(3000, 3000 + [0, 100, 100][rng.below(3)]))
-    mark = blot(if rng.chance(0.5) { page.size } else { 1 })
+
+    // Without the mark's length to go by, a short wording with more slips is only an echo.
+    (mark, spacing) = if rng.chance(0.5) { (blot(page.size), 2) } else { (blot(1), 4) }
     damaged = joined([opening, mark, joined(wordings), closing])
-    whole = joined([opening, page, wordings.flat_map(each => with_slips(edit rng, each)), closing])
+    whole = joined([
+      opening,
+      page,
+      wordings.flat_map(each => with_slips(edit rng, each, spacing)),
+      closing,
+    ])
     for (a, b) in [(damaged, whole), (damaged.reversed(), whole.reversed())] {
       findings = collate(a, b, Settings {}).findings
       expect outline(findings.filter(finding => finding.kind != :unreadable)) == ""
