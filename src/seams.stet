@@ -3,7 +3,6 @@
 //
 // If a moved line ends like the words before it, the text that follows can be matched from either
 // use of them. Only one leaves the line its last words.
-import arrays
 import ./alignment { Block, add_pair }
 import ./holders { Holders }
 import ./passages { Passage }
@@ -17,15 +16,12 @@ fn wanted_words(passages: [Passage], sources: [Size], holders: Holders) -> Set<(
   for source in sources {
     for run in passages[source].runs {
       for offset in 0..run.length {
-        (a, b) = (run.a + offset, run.b + offset)
-        [is_a_held, is_b_held] = arrays.map([(Side.a, a), (Side.b, b)], ((side, at)) => {
+        held = [(Side.a, run.a + offset), (Side.b, run.b + offset)].filter(((side, at)) => {
           holders.rival(source, side, at) is some(holder)
             and (not holder.is_moved or sizes[holder.source] >= sizes[source])
         })
 
-        if is_a_held != is_b_held {
-          wanted.add(if is_a_held { (:a, a) } else { (:b, b) })
-        }
+        if held is [(side, at)] { wanted.add((side, at)) }
       }
     }
   }
