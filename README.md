@@ -13,7 +13,11 @@ The first text runs across, and the second down. Without `-o`, the SVG is printe
 text instead, with every finding, passage and page, and `--suggest` drafts further lines for the list
 of spellings. `--short N` also reports a scribe's [short omissions](#short-omissions).
 Two texts of 500,000 words take about a second, even with fifty letter rules.
-It exits with 2 for bad input, and 3 if the output couldn't be written.
+It exits with 2 for bad input, and 3 if the output couldn't be written. `-o` never overwrites an input.
+
+Words are numbered from 1 through the whole text, and illegible words count. A word is matched if any
+stroke has it, even a repeat or a parallel. Text that only one copy has is called omitted by the other,
+though it may have been added.
 
 ## Input
 A transcription is UTF-8 text, with markers in square brackets:
@@ -26,7 +30,8 @@ A transcription is UTF-8 text, with markers in square brackets:
 | `[note in a later hand]` | Ignored. |
 
 Case and punctuation are ignored. Write expansions and supplied letters as `d(omi)n(u)s` or
-`k<ing>`. A hyphen joins a word, even over a line or a page.
+`k<ing>`. A hyphen joins a word, even over a line or a page. A bracket that isn't a known marker is
+refused, since a misspelled `[illegible]` would otherwise turn into a false omission.
 
 ## The list of spellings
 Each line is a group, as in `king, kyng, cyning`, or a letter rule, and `#` starts a comment.
