@@ -19,7 +19,12 @@ fn with_tool(scene: fn()) {
   scenarios.run(main, autostart: false, files: files.map(x => (x.0, x.1.bytes)), scene)
 }
 
-fn report_of(arguments: Str) -> Text { run_command("{arguments} --report").stdout }
+// What a run prints, which has to succeed.
+fn output_of(arguments: Str) -> Text {
+  result = run_command(arguments)
+  expect result.exit_code == 0 and result.stderr == ""
+  result.stdout
+}
 
 fn refusal(exit_code: u8, message: Str) -> CommandResult {
   CommandResult { exit_code, stderr: "dotplot: {message}\n" }
@@ -28,7 +33,7 @@ fn refusal(exit_code: u8, message: Str) -> CommandResult {
 test "the report gives exact positions" with scenarios {
   with_tool(() => {
     write_file("short.txt", short.replace("[illegible 2]", ""))
-    expect report_of("long.txt short.txt -s list") == """
+    expect output_of("long.txt short.txt -s list --report") == """
       long: 38 words on 3 pages, 55% matched
       short: 21 words on 2 pages, 100% matched
 
@@ -60,30 +65,31 @@ test "the report gives exact positions" with scenarios {
 
 test "the options change what's found" with scenarios {
   with_tool(() => {
-    expect report_of("long.txt short.txt -s list").contains("words unmatched: short is illegible")
-    expect report_of("long.txt short.txt -s list --gap 9").contains("short omits 17 words")
-    expect report_of("long.txt short.txt -s list --gap 17").contains("Findings\nnone")
-    expect report_of("long.txt short.txt").contains("3 pages, 26% matched")
-    expect report_of("long.txt short.txt --min-words 11").contains("Passages\nnone")
+    expect output_of("long.txt short.txt -s list --report")
+      .contains("words unmatched: short is illegible")
+    expect output_of("long.txt short.txt -s list --gap 9 --report").contains("short omits 17 words")
+    expect output_of("long.txt short.txt -s list --gap 17 --report").contains("Findings\nnone")
+    expect output_of("long.txt short.txt --report").contains("3 pages, 26% matched")
+    expect output_of("long.txt short.txt --min-words 11 --report").contains("Passages\nnone")
     write_file("twice", long + long)
-    expect report_of("long.txt twice").contains("twice repeats 38 words")
-    expect report_of("long.txt twice --stock 1").contains("Passages\nnone")
+    expect output_of("long.txt twice --report").contains("twice repeats 38 words")
+    expect output_of("long.txt twice --stock 1 --report").contains("Passages\nnone")
   })
 }
 
 test "a name keeps as much of its file's as it needs" with scenarios {
   with_tool(() => {
     write_file("long.old", short)
-    expect report_of("long.txt long.old").contains("Pages of long.old")
+    expect output_of("long.txt long.old --report").contains("Pages of long.old")
     write_file("Gg.4.27", short)
-    expect report_of("long.txt Gg.4.27").contains("Pages of Gg.4.27")
+    expect output_of("long.txt Gg.4.27 --report").contains("Pages of Gg.4.27")
   })
 }
 
 test "--out saves what would be printed, but never over an input" with scenarios {
   with_tool(() => {
     expect run_command("long.txt short.txt -o saved") == CommandResult {}
-    expect read_file("saved") == run_command("long.txt short.txt").stdout
+    expect read_file("saved") == output_of("long.txt short.txt")
     for input in ["long.txt", "./short.txt", "list"] {
       expect run_command("long.txt short.txt -s list -o {input}")
         == refusal(2, "{input}: --out would overwrite an input")
@@ -130,9 +136,8 @@ fn cartulary(ending: Str, rest: [Str]) -> Text {
   text
 }
 
-// Returns the findings and the passages of a report, without its page counts.
-fn differences(arguments: Str) -> Text {
-  report = report_of(arguments)
+// The findings and the passages of a report, without its page counts.
+fn without_pages(report: Str) -> Text {
   (_, some(rest)) = report.cut_text("\nFindings\n") else panic("no findings")
   rest.cut_text("\n\nPages of").0
 }
@@ -141,7 +146,7 @@ test "words that face an illegible page are uncertain, and not a repeat" with sc
   with_tool(() => {
     write_file("abbey", cartulary(curse, [curse, grant]))
     write_file("harbour", cartulary(curse, ["[illegible 16]", grant]))
-    expect report_of("abbey harbour") == """
+    expect output_of("abbey harbour --report") == """
       abbey: 83 words on 4 pages, 100% matched
       harbour: 83 words on 4 pages, 80% matched
 
@@ -174,7 +179,7 @@ test "words that face an illegible page are uncertain, and not a repeat" with sc
       """
 
     // The legend has one stroke of each role too, but with no title.
-    svg = run_command("abbey harbour").stdout
+    svg = output_of("abbey harbour")
     expect svg.count(">uncertain</text>") == 1 and not svg.contains(">repeated</text>")
     expect svg.contains("class='stroke parallel' d='M50 17l16 16'><title>")
     expect svg.count("class='stroke repeated'") == 1 and not svg.contains("class='repeat'")
@@ -189,7 +194,7 @@ test "uncertain words make one finding with the unmatched words around them" wit
       """
     write_file("abbey", cartulary(curse, [gift, grant]))
     write_file("harbour", cartulary(curse, ["[illegible]", grant]))
-    expect differences("harbour abbey") == """
+    expect without_pages(output_of("harbour abbey --report")) == """
       1. 35 words unmatched: harbour is illegible
          abbey: 3, words 51–85
          harbour: 3, word 51
@@ -201,8 +206,8 @@ test "uncertain words make one finding with the unmatched words around them" wit
       1, words 18–33   3, words 61–76        16  parallel
       4, words 52–68   4, words 86–102       17  in order
       """
-    expect report_of("harbour abbey").contains("3        35          0       16    45%")
-    expect run_command("harbour abbey").stdout.count("class='mark'") == 1
+    expect output_of("harbour abbey --report").contains("3        35          0       16    45%")
+    expect output_of("harbour abbey").count("class='mark'") == 1
   })
 }
 
@@ -210,7 +215,7 @@ test "the first use of a wording may be the uncertain one" with scenarios {
   with_tool(() => {
     write_file("abbey", cartulary(curse, [curse, grant]))
     write_file("harbour", cartulary("[illegible 16]", [curse, grant]))
-    expect differences("abbey harbour") == """
+    expect without_pages(output_of("abbey harbour --report")) == """
       1. 16 words unmatched: harbour is illegible
          abbey: 1, words 18–33
          harbour: 1, words 18–33
@@ -229,7 +234,7 @@ test "damage within a gap of their place makes words uncertain" with scenarios {
   with_tool(() => {
     write_file("abbey", cartulary(curse, [curse, grant]))
     write_file("harbour", cartulary(curse, [grant.replace("shore", "[illegible]")]))
-    expect differences("abbey harbour") == """
+    expect without_pages(output_of("abbey harbour --report")) == """
       1. 16 words unmatched: harbour is illegible
          abbey: 3, words 51–66
          harbour: 2, after word 50
@@ -254,7 +259,7 @@ test "damage further off, or in the wording that's repeated, leaves a repeat" wi
       """
     write_file("abbey", cartulary(curse, [curse, grant]))
     write_file("harbour", cartulary(curse, [grant.replace("shore as", "shore [illegible]")]))
-    expect differences("abbey harbour") == """
+    expect without_pages(output_of("abbey harbour --report")) == """
       {finding}
 
       Passages
@@ -265,7 +270,7 @@ test "damage further off, or in the wording that's repeated, leaves a repeat" wi
       """
 
     write_file("harbour", cartulary(curse.replace("him", "[illegible]"), [grant]))
-    expect differences("abbey harbour") == """
+    expect without_pages(output_of("abbey harbour --report")) == """
       {finding}
 
       Passages
@@ -300,7 +305,7 @@ test "a skipped sentence is an omission, though it echoes words near the cut" wi
   with_tool(() => {
     write_pages("abbey", [opening, voyage, feast])
     write_pages("harbour", [opening, feast])
-    expect report_of("abbey harbour") == """
+    expect output_of("abbey harbour --report") == """
       abbey: 66 words on 3 pages, 69% matched
       harbour: 46 words on 2 pages, 100% matched
 
@@ -335,7 +340,7 @@ test "a cut is a finding if it's one word longer than the gap" with scenarios {
     line = "Seven monks went down river, but the great storm took their only bell."
     write_pages("abbey", [opening, line, feast])
     write_pages("harbour", [opening, feast])
-    expect differences("harbour abbey") == """
+    expect without_pages(output_of("harbour abbey --report")) == """
       1. harbour omits 13 words
          abbey: 2, words 22–34
          harbour: 1, after word 21
@@ -352,7 +357,7 @@ test "a cut is a finding if it's one word longer than the gap" with scenarios {
       storm took their bell, all their barley and a lame boy whom nobody saw.
       """
     write_pages("abbey", [opening, lines, feast])
-    expect differences("abbey harbour --gap 30") == """
+    expect without_pages(output_of("abbey harbour --gap 30 --report")) == """
       1. harbour omits 31 words
          abbey: 2, words 22–52
          harbour: 1, after word 21
@@ -370,7 +375,7 @@ test "a doubled sentence with an echo is a repeat" with scenarios {
   with_tool(() => {
     write_pages("abbey", [opening, "{voyage} {voyage}", feast])
     write_pages("harbour", [opening, voyage, feast])
-    expect differences("abbey harbour") == """
+    expect without_pages(output_of("abbey harbour --report")) == """
       1. abbey repeats 20 words
          abbey: 2, words 22–41
          harbour: 2, words 22–41
@@ -388,7 +393,7 @@ test "a cut with an echo is uncertain beside damage" with scenarios {
   with_tool(() => {
     write_pages("abbey", [opening, voyage, feast])
     write_pages("harbour", [opening.replace("old", "[illegible]"), feast])
-    expect differences("abbey harbour") == """
+    expect without_pages(output_of("abbey harbour --report")) == """
       1. 20 words unmatched: harbour is illegible
          abbey: 2, words 22–41
          harbour: 1, after word 21
@@ -407,14 +412,14 @@ test "a short cut is no finding, and its echo isn't matched" with scenarios {
     line = "Seven monks went down river, but the great storm took their bell."
     write_pages("abbey", [opening, line, feast])
     write_pages("harbour", [opening, feast])
-    expect differences("abbey harbour") == """
+    expect without_pages(output_of("abbey harbour --report")) == """
       none
 
       Passages
       abbey            harbour          matched  role
       1–3, words 1–58  1–2, words 1–46       46  in order
       """
-    expect report_of("abbey harbour").contains("2        12          0        0     0%")
+    expect output_of("abbey harbour --report").contains("2        12          0        0     0%")
   })
 }
 
@@ -422,14 +427,14 @@ test "skips that match more words than one cut stay skips" with scenarios {
   with_tool(() => {
     write_pages("abbey", [opening, voyage, feast])
     write_pages("harbour", [opening, "the great storm", feast])
-    expect differences("abbey harbour") == """
+    expect without_pages(output_of("abbey harbour --report")) == """
       none
 
       Passages
       abbey            harbour          matched  role
       1–3, words 1–66  1–3, words 1–49       49  in order
       """
-    expect report_of("abbey harbour").contains("2        20          0        3    15%")
+    expect output_of("abbey harbour --report").contains("2        20          0        3    15%")
   })
 }
 
@@ -442,7 +447,7 @@ test "two pages that share wording are uncertain, if each copy has lost one" wit
     fourth = "{sale} {curse} Bishop Osmund set his seal below."
     write_pages("abbey", [opening, second, voyage, "[illegible 37]", feast])
     write_pages("harbour", [opening, "[illegible 34]", voyage, fourth, feast])
-    expect report_of("abbey harbour") == """
+    expect output_of("abbey harbour --report") == """
       abbey: 137 words on 5 pages, 59% matched
       harbour: 137 words on 5 pages, 59% matched
 
@@ -496,7 +501,7 @@ test "wording that two lost pages share isn't in order, though they're neighbors
       """
     write_pages("abbey", [opening, second, "[illegible 42]", feast])
     write_pages("harbour", [opening, "[illegible 31]", third, feast])
-    expect differences("harbour abbey") == """
+    expect without_pages(output_of("harbour abbey --report")) == """
       1. 42 words unmatched: abbey is illegible
          harbour: 3, words 53–94
          abbey: 2–3, words 22–94
@@ -520,7 +525,7 @@ test "a move with a small flaw at each seam is still a move" with scenarios {
   with_tool(() => {
     write_pages("abbey", [opening, curse, "{voyage} {mill} [illegible]", feast])
     write_pages("harbour", ["{opening} [illegible]", "{voyage} {mill}", curse, feast])
-    expect differences("abbey harbour") == """
+    expect without_pages(output_of("abbey harbour --report")) == """
       1. 16 words moved
          harbour: 3, words 57–72
          abbey: 2, words 22–37
@@ -559,7 +564,7 @@ fn write_rolls(name: Str) {
 test "an entry that has changed places is a move, with no stroke" with scenarios {
   with_tool(() => {
     write_rolls("Maud Webb")
-    expect report_of("abbey harbour") == """
+    expect output_of("abbey harbour --report") == """
       abbey: 158 words on 4 pages, 89% matched
       harbour: 158 words on 4 pages, 89% matched
 
@@ -591,7 +596,7 @@ test "an entry that has changed places is a move, with no stroke" with scenarios
 
       """
 
-    svg = run_command("abbey harbour").stdout
+    svg = output_of("abbey harbour")
     expect svg.count(">moved</text>") == 1 and not svg.contains("omit")
   })
 }
@@ -600,7 +605,7 @@ test "a moved entry may be spelled otherwise, if the list says so" with scenario
   with_tool(() => {
     write_rolls("Mahaut Webb")
     write_file("list", "maud, mahaut\n")
-    expect differences("harbour abbey -s list") == """
+    expect without_pages(output_of("harbour abbey -s list --report")) == """
       1. 16 words moved
          harbour: 3, words 102–117
          abbey: 2, words 38–53
@@ -612,7 +617,7 @@ test "a moved entry may be spelled otherwise, if the list says so" with scenario
       2–3, words 38–101   2–3, words 54–117        64  in order
       3–4, words 118–158  3–4, words 118–158       41  in order
       """
-    expect differences("harbour abbey").count("omits 16 words") == 2
+    expect without_pages(output_of("harbour abbey --report")).count("omits 16 words") == 2
   })
 }
 
@@ -624,7 +629,7 @@ test "a stock formula that has moved by itself is two omissions" with scenarios 
     (fifth, sixth) = ("{blessing} {seal}", "{blessing} {feast}")
     write_pages("abbey", [first, "{blessing} {voyage}", third, sale, fifth, sixth])
     write_pages("harbour", [first, voyage, third, "{blessing} {sale}", fifth, sixth])
-    expect differences("abbey harbour") == """
+    expect without_pages(output_of("abbey harbour --report")) == """
       1. harbour omits 16 words
          abbey: 2, words 38–53
          harbour: 1, after word 37
@@ -652,7 +657,7 @@ fn write_cut_with_repeat(in_its_place: [Str]) {
 test "a cut that's mostly a repeat gives both counts" with scenarios {
   with_tool(() => {
     write_cut_with_repeat([])
-    expect differences("abbey harbour") == """
+    expect without_pages(output_of("abbey harbour --report")) == """
       1. abbey repeats 16 words, of 22 that harbour lacks
          abbey: 3, words 61–76
          harbour: 1, words 22–37
@@ -665,7 +670,7 @@ test "a cut that's mostly a repeat gives both counts" with scenarios {
       4, words 80–104  3, words 58–82        25  in order
       """
 
-    svg = run_command("abbey harbour").stdout
+    svg = output_of("abbey harbour")
     expect svg.contains(">abbey repeats 16 words, of 22 that harbour lacks</text>")
     expect svg.contains("<title>abbey repeats 16 words, of 22 that harbour lacks</title>")
   })
@@ -674,7 +679,7 @@ test "a cut that's mostly a repeat gives both counts" with scenarios {
 test "a repeat has one count if the other copy has other words there" with scenarios {
   with_tool(() => {
     write_cut_with_repeat(["Nothing more was done that year."])
-    expect differences("abbey harbour") == """
+    expect without_pages(output_of("abbey harbour --report")) == """
       1. abbey repeats 16 words
          abbey: 3, words 61–76
          harbour: 1, words 22–37
@@ -687,13 +692,6 @@ test "a repeat has one count if the other copy has other words there" with scena
       4, words 80–104  4, words 64–88        25  in order
       """
   })
-}
-
-// What a run prints, which has to succeed.
-fn output_of(arguments: Str) -> Text {
-  result = run_command(arguments)
-  expect result.exit_code == 0 and result.stderr == ""
-  result.stdout
 }
 
 test "letter rules match a scribe's habits, and quotations keep them" with scenarios {
@@ -1376,7 +1374,7 @@ test "--short takes a whole number from 3 up, and is in the help" with scenarios
 test "--short leaves the suggestions alone" with scenarios {
   with_tool(() => {
     write_file("cut.txt", long.replace("between the two rivers", "").replace("king", "kyng"))
-    expect report_of("long.txt cut.txt --short 4").contains("1. cut omits 4 words")
+    expect output_of("long.txt cut.txt --short 4 --report").contains("1. cut omits 4 words")
     expect output_of("long.txt cut.txt --suggest{each("", " --short 4")}") == "# king, kyng  # 1\n"
   })
 }
