@@ -1,32 +1,43 @@
-// These tests run the real main on a simulated machine.
+// These tests run the real main on a simulated machine, to try its options, files and exit codes.
+// Those in command/ use the same helpers to try what it finds, with a file for each subject.
 import server/scenarios { CommandResult, read_file, run_command, start_command, write_file }
+import ./command/copies {
+  curse, feast, mill, numbered, opening, sale, voyage, write_copies, write_pages,
+}
 
-const long = """
+pub const long = """
   [page 1r] In that year the king rode north with a great host,
   [page 1v] and burned every barn between the two rivers, so that no bread
   was baked there until autumn. [page 2r] Then he went home again by sea before winter came.
   """
 
-const short = """
+pub const short = """
   [page 7] In that yere the kyng rode north with a grete host.
   Then he went home again by sea before winter came [illegible 2] [page 8]
   """
 
 const spelling_list = "year, yere\nking, kyng\ngreat, grete\n"
 
-fn with_tool(scene: fn()) {
+// Plays a scene on a machine that has long.txt, short.txt and a list of spellings.
+pub fn with_tool(scene: fn()) {
   files = [("long.txt", long), ("short.txt", short), ("list", spelling_list)]
   scenarios.run(main, autostart: false, files: files.map(x => (x.0, x.1.bytes)), scene)
 }
 
 // What a run prints, which has to succeed.
-fn output_of(arguments: Str) -> Text {
+pub fn output_of(arguments: Str) -> Text {
   result = run_command(arguments)
   expect result.exit_code == 0 and result.stderr == ""
   result.stdout
 }
 
-fn refusal(exit_code: u8, message: Str) -> CommandResult {
+// The findings and the passages of a report, without its page counts.
+pub fn without_pages(report: Str) -> Text {
+  (_, some(rest)) = report.cut_text("\nFindings\n") else panic("no findings")
+  rest.cut_text("\n\nPages of").0
+}
+
+pub fn refusal(exit_code: u8, message: Str) -> CommandResult {
   CommandResult { exit_code, stderr: "dotplot: {message}\n" }
 }
 
@@ -120,187 +131,6 @@ test "a reader that goes away ends the tool with 141" with scenarios {
   })
 }
 
-const curse = "Whoever takes this land from us let him answer for it before God on judgement day."
-const grant = """
-  Afterwards king Edgar gave them fisheries salt pans and as much shore as any man could wade.
-  """
-
-// A book whose first page ends with `ending`, and whose pages from the third on are `rest`.
-fn cartulary(ending: Str, rest: [Str]) -> Text {
-  var text = """
-    [page 1] Here begins the book of the house in the marsh which brother Aldous gathered from old
-    charters. {ending}
-    [page 2] Seven monks went down river with one bell two psalters and a sack of barley that winter.
-    """
-  for index, page in rest { text.add(" [page {index + 3}] {page}") }
-  text
-}
-
-// The findings and the passages of a report, without its page counts.
-fn without_pages(report: Str) -> Text {
-  (_, some(rest)) = report.cut_text("\nFindings\n") else panic("no findings")
-  rest.cut_text("\n\nPages of").0
-}
-
-test "words that face an illegible page are uncertain, and not a repeat" with scenarios {
-  with_tool(() => {
-    write_file("abbey", cartulary(curse, [curse, grant]))
-    write_file("harbour", cartulary(curse, ["[illegible 16]", grant]))
-    expect output_of("abbey harbour --report") == """
-      abbey: 83 words on 4 pages, 100% matched
-      harbour: 83 words on 4 pages, 80% matched
-
-      Findings
-      1. 16 words unmatched: harbour is illegible
-         abbey: 3, words 51–66
-         harbour: 3, words 51–66
-         “Whoever takes this land from us …”
-
-      Passages
-      abbey            harbour          matched  role
-      1–2, words 1–50  1–2, words 1–50       50  in order
-      3, words 51–66   1, words 18–33        16  parallel
-      4, words 67–83   4, words 67–83        17  in order
-
-      Pages of abbey
-      page  words  illegible  matched  share
-      1        33          0       33   100%
-      2        17          0       17   100%
-      3        16          0       16   100%
-      4        17          0       17   100%
-
-      Pages of harbour
-      page  words  illegible  matched  share
-      1        33          0       33   100%
-      2        17          0       17   100%
-      3        16         16        0     0%
-      4        17          0       17   100%
-
-      """
-
-    // The legend has one stroke of each role too, but with no title.
-    svg = output_of("abbey harbour")
-    expect svg.count(">uncertain</text>") == 1 and not svg.contains(">repeated</text>")
-    expect svg.contains("class='stroke parallel' d='M50 17l16 16'><title>")
-    expect svg.count("class='stroke repeated'") == 1 and not svg.contains("class='repeat'")
-  })
-}
-
-test "uncertain words make one finding with the unmatched words around them" with scenarios {
-  with_tool(() => {
-    gift = """
-      Lady Godgifu left her mill at Stow to buy candles. {curse}
-      Three reeves witnessed her gift beside our north door.
-      """
-    write_file("abbey", cartulary(curse, [gift, grant]))
-    write_file("harbour", cartulary(curse, ["[illegible]", grant]))
-    expect without_pages(output_of("harbour abbey --report")) == """
-      1. 35 words unmatched: harbour is illegible
-         abbey: 3, words 51–85
-         harbour: 3, word 51
-         “Lady Godgifu left her mill at …”
-
-      Passages
-      harbour          abbey            matched  role
-      1–2, words 1–50  1–2, words 1–50       50  in order
-      1, words 18–33   3, words 61–76        16  parallel
-      4, words 52–68   4, words 86–102       17  in order
-      """
-    expect output_of("harbour abbey --report").contains("3        35          0       16    45%")
-    expect output_of("harbour abbey").count("class='mark'") == 1
-  })
-}
-
-test "the first use of a wording may be the uncertain one" with scenarios {
-  with_tool(() => {
-    write_file("abbey", cartulary(curse, [curse, grant]))
-    write_file("harbour", cartulary("[illegible 16]", [curse, grant]))
-    expect without_pages(output_of("abbey harbour --report")) == """
-      1. 16 words unmatched: harbour is illegible
-         abbey: 1, words 18–33
-         harbour: 1, words 18–33
-         “Whoever takes this land from us …”
-
-      Passages
-      abbey             harbour           matched  role
-      1, words 1–17     1, words 1–17          17  in order
-      2–4, words 34–83  2–4, words 34–83       50  in order
-      1, words 18–33    3, words 51–66         16  parallel
-      """
-  })
-}
-
-test "damage within a gap of their place makes words uncertain" with scenarios {
-  with_tool(() => {
-    write_file("abbey", cartulary(curse, [curse, grant]))
-    write_file("harbour", cartulary(curse, [grant.replace("shore", "[illegible]")]))
-    expect without_pages(output_of("abbey harbour --report")) == """
-      1. 16 words unmatched: harbour is illegible
-         abbey: 3, words 51–66
-         harbour: 2, after word 50
-         “Whoever takes this land from us …”
-
-      Passages
-      abbey            harbour          matched  role
-      1–2, words 1–50  1–2, words 1–50       50  in order
-      3, words 51–66   1, words 18–33        16  parallel
-      4, words 67–83   3, words 51–67        16  in order
-      """
-  })
-}
-
-test "damage further off, or in the wording that's repeated, leaves a repeat" with scenarios {
-  with_tool(() => {
-    finding = """
-      1. abbey repeats 16 words
-         abbey: 3, words 51–66
-         harbour: 1, words 18–33
-         “Whoever takes this land from us …”
-      """
-    write_file("abbey", cartulary(curse, [curse, grant]))
-    write_file("harbour", cartulary(curse, [grant.replace("shore as", "shore [illegible]")]))
-    expect without_pages(output_of("abbey harbour --report")) == """
-      {finding}
-
-      Passages
-      abbey            harbour          matched  role
-      1–2, words 1–50  1–2, words 1–50       50  in order
-      3, words 51–66   1, words 18–33        16  repeated
-      4, words 67–83   3, words 51–67        16  in order
-      """
-
-    write_file("harbour", cartulary(curse.replace("him", "[illegible]"), [grant]))
-    expect without_pages(output_of("abbey harbour --report")) == """
-      {finding}
-
-      Passages
-      abbey            harbour          matched  role
-      1–2, words 1–50  1–2, words 1–50       49  in order
-      3, words 51–66   1, words 18–33        15  repeated
-      4, words 67–83   3, words 51–67        17  in order
-      """
-  })
-}
-
-const opening = """
-  Here begins the book of our house in the marsh, which brother Aldous gathered from old charters
-  after the great flood.
-  """
-const voyage = """
-  Seven monks went down river with two psalters, but the great storm took their bell and all of
-  their barley.
-  """
-const feast = """
-  At the feast king Edgar gave them fisheries, salt pans and as much shore as any man could wade
-  before noon on one summer day.
-  """
-
-fn write_pages(name: Str, pages: [Str]) {
-  var text = ""
-  for index, page in pages { text.add("[page {index + 1}] {page}\n") }
-  write_file(name, text)
-}
-
 test "a skipped sentence is an omission, though it echoes words near the cut" with scenarios {
   with_tool(() => {
     write_pages("abbey", [opening, voyage, feast])
@@ -389,24 +219,6 @@ test "a doubled sentence with an echo is a repeat" with scenarios {
   })
 }
 
-test "a cut with an echo is uncertain beside damage" with scenarios {
-  with_tool(() => {
-    write_pages("abbey", [opening, voyage, feast])
-    write_pages("harbour", [opening.replace("old", "[illegible]"), feast])
-    expect without_pages(output_of("abbey harbour --report")) == """
-      1. 20 words unmatched: harbour is illegible
-         abbey: 2, words 22–41
-         harbour: 1, after word 21
-         “Seven monks went down river with …”
-
-      Passages
-      abbey           harbour         matched  role
-      1, words 1–21   1, words 1–21        20  in order
-      3, words 42–66  2, words 22–46       25  in order
-      """
-  })
-}
-
 test "a short cut is no finding, and its echo isn't matched" with scenarios {
   with_tool(() => {
     line = "Seven monks went down river, but the great storm took their bell."
@@ -435,89 +247,6 @@ test "skips that match more words than one cut stay skips" with scenarios {
       1–3, words 1–66  1–3, words 1–49       49  in order
       """
     expect output_of("abbey harbour --report").contains("2        20          0        3    15%")
-  })
-}
-
-const mill = "Lady Godgifu left her mill by Stow bridge to feed twelve paupers every Lent."
-const sale = "Earl Morcar sold nine hides near Ely, keeping only his hawks, woods and eel traps."
-
-test "two pages that share wording are uncertain, if each copy has lost one" with scenarios {
-  with_tool(() => {
-    second = "{mill} {curse} Wulfric wrote these lines."
-    fourth = "{sale} {curse} Bishop Osmund set his seal below."
-    write_pages("abbey", [opening, second, voyage, "[illegible 37]", feast])
-    write_pages("harbour", [opening, "[illegible 34]", voyage, fourth, feast])
-    expect output_of("abbey harbour --report") == """
-      abbey: 137 words on 5 pages, 59% matched
-      harbour: 137 words on 5 pages, 59% matched
-
-      Findings
-      1. 37 words unmatched: abbey is illegible
-         harbour: 4, words 76–112
-         abbey: 4, words 76–112
-         “Earl Morcar sold nine hides near …”
-      2. 34 words unmatched: harbour is illegible
-         abbey: 2, words 22–55
-         harbour: 2, words 22–55
-         “Lady Godgifu left her mill by …”
-
-      Passages
-      abbey             harbour           matched  role
-      1, words 1–21     1, words 1–21          21  in order
-      3, words 56–75    3, words 56–75         20  in order
-      2, words 36–51    4, words 91–106        16  parallel
-      5, words 113–137  5, words 113–137       25  in order
-
-      Pages of abbey
-      page  words  illegible  matched  share
-      1        21          0       21   100%
-      2        34          0       16    47%
-      3        20          0       20   100%
-      4        37         37        0     0%
-      5        25          0       25   100%
-
-      Pages of harbour
-      page  words  illegible  matched  share
-      1        21          0       21   100%
-      2        34         34        0     0%
-      3        20          0       20   100%
-      4        37          0       16    43%
-      5        25          0       25   100%
-
-      """
-  })
-}
-
-test "wording that two lost pages share isn't in order, though they're neighbors" with scenarios {
-  with_tool(() => {
-    second = """
-      Lady Godgifu left her mill by Stow bridge. No reeve shall take toll or tithe within these
-      bounds while water runs and grass grows upon the earth. Wulfric wrote these lines.
-      """
-    third = """
-      Earl Morcar sold nine hides near Ely. No reeve shall take toll or tithe within these bounds,
-      whether he comes for sheriff, queen, alderman, bishop or anyone else who rides armed, while
-      water runs and grass grows upon the earth. Osmund agreed.
-      """
-    write_pages("abbey", [opening, second, "[illegible 42]", feast])
-    write_pages("harbour", [opening, "[illegible 31]", third, feast])
-    expect without_pages(output_of("harbour abbey --report")) == """
-      1. 42 words unmatched: abbey is illegible
-         harbour: 3, words 53–94
-         abbey: 2–3, words 22–94
-         “Earl Morcar sold nine hides near …”
-      2. 31 words unmatched: harbour is illegible
-         abbey: 2, words 22–52
-         harbour: 2–3, words 22–94
-         “Lady Godgifu left her mill by …”
-
-      Passages
-      harbour          abbey            matched  role
-      1, words 1–21    1, words 1–21         21  in order
-      3, words 60–69   2, words 30–39        10  parallel
-      3, words 84–92   2, words 40–48         9  parallel
-      4, words 95–119  4, words 95–119       25  in order
-      """
   })
 }
 
@@ -1377,16 +1106,6 @@ test "--short leaves the suggestions alone" with scenarios {
     expect output_of("long.txt cut.txt --short 4 --report").contains("1. cut omits 4 words")
     expect output_of("long.txt cut.txt --suggest{each("", " --short 4")}") == "# king, kyng  # 1\n"
   })
-}
-
-// The words w0, w1 and so on, from `start` up to `end`.
-fn numbered(start: Int, end: Int) -> Text {
-  List.filled_by(end - start, at => "w{start + at}").join(" ")
-}
-
-fn write_copies(a: [Text], b: [Text]) {
-  write_file("A.txt", "[page 1]\n" + a.join(" "))
-  write_file("B.txt", "[page 1]\n" + b.join(" "))
 }
 
 fn sentence(first: Int) -> Text {
