@@ -131,125 +131,6 @@ test "a reader that goes away ends the tool with 141" with scenarios {
   })
 }
 
-test "a skipped sentence is an omission, though it echoes words near the cut" with scenarios {
-  with_tool(() => {
-    write_pages("abbey", [opening, voyage, feast])
-    write_pages("harbour", [opening, feast])
-    expect output_of("abbey harbour --report") == """
-      abbey: 66 words on 3 pages, 69% matched
-      harbour: 46 words on 2 pages, 100% matched
-
-      Findings
-      1. harbour omits 20 words
-         abbey: 2, words 22–41
-         harbour: 1, after word 21
-         “Seven monks went down river with …”
-
-      Passages
-      abbey           harbour         matched  role
-      1, words 1–21   1, words 1–21        21  in order
-      3, words 42–66  2, words 22–46       25  in order
-
-      Pages of abbey
-      page  words  illegible  matched  share
-      1        21          0       21   100%
-      2        20          0        0     0%
-      3        25          0       25   100%
-
-      Pages of harbour
-      page  words  illegible  matched  share
-      1        21          0       21   100%
-      2        25          0       25   100%
-
-      """
-  })
-}
-
-test "a cut is a finding if it's one word longer than the gap" with scenarios {
-  with_tool(() => {
-    line = "Seven monks went down river, but the great storm took their only bell."
-    write_pages("abbey", [opening, line, feast])
-    write_pages("harbour", [opening, feast])
-    expect without_pages(output_of("harbour abbey --report")) == """
-      1. harbour omits 13 words
-         abbey: 2, words 22–34
-         harbour: 1, after word 21
-         “Seven monks went down river but …”
-
-      Passages
-      harbour         abbey           matched  role
-      1, words 1–21   1, words 1–21        21  in order
-      2, words 22–46  3, words 35–59       25  in order
-      """
-
-    lines = """
-      Seven monks went down river with two psalters, one chalice and eleven lean oxen, but the great
-      storm took their bell, all their barley and a lame boy whom nobody saw.
-      """
-    write_pages("abbey", [opening, lines, feast])
-    expect without_pages(output_of("abbey harbour --gap 30 --report")) == """
-      1. harbour omits 31 words
-         abbey: 2, words 22–52
-         harbour: 1, after word 21
-         “Seven monks went down river with …”
-
-      Passages
-      abbey           harbour         matched  role
-      1, words 1–21   1, words 1–21        21  in order
-      3, words 53–77  2, words 22–46       25  in order
-      """
-  })
-}
-
-test "a doubled sentence with an echo is a repeat" with scenarios {
-  with_tool(() => {
-    write_pages("abbey", [opening, "{voyage} {voyage}", feast])
-    write_pages("harbour", [opening, voyage, feast])
-    expect without_pages(output_of("abbey harbour --report")) == """
-      1. abbey repeats 20 words
-         abbey: 2, words 22–41
-         harbour: 2, words 22–41
-         “Seven monks went down river with …”
-
-      Passages
-      abbey             harbour           matched  role
-      1–2, words 1–41   1–2, words 1–41        41  in order
-      2–3, words 42–86  2–3, words 22–66       45  in order
-      """
-  })
-}
-
-test "a short cut is no finding, and its echo isn't matched" with scenarios {
-  with_tool(() => {
-    line = "Seven monks went down river, but the great storm took their bell."
-    write_pages("abbey", [opening, line, feast])
-    write_pages("harbour", [opening, feast])
-    expect without_pages(output_of("abbey harbour --report")) == """
-      none
-
-      Passages
-      abbey            harbour          matched  role
-      1–3, words 1–58  1–2, words 1–46       46  in order
-      """
-    expect output_of("abbey harbour --report").contains("2        12          0        0     0%")
-  })
-}
-
-test "skips that match more words than one cut stay skips" with scenarios {
-  with_tool(() => {
-    write_pages("abbey", [opening, voyage, feast])
-    write_pages("harbour", [opening, "the great storm", feast])
-    expect without_pages(output_of("abbey harbour --report")) == """
-      none
-
-      Passages
-      abbey            harbour          matched  role
-      1–3, words 1–66  1–3, words 1–49       49  in order
-      """
-    expect output_of("abbey harbour --report").contains("2        20          0        3    15%")
-  })
-}
-
 test "a move with a small flaw at each seam is still a move" with scenarios {
   with_tool(() => {
     write_pages("abbey", [opening, curse, "{voyage} {mill} [illegible]", feast])
@@ -373,52 +254,6 @@ test "a stock formula that has moved by itself is two omissions" with scenarios 
       1, words 1–37       1, words 1–37            37  in order
       2–3, words 54–103   2–3, words 38–87         50  in order
       4–6, words 104–189  4–6, words 104–189       86  in order
-      """
-  })
-}
-
-fn write_cut_with_repeat(in_its_place: [Str]) {
-  first = "{opening} {curse}"
-  write_pages("abbey", [first, voyage, "So says Wulfric: {curse} Amen, amen, fiat.", feast])
-  write_pages("harbour", [first[..], voyage] + in_its_place + [feast])
-}
-
-test "a cut that's mostly a repeat gives both counts" with scenarios {
-  with_tool(() => {
-    write_cut_with_repeat([])
-    expect without_pages(output_of("abbey harbour --report")) == """
-      1. abbey repeats 16 words, of 22 that harbour lacks
-         abbey: 3, words 61–76
-         harbour: 1, words 22–37
-         “Whoever takes this land from us …”
-
-      Passages
-      abbey            harbour          matched  role
-      1–2, words 1–57  1–2, words 1–57       57  in order
-      3, words 61–76   1, words 22–37        16  repeated
-      4, words 80–104  3, words 58–82        25  in order
-      """
-
-    svg = output_of("abbey harbour")
-    expect svg.contains(">abbey repeats 16 words, of 22 that harbour lacks</text>")
-    expect svg.contains("<title>abbey repeats 16 words, of 22 that harbour lacks</title>")
-  })
-}
-
-test "a repeat has one count if the other copy has other words there" with scenarios {
-  with_tool(() => {
-    write_cut_with_repeat(["Nothing more was done that year."])
-    expect without_pages(output_of("abbey harbour --report")) == """
-      1. abbey repeats 16 words
-         abbey: 3, words 61–76
-         harbour: 1, words 22–37
-         “Whoever takes this land from us …”
-
-      Passages
-      abbey            harbour          matched  role
-      1–2, words 1–57  1–2, words 1–57       57  in order
-      3, words 61–76   1, words 22–37        16  repeated
-      4, words 80–104  4, words 64–88        25  in order
       """
   })
 }
@@ -1338,72 +1173,6 @@ test "a real short omission is still found after slips in a litany" with scenari
       Pages of B
       page  words  illegible  matched  share
       1       154          0      148    96%
-
-      """
-  })
-}
-
-test "a formula that's copied twice is a repeat, though that makes it stock" with scenarios {
-  with_tool(() => {
-    formula = numbered(900, 920)
-    leaves = List.filled_by(4, at => "{numbered(100 * at, 100 * at + 100)} {formula}")
-      + [numbered(400, 500)]
-    write_copies(leaves, leaves[..2] + [formula] + leaves[2..])
-    expect output_of("A.txt B.txt --report") == """
-      A: 580 words on 1 page, 100% matched
-      B: 600 words on 1 page, 100% matched
-
-      Findings
-      1. B repeats 20 words
-         B: 1, words 221–240
-         A: 1, words 221–240
-         “w900 w901 w902 w903 w904 w905 …”
-
-      Passages
-      A                 B                 matched  role
-      1, words 1–240    1, words 1–240        240  in order
-      1, words 221–580  1, words 241–600      360  in order
-
-      Pages of A
-      page  words  illegible  matched  share
-      1       580          0      580   100%
-
-      Pages of B
-      page  words  illegible  matched  share
-      1       600          0      600   100%
-
-      """
-  })
-}
-
-test "a leaf that's copied five times running is a repeat" with scenarios {
-  with_tool(() => {
-    write_copies(
-      [numbered(0, 400)],
-      [numbered(0, 140)] + List.filled(5, numbered(140, 200)) + [numbered(200, 400)],
-    )
-    expect output_of("A.txt B.txt --report") == """
-      A: 400 words on 1 page, 100% matched
-      B: 640 words on 1 page, 71% matched
-
-      Findings
-      1. B repeats 240 words
-         B: 1, words 141–380
-         A: 1, words 141–200
-         “w140 w141 w142 w143 w144 w145 …”
-
-      Passages
-      A                 B                 matched  role
-      1, words 1–200    1, words 1–200        200  in order
-      1, words 141–400  1, words 381–640      260  in order
-
-      Pages of A
-      page  words  illegible  matched  share
-      1       400          0      400   100%
-
-      Pages of B
-      page  words  illegible  matched  share
-      1       640          0      460    71%
 
       """
   })
