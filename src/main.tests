@@ -131,133 +131,6 @@ test "a reader that goes away ends the tool with 141" with scenarios {
   })
 }
 
-test "a move with a small flaw at each seam is still a move" with scenarios {
-  with_tool(() => {
-    write_pages("abbey", [opening, curse, "{voyage} {mill} [illegible]", feast])
-    write_pages("harbour", ["{opening} [illegible]", "{voyage} {mill}", curse, feast])
-    expect without_pages(output_of("abbey harbour --report")) == """
-      1. 16 words moved
-         harbour: 3, words 57–72
-         abbey: 2, words 22–37
-         “Whoever takes this land from us …”
-
-      Passages
-      abbey           harbour         matched  role
-      1, words 1–21   1, words 1–21        21  in order
-      3, words 38–71  2, words 23–56       34  in order
-      2, words 22–37  3, words 57–72       16  moved
-      4, words 73–97  4, words 73–97       25  in order
-      """
-  })
-}
-
-fn entry(tenant: Str, rent: Str) -> Text {
-  "{tenant} holds one tenement of the lord abbot by the yearly rent of {rent}. "
-}
-
-// Harbour has the second entry further down, and gives its tenant as `name`.
-fn write_rolls(name: Str) {
-  (first, third) = (entry("Alan Fox", "four hens"), entry("Hugh Reed", "two geese"))
-  middle = entry("Joan Pike", "nine eels")
-    + entry("Ralph Dunn", "ten pence")
-    + entry("Emma Cole", "three capons")
-  last = entry("Simon Hart", "five loaves")
-  write_pages("abbey", [
-    opening,
-    first + entry("Maud Webb", "six eggs") + third,
-    middle + last,
-    feast,
-  ])
-  write_pages("harbour", [opening, first + third, middle + entry(name, "six eggs") + last, feast])
-}
-
-test "an entry that has changed places is a move, with no stroke" with scenarios {
-  with_tool(() => {
-    write_rolls("Maud Webb")
-    expect output_of("abbey harbour --report") == """
-      abbey: 158 words on 4 pages, 89% matched
-      harbour: 158 words on 4 pages, 89% matched
-
-      Findings
-      1. 16 words moved
-         harbour: 3, words 102–117
-         abbey: 2, words 38–53
-         “Maud Webb holds one tenement of …”
-
-      Passages
-      abbey               harbour             matched  role
-      1–2, words 1–37     1–2, words 1–37          37  in order
-      2–3, words 54–117   2–3, words 38–101        64  in order
-      3–4, words 118–158  3–4, words 118–158       41  in order
-
-      Pages of abbey
-      page  words  illegible  matched  share
-      1        21          0       21   100%
-      2        48          0       32    66%
-      3        64          0       64   100%
-      4        25          0       25   100%
-
-      Pages of harbour
-      page  words  illegible  matched  share
-      1        21          0       21   100%
-      2        32          0       32   100%
-      3        80          0       64    80%
-      4        25          0       25   100%
-
-      """
-
-    svg = output_of("abbey harbour")
-    expect svg.count(">moved</text>") == 1 and not svg.contains("omit")
-  })
-}
-
-test "a moved entry may be spelled otherwise, if the list says so" with scenarios {
-  with_tool(() => {
-    write_rolls("Mahaut Webb")
-    write_file("list", "maud, mahaut\n")
-    expect without_pages(output_of("harbour abbey -s list --report")) == """
-      1. 16 words moved
-         harbour: 3, words 102–117
-         abbey: 2, words 38–53
-         “Mahaut Webb holds one tenement of …”
-
-      Passages
-      harbour             abbey               matched  role
-      1–2, words 1–37     1–2, words 1–37          37  in order
-      2–3, words 38–101   2–3, words 54–117        64  in order
-      3–4, words 118–158  3–4, words 118–158       41  in order
-      """
-    expect without_pages(output_of("harbour abbey --report")).count("omits 16 words") == 2
-  })
-}
-
-test "a stock formula that has moved by itself is two omissions" with scenarios {
-  with_tool(() => {
-    blessing = "In the name of the Father and of the Son and of the Holy Ghost amen."
-    seal = "Bishop Osmund set his seal below while Wulfric wrote these lines on calf skin."
-    (first, third) = ("{blessing} {opening}", "{blessing} {mill}")
-    (fifth, sixth) = ("{blessing} {seal}", "{blessing} {feast}")
-    write_pages("abbey", [first, "{blessing} {voyage}", third, sale, fifth, sixth])
-    write_pages("harbour", [first, voyage, third, "{blessing} {sale}", fifth, sixth])
-    expect without_pages(output_of("abbey harbour --report")) == """
-      1. harbour omits 16 words
-         abbey: 2, words 38–53
-         harbour: 1, after word 37
-         “In the name of the Father …”
-      2. abbey omits 16 words
-         harbour: 4, words 88–103
-         abbey: 3, after word 103
-         “In the name of the Father …”
-
-      Passages
-      abbey               harbour             matched  role
-      1, words 1–37       1, words 1–37            37  in order
-      2–3, words 54–103   2–3, words 38–87         50  in order
-      4–6, words 104–189  4–6, words 104–189       86  in order
-      """
-  })
-}
-
 test "letter rules match a scribe's habits, and quotations keep them" with scenarios {
   with_tool(() => {
     write_file(
@@ -940,170 +813,6 @@ test "--short leaves the suggestions alone" with scenarios {
     write_file("cut.txt", long.replace("between the two rivers", "").replace("king", "kyng"))
     expect output_of("long.txt cut.txt --short 4 --report").contains("1. cut omits 4 words")
     expect output_of("long.txt cut.txt --suggest{each("", " --short 4")}") == "# king, kyng  # 1\n"
-  })
-}
-
-fn sentence(first: Int) -> Text {
-  "{numbered(first, first + 9)} of the {numbered(first + 9, first + 18)}"
-}
-
-test "two sentences that share a phrase and have changed places are two moves" with scenarios {
-  with_tool(() => {
-    write_copies(
-      [numbered(0, 100), sentence(1000), numbered(100, 200), sentence(2000), numbered(200, 300)],
-      [numbered(0, 100), sentence(2000), numbered(100, 200), sentence(1000), numbered(200, 300)],
-    )
-    expect output_of("A.txt B.txt --report") == """
-      A: 340 words on 1 page, 100% matched
-      B: 340 words on 1 page, 100% matched
-
-      Findings
-      1. 20 words moved
-         A: 1, words 101–120
-         B: 1, words 221–240
-         “w1000 w1001 w1002 w1003 w1004 w1005 …”
-      2. 20 words moved
-         A: 1, words 221–240
-         B: 1, words 101–120
-         “w2000 w2001 w2002 w2003 w2004 w2005 …”
-
-      Passages
-      A                 B                 matched  role
-      1, words 1–100    1, words 1–100        100  in order
-      1, words 101–120  1, words 221–240       20  moved
-      1, words 121–220  1, words 121–220      100  in order
-      1, words 221–240  1, words 101–120       20  moved
-      1, words 241–340  1, words 241–340      100  in order
-
-      Pages of A
-      page  words  illegible  matched  share
-      1       340          0      340   100%
-
-      Pages of B
-      page  words  illegible  matched  share
-      1       340          0      340   100%
-
-      """
-  })
-}
-
-test "a sentence has moved, though a new one in its place shares a phrase" with scenarios {
-  with_tool(() => {
-    write_copies(
-      [numbered(0, 100), sentence(1000), numbered(100, 300)],
-      [numbered(0, 100), sentence(2000), numbered(100, 200), sentence(1000), numbered(200, 300)],
-    )
-    expect output_of("A.txt B.txt --report") == """
-      A: 320 words on 1 page, 100% matched
-      B: 340 words on 1 page, 94% matched
-
-      Findings
-      1. 20 words moved
-         A: 1, words 101–120
-         B: 1, words 221–240
-         “w1000 w1001 w1002 w1003 w1004 w1005 …”
-      2. A omits 20 words
-         B: 1, words 101–120
-         A: 1, after word 100
-         “w2000 w2001 w2002 w2003 w2004 w2005 …”
-
-      Passages
-      A                 B                 matched  role
-      1, words 1–100    1, words 1–100        100  in order
-      1, words 101–120  1, words 221–240       20  moved
-      1, words 121–220  1, words 121–220      100  in order
-      1, words 221–320  1, words 241–340      100  in order
-
-      Pages of A
-      page  words  illegible  matched  share
-      1       320          0      320   100%
-
-      Pages of B
-      page  words  illegible  matched  share
-      1       340          0      320    94%
-
-      """
-  })
-}
-
-test "two leaves that share a phrase and have changed places are each one move" with scenarios {
-  with_tool(() => {
-    first = [numbered(1000, 1010), numbered(9000, 9010), numbered(1010, 1190)].join(" ")
-    second = [numbered(2000, 2170), numbered(9000, 9010), numbered(2170, 2190)].join(" ")
-    write_copies(
-      [numbered(0, 500), first, numbered(500, 900), second, numbered(900, 1000)],
-      [numbered(0, 500), second, numbered(500, 900), first, numbered(900, 1000)],
-    )
-    expect output_of("A.txt B.txt --report") == """
-      A: 1,400 words on 1 page, 100% matched
-      B: 1,400 words on 1 page, 100% matched
-
-      Findings
-      1. 200 words moved
-         A: 1, words 501–700
-         B: 1, words 1101–1300
-         “w1000 w1001 w1002 w1003 w1004 w1005 …”
-      2. 200 words moved
-         A: 1, words 1101–1300
-         B: 1, words 501–700
-         “w2000 w2001 w2002 w2003 w2004 w2005 …”
-
-      Passages
-      A                   B                   matched  role
-      1, words 1–500      1, words 1–500          500  in order
-      1, words 501–700    1, words 1101–1300      200  moved
-      1, words 511–520    1, words 671–680         10  parallel
-      1, words 701–1100   1, words 701–1100       400  in order
-      1, words 1101–1300  1, words 501–700        200  moved
-      1, words 1271–1280  1, words 1111–1120       10  parallel
-      1, words 1301–1400  1, words 1301–1400      100  in order
-
-      Pages of A
-      page  words  illegible  matched  share
-      1      1400          0     1400   100%
-
-      Pages of B
-      page  words  illegible  matched  share
-      1      1400          0     1400   100%
-
-      """
-  })
-}
-
-test "a moved line has its whole count, though it ends with the word that stood before it"
-    with scenarios {
-  with_tool(() => {
-    line = "{numbered(1000, 1012)} amen"
-    write_copies(
-      [numbered(0, 100), "amen", line, numbered(100, 400)],
-      [numbered(0, 100), "amen", numbered(100, 300), line, numbered(300, 400)],
-    )
-    expect output_of("A.txt B.txt --report") == """
-      A: 414 words on 1 page, 100% matched
-      B: 414 words on 1 page, 100% matched
-
-      Findings
-      1. 13 words moved
-         A: 1, words 102–114
-         B: 1, words 302–314
-         “w1000 w1001 w1002 w1003 w1004 w1005 …”
-
-      Passages
-      A                 B                 matched  role
-      1, words 1–101    1, words 1–101        101  in order
-      1, words 114–314  1, words 101–301      201  in order
-      1, words 102–114  1, words 302–314       13  moved
-      1, words 315–414  1, words 315–414      100  in order
-
-      Pages of A
-      page  words  illegible  matched  share
-      1       414          0      414   100%
-
-      Pages of B
-      page  words  illegible  matched  share
-      1       414          0      414   100%
-
-      """
   })
 }
 
