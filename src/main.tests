@@ -1,6 +1,7 @@
 // These tests run the real main on a simulated machine, to try its options, files and exit codes.
 // Those in command/ use the same helpers to try what it finds, with a file for each subject.
 import server/scenarios { CommandResult, read_file, run_command, start_command, write_file }
+import ./command/copies { numbered, write_copies }
 
 pub const long = """
   [page 1r] In that year the king rode north with a great host,
@@ -125,5 +126,61 @@ test "a reader that goes away ends the tool with 141" with scenarios {
     process = start_command("long.txt short.txt")
     process.close_output()
     expect process.wait_for_exit(1m) == 141
+  })
+}
+
+test "notes and brackets are passed over, and a word is on the page where it starts"
+    with scenarios {
+  with_tool(() => {
+    write_file(
+      "A.txt",
+      """
+        Here begins the [note in red] book of our house in the marsh, which bro-
+        [page 1r]
+        ther Aldous gathered from old char(ter)s
+        [page 1v]
+        [page 2r]
+        after the great flood.
+        """,
+    )
+    write_file(
+      "B.txt",
+      """
+        [page 1]
+        here begins the book of our house in the marsh which brother Aldous gathered from old
+        charters after the great flood [...]
+        """,
+    )
+    expect output_of("A.txt B.txt --report") == """
+      A: 21 words on 4 pages, 100% matched
+      B: 22 words on 1 page, 95% matched
+
+      Findings
+      none
+
+      Passages
+      A                          B              matched  role
+      unnumbered–2r, words 1–21  1, words 1–21       21  in order
+
+      Pages of A
+      page        words  illegible  matched  share
+      unnumbered     12          0       12   100%
+      1r              5          0        5   100%
+      1v              0          0        0      -
+      2r              4          0        4   100%
+
+      Pages of B
+      page  words  illegible  matched  share
+      1        22          1       21    95%
+
+      """
+  })
+}
+
+test "a misspelled marker is refused, with its line" with scenarios {
+  with_tool(() => {
+    write_copies([numbered(0, 60)], [numbered(0, 20), "\n[ilegible 20]\n", numbered(40, 60)])
+    expect run_command("A.txt B.txt --report")
+      == refusal(2, "B.txt:3: expected [page NAME], [illegible], [illegible COUNT] or [note TEXT]")
   })
 }

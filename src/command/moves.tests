@@ -293,3 +293,107 @@ test "a stock formula that has moved by itself is two omissions" with scenarios 
       """
   })
 }
+
+test "a move with a long cut inside it is one finding, which doesn't count the cut" with scenarios {
+  with_tool(() => {
+    write_copies([numbered(0, 160)], [numbered(70, 160), numbered(0, 20), numbered(40, 70)])
+    expect output_of("A.txt B.txt --report") == """
+      A: 160 words on 1 page, 87% matched
+      B: 140 words on 1 page, 100% matched
+
+      Findings
+      1. 50 words moved
+         A: 1, words 1–20; 1, words 41–70
+         B: 1, words 91–140
+         “w0 w1 w2 w3 w4 w5 …”
+      2. B omits 20 words
+         A: 1, words 21–40
+         B: 1, after word 110
+         “w20 w21 w22 w23 w24 w25 …”
+
+      Passages
+      A                B                 matched  role
+      1, words 1–20    1, words 91–110        20  moved
+      1, words 41–70   1, words 111–140       30  moved
+      1, words 71–160  1, words 1–90          90  in order
+
+      Pages of A
+      page  words  illegible  matched  share
+      1       160          0      140    87%
+
+      Pages of B
+      page  words  illegible  matched  share
+      1       140          0      140   100%
+
+      """
+  })
+}
+
+test "a move is listed first in the copy whose words sort first" with scenarios {
+  with_tool(() => {
+    write_copies(
+      [numbered(0, 30), numbered(500, 513), numbered(30, 90)],
+      [numbered(0, 70), numbered(500, 513), numbered(70, 90)],
+    )
+    expect output_of("A.txt B.txt --report") == """
+      A: 103 words on 1 page, 100% matched
+      B: 103 words on 1 page, 100% matched
+
+      Findings
+      1. 13 words moved
+         B: 1, words 71–83
+         A: 1, words 31–43
+         “w500 w501 w502 w503 w504 w505 …”
+
+      Passages
+      A                B                matched  role
+      1, words 1–30    1, words 1–30         30  in order
+      1, words 44–83   1, words 31–70        40  in order
+      1, words 31–43   1, words 71–83        13  moved
+      1, words 84–103  1, words 84–103       20  in order
+
+      Pages of A
+      page  words  illegible  matched  share
+      1       103          0      103   100%
+
+      Pages of B
+      page  words  illegible  matched  share
+      1       103          0      103   100%
+
+      """
+  })
+}
+
+test "a line with too few words for a passage has still moved" with scenarios {
+  with_tool(() => {
+    write_copies(
+      [numbered(0, 30), numbered(500, 515), numbered(30, 90)],
+      [numbered(0, 70), numbered(500, 515), numbered(70, 90)],
+    )
+    expect output_of("A.txt B.txt --min-words 16 --report") == """
+      A: 105 words on 1 page, 85% matched
+      B: 105 words on 1 page, 85% matched
+
+      Findings
+      1. 15 words moved
+         B: 1, words 71–85
+         A: 1, words 31–45
+         “w500 w501 w502 w503 w504 w505 …”
+
+      Passages
+      A                B                matched  role
+      1, words 1–30    1, words 1–30         30  in order
+      1, words 46–85   1, words 31–70        40  in order
+      1, words 86–105  1, words 86–105       20  in order
+
+      Pages of A
+      page  words  illegible  matched  share
+      1       105          0       90    85%
+
+      Pages of B
+      page  words  illegible  matched  share
+      1       105          0       90    85%
+
+      """
+  })
+}

@@ -1,7 +1,7 @@
 // What the command reports where a copy lacks more than a gap of words, or nearly that many.
 import server/scenarios
 import ../main { output_of, with_tool, without_pages }
-import ./copies { feast, opening, voyage, write_pages }
+import ./copies { feast, numbered, opening, voyage, write_copies, write_pages }
 
 test "a skipped sentence is an omission, though it echoes words near the cut" with scenarios {
   with_tool(() => {
@@ -101,5 +101,118 @@ test "skips that match more words than one cut stay skips" with scenarios {
       1–3, words 1–66  1–3, words 1–49       49  in order
       """
     expect output_of("abbey harbour --report").contains("2        20          0        3    15%")
+  })
+}
+
+test "beside a move, words whose likelier place is another finding's are omitted at their other"
+    with scenarios {
+  with_tool(() => {
+    write_copies(
+      [
+        numbered(0, 40),
+        numbered(500, 515),
+        numbered(40, 60),
+        numbered(600, 650),
+        numbered(60, 130),
+      ],
+      [numbered(0, 40), numbered(700, 730), numbered(60, 130), numbered(40, 60)],
+    )
+    expect output_of("A.txt B.txt --report") == """
+      A: 195 words on 1 page, 66% matched
+      B: 160 words on 1 page, 81% matched
+
+      Findings
+      1. 50 words differ
+         A: 1, words 76–125
+         B: 1, words 41–70
+         “w600 w601 w602 w603 w604 w605 …”
+      2. 20 words moved
+         A: 1, words 56–75
+         B: 1, words 141–160
+         “w40 w41 w42 w43 w44 w45 …”
+      3. B omits 15 words
+         A: 1, words 41–55
+         B: 1, after word 140
+         “w500 w501 w502 w503 w504 w505 …”
+
+      Passages
+      A                 B                 matched  role
+      1, words 1–40     1, words 1–40          40  in order
+      1, words 56–75    1, words 141–160       20  moved
+      1, words 126–195  1, words 71–140        70  in order
+
+      Pages of A
+      page  words  illegible  matched  share
+      1       195          0      130    66%
+
+      Pages of B
+      page  words  illegible  matched  share
+      1       160          0      130    81%
+
+      """
+  })
+}
+
+test "an omission with a mark inside it is one finding, which doesn't count the mark"
+    with scenarios {
+  with_tool(() => {
+    write_copies(
+      [numbered(0, 40), "[illegible 5]", numbered(45, 100)],
+      [numbered(0, 30), numbered(70, 100)],
+    )
+    expect output_of("A.txt B.txt --report") == """
+      A: 100 words on 1 page, 60% matched
+      B: 60 words on 1 page, 100% matched
+
+      Findings
+      1. B omits 35 words
+         A: 1, words 31–40; 1, words 46–70
+         B: 1, after word 30
+         “w30 w31 w32 w33 w34 w35 …”
+
+      Passages
+      A                B               matched  role
+      1, words 1–30    1, words 1–30        30  in order
+      1, words 71–100  1, words 31–60       30  in order
+
+      Pages of A
+      page  words  illegible  matched  share
+      1       100          5       60    60%
+
+      Pages of B
+      page  words  illegible  matched  share
+      1        60          0       60   100%
+
+      """
+  })
+}
+
+test "stock wording that comes again further on is omitted, and not a repeat" with scenarios {
+  with_tool(() => {
+    write_copies([numbered(0, 40), numbered(0, 15), numbered(40, 70)], [numbered(0, 70)])
+    expect output_of("A.txt B.txt --stock 1 --report") == """
+      A: 85 words on 1 page, 82% matched
+      B: 70 words on 1 page, 100% matched
+
+      Findings
+      1. B omits 15 words
+         A: 1, words 41–55
+         B: 1, after word 40
+         “w0 w1 w2 w3 w4 w5 …”
+
+      Passages
+      A               B               matched  role
+      1, words 1–40   1, words 1–40        40  in order
+      1, words 56–85  1, words 41–70       30  in order
+
+      Pages of A
+      page  words  illegible  matched  share
+      1        85          0       70    82%
+
+      Pages of B
+      page  words  illegible  matched  share
+      1        70          0       70   100%
+
+      """
   })
 }
