@@ -1,10 +1,11 @@
 import random
 import ./collation { collate }
 import ./findings { Kind }
-import ./samples { blot, joined, outline, words }
+import ./samples { blot, joined, outline, stock_opening, words }
 import ./settings { Settings }
 
-fn kinds(a: [Int], b: [Int]) -> List<Kind> {
+// A test that calls this is run twice, with the texts as they are and then backward.
+fn kinds_either_way(a: [Int], b: [Int]) -> List<Kind> {
   findings = if each(false, true) {
     collate(a.reversed(), b.reversed(), Settings {}).findings
   } else {
@@ -16,13 +17,14 @@ fn kinds(a: [Int], b: [Int]) -> List<Kind> {
 
 test "a loss may lie at a mark, if only a formula is between them" {
   formula = words(500, 520)
-  opening = joined(List.filled_by(4, at => formula + words(at * 20, at * 20 + 20)))
+  opening = stock_opening(formula, words(0, 80), uses: 4)
   text = joined([opening, [900], formula, words(600, 640), formula])
-  expect kinds(text, joined([opening, blot(1), formula])) == [:unreadable]
+  expect kinds_either_way(text, joined([opening, blot(1), formula])) == [:unreadable]
 
   // Two words that the text has nowhere else tie the formula to its first use, but one doesn't.
-  expect kinds(text, joined([opening, blot(1), formula, words(600, 601)])) == [:unreadable]
-  expect kinds(text, joined([opening, blot(1), formula, words(600, 602)])) == [:omission]
+  expect kinds_either_way(text, joined([opening, blot(1), formula, words(600, 601)]))
+    == [:unreadable]
+  expect kinds_either_way(text, joined([opening, blot(1), formula, words(600, 602)])) == [:omission]
 }
 
 // Both copies have the same 200 words twice. One lacks 20 of them, and is damaged further on.
@@ -34,8 +36,8 @@ fn doublet_damaged_at(flaw: Int) -> List<Int> {
 
 test "in wording that recurs, damage counts only as far off as the loss is long, and a gap" {
   text = words(0, 400) + words(100, 300)
-  expect kinds(text, doublet_damaged_at(70 + 31)) == [:unreadable]
-  expect kinds(text, doublet_damaged_at(70 + 32)) == [:repeat]
+  expect kinds_either_way(text, doublet_damaged_at(70 + 31)) == [:unreadable]
+  expect kinds_either_way(text, doublet_damaged_at(70 + 32)) == [:repeat]
 }
 
 test "a loss with a mark of its own could be of any length" {
@@ -50,7 +52,7 @@ test "wording beside a mark doesn't fix the place, though its true use has slips
   for at in [1, 3, 11] { careless[at] += 1000 }
   a = joined([words(0, 100), blot(100), wording, words(200, 400)])
   b = joined([words(0, 160), wording, words(174, 200), careless, words(200, 400)])
-  expect Set.of(kinds(a, b)) == Set.of([Kind.unreadable])
+  expect Set.of(kinds_either_way(a, b)) == Set.of([Kind.unreadable])
 }
 
 // Up to one word of every `spacing` is changed or dropped, or has another after it.
@@ -106,5 +108,5 @@ test "wording beside a mark fixes the place of a loss, if it doesn't fit on the 
   cut = words(1000, 1000 + lost) + wording.last_items(rng.below(3))
   damaged = joined([words(2000, 2100), blot(60), wording, words(3000, 3100)])
   whole = joined([words(2000, 2160), wording, cut, [999], words(3000, 3100)])
-  expect kinds(damaged, whole).count(kind => kind is :omission) == 1
+  expect kinds_either_way(damaged, whole).count(kind => kind is :omission) == 1
 }

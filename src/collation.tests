@@ -1,11 +1,9 @@
 import random
 import ./findings { Kind }
 import ./runs { Side }
-import ./samples { blot, joined, miscopied, outline, prose, words }
+import ./samples { blot, collated, joined, miscopied, outline, prose, stock_opening, words }
 import ./span { Span }
 import ./spellings { illegible }
-
-fn collated(a: [Int], b: [Int]) -> Collation { collate(a, b, Settings {}) }
 
 test "each stroke has its role, and the largest finding comes first" {
   twice = words(500, 520)
@@ -369,7 +367,7 @@ test "two lines that a copy has gathered from elsewhere aren't an omission" {
 
 test "a stock formula that both copies have in the same place doesn't differ" {
   formula = words(900, 930)
-  opening = joined(List.filled_by(5, at => formula + words(at * 40, at * 40 + 40)))
+  opening = stock_opening(formula, words(0, 200))
   (first, second) = (words(400, 500), words(500, 540))
   collation =
     collated(joined([opening, first, second, formula]), joined([opening, second, first, formula]))

@@ -3,7 +3,7 @@ import random
 import ./collation { Collation, collate }
 import ./phrases { Index }
 import ./runs { Run, Texts }
-import ./samples { blot, joined, miscopied, outline, words }
+import ./samples { blot, collated, joined, miscopied, outline, words }
 import ./settings { Settings }
 import ./spellings { illegible }
 
@@ -106,8 +106,6 @@ test "a long cut with a passage on each side is always reported" (seed: u32) {
     }
   })
 }
-
-fn collated(a: [Int], b: [Int]) -> Collation { collate(a, b, Settings {}) }
 
 test "a long cut has its whole count, though one side runs on into an echo" {
   long = joined([words(0, 30), words(100, 138), words(26, 30), words(142, 150), words(30, 60)])

@@ -2,7 +2,7 @@
 import random
 import ./collation { collate }
 import ./runs { Run, Texts }
-import ./samples { joined, outline, words }
+import ./samples { joined, misspelled, outline, words }
 import ./settings { Settings }
 
 // A litany, a roll or a genealogy: a few short phrases, each followed by the entry's own name.
@@ -14,7 +14,7 @@ fn formulaic(edit rng: random.Rng) -> List<Int> {
 
 // One word in ten is misspelled, and now and then a few are dropped.
 fn careless(edit rng: random.Rng, text: [Int]) -> List<Int> {
-  var kept = text.map(word => if rng.chance(0.1) { word + 10_000 } else { word })
+  var kept = misspelled(edit rng, text)
   for _ in 0..rng.below(3) {
     start = rng.below(kept.size - 12)
     kept.remove_range(start, start + rng.between(1, 12))
@@ -85,7 +85,7 @@ test "a litany with a slip in one word in ten omits, moves and repeats nothing" 
   var rng = random.new(seed)
   for _ in 0..30 {
     text = litany(rng.between(20, 100))
-    other = text.map(word => if rng.chance(0.1) { word + 10_000 } else { word })
+    other = misspelled(edit rng, text)
     findings = collate(text, other, Settings {}, 4).findings
     expect outline(findings.filter(finding => finding.kind != :divergence)) == ""
   }

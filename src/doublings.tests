@@ -2,11 +2,9 @@
 import random
 import ./collation { collate }
 import ./comparison { headline }
-import ./samples { blot, joined, outline, words }
+import ./samples { blot, gap, joined, outline, stock_opening, words }
 import ./settings { Settings }
 import ./spellings { illegible }
-
-const gap = Settings {}.gap
 
 // Entries of more than a gap, each with a formula and at least one word of its own.
 fn drawn_entries(edit rng: random.Rng) -> List<List<Int>> {
@@ -56,8 +54,7 @@ fn formula() -> List<Int> { words(900, 920) }
 
 // The formula is stock, and `place` begins at word 300.
 fn book(place: [List<Int>]) -> List<Int> {
-  opening = joined(List.filled_by(5, at => formula() + words(at * 40, at * 40 + 40)))
-  joined([opening, joined(place), words(200, 300)])
+  joined([stock_opening(formula(), words(0, 200)), joined(place), words(200, 300)])
 }
 
 fn found(a: [List<Int>], b: [List<Int>]) -> Text {

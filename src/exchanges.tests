@@ -2,10 +2,8 @@
 // wording only recurs.
 import random
 import ./collation { Collation, collate }
-import ./samples { blot, joined, outline, words }
+import ./samples { blot, gap, joined, misspelled, outline, words }
 import ./settings { Settings }
-
-const gap = Settings {}.gap
 
 // A passage of more than a gap, with the phrases inside it, in any order.
 fn passage_with(edit rng: random.Rng, phrases: [List<Int>], first: Int, own: Int) -> List<Int> {
@@ -117,11 +115,6 @@ test "a moved passage is whole, though it begins or ends like the words beside i
   }
 }
 
-// One word in ten gets its other spelling, which is the same in both copies.
-fn respelled(edit rng: random.Rng, text: [Int]) -> List<Int> {
-  text.map(word => if rng.chance(0.1) { word + 10_000 } else { word })
-}
-
 // The harm to rule out on the other side. By chance, a use of a refrain may be spelled more like
 // the other copy's next use than like its own. In about one pair in 5,000 that's enough for a move.
 // README.md gives that limit, and this keeps it from growing.
@@ -132,9 +125,9 @@ test "a refrain hardly ever moves, however its uses are spelled, and if one is a
     var pages =
       List.filled_by(rng.between(2, 4), at => words(at * 100 + 100, at * 100 + 180) + refrain)
     pages.push(words(1000, 1100))
-    a = respelled(edit rng, joined(pages))
+    a = misspelled(edit rng, joined(pages))
     if rng.chance(0.5) { pages[0].truncate(80) }
-    findings = collate(a, respelled(edit rng, joined(pages)), Settings {}).findings
+    findings = collate(a, misspelled(edit rng, joined(pages)), Settings {}).findings
     findings.any(finding => finding.kind is :move)
   })
 

@@ -1,5 +1,5 @@
 import ./collation { collate }
-import ./samples { blot, joined, outline, words }
+import ./samples { Book, blot, joined, outline, words }
 import ./settings { Settings }
 
 fn moves_of(a: [Int], b: [Int]) -> Text {
@@ -51,43 +51,38 @@ test "a move's count leaves out what's omitted inside it, whichever text has tha
   expect moves_of(short, words(0, 4000)) == "move a 2980..3000 at 100..1120"
 }
 
-// Five leaves that each open with the same formula, with these words after each of the first four.
-fn book(extras: [List<Int>]) -> List<Int> {
-  joined(List.filled_by(5, at => {
-    joined([[900 + at], words(500, 514), words(at * 40, at * 40 + 40), extras.get(at) else []])
-  }))
+// Five leaves that each open with the same formula, and take extra words at their ends.
+const book = Book {
+  leaves: List.filled_by(5, at => [900 + at] + words(500, 514) + words(at * 40, at * 40 + 40)),
+  place: 55,
 }
 
 fn entry() -> List<Int> { [700] + words(500, 514) }
 
-fn kinds(a: [List<Int>], b: [List<Int>]) -> Text {
-  collate(book(a), book(b), Settings {}).findings.map(finding => finding.kind.name).join(" ")
-}
-
 test "two omissions are a move if they have the same words, in any order" {
-  expect kinds([entry()], [[], entry()]) == "move"
-  expect kinds([entry()], [[], entry().reversed()]) == "move"
-  expect kinds([entry()], [[], [701] + words(500, 514)]) == "omission omission"
-  expect kinds([entry() + [700]], [[], entry() + [500]]) == "omission omission"
+  expect book.kinds([entry()], [[], entry()]) == "move"
+  expect book.kinds([entry()], [[], entry().reversed()]) == "move"
+  expect book.kinds([entry()], [[], [701] + words(500, 514)]) == "omission omission"
+  expect book.kinds([entry() + [700]], [[], entry() + [500]]) == "omission omission"
 }
 
 test "omissions stay if they're by one copy, or a third has their words" {
-  expect kinds([entry(), entry()], []) == "omission omission"
-  expect kinds([entry(), [], entry()], [[], entry()]) == "omission omission omission"
+  expect book.kinds([entry(), entry()], []) == "omission omission"
+  expect book.kinds([entry(), [], entry()], [[], entry()]) == "omission omission omission"
 }
 
 test "each of the two needs a word that's in no stock phrase" {
   formula = words(500, 514)
-  expect kinds([formula], [[], each(formula, formula.reversed())]) == "omission omission"
-  expect kinds([formula.reversed()], [[], formula]) == "omission omission"
+  expect book.kinds([formula], [[], each(formula, formula.reversed())]) == "omission omission"
+  expect book.kinds([formula.reversed()], [[], formula]) == "omission omission"
 }
 
 test "words that face damage are no part of a move" {
-  expect kinds([entry()], [blot(1), entry()]) == "omission unreadable"
+  expect book.kinds([entry()], [blot(1), entry()]) == "omission unreadable"
 }
 
 test "an entry has moved, though one copy has a mark inside it" {
   marked = joined([words(500, 507), blot(2), words(507, 514), [700]])
-  expect outline(collate(book([marked]), book([[], entry()]), Settings {}).findings)
+  expect outline(collate(book.text([marked]), book.text([[], entry()]), Settings {}).findings)
     == "move a 55..62,64..72 at 110..125"
 }

@@ -3,12 +3,10 @@
 import random
 import ./collation { Collation, collate }
 import ./runs { Side, Texts }
-import ./samples { blot, joined, words }
+import ./samples { blot, gap, joined, stock_opening, words }
 import ./settings { Settings }
 import ./span { coverage }
 import ./spellings { illegible }
-
-const gap = Settings {}.gap
 
 fn rebound(edit rng: random.Rng, leaves: [List<Int>]) -> List<Int> {
   var kept = copy leaves
@@ -111,7 +109,7 @@ test "stock wording is never said to differ from the same words" (seed: u32) {
 test "a stock formula by itself is never a move" (seed: u32) {
   var rng = random.new(seed)
   formula = words(900, 900 + rng.between(13, 40))
-  opening = joined(List.filled_by(5, at => formula + words(1000 + at * 20, 1020 + at * 20)))
+  opening = stock_opening(formula, words(1000, 1100))
   for _ in 0..100 {
     var leaves = List.filled_by(8, leaf => words(leaf * 100, leaf * 100 + rng.between(8, 40)))
     for _ in 0..3 { leaves.insert(rng.below(leaves.size + 1), formula) }

@@ -1,12 +1,8 @@
 // Rent rolls, in which every entry has the same formula, and only the names and sums differ.
 import random
-import ./collation { Collation, collate }
 import ./findings { Kind }
-import ./samples { blot, joined, miscopied, outline, words }
-import ./settings { Settings }
+import ./samples { blot, collated, joined, miscopied, outline, words }
 import ./span { Span }
-
-fn collated(a: [Int], b: [Int]) -> Collation { collate(a, b, Settings {}) }
 
 // Entries of ten words each, of which the first and the sixth are the entry's own.
 fn entries(start: Int, end: Int) -> List<Int> {

@@ -1,7 +1,11 @@
-// Texts for tests, as word numbers.
+// Texts for tests, as word numbers, and ways to compare them.
 import random
+import ./collation { Collation, collate }
 import ./findings { Finding }
+import ./settings { Settings, Short }
 import ./spellings { illegible }
+
+pub const gap = Settings {}.gap
 
 // The words from `start` up to `end`, which are all different.
 pub fn words(start: Int, end: Int) -> List<Int> { List.filled_by(end - start, at => start + at) }
@@ -32,6 +36,36 @@ pub fn miscopied(edit rng: random.Rng, text: [Int]) -> List<Int> {
       else => [word]
     }
   })
+}
+
+// One word in ten gets its other spelling, which is the same in every copy.
+pub fn misspelled(edit rng: random.Rng, text: [Int]) -> List<Int> {
+  text.map(word => if rng.chance(0.1) { word + 10_000 } else { word })
+}
+
+// An opening that makes a formula stock, by using it before each equal share of its `own` words.
+pub fn stock_opening(formula: [Int], own: [Int], uses: Int = 5) -> List<Int> {
+  joined(own.chunks(own.size / uses).map(share => formula + share))
+}
+
+// Compares two texts with the default settings.
+pub fn collated(a: [Int], b: [Int], short: Short? = none) -> Collation {
+  collate(a, b, Settings {}, short)
+}
+
+// Leaves that can each take some extra words, after their first `place` words.
+pub data Book { leaves: List<List<Int>>, place: Size }
+
+// The extras go in the first few leaves.
+pub fn Book.text(self, extras: [List<Int>]) -> List<Int> {
+  joined(List.filled_by(@leaves.size, at => {
+    @leaves[at][..@place] + (extras.get(at) else []) + @leaves[at][@place..]
+  }))
+}
+
+// Names the kind of each finding between two copies that have these extras.
+pub fn Book.kinds(self, a: [List<Int>], b: [List<Int>], short: Short? = none) -> Text {
+  collated(@text(a), @text(b), short).findings.map(finding => finding.kind.name).join(" ")
 }
 
 // Writes each finding as its kind, its side, its pieces and then its place in the other text.

@@ -69,7 +69,7 @@ fn is_written_again(text: [Int], span: Span) -> Bool {
   false
 }
 
-// The ticket's rule, a word at a time, for texts that are wholly legible.
+// A slow model of README.md's "Short omissions", for texts that are wholly legible.
 fn modeled_omissions(plain: Collation, texts: Texts, short: Int) -> List<Finding> {
   var known = plain
   for stroke in plain.strokes.filter(stroke => stroke.role is :in_order | :moved) {

@@ -1,6 +1,6 @@
 import ./collation { collate }
 import ./findings { Kind }
-import ./samples { blot, joined, outline, words }
+import ./samples { Book, blot, joined, outline, stock_opening, words }
 import ./settings { Settings }
 import ./spellings { illegible }
 
@@ -102,7 +102,7 @@ test "damage counts from anywhere that the cut could have been made" {
 test "damage beyond a formula counts as far off as the skip is long, plus a gap" {
   (length, is_marked) = (each(16, 17), each(false, true))
   formula = words(900, 900 + length)
-  opening = joined(List.filled_by(5, at => formula + words(1000 + at * 20, 1020 + at * 20)))
+  opening = stock_opening(formula, words(1000, 1100))
   lost = words(500, 505) + blot(if is_marked { 1 } else { 0 })
   found = findings_of(
     opening + with_inside(lost + formula + [700]),
@@ -149,33 +149,27 @@ test "a skip may be longer than all the text before it or after it" {
   expect findings_of(a, b) == "omission a 5..11 at 5..5"
 }
 
-// Five leaves that each open with the same formula, with these words in the middle of each.
-fn book(extras: [List<Int>]) -> List<Int> {
-  joined(List.filled_by(5, at => {
-    (start, extra) = (at * 60, extras.get(at) else [])
-    joined([words(900, 905), words(start, start + 30), extra, words(start + 30, start + 60)])
-  }))
-}
-
-fn kinds(a: [List<Int>], b: [List<Int>]) -> Text {
-  collate(book(a), book(b), Settings {}, 4).findings.map(finding => finding.kind.name).join(" ")
+// Five leaves that each open with the same formula, and take extra words in their middles.
+const book = Book {
+  leaves: List.filled_by(5, at => words(900, 905) + words(at * 60, at * 60 + 60)),
+  place: 35,
 }
 
 test "two short omissions make a move when longer ones would" {
   (line, formula) = (words(500, 505), words(900, 905))
-  expect findings_of(book([line]), book([[], line])) == "move b 100..105 at 35..40"
-  expect kinds([line], [[], line.reversed()]) == "move"
-  expect kinds([line], [[], words(501, 506)]) == "omission omission"
-  expect kinds([line, line], []) == "omission omission"
-  expect kinds([line, [], line], [[], line]) == "omission omission omission"
-  expect kinds([formula], [[], formula]) == "omission omission"
-  expect kinds([line], [blot(1), line]) == "omission"
+  expect findings_of(book.text([line]), book.text([[], line])) == "move b 100..105 at 35..40"
+  expect book.kinds([line], [[], line.reversed()], short: 4) == "move"
+  expect book.kinds([line], [[], words(501, 506)], short: 4) == "omission omission"
+  expect book.kinds([line, line], [], short: 4) == "omission omission"
+  expect book.kinds([line, [], line], [[], line], short: 4) == "omission omission omission"
+  expect book.kinds([formula], [[], formula], short: 4) == "omission omission"
+  expect book.kinds([line], [blot(1), line], short: 4) == "omission"
 }
 
 test "short findings are numbered by size, after the longer ones" {
   (line, lost) = (words(500, 505), words(600, 620))
-  a = book([words(700, 705), line, [], words(710, 717)])
-  b = book([[], [], line, [], lost])
+  a = book.text([words(700, 705), line, [], words(710, 717)])
+  b = book.text([[], [], line, [], lost])
   found = collate(a, b, Settings {}, 4).findings
   expect found.map(finding => "{finding.kind.name} {finding.word_count()}").join(", ")
     == "omission 20, omission 7, move 5, omission 5"

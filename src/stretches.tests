@@ -2,10 +2,8 @@
 import random
 import ./collation { collate }
 import ./comparison { headline }
-import ./samples { blot, joined, words }
+import ./samples { blot, gap, joined, words }
 import ./settings { Settings }
-
-const gap = Settings {}.gap
 
 // The repeats' headlines, from the largest.
 fn repeats_told(long: [Int], short: [Int]) -> List<Text> {
