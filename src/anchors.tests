@@ -1,15 +1,13 @@
 import random
-import ./collation { collate }
 import ./findings { Kind }
-import ./samples { blot, joined, outline, stock_opening, words }
-import ./settings { Settings }
+import ./samples { blot, collated, joined, outline, stock_opening, words }
 
 // A test that calls this is run twice, with the texts as they are and then backward.
 fn kinds_either_way(a: [Int], b: [Int]) -> List<Kind> {
   findings = if each(false, true) {
-    collate(a.reversed(), b.reversed(), Settings {}).findings
+    collated(a.reversed(), b.reversed()).findings
   } else {
-    collate(a, b, Settings {}).findings
+    collated(a, b).findings
   }
 
   findings.map(finding => finding.kind)
@@ -42,7 +40,7 @@ test "in wording that recurs, damage counts only as far off as the loss is long,
 
 test "a loss with a mark of its own could be of any length" {
   text = joined([words(0, 160), blot(1), words(161, 400), words(100, 300)])
-  expect outline(collate(text, doublet_damaged_at(180), Settings {}).findings)
+  expect outline(collated(text, doublet_damaged_at(180)).findings)
     == "unreadable a 150..160,161..170 at 150..150"
 }
 
@@ -94,7 +92,7 @@ test "a hidden page is only uncertain, however the wording that it shares is mis
       closing,
     ])
     for (a, b) in [(damaged, whole), (damaged.reversed(), whole.reversed())] {
-      findings = collate(a, b, Settings {}).findings
+      findings = collated(a, b).findings
       expect outline(findings.filter(finding => finding.kind != :unreadable)) == ""
     }
   }

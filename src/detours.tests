@@ -2,7 +2,7 @@
 import random
 import ./collation { collate }
 import ./runs { Run, Texts }
-import ./samples { joined, misspelled, outline, words }
+import ./samples { collated, joined, misspelled, outline, words }
 import ./settings { Settings }
 
 // A litany, a roll or a genealogy: a few short phrases, each followed by the entry's own name.
@@ -77,7 +77,7 @@ fn litany(petitions: Int) -> List<Int> {
 test "slips don't send a stroke off along the formula, to end there" {
   var other = litany(80)
   for at in [353, 355, 381, 383] { other[at] += 10_000 }
-  collation = collate(litany(80), other, Settings {}, 4)
+  collation = collated(litany(80), other, short: 4)
   expect outline(collation.findings) == "" and collation.strokes.size == 1
 }
 
@@ -86,7 +86,7 @@ test "a litany with a slip in one word in ten omits, moves and repeats nothing" 
   for _ in 0..30 {
     text = litany(rng.between(20, 100))
     other = misspelled(edit rng, text)
-    findings = collate(text, other, Settings {}, 4).findings
+    findings = collated(text, other, short: 4).findings
     expect outline(findings.filter(finding => finding.kind != :divergence)) == ""
   }
 }

@@ -1,9 +1,7 @@
 // Draws copies in which a stretch is written again, right after itself.
 import random
-import ./collation { collate }
 import ./comparison { headline }
-import ./samples { blot, gap, joined, outline, stock_opening, words }
-import ./settings { Settings }
+import ./samples { blot, collated, gap, joined, outline, stock_opening, words }
 import ./spellings { illegible }
 
 // Entries of more than a gap, each with a formula and at least one word of its own.
@@ -30,7 +28,7 @@ test "whatever is copied again in a row is one repeat, of the words that the oth
     if again.size <= gap { continue }
 
     other = text[..start] + again + text[start..]
-    findings = collate(text, other, Settings {}).findings
+    findings = collated(text, other).findings
     expect findings.map(finding => (finding.kind, finding.side, finding.word_count()))
       == [(:repeat, :b, again.size)]
     (ours, theirs) = (findings[0].span(:b), findings[0].span(:a))
@@ -46,8 +44,7 @@ test "a lost entry is never a repeat" (seed: u32) {
   var entries = drawn_entries(edit rng)
   text = joined(entries)
   _ = entries.remove(rng.below(entries.size))
-  expect collate(text, joined(entries), Settings {}).findings
-    .all(finding => finding.kind is :omission)
+  expect collated(text, joined(entries)).findings.all(finding => finding.kind is :omission)
 }
 
 fn formula() -> List<Int> { words(900, 920) }
@@ -57,9 +54,7 @@ fn book(place: [List<Int>]) -> List<Int> {
   joined([stock_opening(formula(), words(0, 200)), joined(place), words(200, 300)])
 }
 
-fn found(a: [List<Int>], b: [List<Int>]) -> Text {
-  outline(collate(book(a), book(b), Settings {}).findings)
-}
+fn found(a: [List<Int>], b: [List<Int>]) -> Text { outline(collated(book(a), book(b)).findings) }
 
 test "a doubled formula that the other copy lacks altogether is omitted" {
   expect found([], [formula(), formula()]) == "omission b 300..340 at 300..300"
@@ -68,7 +63,7 @@ test "a doubled formula that the other copy lacks altogether is omitted" {
 test "a doubled formula is uncertain if the other copy is damaged at its place" {
   var once = formula()
   once[each(0..20)] = illegible
-  findings = collate(book([once]), book([formula(), formula()]), Settings {}).findings
+  findings = collated(book([once]), book([formula(), formula()])).findings
   expect findings.map(finding => finding.kind) == [:unreadable]
 }
 
@@ -91,8 +86,7 @@ test "a formula that's doubled at the end of a moved leaf is a repeat of its use
 }
 
 test "a doubled formula beside another repeat gives their stretch's total" {
-  findings =
-    collate(book([formula()]), book([words(5, 25), formula(), formula()]), Settings {}).findings
+  findings = collated(book([formula()]), book([words(5, 25), formula(), formula()])).findings
   expect findings.map(finding => headline(finding, "b", "a"))
     == List.filled<Text>(2, "b repeats 20 words, of 40 that a lacks")
 }

@@ -2,8 +2,7 @@
 // wording only recurs.
 import random
 import ./collation { Collation, collate }
-import ./samples { blot, gap, joined, misspelled, outline, words }
-import ./settings { Settings }
+import ./samples { blot, collated, gap, joined, misspelled, outline, words }
 
 // A passage of more than a gap, with the phrases inside it, in any order.
 fn passage_with(edit rng: random.Rng, phrases: [List<Int>], first: Int, own: Int) -> List<Int> {
@@ -42,7 +41,7 @@ test "exchanged passages are reported and drawn as if they shared nothing" (seed
     collations = [second, reworded(second)].map(other => {
       a = joined([opening, first, between, other, closing, rest])
       b = joined([rest, opening, other, between, first, closing])
-      without_parallels(collate(a, b, Settings {}))
+      without_parallels(collated(a, b))
     })
 
     expect outline(collations[0].findings) == outline(collations[1].findings)
@@ -64,7 +63,7 @@ test "a stroke doesn't keep an echo inside a move, though no block has those wor
   ])
   (opening, between, closing) = (words(3000, 3100), words(4000, 4300), words(5000, 5100))
   a = joined([opening, first, between, second, closing])
-  collation = collate(a, joined([opening, second, between, first, closing]), Settings {})
+  collation = collated(a, joined([opening, second, between, first, closing]))
   expect without_parallels(collation).strokes.all(stroke => stroke.passage.runs.size == 1)
 }
 
@@ -76,7 +75,7 @@ test "a passage has moved whole, though the new one in its place shares a phrase
       (passage_with(edit rng, phrases, 1000, 9), passage_with(edit rng, phrases, 2000, 9))
     (opening, between, closing) = (words(3000, 3100), words(4000, 4300), words(5000, 5100))
     a = joined([opening, moved, between, closing])
-    findings = collate(a, joined([opening, new, between, moved, closing]), Settings {}).findings
+    findings = collated(a, joined([opening, new, between, moved, closing])).findings
     place = 400 + new.size
     expect outline(findings.filter(finding => finding.kind is :move))
       == "move a 100..{100 + moved.size} at {place}..{place + moved.size}"
@@ -105,9 +104,9 @@ test "a moved passage is whole, though it begins or ends like the words beside i
     }
 
     findings = if rng.chance(0.5) {
-      collate(a, b, Settings {}).findings
+      collated(a, b).findings
     } else {
-      collate(a.reversed(), b.reversed(), Settings {}).findings
+      collated(a.reversed(), b.reversed()).findings
     }
 
     expect findings.all(finding => finding.kind is :move)
@@ -127,7 +126,7 @@ test "a refrain hardly ever moves, however its uses are spelled, and if one is a
     pages.push(words(1000, 1100))
     a = misspelled(edit rng, joined(pages))
     if rng.chance(0.5) { pages[0].truncate(80) }
-    findings = collate(a, misspelled(edit rng, joined(pages)), Settings {}).findings
+    findings = collated(a, misspelled(edit rng, joined(pages))).findings
     findings.any(finding => finding.kind is :move)
   })
 
@@ -140,5 +139,5 @@ test "a repeat isn't a move, though its first use has small marks that the secon
     refrain[..2] + blot(length) + refrain[2 + length..28 - length] + blot(length) + refrain[28..]
   a = joined([words(100, 200), refrain, words(200, 400)])
   b = joined([words(100, 200), marked, words(200, 300), refrain, words(300, 400)])
-  expect outline(collate(a, b, Settings {}).findings) == "repeat b 230..260 at 100..130"
+  expect outline(collated(a, b).findings) == "repeat b 230..260 at 100..130"
 }

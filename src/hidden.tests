@@ -4,7 +4,7 @@ import ./collation { Role, collate }
 import ./findings { Evidence }
 import ./passages { Passage }
 import ./runs { Side, Texts }
-import ./samples { blot, joined, miscopied, outline, words }
+import ./samples { blot, collated, joined, miscopied, outline, words }
 import ./settings { Settings }
 import ./span { Span }
 import ./spellings { illegible }
@@ -29,7 +29,7 @@ test "whatever wording two lost pages share, each is just uncertain" (seed: u32)
   between = words(5000, 5000 + [0, rng.between(8, 120)][rng.below(2)])
   a = joined([opening, first, between, blot(second.size), closing])
   b = joined([opening, blot(first.size), between, second, closing])
-  collation = collate(a, b, Settings {})
+  collation = collated(a, b)
 
   later = opening.size + first.size + between.size
   expect collation.findings.sorted_by(each => each.side.name).map(each => (each.kind, each.pieces))
@@ -122,7 +122,7 @@ fn overlap(one: Passage, other: Passage) -> Bool {
 fn check_worn_pair(edit rng: random.Rng) -> Int {
   pair = worn_pair(edit rng)
   texts = Texts { a: pair[0], b: pair[1] }
-  (collation, evidence) = (collate(texts.a, texts.b, Settings {}), Evidence(texts, Settings {}))
+  (collation, evidence) = (collated(texts.a, texts.b), Evidence(texts, Settings {}))
   passages = collation.strokes.map(stroke => stroke.passage)
   var unsettled = 0
   for stroke in collation.strokes {
@@ -166,7 +166,7 @@ test "no other passage is set aside, unless its verdict never settles" {
 fn wording() -> List<Int> { words(0, 20) }
 
 fn role_of_wording(a: [Int], b: [Int]) -> Role {
-  stroke = collate(a, b, Settings {}).strokes.first_where(each => a[each.passage.runs[0].a] == 0)
+  stroke = collated(a, b).strokes.first_where(each => a[each.passage.runs[0].a] == 0)
   stroke?.role else panic("the wording has no stroke")
 }
 
@@ -235,7 +235,7 @@ test "a passage is judged again from one that a hidden passage had kept out of o
 test "hidden words are uncertain, though the same ones lie beside the other copy's mark" {
   a = joined([words(1000, 1100), wording(), blot(40), words(3000, 3100)])
   b = joined([words(1000, 1100), blot(40), wording(), words(3000, 3100)])
-  expect outline(collate(a, b, Settings {}).findings)
+  expect outline(collated(a, b).findings)
     == "unreadable b 140..160 at 100..160 | unreadable a 100..120 at 100..160"
 }
 
@@ -243,6 +243,6 @@ test "hidden words are uncertain, though a short passage keeps them from the mar
   (first, second) = (words(500, 515), words(600, 615))
   a = book(joined([words(100, 130), wording(), first]), second + blot(50))
   b = book(first + blot(50), joined([words(300, 330), wording(), second]))
-  expect outline(collate(a, b, Settings {}).findings)
+  expect outline(collated(a, b).findings)
     == "unreadable a 100..150 at 115..165 | unreadable b 265..315 at 280..330"
 }

@@ -1,7 +1,5 @@
 import random
-import ./collation { collate }
-import ./samples { joined, words }
-import ./settings { Settings }
+import ./samples { collated, joined, words }
 
 // Thirty leaves of different lengths, of which a copy loses some and moves others.
 fn shuffled_pair(seed: Int) -> (List<Int>, List<Int>) {
@@ -17,13 +15,13 @@ fn shuffled_pair(seed: Int) -> (List<Int>, List<Int>) {
 }
 
 fn labels_of(a: [Int], b: [Int], allowance: Int) -> List<Label> {
-  place(collate(a, b, Settings {}), Frame(a.size, b.size), allowance)
+  place(collated(a, b), Frame(a.size, b.size), allowance)
 }
 
 test "the largest of each group are labeled" {
   (a, b) = shuffled_pair(each(0..5))
   kind = each(Kind.omission, Kind.move)
-  sizes = collate(a, b, Settings {}).findings
+  sizes = collated(a, b).findings
     .filter(finding => finding.kind == kind)
     .map(finding => finding.word_count())
   labeled = labels_of(a, b, 2).filter(label => label.finding.kind == kind)

@@ -1,5 +1,4 @@
-import ./collation { collate }
-import ./samples { Book, blot, joined, outline, words }
+import ./samples { Book, blot, collated, joined, outline, words }
 import ./settings { Settings }
 
 fn moves_of(a: [Int], b: [Int]) -> Text {
@@ -83,6 +82,6 @@ test "words that face damage are no part of a move" {
 
 test "an entry has moved, though one copy has a mark inside it" {
   marked = joined([words(500, 507), blot(2), words(507, 514), [700]])
-  expect outline(collate(book.text([marked]), book.text([[], entry()]), Settings {}).findings)
+  expect outline(collated(book.text([marked]), book.text([[], entry()])).findings)
     == "move a 55..62,64..72 at 110..125"
 }

@@ -3,8 +3,7 @@
 import random
 import ./collation { Collation, collate }
 import ./runs { Side, Texts }
-import ./samples { blot, gap, joined, stock_opening, words }
-import ./settings { Settings }
+import ./samples { blot, collated, gap, joined, stock_opening, words }
 import ./span { coverage }
 import ./spellings { illegible }
 
@@ -29,7 +28,7 @@ fn for_each_pair(seed: u32, check: fn(Texts, Collation)) {
   for _ in 0..100 {
     leaves = List.filled_by(8, leaf => words(leaf * 100, leaf * 100 + rng.between(8, 40)))
     (a, b) = (rebound(edit rng, leaves), rebound(edit rng, leaves))
-    check(Texts { a, b }, collate(a, b, Settings {}))
+    check(Texts { a, b }, collated(a, b))
   }
 }
 
@@ -68,7 +67,7 @@ test "lines that are only out of order are never omitted, and never differ" (see
   a = opening + joined(lines) + closing
   rng.shuffle(edit lines)
   b = opening + joined(lines) + closing
-  expect collate(a, b, Settings {}).findings.all(finding => finding.kind is :move)
+  expect collated(a, b).findings.all(finding => finding.kind is :move)
 }
 
 test "a copy that's said to lack words is short of them" (seed: u32) {
@@ -97,7 +96,7 @@ test "stock wording is never said to differ from the same words" (seed: u32) {
     var leaves = List.filled_by(8, leaf => words(leaf * 100, leaf * 100 + rng.between(8, 40)))
     for _ in 0..6 { leaves.insert(rng.below(leaves.size + 1), formula) }
     texts = Texts { a: rebound(edit rng, leaves), b: rebound(edit rng, leaves) }
-    for finding in collate(texts.a, texts.b, Settings {}).findings {
+    for finding in collated(texts.a, texts.b).findings {
       (in_a, in_b) = (finding.span(:a), finding.span(:b))
       if finding.kind is :divergence {
         expect texts.a[in_a.start..in_a.end] != texts.b[in_b.start..in_b.end]
@@ -114,7 +113,7 @@ test "a stock formula by itself is never a move" (seed: u32) {
     var leaves = List.filled_by(8, leaf => words(leaf * 100, leaf * 100 + rng.between(8, 40)))
     for _ in 0..3 { leaves.insert(rng.below(leaves.size + 1), formula) }
     (a, b) = (opening + rebound(edit rng, leaves), opening + rebound(edit rng, leaves))
-    for finding in collate(a, b, Settings {}).findings.filter(finding => finding.kind is :move) {
+    for finding in collated(a, b).findings.filter(finding => finding.kind is :move) {
       (in_a, in_b) = (finding.span(:a), finding.span(:b))
       expect a[in_a.start..in_a.end].any(word => not formula.has(word))
       expect b[in_b.start..in_b.end].any(word => not formula.has(word))

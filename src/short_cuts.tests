@@ -3,7 +3,7 @@ import random
 import ./collation { Collation, collate }
 import ./findings { Finding }
 import ./runs { Side, Texts }
-import ./samples { blot, joined, miscopied, outline, prose, words }
+import ./samples { blot, collated, joined, miscopied, outline, prose, words }
 import ./settings { Settings }
 import ./span { Span }
 import ./spellings { illegible }
@@ -146,7 +146,7 @@ test "two copies that are only damaged omit nothing, whatever lengths their mark
     }))
   })
 
-  found = collate(copies[0], copies[1], Settings {}, 3).findings
+  found = collated(copies[0], copies[1], short: 3).findings
   expect outline(found.filter(finding => finding.kind is :omission)) == ""
 }
 
@@ -160,8 +160,8 @@ test "forty short cuts are all found among slips in every tenth word, and no sli
   }
 
   for at in 0..other.size by 10 { other[at] = 10_000 + at }
-  found = collate(words(0, 4000), other, Settings {}, 4).findings
-    .sorted_by(finding => finding.span(:a).start)
+  found =
+    collated(words(0, 4000), other, short: 4).findings.sorted_by(finding => finding.span(:a).start)
   expect found.size == cuts.size
   for at, finding in found {
     // A slip beside a cut, and a lone word between them, are skipped with it.

@@ -1,11 +1,11 @@
 import ./collation { collate }
 import ./findings { Kind }
-import ./samples { Book, blot, joined, outline, stock_opening, words }
+import ./samples { Book, blot, collated, joined, outline, stock_opening, words }
 import ./settings { Settings }
 import ./spellings { illegible }
 
 fn findings_of(a: [Int], b: [Int], short: Short = 4) -> Text {
-  outline(collate(a, b, Settings {}, short).findings)
+  outline(collated(a, b, short).findings)
 }
 
 // The words 0 to 100, with others put in after the first 50.
@@ -19,7 +19,7 @@ test "a skip is an omission if it faces at most two words, and is enough longer"
   is_omission = theirs <= 2 and ours >= theirs + short
   expect findings_of(a, b, short) == if is_omission { "omission a {places}" } else { "" }
   expect findings_of(b, a, short) == if is_omission { "omission b {places}" } else { "" }
-  expect collate(a, b, Settings {}).findings.is_empty()
+  expect collated(a, b).findings.is_empty()
 }
 
 test "a move keeps its count and its places, with a short omission by either copy inside it" {
@@ -49,7 +49,7 @@ test "words that both uses of a repeat lack are omitted where they're in order" 
 // Text a has five words more than text b. The collation is changed before they're looked for.
 fn found_after(change: fn(edit Collation)) -> Text {
   (a, b) = (with_inside(words(500, 505)), words(0, 100))
-  var collation = collate(a, b, Settings {})
+  var collation = collated(a, b)
   change(edit collation)
   texts = Texts { a, b }
   outline(find(collation, texts, Evidence(texts, Settings {}), :a, 4))
@@ -95,7 +95,7 @@ test "damage counts from anywhere that the cut could have been made" {
   other[flaw] = illegible
 
   // The eye skipped from one use of the words 47 to 50 to the next.
-  found = collate(with_inside(words(500, 504) + words(47, 50)), other, Settings {}, 4).findings
+  found = collated(with_inside(words(500, 504) + words(47, 50)), other, short: 4).findings
   expect found.size == if 35 <= flaw < 62 { 0 } else { 1 }
 }
 
@@ -129,7 +129,7 @@ test "nor are they if the other copy has a slip there, or they have a mark among
 
 test "a doubled phrase isn't omitted when the stroke cuts it in the middle" {
   other = words(0, 47) + [700] + words(47, 100)
-  collation = collate(with_inside(words(44, 50)), other, Settings {}, 4)
+  collation = collated(with_inside(words(44, 50)), other, short: 4)
   expect collation.strokes[0].passage.runs[0].length == 47 and collation.findings.is_empty()
 }
 
@@ -140,7 +140,7 @@ test "a doubled phrase is omitted if the skip has any other word too" {
 
 test "words that differ from their neighbors by one, or repeat others further off, are omitted" {
   extra = each([45, 46, 700, 48, 49], [50, 51, 700, 53, 54], words(44, 49), words(51, 56))
-  found = collate(with_inside(extra), words(0, 100), Settings {}, 4).findings
+  found = collated(with_inside(extra), words(0, 100), short: 4).findings
   expect found.map(finding => (finding.kind, finding.word_count())) == [(Kind.omission, 5)]
 }
 
@@ -170,7 +170,7 @@ test "short findings are numbered by size, after the longer ones" {
   (line, lost) = (words(500, 505), words(600, 620))
   a = book.text([words(700, 705), line, [], words(710, 717)])
   b = book.text([[], [], line, [], lost])
-  found = collate(a, b, Settings {}, 4).findings
+  found = collated(a, b, short: 4).findings
   expect found.map(finding => "{finding.kind.name} {finding.word_count()}").join(", ")
     == "omission 20, omission 7, move 5, omission 5"
 }

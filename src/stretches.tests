@@ -1,13 +1,11 @@
 // Cuts that are made of repeats, with other words around them.
 import random
-import ./collation { collate }
 import ./comparison { headline }
-import ./samples { blot, gap, joined, words }
-import ./settings { Settings }
+import ./samples { blot, collated, gap, joined, words }
 
 // The repeats' headlines, from the largest.
 fn repeats_told(long: [Int], short: [Int]) -> List<Text> {
-  collate(long, short, Settings {}).findings
+  collated(long, short).findings
     .filter(finding => finding.kind is :repeat)
     .map(finding => headline(finding, "long", "short"))
 }
