@@ -1,11 +1,10 @@
 #!/usr/bin/env python3
 """Compares two long copies whose scribes differ by fifty habits, and by a few whole words."""
 import collections
-import os
 import random
-import subprocess
 
-SIZE = 500_000
+from timing import SIZE, check_time, run
+
 CONSONANTS, VOWELS = "bdglmnprst", "aeiou"
 rng = random.Random(1)
 
@@ -26,28 +25,22 @@ for at in range(10, SIZE - 10, 20):
     planted[one[at]] += 1
 
 
-def run(first, second, spellings, option):
+def compare(first, second, spellings, option):
     """Returns the output, and the processor time that it took."""
-    for name, text in (("one", " ".join(first)), ("two", " ".join(second)), ("list", spellings)):
-        with open(name, "w", encoding="utf-8") as file:
-            file.write(text)
-    before = os.times().children_user
-    command = [os.environ["PROGRAM"], "one", "two", "-s", "list", option]
-    output = subprocess.run(command, check=True, capture_output=True, encoding="utf-8", timeout=50).stdout
-    return output, os.times().children_user - before
+    files = {"one": " ".join(first), "two": " ".join(second), "list": spellings}
+    return run(files, "one", "two", "-s", "list", option)
 
 
-_, plain = run(one, one[1:], "", "--report")
-limit = 10 * max(plain, 0.1)
+_, usual = compare(one, one[1:], "", "--report")
 
-suggested, taken = run(one, two, rules, "--suggest")
-assert taken <= limit, f"fifty rules took {taken:.1f} s, and the limit is {limit:.1f} s"
+suggested, taken = compare(one, two, rules, "--suggest")
+check_time("fifty rules", taken, usual)
 assert suggested.splitlines() == [
     f"{'' if count >= 2 else '# '}{word}, {word}x  # {count}"
     for word, count in sorted(planted.items(), key=lambda item: (-item[1], item[0]))
 ]
-assert run(two, one, rules, "--suggest")[0] == suggested
+assert compare(two, one, rules, "--suggest")[0] == suggested
 
 accepted = rules + "".join(line.removeprefix("# ") + "\n" for line in suggested.splitlines())
-assert run(one, two, accepted, "--suggest")[0] == ""
-assert run(one, two, accepted, "--report")[0].count("500,000 words on 1 page, 100% matched") == 2
+assert compare(one, two, accepted, "--suggest")[0] == ""
+assert compare(one, two, accepted, "--report")[0].count("500,000 words on 1 page, 100% matched") == 2

@@ -1,10 +1,9 @@
 #!/usr/bin/env python3
 """Checks that no kind of long text takes many times as long as ordinary prose does."""
-import os
 import random
-import subprocess
 
-SIZE = 500_000
+from timing import SIZE, check_time, run
+
 rng = random.Random(1)
 
 
@@ -33,13 +32,7 @@ def echoing():
 
 def compare(one, two):
     """Returns the report, and the processor time that it took."""
-    for name, text in (("whole", one), ("cut", two)):
-        with open(name, "w") as file:
-            file.write(" ".join(text))
-    before = os.times().children_user
-    command = [os.environ["PROGRAM"], "whole", "cut", "--report"]
-    report = subprocess.run(command, check=True, capture_output=True, encoding="utf-8", timeout=50).stdout
-    return report, os.times().children_user - before
+    return run({"whole": " ".join(one), "cut": " ".join(two)}, "whole", "cut", "--report")
 
 
 def seconds(words):
@@ -84,23 +77,22 @@ def doubled_rolls():
     return words, [each for leaf in leaves for each in leaf[:520] + leaf[500:]]
 
 
-limit = 10 * max(seconds(prose()), 0.1)
+usual = seconds(prose())
 for kind in [roll, echoing]:
-    taken = seconds(kind())
-    assert taken <= limit, f"{kind.__name__} took {taken:.1f} s, and the limit is {limit:.1f} s"
+    check_time(kind.__name__, seconds(kind()), usual)
 
 report, taken = compare(*damaged_copies())
 assert report.count("50 words unmatched") == SIZE // 100 and f"\n{SIZE // 100 + 1}. " not in report
-assert taken <= limit, f"damaged copies took {taken:.1f} s, and the limit is {limit:.1f} s"
+check_time("damaged copies", taken, usual)
 
 report, taken = compare(*exchanged_copies())
 assert report.count("20 words moved") == SIZE // 100 and f"\n{SIZE // 100 + 1}. " not in report
-assert taken <= limit, f"exchanged copies took {taken:.1f} s, and the limit is {limit:.1f} s"
+check_time("exchanged copies", taken, usual)
 
 report, taken = compare(*litanies())
 assert not any(claim in report for claim in ("omits", "moved", "repeats"))
-assert taken <= limit, f"litanies took {taken:.1f} s, and the limit is {limit:.1f} s"
+check_time("litanies", taken, usual)
 
 report, taken = compare(*doubled_rolls())
 assert report.count("cut repeats 20 words") == SIZE // 1000 and f"\n{SIZE // 1000 + 1}. " not in report
-assert taken <= limit, f"doubled rolls took {taken:.1f} s, and the limit is {limit:.1f} s"
+check_time("doubled rolls", taken, usual)
