@@ -2,7 +2,7 @@
 //
 // A formula or a refrain may have been matched with the wrong one of its uses, and then the loss
 // really lies on its far side. Only a word that can be matched in one way anchors the texts.
-import ./findings { Evidence }
+import ./evidence { Evidence }
 import ./passages { longest_slip }
 import ./runs { Direction, Run, Side, Texts }
 import ./span { Span, coverage }

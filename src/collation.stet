@@ -1,11 +1,13 @@
 // Compares two texts, in a way that doesn't depend on which of them is named first.
 import ./damage_rule { faces_no_damage, is_omitted_in_block }
 import ./doublings
-import ./findings { Evidence, Finding, certain }
+import ./evidence { Evidence }
+import ./findings { Finding, certain }
 import ./moves
 import ./omissions { is_safe }
 import ./passages { Passage, mirror_is_sound }
 import ./runs { Texts, is_chain, is_exact }
+import ./search { gather_evidence }
 import ./settings { Settings, Short }
 import ./skip_rule { is_short_omission }
 import ./skips
@@ -56,17 +58,17 @@ fn collate_different(texts: Texts, settings: Settings, short: Short?) -> Collati
   claim every stroke in result.strokes { stroke.passage.is_sound(texts, settings) }
   claim every finding in result.findings { is_safe(finding, texts, settings.gap) }
   claim every finding in result.findings {
-    faces_no_damage(finding, texts, Evidence(texts, settings))
-      or (short is not none and is_omitted_in_block(finding, Evidence(texts, settings)))
+    faces_no_damage(finding, texts, gather_evidence(texts, settings))
+      or (short is not none and is_omitted_in_block(finding, gather_evidence(texts, settings)))
   }
 
   claim if short is some(least) {
-    only_adds(interpret(texts, Evidence(texts, settings)), result, least)
+    only_adds(interpret(texts, gather_evidence(texts, settings)), result, least)
   } else {
-    result == interpret(texts, Evidence(texts, settings))
+    result == interpret(texts, gather_evidence(texts, settings))
   }
 
-  evidence = Evidence(texts, settings)
+  evidence = gather_evidence(texts, settings)
   plain = interpret(texts, evidence)
   if short is some(least) { with_short_omissions(plain, texts, evidence, least) } else { plain }
 }
@@ -163,7 +165,7 @@ fn collate_same(words: [Int], settings: Settings) -> Collation {
 
   claim result.findings.is_empty()
 
-  evidence = Evidence(Texts { a: words, b: words }, settings)
+  evidence = gather_evidence(Texts { a: words, b: words }, settings)
   var strokes = List<Stroke>()
   for passage in evidence.passages + evidence.hidden.map(each => each.passage) {
     if passage.runs.all(run => run.a > run.b) { continue }
@@ -198,7 +200,7 @@ pub fn collate(a: [Int], b: [Int], settings: Settings, short: Short? = none) -> 
       (Texts { a: b, b: a }, finding.side.other())
     }
 
-    (judged, evidence) = (Finding { ..finding, side }, Evidence(texts, settings))
+    (judged, evidence) = (Finding { ..finding, side }, gather_evidence(texts, settings))
     faces_no_damage(judged, texts, evidence)
       or (short is not none and is_omitted_in_block(judged, evidence))
   }

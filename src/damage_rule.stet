@@ -1,6 +1,7 @@
 // Says when a word faces damage, in terms of the texts and their blocks. Only claims use this.
 import ./alignment { Block }
-import ./findings { Evidence, Finding }
+import ./evidence { Evidence }
+import ./findings { Finding }
 import ./runs { Side, Texts }
 import ./spellings { illegible }
 

@@ -2,7 +2,8 @@
 //
 // Stock wording makes no passage of its own, so it wouldn't otherwise be seen to be a repeat.
 import ./damage_rule { faces_no_damage }
-import ./findings { Evidence, Finding, Repeat }
+import ./evidence { Evidence }
+import ./findings { Finding, Repeat }
 import ./moves { is_judged }
 import ./passages { longest_slip }
 import ./runs { Side, Texts }

@@ -1,14 +1,5 @@
-// The differences that are worth a scholar's attention, and what they're worked out from.
-import ./alignment { Block }
-import ./cuts
-import ./damage_rule { is_order }
-import ./detours
-import ./hidden { Hidden, Sifted, sift }
-import ./intrusions
-import ./passages { Passage }
-import ./phrases { Index, Stock, are_stock_marks }
-import ./runs { Run, Side, Texts }
-import ./settings { Settings }
+// The differences that are worth a scholar's attention.
+import ./runs { Side }
 import ./span { Span }
 
 pub type Kind =
@@ -76,77 +67,4 @@ pub fn Repeat.finding(self, side: Side) -> Finding {
 
 pub fn certain(repeats: [Repeat]) -> List<Repeat> {
   repeats.filter(repeat => not repeat.faces_damage)
-}
-
-pub data Evidence {
-  settings: Settings,
-  stock: Stock,
-  seeds: List<Run>,
-  passages: List<Passage>,
-  hidden: List<Hidden>,  // These aren't among the passages, so that they can place nothing.
-  blocks: List<Block>,
-  moved_lines: List<Passage>,
-}
-
-pub spec fn Evidence.has_true_marks(self, texts: Texts) -> Bool {
-  are_stock_marks(@stock.in_a, texts.a, texts, @settings.stock_limit)
-    and are_stock_marks(@stock.in_b, texts.b, texts, @settings.stock_limit)
-}
-
-// Intruders only show once the texts are aligned, so if there are any, that's done again.
-fn sift_without_intruders(
-  texts: Texts,
-  passages: [Passage],
-  stock: Stock,
-  settings: Settings,
-) -> Sifted {
-  proved require every passage in passages { passage.is_fit(texts, stock, settings) }
-  claim every passage in result.passages { passage.is_fit(texts, stock, settings) }
-  claim every each in result.hidden { each.passage.is_fit(texts, stock, settings) }
-
-  first = sift(texts, passages, stock, settings)
-  (kept, inside) =
-    intrusions.remove(texts, first.passages, first.blocks, stock, settings) else return first
-
-  // What's inside a move is added afterward, so that it can't be taken to be in order.
-  second = sift(texts, kept + first.hidden.map(each => each.passage), stock, settings)
-  Sifted { ..second, passages: second.passages + inside }
-}
-
-pub fn Evidence.new(texts: Texts, settings: Settings) -> Evidence {
-  claim result.settings == settings
-  claim are_stock_marks(result.stock.in_a, texts.a, texts, settings.stock_limit)
-  claim are_stock_marks(result.stock.in_b, texts.b, texts, settings.stock_limit)
-  claim every passage in result.passages { passage.is_sound(texts, settings) }
-  claim every each in result.hidden { each.passage.is_sound(texts, settings) }
-
-  index = Index(texts, settings.stock_limit)
-  stock = index.stock(texts)
-  seeds = index.seeds(texts)
-  chained = passages.find(texts, seeds, stock, settings)
-  settled = cuts.settle(texts, chained, stock, settings)
-  straight = detours.straighten(texts, settled, stock, settings)
-  Sifted { passages: found, blocks, hidden } =
-    sift_without_intruders(texts, straight, stock, settings)
-  moved_lines = alignment.moved_lines(found, blocks, stock, settings)
-  Evidence { settings, stock, seeds, passages: found, hidden, blocks, moved_lines }
-}
-
-// The indexes of the blocks, in the order of one text.
-pub fn Evidence.order(self, side: Side) -> List<Size> {
-  claim is_order(result, @blocks, side)
-
-  List
-    .filled_by(@blocks.size, index => Size(index))
-    .sorted_by(index => @blocks[index].part.span(side).start)
-}
-
-// For each block, its place in that order.
-pub fn Evidence.ranks(self, side: Side) -> List<Size> {
-  claim result.size == @blocks.size
-  claim every index, rank in result { rank < @blocks.size and @order(side)[rank] == index }
-
-  var ranks = List.filled(@blocks.size, Size(0))
-  for rank, index in @order(side) { ranks[index] = rank }
-  ranks
 }

@@ -2,6 +2,7 @@
 import random
 import ./collation { collate }
 import ./samples { blot, miscopied, words }
+import ./settings { Settings }
 
 // What a reader is told. A move or a divergence is the same finding from either side.
 data Told { kind: Kind, side: Side?, words: Int, in_a: Span, in_b: Span }

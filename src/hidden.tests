@@ -1,10 +1,11 @@
 // Draws two copies that are both damaged, so that each may have lost a different use of a wording.
 import random
 import ./collation { Role, collate }
-import ./findings { Evidence }
+import ./evidence { Evidence }
 import ./passages { Passage }
 import ./runs { Side, Texts }
 import ./samples { blot, collated, joined, miscopied, outline, words }
+import ./search { gather_evidence }
 import ./settings { Settings }
 import ./span { Span }
 import ./spellings { illegible }
@@ -122,7 +123,7 @@ fn overlap(one: Passage, other: Passage) -> Bool {
 fn check_worn_pair(edit rng: random.Rng) -> Int {
   pair = worn_pair(edit rng)
   texts = Texts { a: pair[0], b: pair[1] }
-  (collation, evidence) = (collated(texts.a, texts.b), Evidence(texts, Settings {}))
+  (collation, evidence) = (collated(texts.a, texts.b), gather_evidence(texts, Settings {}))
   passages = collation.strokes.map(stroke => stroke.passage)
   var unsettled = 0
   for stroke in collation.strokes {

@@ -1,7 +1,8 @@
 // Finds text that both copies have, but in different places or a different number of times.
 import ./alignment { Taken, free_parts, indexes_from_largest }
 import ./damage_rule { is_in_no_block, is_place_clear }
-import ./findings { Evidence, Finding, Repeat }
+import ./evidence { Evidence }
+import ./findings { Finding, Repeat }
 import ./omissions
 import ./phrases { Stock, are_stock_marks }
 import ./runs { Run, Side, Texts }

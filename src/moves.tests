@@ -1,13 +1,14 @@
 import ./samples { Book, blot, collated, joined, outline, words }
+import ./search { gather_evidence }
 import ./settings { Settings }
 
 fn moves_of(a: [Int], b: [Int]) -> Text {
-  outline(find_moves(Evidence(Texts { a, b }, Settings {})))
+  outline(find_moves(gather_evidence(Texts { a, b }, Settings {})))
 }
 
 fn repeats_of(a: [Int], b: [Int], side: Side) -> Text {
   texts = Texts { a, b }
-  repeats = find_repeats(texts, Evidence(texts, Settings {}), side)
+  repeats = find_repeats(texts, gather_evidence(texts, Settings {}), side)
   outline(repeats.map(repeat => repeat.finding(side)))
 }
 
@@ -40,7 +41,8 @@ test "lines that are copied twice in a row are one repeat, wherever the copies h
   twice[each(60, 67)] = 998
   twice[each(73, 80)] = 999
   texts = Texts { a: words(0, 100), b: twice }
-  [repeat] = find_repeats(texts, Evidence(texts, Settings {}), :b) else panic("not one repeat")
+  [repeat] =
+    find_repeats(texts, gather_evidence(texts, Settings {}), :b) else panic("not one repeat")
   expect 39 <= repeat.span.length() <= 40 and repeat.opposite == Span { start: 30, end: 70 }
 }
 

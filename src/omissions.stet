@@ -7,7 +7,8 @@ import ./damage_rule {
   end_of, faces_no_damage, is_clear_after, is_clear_before, is_first_after, is_in_no_block,
   is_last_before, is_order, is_place_clear, start_of,
 }
-import ./findings { Evidence, Finding, Kind, Repeat, Stretch, certain }
+import ./evidence { Evidence }
+import ./findings { Finding, Kind, Repeat, Stretch, certain }
 import ./moves { is_judged }
 import ./runs { Side, Texts }
 import ./span { Span, coverage }

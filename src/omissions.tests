@@ -1,9 +1,10 @@
 import ./samples { blot, joined, outline, words }
+import ./search { gather_evidence }
 import ./settings { Settings }
 
 fn explained(a: [Int], b: [Int]) -> Text {
   texts = Texts { a, b }
-  evidence = Evidence(texts, Settings {})
+  evidence = gather_evidence(texts, Settings {})
   outline(find(texts, evidence, [], []))
 }
 

@@ -3,7 +3,8 @@ import ./anchors
 import ./collation { Collation, Stroke }
 import ./damage_rule { faces_no_damage, is_omitted_in_block }
 import ./doublings { copied_phrase }
-import ./findings { Evidence, Finding }
+import ./evidence { Evidence }
+import ./findings { Finding }
 import ./omissions { is_safe }
 import ./passages { longest_slip }
 import ./runs { Run, Side, Texts, is_chain }

@@ -1,6 +1,7 @@
 import ./collation { collate }
 import ./findings { Kind }
 import ./samples { Book, blot, collated, joined, outline, stock_opening, words }
+import ./search { gather_evidence }
 import ./settings { Settings }
 import ./spellings { illegible }
 
@@ -52,7 +53,7 @@ fn found_after(change: fn(edit Collation)) -> Text {
   var collation = collated(a, b)
   change(edit collation)
   texts = Texts { a, b }
-  outline(find(collation, texts, Evidence(texts, Settings {}), :a, 4))
+  outline(find(collation, texts, gather_evidence(texts, Settings {}), :a, 4))
 }
 
 test "words that two strokes skip are omitted once" {
