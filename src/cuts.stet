@@ -2,7 +2,7 @@
 //
 // A passage can't see past a long cut, so it may run on into an echo. Where the passage on the far
 // side matches those words as well or better, the echo is taken away.
-import ./passages { Passage, all_chains, all_exact, longest_slip }
+import ./passages { Passage, all_fit, all_valid, longest_slip }
 import ./phrases { Stock }
 import ./runs { Direction, Run, Side, Texts, are_exact, begin_alike, is_chain, word_count }
 import ./settings { Gap, Settings }
@@ -263,11 +263,7 @@ fn trim(
   proved require are_exact(left, texts) and are_exact(right, texts)
   proved require is_chain(left, :forward, settings.gap) and is_chain(right, :forward, settings.gap)
   claim if result is some((before, after, echoes)) {
-    are_exact(before.runs, texts) and are_exact(after.runs, texts) and all_exact(echoes, texts)
-  }
-
-  claim if result is some((before, after, echoes)) {
-    all_chains([before, after], settings.gap) and all_chains(echoes, settings.gap)
+    all_valid([before, after], texts, settings.gap) and all_valid(echoes, texts, settings.gap)
   }
 
   // Where the cut could slide, each side keeps all that it would have at any of its places.
@@ -323,9 +319,8 @@ fn crossing(texts: Texts, left: [Run], right: [Run], gap: Gap) -> (Size, List<Ru
 
 // An echo can lead a passage away from the far side of a cut that it could have skipped.
 fn join_short_cuts(texts: Texts, passages: [Passage], gap: Gap) -> List<Passage> {
-  proved require all_exact(passages, texts) and all_chains(passages, gap)
-  claim all_exact(result, texts)
-  claim all_chains(result, gap)
+  proved require all_valid(passages, texts, gap)
+  claim all_valid(result, texts, gap)
 
   var chains = passages.map(passage => passage.runs)
   for (first, second) in neighbors(texts, passages) {
@@ -347,10 +342,8 @@ pub fn settle(
   stock: Stock,
   settings: Settings,
 ) -> List<Passage> {
-  proved require all_exact(passages, texts) and all_chains(passages, settings.gap)
-  claim all_exact(result, texts)
-  claim all_chains(result, settings.gap)
-  claim every passage in result { passage.has_enough_words(stock, settings) }
+  proved require all_valid(passages, texts, settings.gap)
+  claim all_fit(result, texts, stock, settings)
 
   var settled = join_short_cuts(texts, passages, settings.gap)
   for (first, second) in neighbors(texts, settled) {

@@ -3,7 +3,7 @@
 // A passage goes on to the nearest run. After a slip in a formula, that may be the formula's next
 // use, and the step there and back would look like an omission by each copy.
 import ./alignment { indexes_from_largest }
-import ./passages { Passage, all_chains, all_exact }
+import ./passages { Passage, all_fit, all_valid }
 import ./phrases { Stock }
 import ./runs { Run, Texts, are_exact, begin_alike, end_alike, is_chain, is_exact }
 import ./settings { Gap, Settings }
@@ -63,8 +63,8 @@ fn Trail.take_back(edit self, run: Run) {
 }
 
 fn straightened(texts: Texts, passage: Passage, gap: Gap) -> Passage {
-  proved require are_exact(passage.runs, texts) and is_chain(passage.runs, :forward, gap)
-  claim are_exact(result.runs, texts) and is_chain(result.runs, :forward, gap)
+  proved require passage.is_valid(texts, gap)
+  claim result.is_valid(texts, gap)
 
   var chain = List<Run>(), trail = Trail {}
   for run in passage.runs {
@@ -93,8 +93,8 @@ pub fn straighten(
   stock: Stock,
   settings: Settings,
 ) -> List<Passage> {
-  proved require all_exact(passages, texts) and all_chains(passages, settings.gap)
-  claim every passage in result { passage.is_fit(texts, stock, settings) }
+  proved require all_valid(passages, texts, settings.gap)
+  claim all_fit(result, texts, stock, settings)
 
   var found = List<Passage>(), used = Set<Run>()
   for source in indexes_from_largest(passages) {

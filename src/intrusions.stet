@@ -4,7 +4,7 @@
 // a stroke into the move, or right across it. That run is an intruder, and leaves its passage.
 import ./alignment { Block }
 import ./holders { Holder, Holders }
-import ./passages { Passage, all_chains, all_exact, longest_slip }
+import ./passages { Passage, all_fit, all_valid, longest_slip }
 import ./phrases { Stock }
 import ./runs { Run, Side, Texts }
 import ./settings { Settings }
@@ -196,10 +196,9 @@ pub fn remove(
   stock: Stock,
   settings: Settings,
 ) -> (List<Passage>, List<Passage>)? {
-  proved require all_exact(passages, texts) and all_chains(passages, settings.gap)
+  proved require all_valid(passages, texts, settings.gap)
   claim if result is some((kept, inside)) {
-    (every passage in kept { passage.is_fit(texts, stock, settings) })
-      and every passage in inside { passage.is_fit(texts, stock, settings) }
+    all_fit(kept, texts, stock, settings) and all_fit(inside, texts, stock, settings)
   }
 
   holders = Holders(blocks, texts.a.size, texts.b.size)

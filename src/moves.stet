@@ -4,7 +4,7 @@ import ./damage_rule { is_in_no_block, is_place_clear }
 import ./evidence { Evidence }
 import ./findings { Finding, Repeat }
 import ./omissions
-import ./phrases { Stock, are_stock_marks }
+import ./phrases { Stock }
 import ./runs { Run, Side, Texts }
 import ./span { Span, coverage }
 import ./spellings { has_illegible }
@@ -106,8 +106,7 @@ pub fn pair_omissions(
   texts: Texts,
   evidence: Evidence,
 ) -> (List<Finding>, List<Finding>) {
-  proved require are_stock_marks(evidence.stock.in_a, texts.a, texts, evidence.settings.stock_limit)
-  proved require are_stock_marks(evidence.stock.in_b, texts.b, texts, evidence.settings.stock_limit)
+  proved require evidence.has_true_marks(texts)
   claim every finding in result.0 { finding.kind == :move }
   claim every move in result.0 {
     joins_omissions(move, findings, texts, evidence.settings.stock_limit)

@@ -275,7 +275,6 @@ fn shared_words(texts: Texts, evidence: Evidence, side: Side, repeats: [Repeat])
 // Says why a hole's words are unmatched. A divergence has a hole in each text, and this returns
 // none for the smaller of them.
 fn explain(hole: Hole, side: Side, facing: Hole) -> Kind? {
-  claim if result is some(:omission) { not facing.is_damaged }
   claim result is not some(:repeat)
   claim if facing.is_damaged { result is some(:unreadable) }
 

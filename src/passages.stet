@@ -57,17 +57,28 @@ pub fn Passage.is_established(self, stock: Stock, settings: Settings) -> Bool {
   @runs.sum(run => stock.distinctive_words(run)) >= settings.min_words
 }
 
-// What each step of the search keeps true of a passage.
-pub spec fn Passage.is_fit(self, texts: Texts, stock: Stock, settings: Settings) -> Bool {
-  are_exact(@runs, texts)
-    and is_chain(@runs, :forward, settings.gap)
-    and @has_enough_words(stock, settings)
+// Its runs pair the same legible words, and each follows the one before within the gap.
+pub spec fn Passage.is_valid(self, texts: Texts, gap: Int) -> Bool {
+  are_exact(@runs, texts) and is_chain(@runs, :forward, gap)
 }
 
-// All that's claimed of a passage that's drawn.
+pub spec fn all_valid(passages: [Passage], texts: Texts, gap: Int) -> Bool {
+  every passage in passages { passage.is_valid(texts, gap) }
+}
+
+// What each step of the search keeps true of a passage.
+pub spec fn Passage.is_fit(self, texts: Texts, stock: Stock, settings: Settings) -> Bool {
+  @is_valid(texts, settings.gap) and @has_enough_words(stock, settings)
+}
+
+pub spec fn all_fit(passages: [Passage], texts: Texts, stock: Stock, settings: Settings) -> Bool {
+  every passage in passages { passage.is_fit(texts, stock, settings) }
+}
+
+// All that's claimed of a passage that's drawn. Unlike `is_fit`, it doesn't rely on the stock
+// marks.
 pub spec fn Passage.is_sound(self, texts: Texts, settings: Settings) -> Bool {
-  are_exact(@runs, texts)
-    and is_chain(@runs, :forward, settings.gap)
+  @is_valid(texts, settings.gap)
     and words_outside_stock(@runs, texts, settings.stock_limit) >= settings.min_words
 }
 
@@ -75,14 +86,6 @@ pub proof fn mirror_is_sound(passage: Passage, texts: Texts, settings: Settings)
   require passage.is_sound(texts, settings)
 
   claim passage.mirrored().is_sound(Texts { a: texts.b, b: texts.a }, settings)
-}
-
-pub spec fn all_exact(passages: [Passage], texts: Texts) -> Bool {
-  every passage in passages { are_exact(passage.runs, texts) }
-}
-
-pub spec fn all_chains(passages: [Passage], gap: Int) -> Bool {
-  every passage in passages { is_chain(passage.runs, :forward, gap) }
 }
 
 // Splits a passage wherever the marks of two runs differ, and returns each part with its mark. A
@@ -425,12 +428,7 @@ fn follow(
 pub fn find(texts: Texts, seeds: [Run], stock: Stock, settings: Settings) -> List<Passage> {
   proved require every run in seeds { is_whole(run, texts) and run.length >= 2 }
   claim terminates
-  claim every passage in result {
-    every run in passage.runs { is_exact(run, texts.a, texts.b) }
-  }
-
-  claim every passage in result { passage.has_enough_words(stock, settings) }
-  claim every passage in result { is_chain(passage.runs, :forward, settings.gap) }
+  claim all_fit(result, texts, stock, settings)
 
   // The best seeds go first, so that a chance match can't take a run from a real passage.
   var ranked = seeds.map(seed => (stock.distinctive_words(seed), seed))

@@ -1,6 +1,6 @@
 // Indexes every three-word phrase, to tell stock phrases from the rare ones that show where the
 // texts share wording.
-import ./runs { Run, Side, Texts, is_exact, is_whole }
+import ./runs { Run, Side, Texts, is_whole }
 import ./span { Span }
 import ./spellings { illegible }
 import ./stock_rule { is_phrase_at, is_stock_word }
@@ -153,7 +153,6 @@ pub fn Index.stock(self, texts: Texts) -> Stock {
 // Returns, once each and at full length, the runs that have a phrase that isn't stock.
 pub fn Index.seeds(self, texts: Texts) -> List<Run> {
   proved require @is_of(texts)
-  claim every run in result { is_exact(run, texts.a, texts.b) }
   claim every run in result { run.length >= phrase_length and is_whole(run, texts) }
 
   var seeds = List<Run>()

@@ -5,15 +5,14 @@ import ./detours
 import ./evidence { Evidence }
 import ./hidden { Sifted, sift }
 import ./intrusions
-import ./passages { Passage }
-import ./phrases { Index, Stock, are_stock_marks }
+import ./passages { Passage, all_fit }
+import ./phrases { Index, Stock }
 import ./runs { Texts }
 import ./settings { Settings }
 
 pub fn gather_evidence(texts: Texts, settings: Settings) -> Evidence {
   claim result.settings == settings
-  claim are_stock_marks(result.stock.in_a, texts.a, texts, settings.stock_limit)
-  claim are_stock_marks(result.stock.in_b, texts.b, texts, settings.stock_limit)
+  claim result.has_true_marks(texts)
   claim every passage in result.passages { passage.is_sound(texts, settings) }
   claim every each in result.hidden { each.passage.is_sound(texts, settings) }
 
@@ -41,8 +40,8 @@ fn sift_without_intruders(
   stock: Stock,
   settings: Settings,
 ) -> Sifted {
-  proved require every passage in passages { passage.is_fit(texts, stock, settings) }
-  claim every passage in result.passages { passage.is_fit(texts, stock, settings) }
+  proved require all_fit(passages, texts, stock, settings)
+  claim all_fit(result.passages, texts, stock, settings)
   claim every each in result.hidden { each.passage.is_fit(texts, stock, settings) }
 
   first = sift(texts, passages, stock, settings)
