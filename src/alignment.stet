@@ -5,7 +5,7 @@
 import ./damage_rule { end_of, start_of }
 import ./passages { Passage }
 import ./phrases { Stock }
-import ./runs { Run, Side }
+import ./runs { Both, Run, Side }
 import ./seams
 import ./settings { Settings }
 import ./span { Span }
@@ -114,21 +114,16 @@ fn best_series(
 
 // The cost of entry favors an echo that's a passage of its own, which would split one cut in two.
 // So the passages that open and close both texts are preferred, if they alone match as many words.
-fn in_order_pairs(
-  passages: [Passage],
-  size_of_a: Size,
-  size_of_b: Size,
-  entry_cost: Int,
-) -> List<Pair> {
+fn in_order_pairs(passages: [Passage], sizes: Both<Size>, entry_cost: Int) -> List<Pair> {
   sources = List.filled_by(passages.size, index => Size(index))
-  series = best_series(passages, sources, size_of_b, entry_cost)
-  outer = sources.filter(source => passages[source].is_outermost(size_of_a, size_of_b))
+  series = best_series(passages, sources, sizes.b, entry_cost)
+  outer = sources.filter(source => passages[source].is_outermost(sizes))
   if series.all(pair => outer.has(pair.source))
       or outer.sum(source => passages[source].matched_words()) < series.size {
     return series
   }
 
-  one_cut = best_series(passages, outer, size_of_b, entry_cost: 0)
+  one_cut = best_series(passages, outer, sizes.b, entry_cost: 0)
   if one_cut.size >= series.size { one_cut } else { series }
 }
 
@@ -225,15 +220,14 @@ fn take_free_parts(
 // Keeps as much in order as it can. What's left and still free in both texts has moved.
 fn arrange(passages: [Passage], stock: Stock, settings: Settings) -> List<Block> {
   var blocks = List<Block>()
-  in_order =
-    in_order_pairs(passages, stock.in_a.size, stock.in_b.size, entry_cost: settings.min_words - 1)
+  in_order = in_order_pairs(passages, stock.sizes(), entry_cost: settings.min_words - 1)
   for pairs in in_order.chunks_by(pair => pair.source) {
     var runs = List<Run>()
     for pair in pairs { add_pair(edit runs, pair.a, pair.b) }
     blocks.push(Block { part: Passage { runs }, source: pairs[0].source, is_moved: false })
   }
 
-  var taken = [Taken(:a, stock.in_a.size, blocks), Taken(:b, stock.in_b.size, blocks)]
+  var taken = Side.all.map(side => Taken(side, stock.sizes().on(side), blocks))
   for (source, part) in take_free_parts(passages, edit taken, stock, settings) {
     blocks.push(Block { part, source, is_moved: true })
   }
@@ -245,8 +239,7 @@ fn arrange(passages: [Passage], stock: Stock, settings: Settings) -> List<Block>
 // Returns the blocks in the order of text a. Cuts slide if that keeps a move whole.
 pub fn align(passages: [Passage], stock: Stock, settings: Settings) -> List<Block> {
   blocks = arrange(passages, stock, settings)
-  trimmed =
-    seams.without_spare_pairs(passages, blocks, stock.in_a.size, stock.in_b.size) else return blocks
+  trimmed = seams.without_spare_pairs(passages, blocks, stock.sizes()) else return blocks
   slid = arrange(trimmed, stock, settings)
   if merit(slid) > merit(blocks) { slid } else { blocks }
 }
@@ -265,7 +258,7 @@ pub fn moved_lines(
   stock: Stock,
   settings: Settings,
 ) -> List<Passage> {
-  var taken = [Taken(:a, stock.in_a.size, []), Taken(:b, stock.in_b.size, [])]
+  var taken = Side.all.map(side => Taken(side, stock.sizes().on(side), []))
   for run in blocks.flat_map(block => block.part.runs) {
     for edit words in taken { words.add(Passage { runs: [run] }) }
   }

@@ -4,7 +4,7 @@
 // really lies on its far side. Only a word that can be matched in one way anchors the texts.
 import ./evidence { Evidence }
 import ./passages { longest_slip }
-import ./runs { Direction, Run, Side, Texts }
+import ./runs { Direction, Run, Side, Texts, on_each_side }
 import ./span { Span, coverage }
 import ./spellings { illegible }
 
@@ -109,7 +109,7 @@ fn fitting_words(texts: Texts, evidence: Evidence, side: Side) -> List<Bool> {
   }
 
   chosen = diagonals(texts, evidence, side)
-  is_stock = evidence.stock.marks(side)
+  is_stock = evidence.stock.is_stock.on(side)
   telling = List.filled_by(is_stock.size, at => Size(at)).filter(at => not is_stock[at])
   spans = edges.filter_map(((run, direction)) => {
     fitting_up_to_mark(texts, side, chosen, telling, run, direction)
@@ -121,15 +121,15 @@ fn fitting_words(texts: Texts, evidence: Evidence, side: Side) -> List<Bool> {
 // For each word of one text, whether a block has it, and it isn't stock, contested or a fit
 // elsewhere. A lone word doesn't count, since the one beside a formula often matches by chance.
 fn anchors(texts: Texts, evidence: Evidence, side: Side) -> List<Bool> {
-  (in_a, in_b) = (contested(texts, evidence, :a), contested(texts, evidence, :b))
+  is_contested = on_each_side(each => contested(texts, evidence, each))
   fits_elsewhere = fitting_words(texts, evidence, side)
   var marks = List.filled(texts.words(side).size, false)
   for run in evidence.blocks.flat_map(block => block.part.runs) {
     for offset in 1..run.length {
       is_sure = [offset - 1, offset].all(at => {
         evidence.stock.is_distinctive(run, at)
-          and not (in_a[run.a + at]
-            or in_b[run.b + at]
+          and not (is_contested.a[run.a + at]
+            or is_contested.b[run.b + at]
             or fits_elsewhere[run.span(side).start + at])
       })
 

@@ -47,8 +47,7 @@ fn neighbors(texts: Texts, passages: [Passage]) -> List<(Size, Size)> {
   (pairs_in_a, pairs_in_b) = (meetings(in_a), meetings(in_b))
   (enclosed_in_a, enclosed_in_b) = (enclosed(in_a, pairs_in_a), enclosed(in_b, pairs_in_b))
   is_parallel = List.filled_by(passages.size, at => {
-    (enclosed_in_a[at] or enclosed_in_b[at])
-      and not passages[at].is_outermost(texts.a.size, texts.b.size)
+    (enclosed_in_a[at] or enclosed_in_b[at]) and not passages[at].is_outermost(texts.sizes())
   })
 
   var pairs = List<(Size, Size)>()

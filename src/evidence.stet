@@ -18,8 +18,8 @@ pub data Evidence {
 }
 
 pub spec fn Evidence.has_true_marks(self, texts: Texts) -> Bool {
-  are_stock_marks(@stock.in_a, texts.a, texts, @settings.stock_limit)
-    and are_stock_marks(@stock.in_b, texts.b, texts, @settings.stock_limit)
+  are_stock_marks(@stock.is_stock.a, texts.a, texts, @settings.stock_limit)
+    and are_stock_marks(@stock.is_stock.b, texts.b, texts, @settings.stock_limit)
 }
 
 // The indexes of the blocks, in the order of one text.

@@ -6,17 +6,13 @@ import sorted { SortedMap }
 import ./alignment { Block, align, indexes_from_largest }
 import ./passages { Passage }
 import ./phrases { Stock }
-import ./runs { Run, Side, Texts }
+import ./runs { Both, Run, Side, Texts, on_each_side }
 import ./settings { Settings }
 import ./span { Span }
 import ./spellings { illegible }
 
 // A passage, and in each text an illegible stretch that may hide the use which the other one has.
-pub data Hidden { passage: Passage, damage_in_a: Span, damage_in_b: Span }
-
-pub fn Hidden.damage(self, side: Side) -> Span {
-  if side is :a { @damage_in_a } else { @damage_in_b }
-}
+pub data Hidden { passage: Passage, damage: Both<Span> }
 
 // Marks that touch make one stretch, even over a page.
 fn illegible_stretches(words: [Int]) -> List<Span> {
@@ -85,19 +81,22 @@ fn judge(texts: Texts, passages: [Passage], in_order: [List<Run>]) -> List<Hidde
   }
 
   var verdicts = List.filled<Hidden?>(passages.size, none)
-  var rulers = [Ruler(texts, :a), Ruler(texts, :b)]
-  if rulers.any(ruler => ruler.their_damage.is_empty()) { return verdicts }
+  var rulers = on_each_side(side => Ruler(texts, side))
+  if Side.all.any(side => rulers.on(side).their_damage.is_empty()) { return verdicts }
 
   // Only a longer passage is counted from, so those of one length are all judged first.
   for equals in indexes_from_largest(passages).chunks_by(at => passages[at].matched_words()) {
     for at in equals {
-      damage_in_b = rulers[0].cover(passages[at]) else continue
-      damage_in_a = rulers[1].cover(passages[at]) else continue
-      verdicts[at] = Hidden { passage: passages[at], damage_in_a, damage_in_b }
+      damage_in_b = rulers.a.cover(passages[at]) else continue
+      damage_in_a = rulers.b.cover(passages[at]) else continue
+      verdicts[at] = Hidden {
+        passage: passages[at],
+        damage: Both { a: damage_in_a, b: damage_in_b },
+      }
     }
 
     for run in equals.filter(at => verdicts[at] is none).flat_map(at => in_order[at]) {
-      for edit ruler in rulers { ruler.count_from(run) }
+      for side in Side.all { rulers.on(side).count_from(run) }
     }
   }
 

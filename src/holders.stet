@@ -1,34 +1,35 @@
 // Tells which block matches each word.
 import ./alignment { Block }
 import ./passages { Passage }
-import ./runs { Run, Side }
+import ./runs { Both, Run, Side, on_each_side }
 
 // A run of a block, whose passage has the index `source`.
 pub data Holder { run: Run, source: Size, is_moved: Bool }
 
-pub type Holders { all: List<Holder>, in_a: List<Size?>, in_b: List<Size?> }
+// For each word that a block matches, `indexes` has the index of its holder in `all`.
+pub type Holders { all: List<Holder>, indexes: Both<List<Size?>> }
 
-pub fn Holders.new(blocks: [Block], size_of_a: Size, size_of_b: Size) -> Holders {
+pub fn Holders.new(blocks: [Block], sizes: Both<Size>) -> Holders {
   all = blocks.flat_map(block => block.part.runs.map(run => Holder {
     run,
     source: block.source,
     is_moved: block.is_moved,
   }))
 
-  var in_a = List.filled<Size?>(size_of_a, none), in_b = List.filled<Size?>(size_of_b, none)
+  var indexes = on_each_side(side => List.filled<Size?>(sizes.on(side), none))
   for index, holder in all {
     for offset in 0..holder.run.length {
-      in_a[holder.run.a + offset] = index
-      in_b[holder.run.b + offset] = index
+      indexes.a[holder.run.a + offset] = index
+      indexes.b[holder.run.b + offset] = index
     }
   }
 
-  Holders { all, in_a, in_b }
+  Holders { all, indexes }
 }
 
 // The run that has a word, unless that's of the passage `source` itself.
 pub fn Holders.rival(self, source: Size, side: Side, at: Size) -> Holder? {
-  holder = @all[try if side is :a { @in_a[at] } else { @in_b[at] }]
+  holder = @all[try @indexes.on(side)[at]]
   if holder.source == source { none } else { holder }
 }
 

@@ -6,7 +6,7 @@ import ./alignment { Block }
 import ./holders { Holder, Holders }
 import ./passages { Passage, all_fit, all_valid, longest_slip }
 import ./phrases { Stock }
-import ./runs { Run, Side, Texts }
+import ./runs { Both, Run, Side, Texts, on_each_side }
 import ./settings { Settings }
 import ./span { Span, coverage }
 import ./spellings { has_illegible }
@@ -64,13 +64,13 @@ fn Search.own_words(self, source: Size, pairs: [Run], rivals: [Rival]) -> Int {
 
 // Returns the passage's pairs of words, in the stretches that lie between the firm rivals.
 fn stretches(passage: Passage, firm: [Rival]) -> List<List<Run>> {
-  spans = Side.all.map(side => firm.filter(rival => rival.side == side).map(rival => rival.span()))
+  spans = on_each_side(side => firm.filter(rival => rival.side == side).map(rival => rival.span()))
   var found = Map<Int, List<Run>>()
   for pair in passage.pairs() {
     var begun = 0, ended = 0
     for side in Side.all {
-      begun += spans[Int(side)].partition_point(span => span.start <= pair.span(side).start)
-      ended += spans[Int(side)].partition_point(span => span.end <= pair.span(side).start)
+      begun += spans.on(side).partition_point(span => span.start <= pair.span(side).start)
+      ended += spans.on(side).partition_point(span => span.end <= pair.span(side).start)
     }
 
     if begun == ended { found.get_or_insert(ended, []).push(pair) }
@@ -128,16 +128,16 @@ fn Search.moves(self, source: Size) -> List<Move> {
 // this may be only a repeat whose first use has slips. Then, or if there's any other doubt, it
 // needs to be a passage by its own words, which have to outweigh those and a slip between any two
 // rivals.
-fn Move.is_sure(self, is_moved: [List<Bool>], min_words: Int) -> Bool {
-  left = @rivals.count(rival => not is_moved[Int(rival.side.other())][rival.opposite().start])
+fn Move.is_sure(self, is_moved: Both<List<Bool>>, min_words: Int) -> Bool {
+  left = @rivals.count(rival => not is_moved.on(rival.side.other())[rival.opposite().start])
   (left == 0 and @doubt == 0)
     or (@own_words >= min_words
       and @own_words > @doubt + left / 2 + longest_slip * Set.of(@rivals).size)
 }
 
 // For each text, which of its words the moves have.
-fn moved_words(texts: Texts, moves: [Move]) -> List<List<Bool>> {
-  Side.all.map(side => coverage(texts.words(side).size, moves.map(move => move.part.span(side))))
+fn moved_words(texts: Texts, moves: [Move]) -> Both<List<Bool>> {
+  on_each_side(side => coverage(texts.words(side).size, moves.map(move => move.part.span(side))))
 }
 
 // Returns the moves whose words other blocks have.
@@ -149,12 +149,12 @@ fn Search.intruded_moves(self, min_words: Int) -> List<Move> {
 }
 
 // Whether other passages have all of a run's words in both texts, and some of them have moved.
-fn Search.echoes_a_move(self, source: Size, run: Run, is_moved: [List<Bool>]) -> Bool {
+fn Search.echoes_a_move(self, source: Size, run: Run, is_moved: Both<List<Bool>>) -> Bool {
   var is_in_move = false
   for side in Side.all {
     for at in run.span(side).start..run.span(side).end {
       holder = @holders.rival(source, side, at)
-      if is_moved[Int(side)][at] or holder?.is_moved == true {
+      if is_moved.on(side)[at] or holder?.is_moved == true {
         is_in_move = true
       } else if holder is none {
         return false
@@ -171,7 +171,7 @@ fn Search.intruders(
   self,
   blocks: [Block],
   moves: [Move],
-  is_moved: [List<Bool>],
+  is_moved: Both<List<Bool>>,
 ) -> List<List<Bool>> {
   sources =
     Set.of(blocks.map(block => block.source)).difference(Set.of(moves.map(move => move.source)))
@@ -201,7 +201,7 @@ pub fn remove(
     all_fit(kept, texts, stock, settings) and all_fit(inside, texts, stock, settings)
   }
 
-  holders = Holders(blocks, texts.a.size, texts.b.size)
+  holders = Holders(blocks, texts.sizes())
   search = Search { texts, passages, holders, gap: settings.gap }
   moves = search.intruded_moves(settings.min_words)
   is_moved = moved_words(texts, moves)
@@ -214,7 +214,7 @@ pub fn remove(
     for (part, is_intruder) in passage.split(texts, intruders[source]) {
       if not part.is_established(stock, settings) { continue }
       is_inside = not movers.has(source) and Side.all.any(side => {
-        not is_moved[Int(side)][part.span(side).start..part.span(side).end].has(false)
+        not is_moved.on(side)[part.span(side).start..part.span(side).end].has(false)
       })
 
       if is_intruder or is_inside { inside.push(part) } else { kept.push(part) }

@@ -72,7 +72,7 @@ fn sorted_words(finding: Finding, texts: Texts) -> List<Int> {
 }
 
 fn has_own_word(finding: Finding, stock: Stock) -> Bool {
-  is_stock = stock.marks(finding.side)
+  is_stock = stock.is_stock.on(finding.side)
   finding.pieces.any(piece => is_stock[piece.start..piece.end].has(false))
 }
 

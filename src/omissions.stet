@@ -177,7 +177,7 @@ fn hiding_places(evidence: Evidence, side: Side, ours: [Hole]) -> List<Span?> {
     Span { start, end } = each.passage.span(side)
     for index in ours.partition_point(hole => hole.span.end <= start)..ours.size {
       if ours[index].span.start >= end { break }
-      found[index] = each.damage(side.other())
+      found[index] = each.damage.on(side.other())
     }
   }
 

@@ -8,8 +8,8 @@ import ./progress {
   all_unused, all_whole, is_unused, runs_are_few, unused_if_missing, unused_like_part,
 }
 import ./runs {
-  Direction, Run, Side, Texts, are_exact, begin_alike, end_alike, is_chain, is_exact, is_whole,
-  leads_to, stops_short, word_count,
+  Both, Direction, Run, Side, Texts, are_exact, begin_alike, end_alike, is_chain, is_exact,
+  is_whole, leads_to, stops_short, word_count,
 }
 import ./settings { Gap, Settings }
 import ./span { Span }
@@ -34,9 +34,9 @@ pub fn Passage.pairs(self) -> List<Run> {
 }
 
 // Whether it opens both texts, or closes both.
-pub fn Passage.is_outermost(self, size_of_a: Size, size_of_b: Size) -> Bool {
+pub fn Passage.is_outermost(self, sizes: Both<Size>) -> Bool {
   (in_a, in_b) = (@span(:a), @span(:b))
-  (in_a.start == 0 and in_b.start == 0) or (in_a.end == size_of_a and in_b.end == size_of_b)
+  (in_a.start == 0 and in_b.start == 0) or (in_a.end == sizes.a and in_b.end == sizes.b)
 }
 
 pub fn Passage.mirrored(self) -> Passage {

@@ -1,6 +1,6 @@
 // Indexes every three-word phrase, to tell stock phrases from the rare ones that show where the
 // texts share wording.
-import ./runs { Run, Side, Texts, is_whole }
+import ./runs { Both, Run, Side, Texts, is_whole, on_each_side }
 import ./span { Span }
 import ./spellings { illegible }
 import ./stock_rule { is_phrase_at, is_stock_word }
@@ -47,30 +47,26 @@ fn places_of_phrases(words: [Int]) -> Places {
 }
 
 pub data Stock {
-  in_a: List<Bool>,  // For each word of the text, whether it's part of a stock phrase there.
-  in_b: List<Bool>,
-  free_in_a: List<Bool>,  // For each word, whether the scribe chose it, and not a formula.
-  free_in_b: List<Bool>,
+  is_stock: Both<List<Bool>>,  // For each word, whether it's part of a stock phrase there.
+  is_free: Both<List<Bool>>,   // For each word, whether the scribe chose it, and not a formula.
 }
 
-pub fn Stock.marks(self, side: Side) -> [Bool] {
-  if side is :a { @in_a } else { @in_b }
-}
+// The number of words in each text.
+pub fn Stock.sizes(self) -> Both<Size> { Both { a: @is_stock.a.size, b: @is_stock.b.size } }
 
 pub fn Stock.free_words(self, side: Side, span: Span) -> Int {
-  marks = if side is :a { @free_in_a[..] } else { @free_in_b[..] }
-  marks[span.start..span.end].count(mark => mark)
+  @is_free.on(side)[span.start..span.end].count(mark => mark)
 }
 
 // A word of a run is distinctive if it's in no stock phrase in either text. Evidence is counted in
 // such words, and not in rare phrases, since any word beside a stock phrase makes a rare one.
 pub fn Stock.is_distinctive(self, run: Run, offset: Size) -> Bool {
-  not @in_a[run.a + offset] and not @in_b[run.b + offset]
+  not @is_stock.a[run.a + offset] and not @is_stock.b[run.b + offset]
 }
 
 pub spec fn Stock.unmarked_words(self, run: Run) -> Int {
   range_list(0, run.length)
-    .count(at => @in_a.get(run.a + at) == false and @in_b.get(run.b + at) == false)
+    .count(at => @is_stock.a.get(run.a + at) == false and @is_stock.b.get(run.b + at) == false)
 }
 
 pub fn Stock.distinctive_words(self, run: Run) -> Size {
@@ -84,19 +80,20 @@ pub fn Stock.distinctive_words(self, run: Run) -> Size {
   count
 }
 
-pub type Index { in_a: Places, in_b: Places, stock_limit: Int }
+pub type Index { places: Both<Places>, stock_limit: Int }
 
 // A phrase is stock if either text has it more than `stock_limit` times.
 pub fn Index.new(texts: Texts, stock_limit: Int) -> Index {
-  Index { in_a: places_of_phrases(texts.a), in_b: places_of_phrases(texts.b), stock_limit }
+  Index { places: on_each_side(side => places_of_phrases(texts.words(side))), stock_limit }
 }
 
 spec fn Index.is_of(self, texts: Texts) -> Bool {
-  lists_phrases(@in_a, texts.a, texts.a.size) and lists_phrases(@in_b, texts.b, texts.b.size)
+  lists_phrases(@places.a, texts.a, texts.a.size)
+    and lists_phrases(@places.b, texts.b, texts.b.size)
 }
 
 fn Index.is_stock(self, phrase: Phrase) -> Bool {
-  max(@in_a.get(phrase)?.size else 0, @in_b.get(phrase)?.size else 0) > @stock_limit
+  max(@places.a.get(phrase)?.size else 0, @places.b.get(phrase)?.size else 0) > @stock_limit
 }
 
 fn Index.mark_stock(self, places: Places, word_count: Size) -> List<Bool> {
@@ -142,12 +139,12 @@ pub spec fn are_stock_marks(marks: [Bool], words: [Int], texts: Texts, limit: In
 
 pub fn Index.stock(self, texts: Texts) -> Stock {
   proved require @is_of(texts)
-  claim are_stock_marks(result.in_a, texts.a, texts, @stock_limit)
-  claim are_stock_marks(result.in_b, texts.b, texts, @stock_limit)
+  claim are_stock_marks(result.is_stock.a, texts.a, texts, @stock_limit)
+  claim are_stock_marks(result.is_stock.b, texts.b, texts, @stock_limit)
 
-  (in_a, in_b) = (@mark_stock(@in_a, texts.a.size), @mark_stock(@in_b, texts.b.size))
-  (free_in_a, free_in_b) = (mark_free(texts.a, @in_a, in_a), mark_free(texts.b, @in_b, in_b))
-  Stock { in_a, in_b, free_in_a, free_in_b }
+  is_stock = on_each_side(side => @mark_stock(@places.on(side), texts.words(side).size))
+  is_free = on_each_side(side => mark_free(texts.words(side), @places.on(side), is_stock.on(side)))
+  Stock { is_stock, is_free }
 }
 
 // Returns, once each and at full length, the runs that have a phrase that isn't stock.
@@ -161,7 +158,7 @@ pub fn Index.seeds(self, texts: Texts) -> List<Run> {
   var reached = List.filled(texts.a.size + texts.b.size, 0)
   for a in 0..texts.a.size {
     phrase = phrase_at(texts.a, a) else continue
-    starts = @in_b.get(phrase) else continue
+    starts = @places.b.get(phrase) else continue
     if @is_stock(phrase) { continue }
     for b in starts {
       diagonal = texts.a.size - a + b

@@ -29,8 +29,8 @@ test "the stock words are those of a slow model" (a: List<Word>, b: List<Word>, 
   second = b.map(word => Int(word))
   texts = Texts { a: first, b: second }
   stock = Index(texts, limit).stock(texts)
-  expect stock.in_a == model_marks(first, texts, limit)
-  expect stock.in_b == model_marks(second, texts, limit)
+  expect stock.is_stock.a == model_marks(first, texts, limit)
+  expect stock.is_stock.b == model_marks(second, texts, limit)
 }
 
 test "the seeds are those of a slow model" (a: List<Word>, b: List<Word>, limit: Limit) {

@@ -10,6 +10,15 @@ pub table Side.other(self) -> Side {
   :b => :a
 }
 
+// A value for each of the two texts.
+pub data Both<T> { a: T, b: T }
+
+pub fn Both.on(self, side: Side) -> edit T {
+  if side is :a { @a } else { @b }
+}
+
+pub fn on_each_side<T>(value: fn(Side) -> T) -> Both<T> { Both { a: value(:a), b: value(:b) } }
+
 // The words of both texts, as numbers.
 pub data Texts { a: [Int], b: [Int] }
 
@@ -19,6 +28,8 @@ pub fn Texts.words(self, side: Side) -> [Int] {
     :b => @b
   }
 }
+
+pub fn Texts.sizes(self) -> Both<Size> { Both { a: @a.size, b: @b.size } }
 
 // `length` words that start at position `a` of one text and position `b` of the other.
 pub data Run { a: Size, b: Size, length: Size }

@@ -6,19 +6,19 @@
 import ./alignment { Block, add_pair }
 import ./holders { Holders }
 import ./passages { Passage }
-import ./runs { Run, Side }
+import ./runs { Both, Run, Side }
 
 // The words that a block has, but that one of the passages `sources` could match with a free word.
 // A smaller move's words count as free, since it may be only the echo at the seam.
 fn wanted_words(passages: [Passage], sources: [Size], holders: Holders) -> Set<(Side, Size)> {
-  sizes = passages.map(passage => passage.matched_words())
+  matched = passages.map(passage => passage.matched_words())
   var wanted = Set<(Side, Size)>()
   for source in sources {
     for run in passages[source].runs {
       for offset in 0..run.length {
         held = [(Side.a, run.a + offset), (Side.b, run.b + offset)].filter(((side, at)) => {
           holders.rival(source, side, at) is some(holder)
-            and (not holder.is_moved or sizes[holder.source] >= sizes[source])
+            and (not holder.is_moved or matched[holder.source] >= matched[source])
         })
 
         if held is [(side, at)] { wanted.add((side, at)) }
@@ -34,10 +34,9 @@ fn wanted_words(passages: [Passage], sources: [Size], holders: Holders) -> Set<(
 pub fn without_spare_pairs(
   passages: [Passage],
   blocks: [Block],
-  size_of_a: Size,
-  size_of_b: Size,
+  sizes: Both<Size>,
 ) -> List<Passage>? {
-  holders = Holders(blocks, size_of_a, size_of_b)
+  holders = Holders(blocks, sizes)
   for_moves = wanted_words(passages, holders.possible_moves(passages), holders)
   if for_moves.is_empty() { return none }
 
