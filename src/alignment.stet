@@ -5,24 +5,15 @@
 import ./damage_rule { end_of, start_of }
 import ./passages { Passage }
 import ./phrases { Stock }
-import ./runs { Both, Run, Side }
+import ./runs { Both, Pair, Run, Side, add_pair }
 import ./seams
 import ./settings { Settings }
-import ./span { Span }
 
 // A part of the passage whose index is `source`.
 pub data Block { part: Passage, source: Size, is_moved: Bool }
 
-// Two matched words, and the index of their passage.
-data Pair { a: Size, b: Size, source: Size }
-
-pub fn add_pair(edit runs: List<Run>, a: Size, b: Size) {
-  if runs.last() is some(last) and last.span(:a).end == a and last.span(:b).end == b {
-    runs[runs.size - 1].length += 1
-  } else {
-    runs.push(Run { a, b, length: 1 })
-  }
-}
+// A pair of the passage whose index is `source`.
+data SourcedPair { pair: Pair, source: Size }
 
 // The score of a series of pairs, and the index of its last pair.
 data Series { score: Int = 0, last: Size? = none }
@@ -65,20 +56,18 @@ fn best_series(
   sources: [Size],
   size_of_b: Size,
   entry_cost: Int,
-) -> List<Pair> {
-  var pairs = List<Pair>()
+) -> List<SourcedPair> {
+  var pairs = List<SourcedPair>()
   for source in sources {
-    for run in passages[source].runs {
-      for at in 0..run.length { pairs.push(Pair { a: run.a + at, b: run.b + at, source }) }
-    }
+    for pair in passages[source].pairs() { pairs.push(SourcedPair { pair, source }) }
   }
 
   // With b falling, no pair can follow another that has the same word of text a.
-  pairs.sort_by(pair => (pair.a, -pair.b))
+  pairs.sort_by(each => (each.pair.a, -each.pair.b))
 
   var best = BestSeries { tree: List.filled(size_of_b, Series {}) }
   var latest = List.filled<Series?>(passages.size, none), previous = List<Size?>()
-  for index, pair in pairs {
+  for index, SourcedPair { pair, source } in pairs {
     invariant every series in best.tree { series.ends_before(index) }
     invariant every slot in latest {
       if slot is some(series) { series.ends_before(index) }
@@ -90,18 +79,18 @@ fn best_series(
 
     earlier = best.before(pair.b)
     entering = Series { ..earlier, score: earlier.score - entry_cost }
-    series = match latest[pair.source] {
+    series = match latest[source] {
       some(staying) if staying.score >= entering.score => staying
       else => entering
     }
 
     previous.push(series.last)
     longer = Series { score: series.score + 1, last: index }
-    latest[pair.source] = longer
+    latest[source] = longer
     best.offer(pair.b, longer)
   }
 
-  var chosen = List<Pair>(), cursor = best.before(size_of_b).last
+  var chosen = List<SourcedPair>(), cursor = best.before(size_of_b).last
   while cursor is some(index) {
     decreases cursor.map(at => at + 1) else 0
 
@@ -114,11 +103,11 @@ fn best_series(
 
 // The cost of entry favors an echo that's a passage of its own, which would split one cut in two.
 // So the passages that open and close both texts are preferred, if they alone match as many words.
-fn in_order_pairs(passages: [Passage], sizes: Both<Size>, entry_cost: Int) -> List<Pair> {
+fn in_order_pairs(passages: [Passage], sizes: Both<Size>, entry_cost: Int) -> List<SourcedPair> {
   sources = List.filled_by(passages.size, index => Size(index))
   series = best_series(passages, sources, sizes.b, entry_cost)
   outer = sources.filter(source => passages[source].is_outermost(sizes))
-  if series.all(pair => outer.has(pair.source))
+  if series.all(each => outer.has(each.source))
       or outer.sum(source => passages[source].matched_words()) < series.size {
     return series
   }
@@ -157,7 +146,12 @@ pub fn Taken.add(edit self, part: Passage) {
   for at in span.start..span.end { @marks[at] = true }
 }
 
-fn Taken.has_any(self, span: Span) -> Bool { @marks[span.start..span.end].has(true) }
+fn Taken.has_word_of(self, pair: Pair) -> Bool { @marks[pair.on(@side)] }
+
+// Whether it has a word of the next pair, or one on the way there from the run.
+fn Taken.interrupts(self, last: Run, next: Pair) -> Bool {
+  @marks[last.span(@side).end..next.on(@side) + 1].has(true)
+}
 
 spec fn begins_free(runs: [Run], taken: [Taken]) -> Bool {
   runs.size == 0 or every words in taken {
@@ -170,27 +164,18 @@ pub fn free_parts(passage: Passage, taken: [Taken]) -> List<Passage> {
   claim every part in result { begins_free(part.runs, taken) }
 
   var parts = List<Passage>(), current = List<Run>()
-  for run in passage.runs {
+  for pair in passage.pairs() {
     invariant begins_free(current, taken) and every part in parts { begins_free(part.runs, taken) }
 
-    for at in 0..run.length {
-      pair = Run { a: run.a + at, b: run.b + at, length: 1 }
-      if current.last() is some(last) and taken.any(words => words.interrupts(last, pair)) {
-        parts.push(Passage { runs: replace(edit current, []) })
-      }
-
-      if not taken.any(words => words.has_any(pair.span(words.side))) {
-        add_pair(edit current, pair.a, pair.b)
-      }
+    if current.last() is some(last) and taken.any(words => words.interrupts(last, pair)) {
+      parts.push(Passage { runs: replace(edit current, []) })
     }
+
+    if not taken.any(words => words.has_word_of(pair)) { add_pair(edit current, pair) }
   }
 
   if not current.is_empty() { parts.push(Passage { runs: current }) }
   parts
-}
-
-fn Taken.interrupts(self, last: Run, next: Run) -> Bool {
-  @has_any(Span { start: last.span(@side).end, end: next.span(@side).end })
 }
 
 pub fn indexes_from_largest(passages: [Passage]) -> List<Size> {
@@ -221,9 +206,9 @@ fn take_free_parts(
 fn arrange(passages: [Passage], stock: Stock, settings: Settings) -> List<Block> {
   var blocks = List<Block>()
   in_order = in_order_pairs(passages, stock.sizes(), entry_cost: settings.min_words - 1)
-  for pairs in in_order.chunks_by(pair => pair.source) {
+  for pairs in in_order.chunks_by(each => each.source) {
     var runs = List<Run>()
-    for pair in pairs { add_pair(edit runs, pair.a, pair.b) }
+    for each in pairs { add_pair(edit runs, each.pair) }
     blocks.push(Block { part: Passage { runs }, source: pairs[0].source, is_moved: false })
   }
 

@@ -1,7 +1,7 @@
 // Draws careless copies of texts in which a formula offers a stroke other diagonals.
 import random
 import ./collation { collate }
-import ./runs { Run, Texts }
+import ./runs { Pair, Run, Texts }
 import ./samples { collated, joined, misspelled, outline, words }
 import ./settings { Settings }
 
@@ -50,7 +50,7 @@ fn check_detours(seed: u32) {
     (text, gap) = (formulaic(edit rng), [6, 12, 12, 30][rng.below(4)])
     (a, b) =
       (if rng.chance(0.5) { careless(edit rng, text) } else { text }, careless(edit rng, text))
-    var pairs = Set<Run>()
+    var pairs = Set<Pair>()
     for stroke in collate(a, b, Settings { gap }).strokes {
       for pair in stroke.passage.pairs() { expect pairs.add(pair) }
       runs = stroke.passage.runs

@@ -1,7 +1,7 @@
 // Tells which block matches each word.
 import ./alignment { Block }
 import ./passages { Passage }
-import ./runs { Both, Run, Side, on_each_side }
+import ./runs { Both, Pair, Run, Side, on_each_side }
 
 // A run of a block, whose passage has the index `source`.
 pub data Holder { run: Run, source: Size, is_moved: Bool }
@@ -33,21 +33,15 @@ pub fn Holders.rival(self, source: Size, side: Side, at: Size) -> Holder? {
   if holder.source == source { none } else { holder }
 }
 
-// Whether the run has a pair of words of which neither is in another passage's block.
-pub fn Holders.has_unrivaled(self, source: Size, run: Run) -> Bool {
-  for offset in 0..run.length {
-    if Side.all.all(side => @rival(source, side, run.span(side).start + offset) is none) {
-      return true
-    }
-  }
-
-  false
+// Whether neither word of the pair is in another passage's block.
+pub fn Holders.is_unrivaled(self, source: Size, pair: Pair) -> Bool {
+  Side.all.all(side => @rival(source, side, pair.on(side)) is none)
 }
 
 // The indexes of the passages that have no block in order, but have such a pair.
 pub fn Holders.possible_moves(self, passages: [Passage]) -> List<Size> {
   in_order = Set.of(@all.filter(holder => not holder.is_moved).map(holder => holder.source))
   List.filled_by(passages.size, at => Size(at)).filter(source => {
-    not in_order.has(source) and passages[source].runs.any(run => @has_unrivaled(source, run))
+    not in_order.has(source) and passages[source].pairs().any(pair => @is_unrivaled(source, pair))
   })
 }

@@ -6,7 +6,7 @@ import ./alignment { Block }
 import ./holders { Holder, Holders }
 import ./passages { Passage, all_fit, all_valid, longest_slip }
 import ./phrases { Stock }
-import ./runs { Both, Run, Side, Texts, on_each_side }
+import ./runs { Both, Pair, Run, Side, Texts, on_each_side }
 import ./settings { Settings }
 import ./span { Span, coverage }
 import ./spellings { has_illegible }
@@ -26,9 +26,9 @@ fn Rival.is_firm(self, passage: Passage, skipped: Int) -> Bool {
 
 type Search { texts: Texts, passages: [Passage], holders: Holders, gap: Int }
 
-fn Search.rivals_at(self, source: Size, pair: Run) -> List<Rival> {
+fn Search.rivals_at(self, source: Size, pair: Pair) -> List<Rival> {
   Side.all.filter_map(side => {
-    @holders.rival(source, side, pair.span(side).start).map(holder => Rival { side, holder })
+    @holders.rival(source, side, pair.on(side)).map(holder => Rival { side, holder })
   })
 }
 
@@ -54,23 +54,23 @@ fn Search.rivals(self, source: Size) -> Map<Rival, Int> {
 
 // Counts the pairs that have no rival, and whose words a rival wouldn't match by going straight on.
 // Between two slips, it may have passed over a lone word.
-fn Search.own_words(self, source: Size, pairs: [Run], rivals: [Rival]) -> Int {
+fn Search.own_words(self, source: Size, pairs: [Pair], rivals: [Rival]) -> Int {
   lines = Set.of(rivals.map(rival => (rival.side, rival.holder.run.diagonal())))
   pairs.count(pair => {
-    @holders.has_unrivaled(source, pair)
-      and not lines.any(((side, line)) => @texts.agree_along(line, side, pair.span(side).start))
+    @holders.is_unrivaled(source, pair)
+      and not lines.any(((side, line)) => @texts.agree_along(line, side, pair.on(side)))
   })
 }
 
 // Returns the passage's pairs of words, in the stretches that lie between the firm rivals.
-fn stretches(passage: Passage, firm: [Rival]) -> List<List<Run>> {
+fn stretches(passage: Passage, firm: [Rival]) -> List<List<Pair>> {
   spans = on_each_side(side => firm.filter(rival => rival.side == side).map(rival => rival.span()))
-  var found = Map<Int, List<Run>>()
+  var found = Map<Int, List<Pair>>()
   for pair in passage.pairs() {
     var begun = 0, ended = 0
     for side in Side.all {
-      begun += spans.on(side).partition_point(span => span.start <= pair.span(side).start)
-      ended += spans.on(side).partition_point(span => span.end <= pair.span(side).start)
+      begun += spans.on(side).partition_point(span => span.start <= pair.on(side))
+      ended += spans.on(side).partition_point(span => span.end <= pair.on(side))
     }
 
     if begun == ended { found.get_or_insert(ended, []).push(pair) }
@@ -81,18 +81,18 @@ fn stretches(passage: Passage, firm: [Rival]) -> List<List<Run>> {
 
 // Trims a stretch to the pairs that have no rival. Words that lead up to a firm one stay where they
 // are, but a phrase at an end of the whole passage is part of the move.
-fn Search.moved_part(self, source: Size, pairs: [Run]) -> Passage? {
-  var first = try pairs.find_where(pair => @holders.has_unrivaled(source, pair))
-  var last = try pairs.find_last_where(pair => @holders.has_unrivaled(source, pair))
+fn Search.moved_part(self, source: Size, pairs: [Pair]) -> List<Pair>? {
+  var first = try pairs.find_where(pair => @holders.is_unrivaled(source, pair))
+  var last = try pairs.find_last_where(pair => @holders.is_unrivaled(source, pair))
   whole = @passages[source].span(:a)
   if pairs[0].a == whole.start { first = 0 }
   if pairs[pairs.size - 1].a + 1 == whole.end { last = pairs.size - 1 }
-  Passage { runs: pairs[first..last + 1] }
+  copy pairs[first..last + 1]
 }
 
 // A part of the passage `source` that seems to have moved, with a rival for each word that another
 // block has. `doubt` is how many of its own words could be due to slips or damage.
-data Move { source: Size, part: Passage, rivals: List<Rival>, own_words: Int, doubt: Int }
+data Move { source: Size, spans: Both<Span>, rivals: List<Rival>, own_words: Int, doubt: Int }
 
 // Slips give a mere parallel some words of its own, but then it skips as many of its rivals'. And a
 // mark beside a rival may hide the words that seem to have gone.
@@ -113,11 +113,13 @@ fn Search.moves(self, source: Size) -> List<Move> {
   var found = List<Move>()
   for pairs in stretches(@passages[source], firm) {
     part = @moved_part(source, pairs) else continue
-    rivals = part.runs.flat_map(pair => @rivals_at(source, pair))
-    own_words = @own_words(source, part.runs, rivals)
-    is_long = Side.all.all(side => part.span(side).length() > @gap)
+    rivals = part.flat_map(pair => @rivals_at(source, pair))
+    own_words = @own_words(source, part, rivals)
+    (first, last) = (part[0], part[part.size - 1])
+    spans = on_each_side(side => Span { start: first.on(side), end: last.on(side) + 1 })
+    is_long = Side.all.all(side => spans.on(side).length() > @gap)
     if is_long and not rivals.is_empty() and own_words > doubt + longest_slip {
-      found.push(Move { source, part, rivals, own_words, doubt })
+      found.push(Move { source, spans, rivals, own_words, doubt })
     }
   }
 
@@ -137,7 +139,7 @@ fn Move.is_sure(self, is_moved: Both<List<Bool>>, min_words: Int) -> Bool {
 
 // For each text, which of its words the moves have.
 fn moved_words(texts: Texts, moves: [Move]) -> Both<List<Bool>> {
-  on_each_side(side => coverage(texts.words(side).size, moves.map(move => move.part.span(side))))
+  on_each_side(side => coverage(texts.words(side).size, moves.map(move => move.spans.on(side))))
 }
 
 // Returns the moves whose words other blocks have.

@@ -8,7 +8,7 @@ import ./progress {
   all_unused, all_whole, is_unused, runs_are_few, unused_if_missing, unused_like_part,
 }
 import ./runs {
-  Both, Direction, Run, Side, Texts, are_exact, begin_alike, end_alike, is_chain, is_exact,
+  Both, Direction, Pair, Run, Side, Texts, are_exact, begin_alike, end_alike, is_chain, is_exact,
   is_whole, leads_to, stops_short, word_count,
 }
 import ./settings { Gap, Settings }
@@ -24,13 +24,15 @@ pub fn Passage.span(self, side: Side) -> Span {
 
 pub fn Passage.matched_words(self) -> Int { word_count(@runs) }
 
-// Each pair of words that it matches, as a run of one.
-pub fn Passage.pairs(self) -> List<Run> {
-  @runs.flat_map(run => List.filled_by(run.length, at => Run {
-    a: run.a + at,
-    b: run.b + at,
-    length: 1,
-  }))
+// Each pair of words that it matches, in order.
+pub fn Passage.pairs(self) -> List<Pair> {
+  var pairs = List<Pair>()
+  pairs.reserve(@matched_words())
+  for run in @runs {
+    for offset in 0..run.length { pairs.push(run.pair(offset)) }
+  }
+
+  pairs
 }
 
 // Whether it opens both texts, or closes both.

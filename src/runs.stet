@@ -31,6 +31,9 @@ pub fn Texts.words(self, side: Side) -> [Int] {
 
 pub fn Texts.sizes(self) -> Both<Size> { Both { a: @a.size, b: @b.size } }
 
+// Two words that are matched, by their positions.
+pub type Pair = Both<Size>
+
 // `length` words that start at position `a` of one text and position `b` of the other.
 pub data Run { a: Size, b: Size, length: Size }
 
@@ -44,6 +47,17 @@ pub fn Run.span(self, side: Side) -> Span {
 }
 
 pub fn Run.mirrored(self) -> Run { Run { a: @b, b: @a, length: @length } }
+
+pub fn Run.pair(self, offset: Size) -> Pair { Pair { a: @a + offset, b: @b + offset } }
+
+// Lengthens the last run if the pair comes right after it, and otherwise starts another.
+pub fn add_pair(edit runs: List<Run>, pair: Pair) {
+  if runs.last() is some(last) and last.span(:a).end == pair.a and last.span(:b).end == pair.b {
+    runs[runs.size - 1].length += 1
+  } else {
+    runs.push(Run { a: pair.a, b: pair.b, length: 1 })
+  }
+}
 
 pub fn word_count(runs: [Run]) -> Int { runs.sum(run => run.length) }
 

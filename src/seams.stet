@@ -3,10 +3,10 @@
 //
 // If a moved line ends like the words before it, the text that follows can be matched from either
 // use of them. Only one leaves the line its last words.
-import ./alignment { Block, add_pair }
+import ./alignment { Block }
 import ./holders { Holders }
 import ./passages { Passage }
-import ./runs { Both, Run, Side }
+import ./runs { Both, Pair, Run, Side, add_pair }
 
 // The words that a block has, but that one of the passages `sources` could match with a free word.
 // A smaller move's words count as free, since it may be only the echo at the seam.
@@ -14,15 +14,13 @@ fn wanted_words(passages: [Passage], sources: [Size], holders: Holders) -> Set<(
   matched = passages.map(passage => passage.matched_words())
   var wanted = Set<(Side, Size)>()
   for source in sources {
-    for run in passages[source].runs {
-      for offset in 0..run.length {
-        held = [(Side.a, run.a + offset), (Side.b, run.b + offset)].filter(((side, at)) => {
-          holders.rival(source, side, at) is some(holder)
-            and (not holder.is_moved or matched[holder.source] >= matched[source])
-        })
+    for pair in passages[source].pairs() {
+      held = [(Side.a, pair.a), (Side.b, pair.b)].filter(((side, at)) => {
+        holders.rival(source, side, at) is some(holder)
+          and (not holder.is_moved or matched[holder.source] >= matched[source])
+      })
 
-        if held is [(side, at)] { wanted.add((side, at)) }
-      }
+      if held is [(side, at)] { wanted.add((side, at)) }
     }
   }
 
@@ -42,7 +40,7 @@ pub fn without_spare_pairs(
 
   sources = Set.of(blocks.map(block => block.source)).keys()
   for_blocks = wanted_words(passages, sources, holders)
-  var spare = Set<Run>()
+  var spare = Set<Pair>()
   for block in blocks {
     pairs = block.part.pairs()
     for inward in [pairs, pairs.reversed()] {
@@ -59,7 +57,7 @@ pub fn without_spare_pairs(
   passages.map(passage => {
     var runs = List<Run>()
     for pair in passage.pairs() {
-      if not spare.has(pair) { add_pair(edit runs, pair.a, pair.b) }
+      if not spare.has(pair) { add_pair(edit runs, pair) }
     }
 
     if runs.is_empty() { passage } else { Passage { runs } }
