@@ -153,24 +153,24 @@ fn Bank.split_after(self, texts: Texts, last: Size) -> (Passage, Passage?) {
   (Passage { runs: kept }, if rest.is_empty() { none } else { Passage { runs: rest } })
 }
 
-// A cut that's too long to skip, at which the text `short` lacks words.
-data Seam {
+// A cut that's too long to skip, in which the text `lacking` has fewer words than the other.
+data LongCut {
   texts: Texts,
   stock: read Stock,
   settings: Settings,
-  short: Side,
+  lacking: Side,
   left: Bank,
   right: Bank,
 }
 
 // Takes positions that rise in `direction`.
-fn Seam.is_damaged(self, side: Side, direction: Direction, from: Int, to: Int) -> Bool {
+fn LongCut.is_damaged(self, side: Side, direction: Direction, from: Int, to: Int) -> Bool {
   (start, end) = if direction is :forward { (from, to) } else { (-to, -from) }
   has_illegible(@texts.words(side), start, end)
 }
 
 // Whether only slips or damage lie between two runs.
-fn Seam.is_flaw(self, last: Run, next: Run, direction: Direction) -> Bool {
+fn LongCut.is_flaw(self, last: Run, next: Run, direction: Direction) -> Bool {
   last.drift(next) <= longest_slip or Side.all.any(side => {
     @is_damaged(side, direction, last.exit(side, direction), next.entry(side, direction))
   })
@@ -178,16 +178,16 @@ fn Seam.is_flaw(self, last: Run, next: Run, direction: Direction) -> Bool {
 
 // The index of the last run that begins before the far side of the cut. Runs after that are echoes,
 // unless they're long, as they are when a refrain comes several times in a row.
-fn Seam.last_inside(self, bank: Bank, across: Bank) -> Size {
-  (long, direction) = (@short.other(), bank.direction)
-  far_side = across.runs[across.edge].entry(long, direction)
-  outside = bank.runs[bank.edge + 1..].filter(run => run.entry(long, direction) >= far_side)
+fn LongCut.last_inside(self, bank: Bank, across: Bank) -> Size {
+  (fuller, direction) = (@lacking.other(), bank.direction)
+  far_side = across.runs[across.edge].entry(fuller, direction)
+  outside = bank.runs[bank.edge + 1..].filter(run => run.entry(fuller, direction) >= far_side)
   bank.runs.size - 1 - if word_count(outside) < @settings.min_words { outside.size } else { 0 }
 }
 
 // The index of the last run that may belong to a second use of the wording. Only flaws lead to it,
 // and they never make the cut short enough to skip.
-fn Seam.end_of_wording(self, bank: Bank, across: Bank) -> Size {
+fn LongCut.end_of_wording(self, bank: Bank, across: Bank) -> Size {
   // If the next run has trimmed the edge, they can't both stay.
   edge = bank.runs[bank.edge]
   if @texts.lengthened(edge, bank.direction) != edge { return bank.edge }
@@ -208,21 +208,22 @@ fn Seam.end_of_wording(self, bank: Bank, across: Bank) -> Size {
 fn is_most_of(matched: Int, words: Int) -> Bool { 3 * matched >= 2 * words }
 
 // Whether the two sides match enough of the same words to be two uses of one wording.
-fn Seam.is_repeat(self) -> Bool {
+fn LongCut.is_repeat(self) -> Bool {
   left = @left.runs[..@end_of_wording(@left, @right) + 1]
   right = @right.runs[..@end_of_wording(@right, @left) + 1]
-  (start, end) = (right[right.size - 1].span(@short).start, left[left.size - 1].span(@short).end)
+  (start, end) =
+    (right[right.size - 1].span(@lacking).start, left[left.size - 1].span(@lacking).end)
   if end - start <= @settings.gap { return false }
 
   var is_in_right = List.filled(end - start, false)
   for run in right {
-    span = run.span(@short)
+    span = run.span(@lacking)
     for at in span.start..min(span.end, end) { is_in_right[at - start] = true }
   }
 
   var shared = 0, distinctive = 0
   for run in left {
-    span = run.span(@short)
+    span = run.span(@lacking)
     for at in max(span.start, start)..span.end {
       if not is_in_right[at - start] { continue }
       shared += 1
@@ -235,7 +236,7 @@ fn Seam.is_repeat(self) -> Bool {
 
 // The index of the last run that a bank keeps. Past its edge, that's only wording which one text
 // has twice, as when a line is doubled with a slip in it.
-fn Seam.last_kept(self, bank: Bank, across: Bank, is_repeat: Bool) -> Size {
+fn LongCut.last_kept(self, bank: Bank, across: Bank, is_repeat: Bool) -> Size {
   (edge, direction) = (bank.runs[bank.edge], bank.direction)
 
   // Wording that brings damage within reach always stays, since the mark could hide its other use.
@@ -270,18 +271,18 @@ fn trim(
   (earliest, latest) = (try cuts.first(), try cuts.last())
   reversed = right.reversed()
   is_a_longer = right[latest.right].diagonal() > left[latest.left].diagonal()
-  seam = Seam {
+  cut = LongCut {
     texts,
     stock,
     settings,
-    short: if is_a_longer { :b } else { :a },
+    lacking: if is_a_longer { :b } else { :a },
     left: Bank { runs: left, edge: latest.left, direction: :forward },
     right: Bank { runs: reversed, edge: reversed.size - 1 - earliest.right, direction: :backward },
   }
 
-  is_repeat = seam.is_repeat()
-  (before, tail) = seam.left.split_after(texts, seam.last_kept(seam.left, seam.right, is_repeat))
-  (after, head) = seam.right.split_after(texts, seam.last_kept(seam.right, seam.left, is_repeat))
+  is_repeat = cut.is_repeat()
+  (before, tail) = cut.left.split_after(texts, cut.last_kept(cut.left, cut.right, is_repeat))
+  (after, head) = cut.right.split_after(texts, cut.last_kept(cut.right, cut.left, is_repeat))
 
   // A cut has a passage on each side.
   if not before.is_established(stock, settings) or not after.is_established(stock, settings) {

@@ -24,16 +24,17 @@ fn Rival.is_firm(self, passage: Passage, skipped: Int) -> Bool {
     or (skipped > longest_slip and 2 * skipped > @span().length())
 }
 
-type Search { texts: Texts, passages: [Passage], holders: Holders, gap: Int }
+// The passages, and the blocks' runs that they compete with for words.
+type Contest { texts: Texts, passages: [Passage], holders: Holders, gap: Int }
 
-fn Search.rivals_at(self, source: Size, pair: Pair) -> List<Rival> {
+fn Contest.rivals_at(self, source: Size, pair: Pair) -> List<Rival> {
   Side.all.filter_map(side => {
     @holders.rival(source, side, pair.on(side)).map(holder => Rival { side, holder })
   })
 }
 
 // Returns the rivals in the passage's span, in order, with how many words of each it skips.
-fn Search.rivals(self, source: Size) -> Map<Rival, Int> {
+fn Contest.rivals(self, source: Size) -> Map<Rival, Int> {
   passage = @passages[source]
   var skipped = Map<Rival, Int>()
   for side in Side.all {
@@ -54,7 +55,7 @@ fn Search.rivals(self, source: Size) -> Map<Rival, Int> {
 
 // Counts the pairs that have no rival, and whose words a rival wouldn't match by going straight on.
 // Between two slips, it may have passed over a lone word.
-fn Search.own_words(self, source: Size, pairs: [Pair], rivals: [Rival]) -> Int {
+fn Contest.own_words(self, source: Size, pairs: [Pair], rivals: [Rival]) -> Int {
   lines = Set.of(rivals.map(rival => (rival.side, rival.holder.run.diagonal())))
   pairs.count(pair => {
     @holders.is_unrivaled(source, pair)
@@ -62,8 +63,8 @@ fn Search.own_words(self, source: Size, pairs: [Pair], rivals: [Rival]) -> Int {
   })
 }
 
-// Returns the passage's pairs of words, in the stretches that lie between the firm rivals.
-fn stretches(passage: Passage, firm: [Rival]) -> List<List<Pair>> {
+// Returns the passage's pairs of words, in the groups that lie between the firm rivals.
+fn split_at_rivals(passage: Passage, firm: [Rival]) -> List<List<Pair>> {
   spans = on_each_side(side => firm.filter(rival => rival.side == side).map(rival => rival.span()))
   var found = Map<Int, List<Pair>>()
   for pair in passage.pairs() {
@@ -79,9 +80,9 @@ fn stretches(passage: Passage, firm: [Rival]) -> List<List<Pair>> {
   found.values()
 }
 
-// Trims a stretch to the pairs that have no rival. Words that lead up to a firm one stay where they
+// Trims a group to the pairs that have no rival. Words that lead up to a firm one stay where they
 // are, but a phrase at an end of the whole passage is part of the move.
-fn Search.moved_part(self, source: Size, pairs: [Pair]) -> List<Pair>? {
+fn Contest.moved_part(self, source: Size, pairs: [Pair]) -> List<Pair>? {
   var first = try pairs.find_where(pair => @holders.is_unrivaled(source, pair))
   var last = try pairs.find_last_where(pair => @holders.is_unrivaled(source, pair))
   whole = @passages[source].span(:a)
@@ -96,13 +97,13 @@ data Move { source: Size, spans: Both<Span>, rivals: List<Rival>, own_words: Int
 
 // Slips give a mere parallel some words of its own, but then it skips as many of its rivals'. And a
 // mark beside a rival may hide the words that seem to have gone.
-fn Search.doubt(self, rival: Rival, skipped: Int) -> Int {
+fn Contest.doubt(self, rival: Rival, skipped: Int) -> Int {
   Span { start, end } = rival.opposite()
   is_damaged = has_illegible(@texts.words(rival.side.other()), start - @gap, end + @gap)
   skipped + if is_damaged { @gap } else { 0 }
 }
 
-fn Search.moves(self, source: Size) -> List<Move> {
+fn Contest.moves(self, source: Size) -> List<Move> {
   var firm = List<Rival>(), doubt = 0
   for rival, skipped in @rivals(source) {
     is_firm = rival.is_firm(@passages[source], skipped)
@@ -111,7 +112,7 @@ fn Search.moves(self, source: Size) -> List<Move> {
   }
 
   var found = List<Move>()
-  for pairs in stretches(@passages[source], firm) {
+  for pairs in split_at_rivals(@passages[source], firm) {
     part = @moved_part(source, pairs) else continue
     rivals = part.flat_map(pair => @rivals_at(source, pair))
     own_words = @own_words(source, part, rivals)
@@ -143,7 +144,7 @@ fn moved_words(texts: Texts, moves: [Move]) -> Both<List<Bool>> {
 }
 
 // Returns the moves whose words other blocks have.
-fn Search.intruded_moves(self, min_words: Int) -> List<Move> {
+fn Contest.intruded_moves(self, min_words: Int) -> List<Move> {
   moves = @holders.possible_moves(@passages).flat_map(source => @moves(source))
 
   is_moved = moved_words(@texts, moves)
@@ -151,7 +152,7 @@ fn Search.intruded_moves(self, min_words: Int) -> List<Move> {
 }
 
 // Whether other passages have all of a run's words in both texts, and some of them have moved.
-fn Search.echoes_a_move(self, source: Size, run: Run, is_moved: Both<List<Bool>>) -> Bool {
+fn Contest.echoes_a_move(self, source: Size, run: Run, is_moved: Both<List<Bool>>) -> Bool {
   var is_in_move = false
   for side in Side.all {
     for at in run.span(side).start..run.span(side).end {
@@ -169,7 +170,7 @@ fn Search.echoes_a_move(self, source: Size, run: Run, is_moved: Both<List<Bool>>
 
 // For each run of each passage, whether it intrudes. A passage with no block can't, and the
 // moves' own runs are no echoes.
-fn Search.intruders(
+fn Contest.intruders(
   self,
   blocks: [Block],
   moves: [Move],
@@ -204,10 +205,10 @@ pub fn remove(
   }
 
   holders = Holders(blocks, texts.sizes())
-  search = Search { texts, passages, holders, gap: settings.gap }
-  moves = search.intruded_moves(settings.min_words)
+  contest = Contest { texts, passages, holders, gap: settings.gap }
+  moves = contest.intruded_moves(settings.min_words)
   is_moved = moved_words(texts, moves)
-  intruders = search.intruders(blocks, moves, is_moved)
+  intruders = contest.intruders(blocks, moves, is_moved)
   if not intruders.any(marks => marks.has(true)) { return none }
 
   movers = Set.of(moves.map(move => move.source))

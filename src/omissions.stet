@@ -79,7 +79,7 @@ spec fn is_sound(hole: Hole, words: [Int], gap: Int) -> Bool {
 
 // A passage that opens both texts may have made no block, because the same wording comes again and
 // the blocks took that. Returns where such passages end, and where those that close both begin.
-fn rivals_at_ends(texts: Texts, evidence: Evidence, side: Side) -> (Size, Size) {
+fn unused_end_passages(texts: Texts, evidence: Evidence, side: Side) -> (Size, Size) {
   gap = evidence.settings.gap
   sources = Set.of(evidence.blocks.map(block => block.source))
   var opening_end: Size = 0, closing_start: Size = texts.words(side).size
@@ -113,8 +113,9 @@ fn holes(texts: Texts, evidence: Evidence, side: Side, repeats: [Repeat]) -> Lis
     (block.part.span(side), evidence.passages[block.source].span(side))
   })
 
-  // The first and last holes have a passage on one side only, so a rival stands in for the other.
-  (opening_end, closing_start) = rivals_at_ends(texts, evidence, side)
+  // The first and last holes have a passage on one side only. An unused one stands in for the
+  // other.
+  (opening_end, closing_start) = unused_end_passages(texts, evidence, side)
   end_of_text = Span { start: words.size, end: words.size }
   edges.push((end_of_text, Span { ..end_of_text, start: closing_start }))
 
@@ -213,7 +214,7 @@ fn damaged_places(
 
     proof clear_unless_damaged(texts, evidence, side, ours, theirs, index, after, before)
 
-    // Blocks that are neighbors in both texts leave no doubt about the place between them.
+    // Blocks that are neighbors in both texts fix the place between them.
     (early, late) = if after == before { (after, before) } else { unmoved[index] }
 
     // A loss can't slide further than it's long, counting the holes that a refrain may have split

@@ -262,8 +262,8 @@ fn approach(
     if link.run.diagonal() == echo.diagonal() { break }
 
     // Reaching the echo's words by another skip would only trade one echo for another.
-    is_rival = Side.all.any(side => link.run.span(side).distance(echo.span(side)) < 0)
-    if is_rival and link.run.drift(part) > longest_slip { break }
+    overlaps_echo = Side.all.any(side => link.run.span(side).distance(echo.span(side)) < 0)
+    if overlaps_echo and link.run.drift(part) > longest_slip { break }
 
     // A run that would have to be trimmed may be a side of the cut itself.
     if link.run != texts.run_through(link.run.a, link.run.b) or used.has(link.run) { break }
@@ -339,10 +339,10 @@ fn add_run(
 
 // Entries that share only a formula match nearly as well as true copies do, but their free words
 // differ. This counts those since a chain was last sure, less any that did match.
-type Doubt { words: Int = 0, last_sure: Run }
+type Disagreement { words: Int = 0, last_sure: Run }
 
 // Takes a step along a chain. Returns false if the count has passed the gap.
-fn Doubt.step(edit self, last: Run, next: Run, stock: Stock, gap: Gap) -> Bool {
+fn Disagreement.step(edit self, last: Run, next: Run, stock: Stock, gap: Gap) -> Bool {
   // A slip in a formula leaves a free word in only one text, so it doesn't count.
   skipped_a = stock.free_words(:a, last.span(:a).between(next.span(:a)))
   skipped_b = stock.free_words(:b, last.span(:b).between(next.span(:b)))
@@ -351,12 +351,12 @@ fn Doubt.step(edit self, last: Run, next: Run, stock: Stock, gap: Gap) -> Bool {
 
   // One distinctive word may be a name that two entries share by chance.
   @words -= stock.free_words(:a, next.span(:a))
-  if @words <= 0 or stock.distinctive_words(next) >= 2 { self = Doubt { last_sure: next } }
+  if @words <= 0 or stock.distinctive_words(next) >= 2 { self = Disagreement { last_sure: next } }
   true
 }
 
 // How many of a chain's runs to keep, if it's given up. It always keeps its first.
-fn Doubt.sure_runs(self, chain: [Run], direction: Direction) -> Size {
+fn Disagreement.sure_runs(self, chain: [Run], direction: Direction) -> Size {
   claim result >= 1
 
   end = @last_sure.exit(:a, direction)
@@ -384,7 +384,7 @@ fn follow(
 
   max_shortfall = 6 * gap  // The cost of two of the longest skips.
   var pending = List<Run>(), last = chain[chain.size - 1], below_best = 0
-  var doubt = Doubt { last_sure: last }
+  var disagreement = Disagreement { last_sure: last }
   while below_best <= max_shortfall
       and next_link(texts, stock, last, direction, gap, long_runs) is some(link) {
     decreases words_ahead(last, direction, texts)
@@ -398,8 +398,8 @@ fn follow(
 
     whole = texts.run_through(link.run.a, link.run.b)
     if used.has(whole) { break }
-    if not doubt.step(last, link.run, stock, gap) {
-      chain.truncate(doubt.sure_runs(chain, direction))
+    if not disagreement.step(last, link.run, stock, gap) {
+      chain.truncate(disagreement.sure_runs(chain, direction))
       return
     }
 
