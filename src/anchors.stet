@@ -3,6 +3,7 @@
 // A formula or a refrain may have been matched with the wrong one of its uses, and then the loss
 // really lies on its far side. Only a word that can be matched in one way anchors the texts.
 import ./evidence { Evidence }
+import ./likeness { Likeness }
 import ./passages { longest_slip }
 import ./runs { Direction, Run, Side, Texts, on_each_side }
 import ./span { Span, coverage }
@@ -34,60 +35,41 @@ fn contested(texts: Texts, evidence: Evidence, side: Side) -> List<Bool> {
   marks
 }
 
-// How far slips may put a use of some wording out of line, or its score behind.
-const leeway = 12
-
-// The most that a mere echo can score. That's seven words among the twelve that lead to a mark.
-const echo_score = 9
-
-// Reads on from the end of a run to the next illegible word of the text `side`. Returns the words
-// between, if enough of them match there, otherwise than on the diagonals that are `chosen`.
+// Reads on from the end of a run to the next illegible word of the text `side`, and scores how well
+// the words on the way match otherwise than on the diagonals that are `chosen`. Returns the mark's
+// position with that likeness, unless it becomes hopeless first.
+//
 // Only the positions in `telling` count, but even a lone one does, as slips may have left no run.
-fn fitting_up_to_mark(
+fn read_to_mark(
   texts: Texts,
   side: Side,
   chosen: [Int?],
   telling: [Size],
   run: Run,
   direction: Direction,
-) -> Span? {
-  span = run.span(side)
+) -> (Size, Likeness)? {
   first = match direction {
-    :forward => telling.partition_point(at => at < span.end)
-    :backward => telling.partition_point(at => at < span.start) - 1
+    :forward => telling.partition_point(at => at < run.span(side).end)
+    :backward => telling.partition_point(at => at < run.span(side).start) - 1
   }
 
-  // The best score so far on each diagonal near the run's. Going to the next one costs a point.
-  var scores = List.filled_by(2 * leeway + 1, index => -(index - leeway).abs())
+  var likeness = Likeness(run.diagonal())
   for count in 0..telling.size {
     at = try telling.get(first + direction.step * count)
-    if texts.words(side)[at] == illegible {
-      // An echo's score will do, if the mark's length puts the text beyond it in line too.
-      beyond = match direction {
-        :forward => chosen[at..].first_where(each => each is not none)
-        :backward => chosen[..at].last_where(each => each is not none)
-      }
-
-      is_in_line = beyond is some(some(line))
-        and (scores.get(line - run.diagonal() + leeway) is some(score) and score >= 0)
-      fits = is_in_line or scores.any(score => score > echo_score)
-      return if fits { span.between(Span { start: at, end: at + 1 }) } else { none }
-    }
-
-    for index, edit score in scores {
-      diagonal = run.diagonal() + index - leeway
-      score += if texts.agree_along(diagonal, side, at) and chosen[at] != diagonal { 2 } else { -1 }
-    }
-
-    for index in 1..scores.size { scores[index] = max(scores[index], scores[index - 1] - 1) }
-    for index in reverse 1..scores.size {
-      scores[index - 1] = max(scores[index - 1], scores[index] - 1)
-    }
-
-    if scores.all(score => score < -leeway) { return none }
+    if texts.words(side)[at] == illegible { return (at, likeness) }
+    likeness.add_word(diagonal => texts.agree_along(diagonal, side, at) and chosen[at] != diagonal)
+    if likeness.is_hopeless() { return none }
   }
 
   none
+}
+
+// The diagonal of the first matched word beyond a mark.
+fn diagonal_beyond(chosen: [Int?], mark: Size, direction: Direction) -> Int? {
+  try match direction {
+    :forward => chosen[mark..].first_where(each => each is not none)
+    :backward => chosen[..mark].last_where(each => each is not none)
+  }
 }
 
 // For each word of one text, whether it's beside a mark, in wording that would fit on the far
@@ -112,7 +94,13 @@ fn fitting_words(texts: Texts, evidence: Evidence, side: Side) -> List<Bool> {
   is_stock = evidence.stock.is_stock.on(side)
   telling = List.filled_by(is_stock.size, at => Size(at)).filter(at => not is_stock[at])
   spans = edges.filter_map(((run, direction)) => {
-    fitting_up_to_mark(texts, side, chosen, telling, run, direction)
+    (mark, likeness) = try read_to_mark(texts, side, chosen, telling, run, direction)
+
+    // A weaker likeness will do, if the mark's length puts the text beyond it on the same diagonal.
+    is_in_line =
+      diagonal_beyond(chosen, mark, direction) is some(line) and likeness.holds_along(line)
+    if not is_in_line and not likeness.is_more_than_an_echo() { return none }
+    run.span(side).between(Span { start: mark, end: mark + 1 })
   })
 
   coverage(texts.words(side).size, spans)

@@ -119,7 +119,8 @@ fn Contest.moves(self, source: Size) -> List<Move> {
     (first, last) = (part[0], part[part.size - 1])
     spans = on_each_side(side => Span { start: first.on(side), end: last.on(side) + 1 })
     is_long = Side.all.all(side => spans.on(side).length() > @gap)
-    if is_long and not rivals.is_empty() and own_words > doubt + longest_slip {
+    is_more_than_a_slip = own_words - doubt > longest_slip
+    if is_long and not rivals.is_empty() and is_more_than_a_slip {
       found.push(Move { source, spans, rivals, own_words, doubt })
     }
   }
@@ -127,15 +128,19 @@ fn Contest.moves(self, source: Size) -> List<Move> {
   found
 }
 
-// In an exchange, each move takes the words that the other's rivals give up. If some are left over,
-// this may be only a repeat whose first use has slips. Then, or if there's any other doubt, it
-// needs to be a passage by its own words, which have to outweigh those and a slip between any two
-// rivals.
+// Whether the passage's own words show that it has moved, and doesn't merely recur.
 fn Move.is_sure(self, is_moved: Both<List<Bool>>, min_words: Int) -> Bool {
-  left = @rivals.count(rival => not is_moved.on(rival.side.other())[rival.opposite().start])
-  (left == 0 and @doubt == 0)
-    or (@own_words >= min_words
-      and @own_words > @doubt + left / 2 + longest_slip * Set.of(@rivals).size)
+  // The move would take its rivals' words, and strand their partners in the other text. In a clean
+  // exchange none is stranded, since the other move takes them all.
+  stranded = @rivals.count(rival => not is_moved.on(rival.side.other())[rival.opposite().start])
+  if stranded == 0 and @doubt == 0 { return true }
+
+  // Otherwise this may be only a repeat whose first use has slips. So some of its own words are set
+  // aside: those that are in doubt, and a slip's worth for each run that's a rival.
+  beyond_slips = @own_words - @doubt - longest_slip * Set.of(@rivals).size
+
+  // The rest have to be over a third of themselves and the stranded words together.
+  @own_words >= min_words and 3 * beyond_slips > beyond_slips + stranded
 }
 
 // For each text, which of its words the moves have.
