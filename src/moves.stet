@@ -5,55 +5,40 @@ import ./evidence { Evidence }
 import ./findings { Finding, Repeat }
 import ./omissions
 import ./phrases { Stock }
-import ./runs { Run, Side, Texts }
+import ./runs { Both, Run, Side, Texts, on_each_side }
 import ./span { Span, coverage }
 import ./spellings { has_illegible }
 import ./stock_rule { is_stock_word }
 
-// Moved blocks that are neighbors in both texts moved together, as a quire with a flaw in it does.
+// Returns a move for each group of blocks that has more than a gap of words.
 pub fn find_moves(evidence: Evidence) -> List<Finding> {
   claim every finding in result { finding.kind == :move }
 
-  (ranks, gap) = (evidence.ranks(:b), evidence.settings.gap)
+  overlapped = on_each_side(side => overlapped_starts(evidence, side))
+  joined_moves(evidence)
+    .filter(move => move.word_count() > evidence.settings.gap)
+    .map(move => as_listed(move, overlapped))
+}
+
+// Moved blocks that are neighbors in both texts moved together, as a quire with a flaw in it does.
+fn joined_moves(evidence: Evidence) -> List<Finding> {
+  claim every finding in result { finding.kind == :move }
+
+  ranks = evidence.ranks(:b)
   var moves = List<(List<Span>, Span)>()
   for index, block in evidence.blocks {
     if not block.is_moved { continue }
     (in_a, in_b) = (block.part.span(:a), block.part.span(:b))
     if index > 0 and evidence.blocks[index - 1].is_moved and ranks[index - 1] + 1 == ranks[index] {
       edit last = moves[moves.size - 1]
-      add_piece(edit last.0, in_a, gap)
+      add_piece(edit last.0, in_a, evidence.settings.gap)
       last.1 = last.1.joined(in_b)
     } else {
       moves.push(([in_a], in_b))
     }
   }
 
-  (slid_in_a, slid_in_b) = (slid_seams(evidence, :a), slid_seams(evidence, :b))
-  moves
-    .map(((pieces, opposite)) => Finding { kind: :move, side: :a, pieces, opposite })
-    .filter(finding => finding.word_count() > gap)
-    .map(finding => {
-      (in_a, in_b) = (finding.span(:a), finding.span(:b))
-      is_from_b = slid_in_b.has(in_b.end)
-        and not slid_in_a.has(in_a.end)
-        and finding.word_count() == in_b.length()
-      if is_from_b {
-        Finding { kind: :move, side: :b, pieces: [in_b], opposite: in_a }
-      } else {
-        finding
-      }
-    })
-}
-
-// The places in one text where a block that's in order begins later than its first run could have.
-// A move that ends at one is given from that text, which shows where the cut was made.
-fn slid_seams(evidence: Evidence, side: Side) -> Set<Size> {
-  Set.of(evidence.blocks.filter_map(block => {
-    start = block.part.span(side).start
-    runs = evidence.passages[block.source].runs
-    run = runs[runs.partition_point(each => each.span(side).end <= start)]
-    if not block.is_moved and run.span(side).start < start { start } else { none }
-  }))
+  moves.map(((pieces, opposite)) => Finding { kind: :move, side: :a, pieces, opposite })
 }
 
 // A flaw of more than `gap` words is a finding of its own, and so is no part of the move.
@@ -63,6 +48,31 @@ fn add_piece(edit pieces: List<Span>, next: Span, gap: Int) {
   } else {
     pieces.push(next)
   }
+}
+
+// Chooses the text in which a move is listed first, which changes neither its count nor its places.
+// That's text a, unless the stroke after the move overlaps it in text b alone. Then b shows where
+// the cut was made.
+fn as_listed(take move: Finding, overlapped: Both<Set<Size>>) -> Finding {
+  (in_a, in_b) = (move.span(:a), move.span(:b))
+  is_b_first = overlapped.b.has(in_b.end)
+    and not overlapped.a.has(in_a.end)
+    and move.word_count() == in_b.length()
+  if is_b_first {
+    Finding { kind: :move, side: :b, pieces: [in_b], opposite: in_a }
+  } else {
+    move
+  }
+}
+
+// The starts of the blocks in order whose first run reaches further back, in one text.
+fn overlapped_starts(evidence: Evidence, side: Side) -> Set<Size> {
+  Set.of(evidence.blocks.filter_map(block => {
+    start = block.part.span(side).start
+    runs = evidence.passages[block.source].runs
+    run = runs[runs.partition_point(each => each.span(side).end <= start)]
+    if not block.is_moved and run.span(side).start < start { start } else { none }
+  }))
 }
 
 // Sorted, since a cut that can slide along a formula begins at any of its words.
