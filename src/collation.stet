@@ -3,6 +3,7 @@ import ./damage_rule { faces_no_damage, is_omitted_in_block }
 import ./doublings
 import ./evidence { Evidence }
 import ./findings { Finding, certain }
+import ./holes { Holes, are_true_holes, find_holes }
 import ./moves
 import ./omissions { is_safe }
 import ./passages { Passage, mirror_is_sound }
@@ -62,20 +63,24 @@ fn collate_different(texts: Texts, settings: Settings, short: Short?) -> Collati
       or (short is not none and is_omitted_in_block(finding, gather_evidence(texts, settings)))
   }
 
-  claim if short is some(least) {
-    only_adds(interpret(texts, gather_evidence(texts, settings)), result, least)
-  } else {
-    result == interpret(texts, gather_evidence(texts, settings))
+  claim if gather_evidence(texts, settings) returns evidence
+      and interpret(texts, evidence, find_holes(texts, evidence)) returns plain {
+    if short is some(least) { only_adds(plain, result, least) } else { result == plain }
   }
 
   evidence = gather_evidence(texts, settings)
-  plain = interpret(texts, evidence)
-  if short is some(least) { with_short_omissions(plain, texts, evidence, least) } else { plain }
+  holes = find_holes(texts, evidence)
+  plain = interpret(texts, evidence, holes)
+  if short is some(least) {
+    with_short_omissions(plain, texts, evidence, holes, least)
+  } else {
+    plain
+  }
 }
 
 // Gives each passage its role, and finds the differences that no stroke skips.
-fn interpret(texts: Texts, evidence: Evidence) -> Collation {
-  proved require evidence.has_true_marks(texts)
+fn interpret(texts: Texts, evidence: Evidence, holes: Holes) -> Collation {
+  proved require evidence.has_true_marks(texts) and are_true_holes(holes, texts, evidence)
   claim every stroke in result.strokes {
     evidence.passages.has(stroke.passage)
       or any each in evidence.hidden { each.passage == stroke.passage }
@@ -84,9 +89,9 @@ fn interpret(texts: Texts, evidence: Evidence) -> Collation {
   claim every finding in result.findings { is_safe(finding, texts, evidence.settings.gap) }
   claim every finding in result.findings { faces_no_damage(finding, texts, evidence) }
 
-  var repeats_in_a = moves.find_repeats(texts, evidence, :a)
-  var repeats_in_b = moves.find_repeats(texts, evidence, :b)
-  var unmatched = omissions.find(texts, evidence, repeats_in_a, repeats_in_b)
+  var repeats_in_a = moves.find_repeats(texts, evidence, holes, :a)
+  var repeats_in_b = moves.find_repeats(texts, evidence, holes, :b)
+  var unmatched = omissions.find(texts, evidence, holes, repeats_in_a, repeats_in_b)
 
   // An omission that only copies the words beside it is a repeat too. The words around it are then
   // judged again, as they are beside any repeat.
@@ -96,14 +101,18 @@ fn interpret(texts: Texts, evidence: Evidence) -> Collation {
   if not doubled_in_a.is_empty() or not doubled_in_b.is_empty() {
     repeats_in_a = (repeats_in_a + doubled_in_a).sorted_by(repeat => repeat.span.start)
     repeats_in_b = (repeats_in_b + doubled_in_b).sorted_by(repeat => repeat.span.start)
-    unmatched = omissions.find(texts, evidence, repeats_in_a, repeats_in_b)
+    unmatched = omissions.find(texts, evidence, holes, repeats_in_a, repeats_in_b)
   }
 
   (moved_entries, losses) = moves.pair_omissions(unmatched, texts, evidence)
 
   var found = (moves.find_moves(evidence) + moved_entries).sorted_by(move => move.pieces[0].start)
-  found += omissions.repeat_findings(texts, evidence, :a, repeats_in_a, repeats_in_b, unmatched)
-  found += omissions.repeat_findings(texts, evidence, :b, repeats_in_b, repeats_in_a, unmatched)
+  found += omissions.repeat_findings(
+    texts, evidence, holes, :a, repeats_in_a, repeats_in_b, unmatched,
+  )
+  found += omissions.repeat_findings(
+    texts, evidence, holes, :b, repeats_in_b, repeats_in_a, unmatched,
+  )
   found += losses
   found.sort_by(finding => -finding.word_count())
 
@@ -132,9 +141,10 @@ fn with_short_omissions(
   collation: Collation,
   texts: Texts,
   evidence: Evidence,
+  holes: Holes,
   short: Short,
 ) -> Collation {
-  proved require evidence.has_true_marks(texts)
+  proved require evidence.has_true_marks(texts) and are_true_holes(holes, texts, evidence)
   proved require every stroke in collation.strokes {
     is_chain(stroke.passage.runs, :forward, evidence.settings.gap)
   }
@@ -146,8 +156,8 @@ fn with_short_omissions(
         and (faces_no_damage(finding, texts, evidence) or is_omitted_in_block(finding, evidence)))
   }
 
-  skipped = skips.find(collation, texts, evidence, :a, short)
-    + skips.find(collation, texts, evidence, :b, short)
+  skipped = skips.find(collation, texts, evidence, holes, :a, short)
+    + skips.find(collation, texts, evidence, holes, :b, short)
 
   // A short omission has at most a gap's words, and any other has more. So they never make a pair.
   (moved, losses) = moves.pair_omissions(skipped, texts, evidence)

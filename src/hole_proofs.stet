@@ -1,8 +1,39 @@
 // Proves that a hole whose two places are undamaged is clear, in the words of damage_rule.stet.
-part of omissions
+part of holes
+
+// All that the findings rely on, of both texts' holes.
+pub spec fn are_true_holes(holes: Holes, texts: Texts, evidence: Evidence) -> Bool {
+  are_holes_of(holes.a, texts, evidence, :a) and are_holes_of(holes.b, texts, evidence, :b)
+}
+
+// Each hole is sound, and each word that's in no block is in one.
+spec fn are_holes_of(holes: [Hole], texts: Texts, evidence: Evidence, side: Side) -> Bool {
+  (every hole in holes { is_sound(hole, texts, evidence, side) })
+    and every at in 0..texts.words(side).size {
+      if is_in_no_block(evidence.blocks, side, at) {
+        any hole in holes { hole.span.start <= at < hole.span.end }
+      }
+    }
+}
+
+// The hole doesn't overlook any damage, of its own or at its places.
+pub spec fn is_sound(hole: Hole, texts: Texts, evidence: Evidence, side: Side) -> Bool {
+  (hole.is_damaged or is_undamaged(hole.span, texts.words(side), evidence.settings.gap))
+    and (hole.faced_damage is not none or is_clear(hole.span, texts, evidence, side))
+}
+
+spec fn is_undamaged(span: Span, words: [Int], gap: Int) -> Bool {
+  is_legible(words, span.start - gap, span.end + gap)
+}
 
 // Each hole is just what lies between two blocks that are neighbors in `order`.
-spec fn lie_between(holes: [Hole], blocks: [Block], order: [Size], side: Side, size: Int) -> Bool {
+spec fn lie_between(
+  holes: [Extent],
+  blocks: [Block],
+  order: [Size],
+  side: Side,
+  size: Int,
+) -> Bool {
   holes.size == order.size + 1
     and holes[0].span.start == 0
     and holes[order.size].span.end == size
@@ -14,14 +45,16 @@ spec fn lie_between(holes: [Hole], blocks: [Block], order: [Size], side: Side, s
     }
 }
 
-spec fn are_holes(holes: [Hole], texts: Texts, evidence: Evidence, side: Side) -> Bool {
+spec fn are_extents(holes: [Extent], texts: Texts, evidence: Evidence, side: Side) -> Bool {
   lie_between(holes, evidence.blocks, evidence.order(side), side, texts.words(side).size)
-    and every hole in holes { is_sound(hole, texts.words(side), evidence.settings.gap) }
+    and every hole in holes {
+      hole.is_damaged or is_undamaged(hole.span, texts.words(side), evidence.settings.gap)
+    }
 }
 
-// None of the hole's words faces damage.
-spec fn is_clear(hole: Hole, texts: Texts, evidence: Evidence, side: Side) -> Bool {
-  every at in hole.span.start..hole.span.end {
+// None of these words faces damage.
+spec fn is_clear(span: Span, texts: Texts, evidence: Evidence, side: Side) -> Bool {
+  every at in span.start..span.end {
     is_in_no_block(evidence.blocks, side, at)
       and is_place_clear(texts, evidence.blocks, side, at, evidence.settings.gap)
   }
@@ -53,7 +86,7 @@ spec fn are_places(
 
 // The blocks on either side of a hole are the nearest ones to each of its words.
 proof fn neighbors_are_nearest(
-  holes: [Hole],
+  holes: [Extent],
   blocks: [Block],
   order: [Size],
   side: Side,
@@ -81,7 +114,7 @@ proof fn neighbors_are_nearest(
 }
 
 proof fn undamaged_is_clear(
-  holes: [Hole],
+  holes: [Extent],
   blocks: [Block],
   order: [Size],
   side: Side,
@@ -90,7 +123,7 @@ proof fn undamaged_is_clear(
   index: Int,
 ) {
   require lie_between(holes, blocks, order, side, words.size), gap >= 0
-  require 0 <= index < holes.size, is_sound(holes[index], words, gap), not holes[index].is_damaged
+  require 0 <= index < holes.size, is_undamaged(holes[index].span, words, gap)
 
   claim is_clear_after(words, blocks, side, holes[index].span.start, gap)
   claim is_clear_before(words, blocks, side, holes[index].span.end, gap)
@@ -100,18 +133,19 @@ proof fn clear_unless_damaged(
   texts: Texts,
   evidence: Evidence,
   side: Side,
-  ours: [Hole],
-  theirs: [Hole],
+  ours: [Extent],
+  theirs: [Extent],
   index: Int,
   after: Int,
   before: Int,
 ) {
-  require are_holes(ours, texts, evidence, side), are_holes(theirs, texts, evidence, side.other())
+  require are_extents(ours, texts, evidence, side),
+    are_extents(theirs, texts, evidence, side.other())
   require are_places(after, before, index, evidence.order(side), evidence.order(side.other()))
 
   claim theirs[after].is_damaged
     or theirs[before].is_damaged
-    or is_clear(ours[index], texts, evidence, side)
+    or is_clear(ours[index].span, texts, evidence, side)
 
   (blocks, gap, other) = (evidence.blocks, evidence.settings.gap, side.other())
   if not theirs[after].is_damaged and not theirs[before].is_damaged {
@@ -137,7 +171,7 @@ proof fn clear_unless_damaged(
 
 // A word that's in no block is in a hole.
 proof fn is_in_a_hole(
-  holes: [Hole],
+  holes: [Extent],
   blocks: [Block],
   order: [Size],
   side: Side,

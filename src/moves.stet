@@ -3,7 +3,7 @@ import ./alignment { Taken, free_parts, indexes_from_largest }
 import ./damage_rule { is_in_no_block, is_place_clear }
 import ./evidence { Evidence }
 import ./findings { Finding, Repeat }
-import ./omissions
+import ./holes { Holes, are_true_holes, facing_damage }
 import ./phrases { Stock }
 import ./runs { Both, Run, Side, Texts, on_each_side }
 import ./span { Span, coverage }
@@ -187,14 +187,15 @@ pub spec fn is_judged(repeat: Repeat, texts: Texts, evidence: Evidence, side: Si
 }
 
 // Returns what one text seems to repeat, in order.
-pub fn find_repeats(texts: Texts, evidence: Evidence, side: Side) -> List<Repeat> {
+pub fn find_repeats(texts: Texts, evidence: Evidence, holes: Holes, side: Side) -> List<Repeat> {
+  proved require are_true_holes(holes, texts, evidence)
   claim every repeat in result { is_judged(repeat, texts, evidence, side) }
 
   other = side.other()
   block_runs = evidence.blocks.flat_map(block => block.part.runs.map(run => run.span(other)))
   is_paired = coverage(texts.words(other).size, block_runs)
   has_spare = spare_uses(texts, evidence, side, is_paired)
-  faces_damage = omissions.facing_damage(texts, evidence, side)
+  faces_damage = facing_damage(texts, evidence, holes, side)
 
   var taken = [Taken(side, texts.words(side).size, evidence.blocks)], parts = List<Repeat>()
   for source in indexes_from_largest(evidence.passages) {

@@ -1,3 +1,4 @@
+import ./holes { find_holes }
 import ./samples { Book, blot, collated, joined, outline, words }
 import ./search { gather_evidence }
 import ./settings { Settings }
@@ -6,10 +7,14 @@ fn moves_of(a: [Int], b: [Int]) -> Text {
   outline(find_moves(gather_evidence(Texts { a, b }, Settings {})))
 }
 
-fn repeats_of(a: [Int], b: [Int], side: Side) -> Text {
+fn repeats_in(a: [Int], b: [Int], side: Side) -> List<Repeat> {
   texts = Texts { a, b }
-  repeats = find_repeats(texts, gather_evidence(texts, Settings {}), side)
-  outline(repeats.map(repeat => repeat.finding(side)))
+  evidence = gather_evidence(texts, Settings {})
+  find_repeats(texts, evidence, find_holes(texts, evidence), side)
+}
+
+fn repeats_of(a: [Int], b: [Int], side: Side) -> Text {
+  outline(repeats_in(a, b, side).map(repeat => repeat.finding(side)))
 }
 
 test "a moved stretch is one move, even with a flaw in it" {
@@ -40,9 +45,7 @@ test "lines that are copied twice in a row are one repeat, wherever the copies h
   var twice = words(0, 70) + words(30, 100)
   twice[each(60, 67)] = 998
   twice[each(73, 80)] = 999
-  texts = Texts { a: words(0, 100), b: twice }
-  [repeat] =
-    find_repeats(texts, gather_evidence(texts, Settings {}), :b) else panic("not one repeat")
+  [repeat] = repeats_in(words(0, 100), twice, :b) else panic("not one repeat")
   expect 39 <= repeat.span.length() <= 40 and repeat.opposite == Span { start: 30, end: 70 }
 }
 

@@ -1,3 +1,4 @@
+import ./holes { find_holes }
 import ./samples { blot, joined, outline, words }
 import ./search { gather_evidence }
 import ./settings { Settings }
@@ -5,7 +6,7 @@ import ./settings { Settings }
 fn explained(a: [Int], b: [Int]) -> Text {
   texts = Texts { a, b }
   evidence = gather_evidence(texts, Settings {})
-  outline(find(texts, evidence, [], []))
+  outline(find(texts, evidence, find_holes(texts, evidence), [], []))
 }
 
 test "an omission may be at the start, in the middle or at the end" {

@@ -5,6 +5,7 @@ import ./damage_rule { faces_no_damage, is_omitted_in_block }
 import ./doublings { copied_phrase }
 import ./evidence { Evidence }
 import ./findings { Finding }
+import ./holes { Holes, are_true_holes, facing_damage }
 import ./omissions { is_safe }
 import ./passages { longest_slip }
 import ./runs { Run, Side, Texts, is_chain }
@@ -79,9 +80,11 @@ pub fn find(
   collation: Collation,
   texts: Texts,
   evidence: Evidence,
+  holes: Holes,
   side: Side,
   short: Short,
 ) -> List<Finding> {
+  proved require are_true_holes(holes, texts, evidence)
   proved require every stroke in collation.strokes {
     is_chain(stroke.passage.runs, :forward, evidence.settings.gap)
   }
@@ -93,7 +96,7 @@ pub fn find(
   }
 
   (words, gap) = (texts.words(side), evidence.settings.gap)
-  faces_damage = omissions.facing_damage(texts, evidence, side)
+  faces_damage = facing_damage(texts, evidence, holes, side)
   distances = anchors.distances_to_damage(texts, evidence, side.other())
 
   var found = List<Finding>(), is_explained = explained_words(collation, texts, side)

@@ -1,5 +1,6 @@
 import ./collation { collate }
 import ./findings { Kind }
+import ./holes { find_holes }
 import ./samples { Book, blot, collated, joined, outline, stock_opening, words }
 import ./search { gather_evidence }
 import ./settings { Settings }
@@ -53,7 +54,8 @@ fn found_after(change: fn(edit Collation)) -> Text {
   var collation = collated(a, b)
   change(edit collation)
   texts = Texts { a, b }
-  outline(find(collation, texts, gather_evidence(texts, Settings {}), :a, 4))
+  evidence = gather_evidence(texts, Settings {})
+  outline(find(collation, texts, evidence, find_holes(texts, evidence), :a, 4))
 }
 
 test "words that two strokes skip are omitted once" {

@@ -7,38 +7,39 @@ part of omissions
 fn lacked_stretches(
   texts: Texts,
   evidence: Evidence,
+  holes: Holes,
   side: Side,
   their_repeats: [Repeat],
   losses: [Finding],
 ) -> List<Stretch> {
+  proved require are_true_holes(holes, texts, evidence)
   claim every each in result {
     is_legible(texts.words(side), each.span.start, each.span.end)
   }
 
   words = texts.words(side)
-  theirs = holes(texts, evidence, side.other(), their_repeats)
-  (order, their_places) = (evidence.order(side), places(evidence, side))
+  theirs = remainders(texts, evidence, holes, side.other(), their_repeats)
   faced = Set.of(losses.filter(loss => loss.side != side).map(loss => loss.opposite))
   told = losses.filter(loss => loss.side == side or loss.kind is :divergence)
   is_told = coverage(words.size, told.map(loss => loss.span(side)))
 
   var found = List<Stretch>()
-  for index, hole in holes(texts, evidence, side, []) {
+  for left in remainders(texts, evidence, holes, side, []) {
+    hole = left.hole
     Span { start, end } = hole.span
     if is_told[start..end].has(true) or has_illegible(words, start, end) { continue }
 
-    (after, before) = (theirs[their_places[index].0], theirs[their_places[index].1])
-    follows_move = index > 0 and evidence.blocks[order[index - 1]].is_moved
-    (facing, other) = if is_before_likelier(after, before, follows_move) {
+    (after, before) = (theirs[hole.after], theirs[hole.before])
+    (facing, other) = if is_before_likelier(after, before, hole.follows_move) {
       (before, after)
     } else {
       (after, before)
     }
 
-    var kind = explain(hole, side, facing)
-    if kind is none and not faced.has(hole.span) { kind = explain(hole, side, other) }
+    var kind = explain(left, side, facing)
+    if kind is none and not faced.has(hole.span) { kind = explain(left, side, other) }
     if kind is some(:omission) {
-      found.push(Stretch { span: hole.span, word_count: hole.word_count() })
+      found.push(Stretch { span: hole.span, word_count: left.word_count() })
     }
   }
 
@@ -49,11 +50,13 @@ fn lacked_stretches(
 pub fn repeat_findings(
   texts: Texts,
   evidence: Evidence,
+  holes: Holes,
   side: Side,
   our_repeats: [Repeat],
   their_repeats: [Repeat],
   losses: [Finding],
 ) -> List<Finding> {
+  proved require are_true_holes(holes, texts, evidence)
   proved require every repeat in our_repeats { is_judged(repeat, texts, evidence, side) }
   claim every finding in result { finding.kind == :repeat }
   claim every finding in result { is_safe(finding, texts, evidence.settings.gap) }
@@ -62,7 +65,7 @@ pub fn repeat_findings(
   repeats = certain(our_repeats)
   if repeats.is_empty() { return [] }
 
-  stretches = lacked_stretches(texts, evidence, side, their_repeats, losses)
+  stretches = lacked_stretches(texts, evidence, holes, side, their_repeats, losses)
   repeats.map(repeat => {
     var finding = repeat.finding(side)
     at = stretches.partition_point(each => each.span.end <= repeat.span.start)
