@@ -1,11 +1,11 @@
 // Compares two texts, in a way that doesn't depend on which of them is named first.
-import ./damage_rule { faces_no_damage, is_omitted_in_block }
+import ./damage_rule { faces_no_damage, is_omitted_in_block, is_safe }
 import ./doublings
 import ./evidence { Evidence }
 import ./findings { Finding, certain }
 import ./holes { Holes, are_true_holes, find_holes }
 import ./moves
-import ./omissions { is_safe }
+import ./omissions
 import ./passages { Passage, mirror_is_sound }
 import ./runs { Texts, is_chain, is_exact }
 import ./search { gather_evidence }

@@ -1,9 +1,10 @@
-// Says when a word faces damage, in terms of the texts and their blocks. Only claims use this.
+// Says when a word or a finding is clear of damage, in terms of the texts and their blocks. Only
+// claims use this.
 import ./alignment { Block }
 import ./evidence { Evidence }
 import ./findings { Finding }
 import ./runs { Side, Texts }
-import ./spellings { illegible }
+import ./spellings { illegible, is_legible }
 
 pub spec fn start_of(block: Block, side: Side) -> Int {
   first = block.part.runs[0]
@@ -110,4 +111,21 @@ pub spec fn faces_no_damage(finding: Finding, texts: Texts, evidence: Evidence) 
 pub spec fn is_omitted_in_block(finding: Finding, evidence: Evidence) -> Bool {
   finding.kind == :omission
     and not is_in_no_block(evidence.blocks, finding.side, finding.pieces[0].start)
+}
+
+// An omission has no illegible word, and the other text has none within a gap of its place. Nor has
+// a stretch that's said to be lacking around a repeat.
+pub spec fn is_safe(finding: Finding, texts: Texts, gap: Int) -> Bool {
+  ours = if finding.side == :a { texts.a } else { texts.b }
+  theirs = if finding.side == :a { texts.b } else { texts.a }
+  if finding.kind == :repeat and finding.stretch is some(stretch) {
+    return is_legible(ours, stretch.span.start, stretch.span.end)
+      and every piece in finding.pieces {
+        stretch.span.start <= piece.start and piece.end <= stretch.span.end
+      }
+  }
+
+  finding.kind != :omission
+    or ((every piece in finding.pieces { is_legible(ours, piece.start, piece.end) })
+      and is_legible(theirs, finding.opposite.start - gap, finding.opposite.end + gap))
 }

@@ -1,86 +1,97 @@
-// Explains the words that have no counterpart in the other text.
+// Says what each hole is reported as. One that's long enough and has no excuse gets a finding, and
+// `verdict` says of what kind.
 part stretches
 
-import ./damage_rule { faces_no_damage }
+import ./damage_rule { faces_no_damage, is_safe }
 import ./evidence { Evidence }
 import ./findings { Finding, Kind, Repeat, Stretch, certain }
-import ./holes { Hole, Holes, are_true_holes, is_sound }
+import ./holes { Hole, Holes, are_true_holes }
 import ./moves { is_judged }
+import ./remainders { Remainder, are_remainders, find_remainders }
 import ./runs { Side, Texts }
 import ./span { Span, coverage }
-import ./spellings { has_illegible, illegible, is_legible }
+import ./spellings { has_illegible, is_legible }
 
-// What's left of a hole to explain.
-data Remainder {
-  hole: Hole,
-  pieces: List<Span>,    // Its legible words, apart from repeats and moved lines.
-  longest_stretch: Int,  // The most of those that have neither between them.
-}
+// Why a hole's words are unmatched, and their place in the other text. A hole is outweighed if its
+// likelier place has more words. Then it's left out if a finding faces it, since a divergence is
+// reported only once.
+data Verdict { kind: Kind, opposite: Span, is_outweighed: Bool = false }
 
-fn Remainder.word_count(self) -> Int { @pieces.sum(piece => piece.length()) }
-
-fn Remainder.wording(self, words: [Int]) -> List<Int> {
-  @pieces.flat_map(piece => copy words[piece.start..piece.end])
-}
-
-pub fn unmatched_pieces(words: [Int], span: Span, is_elsewhere: [Bool]) -> List<Span> {
-  claim every piece in result { is_legible(words, piece.start, piece.end) }
-  claim every piece in result {
-    span.start <= piece.start < span.end and piece.end <= span.end
+// `theirs` has what's left of each hole of the other text.
+fn verdict(ours: Remainder, side: Side, theirs: [Remainder]) -> Verdict {
+  claim result.kind is :omission | :divergence | :unreadable
+  claim if theirs[ours.hole.after].hole.is_damaged
+      or theirs[ours.hole.before].hole.is_damaged
+      or ours.hole.faced_damage is not none {
+    result.kind == :unreadable
   }
 
-  var pieces = List<Span>(), start = span.start
-  for at in span.start..span.end {
-    if words[at] == illegible or is_elsewhere[at] {
-      if start < at { pieces.push(Span { start, end: at }) }
-      start = at + 1
-    }
+  (first, second) = places_by_likelihood(ours.hole, theirs)
+  (likelier, other) = (theirs[first], theirs[second])
+  damage = if likelier.hole.is_damaged { some(likelier.hole.span) } else { ours.hole.faced_damage }
+  if damage is some(place) { return Verdict { kind: :unreadable, opposite: place } }
+  if is_lacking(ours, likelier) {
+    return Verdict { kind: :omission, opposite: likelier.hole.span }
   }
 
-  if start < span.end { pieces.push(Span { start, end: span.end }) }
-  pieces
-}
-
-// A few slips on each side of a repeat mustn't add up to a finding.
-fn longest_stretch(words: [Int], span: Span, is_elsewhere: [Bool]) -> Int {
-  var longest = 0, current = 0
-  for at in span.start..span.end {
-    if is_elsewhere[at] { current = 0 } else if words[at] != illegible { current += 1 }
-    longest = max(longest, current)
+  // Of two holes with equally many words, text a's is the one that's reported.
+  if (ours.word_count(), side is :a) > (likelier.word_count(), side is :b) {
+    return Verdict { kind: :divergence, opposite: likelier.hole.span }
   }
 
-  longest
+  // Beside a move, the likelier place may face some other hole. Then this one's is its other place.
+  kind: Kind = if is_lacking(ours, other) { :omission } else { :divergence }
+  Verdict { kind, opposite: other.hole.span, is_outweighed: true }
 }
 
-// The pieces are legible, and begin in a hole that overlooks no damage.
-spec fn are_remainders(left: [Remainder], texts: Texts, evidence: Evidence, side: Side) -> Bool {
-  every each in left {
-    is_sound(each.hole, texts, evidence, side) and every piece in each.pieces {
-      is_legible(texts.words(side), piece.start, piece.end)
-        and each.hole.span.start <= piece.start < each.hole.span.end
-    }
-  }
+// Of a hole's two places, prefers the one that's damaged, then the fuller one, and then the one
+// that hasn't moved.
+fn places_by_likelihood(hole: Hole, theirs: [Remainder]) -> (Int, Int) {
+  (after, before) = (theirs[hole.after], theirs[hole.before])
+  is_before_likelier = (before.hole.is_damaged, before.word_count(), hole.follows_move)
+    > (after.hole.is_damaged, after.word_count(), not hole.follows_move)
+  if is_before_likelier { (hole.before, hole.after) } else { (hole.after, hole.before) }
 }
 
-// Returns what's left of each hole of the text `side`, once these repeats are taken out.
-fn remainders(
+// Slips beside an omission leave a few unmatched words in the other text too.
+fn is_lacking(ours: Remainder, place: Remainder) -> Bool {
+  place.word_count() <= ours.word_count() / 10 + 2
+}
+
+// What's needed to tell whether a long hole of the text `side` can go unreported.
+type Excuses {
   texts: Texts,
-  evidence: Evidence,
-  holes: Holes,
   side: Side,
-  repeats: [Repeat],
-) -> List<Remainder> {
-  proved require are_true_holes(holes, texts, evidence)
-  claim are_remainders(result, texts, evidence, side)
+  gap: Int,
+  theirs: [Remainder],
+  is_shared: List<Bool>,     // For each word, whether it's within a passage.
+  is_uncertain: List<Bool>,  // For each word, whether it would be a repeat but for damage.
+}
 
-  words = texts.words(side)
-  lines = evidence.moved_lines.map(line => line.span(side))
-  is_elsewhere = coverage(words.size, certain(repeats).map(repeat => repeat.span) + lines)
-  holes.on(side).map(hole => Remainder {
-    hole,
-    pieces: unmatched_pieces(words, hole.span, is_elsewhere),
-    longest_stretch: longest_stretch(words, hole.span, is_elsewhere),
+fn Excuses.cover(self, ours: Remainder) -> Bool {
+  // Words that would be a repeat but for damage are a finding, and never just slips or a formula.
+  if @is_uncertain[ours.hole.span.start..ours.hole.span.end].has(true) { return false }
+  @is_only_slips(ours) or @is_in_both_texts(ours) or @is_spare_formula(ours)
+}
+
+fn Excuses.is_only_slips(self, ours: Remainder) -> Bool { ours.longest_stretch <= @gap }
+
+// Stock words make no passage, so they can be unmatched though both texts have them here. But the
+// same words in a hidden passage are another use.
+fn Excuses.is_in_both_texts(self, ours: Remainder) -> Bool {
+  if ours.hole.has_hidden_words { return false }
+  wording = ours.wording(@texts.words(@side))
+  [ours.hole.after, ours.hole.before].any(place => {
+    @theirs[place].wording(@texts.words(@side.other())) == wording
   })
+}
+
+// Three passages can claim a formula at the seam of a move or a repeat, and the blocks may leave
+// one use of it over. That isn't missing from the other text.
+fn Excuses.is_spare_formula(self, ours: Remainder) -> Bool {
+  has_one_place = @theirs[ours.hole.after].hole.span == @theirs[ours.hole.before].hole.span
+  if has_one_place and ours.pieces == [ours.hole.span] { return false }
+  ours.pieces.sum(piece => @is_shared[piece.start..piece.end].count(mark => not mark)) <= @gap
 }
 
 // For each word of the text `side`, whether it's within a passage. A repeat may begin or end with a
@@ -96,46 +107,38 @@ fn shared_words(texts: Texts, evidence: Evidence, side: Side, repeats: [Repeat])
   coverage(texts.words(side).size, spans)
 }
 
-// Says why a hole's words are unmatched. A divergence has a hole in each text, and this returns
-// none for the smaller of them.
-fn explain(left: Remainder, side: Side, facing: Remainder) -> Kind? {
-  claim result is not some(:repeat)
-  claim if facing.hole.is_damaged { result is some(:unreadable) }
+// The finding that a hole would make.
+data Reading { finding: Finding, hole: Span, is_outweighed: Bool }
 
-  (ours, theirs) = (left.word_count(), facing.word_count())
-  if facing.hole.is_damaged { return :unreadable }
+fn read_holes(
+  texts: Texts,
+  evidence: Evidence,
+  side: Side,
+  our_repeats: [Repeat],
+  ours: [Remainder],
+  theirs: [Remainder],
+) -> List<Reading> {
+  proved require are_remainders(ours, texts, evidence, side)
+  proved require are_remainders(theirs, texts, evidence, side.other())
+  claim every reading in result { is_safe(reading.finding, texts, evidence.settings.gap) }
+  claim every reading in result { faces_no_damage(reading.finding, texts, evidence) }
 
-  // Slips beside an omission leave a few unmatched words in the other text too.
-  if theirs <= ours / 10 + 2 { return :omission }
-  if ours > theirs or (ours == theirs and side == :a) { :divergence } else { none }
-}
+  gap = evidence.settings.gap
+  is_shared = shared_words(texts, evidence, side, our_repeats)
+  uncertain = our_repeats.filter(repeat => repeat.faces_damage).map(repeat => repeat.span)
+  is_uncertain = coverage(texts.words(side).size, uncertain)
+  excuses = Excuses { texts, side, gap, theirs, is_shared, is_uncertain }
 
-// Of a hole's two places, prefers the one that's damaged, then the fuller one, and then the one
-// that hasn't moved.
-fn is_before_likelier(after: Remainder, before: Remainder, follows_move: Bool) -> Bool {
-  (before.hole.is_damaged, before.word_count(), follows_move)
-    > (after.hole.is_damaged, after.word_count(), not follows_move)
-}
-
-// An omission has no illegible word, and the other text has none within a gap of its place. Nor has
-// a stretch that's said to be lacking around a repeat.
-pub spec fn is_safe(finding: Finding, texts: Texts, gap: Int) -> Bool {
-  ours = if finding.side == :a { texts.a } else { texts.b }
-  theirs = if finding.side == :a { texts.b } else { texts.a }
-  if finding.kind == :repeat and finding.stretch is some(stretch) {
-    return is_legible(ours, stretch.span.start, stretch.span.end)
-      and every piece in finding.pieces {
-        stretch.span.start <= piece.start and piece.end <= stretch.span.end
-      }
+  var found = List<Reading>()
+  for each in ours {
+    if each.hole.span.length() <= gap or each.pieces.is_empty() or excuses.cover(each) { continue }
+    Verdict { kind, opposite, is_outweighed } = verdict(each, side, theirs)
+    finding = Finding { kind, side, pieces: each.pieces, opposite }
+    found.push(Reading { finding, hole: each.hole.span, is_outweighed })
   }
 
-  finding.kind != :omission
-    or ((every piece in finding.pieces { is_legible(ours, piece.start, piece.end) })
-      and is_legible(theirs, finding.opposite.start - gap, finding.opposite.end + gap))
+  found
 }
-
-// What a hole would be reported as. One that's outweighed is faced by more words than it has.
-data Reading { finding: Finding, hole: Span, is_outweighed: Bool }
 
 // Returns a finding for each long stretch that's neither matched nor repeated.
 pub fn find(
@@ -152,82 +155,18 @@ pub fn find(
   // Texts that share nothing can't be said to omit anything.
   if evidence.blocks.is_empty() { return [] }
 
-  in_a = remainders(texts, evidence, holes, :a, repeats_in_a)
-  in_b = remainders(texts, evidence, holes, :b, repeats_in_b)
+  in_a = find_remainders(texts, evidence, holes, :a, repeats_in_a)
+  in_b = find_remainders(texts, evidence, holes, :b, repeats_in_b)
   readings = read_holes(texts, evidence, :a, repeats_in_a, in_a, in_b)
     + read_holes(texts, evidence, :b, repeats_in_b, in_b, in_a)
 
-  // A divergence is reported once, by its larger hole. But beside a move that hole may face
-  // another, so an outweighed one is left out only if a finding really does face it.
+  // The outweighed holes go last, when it's known which of them a finding faces.
   var found = List<Finding>(), faced = Set<(Side, Span)>()
   for reading in readings.sorted_by(each => (each.is_outweighed, -each.finding.word_count())) {
     Reading { finding, hole, is_outweighed } = reading
     if is_outweighed and faced.has((finding.side, hole)) { continue }
     faced.add((finding.side.other(), finding.opposite))
     found.push(finding)
-  }
-
-  found
-}
-
-fn read_holes(
-  texts: Texts,
-  evidence: Evidence,
-  side: Side,
-  our_repeats: [Repeat],
-  ours: [Remainder],
-  theirs: [Remainder],
-) -> List<Reading> {
-  proved require are_remainders(ours, texts, evidence, side)
-  proved require are_remainders(theirs, texts, evidence, side.other())
-  claim every reading in result { is_safe(reading.finding, texts, evidence.settings.gap) }
-  claim every reading in result { faces_no_damage(reading.finding, texts, evidence) }
-
-  is_shared = shared_words(texts, evidence, side, our_repeats)
-  uncertain = our_repeats.filter(repeat => repeat.faces_damage).map(repeat => repeat.span)
-  is_uncertain = coverage(texts.words(side).size, uncertain)
-
-  var found = List<Reading>()
-  for left in ours {
-    hole = left.hole
-    if hole.span.length() <= evidence.settings.gap or left.pieces.is_empty() { continue }
-
-    // Words that would be a repeat but for damage are a finding, and never just slips or a formula.
-    has_uncertain = is_uncertain[hole.span.start..hole.span.end].has(true)
-    if not has_uncertain and left.longest_stretch <= evidence.settings.gap { continue }
-
-    (after, before) = (theirs[hole.after], theirs[hole.before])
-
-    // Stock words make no passage, so they can be unmatched though both texts have them here. But
-    // the same words in a hidden passage are another use.
-    wording = left.wording(texts.words(side))
-    is_same = after.wording(texts.words(side.other())) == wording
-      or before.wording(texts.words(side.other())) == wording
-    if not has_uncertain and not hole.has_hidden_words and is_same { continue }
-
-    // Three passages can claim a formula at the seam of a move or a repeat, and the blocks may
-    // leave one use of it over. That isn't missing from the other text.
-    is_simple = after.hole.span == before.hole.span and left.pieces == [hole.span]
-    unshared = left.pieces.sum(piece => is_shared[piece.start..piece.end].count(mark => not mark))
-    if not has_uncertain and not is_simple and unshared <= evidence.settings.gap { continue }
-
-    (facing, other) = if is_before_likelier(after, before, hole.follows_move) {
-      (before, after)
-    } else {
-      (after, before)
-    }
-
-    (kind, opposite, is_outweighed) = if not facing.hole.is_damaged
-        and hole.faced_damage is some(place) {
-      (Kind.unreadable, place, false)
-    } else if explain(left, side, facing) is some(reason) {
-      (reason, facing.hole.span, false)
-    } else {
-      (explain(left, side, other) else :divergence, other.hole.span, true)
-    }
-
-    finding = Finding { kind, side, pieces: left.pieces, opposite }
-    found.push(Reading { finding, hole: hole.span, is_outweighed })
   }
 
   found

@@ -1,13 +1,13 @@
 // Finds the omissions that are short enough for a stroke to skip.
 import ./anchors
 import ./collation { Collation, Stroke }
-import ./damage_rule { faces_no_damage, is_omitted_in_block }
+import ./damage_rule { faces_no_damage, is_omitted_in_block, is_safe }
 import ./doublings { copied_phrase }
 import ./evidence { Evidence }
 import ./findings { Finding }
 import ./holes { Holes, are_true_holes, facing_damage }
-import ./omissions { is_safe }
 import ./passages { longest_slip }
+import ./remainders { unmatched_pieces }
 import ./runs { Run, Side, Texts, is_chain }
 import ./settings { Short }
 import ./skip_rule { is_short_omission, is_unmatched }
@@ -105,7 +105,7 @@ pub fn find(
     if is_explained[span.start..span.end].has(true) or repeats_neighbors(words, span) { continue }
 
     // Illegible words are never omitted, so the legible ones have to be enough.
-    pieces = omissions.unmatched_pieces(words, span, is_explained)
+    pieces = unmatched_pieces(words, span, is_explained)
     if pieces.sum(piece => piece.length()) - opposite.length() < short { continue }
 
     // Damage is judged as for a longer omission. A part of the stroke that's in no block doesn't

@@ -18,28 +18,19 @@ fn lacked_stretches(
   }
 
   words = texts.words(side)
-  theirs = remainders(texts, evidence, holes, side.other(), their_repeats)
+  theirs = find_remainders(texts, evidence, holes, side.other(), their_repeats)
   faced = Set.of(losses.filter(loss => loss.side != side).map(loss => loss.opposite))
   told = losses.filter(loss => loss.side == side or loss.kind is :divergence)
   is_told = coverage(words.size, told.map(loss => loss.span(side)))
 
   var found = List<Stretch>()
-  for left in remainders(texts, evidence, holes, side, []) {
-    hole = left.hole
-    Span { start, end } = hole.span
+  for ours in find_remainders(texts, evidence, holes, side, []) {
+    Span { start, end } = ours.hole.span
     if is_told[start..end].has(true) or has_illegible(words, start, end) { continue }
 
-    (after, before) = (theirs[hole.after], theirs[hole.before])
-    (facing, other) = if is_before_likelier(after, before, hole.follows_move) {
-      (before, after)
-    } else {
-      (after, before)
-    }
-
-    var kind = explain(left, side, facing)
-    if kind is none and not faced.has(hole.span) { kind = explain(left, side, other) }
-    if kind is some(:omission) {
-      found.push(Stretch { span: hole.span, word_count: left.word_count() })
+    Verdict { kind, is_outweighed, .. } = verdict(ours, side, theirs)
+    if kind is :omission and not (is_outweighed and faced.has(ours.hole.span)) {
+      found.push(Stretch { span: ours.hole.span, word_count: ours.word_count() })
     }
   }
 
