@@ -1,12 +1,12 @@
 // Compares two texts, in a way that doesn't depend on which of them is named first.
 import ./damage_rule { faces_no_damage, is_omitted_in_block, is_safe }
-import ./doublings
 import ./evidence { Evidence }
-import ./findings { Finding, certain }
+import ./findings { Finding }
 import ./holes { Holes, are_true_holes, find_holes }
 import ./moves
 import ./omissions
 import ./passages { Passage, mirror_is_sound }
+import ./repeats { find_repeats, repeat_findings }
 import ./runs { Texts, is_chain, is_exact }
 import ./search { gather_evidence }
 import ./settings { Settings, Short }
@@ -89,39 +89,19 @@ fn interpret(texts: Texts, evidence: Evidence, holes: Holes) -> Collation {
   claim every finding in result.findings { is_safe(finding, texts, evidence.settings.gap) }
   claim every finding in result.findings { faces_no_damage(finding, texts, evidence) }
 
-  var repeats_in_a = moves.find_repeats(texts, evidence, holes, :a)
-  var repeats_in_b = moves.find_repeats(texts, evidence, holes, :b)
-  var unmatched = omissions.find(texts, evidence, holes, repeats_in_a, repeats_in_b)
-
-  // An omission that only copies the words beside it is a repeat too. The words around it are then
-  // judged again, as they are beside any repeat.
-  (_, lone) = moves.pair_omissions(unmatched, texts, evidence)
-  doubled_in_a = doublings.find(texts, evidence, :a, lone)
-  doubled_in_b = doublings.find(texts, evidence, :b, lone)
-  if not doubled_in_a.is_empty() or not doubled_in_b.is_empty() {
-    repeats_in_a = (repeats_in_a + doubled_in_a).sorted_by(repeat => repeat.span.start)
-    repeats_in_b = (repeats_in_b + doubled_in_b).sorted_by(repeat => repeat.span.start)
-    unmatched = omissions.find(texts, evidence, holes, repeats_in_a, repeats_in_b)
-  }
-
+  repeats = find_repeats(texts, evidence, holes)
+  unmatched = omissions.find(texts, evidence, holes, repeats)
   (moved_entries, losses) = moves.pair_omissions(unmatched, texts, evidence)
 
   var found = (moves.find_moves(evidence) + moved_entries).sorted_by(move => move.pieces[0].start)
-  found += omissions.repeat_findings(
-    texts, evidence, holes, :a, repeats_in_a, repeats_in_b, unmatched,
-  )
-  found += omissions.repeat_findings(
-    texts, evidence, holes, :b, repeats_in_b, repeats_in_a, unmatched,
-  )
+  found += repeat_findings(texts, evidence, holes, :a, repeats, unmatched)
+  found += repeat_findings(texts, evidence, holes, :b, repeats, unmatched)
   found += losses
   found.sort_by(finding => -finding.word_count())
 
   // If a passage has several roles, the later ones here win.
   var roles = List.filled(evidence.passages.size, Role.parallel)
-  for repeat in certain(repeats_in_a + repeats_in_b) {
-    for source in repeat.sources { roles[source] = :repeated }
-  }
-
+  for source in repeats.a.sources + repeats.b.sources { roles[source] = :repeated }
   for block in evidence.blocks {
     if block.is_moved { roles[block.source] = :moved }
   }

@@ -33,38 +33,3 @@ pub fn Finding.word_count(self) -> Int { @pieces.sum(piece => piece.length()) }
 pub fn Finding.span(self, side: Side) -> Span {
   if side == @side { @pieces[0].joined(@pieces[@pieces.size - 1]) } else { @opposite }
 }
-
-// Words that are in no block, but that the passages `sources` match with the other text's. If they
-// face damage, the other text may have had them here too, so they're uncertain and not a repeat.
-// Words that only copy those beside them need no sources, and no distinctive words.
-pub data Repeat {
-  span: Span,
-  opposite: Span,
-  distinctive_words: Int,
-  sources: List<Size>,
-  faces_damage: Bool,
-}
-
-pub fn Repeat.adjoins(self, next: Repeat, gap: Int) -> Bool {
-  @faces_damage == next.faces_damage
-    and @span.distance(next.span) <= gap
-    and @opposite.distance(next.opposite) <= gap
-}
-
-pub fn Repeat.joined(take self, take next: Repeat) -> Repeat {
-  Repeat {
-    span: @span.joined(next.span),
-    opposite: @opposite.joined(next.opposite),
-    distinctive_words: @distinctive_words + next.distinctive_words,
-    sources: @sources + next.sources,
-    faces_damage: @faces_damage,
-  }
-}
-
-pub fn Repeat.finding(self, side: Side) -> Finding {
-  Finding { kind: :repeat, side, pieces: [@span], opposite: @opposite }
-}
-
-pub fn certain(repeats: [Repeat]) -> List<Repeat> {
-  repeats.filter(repeat => not repeat.faces_damage)
-}

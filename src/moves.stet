@@ -1,13 +1,9 @@
-// Finds text that both copies have, but in different places or a different number of times.
-import ./alignment { Taken, free_parts, indexes_from_largest }
-import ./damage_rule { is_in_no_block, is_place_clear }
+// Finds text that both copies have, but in different places.
 import ./evidence { Evidence }
-import ./findings { Finding, Repeat }
-import ./holes { Holes, are_true_holes, facing_damage }
+import ./findings { Finding }
 import ./phrases { Stock }
-import ./runs { Both, Run, Side, Texts, on_each_side }
-import ./span { Span, coverage }
-import ./spellings { has_illegible }
+import ./runs { Both, Side, Texts, on_each_side }
+import ./span { Span }
 import ./stock_rule { is_stock_word }
 
 // Returns a move for each group of blocks that has more than a gap of words.
@@ -156,89 +152,4 @@ pub fn pair_omissions(
   }
 
   (moves, findings.filter(finding => not paired.has(finding)))
-}
-
-// Counts the distinctive words of a run that the text `side` has already paired with others. It
-// isn't enough that a block skips them, as one does if it runs past its seam to a formula.
-fn words_met_twice(run: Run, side: Side, is_paired: [Bool], stock: Stock) -> Int {
-  var count = 0
-  for offset in 0..run.length {
-    if is_paired[run.span(side).start + offset] and stock.is_distinctive(run, offset) { count += 1 }
-  }
-
-  count
-}
-
-// For each word of the text `side`, whether a seed matches it with one that no block has.
-fn spare_uses(texts: Texts, evidence: Evidence, side: Side, is_paired: [Bool]) -> List<Bool> {
-  spare = evidence.seeds.filter(seed => {
-    Span { start, end } = seed.span(side.other())
-    not is_paired[start..end].has(true)
-  })
-
-  coverage(texts.words(side).size, spare.map(seed => seed.span(side)))
-}
-
-// It begins between blocks, and unless it's said to face damage, the other text is clear there.
-pub spec fn is_judged(repeat: Repeat, texts: Texts, evidence: Evidence, side: Side) -> Bool {
-  is_in_no_block(evidence.blocks, side, repeat.span.start)
-    and (repeat.faces_damage
-      or is_place_clear(texts, evidence.blocks, side, repeat.span.start, evidence.settings.gap))
-}
-
-// Returns what one text seems to repeat, in order.
-pub fn find_repeats(texts: Texts, evidence: Evidence, holes: Holes, side: Side) -> List<Repeat> {
-  proved require are_true_holes(holes, texts, evidence)
-  claim every repeat in result { is_judged(repeat, texts, evidence, side) }
-
-  other = side.other()
-  block_runs = evidence.blocks.flat_map(block => block.part.runs.map(run => run.span(other)))
-  is_paired = coverage(texts.words(other).size, block_runs)
-  has_spare = spare_uses(texts, evidence, side, is_paired)
-  faces_damage = facing_damage(texts, evidence, holes, side)
-
-  var taken = [Taken(side, texts.words(side).size, evidence.blocks)], parts = List<Repeat>()
-  for source in indexes_from_largest(evidence.passages) {
-    invariant taken[0].side == side and taken[0].covers(evidence.blocks)
-    invariant every repeat in parts { is_judged(repeat, texts, evidence, side) }
-
-    for part in free_parts(evidence.passages[source], taken) {
-      taken[0].add(part)
-
-      // Marks can break a wording into scraps that are too short to be matched where they belong.
-      span = part.span(side)
-      is_broken = has_illegible(texts.words(side), span.start, span.end)
-      spare_words = has_spare[span.start..span.end].count(mark => mark)
-      if is_broken and 2 * spare_words > part.matched_words() { continue }
-
-      parts.push(Repeat {
-        span,
-        opposite: part.span(other),
-        distinctive_words: part.runs.sum(
-          run => words_met_twice(run, other, is_paired, evidence.stock)
-        ),
-        sources: [source],
-        faces_damage: faces_damage[span.start],
-      })
-    }
-  }
-
-  // When lines are copied twice in a row, the blocks may take some from each copy. What's left is
-  // then in several parts, and a later one may be what links two earlier ones.
-  gap = evidence.settings.gap
-  var repeats = List<Repeat>()
-  for part in parts.sorted_by(part => part.span.start) {
-    invariant every repeat in repeats { is_judged(repeat, texts, evidence, side) }
-
-    var whole = part
-    while repeats.last() is some(last) and last.adjoins(whole, gap) {
-      whole = repeats.remove(repeats.size - 1).joined(whole)
-    }
-
-    repeats.push(whole)
-  }
-
-  repeats.filter(repeat => {
-    repeat.span.length() > gap and repeat.distinctive_words >= evidence.settings.min_words
-  })
 }

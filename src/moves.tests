@@ -1,20 +1,9 @@
-import ./holes { find_holes }
 import ./samples { Book, blot, collated, joined, outline, words }
 import ./search { gather_evidence }
 import ./settings { Settings }
 
 fn moves_of(a: [Int], b: [Int]) -> Text {
   outline(find_moves(gather_evidence(Texts { a, b }, Settings {})))
-}
-
-fn repeats_in(a: [Int], b: [Int], side: Side) -> List<Repeat> {
-  texts = Texts { a, b }
-  evidence = gather_evidence(texts, Settings {})
-  find_repeats(texts, evidence, find_holes(texts, evidence), side)
-}
-
-fn repeats_of(a: [Int], b: [Int], side: Side) -> Text {
-  outline(repeats_in(a, b, side).map(repeat => repeat.finding(side)))
 }
 
 test "a moved stretch is one move, even with a flaw in it" {
@@ -33,20 +22,8 @@ test "stretches that also changed their own order are separate moves" {
     == "move a 0..30 at 170..200 | move a 30..70 at 130..170"
 }
 
-test "a repeat is found in the text that has it twice, and isn't a move" {
-  twice = joined([words(0, 100), words(20, 50), words(100, 150)])
-  expect repeats_of(words(0, 150), twice, :b) == "repeat b 100..130 at 20..50"
-  expect repeats_of(twice, words(0, 150), :a) == "repeat a 100..130 at 20..50"
-  expect repeats_of(words(0, 150), twice, :a) == "" and moves_of(words(0, 150), twice) == ""
-  expect repeats_of(twice, twice, each(Side.all)) == ""
-}
-
-test "lines that are copied twice in a row are one repeat, wherever the copies have slips" {
-  var twice = words(0, 70) + words(30, 100)
-  twice[each(60, 67)] = 998
-  twice[each(73, 80)] = 999
-  [repeat] = repeats_in(words(0, 100), twice, :b) else panic("not one repeat")
-  expect 39 <= repeat.span.length() <= 40 and repeat.opposite == Span { start: 30, end: 70 }
+test "a repeat isn't a move" {
+  expect moves_of(words(0, 150), joined([words(0, 100), words(20, 50), words(100, 150)])) == ""
 }
 
 test "a move's count leaves out what's omitted inside it, whichever text has that" {

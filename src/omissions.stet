@@ -1,14 +1,12 @@
 // Says what each hole is reported as. One that's long enough and has no excuse gets a finding, and
 // `verdict` says of what kind.
-part stretches
-
 import ./damage_rule { faces_no_damage, is_safe }
 import ./evidence { Evidence }
-import ./findings { Finding, Kind, Repeat, Stretch, certain }
+import ./findings { Finding, Kind, Stretch }
 import ./holes { Hole, Holes, are_true_holes }
-import ./moves { is_judged }
 import ./remainders { Remainder, are_remainders, find_remainders }
-import ./runs { Side, Texts }
+import ./repeats { Repeats }
+import ./runs { Both, Side, Texts }
 import ./span { Span, coverage }
 import ./spellings { has_illegible, is_legible }
 
@@ -96,9 +94,9 @@ fn Excuses.is_spare_formula(self, ours: Remainder) -> Bool {
 
 // For each word of the text `side`, whether it's within a passage. A repeat may begin or end with a
 // formula that slips have cut off from its passage, and that counts too.
-fn shared_words(texts: Texts, evidence: Evidence, side: Side, repeats: [Repeat]) -> List<Bool> {
+fn shared_words(texts: Texts, evidence: Evidence, side: Side, repeats: Repeats) -> List<Bool> {
   var spans = evidence.passages.map(passage => passage.span(side))
-  for source in certain(repeats).flat_map(repeat => repeat.sources) {
+  for source in repeats.sources {
     spans.push(
       evidence.passages[source].loose_span(side, texts, evidence.stock, evidence.settings.gap)
     )
@@ -114,7 +112,7 @@ fn read_holes(
   texts: Texts,
   evidence: Evidence,
   side: Side,
-  our_repeats: [Repeat],
+  our_repeats: Repeats,
   ours: [Remainder],
   theirs: [Remainder],
 ) -> List<Reading> {
@@ -125,8 +123,7 @@ fn read_holes(
 
   gap = evidence.settings.gap
   is_shared = shared_words(texts, evidence, side, our_repeats)
-  uncertain = our_repeats.filter(repeat => repeat.faces_damage).map(repeat => repeat.span)
-  is_uncertain = coverage(texts.words(side).size, uncertain)
+  is_uncertain = coverage(texts.words(side).size, our_repeats.uncertain)
   excuses = Excuses { texts, side, gap, theirs, is_shared, is_uncertain }
 
   var found = List<Reading>()
@@ -145,8 +142,7 @@ pub fn find(
   texts: Texts,
   evidence: Evidence,
   holes: Holes,
-  repeats_in_a: [Repeat],
-  repeats_in_b: [Repeat],
+  repeats: Both<Repeats>,
 ) -> List<Finding> {
   proved require are_true_holes(holes, texts, evidence)
   claim every finding in result { is_safe(finding, texts, evidence.settings.gap) }
@@ -155,10 +151,10 @@ pub fn find(
   // Texts that share nothing can't be said to omit anything.
   if evidence.blocks.is_empty() { return [] }
 
-  in_a = find_remainders(texts, evidence, holes, :a, repeats_in_a)
-  in_b = find_remainders(texts, evidence, holes, :b, repeats_in_b)
-  readings = read_holes(texts, evidence, :a, repeats_in_a, in_a, in_b)
-    + read_holes(texts, evidence, :b, repeats_in_b, in_b, in_a)
+  in_a = find_remainders(texts, evidence, holes, :a, repeats.a.certain)
+  in_b = find_remainders(texts, evidence, holes, :b, repeats.b.certain)
+  readings = read_holes(texts, evidence, :a, repeats.a, in_a, in_b)
+    + read_holes(texts, evidence, :b, repeats.b, in_b, in_a)
 
   // The outweighed holes go last, when it's known which of them a finding faces.
   var found = List<Finding>(), faced = Set<(Side, Span)>()
@@ -167,6 +163,41 @@ pub fn find(
     if is_outweighed and faced.has((finding.side, hole)) { continue }
     faced.add((finding.side.other(), finding.opposite))
     found.push(finding)
+  }
+
+  found
+}
+
+// Returns, in order, the holes that would be omissions if their repeats counted, and whose words
+// are in none of `losses`.
+pub fn lacked_stretches(
+  texts: Texts,
+  evidence: Evidence,
+  holes: Holes,
+  side: Side,
+  their_repeats: Repeats,
+  losses: [Finding],
+) -> List<Stretch> {
+  proved require are_true_holes(holes, texts, evidence)
+  claim every each in result {
+    is_legible(texts.words(side), each.span.start, each.span.end)
+  }
+
+  words = texts.words(side)
+  theirs = find_remainders(texts, evidence, holes, side.other(), their_repeats.certain)
+  faced = Set.of(losses.filter(loss => loss.side != side).map(loss => loss.opposite))
+  told = losses.filter(loss => loss.side == side or loss.kind is :divergence)
+  is_told = coverage(words.size, told.map(loss => loss.span(side)))
+
+  var found = List<Stretch>()
+  for ours in find_remainders(texts, evidence, holes, side, []) {
+    Span { start, end } = ours.hole.span
+    if is_told[start..end].has(true) or has_illegible(words, start, end) { continue }
+
+    Verdict { kind, is_outweighed, .. } = verdict(ours, side, theirs)
+    if kind is :omission and not (is_outweighed and faced.has(ours.hole.span)) {
+      found.push(Stretch { span: ours.hole.span, word_count: ours.word_count() })
+    }
   }
 
   found

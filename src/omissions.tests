@@ -6,7 +6,7 @@ import ./settings { Settings }
 fn explained(a: [Int], b: [Int]) -> Text {
   texts = Texts { a, b }
   evidence = gather_evidence(texts, Settings {})
-  outline(find(texts, evidence, find_holes(texts, evidence), [], []))
+  outline(find(texts, evidence, find_holes(texts, evidence), Both { a: Repeats {}, b: Repeats {} }))
 }
 
 test "an omission may be at the start, in the middle or at the end" {

@@ -1,7 +1,7 @@
 // Takes out of each hole the words that need no other explanation.
 import ./evidence { Evidence }
-import ./findings { Repeat, certain }
 import ./holes { Hole, Holes, are_true_holes, is_sound }
+import ./repeats { Repeat }
 import ./runs { Side, Texts }
 import ./span { Span, coverage }
 import ./spellings { illegible, is_legible }
@@ -47,7 +47,7 @@ pub fn find_remainders(
 
   words = texts.words(side)
   lines = evidence.moved_lines.map(line => line.span(side))
-  is_elsewhere = coverage(words.size, certain(repeats).map(repeat => repeat.span) + lines)
+  is_elsewhere = coverage(words.size, repeats.map(repeat => repeat.span) + lines)
   holes.on(side).map(hole => Remainder {
     hole,
     pieces: unmatched_pieces(words, hole.span, is_elsewhere),

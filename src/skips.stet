@@ -2,12 +2,12 @@
 import ./anchors
 import ./collation { Collation, Stroke }
 import ./damage_rule { faces_no_damage, is_omitted_in_block, is_safe }
-import ./doublings { copied_phrase }
 import ./evidence { Evidence }
 import ./findings { Finding }
 import ./holes { Holes, are_true_holes, facing_damage }
 import ./passages { longest_slip }
 import ./remainders { unmatched_pieces }
+import ./repeats { copied_phrase }
 import ./runs { Run, Side, Texts, is_chain }
 import ./settings { Short }
 import ./skip_rule { is_short_omission, is_unmatched }

@@ -1,4 +1,4 @@
-// Cuts that are made of repeats, with other words around them.
+// The total that a repeat gives, in cuts that are made of repeats with other words around them.
 import random
 import ./comparison { headline }
 import ./samples { blot, collated, gap, joined, words }
