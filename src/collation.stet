@@ -1,11 +1,11 @@
 // Compares two texts, in a way that doesn't depend on which of them is named first.
 import ./damage_rule { faces_no_damage, is_omitted_in_block, is_safe }
 import ./evidence { Evidence }
-import ./findings { Finding }
+import ./findings { Finding, by_start, largest_first }
 import ./holes { Holes, are_true_holes, find_holes }
 import ./moves
 import ./omissions
-import ./passages { Passage, mirror_is_sound }
+import ./passages { mirror_is_sound }
 import ./repeats { find_repeats, repeat_findings }
 import ./runs { Texts, is_chain, is_exact }
 import ./search { gather_evidence }
@@ -13,16 +13,7 @@ import ./settings { Settings, Short }
 import ./skip_rule { is_short_omission }
 import ./skips
 import ./stock_rule { words_outside_stock }
-
-pub type Role =
-  | in_order
-  | moved
-  | repeated
-  | parallel  // Its words are better matched elsewhere, as when both texts say a thing twice.
-
-pub data Stroke { passage: Passage, role: Role }
-
-fn Stroke.mirrored(self) -> Stroke { Stroke { passage: @passage.mirrored(), role: @role } }
+import ./strokes { Role, Stroke, assign_roles }
 
 // The largest findings come first.
 pub data Collation { strokes: List<Stroke>, findings: List<Finding> }
@@ -78,7 +69,7 @@ fn collate_different(texts: Texts, settings: Settings, short: Short?) -> Collati
   }
 }
 
-// Gives each passage its role, and finds the differences that no stroke skips.
+// Works out the strokes, and the differences that no stroke skips.
 fn interpret(texts: Texts, evidence: Evidence, holes: Holes) -> Collation {
   proved require evidence.has_true_marks(texts) and are_true_holes(holes, texts, evidence)
   claim every stroke in result.strokes {
@@ -93,28 +84,11 @@ fn interpret(texts: Texts, evidence: Evidence, holes: Holes) -> Collation {
   unmatched = omissions.find(texts, evidence, holes, repeats)
   (moved_entries, losses) = moves.pair_omissions(unmatched, texts, evidence)
 
-  var found = (moves.find_moves(evidence) + moved_entries).sorted_by(move => move.pieces[0].start)
-  found += repeat_findings(texts, evidence, holes, :a, repeats, unmatched)
-  found += repeat_findings(texts, evidence, holes, :b, repeats, unmatched)
-  found += losses
-  found.sort_by(finding => -finding.word_count())
-
-  // If a passage has several roles, the later ones here win.
-  var roles = List.filled(evidence.passages.size, Role.parallel)
-  for source in repeats.a.sources + repeats.b.sources { roles[source] = :repeated }
-  for block in evidence.blocks {
-    if block.is_moved { roles[block.source] = :moved }
-  }
-
-  for block in evidence.blocks {
-    if not block.is_moved { roles[block.source] = :in_order }
-  }
-
-  var strokes =
-    List.filled_by(roles.size, at => Stroke { passage: evidence.passages[at], role: roles[at] })
-  strokes += evidence.hidden.map(each => Stroke { passage: each.passage, role: :parallel })
-  strokes.sort_by(stroke => (stroke.passage.runs[0].a, stroke.passage.runs[0].b))
-  Collation { strokes, findings: found }
+  found = by_start(moves.find_moves(evidence) + moved_entries)
+    + repeat_findings(texts, evidence, holes, :a, repeats, unmatched)
+    + repeat_findings(texts, evidence, holes, :b, repeats, unmatched)
+    + losses
+  Collation { strokes: assign_roles(evidence, repeats), findings: largest_first(found) }
 }
 
 fn with_short_omissions(
@@ -141,8 +115,7 @@ fn with_short_omissions(
 
   // A short omission has at most a gap's words, and any other has more. So they never make a pair.
   (moved, losses) = moves.pair_omissions(skipped, texts, evidence)
-  found = collation.findings + moved.sorted_by(move => move.pieces[0].start) + losses
-  Collation { ..collation, findings: found.sorted_by(finding => -finding.word_count()) }
+  Collation { ..collation, findings: largest_first(collation.findings + by_start(moved) + losses) }
 }
 
 // A text doesn't differ from itself, and its plot has to be its own mirror image. So one half is

@@ -1,6 +1,6 @@
 // Finds the words that face each other inside a passage, one in each copy.
-import ./collation { Stroke }
 import ./runs { Run }
+import ./strokes { Stroke }
 
 // A position in each text.
 pub data Place { a: Int, b: Int }

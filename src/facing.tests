@@ -1,5 +1,5 @@
-import ./collation { Role }
 import ./passages { Passage }
+import ./strokes { Role }
 
 // A stroke whose pieces have two words each, and start at these positions.
 fn stroke_through(starts: [(Size, Size)], role: Role = :in_order) -> Stroke {

@@ -33,3 +33,14 @@ pub fn Finding.word_count(self) -> Int { @pieces.sum(piece => piece.length()) }
 pub fn Finding.span(self, side: Side) -> Span {
   if side == @side { @pieces[0].joined(@pieces[@pieces.size - 1]) } else { @opposite }
 }
+
+// The order in which findings are numbered. Those of one size stay in the order that they're given.
+pub fn largest_first(take findings: List<Finding>) -> List<Finding> {
+  findings.sort_by(finding => -finding.word_count())
+  findings
+}
+
+// Sorts findings by where each begins in its own text.
+pub fn by_start(findings: [Finding]) -> List<Finding> {
+  findings.sorted_by(finding => finding.pieces[0].start)
+}

@@ -1,6 +1,5 @@
 // Draws two copies that are both damaged, so that each may have lost a different use of a wording.
 import random
-import ./collation { Role, collate }
 import ./evidence { Evidence }
 import ./passages { Passage }
 import ./runs { Side, Texts }
@@ -9,6 +8,7 @@ import ./search { gather_evidence }
 import ./settings { Settings }
 import ./span { Span }
 import ./spellings { illegible }
+import ./strokes { Role }
 
 // A page with these wordings, in any order, and at least as many words of its own around them.
 fn page_with(edit rng: random.Rng, wordings: [List<Int>], first_word: Int) -> List<Int> {

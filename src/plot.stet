@@ -1,11 +1,11 @@
 // Draws a comparison as SVG.
 import markup
 import ./callouts
-import ./collation { Role, Stroke }
 import ./comparison { Comparison }
 import ./frame { Frame, rectangle }
 import ./labels
 import ./margins
+import ./strokes { Role, Stroke }
 
 const style: Html = embed "style.html"
 

@@ -1,7 +1,7 @@
 // Says what a short omission is, in terms of the strokes alone. Only claims use this.
-import ./collation { Stroke }
 import ./findings { Finding }
 import ./runs { Run, Side }
+import ./strokes { Stroke }
 
 spec fn start_in(run: Run, side: Side) -> Int {
   if side is :a { run.a } else { run.b }

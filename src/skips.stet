@@ -1,9 +1,9 @@
 // Finds the omissions that are short enough for a stroke to skip.
 import ./anchors
-import ./collation { Collation, Stroke }
+import ./collation { Collation }
 import ./damage_rule { faces_no_damage, is_omitted_in_block, is_safe }
 import ./evidence { Evidence }
-import ./findings { Finding }
+import ./findings { Finding, by_start }
 import ./holes { Holes, are_true_holes, facing_damage }
 import ./passages { longest_slip }
 import ./remainders { unmatched_pieces }
@@ -13,6 +13,7 @@ import ./settings { Short }
 import ./skip_rule { is_short_omission, is_unmatched }
 import ./span { Span, coverage }
 import ./spellings { has_illegible }
+import ./strokes { Stroke }
 
 // What lies between two successive pieces of a stroke.
 data Skip { last: Run, next: Run }
@@ -119,5 +120,5 @@ pub fn find(
     found.push(Finding { kind: :omission, side, pieces, opposite })
   }
 
-  found.sorted_by(finding => finding.pieces[0].start)
+  by_start(found)
 }

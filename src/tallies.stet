@@ -1,7 +1,7 @@
 // Counts how much of each page is matched.
-import ./collation { Stroke }
 import ./runs { Side }
 import ./span { Span, coverage }
+import ./strokes { Stroke }
 import ./transcription { Page, Transcription }
 
 pub data Tally { page: Page, matched: Int, illegible: Int }
