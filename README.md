@@ -231,6 +231,14 @@ stroke, bar or suggestion, and takes away no finding.
 - A change to just a few entries of a roll counts as slips, if their formula is the same.
 - A sentence that's mostly stock isn't a passage. If two such have changed places, a phrase that they
   share can still carry the stroke across them.
+- A sentence that's replaced by another is no finding if the two share a few common words, such as "of
+  the", at most `--gap` words apart. Only the bars show it.
+- Any number of lines of up to `--gap` words can be out of order with no finding, as when a page's two
+  columns are read across.
+- A long omission can swallow a passage that only the other copy has at that place, if the passage is
+  about a tenth as long or less. It's then given only as the omission's place.
+- `--short` misses a cut at the seam of a move, or very near an end of the text. It also misses a cut
+  whose wording a parallel matches, which is common in a text that repeats itself.
 
 ### Findings that can be wrong
 - A stroke may leave its diagonal where only slips made that match more. Then `--short` can report the
@@ -241,6 +249,8 @@ stroke, bar or suggestion, and takes away no finding.
 - A moved entry that's too short for a stroke is two omissions if it has a slip, or if a third omission
   has the same words. So is a wholly stock formula that has moved by itself, since each scribe may have
   dropped it.
+- With `--short`, short phrases that have moved to one place are called omitted, though no word is
+  lacking.
 - Doubled stock wording may be called an omission if there are slips in it or right beside it, or if it's
   too near an end of the text to leave a passage there. With such a slip, `--short` may call any doubled
   phrase omitted.
@@ -257,6 +267,19 @@ stroke, bar or suggestion, and takes away no finding.
   full of refrains and of such marks.
 - Beside a bare `[illegible]`, a short wording with many slips can't be told from an echo, so the words
   that the mark hides may be called omitted.
+
+### Input that's misread without a warning
+- A list of spellings whose lines end in a lone CR is ignored if it begins with a comment.
+- A marker in full-width brackets, such as `［illegible 100］`, is read as words, and can give a false
+  omission.
+- The rule `ᾳ > α` acts as `αι > α`, since case is folded. So it makes ἡμέραι and ἡμέρα the same too.
+- Some marks inside a word split it. They include a hyphen on both lines, as in `king⸗` and then `⸗dom`,
+  the Hebrew ׳ and ״, the Armenian ՞, and the angle brackets in `k〈ing〉`.
+
+### The plot
+- The key can cut off word numbers after long page names. `--report` gives them in full.
+- A browser may jumble a range of pages in the key if their names mix digits with Hebrew letters.
+- A thousand labels take seconds, and several thousand can take over a minute.
 
 ## What's proved, and what's tested
 The proofs begin once the files have been read, and end before anything is drawn or printed. For any
