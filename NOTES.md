@@ -14,9 +14,9 @@ README.md lists the limits that the owner has accepted on rules 3, 5 and 8.
 4. Swapping the texts only mirrors the plot, and leaves the key and the suggestions as they are.
 5. Shared text is found, and an omission, a move or a repeat is reported where it is, as what it is.
 6. A page's bar in the margin shows the true share of its words that are matched.
-7. No long difference goes unreported. If the copies share a passage, more than `--gap` legible words in
-   a row are in a stroke or a finding, unless they're a formula at the edge of a repeat, or just what the
-   other has in their place. One cut of more than `--gap` words, with a passage on each side, is a finding.
+7. If the copies share a passage, more than `--gap` legible words in a row are in a stroke or a finding,
+   unless they're a formula at the edge of a repeat, or just what the other has in their place. If they
+   differ by one cut of more than `--gap` words, with a passage on each side, there's a finding.
 8. A phrase that two exchanged passages share never hides or splits their moves, and wording that
    merely recurs in both copies doesn't become a move.
 9. A stroke never leaves its diagonal and comes back if staying would match at least as many words,
