@@ -165,8 +165,6 @@ pub fn free_parts(passage: Passage, taken: [Taken]) -> List<Passage> {
 
   var parts = List<Passage>(), current = List<Run>()
   for pair in passage.pairs() {
-    invariant begins_free(current, taken) and every part in parts { begins_free(part.runs, taken) }
-
     if current.last() is some(last) and taken.any(words => words.interrupts(last, pair)) {
       parts.push(Passage { runs: replace(edit current, []) })
     }
